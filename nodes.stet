@@ -1,0 +1,96 @@
+// Stores a trie's nodes, one after another, in a single list of 32-bit words.
+//
+// A node is a header and then one word for each slot that's in use, in the order of their digits.
+// The header holds two bitmaps with a bit for each of the 16 digits: the low one marks the slots
+// that hold an entry, and the high one those that hold a child.
+//
+// Nodes have 16 slots and not the usual 32, because that makes a copied path about a third smaller,
+// and lets both bitmaps share a word.
+
+internal const digit_bits = 4
+internal const max_node_words = 17
+
+internal type Digit = Int where 0 <= it < 16
+
+// The position of a node's header. Versions share a subtree exactly when they have the same Node.
+internal type Node = distinct u32
+
+// The number of a key and value pair, which is stored elsewhere.
+internal type Entry = distinct u32
+
+internal type Slot = empty | entry(Entry) | child(Node)
+
+internal const empty_node = Node(0)
+
+internal type Nodes { words: List<u32> }
+
+internal fn Nodes.new() -> Nodes { Nodes { words: [0] } }
+
+internal fn Nodes.word_count(self) -> Size { @words.size }
+
+internal fn Nodes.slot(self, node: Node, digit: Digit) -> Slot {
+  header = @words[Int(node)]
+  if not has_digit(used_digits(header), digit) { return :empty }
+
+  word = @words[Int(node) + slot_offset(header, digit)]
+  if has_digit(entry_digits(header), digit) { :entry(Entry(word)) } else { :child(Node(word)) }
+}
+
+// Returns a copy of the node that has `slot` at `digit`.
+internal fn Nodes.with_slot(edit self, node: Node, digit: Digit, slot: Slot) -> Node {
+  start = @words.size
+  @words.grow_by(max_node_words, 0)
+  @words.copy_items(Int(node), start, max_node_words)
+  set_slot(edit @words[start..start + max_node_words], digit, slot)
+  @words.truncate(start + node_size(@words[start]))
+  Node(u32(start))
+}
+
+// Changes one slot of a node that has room for all of them.
+fn set_slot(edit words: [u32], digit: Digit, slot: Slot) {
+  require words.size == max_node_words
+
+  header = words[0]
+  at = slot_offset(header, digit)
+  end = node_size(header)
+  was_used = has_digit(used_digits(header), digit)
+  words[0] = header_with(header, digit, slot)
+
+  word = match slot {
+    :entry(entry) => u32(entry)
+    :child(child) => u32(child)
+    :empty => {
+      if was_used { words.copy_items(at + 1, at, end - at - 1) }
+      return
+    }
+  }
+
+  if not was_used { words.copy_items(at, at + 1, end - at) }
+  words[at] = word
+}
+
+fn header_with(header: u32, digit: Digit, slot: Slot) -> u32 {
+  entry_bit = u32(1) << digit
+  child_bit = entry_bit << 16
+  cleared = header & ~(entry_bit | child_bit)
+  match slot {
+    :empty => cleared
+    :entry(_) => cleared | entry_bit
+    :child(_) => cleared | child_bit
+  }
+}
+
+fn entry_digits(header: u32) -> u16 { u16.wrap(header) }
+
+fn child_digits(header: u32) -> u16 { u16(header >> 16) }
+
+fn used_digits(header: u32) -> u16 { entry_digits(header) | child_digits(header) }
+
+fn has_digit(digits: u16, digit: Digit) -> Bool { ((digits >> digit) & 1) == 1 }
+
+// How far a digit's slot is from the header, or would be if it were in use.
+fn slot_offset(header: u32, digit: Digit) -> Int {
+  1 + (used_digits(header) & ((u16(1) << digit) - 1)).count_ones()
+}
+
+fn node_size(header: u32) -> Int { 1 + used_digits(header).count_ones() }

@@ -1,0 +1,32 @@
+fn slots_of(nodes: Nodes, node: Node) -> List<Slot> {
+  List.filled_by(16, digit => nodes.slot(node, digit))
+}
+
+test "every copy of a node agrees with an array of slots" (changes: List<(Digit, Slot)>) {
+  var nodes = Nodes.new(), node = empty_node, model = List.filled(16, Slot.empty)
+  var earlier = List<(Node, List<Slot>)>()
+  for (digit, slot) in changes {
+    earlier.push((node, model))
+    node = nodes.with_slot(node, digit, slot)
+    model[digit] = slot
+    expect slots_of(nodes, node) == model
+  }
+
+  for (old_node, slots) in earlier { expect slots_of(nodes, old_node) == slots }
+}
+
+test "a node takes one word, and one more for each slot in use" {
+  var nodes = Nodes.new(), node = empty_node
+  for digit in reverse 0..16 {
+    before = nodes.word_count()
+    node = nodes.with_slot(node, digit, :entry(Entry(u32(digit))))
+    expect nodes.word_count() - before == 1 + (16 - digit)
+  }
+
+  expect slots_of(nodes, node) == List.filled_by(16, digit => Slot.entry(Entry(u32(digit))))
+
+  before = nodes.word_count()
+  node = nodes.with_slot(node, each(0, 7, 15), :empty)
+  expect nodes.word_count() - before == 16
+  expect slots_of(nodes, node).count(slot => slot is :empty) == 1
+}
