@@ -38,10 +38,36 @@ internal fn Nodes.slot(self, node: Node, digit: Digit) -> Slot {
 
 // Returns a copy of the node that has `slot` at `digit`.
 internal fn Nodes.with_slot(edit self, node: Node, digit: Digit, slot: Slot) -> Node {
+  start = @add_copy(node)
+  set_slot(edit @words[start..start + max_node_words], digit, slot)
+  @finish_copy(start)
+}
+
+// Returns a new node that has two entries.
+internal fn Nodes.pair(
+  edit self,
+  digit: Digit,
+  entry: Entry,
+  other_digit: Digit,
+  other: Entry,
+) -> Node {
+  start = @add_copy(empty_node)
+  set_slot(edit @words[start..start + max_node_words], digit, :entry(entry))
+  set_slot(edit @words[start..start + max_node_words], other_digit, :entry(other))
+  @finish_copy(start)
+}
+
+// Copies a node to the end, with room for every slot, and returns where the copy starts. Copying a
+// fixed number of words is quicker than counting the slots, and the extra ones are never read.
+fn Nodes.add_copy(edit self, node: Node) -> Size {
   start = @words.size
   @words.grow_by(max_node_words, 0)
   @words.copy_items(Int(node), start, max_node_words)
-  set_slot(edit @words[start..start + max_node_words], digit, slot)
+  start
+}
+
+// Gives back the room that the last copy didn't use.
+fn Nodes.finish_copy(edit self, start: Size) -> Node {
   @words.truncate(start + node_size(@words[start]))
   Node(u32(start))
 }

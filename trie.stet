@@ -1,0 +1,87 @@
+// The trie itself, which knows keys and values only by their numbers.
+//
+// An entry's place is given by a 64-bit path, which is read four bits at a time from the low end.
+// The low half is the key's hash, and the high half is the key's number. So keys with identical
+// hashes still have different paths, and need no special kind of node. Only a lookup has to know
+// about them, since it has a hash but no number, and so searches all that's below the hash's end.
+
+import ./nodes { Digit, Entry, Node, Nodes, Slot, digit_bits }
+
+const hash_bits = 32
+
+// `paths` has the path of each Entry.
+internal type Trie { nodes: Nodes, paths: List<u64> }
+
+internal fn Trie.new() -> Trie { Trie { nodes: Nodes.new(), paths: [] } }
+
+internal fn Trie.word_count(self) -> Size { @nodes.word_count() }
+
+internal fn Trie.hash(self, entry: Entry) -> u32 { u32.wrap(@path(entry)) }
+
+internal fn Trie.key_number(self, entry: Entry) -> u32 { u32(@path(entry) >> hash_bits) }
+
+fn Trie.path(self, entry: Entry) -> u64 { @paths[Int(entry)] }
+
+fn digit_at(path: u64, shift: Int) -> Digit { Int((path >> shift) & 15) }
+
+// Makes an entry that isn't under any root yet. Entries are numbered from 0.
+internal fn Trie.new_entry(edit self, hash: u32, key_number: u32) -> Entry {
+  @paths.push((u64(key_number) << hash_bits) | hash)
+  Entry(u32(@paths.size - 1))
+}
+
+// Returns the entry that has this hash and a key whose number passes `is_key`.
+internal fn Trie.find(self, root: Node, hash: u32, is_key: fn(u32) -> Bool) -> Entry? {
+  var node = root
+  for shift in 0..hash_bits by digit_bits {
+    match @nodes.slot(node, digit_at(hash, shift)) {
+      :empty => return none
+      :entry(entry) => {
+        return if @hash(entry) == hash and is_key(@key_number(entry)) { entry } else { none }
+      }
+      :child(child) => node = child
+    }
+  }
+
+  @find_colliding(node, is_key)
+}
+
+fn Trie.find_colliding(self, node: Node, is_key: fn(u32) -> Bool) -> Entry? {
+  for digit in 0..16 {
+    match @nodes.slot(node, digit) {
+      :empty => {}
+      :entry(entry) => if is_key(@key_number(entry)) { return entry }
+      :child(child) => if @find_colliding(child, is_key) is some(entry) { return entry }
+    }
+  }
+
+  none
+}
+
+// Returns a root that also has `entry`, in place of any that has the same path.
+internal fn Trie.insert(edit self, root: Node, entry: Entry) -> Node {
+  @insert_below(root, 0, entry)
+}
+
+fn Trie.insert_below(edit self, node: Node, shift: Int, entry: Entry) -> Node {
+  digit = digit_at(@path(entry), shift)
+  slot: Slot = match @nodes.slot(node, digit) {
+    :child(child) => :child(@insert_below(child, shift + digit_bits, entry))
+    :entry(other) if @path(other) != @path(entry) => {
+      :child(@branch(shift + digit_bits, other, entry))
+    }
+    :entry(_) | :empty => :entry(entry)
+  }
+
+  @nodes.with_slot(node, digit, slot)
+}
+
+// Makes the subtree for two entries whose paths agree before `shift`, but aren't the same.
+fn Trie.branch(edit self, shift: Int, first: Entry, second: Entry) -> Node {
+  first_digit = digit_at(@path(first), shift)
+  second_digit = digit_at(@path(second), shift)
+  if first_digit != second_digit { return @nodes.pair(first_digit, first, second_digit, second) }
+
+  child = @branch(shift + digit_bits, first, second)
+  @nodes.with_slot(nodes.empty_node, first_digit, :child(child))
+}
