@@ -9,12 +9,20 @@ import ./nodes { Digit, Entry, Node, Nodes, Slot, digit_bits }
 
 const hash_bits = 32
 
+// An edit makes at most one node for each digit of a path.
+const max_edit_words = 64 / digit_bits * nodes.max_node_words
+
 // `paths` has the path of each Entry.
 internal type Trie { nodes: Nodes, paths: List<u64> }
 
 internal fn Trie.new() -> Trie { Trie { nodes: Nodes.new(), paths: [] } }
 
 internal fn Trie.word_count(self) -> Size { @nodes.word_count() }
+
+// Whether the numbers of all words and entries would still be below `capacity` after any one edit.
+internal fn Trie.has_room(self, capacity: Size) -> Bool {
+  @word_count() + max_edit_words <= capacity and @paths.size + 1 < capacity
+}
 
 internal fn Trie.hash(self, entry: Entry) -> u32 { u32.wrap(@path(entry)) }
 

@@ -1,0 +1,79 @@
+// Compares the package, as its users see it, with a plain Map that's copied for every version.
+import hamt { Store, Version }
+import random
+
+// From a good hash to the worst one.
+type Hashing = mixed | identity | last_digit_only | three_values | constant
+
+fn hash_by(key: Int, hashing: Hashing) -> u32 {
+  match hashing {
+    :mixed => hamt.hash_int(key)
+    :identity => u32(key)
+    :last_digit_only => u32(key % 16) << 28
+    :three_values => u32(key % 3)
+    :constant => 7
+  }
+}
+
+type Edit = put(Int, Int)
+
+// Makes a version from an earlier one, which is that many versions back, or else the first.
+type Step = single(u8, Edit)
+
+data Snapshot { version: Version<Int, Int>, table: Map<Int, Int> }
+
+// The keys are those from 0 up to `key_count`.
+type World { store: Store<Int, Int>, key_count: Int, snapshots: List<Snapshot> }
+
+fn World.new(hashing: Hashing, key_count: Int) -> World {
+  store = Store<Int, Int>.new(hash_by(_, hashing))
+  first = Snapshot { version: store.empty(), table: Map() }
+  World { store, key_count, snapshots: [first] }
+}
+
+fn World.earlier(self, back: u8) -> Snapshot { @snapshots[max(@snapshots.size - 1 - back, 0)] }
+
+fn World.take_step(edit self, step: Step) {
+  match step {
+    :single(back, change) => {
+      var next = @earlier(back)
+      match change {
+        :put(key, value) => {
+          next.version = @store.put(next.version, key.floor_mod(@key_count), value)
+          next.table[key.floor_mod(@key_count)] = value
+        }
+      }
+
+      @snapshots.push(next)
+    }
+  }
+}
+
+fn World.expect_agreement(self) {
+  for Snapshot { version, table } in @snapshots {
+    expect version.size() == table.size
+    for key in 0..@key_count { expect @store.get(version, key) == table.get(key) }
+  }
+}
+
+test "every version holds what a copied table would" (hashing: Hashing, steps: List<Step>) {
+  var world = World.new(hashing, 6)
+  for step in steps { world.take_step(step) }
+  world.expect_agreement()
+}
+
+// With so few values, a key often returns to one that it had before.
+fn random_edit(edit rng: random.Rng) -> Edit { :put(rng.below(1000), rng.below(3)) }
+
+// Most steps follow the newest version, so that the maps grow.
+fn random_step(edit rng: random.Rng) -> Step {
+  back = if rng.below(20) == 0 { u8(rng.below(10)) } else { 0 }
+  :single(back, random_edit(edit rng))
+}
+
+// Generated lists are too short to fill a node, or to put many keys under one hash.
+test "so does every version of a long run" (hashing: Hashing, seed: u64) {
+  var world = World.new(hashing, 80), rng = random.new(seed)
+  for _ in 0..200 { world.take_step(random_step(edit rng)) }
+  world.expect_agreement()
+}
