@@ -73,6 +73,14 @@ pub fn Store.put(edit self, version: Version<K, V>, key: K, take value: V) -> Ve
   Version { ..version, root, key_count: version.key_count + u32(replaced is none) }
 }
 
+// Returns a version like this one, but without `key`. If the key isn't there, that's this version.
+pub fn Store.remove(edit self, version: Version<K, V>, key: K) -> Version<K, V> fails Full {
+  entry = @find(version, @hash_of(key), key) else return version
+  if not @trie.has_room(@capacity) { fail Full {} }
+
+  Version { ..version, root: @trie.remove(version.root, entry), key_count: version.key_count - 1 }
+}
+
 fn Store.add_key(edit self, key: K) -> u32 {
   @keys.push(key)
   u32(@keys.size - 1)

@@ -19,6 +19,13 @@ test "a key is stored once, however often its value changes" {
   expect store.keys == ["counter"]
 }
 
+test "removing a key that isn't there costs nothing" {
+  var store = Store<Text, Int>.new(hash_text)
+  version = store.put(store.empty(), "x", 1)
+  word_count = store.trie.word_count()
+  expect store.remove(version, "y") == version and store.trie.word_count() == word_count
+}
+
 fn colliding_hash(_key: Int) -> u32 { 0xdead_beef }
 
 test "a full store refuses an edit, and keeps all that it had" {
@@ -30,6 +37,7 @@ test "a full store refuses an edit, and keeps all that it had" {
 
   word_count = store.trie.word_count()
   expect store.put(version, 0, 1) fails Full {}
+  expect store.remove(version, 0) fails Full {}
   expect store.trie.word_count() == word_count and 700 < word_count <= 1000
   expect store.values.size == version.size()
   for key in 0..version.size() { expect store.get(version, key) == -key }

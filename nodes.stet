@@ -36,6 +36,18 @@ internal fn Nodes.slot(self, node: Node, digit: Digit) -> Slot {
   if has_digit(entry_digits(header), digit) { :entry(Entry(word)) } else { :child(Node(word)) }
 }
 
+// If the node would hold one entry and nothing else once it had `slot` at `digit`, returns that
+// entry.
+internal fn Nodes.lone_entry_with(self, node: Node, digit: Digit, slot: Slot) -> Entry? {
+  header = header_with(@words[Int(node)], digit, slot)
+  if child_digits(header) != 0 or entry_digits(header).count_ones() != 1 { return none }
+
+  lone_digit = entry_digits(header).trailing_zeros()
+  lone = if lone_digit == digit { slot } else { @slot(node, lone_digit) }
+  :entry(entry) = lone else panic("the header says that this slot has an entry")
+  entry
+}
+
 // Returns a copy of the node that has `slot` at `digit`.
 internal fn Nodes.with_slot(edit self, node: Node, digit: Digit, slot: Slot) -> Node {
   start = @add_copy(node)

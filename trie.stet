@@ -93,3 +93,23 @@ fn Trie.branch(edit self, shift: Int, first: Entry, second: Entry) -> Node {
   child = @branch(shift + digit_bits, first, second)
   @nodes.with_slot(nodes.empty_node, first_digit, :child(child))
 }
+
+// Returns a root without `entry`, which has to be under this one.
+internal fn Trie.remove(edit self, root: Node, entry: Entry) -> Node {
+  digit = digit_at(@path(entry), 0)
+  @nodes.with_slot(root, digit, @slot_without(@nodes.slot(root, digit), digit_bits, entry))
+}
+
+// Returns what's left of a slot without `entry`. A child that's down to one entry is folded into
+// that entry, so only a root ever holds fewer than two keys.
+fn Trie.slot_without(edit self, slot: Slot, shift: Int, entry: Entry) -> Slot {
+  :child(node) = slot else {
+    if slot != :entry(entry) { panic("the entry to remove is at the end of its path") }
+    return :empty
+  }
+
+  digit = digit_at(@path(entry), shift)
+  rest = @slot_without(@nodes.slot(node, digit), shift + digit_bits, entry)
+  if @nodes.lone_entry_with(node, digit, rest) is some(lone) { return :entry(lone) }
+  :child(@nodes.with_slot(node, digit, rest))
+}

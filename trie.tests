@@ -27,14 +27,57 @@ fn expect_contents(trie: Trie, root: Node, model: Map<TestKey, Entry>) {
   }
 }
 
-test "a trie agrees with a Map, however late the paths part" (keys: List<TestKey>) {
-  var trie = Trie.new(), root = empty_node, model = Map<TestKey, Entry>()
-  for key in keys {
-    entry = trie.new_entry(key.hash(), key.number())
-    root = trie.insert(root, entry)
-    model[key] = entry
-    expect_contents(trie, root, model)
+// Counts the keys under a node, and expects each child to have at least two.
+fn count_folded(trie: Trie, node: Node) -> Int {
+  var total = 0
+  for digit in 0..16 {
+    match trie.nodes.slot(node, digit) {
+      :empty => {}
+      :entry(_) => total += 1
+      :child(child) => {
+        below = count_folded(trie, child)
+        expect below >= 2
+        total += below
+      }
+    }
   }
+
+  total
+}
+
+// A removal picks one of the keys that are there.
+type Step = insert(TestKey) | remove(u8)
+
+test "a trie agrees with a Map and stays folded, however late the paths part" (steps: List<Step>) {
+  var trie = Trie.new(), root = empty_node, model = Map<TestKey, Entry>()
+  for step in steps {
+    match step {
+      :insert(key) => {
+        entry = trie.new_entry(key.hash(), key.number())
+        root = trie.insert(root, entry)
+        model[key] = entry
+      }
+      :remove(pick) => if not model.is_empty() {
+        key = model.keys()[Int(pick) % model.size]
+        root = trie.remove(root, try model.swap_remove(key))
+      }
+    }
+
+    expect_contents(trie, root, model)
+    expect count_folded(trie, root) == model.size
+  }
+}
+
+test "a removal folds a lone entry from the deepest level up to the root" {
+  var trie = Trie.new()
+  kept = trie.new_entry(5, 0)
+  removed = trie.new_entry(5, 0x1000_0000)
+  both = trie.insert(trie.insert(empty_node, kept), removed)
+
+  before = trie.word_count()
+  root = trie.remove(both, removed)
+  expect trie.nodes.slot(root, 5) == :entry(kept) and trie.word_count() - before == 2
+  expect count_folded(trie, both) == 2
 }
 
 test "an insert copies one node on each level, and no others" {

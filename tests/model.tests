@@ -15,7 +15,7 @@ fn hash_by(key: Int, hashing: Hashing) -> u32 {
   }
 }
 
-type Edit = put(Int, Int)
+type Edit = put(Int, Int) | remove(Int)
 
 // Makes a version from an earlier one, which is that many versions back, or else the first.
 type Step = single(u8, Edit)
@@ -42,6 +42,10 @@ fn World.take_step(edit self, step: Step) {
           next.version = @store.put(next.version, key.floor_mod(@key_count), value)
           next.table[key.floor_mod(@key_count)] = value
         }
+        :remove(key) => {
+          next.version = @store.remove(next.version, key.floor_mod(@key_count))
+          _ = next.table.swap_remove(key.floor_mod(@key_count))
+        }
       }
 
       @snapshots.push(next)
@@ -63,7 +67,10 @@ test "every version holds what a copied table would" (hashing: Hashing, steps: L
 }
 
 // With so few values, a key often returns to one that it had before.
-fn random_edit(edit rng: random.Rng) -> Edit { :put(rng.below(1000), rng.below(3)) }
+fn random_edit(edit rng: random.Rng) -> Edit {
+  key = rng.below(1000)
+  if rng.below(3) == 0 { :remove(key) } else { :put(key, rng.below(3)) }
+}
 
 // Most steps follow the newest version, so that the maps grow.
 fn random_step(edit rng: random.Rng) -> Step {
