@@ -6,7 +6,7 @@ pub module
 import splitmix
 import xxh
 import ./nodes { Entry, Node }
-import ./trie { Trie }
+import ./trie { Trie, Walk }
 
 // Holds any number of versions of a map from K to V, and frees them all when it's dropped.
 //
@@ -60,6 +60,20 @@ pub fn Store.get(self, version: Version<K, V>, key: K) -> read V? {
 
 pub fn Store.has(self, version: Version<K, V>, key: K) -> Bool { @get(version, key) is not none }
 
+// Lists a version's keys and values without copying them, in no particular order.
+pub fn Store.entries(self, version: Version<K, V>) -> Entries<K, V> {
+  Entries { store: self, walk: @trie.walk(@root_of(version)) }
+}
+
+pub type Entries<K: Key + Copy + Owned, V: Owned> { store: read Store<K, V>, walk: Walk }
+
+pub Entries<K, V> is Iterator {
+  fn next(edit self) -> (read K, read V)? {
+    entry = try @walk.next(@store.trie)
+    (@store.key_of(entry), @store.values[Int(entry)])
+  }
+}
+
 // Returns a version like this one, but in which `key` has `value`.
 pub fn Store.put(edit self, version: Version<K, V>, key: K, take value: V) -> Version<K, V>
     fails Full {
@@ -80,6 +94,8 @@ pub fn Store.remove(edit self, version: Version<K, V>, key: K) -> Version<K, V> 
 
   Version { ..version, root: @trie.remove(version.root, entry), key_count: version.key_count - 1 }
 }
+
+fn Store.key_of(self, entry: Entry) -> read K { @keys[@trie.key_number(entry)] }
 
 fn Store.add_key(edit self, key: K) -> u32 {
   @keys.push(key)

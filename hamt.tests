@@ -13,6 +13,13 @@ test "an old version keeps its values" {
   expect not store.has(store.empty(), "x") and store.empty().size() == 0
 }
 
+test "a loop visits each key with its value" {
+  var store = Store<Text, Text>.new(hash_text), version = store.empty(), lines = List<Text>()
+  for name in ["a", "b", "c"] { version = store.put(version, name, name.repeat(2)) }
+  for (name, value) in store.entries(store.remove(version, "b")) { lines.push("{name}={value}") }
+  expect lines.sorted() == ["a=aa", "c=cc"]
+}
+
 test "a key is stored once, however often its value changes" {
   var store = Store<Text, Int>.new(hash_text), version = store.empty()
   for n in 0..100 { version = store.put(version, "counter", n) }

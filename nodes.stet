@@ -36,6 +36,9 @@ internal fn Nodes.slot(self, node: Node, digit: Digit) -> Slot {
   if has_digit(entry_digits(header), digit) { :entry(Entry(word)) } else { :child(Node(word)) }
 }
 
+// Returns a bitmap of the digits whose slots aren't empty.
+internal fn Nodes.digits(self, node: Node) -> u16 { used_digits(@words[Int(node)]) }
+
 // If the node would hold one entry and nothing else once it had `slot` at `digit`, returns that
 // entry.
 internal fn Nodes.lone_entry_with(self, node: Node, digit: Digit, slot: Slot) -> Entry? {
@@ -123,6 +126,14 @@ fn entry_digits(header: u32) -> u16 { u16.wrap(header) }
 fn child_digits(header: u32) -> u16 { u16(header >> 16) }
 
 fn used_digits(header: u32) -> u16 { entry_digits(header) | child_digits(header) }
+
+// Removes the lowest digit from a bitmap, and returns it.
+internal fn pop_digit(edit digits: u16) -> Digit? {
+  if digits == 0 { return none }
+  digit = digits.trailing_zeros()
+  digits &= digits - 1
+  digit
+}
 
 fn has_digit(digits: u16, digit: Digit) -> Bool { ((digits >> digit) & 1) == 1 }
 

@@ -5,7 +5,7 @@
 // hashes still have different paths, and need no special kind of node. Only a lookup has to know
 // about them, since it has a hash but no number, and so searches all that's below the hash's end.
 
-import ./nodes { Digit, Entry, Node, Nodes, Slot, digit_bits }
+import ./nodes { Digit, Entry, Node, Nodes, Slot, digit_bits, pop_digit }
 
 const hash_bits = 32
 
@@ -51,19 +51,35 @@ internal fn Trie.find(self, root: Node, hash: u32, is_key: fn(u32) -> Bool) -> E
     }
   }
 
-  @find_colliding(node, is_key)
-}
-
-fn Trie.find_colliding(self, node: Node, is_key: fn(u32) -> Bool) -> Entry? {
-  for digit in 0..16 {
-    match @nodes.slot(node, digit) {
-      :empty => {}
-      :entry(entry) => if is_key(@key_number(entry)) { return entry }
-      :child(child) => if @find_colliding(child, is_key) is some(entry) { return entry }
-    }
+  var walk = @walk(node)
+  while walk.next(self) is some(entry) {
+    if is_key(@key_number(entry)) { return entry }
   }
 
   none
+}
+
+// A visit to every entry under a node. `digits` are the slots of `node` that are still to come, and
+// `pending` has the children that it has passed and not yet entered.
+internal type Walk { node: Node, digits: u16, pending: List<Node> }
+
+internal fn Trie.walk(self, node: Node) -> Walk {
+  Walk { node, digits: @nodes.digits(node), pending: [] }
+}
+
+internal fn Walk.next(edit self, trie: Trie) -> Entry? {
+  loop {
+    while pop_digit(edit @digits) is some(digit) {
+      match trie.nodes.slot(@node, digit) {
+        :entry(entry) => return entry
+        :child(child) => @pending.push(child)
+        :empty => panic("a walk only looks at slots that are in use")
+      }
+    }
+
+    @node = try @pending.pop()
+    @digits = trie.nodes.digits(@node)
+  }
 }
 
 // Returns a root that also has `entry`, in place of any that has the same path.

@@ -57,6 +57,14 @@ fn World.expect_agreement(self) {
   for Snapshot { version, table } in @snapshots {
     expect version.size() == table.size
     for key in 0..@key_count { expect @store.get(version, key) == table.get(key) }
+
+    var listed = Map<Int, Int>()
+    for (key, value) in @store.entries(version) {
+      expect not listed.has(key)
+      listed[key] = value
+    }
+
+    expect listed == table
   }
 }
 
