@@ -77,10 +77,21 @@ pub Entries<K, V> is Iterator {
 // Returns a version like this one, but in which `key` has `value`.
 pub fn Store.put(edit self, version: Version<K, V>, key: K, take value: V) -> Version<K, V>
     fails Full {
+  hash = @hash_of(key)
+  @add_entry(version, hash, key, value, @find(version, hash, key))
+}
+
+// `replaced` is the entry that the key has in this version.
+fn Store.add_entry(
+  edit self,
+  version: Version<K, V>,
+  hash: u32,
+  key: K,
+  take value: V,
+  replaced: Entry?,
+) -> Version<K, V> {
   if not @trie.has_room(@capacity) { fail Full {} }
 
-  hash = @hash_of(key)
-  replaced = @find(version, hash, key)
   key_number = if replaced is some(entry) { @trie.key_number(entry) } else { @add_key(key) }
   @values.push(value)
   root = @trie.insert(version.root, @trie.new_entry(hash, key_number))
@@ -94,6 +105,63 @@ pub fn Store.remove(edit self, version: Version<K, V>, key: K) -> Version<K, V> 
 
   Version { ..version, root: @trie.remove(version.root, entry), key_count: version.key_count - 1 }
 }
+
+// Lets `change` make any number of edits to a version, and returns the result as one new version.
+// Each node is copied at most once, however many of the edits touch it.
+//
+// If `change` fails, so does this, and the store is left as it was.
+pub fn Store.batch<K: Key + Copy + Owned, V: Owned, E>(
+  edit self,
+  version: Version<K, V>,
+  change: fn(edit Batch<K, V>) fails E,
+) -> Version<K, V> fails E {
+  _ = @root_of(version)
+  (stored_keys, sealed_entries) = (@keys.size, @values.size)
+  @trie.open_batch()
+
+  // The batch holds the store meanwhile, so nothing else can get a version with fresh nodes.
+  stand_in = Store<K, V>.new(@hash_of)
+  var batch = Batch { store: replace(edit self, stand_in), draft: version, sealed_entries }
+  change(edit batch) catch failure {
+    swap(edit self, edit batch.store)
+    @trie.abandon_batch(sealed_entries)
+    @keys.truncate(stored_keys)
+    @values.truncate(sealed_entries)
+    fail failure
+  }
+
+  swap(edit self, edit batch.store)
+  Version { ..batch.draft, root: @trie.seal_batch(batch.draft.root) }
+}
+
+// A version that's still being edited. The entries from `sealed_entries` on are its own.
+pub unique type Batch<K: Key + Copy + Owned, V: Owned> {
+  store: Store<K, V>,
+  draft: Version<K, V>,
+  sealed_entries: Size,
+}
+
+pub fn Batch.size(self) -> Size { @draft.size() }
+
+pub fn Batch.get(self, key: K) -> read V? {
+  from self
+
+  @store.get(@draft, key)
+}
+
+pub fn Batch.has(self, key: K) -> Bool { @store.has(@draft, key) }
+
+pub fn Batch.put(edit self, key: K, take value: V) fails Full {
+  hash = @store.hash_of(key)
+  replaced = @store.find(@draft, hash, key)
+  if replaced is some(entry) and Int(entry) >= @sealed_entries {
+    @store.values[Int(entry)] = value
+  } else {
+    @draft = @store.add_entry(@draft, hash, key, value, replaced)
+  }
+}
+
+pub fn Batch.remove(edit self, key: K) fails Full { @draft = @store.remove(@draft, key) }
 
 fn Store.key_of(self, entry: Entry) -> read K { @keys[@trie.key_number(entry)] }
 

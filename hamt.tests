@@ -33,6 +33,55 @@ test "removing a key that isn't there costs nothing" {
   expect store.remove(version, "y") == version and store.trie.word_count() == word_count
 }
 
+// The keys are those from 0 up to `count`, and each is its own value.
+fn numbers(edit store: Store<Int, Int>, count: Int) -> Version<Int, Int> {
+  store.batch(store.empty(), (edit batch) => for key in 0..count { batch.put(key, key) })
+}
+
+fn identity_hash(key: Int) -> u32 { u32(key) }
+
+test "a sealed batch keeps only the nodes that its version needs" {
+  var store = Store<Int, Int>.new(identity_hash)
+  _ = store.batch(store.empty(), (edit batch) => {
+    for key in 0..1000 { batch.put(key, 0) }
+    for key in 256..1000 { batch.remove(key) }
+  })
+
+  // That leaves the empty node, a full root and its 16 full children.
+  expect store.trie.word_count() == 1 + 17 * 17
+}
+
+test "a batch changes its own nodes and values in place" {
+  var store = Store<Int, Int>.new(identity_hash)
+  first = numbers(edit store, 256)
+  word_count = store.trie.word_count()
+  second = store.batch(first, (edit batch) => {
+    for round in 0..100 {
+      for key in 0..16 { batch.put(key * 16, round) }
+      expect batch.store.trie.word_count() == word_count + 2 * 17
+    }
+  })
+
+  expect store.values.size == 256 + 16
+  expect store.get(first, 32) == 32 and store.get(second, 32) == 99
+}
+
+test "a batch that edits nothing returns the version that it was given" {
+  var store = Store<Int, Int>.new(hash_int)
+  version = numbers(edit store, 10)
+  expect store.batch(version, (edit batch) => batch.remove(10)) == version
+}
+
+test "a batch that fills the store leaves nothing behind" {
+  var store = Store<Int, Int>.new(hash_int)
+  store.capacity = 2000
+  version = numbers(edit store, 10)
+  before = (copy store.trie, copy store.keys, copy store.values)
+  expect numbers(edit store, 5000) fails Full {}
+  expect (store.trie, store.keys, store.values) == before
+  expect store.get(store.put(version, 10, 10), 9) == 9
+}
+
 fn colliding_hash(_key: Int) -> u32 { 0xdead_beef }
 
 test "a full store refuses an edit, and keeps all that it had" {

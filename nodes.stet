@@ -22,7 +22,9 @@ internal type Slot = empty | entry(Entry) | child(Node)
 
 internal const empty_node = Node(0)
 
-internal type Nodes { words: List<u32> }
+// While a batch is open, the nodes from `batch_start` on are fresh. Each has room for all of its
+// slots, and is changed in place. Every other node is sealed.
+internal type Nodes { words: List<u32>, batch_start: Size? = none }
 
 internal fn Nodes.new() -> Nodes { Nodes { words: [0] } }
 
@@ -51,11 +53,12 @@ internal fn Nodes.lone_entry_with(self, node: Node, digit: Digit, slot: Slot) ->
   entry
 }
 
-// Returns a copy of the node that has `slot` at `digit`.
+// Returns a node like this one that has `slot` at `digit`. It's a copy unless this one is fresh.
 internal fn Nodes.with_slot(edit self, node: Node, digit: Digit, slot: Slot) -> Node {
-  start = @add_copy(node)
+  is_fresh = @batch_start is some(first) and Int(node) >= first
+  start = if is_fresh { Int(node) } else { @add_copy(node) }
   set_slot(edit @words[start..start + max_node_words], digit, slot)
-  @finish_copy(start)
+  @finish_node(start)
 }
 
 // Returns a new node that has two entries.
@@ -69,7 +72,7 @@ internal fn Nodes.pair(
   start = @add_copy(empty_node)
   set_slot(edit @words[start..start + max_node_words], digit, :entry(entry))
   set_slot(edit @words[start..start + max_node_words], other_digit, :entry(other))
-  @finish_copy(start)
+  @finish_node(start)
 }
 
 // Copies a node to the end, with room for every slot, and returns where the copy starts. Copying a
@@ -81,10 +84,42 @@ fn Nodes.add_copy(edit self, node: Node) -> Size {
   start
 }
 
-// Gives back the room that the last copy didn't use.
-fn Nodes.finish_copy(edit self, start: Size) -> Node {
-  @words.truncate(start + node_size(@words[start]))
+// Outside a batch, a node is sealed as soon as it's written, and gives back its spare room.
+fn Nodes.finish_node(edit self, start: Size) -> Node {
+  if @batch_start is none { @words.truncate(start + node_size(@words[start])) }
   Node(u32(start))
+}
+
+internal fn Nodes.open_batch(edit self) {
+  require @batch_start is none
+
+  @batch_start = @words.size
+}
+
+// Ends the batch, and returns where `root` is now. The fresh nodes under it lose their spare room,
+// and all other fresh nodes are dropped.
+internal fn Nodes.seal_batch(edit self, root: Node) -> Node {
+  first = @batch_start.take() else panic("a batch is open")
+  var fresh = @words.split_off(first)
+  pack(edit @words, edit fresh, first, root)
+}
+
+// Appends a fresh node to `words`, after its fresh children. `fresh` used to begin at `first`.
+fn pack(edit words: List<u32>, edit fresh: [u32], first: Size, node: Node) -> Node {
+  if Int(node) < first { return node }
+
+  start = Int(node) - first
+  header = fresh[start]
+  var digits = child_digits(header)
+  while pop_digit(edit digits) is some(digit) {
+    at = start + slot_offset(header, digit)
+    child = Node(fresh[at])
+    if Int(child) >= first { fresh[at] = u32(pack(edit words, edit fresh, first, child)) }
+  }
+
+  packed = Node(u32(words.size))
+  words.extend(fresh[start..start + node_size(header)])
+  packed
 }
 
 // Changes one slot of a node that has room for all of them.

@@ -129,3 +129,16 @@ fn Trie.slot_without(edit self, slot: Slot, shift: Int, entry: Entry) -> Slot {
   if @nodes.lone_entry_with(node, digit, rest) is some(lone) { return :entry(lone) }
   :child(@nodes.with_slot(node, digit, rest))
 }
+
+// Until the batch ends, an edit changes the batch's own nodes in place. So it uses up the root that
+// it's given, unless that's from before the batch.
+internal fn Trie.open_batch(edit self) { @nodes.open_batch() }
+
+// Ends the batch, and returns the root to use in place of this one.
+internal fn Trie.seal_batch(edit self, root: Node) -> Node { @nodes.seal_batch(root) }
+
+// Ends the batch, and drops its nodes and all but the first `entry_count` entries.
+internal fn Trie.abandon_batch(edit self, entry_count: Size) {
+  _ = @nodes.seal_batch(nodes.empty_node)
+  @paths.truncate(entry_count)
+}

@@ -1,5 +1,5 @@
 // Compares the package, as its users see it, with a plain Map that's copied for every version.
-import hamt { Store, Version }
+import hamt { Batch, Store, Version }
 import random
 
 // From a good hash to the worst one.
@@ -18,7 +18,9 @@ fn hash_by(key: Int, hashing: Hashing) -> u32 {
 type Edit = put(Int, Int) | remove(Int)
 
 // Makes a version from an earlier one, which is that many versions back, or else the first.
-type Step = single(u8, Edit)
+type Step = single(u8, Edit) | batch(u8, List<Edit>) | failed_batch(u8, List<Edit>)
+
+data GaveUp {}
 
 data Snapshot { version: Version<Int, Int>, table: Map<Int, Int> }
 
@@ -50,6 +52,47 @@ fn World.take_step(edit self, step: Step) {
 
       @snapshots.push(next)
     }
+    :batch(back, edits) => {
+      var next = @earlier(back)
+      next.version = @store.batch(next.version, (edit batch) => {
+        edit_both(edit batch, edit next.table, edits, @key_count)
+      })
+
+      @snapshots.push(next)
+    }
+    :failed_batch(back, edits) => {
+      var lost = @earlier(back)
+      expect @store.batch(lost.version, (edit batch) => {
+        edit_both(edit batch, edit lost.table, edits, @key_count)
+        fail GaveUp {}
+      }) fails GaveUp {}
+    }
+  }
+}
+
+fn edit_both(
+  edit batch: Batch<Int, Int>,
+  edit table: Map<Int, Int>,
+  edits: [Edit],
+  key_count: Int,
+) {
+  for change in edits {
+    match change {
+      :put(key, value) => {
+        batch.put(key.floor_mod(key_count), value)
+        table[key.floor_mod(key_count)] = value
+      }
+      :remove(key) => {
+        batch.remove(key.floor_mod(key_count))
+        _ = table.swap_remove(key.floor_mod(key_count))
+      }
+    }
+
+    expect batch.size() == table.size
+  }
+
+  for key in 0..key_count {
+    expect batch.get(key) == table.get(key) and batch.has(key) == table.has(key)
   }
 }
 
@@ -83,7 +126,11 @@ fn random_edit(edit rng: random.Rng) -> Edit {
 // Most steps follow the newest version, so that the maps grow.
 fn random_step(edit rng: random.Rng) -> Step {
   back = if rng.below(20) == 0 { u8(rng.below(10)) } else { 0 }
-  :single(back, random_edit(edit rng))
+  match rng.below(10) {
+    0 | 1 => :batch(back, List.filled_by(rng.below(40), _ => random_edit(edit rng)))
+    2 => :failed_batch(back, List.filled_by(rng.below(40), _ => random_edit(edit rng)))
+    else => :single(back, random_edit(edit rng))
+  }
 }
 
 // Generated lists are too short to fill a node, or to put many keys under one hash.
