@@ -55,7 +55,7 @@ pub fn Store.empty(self) -> Version<K, V> {
 pub fn Store.get(self, version: Version<K, V>, key: K) -> read V? {
   from self
 
-  @values[Int(try @find(version, @hash_of(key), key))]
+  @value_of(try @find(version, @hash_of(key), key))
 }
 
 pub fn Store.has(self, version: Version<K, V>, key: K) -> Bool { @get(version, key) is not none }
@@ -70,7 +70,7 @@ pub type Entries<K: Key + Copy + Owned, V: Owned> { store: read Store<K, V>, wal
 pub Entries<K, V> is Iterator {
   fn next(edit self) -> (read K, read V)? {
     entry = try @walk.next(@store.trie)
-    (@store.key_of(entry), @store.values[Int(entry)])
+    (@store.key_of(entry), @store.value_of(entry))
   }
 }
 
@@ -162,6 +162,83 @@ pub fn Batch.put(edit self, key: K, take value: V) fails Full {
 }
 
 pub fn Batch.remove(edit self, key: K) fails Full { @draft = @store.remove(@draft, key) }
+
+// What happened to one key. `changed` has the value before, and then the value after.
+pub type Change<K, V> = added(K, V) | changed(K, V, V) | removed(K, V)
+
+// Lists each key that differs between two versions once, in no particular order. It skips what the
+// versions share, so its time depends on the edits that separate them, and not on their size.
+//
+// V has to be a Key, since `==` isn't exact for other types: it takes -0.0 for 0.0, and ignores a
+// Map's order. For those, use `diff_by`.
+pub fn Store.diff<K: Key + Copy + Owned, V: Key + Copy + Owned>(
+  self,
+  before: Version<K, V>,
+  after: Version<K, V>,
+) -> List<Change<K, V>> {
+  @diff_by(before, after, (first, second) => first == second)
+}
+
+// Like `diff`, but `is_same` says whether a key that was written again still has the same value.
+pub fn Store.diff_by<K: Key + Copy + Owned, V: Copy + Owned>(
+  self,
+  before: Version<K, V>,
+  after: Version<K, V>,
+  is_same: fn(V, V) -> Bool,
+) -> List<Change<K, V>> {
+  var changes = List<Change<K, V>>()
+  for difference in @trie.diff(@root_of(before), @root_of(after)) {
+    // A key that's removed and put back gets a new number, and so a new path. It's then missing
+    // from both sides, and is reported at the first of those cases.
+    (first, second) = match difference {
+      :replaced(replaced, entry) => (replaced, entry)
+      :only_before(entry) => {
+        moved = @find_same_key(after, entry) else {
+          changes.push(:removed(@key_of(entry), @value_of(entry)))
+          continue
+        }
+
+        (entry, moved)
+      }
+      :only_after(entry) => {
+        if @find_same_key(before, entry) is none {
+          changes.push(:added(@key_of(entry), @value_of(entry)))
+        }
+
+        continue
+      }
+    }
+
+    if not is_same(@value_of(first), @value_of(second)) {
+      changes.push(:changed(@key_of(first), @value_of(first), @value_of(second)))
+    }
+  }
+
+  changes
+}
+
+// Makes the changes in one batch. They may come from another store, and the values that they give
+// for before aren't checked, so this can also carry a diff over to some third version.
+pub fn Store.apply<K: Key + Copy + Owned, V: Copy + Owned>(
+  edit self,
+  version: Version<K, V>,
+  changes: [Change<K, V>],
+) -> Version<K, V> fails Full {
+  @batch(version, (edit batch) => {
+    for change in changes {
+      match change {
+        :added(key, value) | :changed(key, _, value) => batch.put(key, value)
+        :removed(key, _) => batch.remove(key)
+      }
+    }
+  })
+}
+
+fn Store.find_same_key(self, version: Version<K, V>, entry: Entry) -> Entry? {
+  @find(version, @trie.hash(entry), @key_of(entry))
+}
+
+fn Store.value_of(self, entry: Entry) -> read V { @values[Int(entry)] }
 
 fn Store.key_of(self, entry: Entry) -> read K { @keys[@trie.key_number(entry)] }
 

@@ -82,6 +82,33 @@ test "a batch that fills the store leaves nothing behind" {
   expect store.get(store.put(version, 10, 10), 9) == 9
 }
 
+test "a key that's removed and put back is only reported if its value differs" {
+  var store = Store<Text, Int>.new(hash_text)
+  first = store.put(store.empty(), "x", 1)
+  without = store.remove(first, "x")
+  same = store.put(without, "x", 1)
+  other = store.put(without, "x", 2)
+  expect store.diff(first, without) == [:removed("x", 1)]
+  expect store.diff(first, same).is_empty()
+  expect store.diff(first, other) == [:changed("x", 1, 2)]
+}
+
+test "a diff of floats by their bits keeps the sign of zero, and takes a NaN for itself" {
+  var store = Store<Text, F64>.new(hash_text)
+  before = store.put(store.put(store.empty(), "zero", 0.0), "nan", F64.nan())
+  after = store.put(store.put(before, "zero", -0.0), "nan", F64.nan())
+  changes = store.diff_by(before, after, (first, second) => first.bits() == second.bits())
+  patched = store.apply(before, changes)
+  expect changes.size == 1 and store.get(patched, "zero")?.bits() == 1 << 63
+}
+
+test "a diff can be applied in a store that hashes differently" {
+  var source = Store<Int, Int>.new(hash_int), target = Store<Int, Int>.new(colliding_hash, id: 1)
+  version = numbers(edit source, 100)
+  copied = target.apply(target.empty(), source.diff(source.empty(), version))
+  expect copied.size() == 100 and 100.all_below(key => target.get(copied, key) == key)
+}
+
 fn colliding_hash(_key: Int) -> u32 { 0xdead_beef }
 
 test "a full store refuses an edit, and keeps all that it had" {

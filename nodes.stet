@@ -41,6 +41,16 @@ internal fn Nodes.slot(self, node: Node, digit: Digit) -> Slot {
 // Returns a bitmap of the digits whose slots aren't empty.
 internal fn Nodes.digits(self, node: Node) -> u16 { used_digits(@words[Int(node)]) }
 
+// Returns a bitmap of the digits at which two nodes have different slots.
+internal fn Nodes.differing_digits(self, first: Node, second: Node) -> u16 {
+  var digits = @digits(first) | @digits(second), differing = u16(0)
+  while pop_digit(edit digits) is some(digit) {
+    if @slot(first, digit) != @slot(second, digit) { differing |= u16(1) << digit }
+  }
+
+  differing
+}
+
 // If the node would hold one entry and nothing else once it had `slot` at `digit`, returns that
 // entry.
 internal fn Nodes.lone_entry_with(self, node: Node, digit: Digit, slot: Slot) -> Entry? {

@@ -142,3 +142,54 @@ internal fn Trie.abandon_batch(edit self, entry_count: Size) {
   _ = @nodes.seal_batch(nodes.empty_node)
   @paths.truncate(entry_count)
 }
+
+// How two roots differ at one path.
+internal type Difference = only_before(Entry) | only_after(Entry) | replaced(Entry, Entry)
+
+// Lists each path at which two roots have different entries. It never enters a node that both have.
+internal fn Trie.diff(self, before: Node, after: Node) -> List<Difference> {
+  var found = List<Difference>()
+  @diff_slots(:child(before), :child(after), 0, edit found)
+  found
+}
+
+fn Trie.diff_slots(self, before: Slot, after: Slot, shift: Int, edit found: List<Difference>) {
+  if before == after { return }
+
+  var digits: u16 = match (before, after) {
+    (:child(first), :child(second)) => @nodes.differing_digits(first, second)
+    (:child(_), _) | (_, :child(_)) => @digits_below(before, shift) | @digits_below(after, shift)
+    (:entry(first), :entry(second)) if @path(first) == @path(second) => {
+      return found.push(:replaced(first, second))
+    }
+    else => {
+      if before is :entry(entry) { found.push(:only_before(entry)) }
+      if after is :entry(entry) { found.push(:only_after(entry)) }
+      return
+    }
+  }
+
+  while pop_digit(edit digits) is some(digit) {
+    first = @slot_below(before, shift, digit)
+    second = @slot_below(after, shift, digit)
+    @diff_slots(first, second, shift + digit_bits, edit found)
+  }
+}
+
+// These two treat any slot as a node, so that it can be compared with a child. An entry stands for
+// a node that holds only that entry.
+fn Trie.digits_below(self, slot: Slot, shift: Int) -> u16 {
+  match slot {
+    :empty => 0
+    :entry(entry) => u16(1) << digit_at(@path(entry), shift)
+    :child(node) => @nodes.digits(node)
+  }
+}
+
+fn Trie.slot_below(self, slot: Slot, shift: Int, digit: Digit) -> Slot {
+  match slot {
+    :empty => :empty
+    :entry(entry) => if digit_at(@path(entry), shift) == digit { slot } else { :empty }
+    :child(node) => @nodes.slot(node, digit)
+  }
+}

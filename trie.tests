@@ -88,3 +88,13 @@ test "an insert copies one node on each level, and no others" {
   _ = trie.insert(root, trie.new_entry(1234, 0))
   expect trie.word_count() - before == 3 * 17
 }
+
+test "a diff never enters a subtree that both roots share" {
+  // This child doesn't exist, so reading it would panic.
+  var trie = Trie.new()
+  before = trie.nodes.with_slot(empty_node, 3, :child(Node(0xffff_ffff)))
+  entry = trie.new_entry(4, 0)
+  after = trie.insert(before, entry)
+  expect trie.diff(before, after) == [:only_after(entry)]
+  expect trie.diff(after, before) == [:only_before(entry)]
+}

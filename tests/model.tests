@@ -1,5 +1,5 @@
 // Compares the package, as its users see it, with a plain Map that's copied for every version.
-import hamt { Batch, Store, Version }
+import hamt { Batch, Change, Store, Version }
 import random
 
 // From a good hash to the worst one.
@@ -96,24 +96,65 @@ fn edit_both(
   }
 }
 
-fn World.expect_agreement(self) {
-  for Snapshot { version, table } in @snapshots {
-    expect version.size() == table.size
-    for key in 0..@key_count { expect @store.get(version, key) == table.get(key) }
+fn World.expect_holds(self, version: Version<Int, Int>, table: Map<Int, Int>) {
+  expect version.size() == table.size
+  for key in 0..@key_count { expect @store.get(version, key) == table.get(key) }
 
-    var listed = Map<Int, Int>()
-    for (key, value) in @store.entries(version) {
-      expect not listed.has(key)
-      listed[key] = value
-    }
-
-    expect listed == table
+  var listed = Map<Int, Int>()
+  for (key, value) in @store.entries(version) {
+    expect not listed.has(key)
+    listed[key] = value
   }
+
+  expect listed == table
+}
+
+fn World.expect_agreement(self) {
+  for Snapshot { version, table } in @snapshots { @expect_holds(version, table) }
+}
+
+fn plain_diff(before: Map<Int, Int>, after: Map<Int, Int>) -> Set<Change<Int, Int>> {
+  var changes = Set<Change<Int, Int>>()
+  for key, value in before {
+    match after.get(key) {
+      none => changes.add(:removed(key, value))
+      some(later) => if later != value { changes.add(:changed(key, value, later)) }
+    }
+  }
+
+  for key, value in after {
+    if not before.has(key) { changes.add(:added(key, value)) }
+  }
+
+  changes
+}
+
+fn World.expect_exact_diff(edit self, first: Int, second: Int) {
+  (before, after) = (@snapshots[first], @snapshots[second])
+  changes = @store.diff(before.version, after.version)
+  expected = plain_diff(before.table, after.table)
+  expect changes.size == expected.size and Set.of(changes) == expected
+
+  patched = @store.apply(before.version, changes)
+  @expect_holds(patched, after.table)
 }
 
 test "every version holds what a copied table would" (hashing: Hashing, steps: List<Step>) {
   var world = World.new(hashing, 6)
   for step in steps { world.take_step(step) }
+  world.expect_agreement()
+}
+
+test "the diff of any two versions turns the first into the second" (
+  hashing: Hashing,
+  steps: List<Step>,
+) {
+  var world = World.new(hashing, 6)
+  for step in steps { world.take_step(step) }
+  for first in 0..world.snapshots.size {
+    for second in 0..world.snapshots.size { world.expect_exact_diff(first, second) }
+  }
+
   world.expect_agreement()
 }
 
@@ -134,8 +175,12 @@ fn random_step(edit rng: random.Rng) -> Step {
 }
 
 // Generated lists are too short to fill a node, or to put many keys under one hash.
-test "so does every version of a long run" (hashing: Hashing, seed: u64) {
+test "the same holds in a long run" (hashing: Hashing, seed: u64) {
   var world = World.new(hashing, 80), rng = random.new(seed)
   for _ in 0..200 { world.take_step(random_step(edit rng)) }
+  for _ in 0..40 {
+    world.expect_exact_diff(rng.below(world.snapshots.size), rng.below(world.snapshots.size))
+  }
+
   world.expect_agreement()
 }
