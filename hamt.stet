@@ -55,7 +55,7 @@ pub fn Store.empty(self) -> Version<K, V> {
 pub fn Store.get(self, version: Version<K, V>, key: K) -> read V? {
   from self
 
-  @value_of(try @find(version, @hash_of(key), key))
+  @value_of(try @entry_of(version, key))
 }
 
 pub fn Store.has(self, version: Version<K, V>, key: K) -> Bool { @get(version, key) is not none }
@@ -100,7 +100,7 @@ fn Store.add_entry(
 
 // Returns a version like this one, but without `key`. If the key isn't there, that's this version.
 pub fn Store.remove(edit self, version: Version<K, V>, key: K) -> Version<K, V> fails Full {
-  entry = @find(version, @hash_of(key), key) else return version
+  entry = @entry_of(version, key) else return version
   if not @trie.has_room(@capacity) { fail Full {} }
 
   Version { ..version, root: @trie.remove(version.root, entry), key_count: version.key_count - 1 }
@@ -232,6 +232,10 @@ pub fn Store.apply<K: Key + Copy + Owned, V: Copy + Owned>(
       }
     }
   })
+}
+
+internal fn Store.entry_of(self, version: Version<K, V>, key: K) -> Entry? {
+  @find(version, @hash_of(key), key)
 }
 
 fn Store.find_same_key(self, version: Version<K, V>, entry: Entry) -> Entry? {
