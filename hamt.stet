@@ -47,6 +47,9 @@ pub fn hash_int(key: Int) -> u32 { u32.wrap(splitmix.mix(u64.wrap(key))) }
 
 pub fn hash_text(key: Str) -> u32 { xxh.xxh32(key) }
 
+// The bytes that all versions use together, apart from their keys and values and any spare room.
+pub fn Store.trie_bytes(self) -> Int { @trie.byte_count() }
+
 // The version that has no keys.
 pub fn Store.empty(self) -> Version<K, V> {
   Version { store_id: @id, root: nodes.empty_node, key_count: 0 }

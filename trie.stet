@@ -19,6 +19,8 @@ internal fn Trie.new() -> Trie { Trie { nodes: Nodes.new(), paths: [] } }
 
 internal fn Trie.word_count(self) -> Size { @nodes.word_count() }
 
+internal fn Trie.byte_count(self) -> Int { 4 * @word_count() + 8 * @paths.size }
+
 // Whether the numbers of all words and entries would still be below `capacity` after any one edit.
 internal fn Trie.has_room(self, capacity: Size) -> Bool {
   @word_count() + max_edit_words <= capacity and @paths.size + 1 < capacity
