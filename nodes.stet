@@ -43,9 +43,33 @@ internal fn Nodes.digits(self, node: Node) -> u16 { used_digits(@words[Int(node)
 
 // Returns a bitmap of the digits at which two nodes have different slots.
 internal fn Nodes.differing_digits(self, first: Node, second: Node) -> u16 {
+  header = @words[Int(first)]
+  if header == @words[Int(second)] {
+    size = node_size(header)
+    return differing_words(
+      used_digits(header),
+      @words[Int(first) + 1..Int(first) + size],
+      @words[Int(second) + 1..Int(second) + size],
+    )
+  }
+
   var digits = @digits(first) | @digits(second), differing = u16(0)
   while pop_digit(edit digits) is some(digit) {
     if @slot(first, digit) != @slot(second, digit) { differing |= u16(1) << digit }
+  }
+
+  differing
+}
+
+// The usual case of that: both nodes have the same bitmaps, so their slots line up.
+fn differing_words(digits: u16, first: [u32], second: [u32]) -> u16 {
+  require first.size == second.size
+
+  var rest = digits, differing = u16(0)
+  for at, word in first {
+    lowest = rest & (0 -% rest)
+    differing |= lowest * u16(word != second[at])
+    rest ^= lowest
   }
 
   differing

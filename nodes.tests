@@ -30,3 +30,27 @@ test "a node takes one word, and one more for each slot in use" {
   expect nodes.word_count() - before == 16
   expect slots_of(nodes, node).count(slot => slot is :empty) == 1
 }
+
+test "two nodes differ at the digits where their slots do" (
+  common: List<(Digit, Slot)>,
+  extra: List<(Digit, Slot)>,
+) {
+  var nodes = Nodes.new(), first = empty_node
+  for (digit, slot) in common { first = nodes.with_slot(first, digit, slot) }
+
+  // The second has other slots, and the third has the same bitmaps as the first.
+  var second = first, third = first
+  for (digit, slot) in extra {
+    second = nodes.with_slot(second, digit, slot)
+    if nodes.slot(third, digit) is :entry(_) {
+      third = nodes.with_slot(third, digit, :entry(Entry(u32(digit))))
+    }
+  }
+
+  for other in [second, third] {
+    differing = nodes.differing_digits(first, other)
+    for digit in 0..16 {
+      expect has_digit(differing, digit) == (nodes.slot(first, digit) != nodes.slot(other, digit))
+    }
+  }
+}
