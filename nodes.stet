@@ -9,8 +9,10 @@
 
 internal const digit_bits = 4
 internal const max_node_words = 17
+internal const max_levels = 16
 
 internal type Digit = Int where 0 <= it < 16
+type Levels = Int where 0 <= it <= max_levels
 
 // The position of a node's header. Versions share a subtree exactly when they have the same Node.
 internal type Node = distinct u32
@@ -135,11 +137,14 @@ internal fn Nodes.open_batch(edit self) {
 internal fn Nodes.seal_batch(edit self, root: Node) -> Node {
   first = @batch_start.take() else panic("a batch is open")
   var fresh = @words.split_off(first)
-  pack(edit @words, edit fresh, first, root)
+  pack(edit @words, edit fresh, first, root, max_levels)
 }
 
-// Appends a fresh node to `words`, after its fresh children. `fresh` used to begin at `first`.
-fn pack(edit words: List<u32>, edit fresh: [u32], first: Size, node: Node) -> Node {
+// Appends a fresh node to `words`, after its fresh children. `fresh` used to begin at `first`, and
+// the subtree is at most `levels` deep.
+fn pack(edit words: List<u32>, edit fresh: [u32], first: Size, node: Node, levels: Levels) -> Node {
+  decreases levels
+
   if Int(node) < first { return node }
 
   start = Int(node) - first
@@ -148,7 +153,9 @@ fn pack(edit words: List<u32>, edit fresh: [u32], first: Size, node: Node) -> No
   while pop_digit(edit digits) is some(digit) {
     at = start + slot_offset(header, digit)
     child = Node(fresh[at])
-    if Int(child) >= first { fresh[at] = u32(pack(edit words, edit fresh, first, child)) }
+    if Int(child) >= first {
+      fresh[at] = u32(pack(edit words, edit fresh, first, child, levels - 1))
+    }
   }
 
   packed = Node(u32(words.size))

@@ -8,9 +8,13 @@
 import ./nodes { Digit, Entry, Node, Nodes, Slot, digit_bits, pop_digit }
 
 const hash_bits = 32
+const path_bits = 64
 
 // An edit makes at most one node for each digit of a path.
-const max_edit_words = 64 / digit_bits * nodes.max_node_words
+const max_edit_words = nodes.max_levels * nodes.max_node_words
+
+// How many bits of a path lie above a node.
+type Shift = Int where 0 <= it <= path_bits
 
 // `paths` has the path of each Entry.
 internal type Trie { nodes: Nodes, paths: List<u64> }
@@ -32,7 +36,7 @@ internal fn Trie.key_number(self, entry: Entry) -> u32 { u32(@path(entry) >> has
 
 fn Trie.path(self, entry: Entry) -> u64 { @paths[Int(entry)] }
 
-fn digit_at(path: u64, shift: Int) -> Digit { Int((path >> shift) & 15) }
+fn digit_at(path: u64, shift: Shift) -> Digit { Int((path >> shift) & 15) }
 
 // Makes an entry that isn't under any root yet. Entries are numbered from 0.
 internal fn Trie.new_entry(edit self, hash: u32, key_number: u32) -> Entry {
@@ -89,7 +93,9 @@ internal fn Trie.insert(edit self, root: Node, entry: Entry) -> Node {
   @insert_below(root, 0, entry)
 }
 
-fn Trie.insert_below(edit self, node: Node, shift: Int, entry: Entry) -> Node {
+fn Trie.insert_below(edit self, node: Node, shift: Shift, entry: Entry) -> Node {
+  decreases path_bits - shift
+
   digit = digit_at(@path(entry), shift)
   slot: Slot = match @nodes.slot(node, digit) {
     :child(child) => :child(@insert_below(child, shift + digit_bits, entry))
@@ -103,7 +109,9 @@ fn Trie.insert_below(edit self, node: Node, shift: Int, entry: Entry) -> Node {
 }
 
 // Makes the subtree for two entries whose paths agree before `shift`, but aren't the same.
-fn Trie.branch(edit self, shift: Int, first: Entry, second: Entry) -> Node {
+fn Trie.branch(edit self, shift: Shift, first: Entry, second: Entry) -> Node {
+  decreases path_bits - shift
+
   first_digit = digit_at(@path(first), shift)
   second_digit = digit_at(@path(second), shift)
   if first_digit != second_digit { return @nodes.pair(first_digit, first, second_digit, second) }
@@ -120,7 +128,9 @@ internal fn Trie.remove(edit self, root: Node, entry: Entry) -> Node {
 
 // Returns what's left of a slot without `entry`. A child that's down to one entry is folded into
 // that entry, so only a root ever holds fewer than two keys.
-fn Trie.slot_without(edit self, slot: Slot, shift: Int, entry: Entry) -> Slot {
+fn Trie.slot_without(edit self, slot: Slot, shift: Shift, entry: Entry) -> Slot {
+  decreases path_bits - shift
+
   :child(node) = slot else {
     if slot != :entry(entry) { panic("the entry to remove is at the end of its path") }
     return :empty
@@ -155,7 +165,9 @@ internal fn Trie.diff(self, before: Node, after: Node) -> List<Difference> {
   found
 }
 
-fn Trie.diff_slots(self, before: Slot, after: Slot, shift: Int, edit found: List<Difference>) {
+fn Trie.diff_slots(self, before: Slot, after: Slot, shift: Shift, edit found: List<Difference>) {
+  decreases path_bits - shift
+
   if before == after { return }
 
   var digits: u16 = match (before, after) {
@@ -180,7 +192,7 @@ fn Trie.diff_slots(self, before: Slot, after: Slot, shift: Int, edit found: List
 
 // These two treat any slot as a node, so that it can be compared with a child. An entry stands for
 // a node that holds only that entry.
-fn Trie.digits_below(self, slot: Slot, shift: Int) -> u16 {
+fn Trie.digits_below(self, slot: Slot, shift: Shift) -> u16 {
   match slot {
     :empty => 0
     :entry(entry) => u16(1) << digit_at(@path(entry), shift)
@@ -188,7 +200,7 @@ fn Trie.digits_below(self, slot: Slot, shift: Int) -> u16 {
   }
 }
 
-fn Trie.slot_below(self, slot: Slot, shift: Int, digit: Digit) -> Slot {
+fn Trie.slot_below(self, slot: Slot, shift: Shift, digit: Digit) -> Slot {
   match slot {
     :empty => :empty
     :entry(entry) => if digit_at(@path(entry), shift) == digit { slot } else { :empty }

@@ -98,3 +98,18 @@ test "a diff never enters a subtree that both roots share" {
   expect trie.diff(before, after) == [:only_after(entry)]
   expect trie.diff(after, before) == [:only_before(entry)]
 }
+
+test "a batch and a diff reach the deepest level" {
+  var trie = Trie.new()
+  first = trie.new_entry(5, 0)
+  before = trie.insert(empty_node, first)
+
+  trie.open_batch()
+  second = trie.new_entry(5, 0x1000_0000)
+  after = trie.seal_batch(trie.insert(before, second))
+  expect count_folded(trie, after) == 2 and trie.diff(before, after) == [:only_after(second)]
+
+  third = trie.new_entry(5, 0)
+  rewritten = trie.insert(after, third)
+  expect trie.diff(after, rewritten) == [:replaced(first, third)]
+}
