@@ -15,10 +15,14 @@ pub unique type Store<K: Key + Copy + Owned, V: Owned> {
   id: u32,
   hash_of: fn(K) -> u32,
   trie: Trie,
-  keys: List<K> = [],        // By key number. A key isn't stored again when its value changes.
-  values: List<V> = [],      // By Entry.
+  keys: List<K> = [],    // By key number. A key isn't stored again when its value changes.
+  values: List<V> = [],  // By Entry.
+  batch_start: BatchStart? = none,
   capacity: Size = 1 << 32,  // Nodes and entries have 32-bit numbers. Only tests lower this.
 }
+
+// What the store held when the open batch began. All that's been added since is the batch's own.
+data BatchStart { key_count: Size, entry_count: Size }
 
 // One version of a map, which never changes. Use it only with the store that it came from.
 pub type Version<K, V> { store_id: u32, root: Node, key_count: u32 }
@@ -81,18 +85,12 @@ pub Entries<K, V> is Iterator {
 pub fn Store.put(edit self, version: Version<K, V>, key: K, take value: V) -> Version<K, V>
     fails Full {
   hash = @hash_of(key)
-  @add_entry(version, hash, key, value, @find(version, hash, key))
-}
+  replaced = @find(version, hash, key)
+  if replaced is some(entry) and @batch_start is some(start) and Int(entry) >= start.entry_count {
+    @values[Int(entry)] = value  // The open batch made this entry, so no other version has it.
+    return version
+  }
 
-// `replaced` is the entry that the key has in this version.
-fn Store.add_entry(
-  edit self,
-  version: Version<K, V>,
-  hash: u32,
-  key: K,
-  take value: V,
-  replaced: Entry?,
-) -> Version<K, V> {
   if not @trie.has_room(@capacity) { fail Full {} }
 
   key_number = if replaced is some(entry) { @trie.key_number(entry) } else { @add_key(key) }
@@ -119,30 +117,40 @@ pub fn Store.batch<K: Key + Copy + Owned, V: Owned, E>(
   change: fn(edit Batch<K, V>) fails E,
 ) -> Version<K, V> fails E {
   _ = @root_of(version)
-  (stored_keys, sealed_entries) = (@keys.size, @values.size)
-  @trie.open_batch()
+  @open_batch()
 
   // The batch holds the store meanwhile, so nothing else can get a version with fresh nodes.
   stand_in = Store<K, V>.new(@hash_of)
-  var batch = Batch { store: replace(edit self, stand_in), draft: version, sealed_entries }
+  var batch = Batch { store: replace(edit self, stand_in), draft: version }
   change(edit batch) catch failure {
     swap(edit self, edit batch.store)
-    @trie.abandon_batch(sealed_entries)
-    @keys.truncate(stored_keys)
-    @values.truncate(sealed_entries)
+    @abandon_batch()
     fail failure
   }
 
   swap(edit self, edit batch.store)
-  Version { ..batch.draft, root: @trie.seal_batch(batch.draft.root) }
+  @seal_batch(batch.draft)
 }
 
-// A version that's still being edited. The entries from `sealed_entries` on are its own.
-pub unique type Batch<K: Key + Copy + Owned, V: Owned> {
-  store: Store<K, V>,
-  draft: Version<K, V>,
-  sealed_entries: Size,
+fn Store.open_batch(edit self) {
+  @trie.open_batch()
+  @batch_start = BatchStart { key_count: @keys.size, entry_count: @values.size }
 }
+
+fn Store.seal_batch(edit self, draft: Version<K, V>) -> Version<K, V> {
+  @batch_start = none
+  Version { ..draft, root: @trie.seal_batch(draft.root) }
+}
+
+fn Store.abandon_batch(edit self) {
+  start = @batch_start.take() else panic("a batch is open")
+  @trie.abandon_batch(start.entry_count)
+  @keys.truncate(start.key_count)
+  @values.truncate(start.entry_count)
+}
+
+// A version that's still being edited.
+pub unique type Batch<K: Key + Copy + Owned, V: Owned> { store: Store<K, V>, draft: Version<K, V> }
 
 pub fn Batch.size(self) -> Size { @draft.size() }
 
@@ -155,13 +163,7 @@ pub fn Batch.get(self, key: K) -> read V? {
 pub fn Batch.has(self, key: K) -> Bool { @store.has(@draft, key) }
 
 pub fn Batch.put(edit self, key: K, take value: V) fails Full {
-  hash = @store.hash_of(key)
-  replaced = @store.find(@draft, hash, key)
-  if replaced is some(entry) and Int(entry) >= @sealed_entries {
-    @store.values[Int(entry)] = value
-  } else {
-    @draft = @store.add_entry(@draft, hash, key, value, replaced)
-  }
+  @draft = @store.put(@draft, key, value)
 }
 
 pub fn Batch.remove(edit self, key: K) fails Full { @draft = @store.remove(@draft, key) }
