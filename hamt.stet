@@ -20,6 +20,11 @@ pub unique type Store<K: Key + Copy + Owned, V: Owned> {
   batch_start: BatchStart? = none,
   capacity: Size = 1 << 32,  // Nodes and entries have 32-bit numbers. Only tests lower this.
 }
+  claim @trie.entry_count() == @values.size
+  claim @sealed_keys() <= @keys.size and @sealed_entries() <= @values.size
+
+  // The two that are left out change a store only by calling the others.
+  claim every method except [batch, apply] { @keeps(old self) }
 
 // What the store held when the open batch began. All that's been added since is the batch's own.
 data BatchStart { key_count: Size, entry_count: Size }
@@ -84,6 +89,8 @@ pub Entries<K, V> is Iterator {
 // Returns a version like this one, but in which `key` has `value`.
 pub fn Store.put(edit self, version: Version<K, V>, key: K, take value: V) -> Version<K, V>
     fails Full {
+  claim if fails { identical(self, old self) }
+
   hash = @hash_of(key)
   replaced = @find(version, hash, key)
   if replaced is some(entry) and @batch_start is some(start) and Int(entry) >= start.entry_count {
@@ -101,6 +108,8 @@ pub fn Store.put(edit self, version: Version<K, V>, key: K, take value: V) -> Ve
 
 // Returns a version like this one, but without `key`. If the key isn't there, that's this version.
 pub fn Store.remove(edit self, version: Version<K, V>, key: K) -> Version<K, V> fails Full {
+  claim if fails { identical(self, old self) }
+
   entry = @entry_of(version, key) else return version
   if not @trie.has_room(@capacity) { fail Full {} }
 
@@ -263,4 +272,19 @@ fn Store.find(self, version: Version<K, V>, hash: u32, key: K) -> Entry? {
 fn Store.root_of(self, version: Version<K, V>) -> Node {
   if version.store_id != @id { panic("this version belongs to another store") }
   version.root
+}
+
+// The store's claims are written in terms of these.
+
+spec fn Store.sealed_keys(self) -> Int { @batch_start?.key_count else @keys.size }
+
+spec fn Store.sealed_entries(self) -> Int { @batch_start?.entry_count else @values.size }
+
+// Every node, key and value that was sealed in `earlier` is still sealed, and is the same.
+spec fn Store.keeps(self, earlier: Store<K, V>) -> Bool {
+  @trie.keeps(earlier.trie, earlier.sealed_entries())
+    and earlier.sealed_keys() <= @sealed_keys()
+    and earlier.sealed_entries() <= @sealed_entries()
+    and (every at in 0..earlier.sealed_keys() { identical(@keys[at], earlier.keys[at]) })
+    and every at in 0..earlier.sealed_entries() { identical(@values[at], earlier.values[at]) }
 }

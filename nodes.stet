@@ -27,6 +27,16 @@ internal const empty_node = Node(0)
 // While a batch is open, the nodes from `batch_start` on are fresh. Each has room for all of its
 // slots, and is changed in place. Every other node is sealed.
 internal type Nodes { words: List<u32>, batch_start: Size? = none }
+  claim @sealed_size() <= @words.size
+  claim every method except [add_copy, finish_node] { @keeps(old self) }
+
+spec fn Nodes.sealed_size(self) -> Int { @batch_start else @words.size }
+
+// Every word that was sealed in `earlier` is still sealed, and is the same.
+internal spec fn Nodes.keeps(self, earlier: Nodes) -> Bool {
+  earlier.sealed_size() <= @sealed_size()
+    and every at in 0..earlier.sealed_size() { @words[at] == earlier.words[at] }
+}
 
 internal fn Nodes.new() -> Nodes { Nodes { words: [0] } }
 
@@ -143,6 +153,7 @@ internal fn Nodes.seal_batch(edit self, root: Node) -> Node {
 // Appends a fresh node to `words`, after its fresh children. `fresh` used to begin at `first`, and
 // the subtree is at most `levels` deep.
 fn pack(edit words: List<u32>, edit fresh: [u32], first: Size, node: Node, levels: Levels) -> Node {
+  claim words.size >= (old words).size and every at, word in old words { words[at] == word }
   decreases levels
 
   if Int(node) < first { return node }

@@ -18,6 +18,16 @@ type Shift = Int where 0 <= it <= path_bits
 
 // `paths` has the path of each Entry.
 internal type Trie { nodes: Nodes, paths: List<u64> }
+  claim every method except [abandon_batch] { @keeps(old self, (old self).entry_count()) }
+
+internal spec fn Trie.entry_count(self) -> Int { @paths.size }
+
+// The sealed nodes of `earlier` are unchanged, and so are its first `entry_count` entries.
+internal spec fn Trie.keeps(self, earlier: Trie, entry_count: Int) -> Bool {
+  @nodes.keeps(earlier.nodes)
+    and entry_count <= min(@paths.size, earlier.paths.size)
+    and every at in 0..entry_count { @paths[at] == earlier.paths[at] }
+}
 
 internal fn Trie.new() -> Trie { Trie { nodes: Nodes.new(), paths: [] } }
 
