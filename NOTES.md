@@ -10,3 +10,11 @@
 4. A change costs about one path of memory, so a million steps with thousands of variables take seconds.
 5. A diff takes time for what differs, and not for what the two versions share.
 6. An edit or a batch that fails leaves nothing behind.
+
+## Other rules
+- A put always makes a new version and counts as a write for `last_write`, even if the key already had that value. A diff leaves such a key out.
+- Removing a key that isn't there returns the same version. In a history it still adds a step, as does a batch with no edits.
+- `apply` doesn't check a change's value from before, so a diff can be applied to any version, in any store.
+- The order of `entries` and of a diff is the same in every run, but may differ between versions with the same contents.
+- While a batch is open, its store can only be read through the batch.
+- A value that a batch puts and then removes stays in the store. One that it puts and then overwrites doesn't.

@@ -1,2 +1,81 @@
 # hamt
-A persistent hash trie for Stet, with batch edits and structural diffs. SPEC.md says what it's for.
+A map that remembers everything: a persistent hash trie for Stet, with batch edits and structural diffs. An edit copies only the path that it touches, so a time-travelling debugger can keep every variable at every step.
+
+Add it to your program with `stet add PATH/TO/THIS/FOLDER you/hamt`. It needs no grants.
+
+```stet
+import you/hamt { Store }
+
+fn main() {
+  var store = Store<Text, Int>.new(hamt.hash_text)
+  first = store.put(store.empty(), "x", 1)
+  second = store.batch(first, (edit batch) => {
+    batch.put("x", 2)
+    batch.put("y", 3)
+  })
+
+  for (name, value) in store.entries(first) { Console.print("{name} = {value}") }  // x = 1
+
+  changes = store.diff(first, second)  // :changed("x", 1, 2) and :added("y", 3)
+  patched = store.apply(first, changes)
+  Console.print("{store.diff(patched, second).is_empty()}")  // true
+}
+```
+
+demo/main.stet uses a `History` to find a bug by going back through a run. Build it with `stet build demo/main.stet -o tmp/demo`.
+
+## The calls
+A `Store` holds every version of a map. A `Version` is a 12-byte handle to one of them, and has a `size()`. Any version can be edited, and not just the newest.
+
+| On a `Store` | What it does |
+|-|-|
+| `new(hash_of, id: 0)` | Makes a store. `hash_of` is `hash_text`, `hash_int`, or your own function from a key to a u32. |
+| `empty()` | The version with no keys. |
+| `get(version, key)`, `has(version, key)` | Look up a key. |
+| `entries(version)` | Iterates over keys and values, in no particular order. |
+| `put(version, key, value)`, `remove(version, key)` | Return a new version. |
+| `batch(version, change)` | Returns one new version for many edits. The batch has `put`, `remove`, `get`, `has` and `size`. If `change` fails, nothing is kept. |
+| `diff(before, after)` | Lists each key that was added, changed or removed. |
+| `diff_by(before, after, is_same)` | The same, for values whose `==` isn't exact. For floats, pass `(a, b) => a.bits() == b.bits()`. |
+| `apply(version, changes)` | Makes a diff's changes in one batch. |
+| `trie_bytes()` | The memory that all versions use, apart from their keys and values. |
+
+A `History`, from `import you/hamt/history`, numbers the versions of one run. Step 0 is empty.
+
+| On a `History` | What it does |
+|-|-|
+| `put(key, value)`, `remove(key)`, `record(change)` | Add one step. `record` runs a batch. |
+| `last_step()`, `at(step)` | The newest step, and a step's version, to read from its `store`. |
+| `get(step, key)` | A variable's value at a step. |
+| `changes(start, end)` | The diff between two steps, forward or back. |
+| `last_write(step, key)` | The step that wrote the value which the variable has at `step`. |
+
+## Take care
+- **A version belongs to its store.** If you have several stores of one type, give each its own `id`, and a mix-up panics. With equal ids, it can give wrong answers.
+- **Memory is freed only when the store is dropped.** A store holds up to 16 GiB of nodes, and after that an edit fails with `Full`.
+- **Keys with identical hashes are searched one by one.** If other people choose your keys, hash them with a secret, as `siphash` does.
+
+## Speed
+test/million_steps.stet records a million steps of a made-up run with 5,000 variables. Build it with `stet build test/million_steps.stet -o tmp/bench`. On one x86-64 core:
+
+| Work | Time |
+|-|-|
+| Record 1,000,000 steps, which make 1.3 million changes | 0.32 s |
+| Step back through them all, by diffs | 0.34 s |
+| 1,000,000 lookups at random steps | 0.49 s |
+| 100,000 searches for a last write | 0.19 s |
+
+Each change takes 186 bytes of trie, and the whole process peaks at about 300 MB. The comments at the top of nodes.stet and trie.stet explain the layout.
+
+## What's proved, and what's tested
+These are proved, for stores of Int values with Int or Text keys:
+- No put or removal, in a batch or outside one, overwrites or drops a sealed node, key or value. Nor does opening, sealing or abandoning a batch.
+- A put or a removal that fails leaves the store exactly as it was.
+
+That's half of "a sealed version never changes". The other half, that a version reads only what's sealed, is only tested. So is all of this:
+- Every version holds what a plain copied Map would, under five hashes from a good one to a constant, with edits, batches and failed batches that branch from old versions.
+- A diff lists exactly the keys that differ, applying it gives the second version, and it never enters a shared subtree.
+- Lone entries are folded upward, a batch edits its own nodes in place, and a failed batch leaves nothing behind.
+- A history's answers agree with plain tables, and a million steps stay under 220 bytes of trie for each change.
+
+Indexes, a step's range and a version's store id are checked at run time.
