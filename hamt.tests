@@ -138,3 +138,11 @@ test "a version from a store with another id is refused" {
   expect read_from_store(1) == 10
   expect tasks.isolated(() => read_from_store(2)) fails tasks.StopReport { .. }
 }
+
+test "changing one of 4,096 keys adds three full nodes and one entry" {
+  var store = Store<Int, Int>.new(identity_hash)
+  version = numbers(edit store, 4096)
+  before = store.trie_bytes()
+  _ = store.put(version, 1234, 0)
+  expect store.trie_bytes() - before == 3 * 68 + 8
+}
