@@ -5,6 +5,7 @@ pub module
 
 import splitmix
 import xxh
+import ./keys { Keys }
 import ./nodes { Entry, Node }
 import ./trie { Trie, Walk }
 
@@ -15,13 +16,13 @@ pub unique type Store<K: Key + Copy + Owned, V: Owned> {
   id: u32,
   hash_of: fn(K) -> u32,
   trie: Trie,
-  keys: List<K> = [],    // By key number. A key isn't stored again when its value changes.
+  keys: Keys<K>,
   values: List<V> = [],  // By Entry.
   batch_start: BatchStart? = none,
   capacity: Size = 1 << 32,  // Nodes and entries have 32-bit numbers. Only tests lower this.
 }
-  claim @trie.entry_count() == @values.size
-  claim @sealed_keys() <= @keys.size and @sealed_entries() <= @values.size
+  tested claim @trie.entry_count() == @values.size
+  tested claim @sealed_keys() <= @keys.size() and @sealed_entries() <= @values.size
 
   // The two that are left out change a store only by calling the others.
   claim every method except [batch, apply] { @keeps(old self) }
@@ -47,7 +48,7 @@ Full is Shown {
 // If you have several stores of the same type, give each its own `id`. Using a version with the
 // wrong store then panics, where it could otherwise give wrong answers.
 pub fn Store.new(take hash_of: fn(K) -> u32, id: u32 = 0) -> Store<K, V> {
-  Store { id, hash_of, trie: Trie.new() }
+  Store { id, hash_of, trie: Trie.new(), keys: Keys.new() }
 }
 
 // Hashes for the usual keys. They're the same in every run, so someone could choose keys that
@@ -89,10 +90,12 @@ pub Entries<K, V> is Iterator {
 // Returns a version like this one, but in which `key` has `value`.
 pub fn Store.put(edit self, version: Version<K, V>, key: K, take value: V) -> Version<K, V>
     fails Full {
-  claim if fails { identical(self, old self) }
+  tested claim if fails { identical(self, old self) }
 
   hash = @hash_of(key)
-  replaced = @find(version, hash, key)
+  root = @root_of(version)
+  known = @keys.number_of(key, hash)
+  replaced = if known is some(number) { @trie.find(root, hash, number) } else { none }
   if replaced is some(entry) and @batch_start is some(start) and Int(entry) >= start.entry_count {
     @values[Int(entry)] = value  // The open batch made this entry, so no other version has it.
     return version
@@ -100,15 +103,15 @@ pub fn Store.put(edit self, version: Version<K, V>, key: K, take value: V) -> Ve
 
   if not @trie.has_room(@capacity) { fail Full {} }
 
-  key_number = if replaced is some(entry) { @trie.key_number(entry) } else { @add_key(key) }
+  key_number = known else @keys.add(key, hash)
   @values.push(value)
-  root = @trie.insert(version.root, @trie.new_entry(hash, key_number))
-  Version { ..version, root, key_count: version.key_count + u32(replaced is none) }
+  new_root = @trie.insert(root, @trie.new_entry(hash, key_number))
+  Version { ..version, root: new_root, key_count: version.key_count + u32(replaced is none) }
 }
 
 // Returns a version like this one, but without `key`. If the key isn't there, that's this version.
 pub fn Store.remove(edit self, version: Version<K, V>, key: K) -> Version<K, V> fails Full {
-  claim if fails { identical(self, old self) }
+  tested claim if fails { identical(self, old self) }
 
   entry = @entry_of(version, key) else return version
   if not @trie.has_room(@capacity) { fail Full {} }
@@ -143,7 +146,7 @@ pub fn Store.batch<K: Key + Copy + Owned, V: Owned, E>(
 
 fn Store.open_batch(edit self) {
   @trie.open_batch()
-  @batch_start = BatchStart { key_count: @keys.size, entry_count: @values.size }
+  @batch_start = BatchStart { key_count: @keys.size(), entry_count: @values.size }
 }
 
 fn Store.seal_batch(edit self, draft: Version<K, V>) -> Version<K, V> {
@@ -202,29 +205,12 @@ pub fn Store.diff_by<K: Key + Copy + Owned, V: Copy + Owned>(
 ) -> List<Change<K, V>> {
   var changes = List<Change<K, V>>()
   for difference in @trie.diff(@root_of(before), @root_of(after)) {
-    // A key that's removed and put back gets a new number, and so a new path. It's then missing
-    // from both sides, and is reported at the first of those cases.
-    (first, second) = match difference {
-      :replaced(replaced, entry) => (replaced, entry)
-      :only_before(entry) => {
-        moved = @find_same_key(after, entry) else {
-          changes.push(:removed(@key_of(entry), @value_of(entry)))
-          continue
-        }
-
-        (entry, moved)
+    match difference {
+      :only_before(entry) => changes.push(:removed(@key_of(entry), @value_of(entry)))
+      :only_after(entry) => changes.push(:added(@key_of(entry), @value_of(entry)))
+      :replaced(first, second) => if not is_same(@value_of(first), @value_of(second)) {
+        changes.push(:changed(@key_of(first), @value_of(first), @value_of(second)))
       }
-      :only_after(entry) => {
-        if @find_same_key(before, entry) is none {
-          changes.push(:added(@key_of(entry), @value_of(entry)))
-        }
-
-        continue
-      }
-    }
-
-    if not is_same(@value_of(first), @value_of(second)) {
-      changes.push(:changed(@key_of(first), @value_of(first), @value_of(second)))
     }
   }
 
@@ -249,25 +235,14 @@ pub fn Store.apply<K: Key + Copy + Owned, V: Copy + Owned>(
 }
 
 internal fn Store.entry_of(self, version: Version<K, V>, key: K) -> Entry? {
-  @find(version, @hash_of(key), key)
-}
-
-fn Store.find_same_key(self, version: Version<K, V>, entry: Entry) -> Entry? {
-  @find(version, @trie.hash(entry), @key_of(entry))
+  root = @root_of(version)
+  hash = @hash_of(key)
+  @trie.find(root, hash, try @keys.number_of(key, hash))
 }
 
 fn Store.value_of(self, entry: Entry) -> read V { @values[Int(entry)] }
 
-fn Store.key_of(self, entry: Entry) -> read K { @keys[@trie.key_number(entry)] }
-
-fn Store.add_key(edit self, key: K) -> u32 {
-  @keys.push(key)
-  u32(@keys.size - 1)
-}
-
-fn Store.find(self, version: Version<K, V>, hash: u32, key: K) -> Entry? {
-  @trie.find(@root_of(version), hash, number => @keys[number] == key)
-}
+fn Store.key_of(self, entry: Entry) -> read K { @keys.by_number[@trie.key_number(entry)] }
 
 fn Store.root_of(self, version: Version<K, V>) -> Node {
   if version.store_id != @id { panic("this version belongs to another store") }
@@ -276,7 +251,7 @@ fn Store.root_of(self, version: Version<K, V>) -> Node {
 
 // The store's claims are written in terms of these.
 
-spec fn Store.sealed_keys(self) -> Int { @batch_start?.key_count else @keys.size }
+spec fn Store.sealed_keys(self) -> Int { @batch_start?.key_count else @keys.size() }
 
 spec fn Store.sealed_entries(self) -> Int { @batch_start?.entry_count else @values.size }
 
@@ -285,6 +260,8 @@ spec fn Store.keeps(self, earlier: Store<K, V>) -> Bool {
   @trie.keeps(earlier.trie, earlier.sealed_entries())
     and earlier.sealed_keys() <= @sealed_keys()
     and earlier.sealed_entries() <= @sealed_entries()
-    and (every at in 0..earlier.sealed_keys() { identical(@keys[at], earlier.keys[at]) })
+    and (every at in 0..earlier.sealed_keys() {
+      identical(@keys.by_number[at], earlier.keys.by_number[at])
+    })
     and every at in 0..earlier.sealed_entries() { identical(@values[at], earlier.values[at]) }
 }

@@ -20,10 +20,11 @@ test "a loop visits each key with its value" {
   expect lines.sorted() == ["a=aa", "c=cc"]
 }
 
-test "a key is stored once, however often its value changes" {
+test "a key is stored once, however often it's changed or removed" {
   var store = Store<Text, Int>.new(hash_text), version = store.empty()
   for n in 0..100 { version = store.put(version, "counter", n) }
-  expect store.keys == ["counter"]
+  _ = store.put(store.remove(version, "counter"), "counter", 0)
+  expect store.keys.by_number == ["counter"]
 }
 
 test "removing a key that isn't there costs nothing" {
@@ -76,9 +77,9 @@ test "a batch that fills the store leaves nothing behind" {
   var store = Store<Int, Int>.new(hash_int)
   store.capacity = 2000
   version = numbers(edit store, 10)
-  before = (copy store.trie, copy store.keys, copy store.values)
+  before = (copy store.trie, copy store.keys.by_number, copy store.values)
   expect numbers(edit store, 5000) fails Full {}
-  expect (store.trie, store.keys, store.values) == before
+  expect (store.trie, store.keys.by_number, store.values) == before
   expect store.get(store.put(version, 10, 10), 9) == 9
 }
 

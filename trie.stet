@@ -2,8 +2,7 @@
 //
 // An entry's place is given by a 64-bit path, which is read four bits at a time from the low end.
 // The low half is the key's hash, and the high half is the key's number. So keys with identical
-// hashes still have different paths, and need no special kind of node. Only a lookup has to know
-// about them, since it has a hash but no number, and so searches all that's below the hash's end.
+// hashes still have different paths, and need no special kind of node.
 
 import ./nodes { Digit, Entry, Node, Nodes, Slot, digit_bits, pop_digit }
 
@@ -40,39 +39,33 @@ internal fn Trie.has_room(self, capacity: Size) -> Bool {
   @word_count() + max_edit_words <= capacity and @paths.size + 1 < capacity
 }
 
-internal fn Trie.hash(self, entry: Entry) -> u32 { u32.wrap(@path(entry)) }
-
 internal fn Trie.key_number(self, entry: Entry) -> u32 { u32(@path(entry) >> hash_bits) }
 
 fn Trie.path(self, entry: Entry) -> u64 { @paths[Int(entry)] }
+
+fn path_of(hash: u32, key_number: u32) -> u64 { (u64(key_number) << hash_bits) | hash }
 
 fn digit_at(path: u64, shift: Shift) -> Digit { Int((path >> shift) & 15) }
 
 // Makes an entry that isn't under any root yet. Entries are numbered from 0.
 internal fn Trie.new_entry(edit self, hash: u32, key_number: u32) -> Entry {
-  @paths.push((u64(key_number) << hash_bits) | hash)
+  @paths.push(path_of(hash, key_number))
   Entry(u32(@paths.size - 1))
 }
 
-// Returns the entry that has this hash and a key whose number passes `is_key`.
-internal fn Trie.find(self, root: Node, hash: u32, is_key: fn(u32) -> Bool) -> Entry? {
-  var node = root
-  for shift in 0..hash_bits by digit_bits {
-    match @nodes.slot(node, digit_at(hash, shift)) {
+// Returns the entry of the key that has this hash and number.
+internal fn Trie.find(self, root: Node, hash: u32, key_number: u32) -> Entry? {
+  path = path_of(hash, key_number)
+  var node = root, shift: Shift = 0
+  loop {
+    match @nodes.slot(node, digit_at(path, shift)) {
       :empty => return none
-      :entry(entry) => {
-        return if @hash(entry) == hash and is_key(@key_number(entry)) { entry } else { none }
-      }
+      :entry(entry) => return if @path(entry) == path { entry } else { none }
       :child(child) => node = child
     }
-  }
 
-  var walk = @walk(node)
-  while walk.next(self) is some(entry) {
-    if is_key(@key_number(entry)) { return entry }
+    shift += digit_bits
   }
-
-  none
 }
 
 // A visit to every entry under a node. `digits` are the slots of `node` that are still to come, and

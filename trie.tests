@@ -14,9 +14,7 @@ fn TestKey.hash(self) -> u32 { hashes[@hash_index] }
 
 fn TestKey.number(self) -> u32 { numbers[@number_index] }
 
-fn Trie.find_key(self, root: Node, key: TestKey) -> Entry? {
-  @find(root, key.hash(), number => number == key.number())
-}
+fn Trie.find_key(self, root: Node, key: TestKey) -> Entry? { @find(root, key.hash(), key.number()) }
 
 fn expect_contents(trie: Trie, root: Node, model: Map<TestKey, Entry>) {
   for hash_index in 0..8 {

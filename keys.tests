@@ -1,0 +1,37 @@
+// Many keys share each hash, so that searches pass over other keys.
+fn crowded_hash(key: u8) -> u32 { u32(key % 5) }
+
+type Step = add(u8) | forget(u8)
+
+test "keys are numbered as a list would number them" (steps: List<Step>) {
+  var keys = Keys<u8>.new(), model = List<u8>()
+  for step in steps {
+    match step {
+      :add(key) => if not model.has(key) {
+        expect keys.add(key, crowded_hash(key)) == model.size
+        model.push(key)
+      }
+      :forget(count) => {
+        model.truncate(max(model.size - count % 4, 0))
+        keys.truncate(model.size)
+      }
+    }
+  }
+
+  expect keys.by_number == model
+  for key in 0..=u8.max_value() {
+    expect keys.number_of(key, crowded_hash(key)).map(number => Int(number)) == model.find(key)
+  }
+}
+
+test "keys from before the table grew are still found once the later ones are forgotten" {
+  var keys = Keys<u8>.new()
+  for key in 0..u8(200) { _ = keys.add(key, crowded_hash(key)) }
+  kept = each(0, 3, 100)
+  keys.truncate(kept)
+  for key in 0..u8(200) {
+    expect keys.number_of(key, crowded_hash(key)) == if key < kept { u32(key) } else { none }
+  }
+
+  expect keys.buckets.count(bucket => bucket != 0) == kept
+}
