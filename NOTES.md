@@ -17,4 +17,4 @@
 - `apply` doesn't check a change's value from before, so a diff can be applied to any version, in any store.
 - The order of `entries` and of a diff is the same in every run, but may differ between versions with the same contents.
 - While a batch is open, its store can only be read through the batch.
-- A value that a batch puts and then removes stays in the store. One that it puts and then overwrites doesn't.
+- A value that a batch puts and then overwrites or removes doesn't stay in the store. A key stays, once, unless the batch that brought it fails.

@@ -8,6 +8,7 @@ import xxh
 import ./keys { Keys }
 import ./nodes { Entry, Node }
 import ./trie { Trie, Walk }
+import ./values { Edit, Values, absent }
 
 // Holds any number of versions of a map from K to V, and frees them all when it's dropped.
 //
@@ -17,18 +18,15 @@ pub unique type Store<K: Key + Copy + Owned, V: Owned> {
   hash_of: fn(K) -> u32,
   trie: Trie,
   keys: Keys<K>,
-  values: List<V> = [],  // By Entry.
-  batch_start: BatchStart? = none,
-  capacity: Size = 1 << 32,  // Nodes and entries have 32-bit numbers. Only tests lower this.
+  values: Values<V>,
+  batch_start: Size? = none,  // How many keys there were when the open batch began.
+  capacity: Size = 1 << 32,   // Nodes and writes have 32-bit numbers. Only tests lower this.
 }
-  tested claim @trie.entry_count() == @values.size
-  tested claim @sealed_keys() <= @keys.size() and @sealed_entries() <= @values.size
+  tested claim @values.columns.size == @keys.size()
+  tested claim @sealed_keys() <= @keys.size()
 
   // The two that are left out change a store only by calling the others.
   claim every method except [batch, apply] { @keeps(old self) }
-
-// What the store held when the open batch began. All that's been added since is the batch's own.
-data BatchStart { key_count: Size, entry_count: Size }
 
 // One version of a map, which never changes. Use it only with the store that it came from.
 pub type Version<K, V> { store_id: u32, root: Node, key_count: u32 }
@@ -48,7 +46,7 @@ Full is Shown {
 // If you have several stores of the same type, give each its own `id`. Using a version with the
 // wrong store then panics, where it could otherwise give wrong answers.
 pub fn Store.new(take hash_of: fn(K) -> u32, id: u32 = 0) -> Store<K, V> {
-  Store { id, hash_of, trie: Trie.new(), keys: Keys.new() }
+  Store { id, hash_of, trie: Trie.new(), keys: Keys.new(), values: Values.new() }
 }
 
 // Hashes for the usual keys. They're the same in every run, so someone could choose keys that
@@ -92,21 +90,27 @@ pub fn Store.put(edit self, version: Version<K, V>, key: K, take value: V) -> Ve
     fails Full {
   tested claim if fails { identical(self, old self) }
 
-  hash = @hash_of(key)
   root = @root_of(version)
-  known = @keys.number_of(key, hash)
-  replaced = if known is some(number) { @trie.find(root, hash, number) } else { none }
-  if replaced is some(entry) and @batch_start is some(start) and Int(entry) >= start.entry_count {
-    @values[Int(entry)] = value  // The open batch made this entry, so no other version has it.
-    return version
-  }
+  if not @has_room() { fail Full {} }
 
-  if not @trie.has_room(@capacity) { fail Full {} }
+  hash = @hash_of(key)
+  key_number = @keys.number_of(key, hash) else @add_key(key, hash)
+  @insert(version, root, @values.add(key_number, value)).0
+}
 
-  key_number = known else @keys.add(key, hash)
-  @values.push(value)
-  new_root = @trie.insert(root, @trie.new_entry(hash, key_number))
-  Version { ..version, root: new_root, key_count: version.key_count + u32(replaced is none) }
+// Also returns the entry that the key had before.
+fn Store.insert(
+  edit self,
+  version: Version<K, V>,
+  root: Node,
+  entry: Entry,
+) -> (Version<K, V>, Entry?) {
+  replaced = @trie.find(root, entry.key_number(), number => trie.path(@keys.hashes, number))
+  new_root = @trie.insert(root, entry, number => trie.path(@keys.hashes, number))
+  (
+    Version { ..version, root: new_root, key_count: version.key_count + u32(replaced is none) },
+    replaced,
+  )
 }
 
 // Returns a version like this one, but without `key`. If the key isn't there, that's this version.
@@ -114,9 +118,10 @@ pub fn Store.remove(edit self, version: Version<K, V>, key: K) -> Version<K, V> 
   tested claim if fails { identical(self, old self) }
 
   entry = @entry_of(version, key) else return version
-  if not @trie.has_room(@capacity) { fail Full {} }
+  if not @has_room() { fail Full {} }
 
-  Version { ..version, root: @trie.remove(version.root, entry), key_count: version.key_count - 1 }
+  root = @trie.remove(version.root, entry, number => trie.path(@keys.hashes, number))
+  Version { ..version, root, key_count: version.key_count - 1 }
 }
 
 // Lets `change` make any number of edits to a version, and returns the result as one new version.
@@ -146,7 +151,37 @@ pub fn Store.batch<K: Key + Copy + Owned, V: Owned, E>(
 
 fn Store.open_batch(edit self) {
   @trie.open_batch()
-  @batch_start = BatchStart { key_count: @keys.size(), entry_count: @values.size }
+  @values.open_batch()
+  @batch_start = @keys.size()
+}
+
+fn Store.put_in_batch(edit self, draft: Version<K, V>, key: K, take value: V) -> Version<K, V>
+    fails Full {
+  tested claim if fails { identical(self, old self) }
+
+  hash = @hash_of(key)
+  known = @keys.number_of(key, hash)
+  if known is some(number) and @values.fresh_write(number) is some(write) {
+    @values.overwrite(Entry.new(number, write), value)  // No other version has this entry.
+    return draft
+  }
+
+  if not @has_room() { fail Full {} }
+
+  key_number = known else @add_key(key, hash)
+  entry = @values.add(key_number, value)
+  (next, replaced) = @insert(draft, draft.root, entry)
+  @values.note(Edit { key_number, before: replaced?.write() else absent, after: entry.write() })
+  next
+}
+
+fn Store.remove_in_batch(edit self, draft: Version<K, V>, key: K) -> Version<K, V> fails Full {
+  tested claim if fails { identical(self, old self) }
+
+  entry = @entry_of(draft, key) else return draft
+  next = @remove(draft, key)
+  @values.note(Edit { key_number: entry.key_number(), before: entry.write(), after: absent })
+  next
 }
 
 fn Store.seal_batch(edit self, draft: Version<K, V>) -> Version<K, V> {
@@ -155,10 +190,10 @@ fn Store.seal_batch(edit self, draft: Version<K, V>) -> Version<K, V> {
 }
 
 fn Store.abandon_batch(edit self) {
-  start = @batch_start.take() else panic("a batch is open")
-  @trie.abandon_batch(start.entry_count)
-  @keys.truncate(start.key_count)
-  @values.truncate(start.entry_count)
+  key_count = @batch_start.take() else panic("a batch is open")
+  @trie.abandon_batch()
+  @keys.truncate(key_count)
+  @values.abandon_batch(key_count)
 }
 
 // A version that's still being edited.
@@ -175,10 +210,10 @@ pub fn Batch.get(self, key: K) -> read V? {
 pub fn Batch.has(self, key: K) -> Bool { @store.has(@draft, key) }
 
 pub fn Batch.put(edit self, key: K, take value: V) fails Full {
-  @draft = @store.put(@draft, key, value)
+  @draft = @store.put_in_batch(@draft, key, value)
 }
 
-pub fn Batch.remove(edit self, key: K) fails Full { @draft = @store.remove(@draft, key) }
+pub fn Batch.remove(edit self, key: K) fails Full { @draft = @store.remove_in_batch(@draft, key) }
 
 // What happened to one key. `changed` has the value before, and then the value after.
 pub type Change<K, V> = added(K, V) | changed(K, V, V) | removed(K, V)
@@ -204,7 +239,11 @@ pub fn Store.diff_by<K: Key + Copy + Owned, V: Copy + Owned>(
   is_same: fn(V, V) -> Bool,
 ) -> List<Change<K, V>> {
   var changes = List<Change<K, V>>()
-  for difference in @trie.diff(@root_of(before), @root_of(after)) {
+  for difference in @trie.diff(
+    @root_of(before),
+    @root_of(after),
+    number => trie.path(@keys.hashes, number),
+  ) {
     match difference {
       :only_before(entry) => changes.push(:removed(@key_of(entry), @value_of(entry)))
       :only_after(entry) => changes.push(:added(@key_of(entry), @value_of(entry)))
@@ -236,13 +275,23 @@ pub fn Store.apply<K: Key + Copy + Owned, V: Copy + Owned>(
 
 internal fn Store.entry_of(self, version: Version<K, V>, key: K) -> Entry? {
   root = @root_of(version)
-  hash = @hash_of(key)
-  @trie.find(root, hash, try @keys.number_of(key, hash))
+  @trie.find(
+    root,
+    try @keys.number_of(key, @hash_of(key)),
+    number => trie.path(@keys.hashes, number),
+  )
 }
 
-fn Store.value_of(self, entry: Entry) -> read V { @values[Int(entry)] }
+fn Store.value_of(self, entry: Entry) -> read V { @values.get(entry) }
 
-fn Store.key_of(self, entry: Entry) -> read K { @keys.by_number[@trie.key_number(entry)] }
+fn Store.key_of(self, entry: Entry) -> read K { @keys.by_number[entry.key_number()] }
+
+fn Store.add_key(edit self, key: K, hash: u32) -> u32 {
+  @values.add_key()
+  @keys.add(key, hash)
+}
+
+fn Store.has_room(self) -> Bool { @trie.has_room(@capacity) and @values.count + 1 < @capacity }
 
 fn Store.root_of(self, version: Version<K, V>) -> Node {
   if version.store_id != @id { panic("this version belongs to another store") }
@@ -251,17 +300,14 @@ fn Store.root_of(self, version: Version<K, V>) -> Node {
 
 // The store's claims are written in terms of these.
 
-spec fn Store.sealed_keys(self) -> Int { @batch_start?.key_count else @keys.size() }
-
-spec fn Store.sealed_entries(self) -> Int { @batch_start?.entry_count else @values.size }
+spec fn Store.sealed_keys(self) -> Int { @batch_start else @keys.size() }
 
 // Every node, key and value that was sealed in `earlier` is still sealed, and is the same.
 spec fn Store.keeps(self, earlier: Store<K, V>) -> Bool {
-  @trie.keeps(earlier.trie, earlier.sealed_entries())
+  @trie.keeps(earlier.trie)
+    and @values.keeps(@batch_start is not none, earlier.values, earlier.batch_start is not none)
     and earlier.sealed_keys() <= @sealed_keys()
-    and earlier.sealed_entries() <= @sealed_entries()
-    and (every at in 0..earlier.sealed_keys() {
+    and every at in 0..earlier.sealed_keys() {
       identical(@keys.by_number[at], earlier.keys.by_number[at])
-    })
-    and every at in 0..earlier.sealed_entries() { identical(@values[at], earlier.values[at]) }
+    }
 }

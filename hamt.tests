@@ -63,7 +63,7 @@ test "a batch changes its own nodes and values in place" {
     }
   })
 
-  expect store.values.size == 256 + 16
+  expect store.values.count == 256 + 16
   expect store.get(first, 32) == 32 and store.get(second, 32) == 99
 }
 
@@ -73,13 +73,17 @@ test "a batch that edits nothing returns the version that it was given" {
   expect store.batch(version, (edit batch) => batch.remove(10)) == version
 }
 
+fn all_values(store: Store<Int, Int>) -> (Int, List<List<Int>>) {
+  (store.values.count, store.values.columns.map(column => column.writes))
+}
+
 test "a batch that fills the store leaves nothing behind" {
   var store = Store<Int, Int>.new(hash_int)
   store.capacity = 2000
   version = numbers(edit store, 10)
-  before = (copy store.trie, copy store.keys.by_number, copy store.values)
+  before = (copy store.trie, copy store.keys.by_number, all_values(store))
   expect numbers(edit store, 5000) fails Full {}
-  expect (store.trie, store.keys.by_number, store.values) == before
+  expect (store.trie, store.keys.by_number, all_values(store)) == before
   expect store.get(store.put(version, 10, 10), 9) == 9
 }
 
@@ -123,7 +127,7 @@ test "a full store refuses an edit, and keeps all that it had" {
   expect store.put(version, 0, 1) fails Full {}
   expect store.remove(version, 0) fails Full {}
   expect store.trie.word_count() == word_count and 700 < word_count <= 1000
-  expect store.values.size == version.size()
+  expect store.values.count == version.size()
   for key in 0..version.size() { expect store.get(version, key) == -key }
 }
 
@@ -140,10 +144,26 @@ test "a version from a store with another id is refused" {
   expect tasks.isolated(() => read_from_store(2)) fails tasks.StopReport { .. }
 }
 
-test "changing one of 4,096 keys adds three full nodes and one entry" {
+test "changing one of 4,096 keys adds three full nodes" {
   var store = Store<Int, Int>.new(identity_hash)
   version = numbers(edit store, 4096)
   before = store.trie_bytes()
   _ = store.put(version, 1234, 0)
-  expect store.trie_bytes() - before == 3 * 68 + 8
+  expect store.trie_bytes() - before == 3 * 136
+}
+
+test "a batch keeps at most one value for each key" {
+  var store = Store<Text, Int>.new(hash_text)
+  first = store.put(store.empty(), "kept", 1)
+  second = store.batch(
+    first,
+    (edit batch) => for round in 2..=5 {
+      batch.remove("kept")
+      batch.put("kept", round)
+      batch.put("dropped", round)
+      batch.remove("dropped")
+    },
+  )
+
+  expect store.values.count == 2 and store.diff(first, second) == [:changed("kept", 1, 5)]
 }

@@ -1,4 +1,4 @@
-// Stores a trie's nodes, one after another, in a single list of 32-bit words.
+// Stores a trie's nodes, one after another, in a single list of 64-bit words.
 //
 // A node is a header and then one word for each slot that's in use, in the order of their digits.
 // The header holds two bitmaps with a bit for each of the 16 digits: the low one marks the slots
@@ -17,8 +17,17 @@ type Levels = Int where 0 <= it <= max_levels
 // The position of a node's header. Versions share a subtree exactly when they have the same Node.
 internal type Node = distinct u32
 
-// The number of a key and value pair, which is stored elsewhere.
-internal type Entry = distinct u32
+// Names a key and a value, which are stored elsewhere: the key by its number, and the value by how
+// many were written to that key before it.
+internal type Entry = distinct u64
+
+internal fn Entry.new(key_number: u32, write: u32) -> Entry {
+  Entry((u64(key_number) << 32) | write)
+}
+
+internal fn Entry.key_number(self) -> u32 { u32(u64(self) >> 32) }
+
+internal fn Entry.write(self) -> u32 { u32.wrap(u64(self)) }
 
 internal type Slot = empty | entry(Entry) | child(Node)
 
@@ -26,7 +35,7 @@ internal const empty_node = Node(0)
 
 // While a batch is open, the nodes from `batch_start` on are fresh. Each has room for all of its
 // slots, and is changed in place. Every other node is sealed.
-internal type Nodes { words: List<u32>, batch_start: Size? = none }
+internal type Nodes { words: List<u64>, batch_start: Size? = none }
   claim @sealed_size() <= @words.size
   claim every method except [add_copy, finish_node] { @keeps(old self) }
 
@@ -47,7 +56,7 @@ internal fn Nodes.slot(self, node: Node, digit: Digit) -> Slot {
   if not has_digit(used_digits(header), digit) { return :empty }
 
   word = @words[Int(node) + slot_offset(header, digit)]
-  if has_digit(entry_digits(header), digit) { :entry(Entry(word)) } else { :child(Node(word)) }
+  if has_digit(entry_digits(header), digit) { :entry(Entry(word)) } else { :child(Node(u32(word))) }
 }
 
 // Returns a bitmap of the digits whose slots aren't empty.
@@ -74,7 +83,7 @@ internal fn Nodes.differing_digits(self, first: Node, second: Node) -> u16 {
 }
 
 // The usual case of that: both nodes have the same bitmaps, so their slots line up.
-fn differing_words(digits: u16, first: [u32], second: [u32]) -> u16 {
+fn differing_words(digits: u16, first: [u64], second: [u64]) -> u16 {
   require first.size == second.size
 
   var rest = digits, differing = u16(0)
@@ -152,7 +161,7 @@ internal fn Nodes.seal_batch(edit self, root: Node) -> Node {
 
 // Appends a fresh node to `words`, after its fresh children. `fresh` used to begin at `first`, and
 // the subtree is at most `levels` deep.
-fn pack(edit words: List<u32>, edit fresh: [u32], first: Size, node: Node, levels: Levels) -> Node {
+fn pack(edit words: List<u64>, edit fresh: [u64], first: Size, node: Node, levels: Levels) -> Node {
   claim words.size >= (old words).size and every at, word in old words { words[at] == word }
   decreases levels
 
@@ -163,9 +172,9 @@ fn pack(edit words: List<u32>, edit fresh: [u32], first: Size, node: Node, level
   var digits = child_digits(header)
   while pop_digit(edit digits) is some(digit) {
     at = start + slot_offset(header, digit)
-    child = Node(fresh[at])
+    child = Node(u32(fresh[at]))
     if Int(child) >= first {
-      fresh[at] = u32(pack(edit words, edit fresh, first, child, levels - 1))
+      fresh[at] = u64(u32(pack(edit words, edit fresh, first, child, levels - 1)))
     }
   }
 
@@ -175,7 +184,7 @@ fn pack(edit words: List<u32>, edit fresh: [u32], first: Size, node: Node, level
 }
 
 // Changes one slot of a node that has room for all of them.
-fn set_slot(edit words: [u32], digit: Digit, slot: Slot) {
+fn set_slot(edit words: [u64], digit: Digit, slot: Slot) {
   require words.size == max_node_words
 
   header = words[0]
@@ -185,8 +194,8 @@ fn set_slot(edit words: [u32], digit: Digit, slot: Slot) {
   words[0] = header_with(header, digit, slot)
 
   word = match slot {
-    :entry(entry) => u32(entry)
-    :child(child) => u32(child)
+    :entry(entry) => u64(entry)
+    :child(child) => u64(u32(child))
     :empty => {
       if was_used { words.copy_items(at + 1, at, end - at - 1) }
       return
@@ -197,8 +206,8 @@ fn set_slot(edit words: [u32], digit: Digit, slot: Slot) {
   words[at] = word
 }
 
-fn header_with(header: u32, digit: Digit, slot: Slot) -> u32 {
-  entry_bit = u32(1) << digit
+fn header_with(header: u64, digit: Digit, slot: Slot) -> u64 {
+  entry_bit = u64(1) << digit
   child_bit = entry_bit << 16
   cleared = header & ~(entry_bit | child_bit)
   match slot {
@@ -208,11 +217,11 @@ fn header_with(header: u32, digit: Digit, slot: Slot) -> u32 {
   }
 }
 
-fn entry_digits(header: u32) -> u16 { u16.wrap(header) }
+fn entry_digits(header: u64) -> u16 { u16.wrap(header) }
 
-fn child_digits(header: u32) -> u16 { u16(header >> 16) }
+fn child_digits(header: u64) -> u16 { u16(header >> 16) }
 
-fn used_digits(header: u32) -> u16 { entry_digits(header) | child_digits(header) }
+fn used_digits(header: u64) -> u16 { entry_digits(header) | child_digits(header) }
 
 // Removes the lowest digit from a bitmap, and returns it.
 internal fn pop_digit(edit digits: u16) -> Digit? {
@@ -225,8 +234,8 @@ internal fn pop_digit(edit digits: u16) -> Digit? {
 fn has_digit(digits: u16, digit: Digit) -> Bool { ((digits >> digit) & 1) == 1 }
 
 // How far a digit's slot is from the header, or would be if it were in use.
-fn slot_offset(header: u32, digit: Digit) -> Int {
+fn slot_offset(header: u64, digit: Digit) -> Int {
   1 + (used_digits(header) & ((u16(1) << digit) - 1)).count_ones()
 }
 
-fn node_size(header: u32) -> Int { 1 + used_digits(header).count_ones() }
+fn node_size(header: u64) -> Int { 1 + used_digits(header).count_ones() }

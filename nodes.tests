@@ -19,11 +19,11 @@ test "a node takes one word, and one more for each slot in use" {
   var nodes = Nodes.new(), node = empty_node
   for digit in reverse 0..16 {
     before = nodes.word_count()
-    node = nodes.with_slot(node, digit, :entry(Entry(u32(digit))))
+    node = nodes.with_slot(node, digit, :entry(Entry(u64(digit))))
     expect nodes.word_count() - before == 1 + (16 - digit)
   }
 
-  expect slots_of(nodes, node) == List.filled_by(16, digit => Slot.entry(Entry(u32(digit))))
+  expect slots_of(nodes, node) == List.filled_by(16, digit => Slot.entry(Entry(u64(digit))))
 
   before = nodes.word_count()
   node = nodes.with_slot(node, each(0, 7, 15), :empty)
@@ -43,7 +43,7 @@ test "two nodes differ at the digits where their slots do" (
   for (digit, slot) in extra {
     second = nodes.with_slot(second, digit, slot)
     if nodes.slot(third, digit) is :entry(_) {
-      third = nodes.with_slot(third, digit, :entry(Entry(u32(digit))))
+      third = nodes.with_slot(third, digit, :entry(Entry(u64(digit))))
     }
   }
 

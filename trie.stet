@@ -15,52 +15,36 @@ const max_edit_words = nodes.max_levels * nodes.max_node_words
 // How many bits of a path lie above a node.
 type Shift = Int where 0 <= it <= path_bits
 
-// `paths` has the path of each Entry.
-internal type Trie { nodes: Nodes, paths: List<u64> }
-  claim every method except [abandon_batch] { @keeps(old self, (old self).entry_count()) }
+// The trie doesn't store paths, so its calls take `path_of`, which gives a key number's path.
+internal type Trie { nodes: Nodes }
+  claim every method { @keeps(old self) }
 
-internal spec fn Trie.entry_count(self) -> Int { @paths.size }
+// The sealed nodes of `earlier` are unchanged.
+internal spec fn Trie.keeps(self, earlier: Trie) -> Bool { @nodes.keeps(earlier.nodes) }
 
-// The sealed nodes of `earlier` are unchanged, and so are its first `entry_count` entries.
-internal spec fn Trie.keeps(self, earlier: Trie, entry_count: Int) -> Bool {
-  @nodes.keeps(earlier.nodes)
-    and entry_count <= min(@paths.size, earlier.paths.size)
-    and every at in 0..entry_count { @paths[at] == earlier.paths[at] }
-}
-
-internal fn Trie.new() -> Trie { Trie { nodes: Nodes.new(), paths: [] } }
+internal fn Trie.new() -> Trie { Trie { nodes: Nodes.new() } }
 
 internal fn Trie.word_count(self) -> Size { @nodes.word_count() }
 
-internal fn Trie.byte_count(self) -> Int { 4 * @word_count() + 8 * @paths.size }
+internal fn Trie.byte_count(self) -> Int { 8 * @word_count() }
 
-// Whether the numbers of all words and entries would still be below `capacity` after any one edit.
+// Whether the numbers of all words would still be below `capacity` after any one edit.
 internal fn Trie.has_room(self, capacity: Size) -> Bool {
-  @word_count() + max_edit_words <= capacity and @paths.size + 1 < capacity
+  @word_count() + max_edit_words <= capacity
 }
 
-internal fn Trie.key_number(self, entry: Entry) -> u32 { u32(@path(entry) >> hash_bits) }
-
-fn Trie.path(self, entry: Entry) -> u64 { @paths[Int(entry)] }
-
-fn path_of(hash: u32, key_number: u32) -> u64 { (u64(key_number) << hash_bits) | hash }
+internal fn path(hashes: [u32], key_number: u32) -> u64 {
+  (u64(key_number) << hash_bits) | hashes[key_number]
+}
 
 fn digit_at(path: u64, shift: Shift) -> Digit { Int((path >> shift) & 15) }
 
-// Makes an entry that isn't under any root yet. Entries are numbered from 0.
-internal fn Trie.new_entry(edit self, hash: u32, key_number: u32) -> Entry {
-  @paths.push(path_of(hash, key_number))
-  Entry(u32(@paths.size - 1))
-}
-
-// Returns the entry of the key that has this hash and number.
-internal fn Trie.find(self, root: Node, hash: u32, key_number: u32) -> Entry? {
-  path = path_of(hash, key_number)
+internal fn Trie.find(self, root: Node, key_number: u32, path_of: fn(u32) -> u64) -> Entry? {
   var node = root, shift: Shift = 0
   loop {
-    match @nodes.slot(node, digit_at(path, shift)) {
+    match @nodes.slot(node, digit_at(path_of(key_number), shift)) {
       :empty => return none
-      :entry(entry) => return if @path(entry) == path { entry } else { none }
+      :entry(entry) => return if entry.key_number() == key_number { entry } else { none }
       :child(child) => node = child
     }
 
@@ -92,18 +76,24 @@ internal fn Walk.next(edit self, trie: Trie) -> Entry? {
 }
 
 // Returns a root that also has `entry`, in place of any that has the same path.
-internal fn Trie.insert(edit self, root: Node, entry: Entry) -> Node {
-  @insert_below(root, 0, entry)
+internal fn Trie.insert(edit self, root: Node, entry: Entry, path_of: fn(u32) -> u64) -> Node {
+  @insert_below(root, 0, entry, path_of)
 }
 
-fn Trie.insert_below(edit self, node: Node, shift: Shift, entry: Entry) -> Node {
+fn Trie.insert_below(
+  edit self,
+  node: Node,
+  shift: Shift,
+  entry: Entry,
+  path_of: fn(u32) -> u64,
+) -> Node {
   decreases path_bits - shift
 
-  digit = digit_at(@path(entry), shift)
+  digit = digit_at(path_of(entry.key_number()), shift)
   slot: Slot = match @nodes.slot(node, digit) {
-    :child(child) => :child(@insert_below(child, shift + digit_bits, entry))
-    :entry(other) if @path(other) != @path(entry) => {
-      :child(@branch(shift + digit_bits, other, entry))
+    :child(child) => :child(@insert_below(child, shift + digit_bits, entry, path_of))
+    :entry(other) if other.key_number() != entry.key_number() => {
+      :child(@branch(shift + digit_bits, other, entry, path_of))
     }
     :entry(_) | :empty => :entry(entry)
   }
@@ -112,26 +102,38 @@ fn Trie.insert_below(edit self, node: Node, shift: Shift, entry: Entry) -> Node 
 }
 
 // Makes the subtree for two entries whose paths agree before `shift`, but aren't the same.
-fn Trie.branch(edit self, shift: Shift, first: Entry, second: Entry) -> Node {
+fn Trie.branch(
+  edit self,
+  shift: Shift,
+  first: Entry,
+  second: Entry,
+  path_of: fn(u32) -> u64,
+) -> Node {
   decreases path_bits - shift
 
-  first_digit = digit_at(@path(first), shift)
-  second_digit = digit_at(@path(second), shift)
+  first_digit = digit_at(path_of(first.key_number()), shift)
+  second_digit = digit_at(path_of(second.key_number()), shift)
   if first_digit != second_digit { return @nodes.pair(first_digit, first, second_digit, second) }
 
-  child = @branch(shift + digit_bits, first, second)
+  child = @branch(shift + digit_bits, first, second, path_of)
   @nodes.with_slot(nodes.empty_node, first_digit, :child(child))
 }
 
 // Returns a root without `entry`, which has to be under this one.
-internal fn Trie.remove(edit self, root: Node, entry: Entry) -> Node {
-  digit = digit_at(@path(entry), 0)
-  @nodes.with_slot(root, digit, @slot_without(@nodes.slot(root, digit), digit_bits, entry))
+internal fn Trie.remove(edit self, root: Node, entry: Entry, path_of: fn(u32) -> u64) -> Node {
+  digit = digit_at(path_of(entry.key_number()), 0)
+  @nodes.with_slot(root, digit, @slot_without(@nodes.slot(root, digit), digit_bits, entry, path_of))
 }
 
 // Returns what's left of a slot without `entry`. A child that's down to one entry is folded into
 // that entry, so only a root ever holds fewer than two keys.
-fn Trie.slot_without(edit self, slot: Slot, shift: Shift, entry: Entry) -> Slot {
+fn Trie.slot_without(
+  edit self,
+  slot: Slot,
+  shift: Shift,
+  entry: Entry,
+  path_of: fn(u32) -> u64,
+) -> Slot {
   decreases path_bits - shift
 
   :child(node) = slot else {
@@ -139,8 +141,8 @@ fn Trie.slot_without(edit self, slot: Slot, shift: Shift, entry: Entry) -> Slot 
     return :empty
   }
 
-  digit = digit_at(@path(entry), shift)
-  rest = @slot_without(@nodes.slot(node, digit), shift + digit_bits, entry)
+  digit = digit_at(path_of(entry.key_number()), shift)
+  rest = @slot_without(@nodes.slot(node, digit), shift + digit_bits, entry, path_of)
   if @nodes.lone_entry_with(node, digit, rest) is some(lone) { return :entry(lone) }
   :child(@nodes.with_slot(node, digit, rest))
 }
@@ -152,31 +154,41 @@ internal fn Trie.open_batch(edit self) { @nodes.open_batch() }
 // Ends the batch, and returns the root to use in place of this one.
 internal fn Trie.seal_batch(edit self, root: Node) -> Node { @nodes.seal_batch(root) }
 
-// Ends the batch, and drops its nodes and all but the first `entry_count` entries.
-internal fn Trie.abandon_batch(edit self, entry_count: Size) {
-  _ = @nodes.seal_batch(nodes.empty_node)
-  @paths.truncate(entry_count)
-}
+// Ends the batch, and drops its nodes.
+internal fn Trie.abandon_batch(edit self) { _ = @nodes.seal_batch(nodes.empty_node) }
 
 // How two roots differ at one path.
 internal type Difference = only_before(Entry) | only_after(Entry) | replaced(Entry, Entry)
 
 // Lists each path at which two roots have different entries. It never enters a node that both have.
-internal fn Trie.diff(self, before: Node, after: Node) -> List<Difference> {
+internal fn Trie.diff(
+  self,
+  before: Node,
+  after: Node,
+  path_of: fn(u32) -> u64,
+) -> List<Difference> {
   var found = List<Difference>()
-  @diff_slots(:child(before), :child(after), 0, edit found)
+  @diff_slots(:child(before), :child(after), 0, edit found, path_of)
   found
 }
 
-fn Trie.diff_slots(self, before: Slot, after: Slot, shift: Shift, edit found: List<Difference>) {
+fn Trie.diff_slots(
+  self,
+  before: Slot,
+  after: Slot,
+  shift: Shift,
+  edit found: List<Difference>,
+  path_of: fn(u32) -> u64,
+) {
   decreases path_bits - shift
 
   if before == after { return }
 
   var digits: u16 = match (before, after) {
     (:child(first), :child(second)) => @nodes.differing_digits(first, second)
-    (:child(_), _) | (_, :child(_)) => @digits_below(before, shift) | @digits_below(after, shift)
-    (:entry(first), :entry(second)) if @path(first) == @path(second) => {
+    (:child(_), _) | (_, :child(_)) =>
+      @digits_below(before, shift, path_of) | @digits_below(after, shift, path_of)
+    (:entry(first), :entry(second)) if first.key_number() == second.key_number() => {
       return found.push(:replaced(first, second))
     }
     else => {
@@ -187,26 +199,30 @@ fn Trie.diff_slots(self, before: Slot, after: Slot, shift: Shift, edit found: Li
   }
 
   while pop_digit(edit digits) is some(digit) {
-    first = @slot_below(before, shift, digit)
-    second = @slot_below(after, shift, digit)
-    @diff_slots(first, second, shift + digit_bits, edit found)
+    first = @slot_below(before, shift, digit, path_of)
+    second = @slot_below(after, shift, digit, path_of)
+    @diff_slots(first, second, shift + digit_bits, edit found, path_of)
   }
 }
 
 // These two treat any slot as a node, so that it can be compared with a child. An entry stands for
 // a node that holds only that entry.
-fn Trie.digits_below(self, slot: Slot, shift: Shift) -> u16 {
+fn Trie.digits_below(self, slot: Slot, shift: Shift, path_of: fn(u32) -> u64) -> u16 {
   match slot {
     :empty => 0
-    :entry(entry) => u16(1) << digit_at(@path(entry), shift)
+    :entry(entry) => u16(1) << digit_at(path_of(entry.key_number()), shift)
     :child(node) => @nodes.digits(node)
   }
 }
 
-fn Trie.slot_below(self, slot: Slot, shift: Shift, digit: Digit) -> Slot {
+fn Trie.slot_below(self, slot: Slot, shift: Shift, digit: Digit, path_of: fn(u32) -> u64) -> Slot {
   match slot {
     :empty => :empty
-    :entry(entry) => if digit_at(@path(entry), shift) == digit { slot } else { :empty }
+    :entry(entry) => if digit_at(path_of(entry.key_number()), shift) == digit {
+      slot
+    } else {
+      :empty
+    }
     :child(node) => @nodes.slot(node, digit)
   }
 }

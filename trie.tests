@@ -10,17 +10,23 @@ type HashIndex = Int where 0 <= it < 8
 type NumberIndex = Int where 0 <= it < 5
 data TestKey { hash_index: HashIndex, number_index: NumberIndex }
 
-fn TestKey.hash(self) -> u32 { hashes[@hash_index] }
+fn TestKey.number(self) -> u32 { u32(@number_index * 8 + @hash_index) }
 
-fn TestKey.number(self) -> u32 { numbers[@number_index] }
+fn path_of(number: u32) -> u64 { (u64(numbers[number / 8]) << hash_bits) | hashes[number % 8] }
 
-fn Trie.find_key(self, root: Node, key: TestKey) -> Entry? { @find(root, key.hash(), key.number()) }
+// In the plain tests, a key's path is its number, apart from this one's. That's the path of key 5
+// until the very last digit.
+const twin_of_5: u32 = 0xffff
+
+fn plain_path(number: u32) -> u64 {
+  if number == twin_of_5 { (1 << 60) | 5 } else { number }
+}
 
 fn expect_contents(trie: Trie, root: Node, model: Map<TestKey, Entry>) {
   for hash_index in 0..8 {
     for number_index in 0..5 {
       key = TestKey { hash_index, number_index }
-      expect trie.find_key(root, key) == model.get(key)
+      expect trie.find(root, key.number(), path_of) == model.get(key)
     }
   }
 }
@@ -48,16 +54,16 @@ type Step = insert(TestKey) | remove(u8)
 
 test "a trie agrees with a Map and stays folded, however late the paths part" (steps: List<Step>) {
   var trie = Trie.new(), root = empty_node, model = Map<TestKey, Entry>()
-  for step in steps {
+  for index, step in steps {
     match step {
       :insert(key) => {
-        entry = trie.new_entry(key.hash(), key.number())
-        root = trie.insert(root, entry)
+        entry = Entry.new(key.number(), u32(index))
+        root = trie.insert(root, entry, path_of)
         model[key] = entry
       }
       :remove(pick) => if not model.is_empty() {
         key = model.keys()[Int(pick) % model.size]
-        root = trie.remove(root, try model.swap_remove(key))
+        root = trie.remove(root, try model.swap_remove(key), path_of)
       }
     }
 
@@ -68,22 +74,24 @@ test "a trie agrees with a Map and stays folded, however late the paths part" (s
 
 test "a removal folds a lone entry from the deepest level up to the root" {
   var trie = Trie.new()
-  kept = trie.new_entry(5, 0)
-  removed = trie.new_entry(5, 0x1000_0000)
-  both = trie.insert(trie.insert(empty_node, kept), removed)
+  kept = Entry.new(5, 0)
+  removed = Entry.new(twin_of_5, 0)
+  both = trie.insert(trie.insert(empty_node, kept, plain_path), removed, plain_path)
 
   before = trie.word_count()
-  root = trie.remove(both, removed)
+  root = trie.remove(both, removed, plain_path)
   expect trie.nodes.slot(root, 5) == :entry(kept) and trie.word_count() - before == 2
   expect count_folded(trie, both) == 2
 }
 
 test "an insert copies one node on each level, and no others" {
   var trie = Trie.new(), root = empty_node
-  for hash in 0..4096 { root = trie.insert(root, trie.new_entry(u32(hash), 0)) }
+  for hash in 0..4096 {
+    root = trie.insert(root, Entry.new(u32(hash), 0), plain_path)
+  }
 
   before = trie.word_count()
-  _ = trie.insert(root, trie.new_entry(1234, 0))
+  _ = trie.insert(root, Entry.new(1234, 1), plain_path)
   expect trie.word_count() - before == 3 * 17
 }
 
@@ -91,23 +99,24 @@ test "a diff never enters a subtree that both roots share" {
   // This child doesn't exist, so reading it would panic.
   var trie = Trie.new()
   before = trie.nodes.with_slot(empty_node, 3, :child(Node(0xffff_ffff)))
-  entry = trie.new_entry(4, 0)
-  after = trie.insert(before, entry)
-  expect trie.diff(before, after) == [:only_after(entry)]
-  expect trie.diff(after, before) == [:only_before(entry)]
+  entry = Entry.new(4, 0)
+  after = trie.insert(before, entry, plain_path)
+  expect trie.diff(before, after, plain_path) == [:only_after(entry)]
+  expect trie.diff(after, before, plain_path) == [:only_before(entry)]
 }
 
 test "a batch and a diff reach the deepest level" {
   var trie = Trie.new()
-  first = trie.new_entry(5, 0)
-  before = trie.insert(empty_node, first)
+  first = Entry.new(5, 0)
+  before = trie.insert(empty_node, first, plain_path)
 
   trie.open_batch()
-  second = trie.new_entry(5, 0x1000_0000)
-  after = trie.seal_batch(trie.insert(before, second))
-  expect count_folded(trie, after) == 2 and trie.diff(before, after) == [:only_after(second)]
+  second = Entry.new(twin_of_5, 0)
+  after = trie.seal_batch(trie.insert(before, second, plain_path))
+  expect count_folded(trie, after) == 2
+    and trie.diff(before, after, plain_path) == [:only_after(second)]
 
-  third = trie.new_entry(5, 0)
-  rewritten = trie.insert(after, third)
-  expect trie.diff(after, rewritten) == [:replaced(first, third)]
+  third = Entry.new(5, 1)
+  rewritten = trie.insert(after, third, plain_path)
+  expect trie.diff(after, rewritten, plain_path) == [:replaced(first, third)]
 }
