@@ -20,7 +20,7 @@ pub unique type Store<K: Key + Copy + Owned, V: Owned> {
   keys: Keys<K>,
   values: Values<V>,
   batch_start: Size? = none,  // How many keys there were when the open batch began.
-  capacity: Size = 1 << 32,   // Nodes and writes have 32-bit numbers. Only tests lower this.
+  capacity: Size = 1 << 31,   // Nodes and writes have 32-bit numbers. Only tests lower this.
 }
   tested claim @values.columns.size == @keys.size()
   tested claim @sealed_keys() <= @keys.size()
@@ -94,23 +94,10 @@ pub fn Store.put(edit self, version: Version<K, V>, key: K, take value: V) -> Ve
   if not @has_room() { fail Full {} }
 
   hash = @hash_of(key)
-  key_number = @keys.number_of(key, hash) else @add_key(key, hash)
-  @insert(version, root, @values.add(key_number, value)).0
-}
-
-// Also returns the entry that the key had before.
-fn Store.insert(
-  edit self,
-  version: Version<K, V>,
-  root: Node,
-  entry: Entry,
-) -> (Version<K, V>, Entry?) {
-  replaced = @trie.find(root, entry.key_number(), number => trie.path(@keys.hashes, number))
-  new_root = @trie.insert(root, entry, number => trie.path(@keys.hashes, number))
-  (
-    Version { ..version, root: new_root, key_count: version.key_count + u32(replaced is none) },
-    replaced,
-  )
+  entry = @values.add(@keys.number_of(key, hash) else @add_key(key, hash), value)
+  @trie.open(root)
+  replaced = @trie.insert(entry, number => trie.path(@keys.hashes, number))
+  Version { ..version, root: @trie.seal(), key_count: version.key_count + u32(replaced is none) }
 }
 
 // Returns a version like this one, but without `key`. If the key isn't there, that's this version.
@@ -120,8 +107,9 @@ pub fn Store.remove(edit self, version: Version<K, V>, key: K) -> Version<K, V> 
   entry = @entry_of(version, key) else return version
   if not @has_room() { fail Full {} }
 
-  root = @trie.remove(version.root, entry, number => trie.path(@keys.hashes, number))
-  Version { ..version, root, key_count: version.key_count - 1 }
+  @trie.open(version.root)
+  _ = @trie.remove(entry.key_number(), number => trie.path(@keys.hashes, number))
+  Version { ..version, root: @trie.seal(), key_count: version.key_count - 1 }
 }
 
 // Lets `change` make any number of edits to a version, and returns the result as one new version.
@@ -133,12 +121,11 @@ pub fn Store.batch<K: Key + Copy + Owned, V: Owned, E>(
   version: Version<K, V>,
   change: fn(edit Batch<K, V>) fails E,
 ) -> Version<K, V> fails E {
-  _ = @root_of(version)
-  @open_batch()
+  @open_batch(@root_of(version))
 
   // The batch holds the store meanwhile, so nothing else can get a version with fresh nodes.
   stand_in = Store<K, V>.new(@hash_of)
-  var batch = Batch { store: replace(edit self, stand_in), draft: version }
+  var batch = Batch { store: replace(edit self, stand_in), key_count: version.key_count }
   change(edit batch) catch failure {
     swap(edit self, edit batch.store)
     @abandon_batch()
@@ -146,74 +133,87 @@ pub fn Store.batch<K: Key + Copy + Owned, V: Owned, E>(
   }
 
   swap(edit self, edit batch.store)
-  @seal_batch(batch.draft)
+  Version { ..version, root: @seal_batch(), key_count: batch.key_count }
 }
 
-fn Store.open_batch(edit self) {
-  @trie.open_batch()
+fn Store.open_batch(edit self, root: Node) {
+  @trie.open(root)
   @values.open_batch()
   @batch_start = @keys.size()
 }
 
-fn Store.put_in_batch(edit self, draft: Version<K, V>, key: K, take value: V) -> Version<K, V>
-    fails Full {
+// Returns whether the key is new to the batch's version.
+fn Store.put_in_batch(edit self, key: K, take value: V) -> Bool fails Full {
   tested claim if fails { identical(self, old self) }
 
   hash = @hash_of(key)
   known = @keys.number_of(key, hash)
   if known is some(number) and @values.fresh_write(number) is some(write) {
     @values.overwrite(Entry.new(number, write), value)  // No other version has this entry.
-    return draft
+    return false
   }
 
   if not @has_room() { fail Full {} }
 
   key_number = known else @add_key(key, hash)
   entry = @values.add(key_number, value)
-  (next, replaced) = @insert(draft, draft.root, entry)
+  replaced = @trie.insert(entry, number => trie.path(@keys.hashes, number))
   @values.note(Edit { key_number, before: replaced?.write() else absent, after: entry.write() })
-  next
+  replaced is none
 }
 
-fn Store.remove_in_batch(edit self, draft: Version<K, V>, key: K) -> Version<K, V> fails Full {
+// Returns whether the key was there.
+fn Store.remove_in_batch(edit self, key: K) -> Bool fails Full {
   tested claim if fails { identical(self, old self) }
 
-  entry = @entry_of(draft, key) else return draft
-  next = @remove(draft, key)
-  @values.note(Edit { key_number: entry.key_number(), before: entry.write(), after: absent })
-  next
+  if not @has_room() {
+    if @entry_in_batch(key) is none { return false }
+    fail Full {}
+  }
+
+  key_number = @number_of(key) else return false
+  entry = @trie.remove(key_number, number => trie.path(@keys.hashes, number)) else return false
+  @values.note(Edit { key_number, before: entry.write(), after: absent })
+  true
 }
 
-fn Store.seal_batch(edit self, draft: Version<K, V>) -> Version<K, V> {
+fn Store.entry_in_batch(self, key: K) -> Entry? {
+  @trie.find_in_drafts(try @number_of(key), number => trie.path(@keys.hashes, number))
+}
+
+fn Store.seal_batch(edit self) -> Node {
   @batch_start = none
-  Version { ..draft, root: @trie.seal_batch(draft.root) }
+  @trie.seal()
 }
 
 fn Store.abandon_batch(edit self) {
   key_count = @batch_start.take() else panic("a batch is open")
-  @trie.abandon_batch()
+  @trie.abandon()
   @keys.truncate(key_count)
   @values.abandon_batch(key_count)
 }
 
 // A version that's still being edited.
-pub unique type Batch<K: Key + Copy + Owned, V: Owned> { store: Store<K, V>, draft: Version<K, V> }
+pub unique type Batch<K: Key + Copy + Owned, V: Owned> { store: Store<K, V>, key_count: u32 }
 
-pub fn Batch.size(self) -> Size { @draft.size() }
+pub fn Batch.size(self) -> Size { @key_count }
 
 pub fn Batch.get(self, key: K) -> read V? {
   from self
 
-  @store.get(@draft, key)
+  @store.value_of(try @store.entry_in_batch(key))
 }
 
-pub fn Batch.has(self, key: K) -> Bool { @store.has(@draft, key) }
+pub fn Batch.has(self, key: K) -> Bool { @store.entry_in_batch(key) is not none }
 
 pub fn Batch.put(edit self, key: K, take value: V) fails Full {
-  @draft = @store.put_in_batch(@draft, key, value)
+  is_new = @store.put_in_batch(key, value)
+  @key_count += u32(is_new)
 }
 
-pub fn Batch.remove(edit self, key: K) fails Full { @draft = @store.remove_in_batch(@draft, key) }
+pub fn Batch.remove(edit self, key: K) fails Full {
+  if @store.remove_in_batch(key) { @key_count -= 1 }
+}
 
 // What happened to one key. `changed` has the value before, and then the value after.
 pub type Change<K, V> = added(K, V) | changed(K, V, V) | removed(K, V)
@@ -275,12 +275,10 @@ pub fn Store.apply<K: Key + Copy + Owned, V: Copy + Owned>(
 
 internal fn Store.entry_of(self, version: Version<K, V>, key: K) -> Entry? {
   root = @root_of(version)
-  @trie.find(
-    root,
-    try @keys.number_of(key, @hash_of(key)),
-    number => trie.path(@keys.hashes, number),
-  )
+  @trie.find(root, try @number_of(key), number => trie.path(@keys.hashes, number))
 }
+
+fn Store.number_of(self, key: K) -> u32? { @keys.number_of(key, @hash_of(key)) }
 
 fn Store.value_of(self, entry: Entry) -> read V { @values.get(entry) }
 
@@ -291,7 +289,9 @@ fn Store.add_key(edit self, key: K, hash: u32) -> u32 {
   @keys.add(key, hash)
 }
 
-fn Store.has_room(self) -> Bool { @trie.has_room(@capacity) and @values.count + 1 < @capacity }
+fn Store.has_room(self) -> Bool {
+  @trie.has_room(@capacity, @batch_start is not none) and @values.count + 1 < @capacity
+}
 
 fn Store.root_of(self, version: Version<K, V>) -> Node {
   if version.store_id != @id { panic("this version belongs to another store") }
@@ -304,7 +304,7 @@ spec fn Store.sealed_keys(self) -> Int { @batch_start else @keys.size() }
 
 // Every node, key and value that was sealed in `earlier` is still sealed, and is the same.
 spec fn Store.keeps(self, earlier: Store<K, V>) -> Bool {
-  @trie.keeps(earlier.trie)
+  @trie.nodes.keeps(earlier.trie.nodes)
     and @values.keeps(@batch_start is not none, earlier.values, earlier.batch_start is not none)
     and earlier.sealed_keys() <= @sealed_keys()
     and every at in 0..earlier.sealed_keys() {

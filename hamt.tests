@@ -44,26 +44,26 @@ fn identity_hash(key: Int) -> u32 { u32(key) }
 test "a sealed batch keeps only the nodes that its version needs" {
   var store = Store<Int, Int>.new(identity_hash)
   _ = store.batch(store.empty(), (edit batch) => {
-    for key in 0..1000 { batch.put(key, 0) }
-    for key in 256..1000 { batch.remove(key) }
+    for key in 0..3000 { batch.put(key, 0) }
+    for key in 1024..3000 { batch.remove(key) }
   })
 
-  // That leaves the empty node, a full root and its 16 full children.
-  expect store.trie.word_count() == 1 + 17 * 17
+  // That leaves the empty node, a full root and its 32 full children.
+  expect store.trie.word_count() == 1 + 17 + 32 * 33
 }
 
 test "a batch changes its own nodes and values in place" {
   var store = Store<Int, Int>.new(identity_hash)
-  first = numbers(edit store, 256)
+  first = numbers(edit store, 1024)
   word_count = store.trie.word_count()
   second = store.batch(first, (edit batch) => {
     for round in 0..100 {
-      for key in 0..16 { batch.put(key * 16, round) }
-      expect batch.store.trie.word_count() == word_count + 2 * 17
+      for key in 0..32 { batch.put(key * 32, round) }
+      expect batch.store.trie.word_count() == word_count
     }
   })
 
-  expect store.values.count == 256 + 16
+  expect store.trie.word_count() == word_count + 17 + 33 and store.values.count == 1024 + 32
   expect store.get(first, 32) == 32 and store.get(second, 32) == 99
 }
 
@@ -81,9 +81,9 @@ test "a batch that fills the store leaves nothing behind" {
   var store = Store<Int, Int>.new(hash_int)
   store.capacity = 2000
   version = numbers(edit store, 10)
-  before = (copy store.trie, copy store.keys.by_number, all_values(store))
+  before = (copy store.trie.nodes, copy store.keys.by_number, all_values(store))
   expect numbers(edit store, 5000) fails Full {}
-  expect (store.trie, store.keys.by_number, all_values(store)) == before
+  expect (store.trie.nodes, store.keys.by_number, all_values(store)) == before
   expect store.get(store.put(version, 10, 10), 9) == 9
 }
 
@@ -126,7 +126,7 @@ test "a full store refuses an edit, and keeps all that it had" {
   word_count = store.trie.word_count()
   expect store.put(version, 0, 1) fails Full {}
   expect store.remove(version, 0) fails Full {}
-  expect store.trie.word_count() == word_count and 700 < word_count <= 1000
+  expect store.trie.word_count() == word_count and 570 < word_count <= 1000
   expect store.values.count == version.size()
   for key in 0..version.size() { expect store.get(version, key) == -key }
 }
@@ -144,12 +144,12 @@ test "a version from a store with another id is refused" {
   expect tasks.isolated(() => read_from_store(2)) fails tasks.StopReport { .. }
 }
 
-test "changing one of 4,096 keys adds three full nodes" {
+test "changing one of 32,768 keys adds three full nodes" {
   var store = Store<Int, Int>.new(identity_hash)
-  version = numbers(edit store, 4096)
+  version = numbers(edit store, 32_768)
   before = store.trie_bytes()
   _ = store.put(version, 1234, 0)
-  expect store.trie_bytes() - before == 3 * 136
+  expect store.trie_bytes() - before == 136 + 136 + 264
 }
 
 test "a batch keeps at most one value for each key" {

@@ -1,26 +1,39 @@
 // The trie itself, which knows keys and values only by their numbers.
 //
-// An entry's place is given by a 64-bit path, which is read four bits at a time from the low end.
+// An entry's place is given by a 64-bit path, which is read five bits at a time from the low end.
 // The low half is the key's hash, and the high half is the key's number. So keys with identical
 // hashes still have different paths, and need no special kind of node.
+//
+// Edits are made in place, in drafts, which are unpacked copies of the nodes that they pass
+// through. Sealing then stores a new node for each draft that changed. The drafts are kept
+// afterward, so an edit to the newest version finds its path already unpacked.
 
-import ./nodes { Digit, Entry, Node, Nodes, Slot, digit_bits, pop_digit }
+import ./nodes {
+  Digit, Entry, Node, Nodes, Slot, Unpacked, bit_of, digit_bits, has_digit, pop_digit,
+}
 
 const hash_bits = 32
-const path_bits = 64
+const max_levels = 13
 
-// An edit makes at most one node for each digit of a path.
-const max_edit_words = nodes.max_levels * nodes.max_node_words
+// About 2 MB of them. If a seal leaves more, they're all dropped.
+const max_kept_drafts = 8192
 
 // How many bits of a path lie above a node.
-type Shift = Int where 0 <= it <= path_bits
+type Shift = Int where 0 <= it < max_levels * digit_bits
+
+// The high half of a child's word is the number of the child's own draft, or 0 if it has none.
+// `changed` has the digits of the slots that differ from `origin`'s, or lead to one that does.
+type Draft { node: Unpacked = Unpacked {}, origin: Node = nodes.empty_node, changed: u32 = 0 }
+
+const root_draft: u32 = 0
 
 // The trie doesn't store paths, so its calls take `path_of`, which gives a key number's path.
-internal type Trie { nodes: Nodes }
-  claim every method { @keeps(old self) }
-
-// The sealed nodes of `earlier` are unchanged.
-internal spec fn Trie.keeps(self, earlier: Trie) -> Bool { @nodes.keeps(earlier.nodes) }
+internal type Trie {
+  internal readonly nodes: Nodes,
+  drafts: List<Draft> = [],
+  spare_drafts: List<u32> = [],  // The numbers of those that were folded away.
+}
+  claim every method { @nodes.keeps((old self).nodes) }
 
 internal fn Trie.new() -> Trie { Trie { nodes: Nodes.new() } }
 
@@ -28,33 +41,188 @@ internal fn Trie.word_count(self) -> Size { @nodes.word_count() }
 
 internal fn Trie.byte_count(self) -> Int { 8 * @word_count() }
 
-// Whether the numbers of all words would still be below `capacity` after any one edit.
-internal fn Trie.has_room(self, capacity: Size) -> Bool {
-  @word_count() + max_edit_words <= capacity
+// Whether the numbers of all words would still be below `capacity` after one more edit and a seal.
+internal fn Trie.has_room(self, capacity: Size, is_in_batch: Bool) -> Bool {
+  unsealed = max_levels + if is_in_batch { @drafts.size } else { 0 }
+  @word_count() + unsealed * nodes.max_node_words <= capacity
 }
 
 internal fn path(hashes: [u32], key_number: u32) -> u64 {
   (u64(key_number) << hash_bits) | hashes[key_number]
 }
 
-fn digit_at(path: u64, shift: Shift) -> Digit { Int((path >> shift) & 15) }
+fn digit_at(path: u64, shift: Shift) -> Digit { Int((path >> shift) & 31) }
 
 internal fn Trie.find(self, root: Node, key_number: u32, path_of: fn(u32) -> u64) -> Entry? {
-  var node = root, shift: Shift = 0
+  @find_below(root, path_of(key_number), key_number)
+}
+
+// `rest` is the part of the key's path that's below `start`.
+fn Trie.find_below(self, start: Node, rest: u64, key_number: u32) -> Entry? {
+  var node = start, path = rest
   loop {
-    match @nodes.slot(node, digit_at(path_of(key_number), shift)) {
+    match @nodes.slot(node, digit_at(path, 0)) {
       :empty => return none
       :entry(entry) => return if entry.key_number() == key_number { entry } else { none }
       :child(child) => node = child
     }
 
+    path >>= digit_bits
+  }
+}
+
+// Begins the edits to a root. They end with `seal` or `abandon`.
+internal inline fn Trie.open(edit self, root: Node) {
+  if @drafts.is_empty() or @drafts[root_draft].origin != root {
+    @abandon()
+    _ = @add_draft(root)
+  }
+}
+
+internal fn Trie.abandon(edit self) {
+  @drafts.clear()
+  @spare_drafts.clear()
+}
+
+// Like `find`, but sees the edits that haven't been sealed.
+internal fn Trie.find_in_drafts(self, key_number: u32, path_of: fn(u32) -> u64) -> Entry? {
+  var at = root_draft, path = path_of(key_number)
+  loop {
+    digit = digit_at(path, 0)
+    path >>= digit_bits
+    match @drafts[at].node.slot(digit) {
+      :empty => return none
+      :entry(entry) => return if entry.key_number() == key_number { entry } else { none }
+      :child(child) =>
+        at = @drafts[at].child_draft(digit) else return @find_below(child, path, key_number)
+    }
+  }
+}
+
+// Puts `entry` in the drafts, and returns the one that its key had.
+internal inline fn Trie.insert(edit self, entry: Entry, path_of: fn(u32) -> u64) -> Entry? {
+  path = path_of(entry.key_number())
+  var at = root_draft, shift: Shift = 0
+  loop {
+    digit = digit_at(path, shift)
+    match @drafts[at].node.slot(digit) {
+      :child(_) => @drafts[at].changed |= bit_of(digit)
+      :empty => {
+        @drafts[at].set(digit, :entry(entry))
+        return none
+      }
+      :entry(other) if other.key_number() == entry.key_number() => {
+        @drafts[at].set(digit, :entry(entry))
+        return other
+      }
+      :entry(other) => {
+        @drafts[at].set(digit, :child(nodes.empty_node))
+        child = @enter(at, digit)
+        @drafts[child].set(digit_at(path_of(other.key_number()), shift + digit_bits), :entry(other))
+      }
+    }
+
+    at = @enter(at, digit)
     shift += digit_bits
   }
 }
 
+// Takes a key out of the drafts, and returns the entry that it had.
+internal fn Trie.remove(edit self, key_number: u32, path_of: fn(u32) -> u64) -> Entry? {
+  @remove_below(root_draft, 0, path_of(key_number), key_number)
+}
+
+// A child that's down to one entry is folded into that entry, so only a root ever holds fewer than
+// two keys.
+fn Trie.remove_below(edit self, at: u32, shift: Shift, path: u64, key_number: u32) -> Entry? {
+  decreases max_levels * digit_bits - shift
+
+  digit = digit_at(path, shift)
+  match @drafts[at].node.slot(digit) {
+    :entry(entry) if entry.key_number() == key_number => {
+      @drafts[at].set(digit, :empty)
+      entry
+    }
+    :entry(_) | :empty => none
+    :child(_) => {
+      child = @enter(at, digit)
+      removed = try @remove_below(child, shift + digit_bits, path, key_number)
+      @drafts[at].changed |= bit_of(digit)
+      if @drafts[child].node.lone_entry() is some(lone) {
+        @drafts[at].set(digit, :entry(lone))
+        @spare_drafts.push(child)
+      }
+
+      removed
+    }
+  }
+}
+
+// Stores the nodes that have changed, and returns the new root.
+internal inline fn Trie.seal(edit self) -> Node {
+  root = @seal_draft(root_draft, 0)
+  if @drafts.size > max_kept_drafts { (@drafts, @spare_drafts) = ([], []) }
+  root
+}
+
+fn Trie.seal_draft(edit self, at: u32, shift: Shift) -> Node {
+  decreases max_levels * digit_bits - shift
+
+  if @drafts[at].changed == 0 { return @drafts[at].origin }
+
+  var digits = @drafts[at].changed & @drafts[at].node.children
+  while pop_digit(edit digits) is some(digit) {
+    child = @drafts[at].child_draft(digit) else panic("a child is changed through its draft")
+    sealed = @seal_draft(child, shift + digit_bits)
+    @drafts[at].link(digit, sealed, child)
+  }
+
+  edit draft = @drafts[at]
+  draft.origin = @nodes.add(draft.node)
+  draft.changed = 0
+  draft.origin
+}
+
+// Returns the draft of a draft's child, and makes it if there's none.
+inline fn Trie.enter(edit self, at: u32, digit: Digit) -> u32 {
+  @drafts[at].child_draft(digit) else {
+    origin = Node(u32.wrap(@drafts[at].node.words[digit]))
+    child = @add_draft(origin)
+    @drafts[at].link(digit, origin, child)
+    child
+  }
+}
+
+fn Trie.add_draft(edit self, origin: Node) -> u32 {
+  at = @spare_drafts.pop() else {
+    @drafts.push(Draft {})
+    u32(@drafts.size - 1)
+  }
+
+  edit draft = @drafts[at]
+  draft.origin = origin
+  draft.changed = 0
+  @nodes.unpack(origin, edit draft.node)
+  at
+}
+
+inline fn Draft.set(edit self, digit: Digit, slot: Slot) {
+  @node.set(digit, slot)
+  @changed |= bit_of(digit)
+}
+
+fn Draft.child_draft(self, digit: Digit) -> u32? {
+  at = u32(@node.words[digit] >> 32)
+  if at == 0 { none } else { at }
+}
+
+fn Draft.link(edit self, digit: Digit, child: Node, child_draft: u32) {
+  @node.words[digit] = (u64(child_draft) << 32) | u32(child)
+}
+
 // A visit to every entry under a node. `digits` are the slots of `node` that are still to come, and
 // `pending` has the children that it has passed and not yet entered.
-internal type Walk { node: Node, digits: u16, pending: List<Node> }
+internal type Walk { node: Node, digits: u32, pending: List<Node> }
 
 internal fn Trie.walk(self, node: Node) -> Walk {
   Walk { node, digits: @nodes.digits(node), pending: [] }
@@ -75,88 +243,6 @@ internal fn Walk.next(edit self, trie: Trie) -> Entry? {
   }
 }
 
-// Returns a root that also has `entry`, in place of any that has the same path.
-internal fn Trie.insert(edit self, root: Node, entry: Entry, path_of: fn(u32) -> u64) -> Node {
-  @insert_below(root, 0, entry, path_of)
-}
-
-fn Trie.insert_below(
-  edit self,
-  node: Node,
-  shift: Shift,
-  entry: Entry,
-  path_of: fn(u32) -> u64,
-) -> Node {
-  decreases path_bits - shift
-
-  digit = digit_at(path_of(entry.key_number()), shift)
-  slot: Slot = match @nodes.slot(node, digit) {
-    :child(child) => :child(@insert_below(child, shift + digit_bits, entry, path_of))
-    :entry(other) if other.key_number() != entry.key_number() => {
-      :child(@branch(shift + digit_bits, other, entry, path_of))
-    }
-    :entry(_) | :empty => :entry(entry)
-  }
-
-  @nodes.with_slot(node, digit, slot)
-}
-
-// Makes the subtree for two entries whose paths agree before `shift`, but aren't the same.
-fn Trie.branch(
-  edit self,
-  shift: Shift,
-  first: Entry,
-  second: Entry,
-  path_of: fn(u32) -> u64,
-) -> Node {
-  decreases path_bits - shift
-
-  first_digit = digit_at(path_of(first.key_number()), shift)
-  second_digit = digit_at(path_of(second.key_number()), shift)
-  if first_digit != second_digit { return @nodes.pair(first_digit, first, second_digit, second) }
-
-  child = @branch(shift + digit_bits, first, second, path_of)
-  @nodes.with_slot(nodes.empty_node, first_digit, :child(child))
-}
-
-// Returns a root without `entry`, which has to be under this one.
-internal fn Trie.remove(edit self, root: Node, entry: Entry, path_of: fn(u32) -> u64) -> Node {
-  digit = digit_at(path_of(entry.key_number()), 0)
-  @nodes.with_slot(root, digit, @slot_without(@nodes.slot(root, digit), digit_bits, entry, path_of))
-}
-
-// Returns what's left of a slot without `entry`. A child that's down to one entry is folded into
-// that entry, so only a root ever holds fewer than two keys.
-fn Trie.slot_without(
-  edit self,
-  slot: Slot,
-  shift: Shift,
-  entry: Entry,
-  path_of: fn(u32) -> u64,
-) -> Slot {
-  decreases path_bits - shift
-
-  :child(node) = slot else {
-    if slot != :entry(entry) { panic("the entry to remove is at the end of its path") }
-    return :empty
-  }
-
-  digit = digit_at(path_of(entry.key_number()), shift)
-  rest = @slot_without(@nodes.slot(node, digit), shift + digit_bits, entry, path_of)
-  if @nodes.lone_entry_with(node, digit, rest) is some(lone) { return :entry(lone) }
-  :child(@nodes.with_slot(node, digit, rest))
-}
-
-// Until the batch ends, an edit changes the batch's own nodes in place. So it uses up the root that
-// it's given, unless that's from before the batch.
-internal fn Trie.open_batch(edit self) { @nodes.open_batch() }
-
-// Ends the batch, and returns the root to use in place of this one.
-internal fn Trie.seal_batch(edit self, root: Node) -> Node { @nodes.seal_batch(root) }
-
-// Ends the batch, and drops its nodes.
-internal fn Trie.abandon_batch(edit self) { _ = @nodes.seal_batch(nodes.empty_node) }
-
 // How two roots differ at one path.
 internal type Difference = only_before(Entry) | only_after(Entry) | replaced(Entry, Entry)
 
@@ -176,15 +262,15 @@ fn Trie.diff_slots(
   self,
   before: Slot,
   after: Slot,
-  shift: Shift,
+  shift: Int,
   edit found: List<Difference>,
   path_of: fn(u32) -> u64,
 ) {
-  decreases path_bits - shift
+  decreases 70 - shift
 
   if before == after { return }
 
-  var digits: u16 = match (before, after) {
+  var digits: u32 = match (before, after) {
     (:child(first), :child(second)) => @nodes.differing_digits(first, second)
     (:child(_), _) | (_, :child(_)) =>
       @digits_below(before, shift, path_of) | @digits_below(after, shift, path_of)
@@ -207,15 +293,15 @@ fn Trie.diff_slots(
 
 // These two treat any slot as a node, so that it can be compared with a child. An entry stands for
 // a node that holds only that entry.
-fn Trie.digits_below(self, slot: Slot, shift: Shift, path_of: fn(u32) -> u64) -> u16 {
+fn Trie.digits_below(self, slot: Slot, shift: Int, path_of: fn(u32) -> u64) -> u32 {
   match slot {
     :empty => 0
-    :entry(entry) => u16(1) << digit_at(path_of(entry.key_number()), shift)
+    :entry(entry) => u32(1) << digit_at(path_of(entry.key_number()), shift)
     :child(node) => @nodes.digits(node)
   }
 }
 
-fn Trie.slot_below(self, slot: Slot, shift: Shift, digit: Digit, path_of: fn(u32) -> u64) -> Slot {
+fn Trie.slot_below(self, slot: Slot, shift: Int, digit: Digit, path_of: fn(u32) -> u64) -> Slot {
   match slot {
     :empty => :empty
     :entry(entry) => if digit_at(path_of(entry.key_number()), shift) == digit {

@@ -22,6 +22,18 @@ fn plain_path(number: u32) -> u64 {
   if number == twin_of_5 { (1 << 60) | 5 } else { number }
 }
 
+fn Trie.with_entry(edit self, root: Node, entry: Entry, key_path: fn(u32) -> u64) -> Node {
+  @open(root)
+  _ = @insert(entry, key_path)
+  @seal()
+}
+
+fn Trie.without(edit self, root: Node, entry: Entry, key_path: fn(u32) -> u64) -> Node {
+  @open(root)
+  expect @remove(entry.key_number(), key_path) == entry
+  @seal()
+}
+
 fn expect_contents(trie: Trie, root: Node, model: Map<TestKey, Entry>) {
   for hash_index in 0..8 {
     for number_index in 0..5 {
@@ -34,7 +46,7 @@ fn expect_contents(trie: Trie, root: Node, model: Map<TestKey, Entry>) {
 // Counts the keys under a node, and expects each child to have at least two.
 fn count_folded(trie: Trie, node: Node) -> Int {
   var total = 0
-  for digit in 0..16 {
+  for digit in 0..32 {
     match trie.nodes.slot(node, digit) {
       :empty => {}
       :entry(_) => total += 1
@@ -58,12 +70,12 @@ test "a trie agrees with a Map and stays folded, however late the paths part" (s
     match step {
       :insert(key) => {
         entry = Entry.new(key.number(), u32(index))
-        root = trie.insert(root, entry, path_of)
+        root = trie.with_entry(root, entry, path_of)
         model[key] = entry
       }
       :remove(pick) => if not model.is_empty() {
         key = model.keys()[Int(pick) % model.size]
-        root = trie.remove(root, try model.swap_remove(key), path_of)
+        root = trie.without(root, try model.swap_remove(key), path_of)
       }
     }
 
@@ -76,47 +88,48 @@ test "a removal folds a lone entry from the deepest level up to the root" {
   var trie = Trie.new()
   kept = Entry.new(5, 0)
   removed = Entry.new(twin_of_5, 0)
-  both = trie.insert(trie.insert(empty_node, kept, plain_path), removed, plain_path)
+  both = trie.with_entry(trie.with_entry(empty_node, kept, plain_path), removed, plain_path)
 
   before = trie.word_count()
-  root = trie.remove(both, removed, plain_path)
+  root = trie.without(both, removed, plain_path)
   expect trie.nodes.slot(root, 5) == :entry(kept) and trie.word_count() - before == 2
   expect count_folded(trie, both) == 2
 }
 
 test "an insert copies one node on each level, and no others" {
   var trie = Trie.new(), root = empty_node
-  for hash in 0..4096 {
-    root = trie.insert(root, Entry.new(u32(hash), 0), plain_path)
+  for hash in 0..32_768 {
+    root = trie.with_entry(root, Entry.new(u32(hash), 0), plain_path)
   }
 
   before = trie.word_count()
-  _ = trie.insert(root, Entry.new(1234, 1), plain_path)
-  expect trie.word_count() - before == 3 * 17
+  _ = trie.with_entry(root, Entry.new(1234, 1), plain_path)
+  expect trie.word_count() - before == 17 + 17 + 33
 }
 
 test "a diff never enters a subtree that both roots share" {
   // This child doesn't exist, so reading it would panic.
   var trie = Trie.new()
-  before = trie.nodes.with_slot(empty_node, 3, :child(Node(0xffff_ffff)))
+  var root = Unpacked {}
+  root.set(3, :child(Node(0x7fff_ffff)))
+  before = trie.nodes.add(root)
   entry = Entry.new(4, 0)
-  after = trie.insert(before, entry, plain_path)
+  after = trie.with_entry(before, entry, plain_path)
   expect trie.diff(before, after, plain_path) == [:only_after(entry)]
   expect trie.diff(after, before, plain_path) == [:only_before(entry)]
 }
 
-test "a batch and a diff reach the deepest level" {
+test "a seal and a diff reach the deepest level" {
   var trie = Trie.new()
   first = Entry.new(5, 0)
-  before = trie.insert(empty_node, first, plain_path)
+  before = trie.with_entry(empty_node, first, plain_path)
 
-  trie.open_batch()
   second = Entry.new(twin_of_5, 0)
-  after = trie.seal_batch(trie.insert(before, second, plain_path))
+  after = trie.with_entry(before, second, plain_path)
   expect count_folded(trie, after) == 2
     and trie.diff(before, after, plain_path) == [:only_after(second)]
 
   third = Entry.new(5, 1)
-  rewritten = trie.insert(after, third, plain_path)
+  rewritten = trie.with_entry(after, third, plain_path)
   expect trie.diff(after, rewritten, plain_path) == [:replaced(first, third)]
 }
