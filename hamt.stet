@@ -6,7 +6,7 @@ pub module
 import splitmix
 import xxh
 import ./keys { Keys }
-import ./nodes { Entry, Node }
+import ./slots { Entry, Node }
 import ./trie { Trie, Walk }
 import ./values { Edit, Values, absent }
 
@@ -60,7 +60,7 @@ pub fn Store.trie_bytes(self) -> Int { @trie.byte_count() }
 
 // The version that has no keys.
 pub fn Store.empty(self) -> Version<K, V> {
-  Version { store_id: @id, root: nodes.empty_node, key_count: 0 }
+  Version { store_id: @id, root: slots.empty_node, key_count: 0 }
 }
 
 pub fn Store.get(self, version: Version<K, V>, key: K) -> read V? {

@@ -63,7 +63,8 @@ test "a batch changes its own nodes and values in place" {
     }
   })
 
-  expect store.trie.word_count() == word_count + 17 + 33 and store.values.count == 1024 + 32
+  // That's one log of patches for the root, and one for the child.
+  expect store.trie.word_count() == word_count + 2 * 16 and store.values.count == 1024 + 32
   expect store.get(first, 32) == 32 and store.get(second, 32) == 99
 }
 
@@ -144,12 +145,14 @@ test "a version from a store with another id is refused" {
   expect tasks.isolated(() => read_from_store(2)) fails tasks.StopReport { .. }
 }
 
-test "changing one of 32,768 keys adds three full nodes" {
+test "changing one of 32,768 keys starts three logs, which take the next 62 changes too" {
   var store = Store<Int, Int>.new(identity_hash)
-  version = numbers(edit store, 32_768)
+  var version = numbers(edit store, 32_768)
   before = store.trie_bytes()
-  _ = store.put(version, 1234, 0)
-  expect store.trie_bytes() - before == 136 + 136 + 264
+  for value in 0..63 {
+    version = store.put(version, 1234, value)
+    expect store.trie_bytes() - before == 3 * 128
+  }
 }
 
 test "a batch keeps at most one value for each key" {

@@ -1,76 +1,104 @@
-// Stores a trie's sealed nodes, one after another, in a single list of 64-bit words.
+// Stores a trie's sealed nodes, each either whole or as a few patches to its last copy.
 //
-// A node is a header, then a word for each entry, and then half a word for each child, both in the
-// order of their digits. The header holds two bitmaps with a bit for each of the 32 digits: the low
-// one marks the slots that hold an entry, and the high one those that hold a child.
+// Whole nodes lie one after another in a list of 64-bit words. Each is a header, then a word for
+// each entry, and then half a word for each child, both in the order of their digits. The header
+// holds two bitmaps with a bit for each of the 32 digits: the low one marks the slots that hold an
+// entry, and the high one those that hold a child.
+//
+// The Node of a whole one is the position of its header. A patched one's has the top bit set, then
+// the number of its log, and then six bits for how many of the log's patches it has.
 
-internal const digit_bits = 5
-internal const slot_count = 32
-internal const max_node_words = 1 + slot_count
+import ./patches { PatchCount, PatchLog, Patches, log_words, max_patches }
+import ./slots { Digit, Entry, Node, Slot, Unpacked, bit_of, has_digit, pop_digit }
 
-internal type Digit = Int where 0 <= it < slot_count
+internal const max_node_words = 1 + slots.slot_count
 
-// The position of a node's header. Versions share a subtree exactly when they have the same Node.
-internal type Node = distinct u32
+const patched_bit: u32 = 1 << 31
+const count_bits = 6
 
-internal const empty_node = Node(0)
+// Patches are smaller and quicker to write, and whole nodes are quicker to read. So a small node is
+// only given a log if it's copied again within this many versions, and gives it up when it's idle.
+const busy_age = 64
+const idle_age = 1024
 
-// Names a key and a value, which are stored elsewhere: the key by its number, and the value by how
-// many were written to that key before it.
-internal type Entry = distinct u64
+// A copy that needs more than a third of a log is stored whole.
+const max_first_patch_bytes = 40
 
-internal fn Entry.new(key_number: u32, write: u32) -> Entry {
-  Entry((u64(key_number) << 32) | write)
-}
-
-internal fn Entry.key_number(self) -> u32 { u32(u64(self) >> 32) }
-
-internal fn Entry.write(self) -> u32 { u32.wrap(u64(self)) }
-
-internal type Slot = empty | entry(Entry) | child(Node)
-
-// A node with a word for every digit, so that a slot can be changed without moving the others. A
-// child is the low half of its word, and the word of an empty slot means nothing.
-internal data Unpacked {
-  entries: u32 = 0,
-  children: u32 = 0,
-  words: [u64; slot_count] = [0; slot_count],
-}
-
-internal inline fn Unpacked.slot(self, digit: Digit) -> Slot {
-  if has_digit(@children, digit) { return :child(Node(u32.wrap(@words[digit]))) }
-  if has_digit(@entries, digit) { :entry(Entry(@words[digit])) } else { :empty }
-}
-
-internal inline fn Unpacked.set(edit self, digit: Digit, slot: Slot) {
-  @entries = (@entries & ~bit_of(digit)) | (u32(slot is :entry(_)) << digit)
-  @children = (@children & ~bit_of(digit)) | (u32(slot is :child(_)) << digit)
-  match slot {
-    :empty => {}
-    :entry(entry) => @words[digit] = u64(entry)
-    :child(child) => @words[digit] = u32(child)
-  }
-}
-
-// Returns the node's entry, if it has one and nothing else.
-internal fn Unpacked.lone_entry(self) -> Entry? {
-  if @children != 0 or @entries.count_ones() != 1 { return none }
-  Entry(@words[@entries.trailing_zeros()])
-}
-
-internal type Nodes { words: List<u64> }
+// Past `max_logs`, which only tests lower, every node is stored whole.
+internal type Nodes { words: List<u64>, logs: List<PatchLog> = [], max_logs: Size }
   claim every method { @keeps(old self) }
 
-// Every word that `earlier` had is still the same.
+// Every word and patch that `earlier` had is still the same.
 internal spec fn Nodes.keeps(self, earlier: Nodes) -> Bool {
-  earlier.words.size <= @words.size and every at, word in earlier.words { @words[at] == word }
+  earlier.words.size <= @words.size
+    and earlier.logs.size <= @logs.size
+    and (every at, word in earlier.words { @words[at] == word })
+    and every at, log in earlier.logs { @logs[at].keeps(log) }
 }
 
-internal fn Nodes.new() -> Nodes { Nodes { words: [0] } }
+internal fn Nodes.new(max_logs: Size = 1 << 25) -> Nodes { Nodes { words: [0], max_logs } }
 
-internal fn Nodes.word_count(self) -> Size { @words.size }
+internal fn Nodes.word_count(self) -> Int { @words.size + log_words * @logs.size }
+
+fn is_patched(node: Node) -> Bool { u32(node) >= patched_bit }
+
+fn log_number(node: Node) -> Int { (u32(node) & ~patched_bit) >> count_bits }
+
+fn patch_count(node: Node) -> PatchCount { u32(node) & max_patches }
+
+fn Nodes.newest_in_log(self, number: Int) -> Node {
+  Node(patched_bit | (u32(number) << count_bits) | @logs[number].size)
+}
 
 internal inline fn Nodes.slot(self, node: Node, digit: Digit) -> Slot {
+  if not is_patched(node) { return @whole_slot(node, digit) }
+
+  log = @logs[log_number(node)]
+  log.slot(patch_count(node), digit, () => @whole_slot(log.base, digit))
+}
+
+internal fn Nodes.unpack(self, node: Node, edit into: Unpacked) {
+  if not is_patched(node) { return @unpack_whole(node, edit into) }
+
+  log = @logs[log_number(node)]
+  @unpack_whole(log.base, edit into)
+  log.replay(patch_count(node), edit into)
+}
+
+// Stores `node`, which is `origin` with `patches`. `age` is how many versions ago `origin` was
+// made.
+internal inline fn Nodes.add_copy(
+  edit self,
+  origin: Node,
+  patches: Patches,
+  node: Unpacked,
+  age: Int,
+) -> Node {
+  is_large = 2 * node.entries.count_ones() + node.children.count_ones() >= 2 * (log_words - 1)
+  if is_patched(origin) {
+    number = log_number(origin)
+    if (age < idle_age or is_large)
+        and @logs[number].size == patch_count(origin)
+        and @logs[number].add(patches, node) {
+      return @newest_in_log(number)
+    }
+  } else if (age < busy_age or is_large)
+      and patches.byte_count(node) <= max_first_patch_bytes
+      and @logs.size < @max_logs {
+    return @add_log(origin, patches, node)
+  }
+
+  @add_whole(node)
+}
+
+fn Nodes.add_log(edit self, base: Node, patches: Patches, node: Unpacked) -> Node {
+  number = @logs.size
+  @logs.push(PatchLog.new(base))
+  if not @logs[number].add(patches, node) { panic("a log has room for its first patches") }
+  @newest_in_log(number)
+}
+
+inline fn Nodes.whole_slot(self, node: Node, digit: Digit) -> Slot {
   (entries, children) = @bitmaps(node)
   first = Int(node) + 1
   if has_digit(children, digit) {
@@ -84,7 +112,7 @@ internal inline fn Nodes.slot(self, node: Node, digit: Digit) -> Slot {
   }
 }
 
-internal fn Nodes.unpack(self, node: Node, edit into: Unpacked) {
+fn Nodes.unpack_whole(self, node: Node, edit into: Unpacked) {
   var (entries, children) = @bitmaps(node), at = Int(node) + 1, index = 0
   into.entries = entries
   into.children = children
@@ -109,7 +137,7 @@ fn Nodes.child_at(self, start: Int, index: Int) -> Node {
   Node(u32.wrap(@words[start + (index >> 1)] >> (32 * (index & 1))))
 }
 
-internal fn Nodes.add(edit self, node: Unpacked) -> Node {
+internal fn Nodes.add_whole(edit self, node: Unpacked) -> Node {
   start = @words.size
   @words.push((u64(node.children) << 32) | node.entries)
 
@@ -125,31 +153,22 @@ internal fn Nodes.add(edit self, node: Unpacked) -> Node {
 
 // Returns a bitmap of the digits whose slots aren't empty.
 internal fn Nodes.digits(self, node: Node) -> u32 {
-  (entries, children) = @bitmaps(node)
-  entries | children
+  var unpacked = Unpacked {}
+  @unpack(node, edit unpacked)
+  unpacked.entries | unpacked.children
 }
 
 // Returns a bitmap of the digits at which two nodes have different slots.
 internal fn Nodes.differing_digits(self, first: Node, second: Node) -> u32 {
-  var digits = @digits(first) | @digits(second), differing = u32(0)
-  while pop_digit(edit digits) is some(digit) {
-    differing |= u32(@slot(first, digit) != @slot(second, digit)) << digit
+  var before = Unpacked {}, after = Unpacked {}, differing = u32(0)
+  @unpack(first, edit before)
+  @unpack(second, edit after)
+  for digit in 0..slots.slot_count {
+    differing |= u32(before.slot(digit) != after.slot(digit)) << digit
   }
 
   differing
 }
-
-// Removes the lowest digit from a bitmap, and returns it.
-internal inline fn pop_digit(edit digits: u32) -> Digit? {
-  if digits == 0 { return none }
-  digit = digits.trailing_zeros()
-  digits &= digits - 1
-  digit
-}
-
-internal fn bit_of(digit: Digit) -> u32 { u32(1) << digit }
-
-internal fn has_digit(digits: u32, digit: Digit) -> Bool { ((digits >> digit) & 1) == 1 }
 
 // How many of a bitmap's digits are below this one.
 fn rank(digits: u32, digit: Digit) -> Int { (digits & (bit_of(digit) - 1)).count_ones() }

@@ -1,3 +1,6 @@
+import random
+import ./slots { empty_node }
+
 fn slots_of(nodes: Nodes, node: Node) -> List<Slot> {
   List.filled_by(32, digit => nodes.slot(node, digit))
 }
@@ -7,7 +10,7 @@ fn Nodes.with_slot(edit self, node: Node, digit: Digit, slot: Slot) -> Node {
   var unpacked = Unpacked {}
   @unpack(node, edit unpacked)
   unpacked.set(digit, slot)
-  @add(unpacked)
+  @add_whole(unpacked)
 }
 
 test "every copy of a node agrees with an array of slots" (changes: List<(Digit, Slot)>) {
@@ -61,4 +64,78 @@ test "two nodes differ at the digits where their slots do" (
       expect has_digit(differing, digit) == (nodes.slot(first, digit) != nodes.slot(other, digit))
     }
   }
+}
+
+// A slot moves on to its next entry or child, or is replaced.
+type Patch = next | replace(Slot)
+
+// A copy is made from the one that's `back` copies before the newest.
+data Revision { back: Int, patches: Map<Digit, Patch>, age: Int }
+
+fn random_slot(edit rng: random.Rng) -> Slot {
+  match rng.below(3) {
+    0 => :empty
+    1 => :entry(Entry.new(u32(rng.below(1 << 31)), u32(rng.below(1 << 31))))
+    else => :child(Node(u32(rng.below((1 << 32) - 1000))))
+  }
+}
+
+// `rarity` sets how seldom a copy does anything but move one slot on, which fills a log with tags.
+fn random_revision(edit rng: random.Rng, digit_count: Int, rarity: Int) -> Revision {
+  var patches = Map<Digit, Patch>()
+  for _ in 0..=if rng.below(rarity) == 0 { rng.below(12) } else { 0 } {
+    patch: Patch = if rng.below(rarity) == 0 { :replace(random_slot(edit rng)) } else { :next }
+    patches[31 - rng.below(digit_count)] = patch
+  }
+
+  back = if rng.below(5 * rarity) == 0 { rng.below(5) } else { 0 }
+  Revision { back, patches, age: if rng.below(5 * rarity) == 0 { 5000 } else { 1 } }
+}
+
+test "patched copies agree with arrays of slots, whatever is added later" (seed: u64) {
+  var nodes = Nodes.new(), rng = random.new(seed)
+  nodes.max_logs = [1, 1000, 1000][rng.below(3)]
+  digit_count = 1 + rng.below(32)
+  rarity = [1, 3, 50][rng.below(3)]
+
+  var copies: List<(Node, List<Slot>)> = [(empty_node, List.filled(32, Slot.empty))]
+  for _ in 0..150 {
+    Revision { back, patches: wanted, age } = random_revision(edit rng, digit_count, rarity)
+    var (origin, model) = copies[max(copies.size - 1 - back, 0)]
+    var node = Unpacked {}, patches = Patches {}
+    for digit, patch in wanted {
+      model[digit] = if patch is :replace(slot) { slot } else { model[digit].after(1) }
+      patches.changed |= bit_of(digit)
+      if patch is :replace(_) { patches.replaced |= bit_of(digit) }
+    }
+
+    for digit, slot in model { node.set(digit, slot) }
+    copies.push((nodes.add_copy(origin, patches, node, age), model))
+  }
+
+  expect nodes.logs.size <= nodes.max_logs
+  for (node, model) in copies {
+    var unpacked = Unpacked {}
+    nodes.unpack(node, edit unpacked)
+    expect slots_of(nodes, node) == model
+    expect List.filled_by(32, digit => unpacked.slot(digit)) == model
+  }
+}
+
+test "63 copies of a busy node share one log, and an idle one is stored whole" {
+  var nodes = Nodes.new(), node = Unpacked {}
+  node.set(9, :entry(Entry(0)))
+  var newest = nodes.add_whole(node)
+  before = nodes.word_count()
+  for write in 1..=u64(63) {
+    node.set(9, :entry(Entry(write)))
+    newest = nodes.add_copy(newest, Patches { changed: bit_of(9) }, node, 1)
+  }
+
+  expect nodes.word_count() - before == 16 and nodes.slot(newest, 9) == :entry(Entry(63))
+
+  whole = nodes.add_whole(node)
+  node.set(9, :entry(Entry(64)))
+  expect not is_patched(nodes.add_copy(newest, Patches { changed: bit_of(9) }, node, 1))
+  expect not is_patched(nodes.add_copy(whole, Patches { changed: bit_of(9) }, node, 5000))
 }

@@ -8,9 +8,9 @@
 // through. Sealing then stores a new node for each draft that changed. The drafts are kept
 // afterward, so an edit to the newest version finds its path already unpacked.
 
-import ./nodes {
-  Digit, Entry, Node, Nodes, Slot, Unpacked, bit_of, digit_bits, has_digit, pop_digit,
-}
+import ./nodes { Nodes }
+import ./patches { Patches }
+import ./slots { Digit, Entry, Node, Slot, Unpacked, bit_of, digit_bits, empty_node, pop_digit }
 
 const hash_bits = 32
 const max_levels = 13
@@ -22,9 +22,16 @@ const max_kept_drafts = 8192
 type Shift = Int where 0 <= it < max_levels * digit_bits
 
 // The high half of a child's word is the number of the child's own draft, or 0 if it has none.
-// `changed` has the digits of the slots that differ from `origin`'s, or lead to one that does.
-type Draft { node: Unpacked = Unpacked {}, origin: Node = nodes.empty_node, changed: u32 = 0 }
+// `patches` has the slots that differ from `origin`'s, or lead to one that does. `sealed_at` is the
+// trie's `seal_count` when this draft made `origin`, and is long ago if it didn't.
+type Draft {
+  origin: Node = empty_node,
+  patches: Patches = Patches {},
+  sealed_at: Int = long_ago,
+  node: Unpacked = Unpacked {},
+}
 
+const long_ago = -1_000_000
 const root_draft: u32 = 0
 
 // The trie doesn't store paths, so its calls take `path_of`, which gives a key number's path.
@@ -32,6 +39,7 @@ internal type Trie {
   internal readonly nodes: Nodes,
   drafts: List<Draft> = [],
   spare_drafts: List<u32> = [],  // The numbers of those that were folded away.
+  seal_count: Size = 0,
 }
   claim every method { @nodes.keeps((old self).nodes) }
 
@@ -106,17 +114,17 @@ internal inline fn Trie.insert(edit self, entry: Entry, path_of: fn(u32) -> u64)
   loop {
     digit = digit_at(path, shift)
     match @drafts[at].node.slot(digit) {
-      :child(_) => @drafts[at].changed |= bit_of(digit)
+      :child(_) => @drafts[at].patches.changed |= bit_of(digit)
       :empty => {
         @drafts[at].set(digit, :entry(entry))
         return none
       }
       :entry(other) if other.key_number() == entry.key_number() => {
-        @drafts[at].set(digit, :entry(entry))
+        @drafts[at].rewrite(digit, entry)
         return other
       }
       :entry(other) => {
-        @drafts[at].set(digit, :child(nodes.empty_node))
+        @drafts[at].set(digit, :child(empty_node))
         child = @enter(at, digit)
         @drafts[child].set(digit_at(path_of(other.key_number()), shift + digit_bits), :entry(other))
       }
@@ -147,7 +155,7 @@ fn Trie.remove_below(edit self, at: u32, shift: Shift, path: u64, key_number: u3
     :child(_) => {
       child = @enter(at, digit)
       removed = try @remove_below(child, shift + digit_bits, path, key_number)
-      @drafts[at].changed |= bit_of(digit)
+      @drafts[at].patches.changed |= bit_of(digit)
       if @drafts[child].node.lone_entry() is some(lone) {
         @drafts[at].set(digit, :entry(lone))
         @spare_drafts.push(child)
@@ -160,6 +168,7 @@ fn Trie.remove_below(edit self, at: u32, shift: Shift, path: u64, key_number: u3
 
 // Stores the nodes that have changed, and returns the new root.
 internal inline fn Trie.seal(edit self) -> Node {
+  @seal_count += 1
   root = @seal_draft(root_draft, 0)
   if @drafts.size > max_kept_drafts { (@drafts, @spare_drafts) = ([], []) }
   root
@@ -168,18 +177,20 @@ internal inline fn Trie.seal(edit self) -> Node {
 fn Trie.seal_draft(edit self, at: u32, shift: Shift) -> Node {
   decreases max_levels * digit_bits - shift
 
-  if @drafts[at].changed == 0 { return @drafts[at].origin }
+  if @drafts[at].patches.changed == 0 { return @drafts[at].origin }
 
-  var digits = @drafts[at].changed & @drafts[at].node.children
+  var digits = @drafts[at].patches.changed & @drafts[at].node.children
   while pop_digit(edit digits) is some(digit) {
     child = @drafts[at].child_draft(digit) else panic("a child is changed through its draft")
     sealed = @seal_draft(child, shift + digit_bits)
-    @drafts[at].link(digit, sealed, child)
+    @drafts[at].relink(digit, sealed, child)
   }
 
   edit draft = @drafts[at]
-  draft.origin = @nodes.add(draft.node)
-  draft.changed = 0
+  draft.origin =
+    @nodes.add_copy(draft.origin, draft.patches, draft.node, @seal_count - draft.sealed_at)
+  draft.patches = Patches {}
+  draft.sealed_at = @seal_count
   draft.origin
 }
 
@@ -201,14 +212,31 @@ fn Trie.add_draft(edit self, origin: Node) -> u32 {
 
   edit draft = @drafts[at]
   draft.origin = origin
-  draft.changed = 0
+  draft.patches = Patches {}
+  draft.sealed_at = long_ago
   @nodes.unpack(origin, edit draft.node)
   at
 }
 
 inline fn Draft.set(edit self, digit: Digit, slot: Slot) {
   @node.set(digit, slot)
-  @changed |= bit_of(digit)
+  @patches.changed |= bit_of(digit)
+  @patches.replaced |= bit_of(digit)
+}
+
+// Puts an entry in place of one for the same key.
+inline fn Draft.rewrite(edit self, digit: Digit, entry: Entry) {
+  is_next = entry.write() == u64(Entry(@node.words[digit]).write()) + 1
+  @patches.replaced |= (@patches.changed & bit_of(digit)) | (u32(not is_next) << digit)
+  @patches.changed |= bit_of(digit)
+  @node.words[digit] = u64(entry)
+}
+
+// Puts a child's new copy in place of its last one.
+inline fn Draft.relink(edit self, digit: Digit, child: Node, child_draft: u32) {
+  is_next = u32(child) == u64(u32.wrap(@node.words[digit])) + 1
+  @patches.replaced |= u32(not is_next) << digit
+  @link(digit, child, child_draft)
 }
 
 fn Draft.child_draft(self, digit: Digit) -> u32? {

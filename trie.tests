@@ -1,5 +1,3 @@
-import ./nodes { empty_node }
-
 // These hashes part at the first digit, in the middle, at the last digit, or not at all.
 const hashes: List<u32> = [0, 1, 0xf, 0x10, 0x1_0000, 0x1000_0000, 0xf000_0000, 0xffff_ffff]
 
@@ -84,8 +82,11 @@ test "a trie agrees with a Map and stays folded, however late the paths part" (s
   }
 }
 
+// Without patches, the words that an edit adds show which nodes it copied.
+fn trie_of_whole_nodes() -> Trie { Trie { nodes: Nodes.new(max_logs: 0) } }
+
 test "a removal folds a lone entry from the deepest level up to the root" {
-  var trie = Trie.new()
+  var trie = trie_of_whole_nodes()
   kept = Entry.new(5, 0)
   removed = Entry.new(twin_of_5, 0)
   both = trie.with_entry(trie.with_entry(empty_node, kept, plain_path), removed, plain_path)
@@ -97,7 +98,7 @@ test "a removal folds a lone entry from the deepest level up to the root" {
 }
 
 test "an insert copies one node on each level, and no others" {
-  var trie = Trie.new(), root = empty_node
+  var trie = trie_of_whole_nodes(), root = empty_node
   for hash in 0..32_768 {
     root = trie.with_entry(root, Entry.new(u32(hash), 0), plain_path)
   }
@@ -112,7 +113,7 @@ test "a diff never enters a subtree that both roots share" {
   var trie = Trie.new()
   var root = Unpacked {}
   root.set(3, :child(Node(0x7fff_ffff)))
-  before = trie.nodes.add(root)
+  before = trie.nodes.add_whole(root)
   entry = Entry.new(4, 0)
   after = trie.with_entry(before, entry, plain_path)
   expect trie.diff(before, after, plain_path) == [:only_after(entry)]

@@ -1,7 +1,7 @@
 // Holds every value that each key has had, in a list for each key. A key that's seldom written so
 // has its values close together, and they aren't scattered among those of the busy keys.
 
-import ./nodes { Entry }
+import ./slots { Entry }
 
 // Stands for the write of a key that isn't in a version.
 internal const absent = u32.max_value()

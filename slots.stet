@@ -1,0 +1,76 @@
+// What a node holds, however it's stored.
+
+internal const digit_bits = 5
+internal const slot_count = 32
+
+internal type Digit = Int where 0 <= it < slot_count
+
+// Says where a sealed node is stored. Versions share a subtree exactly when they have the same
+// Node.
+internal type Node = distinct u32
+
+internal const empty_node = Node(0)
+
+// Names a key and a value, which are stored elsewhere: the key by its number, and the value by how
+// many were written to that key before it.
+internal type Entry = distinct u64
+
+internal fn Entry.new(key_number: u32, write: u32) -> Entry {
+  Entry((u64(key_number) << 32) | write)
+}
+
+internal fn Entry.key_number(self) -> u32 { u32(u64(self) >> 32) }
+
+internal fn Entry.write(self) -> u32 { u32.wrap(u64(self)) }
+
+internal type Slot = empty | entry(Entry) | child(Node)
+
+// The entry or child that comes `steps` after this one.
+internal inline fn Slot.after(self, steps: Int) -> Slot {
+  match self {
+    :empty => :empty
+    :entry(entry) => :entry(Entry(u64(entry) + u64(steps)))
+    :child(child) => :child(Node(u32(child) + u32(steps)))
+  }
+}
+
+// A node with a word for every digit, so that a slot can be changed without moving the others. A
+// child is the low half of its word, and the word of an empty slot means nothing.
+internal data Unpacked {
+  entries: u32 = 0,
+  children: u32 = 0,
+  words: [u64; slot_count] = [0; slot_count],
+}
+
+internal inline fn Unpacked.slot(self, digit: Digit) -> Slot {
+  if has_digit(@children, digit) { return :child(Node(u32.wrap(@words[digit]))) }
+  if has_digit(@entries, digit) { :entry(Entry(@words[digit])) } else { :empty }
+}
+
+internal inline fn Unpacked.set(edit self, digit: Digit, slot: Slot) {
+  @entries = (@entries & ~bit_of(digit)) | (u32(slot is :entry(_)) << digit)
+  @children = (@children & ~bit_of(digit)) | (u32(slot is :child(_)) << digit)
+  match slot {
+    :empty => {}
+    :entry(entry) => @words[digit] = u64(entry)
+    :child(child) => @words[digit] = u32(child)
+  }
+}
+
+// Returns the node's entry, if it has one and nothing else.
+internal fn Unpacked.lone_entry(self) -> Entry? {
+  if @children != 0 or @entries.count_ones() != 1 { return none }
+  Entry(@words[@entries.trailing_zeros()])
+}
+
+// Removes the lowest digit from a bitmap, and returns it.
+internal inline fn pop_digit(edit digits: u32) -> Digit? {
+  if digits == 0 { return none }
+  digit = digits.trailing_zeros()
+  digits &= digits - 1
+  digit
+}
+
+internal fn bit_of(digit: Digit) -> u32 { u32(1) << digit }
+
+internal fn has_digit(digits: u32, digit: Digit) -> Bool { ((digits >> digit) & 1) == 1 }
