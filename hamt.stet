@@ -5,10 +5,14 @@ pub module
 
 import splitmix
 import xxh
+import ./diff as differences
 import ./keys { Keys }
-import ./slots { Entry, Node }
+import ./slots { Edit, Entry, Node, absent }
 import ./trie { Trie, Walk }
-import ./values { Edit, Values, absent }
+import ./values { Values }
+
+// How many values ahead of the one in use are being fetched.
+const lookahead = 12
 
 // Holds any number of versions of a map from K to V, and frees them all when it's dropped.
 //
@@ -238,18 +242,38 @@ pub fn Store.diff_by<K: Key + Copy + Owned, V: Copy + Owned>(
   after: Version<K, V>,
   is_same: fn(V, V) -> Bool,
 ) -> List<Change<K, V>> {
-  var changes = List<Change<K, V>>()
-  for difference in @trie.diff(
+  edits = differences.between(
+    @trie.nodes,
     @root_of(before),
     @root_of(after),
     number => trie.path(@keys.hashes, number),
-  ) {
-    match difference {
-      :only_before(entry) => changes.push(:removed(@key_of(entry), @value_of(entry)))
-      :only_after(entry) => changes.push(:added(@key_of(entry), @value_of(entry)))
-      :replaced(first, second) => if not is_same(@value_of(first), @value_of(second)) {
-        changes.push(:changed(@key_of(first), @value_of(first), @value_of(second)))
-      }
+  )
+  @describe(edits, is_same)
+}
+
+// Looks up the keys and values of some edits, and leaves out those that come to nothing.
+internal inline fn Store.describe<K: Key + Copy + Owned, V: Copy + Owned>(
+  self,
+  edits: [Edit],
+  is_same: fn(V, V) -> Bool,
+) -> List<Change<K, V>> {
+  var changes = List<Change<K, V>>()
+  changes.reserve_exact(edits.size)
+  for at, Edit { key_number, before, after } in edits {
+    if edits.get(at + lookahead) is some(soon) {
+      @values.prefetch(Entry.new(soon.key_number, soon.before))
+      @values.prefetch(Entry.new(soon.key_number, soon.after))
+    }
+
+    key = @keys.by_number[key_number]
+    if before == absent {
+      changes.push(:added(key, @value_of(Entry.new(key_number, after))))
+    } else if after == absent {
+      changes.push(:removed(key, @value_of(Entry.new(key_number, before))))
+    } else {
+      first = @value_of(Entry.new(key_number, before))
+      second = @value_of(Entry.new(key_number, after))
+      if not is_same(first, second) { changes.push(:changed(key, first, second)) }
     }
   }
 

@@ -24,6 +24,9 @@ const idle_age = 1024
 // A copy that needs more than a third of a log is stored whole.
 const max_first_patch_bytes = 40
 
+// Up to this many, it's quicker to read each patch's slot than to unpack the node.
+const few_patches = 6
+
 // Past `max_logs`, which only tests lower, every node is stored whole.
 internal type Nodes { words: List<u64>, logs: List<PatchLog> = [], max_logs: Size }
   claim every method { @keeps(old self) }
@@ -158,16 +161,30 @@ internal fn Nodes.digits(self, node: Node) -> u32 {
   unpacked.entries | unpacked.children
 }
 
-// Returns a bitmap of the digits at which two nodes have different slots.
-internal fn Nodes.differing_digits(self, first: Node, second: Node) -> u32 {
-  var before = Unpacked {}, after = Unpacked {}, differing = u32(0)
-  @unpack(first, edit before)
-  @unpack(second, edit after)
-  for digit in 0..slots.slot_count {
-    differing |= u32(before.slot(digit) != after.slot(digit)) << digit
+// If one node is only a few patches from the other, returns a bitmap of those patches' digits.
+internal inline fn Nodes.digits_patched_between(self, first: Node, second: Node) -> u32? {
+  if not is_patched(first) or (u32(first) >> count_bits) != (u32(second) >> count_bits) {
+    return none
   }
 
-  differing
+  start = min(patch_count(first), patch_count(second))
+  end = max(patch_count(first), patch_count(second))
+  if end - start > few_patches { none } else { @logs[log_number(first)].digits_in(start, end) }
+}
+
+// Starts to load a node into the cache. A patched one's base can be fetched once that has arrived.
+internal inline fn Nodes.prefetch(self, node: Node) {
+  if is_patched(node) { return @logs.prefetch(log_number(node)) }
+
+  @words.prefetch(Int(node))
+  @words.prefetch(Int(node) + 6)
+}
+
+internal inline fn Nodes.prefetch_base(self, node: Node) {
+  if not is_patched(node) { return }
+
+  base = Int(@logs[log_number(node)].base)
+  for offset in 0..=16 by 8 { @words.prefetch(base + offset) }
 }
 
 // How many of a bitmap's digits are below this one.

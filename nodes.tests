@@ -42,30 +42,6 @@ test "a node takes one word, and one more for each entry" {
   expect slots_of(nodes, node).count(slot => slot is :empty) == 1
 }
 
-test "two nodes differ at the digits where their slots do" (
-  common: List<(Digit, Slot)>,
-  extra: List<(Digit, Slot)>,
-) {
-  var nodes = Nodes.new(), first = empty_node
-  for (digit, slot) in common { first = nodes.with_slot(first, digit, slot) }
-
-  // The second has other slots, and the third has the same bitmaps as the first.
-  var second = first, third = first
-  for (digit, slot) in extra {
-    second = nodes.with_slot(second, digit, slot)
-    if nodes.slot(third, digit) is :entry(_) {
-      third = nodes.with_slot(third, digit, :entry(Entry(u64(digit))))
-    }
-  }
-
-  for other in [second, third] {
-    differing = nodes.differing_digits(first, other)
-    for digit in 0..32 {
-      expect has_digit(differing, digit) == (nodes.slot(first, digit) != nodes.slot(other, digit))
-    }
-  }
-}
-
 // A slot moves on to its next entry or child, or is replaced.
 type Patch = next | replace(Slot)
 
@@ -119,6 +95,14 @@ test "patched copies agree with arrays of slots, whatever is added later" (seed:
     nodes.unpack(node, edit unpacked)
     expect slots_of(nodes, node) == model
     expect List.filled_by(32, digit => unpacked.slot(digit)) == model
+  }
+
+  for at in 3..copies.size {
+    ((first, one), (second, other)) = (copies[at - 3], copies[at])
+    patched = nodes.digits_patched_between(first, second) else continue
+    for digit in 0..32 {
+      expect has_digit(patched, digit) or one[digit] == other[digit]
+    }
   }
 }
 

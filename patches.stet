@@ -125,6 +125,13 @@ internal inline fn PatchLog.slot(
   @spelled_slot(@bytes[last], edit back).after((own >> last).count_ones() - 1)
 }
 
+// Returns a bitmap of the digits that these patches change.
+internal inline fn PatchLog.digits_in(self, start: PatchCount, end: PatchCount) -> u32 {
+  var digits = u32(0)
+  for tag in @bytes[start..end] { digits |= bit_of(digit_of(tag)) }
+  digits
+}
+
 inline fn PatchLog.tags_where(self, is_wanted: fn(u8) -> Bool) -> u64 {
   masks.bitmask_x64(at => is_wanted(@bytes[at]))
 }

@@ -23,6 +23,12 @@ internal fn Entry.key_number(self) -> u32 { u32(u64(self) >> 32) }
 
 internal fn Entry.write(self) -> u32 { u32.wrap(u64(self)) }
 
+// Stands for the write of a key that isn't in a version.
+internal const absent = u32.max_value()
+
+// What an edit, a batch or a diff does to one key: which of its writes it has before and after.
+internal data Edit { key_number: u32, before: u32, after: u32 }
+
 internal type Slot = empty | entry(Entry) | child(Node)
 
 // The entry or child that comes `steps` after this one.

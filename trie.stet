@@ -59,7 +59,7 @@ internal fn path(hashes: [u32], key_number: u32) -> u64 {
   (u64(key_number) << hash_bits) | hashes[key_number]
 }
 
-fn digit_at(path: u64, shift: Shift) -> Digit { Int((path >> shift) & 31) }
+internal fn digit_at(path: u64, shift: Shift) -> Digit { Int((path >> shift) & 31) }
 
 internal fn Trie.find(self, root: Node, key_number: u32, path_of: fn(u32) -> u64) -> Entry? {
   @find_below(root, path_of(key_number), key_number)
@@ -268,75 +268,5 @@ internal fn Walk.next(edit self, trie: Trie) -> Entry? {
 
     @node = try @pending.pop()
     @digits = trie.nodes.digits(@node)
-  }
-}
-
-// How two roots differ at one path.
-internal type Difference = only_before(Entry) | only_after(Entry) | replaced(Entry, Entry)
-
-// Lists each path at which two roots have different entries. It never enters a node that both have.
-internal fn Trie.diff(
-  self,
-  before: Node,
-  after: Node,
-  path_of: fn(u32) -> u64,
-) -> List<Difference> {
-  var found = List<Difference>()
-  @diff_slots(:child(before), :child(after), 0, edit found, path_of)
-  found
-}
-
-fn Trie.diff_slots(
-  self,
-  before: Slot,
-  after: Slot,
-  shift: Int,
-  edit found: List<Difference>,
-  path_of: fn(u32) -> u64,
-) {
-  decreases 70 - shift
-
-  if before == after { return }
-
-  var digits: u32 = match (before, after) {
-    (:child(first), :child(second)) => @nodes.differing_digits(first, second)
-    (:child(_), _) | (_, :child(_)) =>
-      @digits_below(before, shift, path_of) | @digits_below(after, shift, path_of)
-    (:entry(first), :entry(second)) if first.key_number() == second.key_number() => {
-      return found.push(:replaced(first, second))
-    }
-    else => {
-      if before is :entry(entry) { found.push(:only_before(entry)) }
-      if after is :entry(entry) { found.push(:only_after(entry)) }
-      return
-    }
-  }
-
-  while pop_digit(edit digits) is some(digit) {
-    first = @slot_below(before, shift, digit, path_of)
-    second = @slot_below(after, shift, digit, path_of)
-    @diff_slots(first, second, shift + digit_bits, edit found, path_of)
-  }
-}
-
-// These two treat any slot as a node, so that it can be compared with a child. An entry stands for
-// a node that holds only that entry.
-fn Trie.digits_below(self, slot: Slot, shift: Int, path_of: fn(u32) -> u64) -> u32 {
-  match slot {
-    :empty => 0
-    :entry(entry) => u32(1) << digit_at(path_of(entry.key_number()), shift)
-    :child(node) => @nodes.digits(node)
-  }
-}
-
-fn Trie.slot_below(self, slot: Slot, shift: Int, digit: Digit, path_of: fn(u32) -> u64) -> Slot {
-  match slot {
-    :empty => :empty
-    :entry(entry) => if digit_at(path_of(entry.key_number()), shift) == digit {
-      slot
-    } else {
-      :empty
-    }
-    :child(node) => @nodes.slot(node, digit)
   }
 }

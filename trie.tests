@@ -1,3 +1,6 @@
+import ./diff
+import ./slots { Edit, absent }
+
 // These hashes part at the first digit, in the middle, at the last digit, or not at all.
 const hashes: List<u32> = [0, 1, 0xf, 0x10, 0x1_0000, 0x1000_0000, 0xf000_0000, 0xffff_ffff]
 
@@ -116,8 +119,10 @@ test "a diff never enters a subtree that both roots share" {
   before = trie.nodes.add_whole(root)
   entry = Entry.new(4, 0)
   after = trie.with_entry(before, entry, plain_path)
-  expect trie.diff(before, after, plain_path) == [:only_after(entry)]
-  expect trie.diff(after, before, plain_path) == [:only_before(entry)]
+  expect diff.between(trie.nodes, before, after, plain_path)
+    == [Edit { key_number: 4, before: absent, after: 0 }]
+  expect diff.between(trie.nodes, after, before, plain_path)
+    == [Edit { key_number: 4, before: 0, after: absent }]
 }
 
 test "a seal and a diff reach the deepest level" {
@@ -128,9 +133,11 @@ test "a seal and a diff reach the deepest level" {
   second = Entry.new(twin_of_5, 0)
   after = trie.with_entry(before, second, plain_path)
   expect count_folded(trie, after) == 2
-    and trie.diff(before, after, plain_path) == [:only_after(second)]
+    and diff.between(trie.nodes, before, after, plain_path)
+      == [Edit { key_number: twin_of_5, before: absent, after: 0 }]
 
   third = Entry.new(5, 1)
   rewritten = trie.with_entry(after, third, plain_path)
-  expect trie.diff(after, rewritten, plain_path) == [:replaced(first, third)]
+  expect diff.between(trie.nodes, after, rewritten, plain_path)
+    == [Edit { key_number: 5, before: 0, after: 1 }]
 }

@@ -1,13 +1,7 @@
 // Holds every value that each key has had, in a list for each key. A key that's seldom written so
 // has its values close together, and they aren't scattered among those of the busy keys.
 
-import ./slots { Entry }
-
-// Stands for the write of a key that isn't in a version.
-internal const absent = u32.max_value()
-
-// What an edit or a whole batch did to one key: which of its writes it had before and after.
-internal data Edit { key_number: u32, before: u32, after: u32 }
+import ./slots { Edit, Entry, absent }
 
 // `edit_at` is the key's place in the batch's edits. It's left over from an earlier batch unless
 // the edit there is this key's.
@@ -25,6 +19,10 @@ internal fn Values.new() -> Values<V> { Values {} }
 
 internal fn Values.get(self, entry: Entry) -> read V {
   @columns[entry.key_number()].writes[entry.write()]
+}
+
+internal fn Values.prefetch(self, entry: Entry) {
+  @columns[entry.key_number()].writes.prefetch(entry.write())
 }
 
 // Makes room for the values of the next key number.
