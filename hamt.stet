@@ -38,6 +38,16 @@ pub type Version<K, V> { store_id: u32, root: Node, key_count: u32 }
 // The number of keys in this version.
 pub fn Version.size(self) -> Size { @key_count }
 
+// Whether this version's root is `earlier`'s with one more patch.
+internal fn Version.is_next_after(self, earlier: Version<K, V>) -> Bool {
+  u32(@root) == u64(u32(earlier.root)) + 1
+}
+
+// The version of the same size whose root is this one's with `count` more patches.
+internal fn Version.after_patches(self, count: Int) -> Version<K, V> {
+  Version { ..self, root: Node(u32(@root) + u32(count)) }
+}
+
 // A store has room for 16 GiB of nodes, which is some 80 million changes to a map of 5,000 keys.
 pub data Full {}
 
@@ -94,14 +104,31 @@ pub fn Store.put(edit self, version: Version<K, V>, key: K, take value: V) -> Ve
     fails Full {
   tested claim if fails { identical(self, old self) }
 
+  @put_and_tell(version, key, value).0
+}
+
+// Also returns what that did to the key.
+internal inline fn Store.put_and_tell(
+  edit self,
+  version: Version<K, V>,
+  key: K,
+  take value: V,
+) -> (Version<K, V>, Edit) fails Full {
   root = @root_of(version)
   if not @has_room() { fail Full {} }
 
   hash = @hash_of(key)
-  entry = @values.add(@keys.number_of(key, hash) else @add_key(key, hash), value)
+  key_number = @keys.number_of(key, hash) else @add_key(key, hash)
+  entry = @values.add(key_number, value)
   @trie.open(root)
   replaced = @trie.insert(entry, number => trie.path(@keys.hashes, number))
-  Version { ..version, root: @trie.seal(), key_count: version.key_count + u32(replaced is none) }
+  next = Version {
+    ..version,
+    root: @trie.seal(),
+    key_count: version.key_count + u32(replaced is none),
+  }
+
+  (next, Edit { key_number, before: replaced?.write() else absent, after: entry.write() })
 }
 
 // Returns a version like this one, but without `key`. If the key isn't there, that's this version.
@@ -248,23 +275,25 @@ pub fn Store.diff_by<K: Key + Copy + Owned, V: Copy + Owned>(
     @root_of(after),
     number => trie.path(@keys.hashes, number),
   )
-  @describe(edits, is_same)
+  @describe(edits, false, is_same)
 }
 
 // Looks up the keys and values of some edits, and leaves out those that come to nothing.
 internal inline fn Store.describe<K: Key + Copy + Owned, V: Copy + Owned>(
   self,
   edits: [Edit],
+  is_backward: Bool,
   is_same: fn(V, V) -> Bool,
 ) -> List<Change<K, V>> {
   var changes = List<Change<K, V>>()
   changes.reserve_exact(edits.size)
-  for at, Edit { key_number, before, after } in edits {
+  for at, change in edits {
     if edits.get(at + lookahead) is some(soon) {
       @values.prefetch(Entry.new(soon.key_number, soon.before))
       @values.prefetch(Entry.new(soon.key_number, soon.after))
     }
 
+    Edit { key_number, before, after } = if is_backward { change.undoing() } else { change }
     key = @keys.by_number[key_number]
     if before == absent {
       changes.push(:added(key, @value_of(Entry.new(key_number, after))))
@@ -301,6 +330,9 @@ internal fn Store.entry_of(self, version: Version<K, V>, key: K) -> Entry? {
   root = @root_of(version)
   @trie.find(root, try @number_of(key), number => trie.path(@keys.hashes, number))
 }
+
+// What the last batch did to each key that it touched.
+internal fn Store.batch_edits(self) -> [Edit] { @values.edits }
 
 fn Store.number_of(self, key: K) -> u32? { @keys.number_of(key, @hash_of(key)) }
 

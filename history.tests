@@ -1,3 +1,4 @@
+import random
 import ./hamt
 
 test "a debugger can look at any step, and go back to a write" {
@@ -19,7 +20,8 @@ test "a debugger can look at any step, and go back to a write" {
 }
 
 type Name = x | y | z
-type Step = put(Name, Bool) | remove(Name) | put_all(List<(Name, Bool)>) | crash(Name)
+type Action = put(Name, Bool) | remove(Name)
+type Step = single(Action) | batch(List<Action>) | crash(List<Action>)
 
 data Crashed {}
 
@@ -28,41 +30,104 @@ fn hash_name(name: Name) -> u32 { u32(Int(name) / 2) }
 
 data Write { value: Bool, step: Int }
 
-test "a history agrees with tables that note each value's step" (steps: List<Step>) {
-  var run = History<Name, Bool>.new(hash_name), current = Map<Name, Write>()
-  var tables: List<Map<Name, Write>> = [current]
-  for step in steps {
-    match step {
-      :put(name, value) => {
-        run.put(name, value)
-        current[name] = Write { value, step: tables.size }
-      }
-      :remove(name) => {
-        run.remove(name)
-        _ = current.swap_remove(name)
-      }
-      :put_all(pairs) => {
-        run.record((edit batch) => for (name, value) in pairs { batch.put(name, value) })
-        for (name, value) in pairs { current[name] = Write { value, step: tables.size } }
-      }
-      :crash(name) => {
-        expect run.record((edit batch) => {
-          batch.put(name, true)
-          fail Crashed {}
-        }) fails Crashed {}
+// The plain version of a history: a table for every step, which notes each value's step.
+type Model { run: History<Name, Bool>, tables: List<Map<Name, Write>> }
 
-        continue
-      }
+fn Model.new() -> Model { Model { run: History.new(hash_name), tables: [Map()] } }
+
+fn act(edit batch: Batch<Name, Bool>, actions: [Action]) {
+  for action in actions {
+    match action {
+      :put(name, value) => batch.put(name, value)
+      :remove(name) => batch.remove(name)
     }
+  }
+}
 
-    tables.push(current)
+fn Model.take_step(edit self, step: Step) {
+  match step {
+    :single(action) => {
+      match action {
+        :put(name, value) => @run.put(name, value)
+        :remove(name) => @run.remove(name)
+      }
+
+      @add_table([action])
+    }
+    :batch(actions) => {
+      @run.record((edit batch) => act(edit batch, actions))
+      @add_table(actions)
+    }
+    :crash(actions) => {
+      expect @run.record((edit batch) => {
+        act(edit batch, actions)
+        fail Crashed {}
+      }) fails Crashed {}
+    }
+  }
+}
+
+fn Model.add_table(edit self, actions: [Action]) {
+  var table = @tables[@tables.size - 1]
+  for action in actions {
+    match action {
+      :put(name, value) => table[name] = Write { value, step: @tables.size }
+      :remove(name) => _ = table.swap_remove(name)
+    }
   }
 
-  expect run.last_step() == tables.size - 1
-  for step, table in tables {
+  @tables.push(table)
+}
+
+fn Model.expect_changes(self, start: Int, end: Int) {
+  var expected = Set<Change<Name, Bool>>()
+  for name in Name.all {
+    match (@tables[start].get(name)?.value, @tables[end].get(name)?.value) {
+      (none, none) => {}
+      (none, some(after)) => expected.add(:added(name, after))
+      (some(before), none) => expected.add(:removed(name, before))
+      (some(before), some(after)) => if before != after {
+        expected.add(:changed(name, before, after))
+      }
+    }
+  }
+
+  for changes in [@run.changes(start, end), @run.store.diff(@run.at(start), @run.at(end))] {
+    expect changes.size == expected.size and Set.of(changes) == expected
+  }
+}
+
+fn Model.expect_agreement(self) {
+  expect @run.last_step() == @tables.size - 1
+  for step, table in @tables {
+    expect @run.at(step).size() == table.size
     for name in Name.all {
-      expect run.get(step, name) == table.get(name)?.value
-      expect run.last_write(step, name) == table.get(name)?.step
+      expect @run.get(step, name) == table.get(name)?.value
+      expect @run.store.get(@run.at(step), name) == table.get(name)?.value
+      expect @run.last_write(step, name) == table.get(name)?.step
+    }
+
+    for earlier in [max(step - 1, 0), step / 2] {
+      @expect_changes(earlier, step)
+      @expect_changes(step, earlier)
     }
   }
+}
+
+test "a history agrees with tables that note each value's step" (steps: List<Step>) {
+  var model = Model.new()
+  for step in steps { model.take_step(step) }
+  model.expect_agreement()
+}
+
+// Generated lists are too short to fill a log. Here a run of puts is only seldom interrupted.
+test "the same holds in a long run" (seed: u64, interruptions: Map<u8, Step>) {
+  var model = Model.new(), rng = random.new(seed)
+  for at in 0..=u8.max_value() {
+    model.take_step(
+      interruptions.get(at) else :single(:put(Name.all[rng.below(3)], rng.below(2) == 0))
+    )
+  }
+
+  model.expect_agreement()
 }

@@ -29,6 +29,8 @@ internal const absent = u32.max_value()
 // What an edit, a batch or a diff does to one key: which of its writes it has before and after.
 internal data Edit { key_number: u32, before: u32, after: u32 }
 
+internal fn Edit.undoing(self) -> Edit { Edit { ..self, before: @after, after: @before } }
+
 internal type Slot = empty | entry(Entry) | child(Node)
 
 // The entry or child that comes `steps` after this one.
