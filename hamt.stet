@@ -334,9 +334,9 @@ internal fn Store.entry_of(self, version: Version<K, V>, key: K) -> Entry? {
 // What the last batch did to each key that it touched.
 internal fn Store.batch_edits(self) -> [Edit] { @values.edits }
 
-fn Store.number_of(self, key: K) -> u32? { @keys.number_of(key, @hash_of(key)) }
+internal inline fn Store.number_of(self, key: K) -> u32? { @keys.number_of(key, @hash_of(key)) }
 
-fn Store.value_of(self, entry: Entry) -> read V { @values.get(entry) }
+internal fn Store.value_of(self, entry: Entry) -> read V { @values.get(entry) }
 
 fn Store.key_of(self, entry: Entry) -> read K { @keys.by_number[entry.key_number()] }
 

@@ -3,20 +3,22 @@
 pub module
 
 import ./hamt { Batch, Change, Full, Store, Version }
-import ./slots { Edit, absent }
+import ./slots { Edit, Entry, absent }
 import ./timeline { Timeline }
+import ./write_index { Write, WriteIndex }
 
 // Step 0 has no keys, and each call of `put`, `remove` or `record` adds one step.
 pub unique type History<K: Key + Copy + Owned, V: Owned> {
   pub readonly store: Store<K, V>,
   timeline: Timeline<K, V>,
+  index: WriteIndex,
 }
 
 // The arguments are those of `Store.new`.
 pub fn History.new(take hash_of: fn(K) -> u32, id: u32 = 0) -> History<K, V> {
   store = Store<K, V>.new(hash_of, id)
   first = store.empty()
-  History { store, timeline: Timeline.new(first) }
+  History { store, timeline: Timeline.new(first), index: WriteIndex.new() }
 }
 
 pub fn History.last_step(self) -> Size { @timeline.last_step() }
@@ -30,17 +32,13 @@ pub fn History.at(self, step: Int) -> Version<K, V> {
 
 pub fn History.put(edit self, key: K, take value: V) fails Full {
   (version, change) = @store.put_and_tell(@timeline.newest, key, value)
-  @timeline.add_one(version, change)
+  @add_step(version, change)
 }
 
 pub fn History.remove(edit self, key: K) fails Full {
   entry = @store.entry_of(@timeline.newest, key) else return @timeline.add(@timeline.newest, [])
   version = @store.remove(@timeline.newest, key)
-  @timeline.add_one(version, Edit {
-    key_number: entry.key_number(),
-    before: entry.write(),
-    after: absent,
-  })
+  @add_step(version, Edit { key_number: entry.key_number(), before: entry.write(), after: absent })
 }
 
 // Adds a step that makes any number of edits, such as a call that binds its arguments. If `change`
@@ -51,13 +49,22 @@ pub fn History.record<K: Key + Copy + Owned, V: Owned, E>(
 ) fails E {
   version = @store.batch(@timeline.newest, change)
   @timeline.add(version, @store.batch_edits())
+  for made in @store.batch_edits() {
+    if made.before != made.after { @index.add(u32(@last_step()), made) }
+  }
+}
+
+inline fn History.add_step(edit self, version: Version<K, V>, change: Edit) {
+  @timeline.add_one(version, change)
+  @index.add(u32(@last_step()), change)
 }
 
 pub fn History.get(self, step: Int, key: K) -> read V? {
   require 0 <= step <= @last_step()
   from self
 
-  @store.get(@at(step), key)
+  key_number = try @store.number_of(key)
+  @store.value_of(Entry.new(key_number, (try @write_at(step, key_number)).number))
 }
 
 // What changes on the way from one step to another, which may be an earlier one.
@@ -81,14 +88,9 @@ pub fn History.changes<K: Key + Copy + Owned, V: Key + Copy + Owned>(
 pub fn History.last_write(self, step: Int, key: K) -> Int? {
   require 0 <= step <= @last_step()
 
-  // Each write makes its own entry, and a key never gets an old one back. So the steps that have
-  // this entry are all together, and the first of them wrote it.
-  entry = try @store.entry_of(@at(step), key)
-  var low = 0, high = step
-  while low < high {
-    middle = (low + high) / 2
-    if @store.entry_of(@at(middle), key) == entry { high = middle } else { low = middle + 1 }
-  }
+  Int((try @write_at(step, try @store.number_of(key))).step)
+}
 
-  low
+inline fn History.write_at(self, step: Int, key_number: u32) -> Write? {
+  @index.write_at(key_number, u32(step), u32(@last_step()))
 }

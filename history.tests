@@ -28,10 +28,10 @@ data Crashed {}
 // Two of the three names collide.
 fn hash_name(name: Name) -> u32 { u32(Int(name) / 2) }
 
-data Write { value: Bool, step: Int }
+data Assignment { value: Bool, step: Int }
 
 // The plain version of a history: a table for every step, which notes each value's step.
-type Model { run: History<Name, Bool>, tables: List<Map<Name, Write>> }
+type Model { run: History<Name, Bool>, tables: List<Map<Name, Assignment>> }
 
 fn Model.new() -> Model { Model { run: History.new(hash_name), tables: [Map()] } }
 
@@ -71,7 +71,7 @@ fn Model.add_table(edit self, actions: [Action]) {
   var table = @tables[@tables.size - 1]
   for action in actions {
     match action {
-      :put(name, value) => table[name] = Write { value, step: @tables.size }
+      :put(name, value) => table[name] = Assignment { value, step: @tables.size }
       :remove(name) => _ = table.swap_remove(name)
     }
   }
