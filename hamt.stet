@@ -8,8 +8,9 @@ import xxh
 import ./diff as differences
 import ./keys { Keys }
 import ./slots { Edit, Entry, Node, absent }
-import ./trie { Trie, Walk }
+import ./trie { Trie }
 import ./values { Values }
+import ./walk { Walk }
 
 // How many values ahead of the one in use are being fetched.
 const lookahead = 12
@@ -87,14 +88,14 @@ pub fn Store.has(self, version: Version<K, V>, key: K) -> Bool { @get(version, k
 
 // Lists a version's keys and values without copying them, in no particular order.
 pub fn Store.entries(self, version: Version<K, V>) -> Entries<K, V> {
-  Entries { store: self, walk: @trie.walk(@root_of(version)) }
+  Entries { store: self, walk: Walk.new(@root_of(version)) }
 }
 
 pub type Entries<K: Key + Copy + Owned, V: Owned> { store: read Store<K, V>, walk: Walk }
 
 pub Entries<K, V> is Iterator {
   fn next(edit self) -> (read K, read V)? {
-    entry = try @walk.next(@store.trie)
+    entry = try @walk.next(@store.trie.nodes, soon => @store.values.prefetch(soon))
     (@store.key_of(entry), @store.value_of(entry))
   }
 }

@@ -154,11 +154,31 @@ internal fn Nodes.add_whole(edit self, node: Unpacked) -> Node {
   Node(u32(start))
 }
 
-// Returns a bitmap of the digits whose slots aren't empty.
-internal fn Nodes.digits(self, node: Node) -> u32 {
-  var unpacked = Unpacked {}
-  @unpack(node, edit unpacked)
-  unpacked.entries | unpacked.children
+// Appends a node's entries and children to two lists.
+internal inline fn Nodes.list_slots(
+  self,
+  node: Node,
+  edit entries: List<Entry>,
+  edit children: List<Node>,
+) {
+  if is_patched(node) {
+    var unpacked = Unpacked {}
+    @unpack(node, edit unpacked)
+    while pop_digit(edit unpacked.entries) is some(digit) {
+      entries.push(Entry(unpacked.words[digit]))
+    }
+
+    while pop_digit(edit unpacked.children) is some(digit) {
+      children.push(Node(u32(unpacked.words[digit])))
+    }
+
+    return
+  }
+
+  (entry_digits, child_digits) = @bitmaps(node)
+  end = Int(node) + 1 + entry_digits.count_ones()
+  for word in @words[Int(node) + 1..end] { entries.push(Entry(word)) }
+  for index in 0..child_digits.count_ones() { children.push(@child_at(end, index)) }
 }
 
 // If one node is only a few patches from the other, returns a bitmap of those patches' digits.

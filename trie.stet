@@ -247,26 +247,3 @@ fn Draft.child_draft(self, digit: Digit) -> u32? {
 fn Draft.link(edit self, digit: Digit, child: Node, child_draft: u32) {
   @node.words[digit] = (u64(child_draft) << 32) | u32(child)
 }
-
-// A visit to every entry under a node. `digits` are the slots of `node` that are still to come, and
-// `pending` has the children that it has passed and not yet entered.
-internal type Walk { node: Node, digits: u32, pending: List<Node> }
-
-internal fn Trie.walk(self, node: Node) -> Walk {
-  Walk { node, digits: @nodes.digits(node), pending: [] }
-}
-
-internal fn Walk.next(edit self, trie: Trie) -> Entry? {
-  loop {
-    while pop_digit(edit @digits) is some(digit) {
-      match trie.nodes.slot(@node, digit) {
-        :entry(entry) => return entry
-        :child(child) => @pending.push(child)
-        :empty => panic("a walk only looks at slots that are in use")
-      }
-    }
-
-    @node = try @pending.pop()
-    @digits = trie.nodes.digits(@node)
-  }
-}
