@@ -4,8 +4,8 @@
 pub module
 
 import splitmix
-import xxh
 import ./diff as differences
+import ./hashing
 import ./keys { Keys }
 import ./slots { Edit, Entry, Node, absent }
 import ./trie { Trie }
@@ -68,7 +68,7 @@ pub fn Store.new(take hash_of: fn(K) -> u32, id: u32 = 0) -> Store<K, V> {
 // collide. That would slow a store down, but wouldn't change its answers.
 pub fn hash_int(key: Int) -> u32 { u32.wrap(splitmix.mix(u64.wrap(key))) }
 
-pub fn hash_text(key: Str) -> u32 { xxh.xxh32(key) }
+pub fn hash_text(key: Str) -> u32 { hashing.of_bytes(key) }
 
 // The bytes that all versions use together, apart from their keys and values and any spare room.
 pub fn Store.trie_bytes(self) -> Int { @trie.byte_count() }
