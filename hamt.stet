@@ -8,7 +8,7 @@ import ./diff as differences
 import ./hashing
 import ./keys { Keys }
 import ./slots { Edit, Entry, Node, absent }
-import ./trie { Trie }
+import ./trie { Place, Trie }
 import ./values { Values }
 import ./walk { Walk }
 
@@ -118,30 +118,65 @@ internal inline fn Store.put_and_tell(
   root = @root_of(version)
   if not @has_room() { fail Full {} }
 
-  hash = @hash_of(key)
-  key_number = @keys.number_of(key, hash) else @add_key(key, hash)
-  entry = @values.add(key_number, value)
   @trie.open(root)
-  replaced = @trie.insert(entry, number => trie.path(@keys.hashes, number))
-  next = Version {
-    ..version,
-    root: @trie.seal(),
-    key_count: version.key_count + u32(replaced is none),
+  hash = @hash_of(key)
+  (place, found) = @locate(key, hash)
+  if found is some(replaced) {
+    entry = @values.add(replaced.key_number(), value)
+    rewritten = Version { ..version, root: @trie.rewrite_and_seal(place, entry) }
+    return (
+      rewritten,
+      Edit { key_number: entry.key_number(), before: replaced.write(), after: entry.write() },
+    )
   }
 
-  (next, Edit { key_number, before: replaced?.write() else absent, after: entry.write() })
+  change = @insert(place, key, hash, value)
+  (Version { ..version, root: @trie.seal(), key_count: version.key_count + 1 }, change)
+}
+
+// Returns where a key belongs in the open trie, and its entry if it's there. That finds most keys
+// without the table of their numbers.
+inline fn Store.locate(edit self, key: K, hash: u32) -> (Place, Entry?) {
+  (place, found) = @trie.locate(hash, () => @keys.number_or_next(key, hash))
+  (place, if found is some(entry) and @key_of(entry) == key { entry } else { none })
+}
+
+fn Store.insert(edit self, place: Place, key: K, hash: u32, take value: V) -> Edit {
+  key_number = @keys.number_of(key, hash) else @add_key(key, hash)
+  entry = @values.add(key_number, value)
+  @trie.insert(place, entry, number => trie.path(@keys.hashes, number))
+  Edit { key_number, before: absent, after: entry.write() }
 }
 
 // Returns a version like this one, but without `key`. If the key isn't there, that's this version.
 pub fn Store.remove(edit self, version: Version<K, V>, key: K) -> Version<K, V> fails Full {
   tested claim if fails { identical(self, old self) }
 
-  entry = @entry_of(version, key) else return version
-  if not @has_room() { fail Full {} }
+  @remove_and_tell(version, key)?.0 else version
+}
 
-  @trie.open(version.root)
-  _ = @trie.remove(entry.key_number(), number => trie.path(@keys.hashes, number))
-  Version { ..version, root: @trie.seal(), key_count: version.key_count - 1 }
+// Also returns what that did to the key, or returns none if the key isn't there.
+internal fn Store.remove_and_tell(
+  edit self,
+  version: Version<K, V>,
+  key: K,
+) -> (Version<K, V>, Edit)? fails Full {
+  if not @has_room() {
+    if @has(version, key) { fail Full {} }
+    return none
+  }
+
+  @trie.open(@root_of(version))
+  change = @remove_from_drafts(key)
+  root = @trie.seal()
+  (Version { ..version, root, key_count: version.key_count - u32(change is not none) }, try change)
+}
+
+inline fn Store.remove_from_drafts(edit self, key: K) -> Edit? {
+  (place, found) = @locate(key, @hash_of(key))
+  entry = try found
+  @trie.remove(place)
+  Edit { key_number: entry.key_number(), before: entry.write(), after: absent }
 }
 
 // Lets `change` make any number of edits to a version, and returns the result as one new version.
@@ -178,20 +213,31 @@ fn Store.open_batch(edit self, root: Node) {
 fn Store.put_in_batch(edit self, key: K, take value: V) -> Bool fails Full {
   tested claim if fails { identical(self, old self) }
 
-  hash = @hash_of(key)
-  known = @keys.number_of(key, hash)
-  if known is some(number) and @values.fresh_write(number) is some(write) {
-    @values.overwrite(Entry.new(number, write), value)  // No other version has this entry.
-    return false
+  if not @has_room() {
+    entry = @entry_in_batch(key) else fail Full {}
+    if not @values.is_fresh(entry) { fail Full {} }
   }
 
-  if not @has_room() { fail Full {} }
+  hash = @hash_of(key)
+  (place, found) = @locate(key, hash)
+  replaced = found else {
+    @values.note(@insert(place, key, hash, value))
+    return true
+  }
 
-  key_number = known else @add_key(key, hash)
-  entry = @values.add(key_number, value)
-  replaced = @trie.insert(entry, number => trie.path(@keys.hashes, number))
-  @values.note(Edit { key_number, before: replaced?.write() else absent, after: entry.write() })
-  replaced is none
+  if @values.is_fresh(replaced) {
+    @values.overwrite(replaced, value)  // No other version has this entry.
+  } else {
+    entry = @values.add(replaced.key_number(), value)
+    @trie.rewrite(place, entry)
+    @values.note_first(Edit {
+      key_number: entry.key_number(),
+      before: replaced.write(),
+      after: entry.write(),
+    })
+  }
+
+  false
 }
 
 // Returns whether the key was there.
@@ -203,9 +249,7 @@ fn Store.remove_in_batch(edit self, key: K) -> Bool fails Full {
     fail Full {}
   }
 
-  key_number = @number_of(key) else return false
-  entry = @trie.remove(key_number, number => trie.path(@keys.hashes, number)) else return false
-  @values.note(Edit { key_number, before: entry.write(), after: absent })
+  @values.note(@remove_from_drafts(key) else return false)
   true
 }
 
@@ -327,7 +371,7 @@ pub fn Store.apply<K: Key + Copy + Owned, V: Copy + Owned>(
   })
 }
 
-internal fn Store.entry_of(self, version: Version<K, V>, key: K) -> Entry? {
+fn Store.entry_of(self, version: Version<K, V>, key: K) -> Entry? {
   root = @root_of(version)
   @trie.find(root, try @number_of(key), number => trie.path(@keys.hashes, number))
 }
@@ -346,7 +390,7 @@ fn Store.add_key(edit self, key: K, hash: u32) -> u32 {
   @keys.add(key, hash)
 }
 
-fn Store.has_room(self) -> Bool {
+inline fn Store.has_room(self) -> Bool {
   @trie.has_room(@capacity, @batch_start is not none) and @values.count + 1 < @capacity
 }
 

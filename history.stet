@@ -3,7 +3,7 @@
 pub module
 
 import ./hamt { Batch, Change, Full, Store, Version }
-import ./slots { Edit, Entry, absent }
+import ./slots { Edit, Entry }
 import ./timeline { Timeline }
 import ./write_index { Write, WriteIndex }
 
@@ -36,9 +36,9 @@ pub fn History.put(edit self, key: K, take value: V) fails Full {
 }
 
 pub fn History.remove(edit self, key: K) fails Full {
-  entry = @store.entry_of(@timeline.newest, key) else return @timeline.add(@timeline.newest, [])
-  version = @store.remove(@timeline.newest, key)
-  @add_step(version, Edit { key_number: entry.key_number(), before: entry.write(), after: absent })
+  (version, change) =
+    @store.remove_and_tell(@timeline.newest, key) else return @timeline.add(@timeline.newest, [])
+  @add_step(version, change)
 }
 
 // Adds a step that makes any number of edits, such as a call that binds its arguments. If `change`

@@ -8,6 +8,7 @@
 // The Node of a whole one is the position of its header. A patched one's has the top bit set, then
 // the number of its log, and then six bits for how many of the log's patches it has.
 
+import hint
 import ./patches { PatchCount, PatchLog, Patches, log_words, max_patches }
 import ./slots { Digit, Entry, Node, Slot, Unpacked, bit_of, has_digit, pop_digit }
 
@@ -94,7 +95,17 @@ internal inline fn Nodes.add_copy(
   @add_whole(node)
 }
 
+// Tries the usual case of that, in which one slot moves on to its next entry or child. If this
+// returns true, the copy is the very next Node after `origin`.
+internal inline fn Nodes.add_next(edit self, origin: Node, digit: Digit, age: Int) -> Bool {
+  if not is_patched(origin) or age >= idle_age { return false }
+
+  edit log = @logs[log_number(origin)]
+  log.size == patch_count(origin) and log.add_next(digit)
+}
+
 fn Nodes.add_log(edit self, base: Node, patches: Patches, node: Unpacked) -> Node {
+  hint.no_inline()
   number = @logs.size
   @logs.push(PatchLog.new(base))
   if not @logs[number].add(patches, node) { panic("a log has room for its first patches") }
@@ -141,6 +152,7 @@ fn Nodes.child_at(self, start: Int, index: Int) -> Node {
 }
 
 internal fn Nodes.add_whole(edit self, node: Unpacked) -> Node {
+  hint.no_inline()
   start = @words.size
   @words.push((u64(node.children) << 32) | node.entries)
 

@@ -44,6 +44,11 @@ internal fn PatchLog.new(base: Node) -> PatchLog { PatchLog { base } }
 // `replaced` has those among them that didn't just move on to the next entry or child.
 internal data Patches { changed: u32 = 0, replaced: u32 = 0 }
 
+internal inline fn Patches.add(edit self, digit: Digit, is_next: Bool) {
+  @changed |= bit_of(digit)
+  @replaced |= u32(not is_next) << digit
+}
+
 internal fn Patches.byte_count(self, node: Unpacked) -> Int {
   @changed.count_ones()
     + 8 * (@replaced & node.entries).count_ones()
@@ -62,6 +67,15 @@ internal inline fn PatchLog.add(edit self, patches: Patches, node: Unpacked) -> 
     @size += 1
   }
 
+  true
+}
+
+// The usual case of that, in which one slot moves on to its next entry or child.
+internal inline fn PatchLog.add_next(edit self, digit: Digit) -> Bool {
+  if @size >= min(max_patches, @back) { return false }
+
+  @bytes[@size] = u8(digit)
+  @size += 1
   true
 }
 

@@ -8,28 +8,33 @@
 // through. Sealing then stores a new node for each draft that changed. The drafts are kept
 // afterward, so an edit to the newest version finds its path already unpacked.
 
+import hint
 import ./nodes { Nodes }
 import ./patches { Patches }
-import ./slots { Digit, Entry, Node, Slot, Unpacked, bit_of, digit_bits, empty_node, pop_digit }
+import ./slots { Digit, Entry, Node, Slot, Unpacked, bit_of, digit_bits, empty_node, has_digit }
 
 const hash_bits = 32
 const max_levels = 13
 
+// The digits above this shift come from the hash alone.
+const first_numbered_shift = hash_bits / digit_bits * digit_bits
+
 // About 2 MB of them. If a seal leaves more, they're all dropped.
 const max_kept_drafts = 8192
 
-// How many bits of a path lie above a node.
-type Shift = Int where 0 <= it < max_levels * digit_bits
-
 // The high half of a child's word is the number of the child's own draft, or 0 if it has none.
-// `patches` has the slots that differ from `origin`'s, or lead to one that does. `sealed_at` is the
-// trie's `seal_count` when this draft made `origin`, and is long ago if it didn't.
 type Draft {
-  origin: Node = empty_node,
+  origin: Node = empty_node,  // The sealed node that it was, before `patches`.
   patches: Patches = Patches {},
-  sealed_at: Int = long_ago,
+  waiting: u32 = 0,  // The digits of the children that have to be sealed before it is.
+  sealed_at: Int = long_ago,  // The trie's `seal_count` when this draft made `origin`, if it did.
+  place: Place = Place { draft: root_draft, digit: 0 },  // Where it is in its parent.
+  shift: u8 = 0,  // How many bits of a path lie above it.
   node: Unpacked = Unpacked {},
 }
+
+// One slot of one draft.
+internal data Place { draft: u32, digit: u8 } where digit < slots.slot_count
 
 const long_ago = -1_000_000
 const root_draft: u32 = 0
@@ -38,7 +43,8 @@ const root_draft: u32 = 0
 internal type Trie {
   internal readonly nodes: Nodes,
   drafts: List<Draft> = [],
-  spare_drafts: List<u32> = [],  // The numbers of those that were folded away.
+  spare_drafts: List<u32> = [],   // The numbers of those that were folded away.
+  edited_drafts: List<u32> = [],  // Where the next seal starts, on its way up.
   seal_count: Size = 0,
 }
   claim every method { @nodes.keeps((old self).nodes) }
@@ -59,7 +65,7 @@ internal fn path(hashes: [u32], key_number: u32) -> u64 {
   (u64(key_number) << hash_bits) | hashes[key_number]
 }
 
-internal fn digit_at(path: u64, shift: Shift) -> Digit { Int((path >> shift) & 31) }
+internal fn digit_at(path: u64, shift: Int) -> Digit { Int((path >> shift) & 31) }
 
 internal fn Trie.find(self, root: Node, key_number: u32, path_of: fn(u32) -> u64) -> Entry? {
   @find_below(root, path_of(key_number), key_number)
@@ -81,15 +87,19 @@ fn Trie.find_below(self, start: Node, rest: u64, key_number: u32) -> Entry? {
 
 // Begins the edits to a root. They end with `seal` or `abandon`.
 internal inline fn Trie.open(edit self, root: Node) {
-  if @drafts.is_empty() or @drafts[root_draft].origin != root {
-    @abandon()
-    _ = @add_draft(root)
-  }
+  if @drafts.is_empty() or @drafts[root_draft].origin != root { @start_again(root) }
+}
+
+fn Trie.start_again(edit self, root: Node) {
+  hint.no_inline()
+  @abandon()
+  _ = @add_draft(root, Place { draft: root_draft, digit: 0 }, 0)
 }
 
 internal fn Trie.abandon(edit self) {
   @drafts.clear()
   @spare_drafts.clear()
+  @edited_drafts.clear()
 }
 
 // Like `find`, but sees the edits that haven't been sealed.
@@ -107,143 +117,182 @@ internal fn Trie.find_in_drafts(self, key_number: u32, path_of: fn(u32) -> u64) 
   }
 }
 
-// Puts `entry` in the drafts, and returns the one that its key had.
-internal inline fn Trie.insert(edit self, entry: Entry, path_of: fn(u32) -> u64) -> Entry? {
-  path = path_of(entry.key_number())
-  var at = root_draft, shift: Shift = 0
+// Returns where a key's path ends, and the entry that's there, which may be another key's. Only
+// keys with nearly identical hashes need a number to get there, so that's asked for when it's
+// needed.
+internal inline fn Trie.locate(edit self, hash: u32, key_number: fn() -> u32) -> (Place, Entry?) {
+  var at = root_draft, path = u64(hash), shift = 0
   loop {
-    digit = digit_at(path, shift)
-    match @drafts[at].node.slot(digit) {
-      :child(_) => @drafts[at].patches.changed |= bit_of(digit)
-      :empty => {
-        @drafts[at].set(digit, :entry(entry))
-        return none
-      }
-      :entry(other) if other.key_number() == entry.key_number() => {
-        @drafts[at].rewrite(digit, entry)
-        return other
-      }
-      :entry(other) => {
-        @drafts[at].set(digit, :child(empty_node))
-        child = @enter(at, digit)
-        @drafts[child].set(digit_at(path_of(other.key_number()), shift + digit_bits), :entry(other))
-      }
+    place = Place { draft: at, digit: u8(path & 31) }
+    match @drafts[at].node.slot(place.digit) {
+      :empty => return (place, none)
+      :entry(entry) => return (place, entry)
+      :child(_) => at = @drafts[at].child_draft(place.digit) else @add_child_draft(place)
     }
 
-    at = @enter(at, digit)
+    path >>= digit_bits
     shift += digit_bits
+    if shift == first_numbered_shift {
+      path |= u64(key_number()) << (hash_bits - first_numbered_shift)
+    }
   }
 }
 
-// Takes a key out of the drafts, and returns the entry that it had.
-internal fn Trie.remove(edit self, key_number: u32, path_of: fn(u32) -> u64) -> Entry? {
-  @remove_below(root_draft, 0, path_of(key_number), key_number)
+// Adds the entry of a key that isn't there, at the place where its path ends.
+internal inline fn Trie.insert(edit self, start: Place, entry: Entry, path_of: fn(u32) -> u64) {
+  var place = start
+  while @drafts[place.draft].node.slot(place.digit) is :entry(other) {
+    @set(place, :child(empty_node))
+    child = @add_child_draft(place)
+    shift = @drafts[child].shift
+    @set(
+      Place { draft: child, digit: u8(digit_at(path_of(other.key_number()), shift)) },
+      :entry(other),
+    )
+    place = Place { draft: child, digit: u8(digit_at(path_of(entry.key_number()), shift)) }
+  }
+
+  @set(place, :entry(entry))
 }
 
-// A child that's down to one entry is folded into that entry, so only a root ever holds fewer than
-// two keys.
-fn Trie.remove_below(edit self, at: u32, shift: Shift, path: u64, key_number: u32) -> Entry? {
-  decreases max_levels * digit_bits - shift
+// Puts an entry in place of one for the same key.
+internal inline fn Trie.rewrite(edit self, place: Place, entry: Entry) {
+  @note_edit(place.draft)
+  edit draft = @drafts[place.draft]
+  is_next = draft.replace_entry(place.digit, entry)
+  draft.patches.add(place.digit, is_next and not has_digit(draft.patches.changed, place.digit))
+}
 
-  digit = digit_at(path, shift)
-  match @drafts[at].node.slot(digit) {
-    :entry(entry) if entry.key_number() == key_number => {
-      @drafts[at].set(digit, :empty)
-      entry
-    }
-    :entry(_) | :empty => none
-    :child(_) => {
-      child = @enter(at, digit)
-      removed = try @remove_below(child, shift + digit_bits, path, key_number)
-      @drafts[at].patches.changed |= bit_of(digit)
-      if @drafts[child].node.lone_entry() is some(lone) {
-        @drafts[at].set(digit, :entry(lone))
-        @spare_drafts.push(child)
-      }
+// Removes an entry. A child that's down to one entry is folded into that entry, so only a root ever
+// holds fewer than two keys.
+internal inline fn Trie.remove(edit self, place: Place) {
+  @set(place, :empty)
 
-      removed
-    }
+  var at = place.draft
+  while at != root_draft and @drafts[at].node.lone_entry() is some(lone) {
+    above = @drafts[at].place
+    @drafts[at].patches = Patches {}
+    @spare_drafts.push(at)
+    @set(above, :entry(lone))
+    @drafts[above.draft].waiting &= ~bit_of(above.digit)
+    at = above.draft
+  }
+}
+
+inline fn Trie.set(edit self, place: Place, slot: Slot) {
+  @note_edit(place.draft)
+  edit draft = @drafts[place.draft]
+  draft.node.set(place.digit, slot)
+  draft.patches.add(place.digit, false)
+}
+
+// At a draft's first edit, lists it for the seal, and has the drafts above it wait for it.
+inline fn Trie.note_edit(edit self, edited: u32) {
+  if @drafts[edited].patches.changed != 0 { return }
+
+  @edited_drafts.push(edited)
+  var at = edited
+  while at != root_draft {
+    above = @drafts[at].place
+    @drafts[above.draft].waiting |= bit_of(above.digit)
+    at = above.draft
   }
 }
 
 // Stores the nodes that have changed, and returns the new root.
-internal inline fn Trie.seal(edit self) -> Node {
+internal fn Trie.seal(edit self) -> Node {
+  for index in 0..@edited_drafts.size {
+    at = @edited_drafts[index]
+    edit draft = @drafts[at]
+    if draft.waiting != 0 or draft.patches.changed == 0 { continue }
+
+    is_next = draft.seal(edit @nodes, @seal_count)
+    if at != root_draft { @seal_upward(@link_to_parent(at), is_next) }
+  }
+
+  @edited_drafts.clear()
+  @finish_seal()
+}
+
+// Does what `rewrite` and then `seal` would, when that's the only edit.
+internal inline fn Trie.rewrite_and_seal(edit self, place: Place, entry: Entry) -> Node {
+  @seal_upward(place, @drafts[place.draft].replace_entry(place.digit, entry))
+  @finish_seal()
+}
+
+// Seals a draft whose slot has just changed, and then those above it, until one has to wait for
+// another child. `is_first_next` says whether the slot only moved on to its next entry or child.
+inline fn Trie.seal_upward(edit self, first: Place, is_first_next: Bool) {
+  var place = first, is_next = is_first_next
+  loop {
+    edit draft = @drafts[place.draft]
+    draft.waiting &= ~bit_of(place.digit)
+    if is_next
+        and (draft.waiting | draft.patches.changed) == 0
+        and @nodes.add_next(draft.origin, place.digit, @seal_count - draft.sealed_at) {
+      draft.origin = Node(u32(draft.origin) + 1)
+      draft.sealed_at = @seal_count
+    } else {
+      draft.patches.add(place.digit, is_next)
+      if draft.waiting != 0 { return }
+      is_next = draft.seal(edit @nodes, @seal_count)
+    }
+
+    if place.draft == root_draft { return }
+    place = @link_to_parent(place.draft)
+  }
+}
+
+inline fn Trie.finish_seal(edit self) -> Node {
+  root = @drafts[root_draft].origin
   @seal_count += 1
-  root = @seal_draft(root_draft, 0)
-  if @drafts.size > max_kept_drafts { (@drafts, @spare_drafts) = ([], []) }
+  if @drafts.size > max_kept_drafts { (@drafts, @spare_drafts, @edited_drafts) = ([], [], []) }
   root
 }
 
-fn Trie.seal_draft(edit self, at: u32, shift: Shift) -> Node {
-  decreases max_levels * digit_bits - shift
-
-  if @drafts[at].patches.changed == 0 { return @drafts[at].origin }
-
-  var digits = @drafts[at].patches.changed & @drafts[at].node.children
-  while pop_digit(edit digits) is some(digit) {
-    child = @drafts[at].child_draft(digit) else panic("a child is changed through its draft")
-    sealed = @seal_draft(child, shift + digit_bits)
-    @drafts[at].relink(digit, sealed, child)
-  }
-
-  edit draft = @drafts[at]
-  draft.origin =
-    @nodes.add_copy(draft.origin, draft.patches, draft.node, @seal_count - draft.sealed_at)
-  draft.patches = Patches {}
-  draft.sealed_at = @seal_count
-  draft.origin
+// Points a draft's parent at the draft and its origin, and returns the slot that does so.
+inline fn Trie.link_to_parent(edit self, at: u32) -> Place {
+  (above, origin) = (@drafts[at].place, @drafts[at].origin)
+  @drafts[above.draft].node.words[above.digit] = (u64(at) << 32) | u32(origin)
+  above
 }
 
-// Returns the draft of a draft's child, and makes it if there's none.
-inline fn Trie.enter(edit self, at: u32, digit: Digit) -> u32 {
-  @drafts[at].child_draft(digit) else {
-    origin = Node(u32.wrap(@drafts[at].node.words[digit]))
-    child = @add_draft(origin)
-    @drafts[at].link(digit, origin, child)
-    child
-  }
+fn Trie.add_child_draft(edit self, place: Place) -> u32 {
+  hint.no_inline()
+  origin = Node(u32(@drafts[place.draft].node.words[place.digit]))
+  child = @add_draft(origin, place, @drafts[place.draft].shift + digit_bits)
+  _ = @link_to_parent(child)
+  child
 }
 
-fn Trie.add_draft(edit self, origin: Node) -> u32 {
+fn Trie.add_draft(edit self, origin: Node, place: Place, shift: u8) -> u32 {
   at = @spare_drafts.pop() else {
     @drafts.push(Draft {})
     u32(@drafts.size - 1)
   }
 
+  // A spare one has no patches, and waits for nothing.
   edit draft = @drafts[at]
-  draft.origin = origin
-  draft.patches = Patches {}
-  draft.sealed_at = long_ago
+  (draft.origin, draft.sealed_at, draft.place, draft.shift) = (origin, long_ago, place, shift)
   @nodes.unpack(origin, edit draft.node)
   at
 }
 
-inline fn Draft.set(edit self, digit: Digit, slot: Slot) {
-  @node.set(digit, slot)
-  @patches.changed |= bit_of(digit)
-  @patches.replaced |= bit_of(digit)
+// Stores the draft, and returns whether the new node is the very next one after its last.
+fn Draft.seal(edit self, edit store: Nodes, now: Int) -> Bool {
+  last = @origin
+  @origin = store.add_copy(last, @patches, @node, now - @sealed_at)
+  (@patches, @sealed_at) = (Patches {}, now)
+  u32(@origin) == u64(u32(last)) + 1
 }
 
-// Puts an entry in place of one for the same key.
-inline fn Draft.rewrite(edit self, digit: Digit, entry: Entry) {
-  is_next = entry.write() == u64(Entry(@node.words[digit]).write()) + 1
-  @patches.replaced |= (@patches.changed & bit_of(digit)) | (u32(not is_next) << digit)
-  @patches.changed |= bit_of(digit)
-  @node.words[digit] = u64(entry)
-}
-
-// Puts a child's new copy in place of its last one.
-inline fn Draft.relink(edit self, digit: Digit, child: Node, child_draft: u32) {
-  is_next = u32(child) == u64(u32.wrap(@node.words[digit])) + 1
-  @patches.replaced |= u32(not is_next) << digit
-  @link(digit, child, child_draft)
+// Returns whether `entry` is the very next one after the entry that it replaces.
+inline fn Draft.replace_entry(edit self, digit: Digit, entry: Entry) -> Bool {
+  last = Entry(replace(edit @node.words[digit], u64(entry)))
+  entry.write() == u64(last.write()) + 1
 }
 
 fn Draft.child_draft(self, digit: Digit) -> u32? {
   at = u32(@node.words[digit] >> 32)
   if at == 0 { none } else { at }
-}
-
-fn Draft.link(edit self, digit: Digit, child: Node, child_draft: u32) {
-  @node.words[digit] = (u64(child_draft) << 32) | u32(child)
 }

@@ -23,15 +23,29 @@ fn plain_path(number: u32) -> u64 {
   if number == twin_of_5 { (1 << 60) | 5 } else { number }
 }
 
-fn Trie.with_entry(edit self, root: Node, entry: Entry, key_path: fn(u32) -> u64) -> Node {
+fn Trie.locate_entry(
+  edit self,
+  root: Node,
+  entry: Entry,
+  key_path: fn(u32) -> u64,
+) -> (Place, Entry?) {
+  path = key_path(entry.key_number())
   @open(root)
-  _ = @insert(entry, key_path)
+  @locate(u32.wrap(path), () => u32(path >> hash_bits))
+}
+
+fn Trie.with_entry(edit self, root: Node, entry: Entry, key_path: fn(u32) -> u64) -> Node {
+  (place, found) = @locate_entry(root, entry, key_path)
+  if found?.key_number() == entry.key_number() { return @rewrite_and_seal(place, entry) }
+
+  @insert(place, entry, key_path)
   @seal()
 }
 
 fn Trie.without(edit self, root: Node, entry: Entry, key_path: fn(u32) -> u64) -> Node {
-  @open(root)
-  expect @remove(entry.key_number(), key_path) == entry
+  (place, found) = @locate_entry(root, entry, key_path)
+  expect found == entry
+  @remove(place)
   @seal()
 }
 

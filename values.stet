@@ -42,10 +42,9 @@ fn Values.edit_at(self, key_number: u32) -> u32? {
   if at < @edits.size and @edits[at].key_number == key_number { at } else { none }
 }
 
-// The write that the open batch has made for a key, unless it has since removed the key.
-internal fn Values.fresh_write(self, key_number: u32) -> u32? {
-  after = @edits[try @edit_at(key_number)].after
-  if after == absent { none } else { after }
+// Whether the open batch made an entry that its version has.
+internal inline fn Values.is_fresh(self, entry: Entry) -> Bool {
+  @edit_at(entry.key_number()) is not none
 }
 
 internal fn Values.overwrite(edit self, entry: Entry, take value: V) {
@@ -54,13 +53,15 @@ internal fn Values.overwrite(edit self, entry: Entry, take value: V) {
 
 // Adds to what the open batch has done. If that removes a fresh write, its value is dropped.
 internal inline fn Values.note(edit self, change: Edit) {
-  at = @edit_at(change.key_number) else {
-    @columns[change.key_number].edit_at = u32(@edits.size)
-    return @edits.push(change)
-  }
-
+  at = @edit_at(change.key_number) else return @note_first(change)
   @drop_fresh_write(@edits[at])
   @edits[at].after = change.after
+}
+
+// The same, for a key that the open batch hasn't touched before.
+internal inline fn Values.note_first(edit self, change: Edit) {
+  @columns[change.key_number].edit_at = u32(@edits.size)
+  @edits.push(change)
 }
 
 // Drops the open batch's values, and all but the first `key_count` keys.
@@ -88,5 +89,6 @@ internal spec fn Values.keeps(self, is_open: Bool, earlier: Values<V>, was_open:
 }
 
 spec fn Values.sealed_count(self, key: Int, is_open: Bool) -> Int {
-  @columns[key].writes.size - Int(is_open and @fresh_write(u32(key)) is not none)
+  @columns[key].writes.size
+    - Int(is_open and @edit_at(u32(key)) is some(at) and @edits[at].after != absent)
 }
