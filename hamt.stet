@@ -95,7 +95,10 @@ pub type Entries<K: Key + Copy + Owned, V: Owned> { store: read Store<K, V>, wal
 
 pub Entries<K, V> is Iterator {
   fn next(edit self) -> (read K, read V)? {
-    entry = try @walk.next(@store.trie.nodes, soon => @store.values.prefetch(soon))
+    entry = try @walk.next(
+      @store.trie.nodes,
+      soon => @store.values.prefetch(soon.key_number(), soon.write()),
+    )
     (@store.key_of(entry), @store.value_of(entry))
   }
 }
@@ -333,10 +336,7 @@ internal inline fn Store.describe<K: Key + Copy + Owned, V: Copy + Owned>(
   var changes = List<Change<K, V>>()
   changes.reserve_exact(edits.size)
   for at, change in edits {
-    if edits.get(at + lookahead) is some(soon) {
-      @values.prefetch(Entry.new(soon.key_number, soon.before))
-      @values.prefetch(Entry.new(soon.key_number, soon.after))
-    }
+    if edits.get(at + lookahead) is some(soon) { @prefetch_edit(soon) }
 
     Edit { key_number, before, after } = if is_backward { change.undoing() } else { change }
     key = @keys.by_number[key_number]
@@ -382,6 +382,15 @@ internal fn Store.batch_edits(self) -> [Edit] { @values.edits }
 internal inline fn Store.number_of(self, key: K) -> u32? { @keys.number_of(key, @hash_of(key)) }
 
 internal fn Store.value_of(self, entry: Entry) -> read V { @values.get(entry) }
+
+internal inline fn Store.prefetch_value(self, key_number: u32, write: Int) {
+  @values.prefetch(key_number, write)
+}
+
+internal inline fn Store.prefetch_edit(self, change: Edit) {
+  @values.prefetch(change.key_number, change.before)
+  @values.prefetch(change.key_number, change.after)
+}
 
 fn Store.key_of(self, entry: Entry) -> read K { @keys.by_number[entry.key_number()] }
 

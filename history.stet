@@ -5,7 +5,9 @@ pub module
 import ./hamt { Batch, Change, Full, Store, Version }
 import ./slots { Edit, Entry }
 import ./timeline { Timeline }
-import ./write_index { Write, WriteIndex }
+import ./write_index { WriteIndex }
+
+const steps_ahead = 8
 
 // Step 0 has no keys, and each call of `put`, `remove` or `record` adds one step.
 pub unique type History<K: Key + Copy + Owned, V: Owned> {
@@ -64,7 +66,11 @@ pub fn History.get(self, step: Int, key: K) -> read V? {
   from self
 
   key_number = try @store.number_of(key)
-  @store.value_of(Entry.new(key_number, (try @write_at(step, key_number)).number))
+  write = try @index.write_at(key_number, u32(step), u32(@last_step()), guess => {
+    for offset in [-8, 0, 8] { @store.prefetch_value(key_number, guess + offset) }
+  })
+
+  @store.value_of(Entry.new(key_number, write.number))
 }
 
 // What changes on the way from one step to another, which may be an earlier one.
@@ -77,6 +83,11 @@ pub fn History.changes<K: Key + Copy + Owned, V: Key + Copy + Owned>(
 
   if (start - end).abs() != 1 { return @store.diff(@at(start), @at(end)) }
 
+  // Whoever takes one step is likely to take more.
+  if @timeline.lone_edit(end + (end - start) * steps_ahead) is some(soon) {
+    @store.prefetch_edit(soon)
+  }
+
   @timeline.with_edits(
     max(start, end),
     edits => @store.describe(edits, end < start, (first, second) => first == second),
@@ -88,9 +99,6 @@ pub fn History.changes<K: Key + Copy + Owned, V: Key + Copy + Owned>(
 pub fn History.last_write(self, step: Int, key: K) -> Int? {
   require 0 <= step <= @last_step()
 
-  Int((try @write_at(step, try @store.number_of(key))).step)
-}
-
-inline fn History.write_at(self, step: Int, key_number: u32) -> Write? {
-  @index.write_at(key_number, u32(step), u32(@last_step()))
+  key_number = try @store.number_of(key)
+  Int((try @index.write_at(key_number, u32(step), u32(@last_step()), _ => {})).step)
 }

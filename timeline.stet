@@ -54,16 +54,19 @@ internal fn Timeline.version(self, step: Int) -> Version<K, V> {
   @marks[@steps[marked].write()].version.after_patches(step - marked)
 }
 
+// Returns a step's edit, if there's such a step and it isn't stored in full.
+internal inline fn Timeline.lone_edit(self, step: Int) -> Edit? {
+  entry = try @steps.get(step)
+  if entry.key_number() == absent { return none }
+  Edit { key_number: entry.key_number(), before: entry.write() - 1, after: entry.write() }
+}
+
 // Calls `use` with the edits that lead to a step from the one before it.
 internal inline fn Timeline.with_edits<K, V, R: Owned>(self, step: Int, use: fn([Edit]) -> R) -> R {
   require step > 0
 
-  entry = @steps[step]
-  if entry.key_number() != absent {
-    return use([
-      Edit { key_number: entry.key_number(), before: entry.write() - 1, after: entry.write() },
-    ])
-  }
+  if @lone_edit(step) is some(change) { return use([change]) }
 
-  use(@edits[@marks[entry.write() - 1].edits_end..@marks[entry.write()].edits_end])
+  mark = @steps[step].write()
+  use(@edits[@marks[mark - 1].edits_end..@marks[mark].edits_end])
 }

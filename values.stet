@@ -21,8 +21,9 @@ internal fn Values.get(self, entry: Entry) -> read V {
   @columns[entry.key_number()].writes[entry.write()]
 }
 
-internal fn Values.prefetch(self, entry: Entry) {
-  @columns[entry.key_number()].writes.prefetch(entry.write())
+// `write` may be out of range.
+internal inline fn Values.prefetch(self, key_number: u32, write: Int) {
+  @columns[key_number].writes.prefetch(write)
 }
 
 // Makes room for the values of the next key number.

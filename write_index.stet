@@ -28,21 +28,28 @@ internal inline fn WriteIndex.add(edit self, step: u32, change: Edit) {
 internal data Write { number: u32, step: u32 }
 
 // Returns the write whose value a key has at `step`, in a history that ends at `last_step`.
-internal inline fn WriteIndex.write_at(self, key_number: u32, step: u32, last_step: u32) -> Write? {
+// `announce` is told roughly which write that will be, before this waits for memory to find out.
+internal inline fn WriteIndex.write_at(
+  self,
+  key_number: u32,
+  step: u32,
+  last_step: u32,
+  announce: fn(Int),
+) -> Write? {
   steps = try @by_key.get(key_number)
-  count = count_up_to(steps.writes, step, last_step)
+  count = count_up_to(steps.writes, step, last_step, announce)
   if count == 0 { return none }
 
   write = Write { number: u32(count - 1), step: steps.writes[count - 1] }
   if steps.removals.is_empty() { return write }
 
-  removal = steps.removals.get(count_up_to(steps.removals, write.step, last_step))
+  removal = steps.removals.get(count_up_to(steps.removals, write.step, last_step, _ => {}))
   if removal is some(at) and at <= step { none } else { write }
 }
 
 // How many of the sorted `steps` are at most `step`. This guesses that they're spread evenly up to
 // `last_step`, since each wrong turn of a binary search would wait for memory.
-fn count_up_to(steps: [u32], step: u32, last_step: u32) -> Int {
+fn count_up_to(steps: [u32], step: u32, last_step: u32, announce: fn(Int)) -> Int {
   tested claim if steps.is_sorted() { result == steps.count(at => at <= step) }
 
   if steps.size > window {
@@ -50,6 +57,7 @@ fn count_up_to(steps: [u32], step: u32, last_step: u32) -> Int {
     var guess = (density * step) >> 24
     for _ in 0..max_guesses {
       start = (guess - window / 2).clamp(0, steps.size - window)
+      announce(start + window / 2)
       near = steps[start..start + window]
       if ((start == 0) | (near[0] <= step))
           & ((start + window == steps.size) | (step < near[window - 1])) {

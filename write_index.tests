@@ -13,7 +13,8 @@ test "a count by guessing agrees with a plain one" (paces: List<(u8, u16)>, seed
   for _ in 0..20 {
     step = u32(Int(rng.choice(steps) else 0) + rng.below(2))
     for asked in [0, step.saturating_sub(1), step, u32(last_step)] {
-      expect count_up_to(steps, asked, u32(last_step + 1)) == steps.count(at => at <= asked)
+      expect count_up_to(steps, asked, u32(last_step + 1), _ => {})
+        == steps.count(at => at <= asked)
     }
   }
 }
@@ -21,6 +22,7 @@ test "a count by guessing agrees with a plain one" (paces: List<(u8, u16)>, seed
 test "the last step that a history can have is counted" {
   last = u32.max_value()
   steps = List.filled_by(100, n => last - 99 + u32(n))
-  expect count_up_to(steps, last, last) == 100 and count_up_to(steps, last - 60, last) == 40
-  expect count_up_to(steps, 0, last) == 0
+  expect count_up_to(steps, last, last, _ => {}) == 100
+    and count_up_to(steps, last - 60, last, _ => {}) == 40
+  expect count_up_to(steps, 0, last, _ => {}) == 0
 }
