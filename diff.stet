@@ -2,7 +2,7 @@
 
 import masks
 import ./nodes { Nodes }
-import ./slots { Edit, Node, Slot, Unpacked, absent, digit_bits, pop_digit }
+import ./slots { Edit, Entry, Node, Slot, Unpacked, digit_bits, pop_digit }
 import ./trie { digit_at }
 
 // Pairs wait in a queue, so that their nodes can be fetched this far ahead of their turn.
@@ -44,6 +44,12 @@ internal fn between(
       continue
     }
 
+    if (pair.before, pair.after) is (:child(one), :child(other))
+        and nodes.matching_leaves(one, other) is some((firsts, seconds)) {
+      for index, word in firsts { search.compare_entries(Entry(word), Entry(seconds[index])) }
+      continue
+    }
+
     unpack_slot(nodes, pair.before, pair.shift, edit first, path_of)
     unpack_slot(nodes, pair.after, pair.shift, edit second, path_of)
     var digits = differing_digits(first, second)
@@ -62,26 +68,22 @@ inline fn for_children(pair: Pair, visit: fn(Node)) {
 
 inline fn Search.compare(edit self, before: Slot, after: Slot, shift: Int) {
   match (before, after) {
-    (:entry(first), :entry(second)) if first.key_number() == second.key_number() => if first
-        != second {
-      @found.push(Edit {
-        key_number: first.key_number(),
-        before: first.write(),
-        after: second.write(),
-      })
-    }
+    (:entry(first), :entry(second)) => @compare_entries(first, second)
     (:child(_), _) | (_, :child(_)) => if before != after {
       @pairs.push(Pair { before, after, shift })
     }
-    else => {
-      if before is :entry(entry) {
-        @found.push(Edit { key_number: entry.key_number(), before: entry.write(), after: absent })
-      }
+    (:entry(entry), :empty) => @found.push(entry.removal())
+    (:empty, :entry(entry)) => @found.push(entry.insertion())
+    (:empty, :empty) => {}
+  }
+}
 
-      if after is :entry(entry) {
-        @found.push(Edit { key_number: entry.key_number(), before: absent, after: entry.write() })
-      }
-    }
+inline fn Search.compare_entries(edit self, before: Entry, after: Entry) {
+  if before.key_number() != after.key_number() {
+    @found.push(before.removal())
+    @found.push(after.insertion())
+  } else if before != after {
+    @found.push(after.replacing(before))
   }
 }
 

@@ -13,7 +13,7 @@ import ./values { Values }
 import ./walk { Walk }
 
 // How many values ahead of the one in use are being fetched.
-const lookahead = 12
+const lookahead = 16
 
 // Holds any number of versions of a map from K to V, and frees them all when it's dropped.
 //
@@ -127,10 +127,7 @@ internal inline fn Store.put_and_tell(
   if found is some(replaced) {
     entry = @values.add(replaced.key_number(), value)
     rewritten = Version { ..version, root: @trie.rewrite_and_seal(place, entry) }
-    return (
-      rewritten,
-      Edit { key_number: entry.key_number(), before: replaced.write(), after: entry.write() },
-    )
+    return (rewritten, entry.replacing(replaced))
   }
 
   change = @insert(place, key, hash, value)
@@ -148,7 +145,7 @@ fn Store.insert(edit self, place: Place, key: K, hash: u32, take value: V) -> Ed
   key_number = @keys.number_of(key, hash) else @add_key(key, hash)
   entry = @values.add(key_number, value)
   @trie.insert(place, entry, number => trie.path(@keys.hashes, number))
-  Edit { key_number, before: absent, after: entry.write() }
+  entry.insertion()
 }
 
 // Returns a version like this one, but without `key`. If the key isn't there, that's this version.
@@ -179,7 +176,7 @@ inline fn Store.remove_from_drafts(edit self, key: K) -> Edit? {
   (place, found) = @locate(key, @hash_of(key))
   entry = try found
   @trie.remove(place)
-  Edit { key_number: entry.key_number(), before: entry.write(), after: absent }
+  entry.removal()
 }
 
 // Lets `change` make any number of edits to a version, and returns the result as one new version.
@@ -233,11 +230,7 @@ fn Store.put_in_batch(edit self, key: K, take value: V) -> Bool fails Full {
   } else {
     entry = @values.add(replaced.key_number(), value)
     @trie.rewrite(place, entry)
-    @values.note_first(Edit {
-      key_number: entry.key_number(),
-      before: replaced.write(),
-      after: entry.write(),
-    })
+    @values.note_first(entry.replacing(replaced))
   }
 
   false

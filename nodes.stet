@@ -204,6 +204,17 @@ internal inline fn Nodes.digits_patched_between(self, first: Node, second: Node)
   if end - start > few_patches { none } else { @logs[log_number(first)].digits_in(start, end) }
 }
 
+// If both nodes are whole, and hold only entries, at the same digits, returns those entries' words.
+internal inline fn Nodes.matching_leaves(self, first: Node, second: Node) -> ([u64], [u64])? {
+  if is_patched(first) or is_patched(second) { return none }
+
+  (entries, children) = @bitmaps(first)
+  if children != 0 or @bitmaps(second) != (entries, 0) { return none }
+
+  count = entries.count_ones()
+  (@words[Int(first) + 1..][..count], @words[Int(second) + 1..][..count])
+}
+
 // Starts to load a node into the cache. A patched one's base can be fetched once that has arrived.
 internal inline fn Nodes.prefetch(self, node: Node) {
   if is_patched(node) { return @logs.prefetch(log_number(node)) }

@@ -29,6 +29,16 @@ internal const absent = u32.max_value()
 // What an edit, a batch or a diff does to one key: which of its writes it has before and after.
 internal data Edit { key_number: u32, before: u32, after: u32 }
 
+internal fn Entry.insertion(self) -> Edit {
+  Edit { key_number: @key_number(), before: absent, after: @write() }
+}
+
+internal fn Entry.removal(self) -> Edit { @insertion().undoing() }
+
+internal fn Entry.replacing(self, earlier: Entry) -> Edit {
+  Edit { ..@insertion(), before: earlier.write() }
+}
+
 internal fn Edit.undoing(self) -> Edit { Edit { ..self, before: @after, after: @before } }
 
 internal type Slot = empty | entry(Entry) | child(Node)

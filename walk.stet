@@ -5,23 +5,23 @@ import ./nodes { Nodes }
 import ./slots { Entry, Node }
 
 const group_size = 16
+const lookahead = 24
 
-// `entries` has the last group's entries, of which those from `at` on are still to come. `pending`
-// has the children that have been passed and not yet entered, and its end is the next group.
+// `entries` has the entries that have been read, of which those from `at` on are still to come.
+// `pending` has the children that have been passed and not yet entered, and its end is the next
+// group.
 internal type Walk { entries: List<Entry> = [], at: Size = 0, pending: List<Node> }
 
 internal fn Walk.new(root: Node) -> Walk { Walk { pending: [root] } }
 
-// Calls `announce` with each entry some time before it's returned.
+// Calls `announce` with an entry that's soon to be returned.
 internal inline fn Walk.next(edit self, nodes: Nodes, announce: fn(Entry)) -> Entry? {
-  while @at >= @entries.size {
-    if @pending.is_empty() { return none }
-    @read_group(nodes)
-    for entry in @entries { announce(entry) }
-  }
+  while @at + lookahead >= @entries.size and not @pending.is_empty() { @read_group(nodes) }
+  if @entries.get(@at + lookahead) is some(soon) { announce(soon) }
 
+  entry = try @entries.get(@at)
   @at += 1
-  @entries[@at - 1]
+  entry
 }
 
 fn Walk.read_group(edit self, nodes: Nodes) {
@@ -29,7 +29,7 @@ fn Walk.read_group(edit self, nodes: Nodes) {
   end = @pending.size
   for node in @pending[start..] { nodes.prefetch_base(node) }
 
-  @entries.clear()
+  @entries.remove_range(0, @at)
   @at = 0
   for at in start..end { nodes.list_slots(@pending[at], edit @entries, edit @pending) }
   @pending.remove_range(start, end)
