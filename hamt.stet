@@ -130,8 +130,9 @@ internal inline fn Store.put_and_tell(
     return (rewritten, entry.replacing(replaced))
   }
 
-  change = @insert(place, key, hash, value)
-  (Version { ..version, root: @trie.seal(), key_count: version.key_count + 1 }, change)
+  entry = @values.add(@intern(key, hash), value)
+  @insert(place, entry)
+  (Version { ..version, root: @trie.seal(), key_count: version.key_count + 1 }, entry.insertion())
 }
 
 // Returns where a key belongs in the open trie, and its entry if it's there. That finds most keys
@@ -141,11 +142,16 @@ inline fn Store.locate(edit self, key: K, hash: u32) -> (Place, Entry?) {
   (place, if found is some(entry) and @key_of(entry) == key { entry } else { none })
 }
 
-fn Store.insert(edit self, place: Place, key: K, hash: u32, take value: V) -> Edit {
-  key_number = @keys.number_of(key, hash) else @add_key(key, hash)
-  entry = @values.add(key_number, value)
+// Returns a key's number, and gives it one if it has none.
+fn Store.intern(edit self, key: K, hash: u32) -> u32 {
+  @keys.number_of(key, hash) else {
+    @values.add_key()
+    @keys.add(key, hash)
+  }
+}
+
+fn Store.insert(edit self, place: Place, entry: Entry) {
   @trie.insert(place, entry, number => trie.path(@keys.hashes, number))
-  entry.insertion()
 }
 
 // Returns a version like this one, but without `key`. If the key isn't there, that's this version.
@@ -215,22 +221,24 @@ fn Store.put_in_batch(edit self, key: K, take value: V) -> Bool fails Full {
 
   if not @has_room() {
     entry = @entry_in_batch(key) else fail Full {}
-    if not @values.is_fresh(entry) { fail Full {} }
+    if not @values.is_fresh(entry.key_number()) { fail Full {} }
   }
 
   hash = @hash_of(key)
   (place, found) = @locate(key, hash)
   replaced = found else {
-    @values.note(@insert(place, key, hash, value))
+    added = @values.add_fresh(@intern(key, hash), value)
+    @insert(place, added)
+    @values.note(added.insertion())
     return true
   }
 
-  if @values.is_fresh(replaced) {
-    @values.overwrite(replaced, value)  // No other version has this entry.
+  if @values.is_fresh(replaced.key_number()) {
+    @values.overwrite_fresh(replaced.key_number(), value)  // No other version has this entry.
   } else {
-    entry = @values.add(replaced.key_number(), value)
+    entry = @values.add_fresh(replaced.key_number(), value)
     @trie.rewrite(place, entry)
-    @values.note_first(entry.replacing(replaced))
+    @values.note(entry.replacing(replaced))
   }
 
   false
@@ -245,7 +253,9 @@ fn Store.remove_in_batch(edit self, key: K) -> Bool fails Full {
     fail Full {}
   }
 
-  @values.note(@remove_from_drafts(key) else return false)
+  change = @remove_from_drafts(key) else return false
+  @values.drop_fresh(change.key_number)
+  @values.note(change)
   true
 }
 
@@ -255,14 +265,16 @@ fn Store.entry_in_batch(self, key: K) -> Entry? {
 
 fn Store.seal_batch(edit self) -> Node {
   @batch_start = none
+  @values.seal_batch()
   @trie.seal()
 }
 
 fn Store.abandon_batch(edit self) {
   key_count = @batch_start.take() else panic("a batch is open")
   @trie.abandon()
+  @values.abandon_batch()
+  @values.truncate(key_count)
   @keys.truncate(key_count)
-  @values.abandon_batch(key_count)
 }
 
 // A version that's still being edited.
@@ -387,11 +399,6 @@ internal inline fn Store.prefetch_edit(self, change: Edit) {
 
 fn Store.key_of(self, entry: Entry) -> read K { @keys.by_number[entry.key_number()] }
 
-fn Store.add_key(edit self, key: K, hash: u32) -> u32 {
-  @values.add_key()
-  @keys.add(key, hash)
-}
-
 inline fn Store.has_room(self) -> Bool {
   @trie.has_room(@capacity, @batch_start is not none) and @values.count + 1 < @capacity
 }
@@ -408,7 +415,7 @@ spec fn Store.sealed_keys(self) -> Int { @batch_start else @keys.size() }
 // Every node, key and value that was sealed in `earlier` is still sealed, and is the same.
 spec fn Store.keeps(self, earlier: Store<K, V>) -> Bool {
   @trie.nodes.keeps(earlier.trie.nodes)
-    and @values.keeps(@batch_start is not none, earlier.values, earlier.batch_start is not none)
+    and @values.keeps(earlier.values, earlier.sealed_keys())
     and earlier.sealed_keys() <= @sealed_keys()
     and every at in 0..earlier.sealed_keys() {
       identical(@keys.by_number[at], earlier.keys.by_number[at])

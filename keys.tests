@@ -1,5 +1,7 @@
-// Many keys share each hash, so that searches pass over other keys.
-fn crowded_hash(key: u8) -> u32 { u32(key % 5) }
+// Half of the keys share five hashes, and the others have one each, which may share a bucket.
+fn crowded_hash(key: u8) -> u32 {
+  if key % 2 == 0 { key % 5 } else { u32(key).pow(4) }
+}
 
 type Step = add(u8) | forget(u8)
 
@@ -33,5 +35,5 @@ test "keys from before the table grew are still found once the later ones are fo
     expect keys.number_of(key, crowded_hash(key)) == if key < kept { u32(key) } else { none }
   }
 
-  expect keys.buckets.count(bucket => bucket != 0) == kept
+  expect keys.buckets.count(bucket => bucket != 0) + keys.colliding.size == kept
 }

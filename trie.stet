@@ -67,7 +67,9 @@ internal fn path(hashes: [u32], key_number: u32) -> u64 {
 
 internal fn digit_at(path: u64, shift: Int) -> Digit { Int((path >> shift) & 31) }
 
+// There mustn't be any edits that haven't been sealed.
 internal fn Trie.find(self, root: Node, key_number: u32, path_of: fn(u32) -> u64) -> Entry? {
+  if @is_open_at(root) { return @find_in_drafts(key_number, path_of) }
   @find_below(root, path_of(key_number), key_number)
 }
 
@@ -87,8 +89,10 @@ fn Trie.find_below(self, start: Node, rest: u64, key_number: u32) -> Entry? {
 
 // Begins the edits to a root. They end with `seal` or `abandon`.
 internal inline fn Trie.open(edit self, root: Node) {
-  if @drafts.is_empty() or @drafts[root_draft].origin != root { @start_again(root) }
+  if not @is_open_at(root) { @start_again(root) }
 }
+
+fn Trie.is_open_at(self, root: Node) -> Bool { @drafts.first()?.origin == root }
 
 fn Trie.start_again(edit self, root: Node) {
   hint.no_inline()

@@ -184,3 +184,12 @@ test "the same holds in a long run" (hashing: Hashing, seed: u64) {
 
   world.expect_agreement()
 }
+
+test "keys that come and go under one hash don't slow each other down" {
+  var store = Store<Int, Int>.new(hash_by(_, :constant)), version = store.empty()
+  for key in 0..30_000 {
+    version = store.remove(store.put(version, key, key), key - 5)
+  }
+
+  expect version.size() == 5 and store.get(version, 29_995) == 29_995
+}
