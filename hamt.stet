@@ -200,12 +200,12 @@ pub fn Store.batch<K: Key + Copy + Owned, V: Owned, E>(
   stand_in = Store<K, V>.new(@hash_of)
   var batch = Batch { store: replace(edit self, stand_in), key_count: version.key_count }
   change(edit batch) catch failure {
-    swap(edit self, edit batch.store)
+    self = take batch.store
     @abandon_batch()
     fail failure
   }
 
-  swap(edit self, edit batch.store)
+  self = take batch.store
   Version { ..version, root: @seal_batch(), key_count: batch.key_count }
 }
 
@@ -328,22 +328,22 @@ pub fn Store.diff_by<K: Key + Copy + Owned, V: Copy + Owned>(
     @root_of(after),
     number => trie.path(@keys.hashes, number),
   )
-  @describe(edits, false, is_same)
+  @describe(edits.size, at => edits[at], is_same)
 }
 
 // Looks up the keys and values of some edits, and leaves out those that come to nothing.
 internal inline fn Store.describe<K: Key + Copy + Owned, V: Copy + Owned>(
   self,
-  edits: [Edit],
-  is_backward: Bool,
+  count: Int,
+  edit_at: fn(Int) -> Edit,
   is_same: fn(V, V) -> Bool,
 ) -> List<Change<K, V>> {
   var changes = List<Change<K, V>>()
-  changes.reserve_exact(edits.size)
-  for at, change in edits {
-    if edits.get(at + lookahead) is some(soon) { @prefetch_edit(soon) }
+  changes.reserve_exact(count)
+  for at in 0..count {
+    if at < count - lookahead { @prefetch_edit(edit_at(at + lookahead)) }
 
-    Edit { key_number, before, after } = if is_backward { change.undoing() } else { change }
+    Edit { key_number, before, after } = edit_at(at)
     key = @keys.by_number[key_number]
     if before == absent {
       changes.push(:added(key, @value_of(Entry.new(key_number, after))))
@@ -400,7 +400,8 @@ internal inline fn Store.prefetch_edit(self, change: Edit) {
 fn Store.key_of(self, entry: Entry) -> read K { @keys.by_number[entry.key_number()] }
 
 inline fn Store.has_room(self) -> Bool {
-  @trie.has_room(@capacity, @batch_start is not none) and @values.count + 1 < @capacity
+  @trie.has_room(@capacity, @batch_start is not none)
+    and max(@values.count, @keys.size()) + 1 < @capacity
 }
 
 fn Store.root_of(self, version: Version<K, V>) -> Node {

@@ -88,9 +88,23 @@ pub fn History.changes<K: Key + Copy + Owned, V: Key + Copy + Owned>(
     @store.prefetch_edit(soon)
   }
 
-  @timeline.with_edits(
-    max(start, end),
-    edits => @store.describe(edits, end < start, (first, second) => first == second),
+  step = max(start, end)
+  if @timeline.lone_edit(step) is some(change) { return @describe(1, end < start, _ => change) }
+
+  (first, last) = @timeline.edit_range(step)
+  @describe(last - first, end < start, index => @timeline.edit_at(first + index))
+}
+
+inline fn History.describe<K: Key + Copy + Owned, V: Key + Copy + Owned>(
+  self,
+  count: Int,
+  is_backward: Bool,
+  edit_at: fn(Int) -> Edit,
+) -> List<Change<K, V>> {
+  @store.describe(
+    count,
+    index => if is_backward { edit_at(index).undoing() } else { edit_at(index) },
+    (first, second) => first == second,
   )
 }
 

@@ -20,7 +20,7 @@ const count_bits = 6
 // Patches are smaller and quicker to write, and whole nodes are quicker to read. So a small node is
 // only given a log if it's copied again within this many versions, and gives it up when it's idle.
 const busy_age = 64
-const idle_age = 1024
+const idle_age = 2048
 
 // A copy that needs more than a third of a log is stored whole.
 const max_first_patch_bytes = 40

@@ -9,11 +9,35 @@ import ./slots { Edit, Entry, absent }
 // A step that's stored in full. Its edits begin where those of the mark before it end.
 data Mark<K, V> { version: Version<K, V>, edits_end: u32 }
 
+// In a history, a key's next write replaces its last one, so an edit needs only one of the two. The
+// top bit of `key` says that the key was added, and the top bit of `write` that it was removed.
+data PackedEdit { key: u32, write: u32 }
+
+// A store's key numbers and writes are all below this.
+const top_bit: u32 = 1 << 31
+
+fn pack(change: Edit) -> PackedEdit {
+  if change.after == absent {
+    return PackedEdit { key: change.key_number, write: change.before + top_bit }
+  }
+
+  PackedEdit {
+    key: change.key_number + top_bit * u32(change.before == absent),
+    write: change.after,
+  }
+}
+
+inline fn PackedEdit.unpack(self) -> Edit {
+  if @write >= top_bit { return Entry.new(@key, @write - top_bit).removal() }
+  if @key >= top_bit { return Entry.new(@key - top_bit, @write).insertion() }
+  Edit { key_number: @key, before: @write - 1, after: @write }
+}
+
 // If a step's key number is `absent`, then its write is the number of its mark.
 internal type Timeline<K, V> {
   steps: List<Entry>,
   marks: List<Mark<K, V>>,
-  edits: List<Edit> = [],
+  edits: List<PackedEdit> = [],
   internal readonly newest: Version<K, V>,
 } where steps.size > 0
 
@@ -39,7 +63,7 @@ internal inline fn Timeline.add_one(edit self, version: Version<K, V>, change: E
 
 internal fn Timeline.add(edit self, version: Version<K, V>, edits: [Edit]) {
   for change in edits {
-    if change.before != change.after { @edits.push(change) }
+    if change.before != change.after { @edits.push(pack(change)) }
   }
 
   @steps.push(Entry.new(absent, u32(@marks.size)))
@@ -61,12 +85,10 @@ internal inline fn Timeline.lone_edit(self, step: Int) -> Edit? {
   Edit { key_number: entry.key_number(), before: entry.write() - 1, after: entry.write() }
 }
 
-// Calls `use` with the edits that lead to a step from the one before it.
-internal inline fn Timeline.with_edits<K, V, R: Owned>(self, step: Int, use: fn([Edit]) -> R) -> R {
-  require step > 0
-
-  if @lone_edit(step) is some(change) { return use([change]) }
-
+// Returns where the edits of a step that's stored in full begin and end, for `edit_at`.
+internal inline fn Timeline.edit_range(self, step: Int) -> (Int, Int) {
   mark = @steps[step].write()
-  use(@edits[@marks[mark - 1].edits_end..@marks[mark].edits_end])
+  (@marks[mark - 1].edits_end, @marks[mark].edits_end)
 }
+
+internal inline fn Timeline.edit_at(self, at: Int) -> Edit { @edits[at].unpack() }

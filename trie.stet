@@ -45,7 +45,7 @@ internal type Trie {
   drafts: List<Draft> = [],
   spare_drafts: List<u32> = [],   // The numbers of those that were folded away.
   edited_drafts: List<u32> = [],  // Where the next seal starts, on its way up.
-  seal_count: Size = 0,
+  seal_count: Int = 0,
 }
   claim every method { @nodes.keeps((old self).nodes) }
 

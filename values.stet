@@ -15,7 +15,7 @@ internal type Column<V: Owned> {
 // `edits` has one item for each key that the latest batch touched.
 internal type Values<V: Owned> {
   internal readonly columns: List<Column<V>> = [],
-  internal readonly count: Size = 0,
+  internal readonly count: Int = 0,
   internal readonly edits: List<Edit> = [],
 }
   claim every method except [truncate] { @keeps(old self, (old @columns).size) }
