@@ -27,8 +27,8 @@ pub unique type Store<K: Key + Copy + Owned, V: Owned> {
   batch_start: Size? = none,  // How many keys there were when the open batch began.
   capacity: Size = 1 << 31,   // Nodes and writes have 32-bit numbers. Only tests lower this.
 }
-  tested claim @values.columns.size == @keys.size()
-  tested claim @sealed_keys() <= @keys.size()
+  claim @values.columns.size == @keys.size()
+  claim @sealed_keys() <= @keys.size()
 
   // The two that are left out change a store only by calling the others.
   claim every method except [batch, apply] { @keeps(old self) }
@@ -106,7 +106,7 @@ pub Entries<K, V> is Iterator {
 // Returns a version like this one, but in which `key` has `value`.
 pub fn Store.put(edit self, version: Version<K, V>, key: K, take value: V) -> Version<K, V>
     fails Full {
-  tested claim if fails { identical(self, old self) }
+  claim if fails { identical(self, old self) }
 
   @put_and_tell(version, key, value).0
 }
@@ -118,6 +118,8 @@ internal inline fn Store.put_and_tell(
   key: K,
   take value: V,
 ) -> (Version<K, V>, Edit) fails Full {
+  claim if fails { identical(self, old self) }
+
   root = @root_of(version)
   if not @has_room() { fail Full {} }
 
@@ -156,7 +158,7 @@ fn Store.insert(edit self, place: Place, entry: Entry) {
 
 // Returns a version like this one, but without `key`. If the key isn't there, that's this version.
 pub fn Store.remove(edit self, version: Version<K, V>, key: K) -> Version<K, V> fails Full {
-  tested claim if fails { identical(self, old self) }
+  claim if fails { identical(self, old self) }
 
   @remove_and_tell(version, key)?.0 else version
 }
@@ -167,6 +169,8 @@ internal fn Store.remove_and_tell(
   version: Version<K, V>,
   key: K,
 ) -> (Version<K, V>, Edit)? fails Full {
+  claim if fails { identical(self, old self) }
+
   if not @has_room() {
     if @has(version, key) { fail Full {} }
     return none
@@ -217,7 +221,7 @@ fn Store.open_batch(edit self, root: Node) {
 
 // Returns whether the key is new to the batch's version.
 fn Store.put_in_batch(edit self, key: K, take value: V) -> Bool fails Full {
-  tested claim if fails { identical(self, old self) }
+  claim if fails { identical(self, old self) }
 
   if not @has_room() {
     entry = @entry_in_batch(key) else fail Full {}
@@ -246,7 +250,7 @@ fn Store.put_in_batch(edit self, key: K, take value: V) -> Bool fails Full {
 
 // Returns whether the key was there.
 fn Store.remove_in_batch(edit self, key: K) -> Bool fails Full {
-  tested claim if fails { identical(self, old self) }
+  claim if fails { identical(self, old self) }
 
   if not @has_room() {
     if @entry_in_batch(key) is none { return false }

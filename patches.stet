@@ -62,7 +62,10 @@ internal inline fn PatchLog.add(edit self, patches: Patches, node: Unpacked) -> 
 
   var digits = patches.changed
   while pop_digit(edit digits) is some(digit) {
+    invariant @keeps(old self)
+
     kind = if (patches.replaced & bit_of(digit)) == 0 { 0 } else { @spell_out(node.slot(digit)) }
+    if @size >= @back { panic("the patches were measured, and fit") }
     @bytes[@size] = kind | u8(digit)
     @size += 1
   }

@@ -50,7 +50,7 @@ internal inline fn WriteIndex.write_at(
 // How many of the sorted `steps` are at most `step`. This guesses that they're spread evenly up to
 // `last_step`, since each wrong turn of a binary search would wait for memory.
 fn count_up_to(steps: [u32], step: u32, last_step: u32, announce: fn(Int)) -> Int {
-  tested claim if steps.is_sorted() { result == steps.count(at => at <= step) }
+  claim if steps.is_sorted() { result == steps.count(at => at <= step) }
 
   if steps.size > window {
     density = (steps.size << 24) / (Int(last_step) + 1)
