@@ -25,7 +25,7 @@ pub unique type Store<K: Key + Copy + Owned, V: Owned> {
   keys: Keys<K>,
   values: Values<V>,
   batch_start: Size? = none,  // How many keys there were when the open batch began.
-  capacity: Size = 1 << 31,   // Nodes and writes have 32-bit numbers. Only tests lower this.
+  capacity: Size = 1 << 31,   // Words, keys and writes have 31-bit numbers. Only tests lower this.
 }
   claim @values.columns.size == @keys.size()
   claim @sealed_keys() <= @keys.size()
@@ -49,7 +49,7 @@ internal fn Version.after_patches(self, count: Int) -> Version<K, V> {
   Version { ..self, root: Node(u32(@root) + u32(count)) }
 }
 
-// A store has room for 16 GiB of nodes, which is some 80 million changes to a map of 5,000 keys.
+// A store has room for 16 GiB of nodes, which is some 400 million changes to a map of 5,000 keys.
 pub data Full {}
 
 Full is Shown {

@@ -132,6 +132,22 @@ test "a full store refuses an edit, and keeps all that it had" {
   for key in 0..version.size() { expect store.get(version, key) == -key }
 }
 
+test "in a full store, a batch can still do what needs no room" {
+  var store = Store<Int, Int>.new(hash_int)
+  first = numbers(edit store, 10)
+  second = store.batch(first, (edit batch) => {
+    batch.put(0, 1)
+    batch.store.capacity = 0
+    batch.put(0, 2)
+    batch.remove(10)
+    expect batch.put(1, 2) fails Full {}
+    expect batch.put(10, 2) fails Full {}
+    expect batch.remove(1) fails Full {}
+  })
+
+  expect store.diff(first, second) == [:changed(0, 0, 2)] and store.remove(second, 10) == second
+}
+
 fn read_from_store(id: u32) -> Int? {
   var maker = Store<Int, Int>.new(hash_int, id: 1), reader = Store<Int, Int>.new(hash_int, id)
   _ = reader.put(reader.empty(), 1, 10)

@@ -16,10 +16,10 @@ import ./slots { Digit, Entry, Node, Slot, Unpacked, bit_of, digit_bits, empty_n
 const hash_bits = 32
 const max_levels = 13
 
-// The digits above this shift come from the hash alone.
+// The digits before this shift come from the hash alone.
 const first_numbered_shift = hash_bits / digit_bits * digit_bits
 
-// About 2 MB of them. If a seal leaves more, they're all dropped.
+// About 3 MB of them. If a seal leaves more, they're all dropped.
 const max_kept_drafts = 8192
 
 // The high half of a child's word is the number of the child's own draft, or 0 if it has none.

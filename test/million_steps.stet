@@ -11,8 +11,8 @@ const max_call_depth = 50
 const locals_per_call = 4
 const checkpoint_interval = 10_000
 
-// A path here is three or four nodes of up to 68 bytes, and the lowest ones are far from full.
-const max_bytes_per_change = 220
+// A path here is two large nodes, which take a few bytes each as patches, and a small one.
+const max_bytes_per_change = 45
 
 // A call binds the locals of that depth, and a return drops them.
 type Step = assign(Int, Int) | call(Int) | leave(Int)

@@ -193,3 +193,24 @@ test "keys that come and go under one hash don't slow each other down" {
 
   expect version.size() == 5 and store.get(version, 29_995) == 29_995
 }
+
+// This has more nodes than a store keeps drafts for, and than a listing or a diff reads at once.
+test "the same holds for a large map" {
+  var world = World.new(:mixed, 40_000)
+  world.take_step(:batch(0, List.filled_by(40_000, key => Edit.put(key, 0))))
+  world.take_step(:single(0, :put(7, 1)))
+  world.take_step(:failed_batch(0, List.filled_by(20_000, key => Edit.remove(key))))
+  world.take_step(:batch(0, List.filled_by(20_000, key => Edit.remove(key * 2))))
+  world.take_step(:single(2, :remove(7)))
+  world.expect_exact_diff(4, 3)
+  world.expect_agreement()
+}
+
+unique type Ticket { number: Int }
+
+test "values don't have to be copyable" {
+  var store = Store<Int, Ticket>.new(hamt.hash_int)
+  first = store.put(store.empty(), 1, Ticket { number: 1 })
+  second = store.batch(first, (edit batch) => batch.put(1, Ticket { number: 2 }))
+  expect store.get(first, 1)?.number == 1 and store.get(second, 1)?.number == 2
+}
