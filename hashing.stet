@@ -1,7 +1,5 @@
 // Hashes text. Most names are short, so every size from 4 to 16 bytes takes the same branches.
 
-import hint
-
 // Any odd numbers with about half of their bits set would do.
 const first_salt: u64 = 0x9e37_79b9_7f4a_7c15
 const second_salt: u64 = 0xc2b2_ae3d_27d4_eb4f
@@ -18,7 +16,6 @@ internal inline fn of_bytes(bytes: [u8]) -> u32 {
 }
 
 fn of_unusual_size(bytes: [u8]) -> u32 {
-  hint.no_inline()
   size = bytes.size
   if size == 0 { return 0 }
   if size < 4 {

@@ -1,8 +1,6 @@
 // Holds each key that a store has seen once, and numbers them from 0. The rest of the package works
 // with those numbers, so a call hashes and compares its key only here.
 
-import hint
-
 const min_bucket_count = 16
 
 // With three buckets in four empty, nearly every search ends at the first one that it tries.
@@ -27,23 +25,16 @@ internal inline fn Keys.number_of(self, key: K, hash: u32) -> u32? {
 
   content = @buckets[@bucket_of(hash)]
   if content == 0 { return none }
-  if @by_number[content - 1] == key { content - 1 } else { @colliding_number(key) }
-}
-
-fn Keys.colliding_number(self, key: K) -> u32? {
-  hint.no_inline()
-  @colliding.get(key)
+  if @by_number[content - 1] == key { content - 1 } else { @colliding.get(key) }
 }
 
 // For a key that isn't here, returns the number that `add` would give it.
 internal fn Keys.number_or_next(self, key: K, hash: u32) -> u32 {
-  hint.no_inline()
   @number_of(key, hash) else u32(@size())
 }
 
 // Adds a key that isn't here yet, and returns its number.
 internal fn Keys.add(edit self, key: K, hash: u32) -> u32 {
-  hint.no_inline()
   number = u32(@size())
   if @size() * buckets_per_key >= @buckets.size {
     @buckets = List.filled(max(min_bucket_count, 2 * @buckets.size), u32(0))

@@ -8,7 +8,6 @@
 // The Node of a whole one is the position of its header. A patched one's has the top bit set, then
 // the number of its log, and then six bits for how many of the log's patches it has.
 
-import hint
 import ./patches { PatchCount, PatchLog, Patches, log_words, max_patches }
 import ./slots { Digit, Entry, Node, Slot, Unpacked, bit_of, has_digit, pop_digit }
 
@@ -105,7 +104,6 @@ internal inline fn Nodes.add_next(edit self, origin: Node, digit: Digit, age: In
 }
 
 fn Nodes.add_log(edit self, base: Node, patches: Patches, node: Unpacked) -> Node {
-  hint.no_inline()
   number = @logs.size
   @logs.push(PatchLog.new(base))
   if not @logs[number].add(patches, node) { panic("a log has room for its first patches") }
@@ -152,7 +150,6 @@ fn Nodes.child_at(self, start: Int, index: Int) -> Node {
 }
 
 internal fn Nodes.add_whole(edit self, node: Unpacked) -> Node {
-  hint.no_inline()
   start = @words.size
   @words.push((u64(node.children) << 32) | node.entries)
 

@@ -8,7 +8,6 @@
 // through. Sealing then stores a new node for each draft that changed. The drafts are kept
 // afterward, so an edit to the newest version finds its path already unpacked.
 
-import hint
 import ./nodes { Nodes }
 import ./patches { Patches }
 import ./slots { Digit, Entry, Node, Slot, Unpacked, bit_of, digit_bits, empty_node, has_digit }
@@ -95,7 +94,6 @@ internal inline fn Trie.open(edit self, root: Node) {
 fn Trie.is_open_at(self, root: Node) -> Bool { @drafts.first()?.origin == root }
 
 fn Trie.start_again(edit self, root: Node) {
-  hint.no_inline()
   @abandon()
   _ = @add_draft(root, Place { draft: root_draft, digit: 0 }, 0)
 }
@@ -262,7 +260,6 @@ inline fn Trie.link_to_parent(edit self, at: u32) -> Place {
 }
 
 fn Trie.add_child_draft(edit self, place: Place) -> u32 {
-  hint.no_inline()
   origin = Node(u32(@drafts[place.draft].node.words[place.digit]))
   child = @add_draft(origin, place, @drafts[place.draft].shift + digit_bits)
   _ = @link_to_parent(child)
