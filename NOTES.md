@@ -2,6 +2,7 @@
 
 ## Open questions
 - Should memory ever be given back? The spec wants every step remembered, so a store frees nothing until it's dropped. A debugger that keeps only recent steps would have to move them to a new store.
+- Is a patch a copy? Every edit makes a new node on each level of its path, but a busy node's copy is stored as its difference from the last one, and that includes any change to its two bitmaps. I took that to be node storage, which the spec leaves to the builder.
 
 ## Rules that must always hold
 1. A sealed version never changes, whatever later edits or batches do.
@@ -16,5 +17,7 @@
 - Removing a key that isn't there returns the same version. In a history it still adds a step, as does a batch with no edits.
 - `apply` doesn't check a change's value from before, so a diff can be applied to any version, in any store.
 - The order of `entries` and of a diff is the same in every run, but may differ between versions with the same contents.
+- The numbers that `hash_text` gives are the same in every run, but may change with a release of this package, as that order may.
+- A history panics at its 2^32nd step. Only steps that change nothing can take it there before its store is full.
 - While a batch is open, its store can only be read through the batch.
 - A value that a batch puts and then overwrites or removes doesn't stay in the store. A key stays, once, unless the batch that brought it fails.

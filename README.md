@@ -52,30 +52,46 @@ A `History`, from `import you/hamt/history`, numbers the versions of one run. St
 
 ## Take care
 - **A version belongs to its store.** If you have several stores of one type, give each its own `id`, and a mix-up panics. With equal ids, it can give wrong answers.
-- **Memory is freed only when the store is dropped.** A store holds up to 16 GiB of nodes, and after that an edit fails with `Full`.
-- **Keys with identical hashes are searched one by one.** If other people choose your keys, hash them with a secret, as `siphash` does.
+- **Memory is freed only when the store is dropped.** A store holds up to 16 GiB of nodes, and after that an edit fails with `Full`. A history holds up to 2^32 steps.
+- **Hashes that collide make paths longer,** up to 13 nodes. If other people choose your keys, hash them with a secret, as `siphash` does.
+- **Each key has some 100 bytes of its own.** A store suits keys that are written many times. For a large map that's written once, use a Map.
 
 ## Speed
-test/million_steps.stet records a million steps of a made-up run with 5,000 variables. Build it with `stet build test/million_steps.stet -o tmp/bench`. On one x86-64 core:
+test/session.stet is a debugger's session over a made-up run with 5,000 variables. Build it with `stet build test/session.stet -o tmp/session`, and run it with any argument to leave out its checks. On one x86-64 core:
 
 | Work | Time |
 |-|-|
-| Record 1,000,000 steps, which make 1.3 million changes | 0.32 s |
-| Step back through them all, by diffs | 0.34 s |
-| 1,000,000 lookups at random steps | 0.49 s |
-| 100,000 searches for a last write | 0.19 s |
+| Record 5,000,000 steps, which make 6.5 million changes | 0.83 s |
+| Step back through them all, by `changes` | 0.18 s |
+| 2,000,000 values at random steps | 0.28 s |
+| 200,000 last writes | 0.02 s |
+| 1,000 diffs between far-apart steps, each applied | 0.59 s |
+| 2,000 listings of all the variables | 0.18 s |
 
-Each change takes 186 bytes of trie, and the whole process peaks at about 300 MB. The comments at the top of nodes.stet and trie.stet explain the layout.
+A step takes 27 bytes of trie, and the whole process peaks at about 380 MB. test/odd_loads.stet times other uses. The slowest is editing old versions at random, at about 1 µs an edit.
+
+## How it works
+The comment at the top of each file says more.
+
+| File | What it holds |
+|-|-|
+| trie.stet | Edits, which change drafts of the nodes in place, and then seal a new node for each level of their path. |
+| slots.stet, nodes.stet, patches.stet | Nodes of 32 slots with two bitmaps. A copy of a busy node is stored as a patch to its last copy, usually of one byte. |
+| diff.stet, walk.stet | Diffs, which skip shared subtrees, and listings. |
+| keys.stet, values.stet, hashing.stet | Each key once, the list of its values, and the hash for text. |
+| timeline.stet, write_index.stet | What each step of a history changed, and the steps at which each key was written. They let `get`, `last_write` and a single step's `changes` do without the trie. |
 
 ## What's proved, and what's tested
 These are proved, for stores of Int values with Int or Text keys:
-- No put or removal, in a batch or outside one, overwrites or drops a sealed node, key or value. Nor does opening, sealing or abandoning a batch.
+- No put or removal, in a batch or outside one, overwrites or drops a sealed node, patch, key or value. Nor does opening, sealing or abandoning a batch.
 - A put or a removal that fails leaves the store exactly as it was.
 
-That's half of "a sealed version never changes". The other half, that a version reads only what's sealed, is only tested. So is all of this:
+That's half of "a sealed version never changes". The other half is only tested: that a version reads only what's sealed, or drafts that agree with it.
+
+It's also proved that a history's search of a sorted list of steps, which guesses where to look, finds what a plain count would. Keeping those lists is only tested. So is all of this:
 - Every version holds what a plain copied Map would, under five hashes from a good one to a constant, with edits, batches and failed batches that branch from old versions.
 - A diff lists exactly the keys that differ, applying it gives the second version, and it never enters a shared subtree.
-- Lone entries are folded upward, a batch edits its own nodes in place, and a failed batch leaves nothing behind.
-- A history's answers agree with plain tables, and a million steps stay under 220 bytes of trie for each change.
+- Lone entries are folded upward, a batch edits its own nodes in place, and a failed batch leaves no node, key or value behind.
+- A history's answers agree with plain tables, up to the whole session above, and a million steps stay under 45 bytes of trie for each change.
 
 Indexes, a step's range and a version's store id are checked at run time.
