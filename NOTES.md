@@ -18,6 +18,5 @@
 - `apply` doesn't check a change's value from before, so a diff can be applied to any version, in any store.
 - The order of `entries` and of a diff is the same in every run, but may differ between versions with the same contents.
 - The numbers that `hash_text` gives are the same in every run, but may change with a release of this package, as that order may.
-- A history panics at its 2^32nd step. Only steps that change nothing can take it there before its store is full.
 - While a batch is open, its store can only be read through the batch.
 - A value that a batch puts and then overwrites or removes doesn't stay in the store. A key stays, once, unless the batch that brought it fails.

@@ -52,7 +52,7 @@ A `History`, from `import you/hamt/history`, numbers the versions of one run. St
 
 ## Take care
 - **A version belongs to its store.** If you have several stores of one type, give each its own `id`, and a mix-up panics. With equal ids, it can give wrong answers.
-- **Memory is freed only when the store is dropped.** A store holds up to 16 GiB of nodes, and after that an edit fails with `Full`. A history holds up to 2^32 steps.
+- **Memory is freed only when the store is dropped.** A store holds up to 16 GiB of nodes, and after that an edit fails with `Full`.
 - **Hashes that collide make paths longer,** up to 13 nodes. If other people choose your keys, hash them with a secret, as `siphash` does.
 - **Each key has some 100 bytes of its own.** A store suits keys that are written many times. For a large map that's written once, use a Map.
 

@@ -380,7 +380,7 @@ pub fn Store.apply<K: Key + Copy + Owned, V: Copy + Owned>(
   })
 }
 
-fn Store.entry_of(self, version: Version<K, V>, key: K) -> Entry? {
+internal fn Store.entry_of(self, version: Version<K, V>, key: K) -> Entry? {
   root = @root_of(version)
   @trie.find(root, try @number_of(key), number => trie.path(@keys.hashes, number))
 }

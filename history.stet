@@ -14,6 +14,8 @@ pub unique type History<K: Key + Copy + Owned, V: Owned> {
   pub readonly store: Store<K, V>,
   timeline: Timeline<K, V>,
   index: WriteIndex,
+  // Later steps are searched in the trie. Only tests lower this.
+  last_indexed: u32 = u32.max_value(),
 }
 
 // The arguments are those of `Store.new`.
@@ -51,6 +53,8 @@ pub fn History.record<K: Key + Copy + Owned, V: Owned, E>(
 ) fails E {
   version = @store.batch(@timeline.newest, change)
   @timeline.add(version, @store.batch_edits())
+  if @last_step() > @last_indexed { return }
+
   for made in @store.batch_edits() {
     if made.before != made.after { @index.add(u32(@last_step()), made) }
   }
@@ -58,15 +62,17 @@ pub fn History.record<K: Key + Copy + Owned, V: Owned, E>(
 
 inline fn History.add_step(edit self, version: Version<K, V>, change: Edit) {
   @timeline.add_one(version, change)
-  @index.add(u32(@last_step()), change)
+  if @last_step() <= @last_indexed { @index.add(u32(@last_step()), change) }
 }
 
 pub fn History.get(self, step: Int, key: K) -> read V? {
   require 0 <= step <= @last_step()
   from self
 
+  if step > @last_indexed { return @store.get(@at(step), key) }
+
   key_number = try @store.number_of(key)
-  write = try @index.write_at(key_number, u32(step), u32(@last_step()), guess => {
+  write = try @index.write_at(key_number, u32(step), @index_end(), guess => {
     for offset in [-8, 0, 8] { @store.prefetch_value(key_number, guess + offset) }
   })
 
@@ -113,6 +119,23 @@ inline fn History.describe<K: Key + Copy + Owned, V: Key + Copy + Owned>(
 pub fn History.last_write(self, step: Int, key: K) -> Int? {
   require 0 <= step <= @last_step()
 
+  if step > @last_indexed { return @last_write_by_trie(step, key) }
+
   key_number = try @store.number_of(key)
-  Int((try @index.write_at(key_number, u32(step), u32(@last_step()), _ => {})).step)
+  Int((try @index.write_at(key_number, u32(step), @index_end(), _ => {})).step)
+}
+
+fn History.index_end(self) -> u32 { u32(min(@last_step(), @last_indexed)) }
+
+// Each write makes its own entry, and a key never gets an old one back. So the steps that have this
+// entry are all together, and the first of them wrote it.
+fn History.last_write_by_trie(self, step: Int, key: K) -> Int? {
+  entry = try @store.entry_of(@at(step), key)
+  var low = 0, high = step
+  while low < high {
+    middle = (low + high) / 2
+    if @store.entry_of(@at(middle), key) == entry { high = middle } else { low = middle + 1 }
+  }
+
+  low
 }

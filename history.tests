@@ -120,6 +120,13 @@ test "a history agrees with tables that note each value's step" (steps: List<Ste
   model.expect_agreement()
 }
 
+test "the same holds past the last step that can be indexed" (steps: List<Step>) {
+  var model = Model.new()
+  model.run.last_indexed = u32(steps.size / 2)
+  for step in steps { model.take_step(step) }
+  model.expect_agreement()
+}
+
 // Generated lists are too short to fill a log. Here a run of puts is only seldom interrupted.
 test "the same holds in a long run" (seed: u64, interruptions: Map<u8, Step>) {
   var model = Model.new(), rng = random.new(seed)

@@ -15,6 +15,7 @@ data PackedEdit { key: u32, write: u32 }
 
 // A store's key numbers and writes are all below this.
 const top_bit: u32 = 1 << 31
+const mark_bit: u64 = 1 << 63
 
 fn pack(change: Edit) -> PackedEdit {
   if change.after == absent {
@@ -33,20 +34,16 @@ inline fn PackedEdit.unpack(self) -> Edit {
   Edit { key_number: @key, before: @write - 1, after: @write }
 }
 
-// If a step's key number is `absent`, then its write is the number of its mark.
+// Each of `steps` is an Entry, or else `mark_bit` plus the number of its mark.
 internal type Timeline<K, V> {
-  steps: List<Entry>,
+  steps: List<u64>,
   marks: List<Mark<K, V>>,
   edits: List<PackedEdit> = [],
   internal readonly newest: Version<K, V>,
 } where steps.size > 0
 
 internal fn Timeline.new(first: Version<K, V>) -> Timeline<K, V> {
-  Timeline {
-    steps: [Entry.new(absent, 0)],
-    marks: [Mark { version: first, edits_end: 0 }],
-    newest: first,
-  }
+  Timeline { steps: [mark_bit], marks: [Mark { version: first, edits_end: 0 }], newest: first }
 }
 
 internal fn Timeline.last_step(self) -> Size { @steps.size - 1 }
@@ -57,7 +54,7 @@ internal inline fn Timeline.add_one(edit self, version: Version<K, V>, change: E
     return @add(version, [change])
   }
 
-  @steps.push(Entry.new(change.key_number, change.after))
+  @steps.push(u64(Entry.new(change.key_number, change.after)))
   @newest = version
 }
 
@@ -66,7 +63,7 @@ internal fn Timeline.add(edit self, version: Version<K, V>, edits: [Edit]) {
     if change.before != change.after { @edits.push(pack(change)) }
   }
 
-  @steps.push(Entry.new(absent, u32(@marks.size)))
+  @steps.push(mark_bit + u64(@marks.size))
   @marks.push(Mark { version, edits_end: u32(@edits.size) })
   @newest = version
 }
@@ -74,20 +71,22 @@ internal fn Timeline.add(edit self, version: Version<K, V>, edits: [Edit]) {
 // A log holds at most 63 patches, so a mark is never far back.
 internal fn Timeline.version(self, step: Int) -> Version<K, V> {
   var marked = step
-  while @steps[marked].key_number() != absent { marked -= 1 }
-  @marks[@steps[marked].write()].version.after_patches(step - marked)
+  while @steps[marked] < mark_bit { marked -= 1 }
+  @marks[Int(@steps[marked] - mark_bit)].version.after_patches(step - marked)
 }
 
 // Returns a step's edit, if there's such a step and it isn't stored in full.
 internal inline fn Timeline.lone_edit(self, step: Int) -> Edit? {
-  entry = try @steps.get(step)
-  if entry.key_number() == absent { return none }
+  word = try @steps.get(step)
+  if word >= mark_bit { return none }
+
+  entry = Entry(word)
   Edit { key_number: entry.key_number(), before: entry.write() - 1, after: entry.write() }
 }
 
 // Returns where the edits of a step that's stored in full begin and end, for `edit_at`.
 internal inline fn Timeline.edit_range(self, step: Int) -> (Int, Int) {
-  mark = @steps[step].write()
+  mark = Int(@steps[step] - mark_bit)
   (@marks[mark - 1].edits_end, @marks[mark].edits_end)
 }
 
