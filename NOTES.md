@@ -3,6 +3,7 @@
 ## Open questions
 - Should memory ever be given back? The spec wants every step remembered, so a store frees nothing until it's dropped. A debugger that keeps only recent steps would have to move them to a new store.
 - Is a patch a copy? Every edit makes a new node on each level of its path, but a busy node's copy is stored as its difference from the last one, and that includes any change to its two bitmaps. I took that to be node storage, which the spec leaves to the builder.
+- Is a grant too much to ask? Only a random id lets a store tell its own versions from another's with no help from its caller, so `new` needs `may use Random`, and the package used to need no grant. `with_id` still needs none.
 
 ## Rules that must always hold
 1. A sealed version never changes, whatever later edits or batches do.
@@ -11,6 +12,7 @@
 4. A change costs about one path of memory, so a million steps with thousands of variables take seconds.
 5. A diff takes time for what differs, and not for what the two versions share.
 6. An edit or a batch that fails leaves nothing behind.
+7. A store refuses a version or a batch from a store that has another id.
 
 ## Other rules
 - A put always makes a new version and counts as a write for `last_write`, even if the key already had that value. A diff leaves such a key out.

@@ -1,7 +1,7 @@
 # hamt
 A map that remembers everything: a persistent hash trie for Stet, with batch edits and structural diffs. An edit copies only the path that it touches, so a time-travelling debugger can keep every variable at every step.
 
-Add it to your program with `stet add PATH/TO/THIS/FOLDER you/hamt`. It needs no grants.
+Add it to your program with `stet add PATH/TO/THIS/FOLDER you/hamt`. Then write `may use Random` below its entry in package.stet, or make your stores by `with_id`, which needs no grant.
 
 ```stet
 import you/hamt { Store }
@@ -29,7 +29,8 @@ A `Store` holds every version of a map. A `Version` is a 12-byte handle to one o
 
 | On a `Store` | What it does |
 |-|-|
-| `new(hash_of, id: 0)` | Makes a store. `hash_of` is `hash_text`, `hash_int`, or your own function from a key to a u32. |
+| `new(hash_of)` | Makes a store with a random id. `hash_of` is `hash_text`, `hash_int`, or your own function from a key to a u32. |
+| `with_id(hash_of, id)` | The same, with an id that you choose. `new` takes an `id` too. |
 | `empty()` | The version with no keys. |
 | `get(version, key)`, `has(version, key)` | Look up a key. |
 | `entries(version)` | Iterates over keys and values, in no particular order. |
@@ -40,7 +41,7 @@ A `Store` holds every version of a map. A `Version` is a 12-byte handle to one o
 | `apply(version, changes)` | Makes a diff's changes in one batch. |
 | `trie_bytes()` | The memory that all versions use, apart from their keys and values. |
 
-A `History`, from `import you/hamt/history`, numbers the versions of one run. Step 0 is empty.
+A `History`, from `import you/hamt/history`, numbers the versions of one run. Step 0 is empty. It's made by `new` or `with_id`, as a store is.
 
 | On a `History` | What it does |
 |-|-|
@@ -51,7 +52,7 @@ A `History`, from `import you/hamt/history`, numbers the versions of one run. St
 | `last_write(step, key)` | The step that wrote the value which the variable has at `step`. |
 
 ## Take care
-- **A version belongs to its store.** If you have several stores of one type, give each its own `id`, and a mix-up panics. With equal ids, it can give wrong answers.
+- **A version belongs to its store.** Using it with another store panics, unless the two have the same id, and then it can give wrong answers. Two random ids are the same once in four billion times. If you choose the ids, give each store its own.
 - **Memory is freed only when the store is dropped.** A store holds up to 16 GiB of nodes, and after that an edit fails with `Full`.
 - **Hashes that collide make paths longer,** up to 13 nodes. If other people choose your keys, hash them with a secret, as `siphash` does.
 - **Each key has some 100 bytes of its own.** A store suits keys that are written many times. For a large map that's written once, use a Map.

@@ -30,8 +30,8 @@ pub unique type Store<K: Key + Copy + Owned, V: Owned> {
   claim @values.columns.size == @keys.size()
   claim @sealed_keys() <= @keys.size()
 
-  // The two that are left out change a store only by calling the others.
-  claim every method except [batch, apply] { @keeps(old self) }
+  // Those that are left out change a store only by calling the others.
+  claim every method except [batch, take_back, apply] { @keeps(old self) }
 
 // One version of a map, which never changes. Use it only with the store that it came from.
 pub type Version<K, V> { store_id: u32, root: Node, key_count: u32 }
@@ -58,9 +58,15 @@ Full is Shown {
 
 // Makes a store whose keys are hashed by `hash_of`, which has to give equal keys the same hash.
 //
-// If you have several stores of the same type, give each its own `id`. Using a version with the
-// wrong store then panics, where it could otherwise give wrong answers.
-pub fn Store.new(take hash_of: fn(K) -> u32, id: u32 = 0) -> Store<K, V> {
+// Using a version with a store that has another id panics. The id is drawn at random unless you
+// give one, so this needs the grant `may use Random`.
+pub fn Store.new(take hash_of: fn(K) -> u32, id: u32? = none) -> Store<K, V> uses Random {
+  Store.with_id(hash_of, id else u32(Random.below(1 << 32)))
+}
+
+// The same, with no need for that grant. Give each store its own id, since two that share one take
+// each other's versions, and can then give wrong answers.
+pub fn Store.with_id(take hash_of: fn(K) -> u32, id: u32) -> Store<K, V> {
   Store { id, hash_of, trie: Trie.new(), keys: Keys.new(), values: Values.new() }
 }
 
@@ -201,16 +207,23 @@ pub fn Store.batch<K: Key + Copy + Owned, V: Owned, E>(
   @open_batch(@root_of(version))
 
   // The batch holds the store meanwhile, so nothing else can get a version with fresh nodes.
-  stand_in = Store<K, V>.new(@hash_of)
+  stand_in = Store<K, V>.with_id(@hash_of, @id)
   var batch = Batch { store: replace(edit self, stand_in), key_count: version.key_count }
   change(edit batch) catch failure {
-    self = take batch.store
+    @take_back(batch)
     @abandon_batch()
     fail failure
   }
 
+  key_count = batch.key_count
+  @take_back(batch)
+  Version { ..version, root: @seal_batch(), key_count }
+}
+
+// Puts a batch's store in place of its stand-in. A caller can swap two batches that are both open.
+inline fn Store.take_back(edit self, take batch: Batch<K, V>) {
+  if batch.store.id != @id { panic("this batch belongs to another store") }
   self = take batch.store
-  Version { ..version, root: @seal_batch(), key_count: batch.key_count }
 }
 
 fn Store.open_batch(edit self, root: Node) {

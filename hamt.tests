@@ -149,7 +149,7 @@ test "in a full store, a batch can still do what needs no room" {
 }
 
 fn read_from_store(id: u32) -> Int? {
-  var maker = Store<Int, Int>.new(hash_int, id: 1), reader = Store<Int, Int>.new(hash_int, id)
+  var maker = Store<Int, Int>.new(hash_int, id: 1), reader = Store<Int, Int>.with_id(hash_int, id)
   _ = reader.put(reader.empty(), 1, 10)
   version = maker.put(maker.empty(), 1, 10)
   reader.get(version, 1)
@@ -159,6 +159,43 @@ test "a version from a store with another id is refused" {
   sim.allow_panics(1)
   expect read_from_store(1) == 10
   expect tasks.isolated(() => read_from_store(2)) fails tasks.StopReport { .. }
+}
+
+type Call = get | entries | put | remove | batch | diff_from | diff_to | apply
+
+// Both stores have the same nodes, so nothing but their ids tells their versions apart.
+fn mix_up_versions(call: Call) {
+  var maker = Store<Int, Int>.new(hash_int), other = Store<Int, Int>.new(hash_int)
+  own = other.put(other.empty(), 1, 20)
+  foreign = maker.put(maker.empty(), 1, 10)
+  match call {
+    :get => _ = other.get(foreign, 2)
+    :entries => _ = other.entries(foreign).count()
+    :put => _ = other.put(foreign, 2, 0)
+    :remove => _ = other.remove(foreign, 2)
+    :batch => _ = other.batch(foreign, (edit batch) => batch.remove(2))
+    :diff_from => _ = other.diff(foreign, own)
+    :diff_to => _ = other.diff(own, foreign)
+    :apply => _ = other.apply(foreign, [])
+  }
+}
+
+test "two stores that were given no ids refuse each other's versions" {
+  sim.allow_panics(1)
+  call = each(Call.all)
+  expect tasks.isolated(() => mix_up_versions(call)) fails tasks.StopReport { .. }
+}
+
+fn swap_batches() {
+  var first = Store<Int, Int>.new(hash_int), second = Store<Int, Int>.new(hash_int)
+  _ = first.batch(first.empty(), (edit outer) => {
+    _ = second.batch(second.empty(), (edit inner) => swap(edit outer, edit inner))
+  })
+}
+
+test "a store refuses another store's batch" {
+  sim.allow_panics(1)
+  expect tasks.isolated(() => swap_batches()) fails tasks.StopReport { .. }
 }
 
 test "changing one of 32,768 keys starts three logs, which take the next 62 changes too" {

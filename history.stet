@@ -18,9 +18,16 @@ pub unique type History<K: Key + Copy + Owned, V: Owned> {
   last_indexed: u32 = u32.max_value(),
 }
 
-// The arguments are those of `Store.new`.
-pub fn History.new(take hash_of: fn(K) -> u32, id: u32 = 0) -> History<K, V> {
-  store = Store<K, V>.new(hash_of, id)
+// These two take the arguments of `Store.new` and `Store.with_id`.
+pub fn History.new(take hash_of: fn(K) -> u32, id: u32? = none) -> History<K, V> uses Random {
+  History.of(Store.new(hash_of, id))
+}
+
+pub fn History.with_id(take hash_of: fn(K) -> u32, id: u32) -> History<K, V> {
+  History.of(Store.with_id(hash_of, id))
+}
+
+fn History.of(take store: Store<K, V>) -> History<K, V> {
   first = store.empty()
   History { store, timeline: Timeline.new(first), index: WriteIndex.new() }
 }

@@ -1,4 +1,6 @@
 import random
+import sim
+import tasks
 import ./hamt
 
 test "a debugger can look at any step, and go back to a write" {
@@ -17,6 +19,22 @@ test "a debugger can look at any step, and go back to a write" {
   expect run.changes(4, 3) == [:added("a", 3)]
   expect run.changes(2, 3) == [:changed("total", 0, 7)]
   expect run.last_write(4, "b") == 2 and run.last_write(4, "a") is none
+}
+
+fn read_from(take reader: History<Int, Int>, take maker: History<Int, Int>) -> Int? {
+  reader.put(1, 20)
+  maker.put(1, 10)
+  reader.store.get(maker.at(1), 1)
+}
+
+test "a history refuses another history's version" {
+  sim.allow_panics(2)
+  expect tasks.isolated(
+    () => read_from(History.new(hamt.hash_int), History.new(hamt.hash_int))
+  ) fails tasks.StopReport { .. }
+  expect tasks.isolated(
+    () => read_from(History.with_id(hamt.hash_int, 1), History.with_id(hamt.hash_int, 2))
+  ) fails tasks.StopReport { .. }
 }
 
 type Name = x | y | z
