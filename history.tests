@@ -37,6 +37,38 @@ test "a history refuses another history's version" {
   ) fails tasks.StopReport { .. }
 }
 
+// Every answer that a history gives about its steps.
+fn answers(
+  run: History<Int, Int>,
+  key_count: Int,
+) -> List<(Version<Int, Int>, List<Change<Int, Int>>, List<(Int?, Int?)>)> {
+  List.filled_by(
+    run.last_step() + 1,
+    step => (
+      run.at(step),
+      run.changes(max(step - 1, 0), step),
+      List.filled_by(
+        key_count,
+        key => (run.get(step, key).map(value => Int(value)), run.last_write(step, key)),
+      ),
+    ),
+  )
+}
+
+test "a step that doesn't fit leaves a history as it was" {
+  var run = History.of(hamt.small_store(1000)), key_count = 0
+  loop {
+    run.put(key_count, key_count) catch Full {} { break }
+    key_count += 1
+  }
+
+  before = answers(run, key_count + 1)
+  expect run.put(0, 1) fails Full {}
+  expect run.remove(0) fails Full {}
+  expect run.record((edit batch) => batch.put(key_count, 1)) fails Full {}
+  expect run.last_step() == key_count > 10 and answers(run, key_count + 1) == before
+}
+
 type Name = x | y | z
 type Action = put(Name, Bool) | remove(Name)
 type Step = single(Action) | batch(List<Action>) | crash(List<Action>)

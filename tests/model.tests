@@ -185,6 +185,23 @@ test "the same holds in a long run" (hashing: Hashing, seed: u64) {
   world.expect_agreement()
 }
 
+// `get` reads the version that was last edited from the drafts, and `entries` from the sealed
+// nodes.
+test "a version is right as soon as a step has made it, or has failed to" (
+  hashing: Hashing,
+  seed: u64,
+) {
+  var rng = random.new(seed)
+  var world = World.new(hashing, [4, 12, 80][rng.below(3)])
+  for _ in 0..150 {
+    world.take_step(random_step(edit rng))
+    for back in 0..u8(2) {
+      Snapshot { version, table } = world.earlier(back)
+      world.expect_holds(version, table)
+    }
+  }
+}
+
 test "keys that come and go under one hash don't slow each other down" {
   var store = Store<Int, Int>.new(hash_by(_, :constant)), version = store.empty()
   for key in 0..30_000 {
