@@ -32,6 +32,9 @@ pub unique type Store<K: Key + Copy + Owned, V: Owned> {
 
   // Those that are left out change a store only by calling the others.
   claim every method except [batch, take_back, apply] { @keeps(old self) }
+  claim every method except [batch, take_back, apply] {
+    if (old self).has_valid_keys() { @has_valid_keys() }
+  }
 
 // One version of a map, which never changes. Use it only with the store that it came from.
 pub type Version<K, V> { store_id: u32, root: Node, key_count: u32 }
@@ -67,6 +70,8 @@ pub fn Store.new(take hash_of: fn(K) -> u32, id: u32? = none) -> Store<K, V> use
 // The same, with no need for that grant. Give each store its own id, since two that share one take
 // each other's versions, and can then give wrong answers.
 pub fn Store.with_id(take hash_of: fn(K) -> u32, id: u32) -> Store<K, V> {
+  claim result.has_valid_keys()
+
   Store { id, hash_of, trie: Trie.new(), keys: Keys.new(), values: Values.new() }
 }
 
@@ -152,6 +157,10 @@ inline fn Store.locate(edit self, key: K, hash: u32) -> (Place, Entry?) {
 
 // Returns a key's number, and gives it one if it has none.
 fn Store.intern(edit self, key: K, hash: u32) -> u32 {
+  proved require hash == @hash_of(key)
+
+  claim if (old self).has_valid_keys() { @key_number(key) == result }
+
   @keys.number_of(key, hash) else {
     @values.add_key()
     @keys.add(key, hash)
@@ -401,7 +410,11 @@ internal fn Store.entry_of(self, version: Version<K, V>, key: K) -> Entry? {
 // What the last batch did to each key that it touched.
 internal fn Store.batch_edits(self) -> [Edit] { @values.edits }
 
-internal inline fn Store.number_of(self, key: K) -> u32? { @keys.number_of(key, @hash_of(key)) }
+internal inline fn Store.number_of(self, key: K) -> u32? {
+  claim if @has_valid_keys() { result == @key_number(key) }
+
+  @keys.number_of(key, @hash_of(key))
+}
 
 internal fn Store.value_of(self, entry: Entry) -> read V { @values.get(entry) }
 
@@ -428,14 +441,21 @@ fn Store.root_of(self, version: Version<K, V>) -> Node {
 
 // The store's claims are written in terms of these.
 
+// Each key is stored once, with the hash that `hash_of` gives it, and can be found by that.
+spec fn Store.has_valid_keys(self) -> Bool {
+  @keys.is_valid()
+    and every number, key in @keys.by_number { @keys.hashes[number] == @hash_of(key) }
+}
+
+spec fn Store.key_number(self, key: K) -> u32? { u32.of(try @keys.by_number.find(key)) }
+
 spec fn Store.sealed_keys(self) -> Int { @batch_start else @keys.size() }
 
-// Every node, key and value that was sealed in `earlier` is still sealed, and is the same.
+// Every node, key, hash and value that was sealed in `earlier` is still sealed, and is the same.
 spec fn Store.keeps(self, earlier: Store<K, V>) -> Bool {
   @trie.nodes.keeps(earlier.trie.nodes)
     and @values.keeps(earlier.values, earlier.sealed_keys())
     and earlier.sealed_keys() <= @sealed_keys()
-    and every at in 0..earlier.sealed_keys() {
-      identical(@keys.by_number[at], earlier.keys.by_number[at])
-    }
+    and @keys.keeps(earlier.keys, earlier.sealed_keys())
+    and identical((@id, @hash_of), (earlier.id, earlier.hash_of))
 }
