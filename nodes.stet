@@ -9,9 +9,13 @@
 // the number of its log, and then six bits for how many of the log's patches it has.
 
 import ./patches { PatchCount, PatchLog, Patches, log_words, max_patches }
-import ./slots { Digit, Entry, Node, Slot, Unpacked, bit_of, has_digit, pop_digit }
+import ./slots {
+  Digit, Entry, Node, Slot, Unpacked, bit_of, has_digit, pop_digit, rank, slot_count,
+}
 
-internal const max_node_words = 1 + slots.slot_count
+part proofs/nodes
+
+internal const max_node_words = 1 + slot_count
 
 const patched_bit: u32 = 1 << 31
 const count_bits = 6
@@ -111,6 +115,8 @@ fn Nodes.add_log(edit self, base: Node, patches: Patches, node: Unpacked) -> Nod
 }
 
 inline fn Nodes.whole_slot(self, node: Node, digit: Digit) -> Slot {
+  claim if is_whole_at(@words, node) { result == whole_slot_at(@words, node, digit) }
+
   (entries, children) = @bitmaps(node)
   first = Int(node) + 1
   if has_digit(children, digit) {
@@ -125,15 +131,37 @@ inline fn Nodes.whole_slot(self, node: Node, digit: Digit) -> Slot {
 }
 
 fn Nodes.unpack_whole(self, node: Node, edit into: Unpacked) {
+  claim if is_whole_at(@words, node) {
+    into.is_valid() and every digit in 0..slot_count {
+      into.slot(digit) == whole_slot_at(@words, node, digit) and into.has_bare_child(digit)
+    }
+  }
+
   var (entries, children) = @bitmaps(node), at = Int(node) + 1, index = 0
   into.entries = entries
   into.children = children
   while pop_digit(edit entries) is some(digit) {
+    invariant is_rest_of(into.entries, entries, at - Int(node) - 1)
+    invariant every done in 0..slot_count {
+      if is_done(into.entries, entries, done) {
+        @words.get(Int(node) + 1 + rank(into.entries, done)) == into.words[done]
+      }
+    }
+
     into.words[digit] = @words[at]
     at += 1
   }
 
   while pop_digit(edit children) is some(digit) {
+    invariant is_rest_of(into.children, children, index)
+    invariant if is_whole_at(@words, node) {
+      every done in 0..slot_count {
+        if not has_digit(children, done) {
+          into.slot(done) == whole_slot_at(@words, node, done) and into.has_bare_child(done)
+        }
+      }
+    }
+
     into.words[digit] = u32(@child_at(at, index))
     index += 1
   }
@@ -141,24 +169,62 @@ fn Nodes.unpack_whole(self, node: Node, edit into: Unpacked) {
 
 fn Nodes.bitmaps(self, node: Node) -> (u32, u32) {
   header = @words[Int(node)]
-  (u32.wrap(header), u32(header >> 32))
+  (low_half(header), high_half(header))
 }
 
 // `start` is where a node's children begin.
 fn Nodes.child_at(self, start: Int, index: Int) -> Node {
+  claim if index >= 0 { result == half_word(@words, start, index) }
+
   Node(u32.wrap(@words[start + (index >> 1)] >> (32 * (index & 1))))
 }
 
 internal fn Nodes.add_whole(edit self, node: Unpacked) -> Node {
+  claim not is_patched(result)
+  claim if node.is_valid() {
+    is_whole_at(@words, result)
+      and every digit in 0..slot_count { whole_slot_at(@words, result, digit) == node.slot(digit) }
+  }
+
   start = @words.size
-  @words.push((u64(node.children) << 32) | node.entries)
+  if start >= patched_bit { panic("an edit checks for room before it begins") }
+  @words.push(pair_of(node.entries, node.children))
 
   var entries = node.entries, children = node.children
-  while pop_digit(edit entries) is some(digit) { @words.push(node.words[digit]) }
-  while pop_digit(edit children) is some(digit) {
-    second = if pop_digit(edit children) is some(next) { node.words[next] <<% 32 } else { 0 }
-    @words.push(second | u32.wrap(node.words[digit]))
+  spec with_header = @words
+  while pop_digit(edit entries) is some(digit) {
+    invariant with_header.is_prefix_of(@words)
+    invariant is_rest_of(node.entries, entries, @words.size - start - 1)
+    invariant every done in 0..slot_count {
+      if is_done(node.entries, entries, done) {
+        @words.get(start + 1 + rank(node.entries, done)) == node.words[done]
+      }
+    }
+
+    @words.push(node.words[digit])
   }
+
+  spec with_entries = @words
+  while pop_digit(edit children) is some(digit) {
+    spec pairs = @words.size - with_entries.size
+    spec count = node.children.count_ones() - children.count_ones()
+
+    invariant with_entries.is_prefix_of(@words)
+    invariant is_rest_of(node.children, children, count)
+    invariant count == 2 * pairs or (children == 0 and count == 2 * pairs - 1)
+    invariant every done in 0..slot_count {
+      if is_done(node.children, children, done) {
+        half_word(@words, with_entries.size, rank(node.children, done))
+          == Node(u32.wrap(node.words[done]))
+      }
+    }
+
+    second = if pop_digit(edit children) is some(next) { node.words[next] } else { 0 }
+    @words.push(pair_of(u32.wrap(node.words[digit]), u32.wrap(second)))
+  }
+
+  prove (entry_digits(@words, Node(u32(start))), child_digits(@words, Node(u32(start))))
+    == (node.entries, node.children)
 
   Node(u32(start))
 }
@@ -227,5 +293,12 @@ internal inline fn Nodes.prefetch_base(self, node: Node) {
   for offset in 0..=16 by 8 { @words.prefetch(base + offset) }
 }
 
-// How many of a bitmap's digits are below this one.
-fn rank(digits: u32, digit: Digit) -> Int { (digits & (bit_of(digit) - 1)).count_ones() }
+inline fn pair_of(low: u32, high: u32) -> u64 {
+  claim low_half(result) == low and high_half(result) == high
+
+  (u64(high) << 32) | low
+}
+
+fn low_half(word: u64) -> u32 { u32.wrap(word) }
+
+fn high_half(word: u64) -> u32 { u32(word >> 32) }

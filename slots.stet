@@ -52,6 +52,15 @@ internal inline fn Slot.after(self, steps: Int) -> Slot {
   }
 }
 
+// The same, as a test. Nothing comes after an empty slot.
+internal spec fn Slot.is_after(self, earlier: Slot, steps: Int) -> Bool {
+  match (earlier, self) {
+    (:entry(first), :entry(second)) => u64(second) == u64(first) + steps
+    (:child(first), :child(second)) => u32(second) == u32(first) + steps
+    else => steps == 0 and self == earlier
+  }
+}
+
 // A node with a word for every digit, so that a slot can be changed without moving the others. A
 // child is the low half of its word, and the word of an empty slot means nothing.
 internal data Unpacked {
@@ -60,12 +69,28 @@ internal data Unpacked {
   words: [u64; slot_count] = [0; slot_count],
 }
 
+// No slot holds both an entry and a child.
+internal spec fn Unpacked.is_valid(self) -> Bool { (@entries & @children) == 0 }
+
+// If this slot holds a child, the high half of its word is 0.
+internal spec fn Unpacked.has_bare_child(self, digit: Digit) -> Bool {
+  not has_digit(@children, digit) or @words[digit] < 1 << 32
+}
+
 internal inline fn Unpacked.slot(self, digit: Digit) -> Slot {
   if has_digit(@children, digit) { return :child(Node(u32.wrap(@words[digit]))) }
   if has_digit(@entries, digit) { :entry(Entry(@words[digit])) } else { :empty }
 }
 
 internal inline fn Unpacked.set(edit self, digit: Digit, slot: Slot) {
+  claim @slot(digit) == slot and @has_bare_child(digit)
+  claim every other in 0..slot_count {
+    other == digit
+      or (@slot(other) == (old self).slot(other) and @words[other] == old @words[other])
+  }
+
+  claim if (old self).is_valid() { @is_valid() }
+
   @entries = (@entries & ~bit_of(digit)) | (u32(slot is :entry(_)) << digit)
   @children = (@children & ~bit_of(digit)) | (u32(slot is :child(_)) << digit)
   match slot {
@@ -77,16 +102,45 @@ internal inline fn Unpacked.set(edit self, digit: Digit, slot: Slot) {
 
 // Returns the node's entry, if it has one and nothing else.
 internal fn Unpacked.lone_entry(self) -> Entry? {
+  claim if result is some(lone) {
+    any digit in 0..slot_count {
+      every other in 0..slot_count {
+        @slot(other) == if other == digit { Slot.entry(lone) } else { Slot.empty }
+      }
+    }
+  }
+
   if @children != 0 or @entries.count_ones() != 1 { return none }
   Entry(@words[@entries.trailing_zeros()])
 }
 
 // Removes the lowest digit from a bitmap, and returns it.
 internal inline fn pop_digit(edit digits: u32) -> Digit? {
+  claim (result is none) == (old digits == 0)
+  claim if result is some(lowest) { is_popped(old digits, lowest, digits) } else { digits == 0 }
+
   if digits == 0 { return none }
   digit = digits.trailing_zeros()
   digits &= digits - 1
   digit
+}
+
+// `after` is `before` without `lowest`, which was its lowest digit.
+internal spec fn is_popped(before: u32, lowest: Digit, after: u32) -> Bool {
+  has_digit(before, lowest)
+    and rank(before, lowest) == 0
+    and after.count_ones() == before.count_ones() - 1
+    and every digit in 0..slot_count {
+      has_digit(after, digit) == (has_digit(before, digit) and digit != lowest)
+        and (not has_digit(after, digit) or rank(after, digit) == rank(before, digit) - 1)
+    }
+}
+
+// How many of a bitmap's digits are below this one.
+internal fn rank(digits: u32, digit: Digit) -> Int {
+  claim 0 <= result and (not has_digit(digits, digit) or result < digits.count_ones())
+
+  (digits & (bit_of(digit) - 1)).count_ones()
 }
 
 internal fn bit_of(digit: Digit) -> u32 { u32(1) << digit }
