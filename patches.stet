@@ -7,7 +7,9 @@
 // and children that have to be spelled out fill it from the back.
 
 import masks
-import ./slots { Digit, Entry, Node, Slot, Unpacked, bit_of, pop_digit }
+import ./slots { Digit, Entry, Node, Slot, Unpacked, bit_of, has_digit, pop_digit, slot_count }
+
+part proofs/patches
 
 internal const max_patches = 63
 internal const log_words = 16
@@ -38,13 +40,43 @@ internal spec fn PatchLog.keeps(self, earlier: PatchLog) -> Bool {
     }
 }
 
-internal fn PatchLog.new(base: Node) -> PatchLog { PatchLog { base } }
+// The tags and what they spell out don't overlap, and each tag is of one kind.
+internal spec fn PatchLog.is_valid(self) -> Bool {
+  @size <= min(max_patches, @back)
+    and @back == back_after(@bytes, @size)
+    and every at in 0..@size { is_tag(@bytes[at]) }
+}
+
+// What the first `count` patches make of a slot that held `in_base`. That's none if they move on
+// from a slot that has nothing after it.
+internal spec fn PatchLog.slot_after(self, count: Int, digit: Digit, in_base: Slot) -> Slot? {
+  patched_slot(@bytes, count, digit, in_base)
+}
+
+internal fn PatchLog.new(base: Node) -> PatchLog {
+  claim result.is_valid() and result.size == 0 and result.base == base
+
+  PatchLog { base }
+}
 
 // How a node differs from its last copy. `changed` has the digits of the slots that differ, and
 // `replaced` has those among them that didn't just move on to the next entry or child.
 internal data Patches { changed: u32 = 0, replaced: u32 = 0 }
 
+// Whether these say truly how one slot has changed.
+internal spec fn Patches.describe(self, digit: Digit, before: Slot, after: Slot) -> Bool {
+  if not has_digit(@changed, digit) { return after == before }
+  has_digit(@replaced, digit) or after.is_after(before, 1)
+}
+
 internal inline fn Patches.add(edit self, digit: Digit, is_next: Bool) {
+  claim @changed != 0
+  claim every other in 0..slot_count {
+    has_digit(@changed, other) == (has_digit(old @changed, other) or other == digit)
+      and has_digit(@replaced, other)
+        == (has_digit(old @replaced, other) or (other == digit and not is_next))
+  }
+
   @changed |= bit_of(digit)
   @replaced |= u32(not is_next) << digit
 }
@@ -57,17 +89,53 @@ internal fn Patches.byte_count(self, node: Unpacked) -> Int {
 
 // Adds the patches that lead to `node`. Returns false, and adds none, if they don't all fit.
 internal inline fn PatchLog.add(edit self, patches: Patches, node: Unpacked) -> Bool {
+  claim @keeps(old self) and (result or self == old self)
+  claim if (old self).is_valid() { @is_valid() }
+  claim if (old self).is_valid() and result {
+    every digit in 0..slot_count {
+      every in_base: Slot {
+        if (old self).slot_after(old @size, digit, in_base) is some(before)
+            and patches.describe(digit, before, node.slot(digit)) {
+          @slot_after(@size, digit, in_base) == node.slot(digit)
+        }
+      }
+    }
+  }
+
   if @size + patches.changed.count_ones() > max_patches { return false }
   if @size + patches.byte_count(node) > @back { return false }
 
   var digits = patches.changed
   while pop_digit(edit digits) is some(digit) {
-    invariant @keeps(old self)
+    invariant @keeps(old self) and @size + digits.count_ones() <= max_patches
+    invariant if (old self).is_valid() { @is_valid() }
+    invariant every other in 0..slot_count {
+      not has_digit(digits, other) or has_digit(patches.changed, other)
+    }
 
-    kind = if (patches.replaced & bit_of(digit)) == 0 { 0 } else { @spell_out(node.slot(digit)) }
+    invariant if (old self).is_valid() {
+      every other in 0..slot_count {
+        every in_base: Slot {
+          if (old self).slot_after(old @size, other, in_base) is some(before)
+              and patches.describe(other, before, node.slot(other)) {
+            @slot_after(@size, other, in_base)
+              == if has_digit(digits, other) { before } else { node.slot(other) }
+          }
+        }
+      }
+    }
+
+    spec earlier = self
+    kind = if has_digit(patches.replaced, digit) { @spell_out(node.slot(digit)) } else { 0 }
     if @size >= @back { panic("the patches were measured, and fit") }
+    spec spelled = self
     @bytes[@size] = kind | u8(digit)
     @size += 1
+    prove digit_of(kind | u8(digit)) == digit and kind_of(kind | u8(digit)) == kind
+    proof if (old self).is_valid() {
+      same_spelling(spelled.bytes, @bytes, kind, @back)
+      one_more_patch(earlier, self, digit, if kind == 0 { none } else { node.slot(digit) })
+    }
   }
 
   true
@@ -75,15 +143,24 @@ internal inline fn PatchLog.add(edit self, patches: Patches, node: Unpacked) -> 
 
 // The usual case of that, in which one slot moves on to its next entry or child.
 internal inline fn PatchLog.add_next(edit self, digit: Digit) -> Bool {
+  claim @keeps(old self) and (result or self == old self)
+  claim if (old self).is_valid() and result { @has_one_more_patch(old self, digit, none) }
+
   if @size >= min(max_patches, @back) { return false }
 
   @bytes[@size] = u8(digit)
   @size += 1
+  proof if (old self).is_valid() { one_more_patch(old self, self, digit, none) }
   true
 }
 
 // Returns the kind of tag that goes with the slot.
 inline fn PatchLog.spell_out(edit self, slot: Slot) -> u8 {
+  claim result is patches.emptied | patches.new_child | patches.new_entry
+  claim @back == old @back - spelled_size(result)
+  claim if old @back <= log_room { spelled_at(@bytes, result, @back) == slot }
+  claim every at in 0..log_room { @back <= at < old @back or @bytes[at] == old @bytes[at] }
+
   match slot {
     :empty => emptied
     :child(child) => {
@@ -101,6 +178,11 @@ inline fn PatchLog.spell_out(edit self, slot: Slot) -> u8 {
 
 // Reads what a tag spelled out, and moves `back` past it.
 inline fn PatchLog.spelled_slot(self, tag: u8, edit back: Int) -> Slot {
+  claim if is_tag(tag) and tag >= emptied {
+    back == old back - spelled_size(kind_of(tag))
+      and result == spelled_at(@bytes, kind_of(tag), back)
+  }
+
   if (tag & new_entry) != 0 {
     back -= 8
     :entry(Entry(@bytes.load_le64(back)))
@@ -112,10 +194,26 @@ inline fn PatchLog.spelled_slot(self, tag: u8, edit back: Int) -> Slot {
   }
 }
 
+// `node` is `base` with the first `count` patches.
+internal spec fn PatchLog.has_replayed(self, count: Int, base: Unpacked, node: Unpacked) -> Bool {
+  every digit in 0..slot_count {
+    if base.has_bare_child(digit) and @slot_after(count, digit, base.slot(digit)) is some(slot) {
+      node.slot(digit) == slot and node.has_bare_child(digit)
+    }
+  }
+}
+
 // Turns the base into the copy that has the first `count` patches.
 internal fn PatchLog.replay(self, count: PatchCount, edit node: Unpacked) {
+  claim if (old node).is_valid() { node.is_valid() }
+  claim if @is_valid() and count <= @size { @has_replayed(count, old node, node) }
+
   var back = log_room
-  for tag in @bytes[..count] {
+  for at, tag in @bytes[..count] {
+    invariant if (old node).is_valid() { node.is_valid() }
+    invariant if @is_valid() and count <= @size { back == back_after(@bytes, at) }
+    invariant if @is_valid() and count <= @size { @has_replayed(at, old node, node) }
+
     if tag < emptied {
       node.words[tag] += 1
     } else {
@@ -131,14 +229,30 @@ internal inline fn PatchLog.slot(
   digit: Digit,
   in_base: fn() -> Slot,
 ) -> Slot {
+  claim if @is_valid() and count <= @size and @slot_after(count, digit, in_base()) is some(slot) {
+    result == slot
+  }
+
   own = @tags_where(tag => (tag & 31) == u8(digit)) & first_bits(count)
   replacing = own & ~@tags_where(tag => tag < emptied)
-  if replacing == 0 { return in_base().after(own.count_ones()) }
+  prove marks_digit(own, @bytes, count, digit)
+  prove every at in 0..64 {
+    has_bit(replacing, at) == (has_bit(own, at) and @bytes[at] >= emptied)
+  }
+
+  if replacing == 0 {
+    proof moves_on_once_for_each_tag(@bytes, own, 0, count, digit, in_base())
+    return in_base().after(own.count_ones())
+  }
 
   last = replacing.bit_width() - 1
-  entries = (@tags_where(tag => (tag & new_entry) != 0) & first_bits(last)).count_ones()
-  children = (@tags_where(tag => (tag & new_child) != 0) & first_bits(last)).count_ones()
-  var back = log_room - 8 * entries - 4 * children
+  prove has_bit(replacing, last) and every at in last + 1..64 { not has_bit(replacing, at) }
+  proof moves_on_once_for_each_tag(@bytes, own, last + 1, count, digit, in_base())
+  proof count_from(own, last)
+  entries = @tags_where(tag => (tag & new_entry) != 0)
+  children = @tags_where(tag => (tag & new_child) != 0)
+  proof if @is_valid() and count <= @size { back_by_counting(@bytes, entries, children, last) }
+  var back = log_room - 8 * count_below(entries, last) - 4 * count_below(children, last)
   @spelled_slot(@bytes[last], edit back).after((own >> last).count_ones() - 1)
 }
 
@@ -154,5 +268,7 @@ inline fn PatchLog.tags_where(self, is_wanted: fn(u8) -> Bool) -> u64 {
 }
 
 fn first_bits(count: PatchCount) -> u64 { (u64(1) << count) - 1 }
+
+inline fn count_below(bits: u64, end: PatchCount) -> Int { (bits & first_bits(end)).count_ones() }
 
 fn digit_of(tag: u8) -> Digit { tag & 31 }
