@@ -31,8 +31,10 @@ const max_first_patch_bytes = 40
 // Up to this many, it's quicker to read each patch's slot than to unpack the node.
 const few_patches = 6
 
+type LogCount = Int where 0 <= it <= 1 << 25
+
 // Past `max_logs`, which only tests lower, every node is stored whole.
-internal type Nodes { words: List<u64>, logs: List<PatchLog> = [], max_logs: Size }
+internal type Nodes { words: List<u64>, logs: List<PatchLog> = [], max_logs: LogCount }
   claim every method { @keeps(old self) }
 
 // Every word and patch that `earlier` had is still the same.
@@ -40,10 +42,52 @@ internal spec fn Nodes.keeps(self, earlier: Nodes) -> Bool {
   earlier.words.size <= @words.size
     and earlier.logs.size <= @logs.size
     and (every at, word in earlier.words { @words[at] == word })
-    and every at, log in earlier.logs { @logs[at].keeps(log) }
+    and every at, log in earlier.logs {
+      @logs[at].keeps(log) and (not log.is_valid() or @logs[at].is_valid())
+    }
 }
 
-internal fn Nodes.new(max_logs: Size = 1 << 25) -> Nodes { Nodes { words: [0], max_logs } }
+// Whether all of this node is stored here. That says nothing about its children.
+internal spec fn Nodes.has(self, node: Node) -> Bool {
+  opaque
+
+  if not is_patched(node) { return is_whole_at(@words, node) }
+  log = @logs.get(log_number(node)) else return false
+  log.is_valid()
+    and patch_count(node) <= log.size
+    and is_whole_at(@words, log.base)
+    and every digit in 0..slot_count {
+      log.slot_after(patch_count(node), digit, whole_slot_at(@words, log.base, digit)) is not none
+    }
+}
+
+// What a node holds at one digit, however it's stored.
+internal spec fn Nodes.slot_of(self, node: Node, digit: Digit) -> Slot {
+  opaque
+
+  if not is_patched(node) { return whole_slot_at(@words, node, digit) }
+  log = @logs.get(log_number(node)) else return :empty
+  log.slot_after(patch_count(node), digit, whole_slot_at(@words, log.base, digit)) else :empty
+}
+
+// `node` is stored here, and has the same slots as `unpacked`.
+internal spec fn Nodes.stores(self, node: Node, unpacked: Unpacked) -> Bool {
+  @has(node) and every digit in 0..slot_count { @slot_of(node, digit) == unpacked.slot(digit) }
+}
+
+// `node` is what `patches` make of `origin`.
+internal spec fn Nodes.is_copy(self, origin: Node, patches: Patches, node: Unpacked) -> Bool {
+  @has(origin) and node.is_valid() and every digit in 0..slot_count {
+    patches.describe(digit, @slot_of(origin, digit), node.slot(digit))
+  }
+}
+
+internal fn Nodes.new(max_logs: LogCount = 1 << 25) -> Nodes {
+  claim result.has(slots.empty_node)
+  claim every digit in 0..slot_count { result.slot_of(slots.empty_node, digit) == :empty }
+
+  Nodes { words: [0], max_logs }
+}
 
 internal fn Nodes.word_count(self) -> Int { @words.size + log_words * @logs.size }
 
@@ -54,10 +98,18 @@ fn log_number(node: Node) -> Int { (u32(node) & ~patched_bit) >> count_bits }
 fn patch_count(node: Node) -> PatchCount { u32(node) & max_patches }
 
 fn Nodes.newest_in_log(self, number: Int) -> Node {
+  claim if 0 <= number < min(@logs.size, 1 << 25) and @logs[number].size <= max_patches {
+    is_patched(result)
+      and log_number(result) == number
+      and patch_count(result) == @logs[number].size
+  }
+
   Node(patched_bit | (u32(number) << count_bits) | @logs[number].size)
 }
 
 internal inline fn Nodes.slot(self, node: Node, digit: Digit) -> Slot {
+  claim if @has(node) { result == @slot_of(node, digit) }
+
   if not is_patched(node) { return @whole_slot(node, digit) }
 
   log = @logs[log_number(node)]
@@ -65,6 +117,11 @@ internal inline fn Nodes.slot(self, node: Node, digit: Digit) -> Slot {
 }
 
 internal fn Nodes.unpack(self, node: Node, edit into: Unpacked) {
+  claim if @has(node) { @stores(node, into) and into.is_valid() }
+  claim if @has(node) {
+    every digit in 0..slot_count { into.has_bare_child(digit) }
+  }
+
   if not is_patched(node) { return @unpack_whole(node, edit into) }
 
   log = @logs[log_number(node)]
@@ -81,6 +138,8 @@ internal inline fn Nodes.add_copy(
   node: Unpacked,
   age: Int,
 ) -> Node {
+  claim if (old self).is_copy(origin, patches, node) { @stores(result, node) }
+
   is_large = 2 * node.entries.count_ones() + node.children.count_ones() >= 2 * (log_words - 1)
   if is_patched(origin) {
     number = log_number(origin)
@@ -101,13 +160,35 @@ internal inline fn Nodes.add_copy(
 // Tries the usual case of that, in which one slot moves on to its next entry or child. If this
 // returns true, the copy is the very next Node after `origin`.
 internal inline fn Nodes.add_next(edit self, origin: Node, digit: Digit, age: Int) -> Bool {
+  claim result or self == old self
+  claim if (old self).has(origin) and result and u32(origin) < u32.max_value() {
+    every node: Unpacked {
+      if (old self).is_copy(origin, Patches { changed: bit_of(digit) }, node) {
+        @stores(Node(u32(origin) + 1), node)
+      }
+    }
+  }
+
   if not is_patched(origin) or age >= idle_age { return false }
+
+  prove if patch_count(origin) < max_patches {
+    next = Node(u32(origin) + 1)
+    is_patched(next)
+      and log_number(next) == log_number(origin)
+      and patch_count(next) == patch_count(origin) + 1
+  }
 
   edit log = @logs[log_number(origin)]
   log.size == patch_count(origin) and log.add_next(digit)
 }
 
 fn Nodes.add_log(edit self, base: Node, patches: Patches, node: Unpacked) -> Node {
+  claim if (old self).is_copy(base, patches, node)
+      and not is_patched(base)
+      and old @logs.size < @max_logs {
+    @stores(result, node)
+  }
+
   number = @logs.size
   @logs.push(PatchLog.new(base))
   if not @logs[number].add(patches, node) { panic("a log has room for its first patches") }
@@ -180,11 +261,7 @@ fn Nodes.child_at(self, start: Int, index: Int) -> Node {
 }
 
 internal fn Nodes.add_whole(edit self, node: Unpacked) -> Node {
-  claim not is_patched(result)
-  claim if node.is_valid() {
-    is_whole_at(@words, result)
-      and every digit in 0..slot_count { whole_slot_at(@words, result, digit) == node.slot(digit) }
-  }
+  claim if node.is_valid() { @stores(result, node) }
 
   start = @words.size
   if start >= patched_bit { panic("an edit checks for room before it begins") }

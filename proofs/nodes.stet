@@ -47,3 +47,26 @@ spec fn is_rest_of(all: u32, rest: u32, count: Int) -> Bool {
 spec fn is_done(all: u32, rest: u32, digit: Digit) -> Bool {
   has_digit(all, digit) and not has_digit(rest, digit)
 }
+
+// A stored node holds the same slots, whatever is added later.
+internal proof fn stored_node_stays(earlier: Nodes, later: Nodes, node: Node) {
+  require later.keeps(earlier), earlier.has(node)
+  claim later.has(node)
+  claim every digit in 0..slot_count { later.slot_of(node, digit) == earlier.slot_of(node, digit) }
+
+  if is_patched(node) {
+    log = earlier.logs[log_number(node)]
+    whole_node_stays(earlier.words, later.words, log.base)
+    patches.old_patches_stay(log, later.logs[log_number(node)], patch_count(node))
+  } else {
+    whole_node_stays(earlier.words, later.words, node)
+  }
+}
+
+proof fn whole_node_stays(earlier: [u64], later: [u64], node: Node) {
+  require earlier.is_prefix_of(later), is_whole_at(earlier, node)
+  claim is_whole_at(later, node)
+  claim every digit in 0..slot_count {
+    whole_slot_at(later, node, digit) == whole_slot_at(earlier, node, digit)
+  }
+}
