@@ -10,10 +10,13 @@
 
 import ./nodes { Nodes }
 import ./patches { Patches }
-import ./slots { Digit, Entry, Node, Slot, Unpacked, bit_of, digit_bits, empty_node, has_digit }
+import ./slots {
+  Digit, Entry, Node, Slot, Unpacked, bit_of, digit_bits, empty_node, has_digit, slot_count,
+}
+import ./subtrees { digit_on, found_under, full_path, is_placed }
 
-const hash_bits = 32
-const max_levels = 13
+internal const hash_bits = 32
+internal const max_levels = 13
 
 // The digits before this shift come from the hash alone.
 const first_numbered_shift = hash_bits / digit_bits * digit_bits
@@ -45,8 +48,13 @@ internal type Trie {
   spare_drafts: List<u32> = [],   // The numbers of those that were folded away.
   edited_drafts: List<u32> = [],  // Where the next seal starts, on its way up.
   seal_count: Int = 0,
+  internal readonly hashes: ProofOnly<List<u32>> = proof_only([]),  // Those of the store's keys.
 }
   claim every method { @nodes.keeps((old self).nodes) }
+
+internal spec fn Trie.path_of(self, key_number: Int) -> u64 {
+  subtrees.key_path(@hashes, key_number)
+}
 
 internal fn Trie.new() -> Trie { Trie { nodes: Nodes.new() } }
 
@@ -69,13 +77,36 @@ internal fn digit_at(path: u64, shift: Int) -> Digit { Int((path >> shift) & 31)
 // There mustn't be any edits that haven't been sealed.
 internal fn Trie.find(self, root: Node, key_number: u32, path_of: fn(u32) -> u64) -> Entry? {
   if @is_open_at(root) { return @find_in_drafts(key_number, path_of) }
-  @find_below(root, path_of(key_number), key_number)
+  @find_below(root, path_of(key_number), key_number, proof_only([]))
 }
 
-// `rest` is the part of the key's path that's below `start`.
-fn Trie.find_below(self, start: Node, rest: u64, key_number: u32) -> Entry? {
+// `rest` is the part of the key's path that's below `start`, which is at the end of `route`.
+fn Trie.find_below(
+  self,
+  start: Node,
+  rest: u64,
+  key_number: u32,
+  route: ProofOnly<List<Int>>,
+) -> Entry? {
+  spec whole = @path_of(key_number)
+  spec is_fair = route.size < max_levels
+    and is_placed(@nodes, @hashes, :child(start), route)
+    and rest == whole >> (digit_bits * route.size)
+  spec answer = found_under(@nodes, :child(start), route.size, key_number, whole)
+  claim if is_fair { result == answer }
+
   var node = start, path = rest
+  spec var passed = route
   loop {
+    invariant if is_fair {
+      passed.size < max_levels
+        and is_placed(@nodes, @hashes, :child(node), passed)
+        and path == whole >> (digit_bits * passed.size)
+        and found_under(@nodes, :child(node), passed.size, key_number, whole) == answer
+    }
+
+    proof if is_fair { subtrees.next_digit(whole, passed.size, path) }
+    spec passed += [digit_at(path, 0)]
     match @nodes.slot(node, digit_at(path, 0)) {
       :empty => return none
       :entry(entry) => return if entry.key_number() == key_number { entry } else { none }
@@ -113,8 +144,8 @@ internal fn Trie.find_in_drafts(self, key_number: u32, path_of: fn(u32) -> u64) 
     match @drafts[at].node.slot(digit) {
       :empty => return none
       :entry(entry) => return if entry.key_number() == key_number { entry } else { none }
-      :child(child) =>
-        at = @drafts[at].child_draft(digit) else return @find_below(child, path, key_number)
+      :child(child) => at = @drafts[at].child_draft(digit)
+        else return @find_below(child, path, key_number, proof_only([]))
     }
   }
 }

@@ -54,7 +54,8 @@ fn expect_contents(trie: Trie, root: Node, model: Map<TestKey, Entry>) {
     for number_index in 0..5 {
       key = TestKey { hash_index, number_index }
       expect trie.find(root, key.number(), path_of) == model.get(key)
-      expect trie.find_below(root, path_of(key.number()), key.number()) == model.get(key)
+      expect trie.find_below(root, path_of(key.number()), key.number(), proof_only([]))
+        == model.get(key)
     }
   }
 }
