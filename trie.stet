@@ -13,7 +13,9 @@ import ./patches { Patches }
 import ./slots {
   Digit, Entry, Node, Slot, Unpacked, bit_of, digit_bits, empty_node, has_digit, slot_count,
 }
-import ./subtrees { digit_on, found_under, full_path, is_placed }
+import ./subtrees { digit_on, found_under, full_path, is_placed, key_path, leads }
+
+part proofs/drafts
 
 internal const hash_bits = 32
 internal const max_levels = 13
@@ -33,6 +35,8 @@ type Draft {
   place: Place = Place { draft: root_draft, digit: 0 },  // Where it is in its parent.
   shift: u8 = 0,  // How many bits of a path lie above it.
   node: Unpacked = Unpacked {},
+  route: ProofOnly<List<Int>> = proof_only([]),  // The digits that lead to it from the root.
+  is_live: ProofOnly<Bool> = proof_only(false),  // A spare one isn't.
 }
 
 // One slot of one draft.
@@ -49,6 +53,8 @@ internal type Trie {
   edited_drafts: List<u32> = [],  // Where the next seal starts, on its way up.
   seal_count: Int = 0,
   internal readonly hashes: ProofOnly<List<u32>> = proof_only([]),  // Those of the store's keys.
+  // Each key's entry in the drafts.
+  internal readonly table: ProofOnly<List<Entry?>> = proof_only([]),
 }
   claim every method { @nodes.keeps((old self).nodes) }
 
@@ -56,7 +62,42 @@ internal spec fn Trie.path_of(self, key_number: Int) -> u64 {
   subtrees.key_path(@hashes, key_number)
 }
 
-internal fn Trie.new() -> Trie { Trie { nodes: Nodes.new() } }
+// The drafts hold just what `table` has, and know how they differ from the sealed nodes.
+internal spec fn Trie.is_sound(self) -> Bool { @is_whole() and @is_ready_to_seal() }
+
+// Besides, every edit has been sealed or abandoned.
+internal spec fn Trie.is_at_rest(self) -> Bool { @is_sound() and are_clean(@drafts) }
+
+internal spec fn Trie.is_open(self) -> Bool { @is_sound() and @drafts.size > 0 }
+
+internal spec fn Trie.has_root(self, root: Node) -> Bool {
+  is_placed(@nodes, @hashes, :child(root), [])
+}
+
+// A key's entry under a sealed root. This doesn't look at the drafts.
+internal spec fn Trie.entry_in(self, root: Node, key: Int) -> Entry? {
+  if 0 <= key < @hashes.size {
+    found_under(@nodes, :child(root), 0, key, @path_of(key))
+  } else {
+    none
+  }
+}
+
+// The drafts hold the same entries as `root`.
+internal spec fn Trie.mirrors(self, root: Node) -> Bool {
+  every key in 0..@hashes.size { @table.get(key) == some(@entry_in(root, key)) }
+}
+
+// `path` ends at this slot of the drafts, which has `found` in it.
+internal spec fn Trie.ends_at(self, path: u64, place: Place, found: Entry?) -> Bool {
+  @is_tip(place, found) and leads(@route_to(place), path)
+}
+
+internal fn Trie.new() -> Trie {
+  claim result.is_at_rest() and result.hashes == [] and result.has_root(empty_node)
+
+  Trie { nodes: Nodes.new() }
+}
 
 internal fn Trie.word_count(self) -> Size { @nodes.word_count() }
 
@@ -76,6 +117,14 @@ internal fn digit_at(path: u64, shift: Int) -> Digit { Int((path >> shift) & 31)
 
 // There mustn't be any edits that haven't been sealed.
 internal fn Trie.find(self, root: Node, key_number: u32, path_of: fn(u32) -> u64) -> Entry? {
+  claim if @is_at_rest()
+      and @has_root(root)
+      and key_number < @hashes.size
+      and path_of(key_number) == @path_of(key_number) {
+    result == @entry_in(root, key_number)
+  }
+
+  proof if @is_at_rest() and @is_open_at(root) { clean_drafts_are_sealed(self, root_draft) }
   if @is_open_at(root) { return @find_in_drafts(key_number, path_of) }
   @find_below(root, path_of(key_number), key_number, proof_only([]))
 }
@@ -119,17 +168,33 @@ fn Trie.find_below(
 
 // Begins the edits to a root. They end with `seal` or `abandon`.
 internal inline fn Trie.open(edit self, root: Node) {
+  claim if (old self).is_at_rest() and (old self).has_root(root) {
+    @is_open() and @is_at_rest() and @mirrors(root)
+  }
+
+  proof if @is_at_rest() and @is_open_at(root) { clean_drafts_are_sealed(self, root_draft) }
   if not @is_open_at(root) { @start_again(root) }
 }
 
 fn Trie.is_open_at(self, root: Node) -> Bool { @drafts.first()?.origin == root }
 
 fn Trie.start_again(edit self, root: Node) {
+  claim if (old self).has_empty_node() and (old self).has_root(root) {
+    @is_open() and @is_at_rest() and @mirrors(root)
+  }
+
   @abandon()
-  _ = @add_draft(root, Place { draft: root_draft, digit: 0 }, 0)
+  @table = proof_only(range_list(0, @hashes.size).map(key => @entry_in(root, key)))
+  _ = @add_draft(root, Place { draft: root_draft, digit: 0 }, 0, proof_only([]))
+  proof if @has_empty_node() and @has_root(root) {
+    holds_each_slot(@nodes, @hashes, @table, root, [])
+  }
 }
 
 internal fn Trie.abandon(edit self) {
+  claim @drafts.size == @spare_drafts.size == 0
+  claim if @has_empty_node() { @is_at_rest() }
+
   @drafts.clear()
   @spare_drafts.clear()
   @edited_drafts.clear()
@@ -137,15 +202,32 @@ internal fn Trie.abandon(edit self) {
 
 // Like `find`, but sees the edits that haven't been sealed.
 internal fn Trie.find_in_drafts(self, key_number: u32, path_of: fn(u32) -> u64) -> Entry? {
+  spec whole = @path_of(key_number)
+  spec is_fair = @is_open() and key_number < @hashes.size and path_of(key_number) == whole
+  claim if is_fair { @table.get(key_number) == some(result) }
+
   var at = root_draft, path = path_of(key_number)
   loop {
+    invariant if is_fair {
+      @passes(whole, at) and path == whole >> (digit_bits * @drafts[at].route.size)
+    }
+
+    proof if is_fair { subtrees.next_digit(whole, @drafts[at].route.size, path) }
     digit = digit_at(path, 0)
+    proof if is_fair {
+      one_step_down(self, whole, Place { draft: at, digit: u8(digit) })
+    }
+
     path >>= digit_bits
     match @drafts[at].node.slot(digit) {
       :empty => return none
       :entry(entry) => return if entry.key_number() == key_number { entry } else { none }
-      :child(child) => at = @drafts[at].child_draft(digit)
-        else return @find_below(child, path, key_number, proof_only([]))
+      :child(child) => at = @drafts[at].child_draft(digit) else return @find_below(
+        child,
+        path,
+        key_number,
+        proof_only(@route_to(Place { draft: at, digit: u8(digit) })),
+      )
     }
   }
 }
@@ -154,9 +236,28 @@ internal fn Trie.find_in_drafts(self, key_number: u32, path_of: fn(u32) -> u64) 
 // keys with nearly identical hashes need a number to get there, so that's asked for when it's
 // needed.
 internal inline fn Trie.locate(edit self, hash: u32, key_number: fn() -> u32) -> (Place, Entry?) {
+  spec whole = full_path(key_number(), hash)
+  claim if (old self).is_open() { @is_open() and @ends_at(whole, result.0, result.1) }
+  claim if (old self).is_open() and (old self).is_at_rest() { @is_at_rest() }
+
   var at = root_draft, path = u64(hash), shift = 0
   loop {
+    invariant if (old self).is_open() {
+      @is_open() and @passes(whole, at) and shift == digit_bits * @drafts[at].route.size
+    }
+
+    invariant if (old self).is_open() {
+      path == if shift < first_numbered_shift { u64(hash) >> shift } else { whole >> shift }
+    }
+
+    invariant if (old self).is_open() and are_clean(old @drafts) { are_clean(@drafts) }
+
     place = Place { draft: at, digit: u8(path & 31) }
+    proof if (old self).is_open() {
+      hash_then_number(hash, key_number(), @drafts[at].route.size, path)
+      one_step_down(self, whole, place)
+    }
+
     match @drafts[at].node.slot(place.digit) {
       :empty => return (place, none)
       :entry(entry) => return (place, entry)
@@ -285,19 +386,53 @@ inline fn Trie.finish_seal(edit self) -> Node {
 
 // Points a draft's parent at the draft and its origin, and returns the slot that does so.
 inline fn Trie.link_to_parent(edit self, at: u32) -> Place {
+  claim result == (old @drafts)[at].place
+  claim differ_only_at(old @drafts, @drafts, result.draft)
+  claim @drafts[result.draft].is_relinked(
+    (old @drafts)[result.draft],
+    result.digit,
+    at,
+    (old @drafts)[at].origin,
+  )
+
   (above, origin) = (@drafts[at].place, @drafts[at].origin)
-  @drafts[above.draft].node.words[above.digit] = (u64(at) << 32) | u32(origin)
+  @drafts[above.draft].point_at(above.digit, at, origin)
   above
 }
 
 fn Trie.add_child_draft(edit self, place: Place) -> u32 {
+  spec is_fair = (old self).is_open() and (old self).is_undrafted_child(place)
+  claim if is_fair { @is_open() and @has_new_draft(old self, place, result) }
+
   origin = Node(u32(@drafts[place.draft].node.words[place.digit]))
-  child = @add_draft(origin, place, @drafts[place.draft].shift + digit_bits)
+  child =
+    @add_draft(origin, place, @drafts[place.draft].shift + digit_bits, proof_only(@route_to(place)))
   _ = @link_to_parent(child)
+  prove if is_fair { @has_new_draft(old self, place, child) }
+  proof if is_fair { new_draft_is_sound(old self, self, place, child) }
   child
 }
 
-fn Trie.add_draft(edit self, origin: Node, place: Place, shift: u8) -> u32 {
+fn Trie.add_draft(
+  edit self,
+  origin: Node,
+  place: Place,
+  shift: u8,
+  route: ProofOnly<List<Int>>,
+) -> u32 {
+  spec is_fair = are_spare(old @drafts, old @spare_drafts) and (old @nodes).has(origin)
+  claim result < @drafts.size == max(old @drafts.size, result + 1) and result <= old @drafts.size
+  claim every at, draft in old @drafts { at == result or identical(@drafts[at], draft) }
+  claim if is_fair {
+    result == old @drafts.size or not (old @drafts)[result].is_live
+  }
+
+  claim if is_fair {
+    are_spare(@drafts, @spare_drafts) and @drafts[result].is_new(@nodes, origin, place, route)
+  }
+
+  claim @drafts[result].shift == shift
+
   at = @spare_drafts.pop() else {
     @drafts.push(Draft {})
     u32(@drafts.size - 1)
@@ -306,6 +441,7 @@ fn Trie.add_draft(edit self, origin: Node, place: Place, shift: u8) -> u32 {
   // A spare one has no patches, and waits for nothing.
   edit draft = @drafts[at]
   (draft.origin, draft.sealed_at, draft.place, draft.shift) = (origin, long_ago, place, shift)
+  (draft.route, draft.is_live) = (route, proof_only(true))
   @nodes.unpack(origin, edit draft.node)
   at
 }
@@ -322,6 +458,12 @@ fn Draft.seal(edit self, edit store: Nodes, now: Int) -> Bool {
 inline fn Draft.replace_entry(edit self, digit: Digit, entry: Entry) -> Bool {
   last = Entry(replace(edit @node.words[digit], u64(entry)))
   entry.write() == u64(last.write()) + 1
+}
+
+inline fn Draft.point_at(edit self, digit: Digit, child: u32, origin: Node) {
+  claim @is_relinked(old self, digit, child, origin)
+
+  @node.words[digit] = (u64(child) << 32) | u32(origin)
 }
 
 fn Draft.child_draft(self, digit: Digit) -> u32? {
