@@ -69,13 +69,21 @@ internal spec fn Patches.describe(self, digit: Digit, before: Slot, after: Slot)
   has_digit(@replaced, digit) or after.is_after(before, 1)
 }
 
-internal inline fn Patches.add(edit self, digit: Digit, is_next: Bool) {
-  claim @changed != 0
+internal spec fn Patches.plus(self, digit: Digit, is_next: Bool) -> Patches {
+  opaque
+
+  claim result.changed != 0
   claim every other in 0..slot_count {
-    has_digit(@changed, other) == (has_digit(old @changed, other) or other == digit)
-      and has_digit(@replaced, other)
-        == (has_digit(old @replaced, other) or (other == digit and not is_next))
+    has_digit(result.changed, other) == (has_digit(@changed, other) or other == digit)
+      and has_digit(result.replaced, other)
+        == (has_digit(@replaced, other) or (other == digit and not is_next))
   }
+
+  Patches { changed: @changed | bit_of(digit), replaced: @replaced | (u32(not is_next) << digit) }
+}
+
+internal inline fn Patches.add(edit self, digit: Digit, is_next: Bool) {
+  claim self == (old self).plus(digit, is_next)
 
   @changed |= bit_of(digit)
   @replaced |= u32(not is_next) << digit

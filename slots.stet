@@ -100,15 +100,17 @@ internal inline fn Unpacked.set(edit self, digit: Digit, slot: Slot) {
   }
 }
 
-// Returns the node's entry, if it has one and nothing else.
-internal fn Unpacked.lone_entry(self) -> Entry? {
-  claim if result is some(lone) {
-    any digit in 0..slot_count {
-      every other in 0..slot_count {
-        @slot(other) == if other == digit { Slot.entry(lone) } else { Slot.empty }
-      }
+internal spec fn Unpacked.has_only(self, lone: Entry) -> Bool {
+  any digit in 0..slot_count {
+    every other in 0..slot_count {
+      @slot(other) == if other == digit { Slot.entry(lone) } else { Slot.empty }
     }
   }
+}
+
+// Returns the node's entry, if it has one and nothing else.
+internal fn Unpacked.lone_entry(self) -> Entry? {
+  claim if result is some(lone) { @has_only(lone) }
 
   if @children != 0 or @entries.count_ones() != 1 { return none }
   Entry(@words[@entries.trailing_zeros()])
@@ -141,6 +143,13 @@ internal fn rank(digits: u32, digit: Digit) -> Int {
   claim 0 <= result and (not has_digit(digits, digit) or result < digits.count_ones())
 
   (digits & (bit_of(digit) - 1)).count_ones()
+}
+
+// A bitmap is 0 unless it has some digit.
+internal spec fn some_digit(digits: u32) -> Digit {
+  claim digits == 0 or has_digit(digits, result)
+
+  if digits == 0 { 0 } else { digits.trailing_zeros() }
 }
 
 internal fn bit_of(digit: Digit) -> u32 { u32(1) << digit }

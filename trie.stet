@@ -15,7 +15,7 @@ import ./slots {
 }
 import ./subtrees { digit_on, found_under, full_path, is_placed, key_path, leads }
 
-part proofs/drafts
+part proofs/drafts, proofs/edits
 
 internal const hash_bits = 32
 internal const max_levels = 13
@@ -91,6 +91,13 @@ internal spec fn Trie.mirrors(self, root: Node) -> Bool {
 // `path` ends at this slot of the drafts, which has `found` in it.
 internal spec fn Trie.ends_at(self, path: u64, place: Place, found: Entry?) -> Bool {
   @is_tip(place, found) and leads(@route_to(place), path)
+}
+
+// The drafts are as they were in `earlier`, but that one key now has this entry.
+internal spec fn Trie.is_edited(self, earlier: Trie, key: Int, entry: Entry?) -> Bool {
+  @is_open() and 0 <= key < earlier.table.size == @table.size and every other in 0..@table.size {
+    @table[other] == if other == key { entry } else { earlier.table[other] }
+  }
 }
 
 internal fn Trie.new() -> Trie {
@@ -274,63 +281,179 @@ internal inline fn Trie.locate(edit self, hash: u32, key_number: fn() -> u32) ->
 
 // Adds the entry of a key that isn't there, at the place where its path ends.
 internal inline fn Trie.insert(edit self, start: Place, entry: Entry, path_of: fn(u32) -> u64) {
-  var place = start
-  while @drafts[place.draft].node.slot(place.digit) is :entry(other) {
-    @set(place, :child(empty_node))
-    child = @add_child_draft(place)
-    shift = @drafts[child].shift
-    @set(
-      Place { draft: child, digit: u8(digit_at(path_of(other.key_number()), shift)) },
-      :entry(other),
-    )
-    place = Place { draft: child, digit: u8(digit_at(path_of(entry.key_number()), shift)) }
+  spec key = entry.key_number()
+  spec is_fair = (old self).is_open() and (old self).lacks(key, start) and every number: u32 {
+    if number < old @hashes.size { path_of(number) == (old self).path_of(number) }
   }
 
+  claim if is_fair { @is_edited(old self, key, entry) }
+
+  var place = start
+  while @drafts[place.draft].node.slot(place.digit) is :entry(other) {
+    invariant if is_fair { @is_open() and @table == old @table and @lacks(key, place) }
+
+    place = @push_down(
+      place,
+      other,
+      path_of(other.key_number()),
+      path_of(entry.key_number()),
+      proof_only(key),
+    )
+  }
+
+  proof if is_fair { tip_has_only_its_entry(self, place, none) }
   @set(place, :entry(entry))
+}
+
+// Moves `other` into a new child at its place, and returns where a new key's `path` ends in that.
+inline fn Trie.push_down(
+  edit self,
+  place: Place,
+  other: Entry,
+  other_path: u64,
+  path: u64,
+  key: ProofOnly<u32>,
+) -> Place {
+  spec is_fair = (old self).is_open()
+    and (old self).is_tip(place, other)
+    and (old self).lacks(key, place)
+    and other_path == (old self).path_of(other.key_number())
+    and path == (old self).path_of(key)
+  claim if is_fair { @is_open() and @table == old @table and @lacks(key, result) }
+
+  spec route = @route_to(place)
+  proof if is_fair {
+    tip_has_only_its_entry(self, place, other)
+    subtrees.paths_part(@hashes, key, other.key_number(), route)
+  }
+
+  @set(place, :child(empty_node))
+  child = @add_child_draft(place)
+  shift = @drafts[child].shift
+  moved = Place { draft: child, digit: u8(digit_at(other_path, shift)) }
+  end = Place { draft: child, digit: u8(digit_at(path, shift)) }
+  prove if is_fair {
+    @drafts[child].route == route and shift == digit_bits * route.size
+  }
+
+  prove if is_fair {
+    moved.digit == digit_on(other_path, route.size) and end.digit == digit_on(path, route.size)
+  }
+
+  prove if is_fair { @is_tip(moved, none) and @is_tip(end, none) }
+  prove if is_fair {
+    leads(@route_to(moved), other_path) and leads(@route_to(end), path)
+  }
+
+  spec emptied = self
+  @set(moved, :entry(other))
+  prove if is_fair { @is_open() }
+  prove if is_fair {
+    @table.size == old @table.size
+      and every number in 0..@table.size { @table[number] == (old @table)[number] }
+  }
+
+  prove if is_fair {
+    @is_tip(end, if end == moved { other } else { none })
+      and @route_to(end) == emptied.route_to(end)
+  }
+
+  end
 }
 
 // Puts an entry in place of one for the same key.
 internal inline fn Trie.rewrite(edit self, place: Place, entry: Entry) {
+  spec is_fair = (old self).is_open() and (old self).has_key_at(entry.key_number(), place)
+  claim if is_fair { @is_edited(old self, entry.key_number(), entry) }
+
+  proof if is_fair { tip_has_only_its_entry(self, place, @entry_at(place)) }
   @note_edit(place.draft)
+  spec noted = self
   edit draft = @drafts[place.draft]
   is_next = draft.replace_entry(place.digit, entry)
   draft.patches.add(place.digit, is_next and not has_digit(draft.patches.changed, place.digit))
+  @table = proof_only(noted.table_with(place, :entry(entry)))
+  proof if is_fair { edit_is_sound(noted, self, place, :entry(entry)) }
 }
 
 // Removes an entry. A child that's down to one entry is folded into that entry, so only a root ever
 // holds fewer than two keys.
 internal inline fn Trie.remove(edit self, place: Place) {
+  claim if (old self).is_open()
+      and (old self).entry_at(place) is some(entry)
+      and (old self).is_tip(place, entry) {
+    @is_edited(old self, entry.key_number(), none)
+  }
+
+  spec is_fair = @is_open() and @is_tip(place, @entry_at(place))
+  proof if is_fair { tip_has_only_its_entry(self, place, @entry_at(place)) }
   @set(place, :empty)
 
+  spec table = @table
   var at = place.draft
   while at != root_draft and @drafts[at].node.lone_entry() is some(lone) {
-    above = @drafts[at].place
-    @drafts[at].patches = Patches {}
-    @spare_drafts.push(at)
-    @set(above, :entry(lone))
-    @drafts[above.draft].waiting &= ~bit_of(above.digit)
-    at = above.draft
+    invariant if is_fair { @is_open() and @table == table and @has_draft(at) }
+
+    at = @fold(at, lone)
   }
 }
 
+// Puts a draft's one entry in the draft's own place, and returns its parent.
+inline fn Trie.fold(edit self, at: u32, lone: Entry) -> u32 {
+  spec is_fair = (old self).is_open()
+    and at != root_draft
+    and (old self).has_draft(at)
+    and (old @drafts)[at].node.has_only(lone)
+  claim if is_fair { @is_open() and @has_draft(result) }
+
+  above = @drafts[at].place
+  @note_edit(above.draft)
+  spec noted = self
+  @drafts[above.draft].set(above.digit, :entry(lone))
+  @drafts[above.draft].waiting &= ~bit_of(above.digit)
+  (@drafts[at].patches, @drafts[at].is_live) = (Patches {}, proof_only(false))
+  @spare_drafts.push(at)
+  proof if is_fair { fold_is_sound(noted, self, at, lone) }
+  above.draft
+}
+
 inline fn Trie.set(edit self, place: Place, slot: Slot) {
+  spec is_fair = (old self).is_open() and (old self).can_take(place, slot)
+  claim if is_fair { @is_open() and @is_set(old self, place, slot) }
+
   @note_edit(place.draft)
-  edit draft = @drafts[place.draft]
-  draft.node.set(place.digit, slot)
-  draft.patches.add(place.digit, false)
+  spec noted = self
+  @drafts[place.draft].set(place.digit, slot)
+  @table = proof_only(noted.table_with(place, slot))
+  proof if is_fair { edit_is_sound(noted, self, place, slot) }
 }
 
 // At a draft's first edit, lists it for the seal, and has the drafts above it wait for it.
 inline fn Trie.note_edit(edit self, edited: u32) {
+  spec is_fair = (old self).is_open() and (old self).has_draft(edited)
+  claim differ_only_in_waiting(old @drafts, @drafts)
+  claim if is_fair { @expects_edit(edited) }
+
   if @drafts[edited].patches.changed != 0 { return }
 
   @edited_drafts.push(edited)
   var at = edited
   while at != root_draft {
+    invariant differ_only_in_waiting(old @drafts, @drafts)
+    invariant if is_fair {
+      (old self).has_draft(at)
+        and (at == edited or (@drafts[at].is_dirty() and is_awaited(@drafts, edited)))
+    }
+
+    invariant if is_fair { wait_for_dirty(@drafts, at) }
+    invariant if is_fair { wait_only_for_dirty(@drafts, edited) }
+
     above = @drafts[at].place
     @drafts[above.draft].waiting |= bit_of(above.digit)
     at = above.draft
   }
+
+  proof if is_fair { waiting_changes_nothing_else(old self, self) }
 }
 
 // Stores the nodes that have changed, and returns the new root.
@@ -454,8 +577,20 @@ fn Draft.seal(edit self, edit store: Nodes, now: Int) -> Bool {
   u32(@origin) == u64(u32(last)) + 1
 }
 
+inline fn Draft.set(edit self, digit: Digit, slot: Slot) {
+  claim @is_set(old self, digit, slot) and @is_patched(old self, digit, false)
+
+  @node.set(digit, slot)
+  @patches.add(digit, false)
+}
+
 // Returns whether `entry` is the very next one after the entry that it replaces.
 inline fn Draft.replace_entry(edit self, digit: Digit, entry: Entry) -> Bool {
+  claim if (old @node).slot(digit) is :entry(before) {
+    @is_set(old self, digit, :entry(entry))
+      and (before.key_number() != entry.key_number() or not result or u64(entry) == u64(before) + 1)
+  }
+
   last = Entry(replace(edit @node.words[digit], u64(entry)))
   entry.write() == u64(last.write()) + 1
 }

@@ -113,12 +113,17 @@ spec fn are_linked(drafts: [Draft], excused: Int) -> Bool {
   }
 }
 
+spec fn is_awaited(drafts: [Draft], at: Int) -> Bool {
+  draft = drafts.get(at) else return false
+  at == root_draft
+    or (drafts.get(draft.place.draft) is some(parent)
+      and has_digit(parent.waiting, draft.place.digit))
+}
+
 // Each parent waits for all its dirty children, unless that child is `excused`.
 spec fn wait_for_dirty(drafts: [Draft], excused: Int) -> Bool {
   every at, draft in drafts {
-    if draft.is_dirty() and at != root_draft and at != excused {
-      drafts.get(draft.place.draft) is some(parent) and has_digit(parent.waiting, draft.place.digit)
-    }
+    if draft.is_dirty() and at != excused { is_awaited(drafts, at) }
   }
 }
 
@@ -168,6 +173,8 @@ spec fn Trie.is_ready_to_seal(self) -> Bool {
 spec fn Trie.route_to(self, place: Place) -> [Int] {
   (if @drafts.get(place.draft) is some(draft) { draft.route } else { [] }) + [Int(place.digit)]
 }
+
+spec fn Trie.has_draft(self, at: Int) -> Bool { @drafts.get(at) is some(draft) and draft.is_live }
 
 spec fn Trie.passes(self, path: u64, at: Int) -> Bool {
   @drafts.get(at) is some(draft) and draft.is_live and leads(draft.route, path)
