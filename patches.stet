@@ -63,6 +63,12 @@ internal fn PatchLog.new(base: Node) -> PatchLog {
 // `replaced` has those among them that didn't just move on to the next entry or child.
 internal data Patches { changed: u32 = 0, replaced: u32 = 0 }
 
+internal spec fn Patches.is_valid(self) -> Bool {
+  every digit in 0..slot_count {
+    if has_digit(@replaced, digit) { has_digit(@changed, digit) }
+  }
+}
+
 // Whether these say truly how one slot has changed.
 internal spec fn Patches.describe(self, digit: Digit, before: Slot, after: Slot) -> Bool {
   if not has_digit(@changed, digit) { return after == before }

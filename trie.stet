@@ -15,7 +15,7 @@ import ./slots {
 }
 import ./subtrees { digit_on, found_under, full_path, is_placed, key_path, leads }
 
-part proofs/drafts, proofs/edits
+part proofs/drafts, proofs/edits, proofs/sealing
 
 internal const hash_bits = 32
 internal const max_levels = 13
@@ -458,30 +458,77 @@ inline fn Trie.note_edit(edit self, edited: u32) {
 
 // Stores the nodes that have changed, and returns the new root.
 internal fn Trie.seal(edit self) -> Node {
+  spec is_fair = (old self).is_open()
+  claim if is_fair { @is_at_rest() and @has_root(result) }
+  claim if is_fair {
+    every key in 0..@hashes.size { (old @table).get(key) == some(@entry_in(result, key)) }
+  }
+
   for index in 0..@edited_drafts.size {
+    invariant @drafts.size == old @drafts.size
+    invariant if is_fair {
+      @is_between_drafts() and are_ready_ones_listed(@drafts, @edited_drafts, index)
+    }
+
+    spec before = self
     at = @edited_drafts[index]
     edit draft = @drafts[at]
     if draft.waiting != 0 or draft.patches.changed == 0 { continue }
 
     is_next = draft.seal(edit @nodes, @seal_count)
-    if at != root_draft { @seal_upward(@link_to_parent(at), is_next) }
+    proof if is_fair { ready_draft_is_sealed(before, self, at, is_next) }
+    if at != root_draft { @seal_upward(@pass_up(at, proof_only(is_next)), is_next) }
   }
 
+  proof if is_fair { all_are_sealed(self) }
   @edited_drafts.clear()
   @finish_seal()
 }
 
 // Does what `rewrite` and then `seal` would, when that's the only edit.
 internal inline fn Trie.rewrite_and_seal(edit self, place: Place, entry: Entry) -> Node {
-  @seal_upward(place, @drafts[place.draft].replace_entry(place.digit, entry))
+  spec is_fair = (old self).is_at_rest() and (old self).has_key_at(entry.key_number(), place)
+  claim if is_fair { @is_at_rest() and @has_root(result) }
+  claim if is_fair {
+    every key in 0..@hashes.size {
+      if key == entry.key_number() {
+        @entry_in(result, key) == entry
+      } else {
+        (old @table).get(key) == some(@entry_in(result, key))
+      }
+    }
+  }
+
+  proof if is_fair { tip_has_only_its_entry(self, place, @entry_at(place)) }
+  is_next = @drafts[place.draft].replace_entry(place.digit, entry)
+  @table = proof_only((old self).table_with(place, :entry(entry)))
+  proof if is_fair {
+    lone_rewrite_is_pending(old self, self, place, entry, is_next)
+  }
+
+  @seal_upward(place, is_next)
+  proof if is_fair { all_are_sealed(self) }
   @finish_seal()
 }
 
 // Seals a draft whose slot has just changed, and then those above it, until one has to wait for
 // another child. `is_first_next` says whether the slot only moved on to its next entry or child.
 inline fn Trie.seal_upward(edit self, first: Place, is_first_next: Bool) {
+  spec is_fair = (old self).is_pending(first, is_first_next)
+  claim @drafts.size == old @drafts.size
+  claim if is_fair {
+    @is_between_drafts() and has_none_newly_ready(old @drafts, @drafts)
+  }
+
   var place = first, is_next = is_first_next
   loop {
+    invariant @drafts.size == old @drafts.size
+    invariant if is_fair {
+      @is_pending(place, is_next) and has_none_newly_ready(old @drafts, @drafts)
+    }
+
+    spec before = self
+    spec was_next = is_next
     edit draft = @drafts[place.draft]
     draft.waiting &= ~bit_of(place.digit)
     if is_next
@@ -489,18 +536,49 @@ inline fn Trie.seal_upward(edit self, first: Place, is_first_next: Bool) {
         and @nodes.add_next(draft.origin, place.digit, @seal_count - draft.sealed_at) {
       draft.origin = Node(u32(draft.origin) + 1)
       draft.sealed_at = @seal_count
+      proof if is_fair { has_only_the_pending_patch(before, place) }
+      prove if is_fair { @nodes.stores(draft.origin, draft.node) }
     } else {
       draft.patches.add(place.digit, is_next)
-      if draft.waiting != 0 { return }
+      if draft.waiting != 0 {
+        proof if is_fair { draft_waits_on(before, self, place, is_next) }
+        return
+      }
+
       is_next = draft.seal(edit @nodes, @seal_count)
     }
 
+    proof if is_fair {
+      pending_draft_is_sealed(before, self, place, was_next, is_next)
+    }
+
     if place.draft == root_draft { return }
-    place = @link_to_parent(place.draft)
+    place = @pass_up(place.draft, proof_only(is_next))
   }
 }
 
+// Tells a draft's parent that the draft has been sealed, and returns the slot that has changed.
+inline fn Trie.pass_up(edit self, at: u32, is_next: ProofOnly<Bool>) -> Place {
+  spec is_fair = at != root_draft and (old self).has_just_sealed(at, is_next)
+  claim @drafts.size == old @drafts.size
+  claim if is_fair {
+    @is_pending(result, is_next) and has_none_newly_ready(old @drafts, @drafts)
+  }
+
+  above = @link_to_parent(at)
+  proof if is_fair { parent_is_pending(old self, self, at, is_next) }
+  above
+}
+
 inline fn Trie.finish_seal(edit self) -> Node {
+  spec is_fair = (old self).is_between_drafts() and are_clean(old @drafts)
+  claim if is_fair { @is_at_rest() and @has_root(result) }
+  claim if is_fair {
+    every key in 0..@hashes.size { @table.get(key) == some(@entry_in(result, key)) }
+  }
+
+  prove if is_fair { @is_at_rest() }
+  proof if is_fair { clean_drafts_are_sealed(self, root_draft) }
   root = @drafts[root_draft].origin
   @seal_count += 1
   if @drafts.size > max_kept_drafts { (@drafts, @spare_drafts, @edited_drafts) = ([], [], []) }
@@ -571,6 +649,11 @@ fn Trie.add_draft(
 
 // Stores the draft, and returns whether the new node is the very next one after its last.
 fn Draft.seal(edit self, edit store: Nodes, now: Int) -> Bool {
+  claim @is_like(old self) and @waiting == old @waiting and @patches == Patches {}
+  claim result == (u32(@origin) == u32(old @origin) + 1)
+  claim store.keeps(old store)
+  claim if (old store).is_copy(old @origin, old @patches, @node) { store.stores(@origin, @node) }
+
   last = @origin
   @origin = store.add_copy(last, @patches, @node, now - @sealed_at)
   (@patches, @sealed_at) = (Patches {}, now)

@@ -89,9 +89,7 @@ spec fn Trie.is_whole(self) -> Bool {
 }
 
 spec fn is_true_copy(nodes: Nodes, origin: Node, patches: Patches, node: Unpacked) -> Bool {
-  nodes.is_copy(origin, patches, node) and every digit in 0..slot_count {
-    if has_digit(patches.replaced, digit) { has_digit(patches.changed, digit) }
-  }
+  nodes.is_copy(origin, patches, node) and patches.is_valid()
 }
 
 // Each draft's patches are true, apart from those of draft `excused`.
