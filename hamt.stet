@@ -7,13 +7,18 @@ import splitmix
 import ./diff as differences
 import ./hashing
 import ./keys { Keys }
-import ./slots { Edit, Entry, Node, absent }
+import ./slots { Edit, Entry, Node, absent, write_of }
+import ./subtrees
 import ./trie { Place, Trie }
 import ./values { Values }
 import ./walk { Walk }
 
+part proofs/store
+
 // How many values ahead of the one in use are being fetched.
 const lookahead = 16
+
+type Capacity = Int where 0 <= it <= 1 << 31
 
 // Holds any number of versions of a map from K to V, and frees them all when it's dropped.
 //
@@ -25,16 +30,14 @@ pub unique type Store<K: Key + Copy + Owned, V: Owned> {
   keys: Keys<K>,
   values: Values<V>,
   batch_start: Size? = none,  // How many keys there were when the open batch began.
-  capacity: Size = 1 << 31,   // Words, keys and writes have 31-bit numbers. Only tests lower this.
+  // Words, keys and writes have 31-bit numbers. Only tests lower this.
+  capacity: Capacity = 1 << 31,
 }
   claim @values.columns.size == @keys.size()
   claim @sealed_keys() <= @keys.size()
 
   // Those that are left out change a store only by calling the others.
   claim every method except [batch, take_back, apply] { @keeps(old self) }
-  claim every method except [batch, take_back, apply] {
-    if (old self).has_valid_keys() { @has_valid_keys() }
-  }
 
 // One version of a map, which never changes. Use it only with the store that it came from.
 pub type Version<K, V> { store_id: u32, root: Node, key_count: u32 }
@@ -64,13 +67,15 @@ Full is Shown {
 // Using a version with a store that has another id panics. The id is drawn at random unless you
 // give one, so this needs the grant `may use Random`.
 pub fn Store.new(take hash_of: fn(K) -> u32, id: u32? = none) -> Store<K, V> uses Random {
+  claim result.is_valid() and result.keys.size() == 0
+
   Store.with_id(hash_of, id else u32(Random.below(1 << 32)))
 }
 
 // The same, with no need for that grant. Give each store its own id, since two that share one take
 // each other's versions, and can then give wrong answers.
 pub fn Store.with_id(take hash_of: fn(K) -> u32, id: u32) -> Store<K, V> {
-  claim result.has_valid_keys()
+  claim result.is_valid() and result.keys.size() == 0
 
   Store { id, hash_of, trie: Trie.new(), keys: Keys.new(), values: Values.new() }
 }
@@ -86,16 +91,31 @@ pub fn Store.trie_bytes(self) -> Int { @trie.byte_count() }
 
 // The version that has no keys.
 pub fn Store.empty(self) -> Version<K, V> {
+  claim result.size() == 0
+  claim if @is_valid() {
+    @owns(result) and every key: K { @lookup(result, key) is none }
+  }
+
+  claim if @is_valid() {
+    every number: u32 { @write_in(result, number) == absent }
+  }
+
+  proof if @is_valid() { trie.empty_root_has_nothing(@trie) }
   Version { store_id: @id, root: slots.empty_node, key_count: 0 }
 }
 
 pub fn Store.get(self, version: Version<K, V>, key: K) -> read V? {
   from self
+  claim if @is_valid() and @owns(version) { identical(result, @lookup(version, key)) }
 
   @value_of(try @entry_of(version, key))
 }
 
-pub fn Store.has(self, version: Version<K, V>, key: K) -> Bool { @get(version, key) is not none }
+pub fn Store.has(self, version: Version<K, V>, key: K) -> Bool {
+  claim if @is_valid() and @owns(version) { result == (@lookup(version, key) is not none) }
+
+  @get(version, key) is not none
+}
 
 // Lists a version's keys and values without copying them, in no particular order.
 pub fn Store.entries(self, version: Version<K, V>) -> Entries<K, V> {
@@ -117,7 +137,13 @@ pub Entries<K, V> is Iterator {
 // Returns a version like this one, but in which `key` has `value`.
 pub fn Store.put(edit self, version: Version<K, V>, key: K, take value: V) -> Version<K, V>
     fails Full {
-  claim if fails { identical(self, old self) }
+  claim if fails {
+    identical(self, old self) and (@is_nearly_full() or not @is_valid())
+  }
+
+  claim if succeeds and (old self).is_valid() and (old self).owns(version) {
+    @remembers(old self) and @is_edit(version, result, key, value)
+  }
 
   @put_and_tell(version, key, value).0
 }
@@ -129,7 +155,19 @@ internal inline fn Store.put_and_tell(
   key: K,
   take value: V,
 ) -> (Version<K, V>, Edit) fails Full {
-  claim if fails { identical(self, old self) }
+  spec is_fair = (old self).is_valid() and (old self).owns(version)
+  claim if fails {
+    identical(self, old self) and (@is_nearly_full() or not @is_valid())
+  }
+
+  claim if succeeds and is_fair { @is_step(old self, version, result.0, [result.1]) }
+  claim if succeeds and is_fair {
+    @remembers(old self) and @is_edit(version, result.0, key, value)
+  }
+
+  claim if succeeds and is_fair {
+    result.1.before != result.1.after and @key_number(key) == result.1.key_number
+  }
 
   root = @root_of(version)
   if not @has_room() { fail Full {} }
@@ -140,18 +178,41 @@ internal inline fn Store.put_and_tell(
   if found is some(replaced) {
     entry = @values.add(replaced.key_number(), value)
     rewritten = Version { ..version, root: @trie.rewrite_and_seal(place, entry) }
+    proof if is_fair {
+      one_edit_is_a_step(
+        old self,
+        self,
+        version,
+        rewritten,
+        key,
+        old value,
+        entry.replacing(replaced),
+      )
+    }
+
     return (rewritten, entry.replacing(replaced))
   }
 
   entry = @values.add(@intern(key, hash), value)
   @insert(place, entry)
-  (Version { ..version, root: @trie.seal(), key_count: version.key_count + 1 }, entry.insertion())
+  grown = Version { ..version, root: @trie.seal(), key_count: version.key_count + 1 }
+  proof if is_fair {
+    one_edit_is_a_step(old self, self, version, grown, key, old value, entry.insertion())
+  }
+
+  (grown, entry.insertion())
 }
 
 // Returns where a key belongs in the open trie, and its entry if it's there. That finds most keys
 // without the table of their numbers.
 inline fn Store.locate(edit self, key: K, hash: u32) -> (Place, Entry?) {
-  (place, found) = @trie.locate(hash, () => @keys.number_or_next(key, hash))
+  proved require hash == @hash_of(key)
+  claim if (old self).is_editing() { @is_editing() and @is_located(key, hash, result.0, result.1) }
+  claim if (old self).is_editing() and (old @trie).is_at_rest() { @trie.is_at_rest() }
+
+  (place, found) =
+    @trie.locate(hash, () => @keys.number_or_next(key, hash), proof_only(@number_or_next(key)))
+  proof if (old self).is_editing() { trie.tip_has_only_its_entry(@trie, place, found) }
   (place, if found is some(entry) and @key_of(entry) == key { entry } else { none })
 }
 
@@ -159,21 +220,36 @@ inline fn Store.locate(edit self, key: K, hash: u32) -> (Place, Entry?) {
 fn Store.intern(edit self, key: K, hash: u32) -> u32 {
   proved require hash == @hash_of(key)
 
-  claim if (old self).has_valid_keys() { @key_number(key) == result }
+  claim if (old self).is_editing() and old @keys.size() + 1 < @capacity {
+    @is_editing() and @has_interned(old self, key, hash, result)
+  }
 
   @keys.number_of(key, hash) else {
     @values.add_key()
+    @trie.note_key(hash)
     @keys.add(key, hash)
   }
 }
 
 fn Store.insert(edit self, place: Place, entry: Entry) {
+  claim if (old @trie).is_open()
+      and old @trie.hashes == @keys.hashes
+      and (old @trie).lacks(entry.key_number(), place) {
+    @trie.is_edited(old @trie, entry.key_number(), entry)
+  }
+
   @trie.insert(place, entry, number => trie.path(@keys.hashes, number))
 }
 
 // Returns a version like this one, but without `key`. If the key isn't there, that's this version.
 pub fn Store.remove(edit self, version: Version<K, V>, key: K) -> Version<K, V> fails Full {
-  claim if fails { identical(self, old self) }
+  claim if fails {
+    identical(self, old self) and (@is_nearly_full() or not @is_valid())
+  }
+
+  claim if succeeds and (old self).is_valid() and (old self).owns(version) {
+    @remembers(old self) and @is_edit(version, result, key, none)
+  }
 
   @remove_and_tell(version, key)?.0 else version
 }
@@ -184,20 +260,58 @@ internal fn Store.remove_and_tell(
   version: Version<K, V>,
   key: K,
 ) -> (Version<K, V>, Edit)? fails Full {
-  claim if fails { identical(self, old self) }
+  spec is_fair = (old self).is_valid() and (old self).owns(version)
+  claim if fails {
+    identical(self, old self) and (@is_nearly_full() or not @is_valid())
+  }
+
+  claim if succeeds and is_fair {
+    if result is some((after, change)) {
+      @is_step(old self, version, after, [change])
+        and change.before != absent
+        and change.after == absent
+    } else {
+      @is_step(old self, version, version, [])
+    }
+  }
+
+  claim if succeeds and is_fair {
+    @remembers(old self)
+      and @is_edit(version, if result is some((after, _)) { after } else { version }, key, none)
+  }
 
   if not @has_room() {
     if @has(version, key) { fail Full {} }
+    proof if is_fair { no_edit_is_a_step(self, self, version, key) }
     return none
   }
 
   @trie.open(@root_of(version))
   change = @remove_from_drafts(key)
   root = @trie.seal()
-  (Version { ..version, root, key_count: version.key_count - u32(change is not none) }, try change)
+  proof if is_fair and change is none { no_edit_is_a_step(old self, self, version, key) }
+  removal = try change
+  shrunk = Version { ..version, root, key_count: version.key_count - 1 }
+  proof if is_fair {
+    one_edit_is_a_step(old self, self, version, shrunk, key, none, removal)
+  }
+
+  (shrunk, removal)
 }
 
 inline fn Store.remove_from_drafts(edit self, key: K) -> Edit? {
+  claim if (old self).is_editing() {
+    @is_editing() and result == (old self).drafted_entry(key).map(entry => entry.removal())
+  }
+
+  claim if (old self).is_editing() {
+    if result is some(change) {
+      @trie.is_edited(old @trie, change.key_number, none)
+    } else {
+      @trie.table == old @trie.table
+    }
+  }
+
   (place, found) = @locate(key, @hash_of(key))
   entry = try found
   @trie.remove(place)
@@ -403,6 +517,8 @@ pub fn Store.apply<K: Key + Copy + Owned, V: Copy + Owned>(
 }
 
 internal fn Store.entry_of(self, version: Version<K, V>, key: K) -> Entry? {
+  claim if @is_valid() and @owns(version) { result == @sealed_entry(version, key) }
+
   root = @root_of(version)
   @trie.find(root, try @number_of(key), number => trie.path(@keys.hashes, number))
 }
@@ -441,13 +557,56 @@ fn Store.root_of(self, version: Version<K, V>) -> Node {
 
 // The store's claims are written in terms of these.
 
-// Each key is stored once, with the hash that `hash_of` gives it, and can be found by that.
-spec fn Store.has_valid_keys(self) -> Bool {
-  @keys.is_valid()
-    and every number, key in @keys.by_number { @keys.hashes[number] == @hash_of(key) }
+// True of a new store, and of one that has only been given versions that it owns.
+pub spec fn Store.is_valid(self) -> Bool {
+  @is_consistent() and @batch_start is none and @trie.is_at_rest() and @values.are_sealed()
 }
 
-spec fn Store.key_number(self, key: K) -> u32? { u32.of(try @keys.by_number.find(key)) }
+// True of every version that this store has made.
+pub spec fn Store.owns(self, version: Version<K, V>) -> Bool {
+  version.store_id == @id and @trie.has_root(version.root) and every number in 0..@keys.size() {
+    if @trie.entry_in(version.root, number) is some(entry) {
+      entry.write() < @values.write_count(number)
+    }
+  }
+}
+
+// A key's value in a version, by the sealed nodes alone.
+pub spec fn Store.lookup(self, version: Version<K, V>, key: K) -> V? {
+  @value_in(@sealed_entry(version, key))
+}
+
+// The store is still valid, and each version that it had in `earlier` still holds what it did.
+pub spec fn Store.remembers(self, earlier: Store<K, V>) -> Bool {
+  @is_valid() and every version: Version<K, V> {
+    if earlier.owns(version) {
+      @owns(version) and every key: K {
+        identical(@lookup(version, key), earlier.lookup(version, key))
+      }
+    }
+  }
+}
+
+// `after` holds what `before` does, but that `key` has `value`, or is absent if that's none.
+pub spec fn Store.is_edit(
+  self,
+  before: Version<K, V>,
+  after: Version<K, V>,
+  key: K,
+  value: V?,
+) -> Bool {
+  @owns(after)
+    and after.size()
+      == before.size() + Int(value is not none) - Int(@lookup(before, key) is not none)
+    and every other: K {
+      identical(@lookup(after, other), if other == key { value } else { @lookup(before, other) })
+    }
+}
+
+// Its nodes, values or keys are within 500 of its capacity, which is 2^31 outside tests.
+pub spec fn Store.is_nearly_full(self) -> Bool {
+  max(@trie.word_count(), max(@values.count, @keys.size())) + 500 > @capacity
+}
 
 spec fn Store.sealed_keys(self) -> Int { @batch_start else @keys.size() }
 

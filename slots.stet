@@ -16,6 +16,8 @@ internal const empty_node = Node(0)
 internal type Entry = distinct u64
 
 internal fn Entry.new(key_number: u32, write: u32) -> Entry {
+  claim result.key_number() == key_number and result.write() == write
+
   Entry((u64(key_number) << 32) | write)
 }
 
@@ -25,6 +27,8 @@ internal fn Entry.write(self) -> u32 { u32.wrap(u64(self)) }
 
 // Stands for the write of a key that isn't in a version.
 internal const absent = u32.max_value()
+
+internal spec fn write_of(entry: Entry?) -> u32 { entry?.write() else absent }
 
 // What an edit, a batch or a diff does to one key: which of its writes it has before and after.
 internal data Edit { key_number: u32, before: u32, after: u32 }

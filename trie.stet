@@ -101,7 +101,7 @@ internal spec fn Trie.is_edited(self, earlier: Trie, key: Int, entry: Entry?) ->
 }
 
 internal fn Trie.new() -> Trie {
-  claim result.is_at_rest() and result.hashes == [] and result.has_root(empty_node)
+  claim result.is_at_rest() and result.hashes == []
 
   Trie { nodes: Nodes.new() }
 }
@@ -117,10 +117,21 @@ internal fn Trie.has_room(self, capacity: Size, is_in_batch: Bool) -> Bool {
 }
 
 internal fn path(hashes: [u32], key_number: u32) -> u64 {
+  claim result == key_path(hashes, key_number)
+
   (u64(key_number) << hash_bits) | hashes[key_number]
 }
 
 internal fn digit_at(path: u64, shift: Int) -> Digit { Int((path >> shift) & 31) }
+
+// Tells the proofs of a new key, which no version has yet. This compiles to nothing.
+internal inline fn Trie.note_key(edit self, hash: u32) {
+  claim @hashes == old @hashes + [hash] and @table == old @table + [none]
+  claim if (old self).is_open() { @is_open() }
+
+  (@hashes, @table) = (proof_only(@hashes + [hash]), proof_only(@table + [none]))
+  proof if (old self).is_open() { new_key_changes_nothing(old self, self, hash) }
+}
 
 // There mustn't be any edits that haven't been sealed.
 internal fn Trie.find(self, root: Node, key_number: u32, path_of: fn(u32) -> u64) -> Entry? {
@@ -242,26 +253,32 @@ internal fn Trie.find_in_drafts(self, key_number: u32, path_of: fn(u32) -> u64) 
 // Returns where a key's path ends, and the entry that's there, which may be another key's. Only
 // keys with nearly identical hashes need a number to get there, so that's asked for when it's
 // needed.
-internal inline fn Trie.locate(edit self, hash: u32, key_number: fn() -> u32) -> (Place, Entry?) {
-  spec whole = full_path(key_number(), hash)
-  claim if (old self).is_open() { @is_open() and @ends_at(whole, result.0, result.1) }
-  claim if (old self).is_open() and (old self).is_at_rest() { @is_at_rest() }
+internal inline fn Trie.locate(
+  edit self,
+  hash: u32,
+  key_number: fn() -> u32,
+  number: ProofOnly<u32>,
+) -> (Place, Entry?) {
+  spec whole = full_path(number, hash)
+  spec is_fair = (old self).is_open() and (if key_number() returns given { given == number })
+  claim if is_fair { @is_open() and @ends_at(whole, result.0, result.1) }
+  claim if is_fair and (old self).is_at_rest() { @is_at_rest() }
 
   var at = root_draft, path = u64(hash), shift = 0
   loop {
-    invariant if (old self).is_open() {
+    invariant if is_fair {
       @is_open() and @passes(whole, at) and shift == digit_bits * @drafts[at].route.size
     }
 
-    invariant if (old self).is_open() {
+    invariant if is_fair {
       path == if shift < first_numbered_shift { u64(hash) >> shift } else { whole >> shift }
     }
 
-    invariant if (old self).is_open() and are_clean(old @drafts) { are_clean(@drafts) }
+    invariant if is_fair and are_clean(old @drafts) { are_clean(@drafts) }
 
     place = Place { draft: at, digit: u8(path & 31) }
-    proof if (old self).is_open() {
-      hash_then_number(hash, key_number(), @drafts[at].route.size, path)
+    proof if is_fair {
+      hash_then_number(hash, number, @drafts[at].route.size, path)
       one_step_down(self, whole, place)
     }
 

@@ -31,7 +31,8 @@ fn Trie.locate_entry(
 ) -> (Place, Entry?) {
   path = key_path(entry.key_number())
   @open(root)
-  @locate(u32.wrap(path), () => u32(path >> hash_bits))
+  number = u32(path >> hash_bits)
+  @locate(u32.wrap(path), () => number, proof_only(number))
 }
 
 fn Trie.with_entry(edit self, root: Node, entry: Entry, key_path: fn(u32) -> u64) -> Node {

@@ -34,6 +34,21 @@ spec fn Column.keeps(self, earlier: Column<V>) -> Bool {
 
 spec fn Column.sealed_count(self) -> Int { @writes.size - Int(@is_fresh) }
 
+// How many values a key has had.
+internal spec fn Values.write_count(self, key: Int) -> Int { @columns.get(key)?.writes.size else 0 }
+
+internal spec fn Values.value_at(self, key: Int, write: Int) -> V? {
+  (try @columns.get(key)).writes.get(write)
+}
+
+internal spec fn Values.is_counted(self) -> Bool {
+  @count == @columns.sum(column => column.writes.size)
+}
+
+internal spec fn Values.are_sealed(self) -> Bool {
+  every column in @columns { not column.is_fresh }
+}
+
 internal fn Values.new() -> Values<V> { Values {} }
 
 internal fn Values.get(self, entry: Entry) -> read V {
@@ -46,14 +61,38 @@ internal inline fn Values.prefetch(self, key_number: u32, write: Int) {
 }
 
 // Makes room for the values of the next key number.
-internal fn Values.add_key(edit self) { @columns.push(Column {}) }
+internal fn Values.add_key(edit self) {
+  claim @has_new_key(old self)
+
+  @columns.push(Column {})
+}
+
+internal spec fn Values.has_new_key(self, earlier: Values<V>) -> Bool {
+  identical(self, Values { ..earlier, columns: earlier.columns + [Column<V> {}] })
+}
 
 internal inline fn Values.add(edit self, key_number: u32, take value: V) -> Entry {
+  claim result.key_number() == key_number and result.write() == (old self).write_count(key_number)
+  claim @count == old @count + 1 and (@is_counted() or not (old self).is_counted())
+  claim @has_added(old self, key_number, value)
+
   edit writes = @columns[key_number].writes
   if writes.is_empty() { writes.reserve_exact(1) }  // Many keys are only written once.
   writes.push(value)
   @count += 1
   Entry.new(key_number, u32(writes.size - 1))
+}
+
+// This is `earlier`, with one more value for a key.
+internal spec fn Values.has_added(self, earlier: Values<V>, key: Int, value: V) -> Bool {
+  0 <= key < @columns.size == earlier.columns.size and every other, column in earlier.columns {
+    identical(
+      @columns[other].writes,
+      if other == key { column.writes + [value] } else { column.writes },
+    )
+      and @columns[other].is_fresh == column.is_fresh
+      and @columns[other].edit_at == column.edit_at
+  }
 }
 
 internal fn Values.open_batch(edit self) { @edits.clear() }

@@ -337,3 +337,47 @@ proof fn clean_drafts_are_sealed(trie: Trie, at: Int) {
 
   holds_each_slot(trie.nodes, trie.hashes, trie.table, draft.origin, draft.route)
 }
+
+proof fn new_key_changes_nothing(earlier: Trie, later: Trie, hash: u32) {
+  require earlier.is_open()
+  require identical(later, Trie {
+    ..earlier,
+    hashes: earlier.hashes + [hash],
+    table: earlier.table + [none],
+  })
+
+  claim later.holds_table()
+
+  prove every draft in earlier.drafts {
+    every digit in 0..slot_count {
+      if draft.is_live and draft.link(digit) is none {
+        holds(later.nodes, later.hashes, later.table, draft.node.slot(digit), draft.route + [digit])
+      }
+    }
+  } by {
+    subtrees.subtree_stays(
+      earlier.nodes,
+      earlier.hashes,
+      later.nodes,
+      later.hashes,
+      draft.node.slot(digit),
+      draft.route + [digit],
+    )
+  }
+}
+
+internal proof fn empty_root_has_nothing(trie: Trie) {
+  require trie.is_at_rest()
+  claim trie.has_root(empty_node) and every key: Int { trie.entry_in(empty_node, key) is none }
+}
+
+// A sealed root holds the same entries, whatever nodes and keys are added later.
+internal proof fn root_stays(earlier: Trie, later: Trie, root: Node) {
+  require earlier.has_root(root),
+    later.nodes.keeps(earlier.nodes),
+    earlier.hashes.is_prefix_of(later.hashes)
+  claim later.has_root(root)
+    and every key: Int { later.entry_in(root, key) == earlier.entry_in(root, key) }
+
+  subtrees.subtree_stays(earlier.nodes, earlier.hashes, later.nodes, later.hashes, :child(root), [])
+}
