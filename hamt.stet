@@ -13,7 +13,7 @@ import ./trie { Place, Trie }
 import ./values { Values }
 import ./walk { Walk }
 
-part proofs/store
+part proofs/store, proofs/batches
 
 // How many values ahead of the one in use are being fetched.
 const lookahead = 16
@@ -327,20 +327,21 @@ pub fn Store.batch<K: Key + Copy + Owned, V: Owned, E>(
   version: Version<K, V>,
   change: fn(edit Batch<K, V>) fails E,
 ) -> Version<K, V> fails E {
-  @open_batch(@root_of(version))
+  start: ProofOnly<Store<K, V>> = proof_only(self)
+  @open_batch(version)
 
   // The batch holds the store meanwhile, so nothing else can get a version with fresh nodes.
   stand_in = Store<K, V>.with_id(@hash_of, @id)
   var batch = Batch { store: replace(edit self, stand_in), key_count: version.key_count }
   change(edit batch) catch failure {
     @take_back(batch)
-    @abandon_batch()
+    @abandon_batch(start, version)
     fail failure
   }
 
   key_count = batch.key_count
   @take_back(batch)
-  Version { ..version, root: @seal_batch(), key_count }
+  @seal_batch(start, version, key_count)
 }
 
 // Puts a batch's store in place of its stand-in. A caller can swap two batches that are both open.
@@ -349,16 +350,30 @@ inline fn Store.take_back(edit self, take batch: Batch<K, V>) {
   self = take batch.store
 }
 
-fn Store.open_batch(edit self, root: Node) {
-  @trie.open(root)
+fn Store.open_batch(edit self, version: Version<K, V>) {
+  spec is_fair = (old self).is_valid() and (old self).owns(version)
+  claim if is_fair { @is_batch_of(old self, version) }
+  claim if is_fair {
+    every key: K {
+      identical(@drafted_value(key), (old self).lookup(version, key))
+    }
+  }
+
+  proof if is_fair { writes_are_few(self) }
+  @trie.open(@root_of(version))
   @values.open_batch()
   @batch_start = @keys.size()
 }
 
 // Returns whether the key is new to the batch's version.
 fn Store.put_in_batch(edit self, key: K, take value: V) -> Bool fails Full {
+  spec is_fair = (old self).is_batching()
   claim if fails { identical(self, old self) }
+  claim if succeeds and is_fair {
+    @has_drafted(old self, key, value) and result == ((old self).drafted_value(key) is none)
+  }
 
+  proof if is_fair { writes_are_few(self) }
   if not @has_room() {
     entry = @entry_in_batch(key) else fail Full {}
     if not @values.is_fresh(entry.key_number()) { fail Full {} }
@@ -370,6 +385,10 @@ fn Store.put_in_batch(edit self, key: K, take value: V) -> Bool fails Full {
     added = @values.add_fresh(@intern(key, hash), value)
     @insert(place, added)
     @values.note(added.insertion())
+    proof if is_fair {
+      one_batch_edit(old self, self, key, old value, added.key_number())
+    }
+
     return true
   }
 
@@ -381,13 +400,22 @@ fn Store.put_in_batch(edit self, key: K, take value: V) -> Bool fails Full {
     @values.note(entry.replacing(replaced))
   }
 
+  proof if is_fair {
+    one_batch_edit(old self, self, key, old value, replaced.key_number())
+  }
+
   false
 }
 
 // Returns whether the key was there.
 fn Store.remove_in_batch(edit self, key: K) -> Bool fails Full {
+  spec is_fair = (old self).is_batching()
   claim if fails { identical(self, old self) }
+  claim if succeeds and is_fair {
+    @has_drafted(old self, key, none) and result == ((old self).drafted_value(key) is not none)
+  }
 
+  proof if is_fair { writes_are_few(self) }
   if not @has_room() {
     if @entry_in_batch(key) is none { return false }
     fail Full {}
@@ -396,46 +424,95 @@ fn Store.remove_in_batch(edit self, key: K) -> Bool fails Full {
   change = @remove_from_drafts(key) else return false
   @values.drop_fresh(change.key_number)
   @values.note(change)
+  proof if is_fair { one_batch_edit(old self, self, key, none, change.key_number) }
   true
 }
 
 fn Store.entry_in_batch(self, key: K) -> Entry? {
+  claim if @is_editing() { result == @drafted_entry(key) }
+
   @trie.find_in_drafts(try @number_of(key), number => trie.path(@keys.hashes, number))
 }
 
-fn Store.seal_batch(edit self) -> Node {
+// `start` is the store as it was when the batch was opened on `base`.
+fn Store.seal_batch(
+  edit self,
+  start: ProofOnly<Store<K, V>>,
+  base: Version<K, V>,
+  key_count: u32,
+) -> Version<K, V> {
+  spec is_fair = (old self).is_batch_of(start, base)
+  claim result.size() == key_count
+  claim if is_fair {
+    @is_step(start, base, result, @batch_edits()) and @remembers(start)
+  }
+
+  claim if is_fair {
+    every key: K {
+      identical(@lookup(result, key), (old self).drafted_value(key))
+    }
+  }
+
   @batch_start = none
   @values.seal_batch()
-  @trie.seal()
+  sealed = Version { ..base, root: @trie.seal(), key_count }
+  proof if is_fair { batch_is_a_step(start, old self, self, base, sealed) }
+  sealed
 }
 
-fn Store.abandon_batch(edit self) {
+fn Store.abandon_batch(edit self, start: ProofOnly<Store<K, V>>, base: Version<K, V>) {
+  spec is_fair = (old self).is_batch_of(start, base)
+  claim if is_fair { @remembers(start) and @has_only_what_was_in(start) }
+
   key_count = @batch_start.take() else panic("a batch is open")
   @trie.abandon()
   @values.abandon_batch()
+  spec dropped = @values
   @values.truncate(key_count)
   @keys.truncate(key_count)
+  @trie.forget_keys(key_count)
+  prove if is_fair {
+    dropped.columns[key_count..].sum(column => column.writes.size) == 0
+  }
+
+  prove if is_fair { @is_valid() and @keeps(start) }
+  proof if is_fair { versions_stay(start, self) }
 }
 
 // A version that's still being edited.
 pub unique type Batch<K: Key + Copy + Owned, V: Owned> { store: Store<K, V>, key_count: u32 }
+  claim every method {
+    if (old self).is_valid() { @continues(old self) }
+  }
 
 pub fn Batch.size(self) -> Size { @key_count }
 
 pub fn Batch.get(self, key: K) -> read V? {
   from self
 
+  claim if @is_valid() { identical(result, @lookup(key)) }
+
   @store.value_of(try @store.entry_in_batch(key))
 }
 
-pub fn Batch.has(self, key: K) -> Bool { @store.entry_in_batch(key) is not none }
+pub fn Batch.has(self, key: K) -> Bool {
+  claim if @is_valid() { result == (@lookup(key) is not none) }
+
+  @store.entry_in_batch(key) is not none
+}
 
 pub fn Batch.put(edit self, key: K, take value: V) fails Full {
+  claim if fails { identical(self, old self) }
+  claim if succeeds and (old self).is_valid() { @is_edit(old self, key, value) }
+
   is_new = @store.put_in_batch(key, value)
   @key_count += u32(is_new)
 }
 
 pub fn Batch.remove(edit self, key: K) fails Full {
+  claim if fails { identical(self, old self) }
+  claim if succeeds and (old self).is_valid() { @is_edit(old self, key, none) }
+
   if @store.remove_in_batch(key) { @key_count -= 1 }
 }
 
@@ -506,8 +583,24 @@ pub fn Store.apply<K: Key + Copy + Owned, V: Copy + Owned>(
   version: Version<K, V>,
   changes: [Change<K, V>],
 ) -> Version<K, V> fails Full {
+  spec is_fair = (old self).is_valid() and (old self).owns(version)
+  claim if is_fair { @remembers(old self) }
+  claim if is_fair and fails { @has_only_what_was_in(old self) }
+  claim if is_fair and succeeds {
+    @owns(result) and every key: K {
+      identical(@lookup(result, key), after_changes(changes, key, (old self).lookup(version, key)))
+    }
+  }
+
   @batch(version, (edit batch) => {
-    for change in changes {
+    spec opened = batch
+    for done, change in changes {
+      invariant if opened.is_valid() {
+        batch.continues(opened) and every key: K {
+          identical(batch.lookup(key), after_changes(changes[..done], key, opened.lookup(key)))
+        }
+      }
+
       match change {
         :added(key, value) | :changed(key, _, value) => batch.put(key, value)
         :removed(key, _) => batch.remove(key)
@@ -601,6 +694,44 @@ pub spec fn Store.is_edit(
     and every other: K {
       identical(@lookup(after, other), if other == key { value } else { @lookup(before, other) })
     }
+}
+
+// The store has no node, key or value that `earlier` didn't, and has lost none.
+pub spec fn Store.has_only_what_was_in(self, earlier: Store<K, V>) -> Bool {
+  @keeps(earlier)
+    and identical(@trie.nodes, earlier.trie.nodes)
+    and @keys.size() == earlier.keys.size()
+    and every number: Int { @write_count(number) == earlier.write_count(number) }
+}
+
+// True of the batch that a valid store opens on a version that it owns.
+pub spec fn Batch.is_valid(self) -> Bool { @store.is_batching() }
+
+pub spec fn Batch.lookup(self, key: K) -> V? { @store.drafted_value(key) }
+
+// This is still the batch that `earlier` was, and has changed nothing that's sealed.
+pub spec fn Batch.continues(self, earlier: Batch<K, V>) -> Bool { @store.continues(earlier.store) }
+
+// This holds what `earlier` did, but that `key` has `value`, or is absent if that's none.
+pub spec fn Batch.is_edit(self, earlier: Batch<K, V>, key: K, value: V?) -> Bool {
+  @size() == earlier.size() + Int(value is not none) - Int(earlier.lookup(key) is not none)
+    and every other: K {
+      identical(@lookup(other), if other == key { value } else { earlier.lookup(other) })
+    }
+}
+
+// What a key has after some changes, if it had `value` before them.
+pub spec fn after_changes<K: Key + Copy + Owned, V: Owned>(
+  changes: [Change<K, V>],
+  key: K,
+  value: V?,
+) -> V? {
+  last = changes.last() else return value
+  match last {
+    :added(changed, after) | :changed(changed, _, after) if changed == key => after
+    :removed(removed, _) if removed == key => none
+    else => after_changes(changes[..changes.size - 1], key, value)
+  }
 }
 
 // Its nodes, values or keys are within 500 of its capacity, which is 2^31 outside tests.

@@ -133,6 +133,14 @@ internal inline fn Trie.note_key(edit self, hash: u32) {
   proof if (old self).is_open() { new_key_changes_nothing(old self, self, hash) }
 }
 
+// The same, for the keys of a batch that has been abandoned.
+internal inline fn Trie.forget_keys(edit self, count: Size) {
+  claim if count <= old @hashes.size { @hashes == (old @hashes)[..count] }
+  claim if (old self).is_at_rest() and @drafts.size == 0 { @is_at_rest() }
+
+  @hashes = proof_only(@hashes[..min(count, @hashes.size)])
+}
+
 // There mustn't be any edits that haven't been sealed.
 internal fn Trie.find(self, root: Node, key_number: u32, path_of: fn(u32) -> u64) -> Entry? {
   claim if @is_at_rest()

@@ -32,6 +32,12 @@ spec fn Column.keeps(self, earlier: Column<V>) -> Bool {
     and every at in 0..earlier.sealed_count() { identical(@writes[at], earlier.writes[at]) }
 }
 
+spec fn Column.is_sealed_part_of(self, earlier: Column<V>) -> Bool {
+  not @is_fresh
+    and @edit_at == earlier.edit_at
+    and identical(@writes, earlier.writes[..max(earlier.sealed_count(), 0)])
+}
+
 spec fn Column.sealed_count(self) -> Int { @writes.size - Int(@is_fresh) }
 
 // How many values a key has had.
@@ -43,6 +49,26 @@ internal spec fn Values.value_at(self, key: Int, write: Int) -> V? {
 
 internal spec fn Values.is_counted(self) -> Bool {
   @count == @columns.sum(column => column.writes.size)
+}
+
+internal spec fn Values.sealed_count(self, key: Int) -> Int {
+  @columns.get(key)?.sealed_count() else 0
+}
+
+// What the latest batch did to a key, if it touched it.
+internal spec fn Values.edit_of(self, key: Int) -> Edit? {
+  change = try @edits.get((try @columns.get(key)).edit_at)
+  if change.key_number == key { change } else { none }
+}
+
+// `edits` has each key at most once, and has every key with a fresh value.
+internal spec fn Values.are_noted(self) -> Bool {
+  (every at, change in @edits {
+    @columns.get(change.key_number) is some(column) and column.edit_at == at
+  })
+    and every key, column in @columns {
+      not column.is_fresh or (column.writes.size > 0 and @edit_of(key) is not none)
+    }
 }
 
 internal spec fn Values.are_sealed(self) -> Bool {
@@ -114,6 +140,16 @@ internal fn Values.overwrite_fresh(edit self, key_number: u32, take value: V) {
 }
 
 internal inline fn Values.drop_fresh(edit self, key_number: u32) {
+  claim @count <= old @count
+    and (@is_counted() or not (old self).is_counted() or (old self).sealed_count(key_number) < 0)
+  claim @columns.size == old @columns.size and every key, column in old @columns {
+    if key == key_number {
+      @columns[key].is_sealed_part_of(column)
+    } else {
+      identical(@columns[key], column)
+    }
+  }
+
   edit column = @columns[key_number]
   if not column.is_fresh { return }
 
@@ -133,12 +169,46 @@ internal inline fn Values.note(edit self, change: Edit) {
   }
 }
 
+internal spec fn Values.has_writes_of(self, earlier: Values<V>) -> Bool {
+  @columns.size == earlier.columns.size
+    and (@is_counted() or not earlier.is_counted())
+    and every key, column in earlier.columns { identical(@columns[key].writes, column.writes) }
+}
+
 internal fn Values.seal_batch(edit self) {
-  for change in @edits { @columns[change.key_number].is_fresh = false }
+  claim @has_writes_of(old self) and (@are_sealed() or not (old self).are_noted())
+
+  for done, change in @edits {
+    invariant @has_writes_of(old self)
+    invariant every key, column in @columns { not column.is_fresh or (old @columns)[key].is_fresh }
+    invariant every at in 0..done {
+      not (@columns.get(@edits[at].key_number)?.is_fresh else false)
+    }
+
+    @columns[change.key_number].is_fresh = false
+  }
 }
 
 internal fn Values.abandon_batch(edit self) {
-  while @edits.pop() is some(change) { @drop_fresh(change.key_number) }
+  spec is_fair = (old self).are_noted() and (old self).is_counted()
+  claim @columns.size == old @columns.size and @count <= old @count
+  claim if is_fair {
+    @is_counted() and every key, column in old @columns { @columns[key].is_sealed_part_of(column) }
+  }
+
+  while @edits.pop() is some(change) {
+    invariant @columns.size == old @columns.size
+      and @count <= old @count
+      and @keeps(old self, @columns.size)
+    invariant if is_fair { @are_noted() and @is_counted() }
+    invariant if is_fair {
+      every key, column in old @columns {
+        identical(@columns[key], column) or @columns[key].is_sealed_part_of(column)
+      }
+    }
+
+    @drop_fresh(change.key_number)
+  }
 }
 
 // Forgets all but the first `key_count` keys.
