@@ -382,7 +382,12 @@ fn Store.put_in_batch(edit self, key: K, take value: V) -> Bool fails Full {
   hash = @hash_of(key)
   (place, found) = @locate(key, hash)
   replaced = found else {
-    added = @values.add_fresh(@intern(key, hash), value)
+    number = @intern(key, hash)
+    prove if is_fair {
+      @values.are_noted() and @trie.lacks(number, place) and not @values.is_fresh(number)
+    }
+
+    added = @values.add_fresh(number, value)
     @insert(place, added)
     @values.note(added.insertion())
     proof if is_fair {

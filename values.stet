@@ -61,14 +61,18 @@ internal spec fn Values.edit_of(self, key: Int) -> Edit? {
   if change.key_number == key { change } else { none }
 }
 
-// `edits` has each key at most once, and has every key with a fresh value.
-internal spec fn Values.are_noted(self) -> Bool {
-  (every at, change in @edits {
+// `edits` has each key at most once, and each of those keys knows its place there.
+internal spec fn Values.are_edits_apart(self) -> Bool {
+  every at, change in @edits {
     @columns.get(change.key_number) is some(column) and column.edit_at == at
-  })
-    and every key, column in @columns {
-      not column.is_fresh or (column.writes.size > 0 and @edit_of(key) is not none)
-    }
+  }
+}
+
+// Besides, it has every key with a fresh value.
+internal spec fn Values.are_noted(self) -> Bool {
+  @are_edits_apart() and every key, column in @columns {
+    not column.is_fresh or (column.writes.size > 0 and @edit_of(key) is not none)
+  }
 }
 
 internal spec fn Values.are_sealed(self) -> Bool {
@@ -123,8 +127,36 @@ internal spec fn Values.has_added(self, earlier: Values<V>, key: Int, value: V) 
 
 internal fn Values.open_batch(edit self) { @edits.clear() }
 
+// Every other key's values and edit are as they were in `earlier`.
+internal spec fn Values.has_only_changed(self, earlier: Values<V>, key: Int) -> Bool {
+  0 <= key < @columns.size == earlier.columns.size and every other in 0..@columns.size {
+    other == key
+      or (identical(@columns[other], earlier.columns[other])
+        and @edit_of(other) == earlier.edit_of(other))
+  }
+}
+
+// The key's last write is now this fresh one, and its edit is as it was in `earlier`.
+internal spec fn Values.has_fresh(
+  self,
+  earlier: Values<V>,
+  key: Int,
+  write: Int,
+  value: V,
+) -> Bool {
+  @sealed_count(key) == write
+    and @write_count(key) == write + 1
+    and identical(@value_at(key, write), some(value))
+    and @columns.get(key)?.edit_at == earlier.columns.get(key)?.edit_at
+}
+
 // Like `add`, for a value that the open batch can still overwrite or drop.
 internal inline fn Values.add_fresh(edit self, key_number: u32, take value: V) -> Entry {
+  claim result.key_number() == key_number and result.write() == (old self).write_count(key_number)
+  claim @count == old @count + 1 and (@is_counted() or not (old self).is_counted())
+  claim @has_only_changed(old self, key_number)
+    and @has_fresh(old self, key_number, result.write(), value)
+
   entry = @add(key_number, value)
   @columns[key_number].is_fresh = true
   entry
@@ -134,6 +166,10 @@ internal fn Values.is_fresh(self, key_number: u32) -> Bool { @columns[key_number
 
 internal fn Values.overwrite_fresh(edit self, key_number: u32, take value: V) {
   require key_number < @columns.size and @is_fresh(key_number)
+
+  claim @is_counted() or not (old self).is_counted()
+  claim @has_only_changed(old self, key_number)
+    and @has_fresh(old self, key_number, (old self).sealed_count(key_number), value)
 
   edit writes = @columns[key_number].writes
   writes[writes.size - 1] = value
@@ -160,6 +196,14 @@ internal inline fn Values.drop_fresh(edit self, key_number: u32) {
 
 // Adds to what the open batch has done.
 internal inline fn Values.note(edit self, change: Edit) {
+  spec key = change.key_number
+  claim @has_only_changed(old self, key)
+    and @has_writes_of(old self)
+    and @is_fresh(key) == (old self).is_fresh(key)
+  claim @edit_of(key)
+    == Edit { ..change, before: (old self).edit_of(key)?.before else change.before }
+  claim if (old self).are_edits_apart() { @are_edits_apart() }
+
   at = @columns[change.key_number].edit_at
   if at < @edits.size and @edits[at].key_number == change.key_number {
     @edits[at].after = change.after

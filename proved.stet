@@ -1,0 +1,146 @@
+// The spec's rules for a store, as tests that are proved to pass for every list of steps. They use
+// only the public calls and plain Maps, so they can be read without any of the package's proofs.
+//
+// `batch` can only be proved for a given closure. The one here can make any edits, carry on after
+// one that's refused, and then fail.
+
+import ./hamt { Batch, Full, Store, Version }
+
+// With no value, it removes the key.
+pub data Action { key: Text, value: Int? }
+
+// A step edits any earlier version, which is given by its place among them.
+pub type Step = single(Size, Action) | batch(Size, List<Action>) | failed_batch(Size, List<Action>)
+
+pub data GaveUp {}
+
+data Snapshot { version: Version<Text, Int>, table: Map<Text, Int> }
+
+// Every version holds what a copied table would, whatever is done later and whatever the hash is.
+pub fn versions_hold_their_tables(
+  take hash_of: fn(Text) -> u32,
+  steps: [Step],
+  asked: Size,
+  key: Text,
+) -> Bool {
+  claim result
+
+  var store = Store<Text, Int>.with_id(hash_of, 0)
+  Snapshot { version, table } = try_steps(edit store, steps).get(asked) else return true
+  store.get(version, key) == table.get(key)
+    and store.has(version, key) == table.has(key)
+    and version.size() == table.size
+}
+
+// Returns each version that the steps make, beside its table.
+fn try_steps(edit store: Store<Text, Int>, steps: [Step]) -> List<Snapshot> {
+  proved require store.is_valid()
+  claim store.is_valid() and every snapshot in result { holds(store, snapshot) }
+
+  var snapshots: List<Snapshot> = [Snapshot { version: store.empty(), table: Map() }]
+  for step in steps {
+    invariant store.is_valid() and every snapshot in snapshots { holds(store, snapshot) }
+
+    made = match step {
+      :single(from, action) => try_action(edit store, snapshots.get(from) else continue, action)
+      :batch(from, actions) =>
+        try_batch(edit store, snapshots.get(from) else continue, actions, false)
+      :failed_batch(from, actions) =>
+        try_batch(edit store, snapshots.get(from) else continue, actions, true)
+    }
+
+    if made is some(snapshot) { snapshots.push(snapshot) }
+  }
+
+  snapshots
+}
+
+fn try_action(edit store: Store<Text, Int>, base: Snapshot, action: Action) -> Snapshot? {
+  proved require store.is_valid() and holds(store, base)
+  claim store.remembers(old store)
+  claim if result is some(made) { holds(store, made) } else { store.is_nearly_full() }
+
+  var table = base.table
+  version = {
+    if action.value is some(value) {
+      store.put(base.version, action.key, value)
+    } else {
+      store.remove(base.version, action.key)
+    }
+  } catch Full {} {
+    return none
+  }
+
+  act_on_table(edit table, action)
+  Snapshot { version, table }
+}
+
+// A batch fails just when its closure does, and then leaves nothing behind.
+fn try_batch(
+  edit store: Store<Text, Int>,
+  base: Snapshot,
+  actions: [Action],
+  gives_up: Bool,
+) -> Snapshot? {
+  proved require store.is_valid() and holds(store, base)
+  claim store.remembers(old store) and (result is none) == gives_up
+  claim if result is some(made) {
+    holds(store, made)
+  } else {
+    store.has_only_what_was_in(old store)
+  }
+
+  var table = base.table
+  version = store.batch(base.version, (edit batch) => {
+    act(edit batch, edit table, actions)
+    if gives_up { fail GaveUp {} }
+  }) catch GaveUp {} {
+    return none
+  }
+
+  Snapshot { version, table }
+}
+
+// Makes each edit in both, unless the batch refuses it.
+internal fn act(edit batch: Batch<Text, Int>, edit table: Map<Text, Int>, actions: [Action]) {
+  spec is_fair = (old batch).is_valid()
+  claim if is_fair { batch.continues(old batch) }
+  claim if is_fair and batch_holds(old batch, old table) { batch_holds(batch, table) }
+
+  for action in actions {
+    invariant if is_fair { batch.continues(old batch) }
+    invariant if is_fair and batch_holds(old batch, old table) { batch_holds(batch, table) }
+
+    {
+      if action.value is some(value) {
+        batch.put(action.key, value)
+      } else {
+        batch.remove(action.key)
+      }
+    } catch Full {} {
+      continue
+    }
+
+    act_on_table(edit table, action)
+  }
+}
+
+fn act_on_table(edit table: Map<Text, Int>, action: Action) {
+  if action.value is some(value) {
+    table[action.key] = value
+  } else {
+    _ = table.swap_remove(action.key)
+  }
+}
+
+spec fn holds(store: Store<Text, Int>, snapshot: Snapshot) -> Bool {
+  store.owns(snapshot.version)
+    and snapshot.version.size() == snapshot.table.size
+    and every key: Text {
+      store.lookup(snapshot.version, key) == snapshot.table.get(key)
+    }
+}
+
+internal spec fn batch_holds(batch: Batch<Text, Int>, table: Map<Text, Int>) -> Bool {
+  batch.size() == table.size and every key: Text { batch.lookup(key) == table.get(key) }
+}
