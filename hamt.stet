@@ -45,6 +45,17 @@ pub type Version<K, V> { store_id: u32, root: Node, key_count: u32 }
 // The number of keys in this version.
 pub fn Version.size(self) -> Size { @key_count }
 
+// This version is `earlier`, with `count` more patches to its root.
+internal spec fn Version.is_patched(self, earlier: Version<K, V>, count: Int) -> Bool {
+  @store_id == earlier.store_id
+    and @key_count == earlier.key_count
+    and u32(@root) == u32(earlier.root) + count
+}
+
+internal spec fn Version.is_like(self, other: Version<K, V>) -> Bool {
+  @store_id == other.store_id and @key_count == other.key_count
+}
+
 // Whether this version's root is `earlier`'s with one more patch.
 internal fn Version.is_next_after(self, earlier: Version<K, V>) -> Bool {
   u32(@root) == u64(u32(earlier.root)) + 1

@@ -17,7 +17,33 @@ data PackedEdit { key: u32, write: u32 }
 const top_bit: u32 = 1 << 31
 const mark_bit: u64 = 1 << 63
 
+// Whether an edit is one that a history could have made.
+internal spec fn can_pack(change: Edit) -> Bool {
+  change.key_number < top_bit
+    and if change.after == absent {
+      change.before < top_bit
+    } else {
+      change.after < top_bit and (change.before == absent or change.before + 1 == change.after)
+    }
+}
+
+internal spec fn real_edits(edits: [Edit]) -> [Edit] {
+  edits.filter(change => change.before != change.after)
+}
+
+spec fn PackedEdit.stands_for(self, change: Edit) -> Bool {
+  can_pack(change)
+    and if change.after == absent {
+      @key == change.key_number and @write == change.before + top_bit
+    } else {
+      @key == change.key_number + (if change.before == absent { top_bit } else { 0 })
+        and @write == change.after
+    }
+}
+
 fn pack(change: Edit) -> PackedEdit {
+  claim if can_pack(change) { result.stands_for(change) }
+
   if change.after == absent {
     return PackedEdit { key: change.key_number, write: change.before + top_bit }
   }
@@ -29,6 +55,10 @@ fn pack(change: Edit) -> PackedEdit {
 }
 
 inline fn PackedEdit.unpack(self) -> Edit {
+  claim every change: Edit {
+    if @stands_for(change) { result == change }
+  }
+
   if @write >= top_bit { return Entry.new(@key, @write - top_bit).removal() }
   if @key >= top_bit { return Entry.new(@key - top_bit, @write).insertion() }
   Edit { key_number: @key, before: @write - 1, after: @write }
@@ -40,43 +70,128 @@ internal type Timeline<K, V> {
   marks: List<Mark<K, V>>,
   edits: List<PackedEdit> = [],
   internal readonly newest: Version<K, V>,
+  internal readonly versions: ProofOnly<List<Version<K, V>>>,  // Each step's, as it was given.
+  internal readonly changes: ProofOnly<List<List<Edit>>>,
 } where steps.size > 0
 
+// What's stored for each step stands for its version and its changes.
+internal spec fn Timeline.is_valid(self) -> Bool {
+  @versions.size == @changes.size == @steps.size
+    and @newest == @versions[@steps.size - 1]
+    and @marks.last() is some(last)
+    and last.edits_end == @edits.size
+    and every step in 0..@steps.size { @stores(step) }
+}
+
+spec fn Timeline.stores(self, step: Int) -> Bool {
+  word = @steps.get(step) else return false
+  version = @versions.get(step) else return false
+  changes = @changes.get(step) else return false
+  if word < mark_bit {
+    entry = Entry(word)
+    return @versions.get(step - 1) is some(earlier)
+      and version.is_patched(earlier, 1)
+      and changes is [change]
+      and change.key_number == entry.key_number()
+      and change.before + 1 == change.after == entry.write()
+  }
+
+  mark = @marks.get(word - mark_bit) else return false
+  start = @marks.get(word - mark_bit - 1)?.edits_end else 0
+  mark.version == version and mark.edits_end == start + changes.size and @has_edits(start, changes)
+}
+
+internal spec fn Timeline.has_edits(self, start: Int, changes: [Edit]) -> Bool {
+  every at, change in changes {
+    @edits.get(start + at) is some(packed) and packed.stands_for(change)
+  }
+}
+
+// This is `earlier` with one more step.
+internal spec fn Timeline.has_added(
+  self,
+  earlier: Timeline<K, V>,
+  version: Version<K, V>,
+  changes: [Edit],
+) -> Bool {
+  @is_valid()
+    and @versions == earlier.versions + [version]
+    and @changes == earlier.changes + [changes]
+}
+
 internal fn Timeline.new(first: Version<K, V>) -> Timeline<K, V> {
-  Timeline { steps: [mark_bit], marks: [Mark { version: first, edits_end: 0 }], newest: first }
+  claim result.is_valid() and result.versions == [first]
+
+  Timeline {
+    steps: [mark_bit],
+    marks: [Mark { version: first, edits_end: 0 }],
+    newest: first,
+    versions: proof_only([first]),
+    changes: proof_only([[]]),
+  }
 }
 
 internal fn Timeline.last_step(self) -> Size { @steps.size - 1 }
 
 // Adds a step that made one edit.
 internal inline fn Timeline.add_one(edit self, version: Version<K, V>, change: Edit) {
+  claim if (old self).is_valid()
+      and can_pack(change)
+      and (change.before == absent or change.after == absent or version.is_like(old @newest)) {
+    @has_added(old self, version, [change])
+  }
+
   if change.before == absent or change.after == absent or not version.is_next_after(@newest) {
     return @add(version, [change])
   }
 
   @steps.push(u64(Entry.new(change.key_number, change.after)))
   @newest = version
+  (@versions, @changes) = (proof_only(@versions + [version]), proof_only(@changes + [[change]]))
 }
 
 internal fn Timeline.add(edit self, version: Version<K, V>, edits: [Edit]) {
-  for change in edits {
+  spec is_fair = (old self).is_valid()
+    and every change in edits { change.before == change.after or can_pack(change) }
+  claim if is_fair { @has_added(old self, version, real_edits(edits)) }
+
+  for done, change in edits {
+    invariant (old @edits).is_prefix_of(@edits)
+      and @edits.size == old @edits.size + real_edits(edits[..done]).size
+    invariant if is_fair { @has_edits(old @edits.size, real_edits(edits[..done])) }
+
     if change.before != change.after { @edits.push(pack(change)) }
   }
 
   @steps.push(mark_bit + u64(@marks.size))
   @marks.push(Mark { version, edits_end: u32(@edits.size) })
   @newest = version
+  (@versions, @changes) =
+    (proof_only(@versions + [version]), proof_only(@changes + [real_edits(edits)]))
 }
 
 // A log holds at most 63 patches, so a mark is never far back.
 internal fn Timeline.version(self, step: Int) -> Version<K, V> {
+  claim if @is_valid() { @versions.get(step) == result }
+
   var marked = step
-  while @steps[marked] < mark_bit { marked -= 1 }
+  while @steps[marked] < mark_bit {
+    invariant if @is_valid() and 0 <= marked <= step < @steps.size {
+      @versions[step].is_patched(@versions[marked], step - marked)
+    }
+
+    marked -= 1
+  }
+
   @marks[Int(@steps[marked] - mark_bit)].version.after_patches(step - marked)
 }
 
 // Returns a step's edit, if there's such a step and it isn't stored in full.
 internal inline fn Timeline.lone_edit(self, step: Int) -> Edit? {
+  claim if @is_valid() and result is some(change) {
+    @changes.get(step) is some(changes) and changes == [change]
+  }
+
   word = try @steps.get(step)
   if word >= mark_bit { return none }
 
@@ -86,6 +201,12 @@ internal inline fn Timeline.lone_edit(self, step: Int) -> Edit? {
 
 // Returns where the edits of a step that's stored in full begin and end, for `edit_at`.
 internal inline fn Timeline.edit_range(self, step: Int) -> (Int, Int) {
+  claim if @is_valid() {
+    @changes.get(step) is some(changes)
+      and result.1 == result.0 + changes.size
+      and @has_edits(result.0, changes)
+  }
+
   mark = Int(@steps[step] - mark_bit)
   (@marks[mark - 1].edits_end, @marks[mark].edits_end)
 }

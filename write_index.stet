@@ -14,10 +14,68 @@ type KeySteps { writes: List<u32> = [], removals: List<u32> = [] }
 
 internal type WriteIndex { by_key: List<KeySteps> = [] }
 
-internal fn WriteIndex.new() -> WriteIndex { WriteIndex {} }
+spec fn WriteIndex.steps_of(self, key: Int) -> KeySteps { @by_key.get(key) else KeySteps {} }
+
+internal spec fn WriteIndex.write_count(self, key: Int) -> Int { @steps_of(key).writes.size }
+
+// The key's lists are sorted, as the search needs, and have nothing after `last_step`.
+internal spec fn WriteIndex.is_sorted_up_to(self, key: Int, last_step: Int) -> Bool {
+  KeySteps { writes, removals } = @steps_of(key)
+  writes.is_sorted()
+    and removals.is_sorted()
+    and (every step in writes { step <= last_step })
+    and every step in removals { step <= last_step }
+}
+
+// The key's last write up to `step`, unless it has been removed since.
+internal spec fn WriteIndex.live_write(self, key: Int, step: Int) -> Write? {
+  KeySteps { writes, removals } = @steps_of(key)
+  number = writes.count(at => at <= step) - 1
+  written = try writes.get(number)
+  if any removal in removals { written < removal <= step } { return none }
+  Write { number: try u32.of(number), step: written }
+}
+
+// This is `earlier`, with what `step` did to one key.
+internal spec fn WriteIndex.has_added(self, earlier: WriteIndex, step: u32, change: Edit) -> Bool {
+  key = change.key_number
+  made: Write? = if change.after == absent { none } else { Write { number: change.after, step } }
+  @is_sorted_up_to(key, step)
+    and @write_count(key) == earlier.write_count(key) + Int(made is not none)
+    and every asked: u32 {
+      @live_write(key, asked) == if asked < step { earlier.live_write(key, asked) } else { made }
+    }
+}
+
+internal spec fn WriteIndex.has_same_steps(self, earlier: WriteIndex, key: Int) -> Bool {
+  @steps_of(key) == earlier.steps_of(key)
+}
+
+// Once the last step is past, a key's write stays as it is.
+internal proof fn last_write_lasts(index: WriteIndex, key: Int, last_step: Int, step: Int) {
+  require index.is_sorted_up_to(key, last_step), last_step <= step
+  claim index.live_write(key, step) == index.live_write(key, last_step)
+}
+
+internal fn WriteIndex.new() -> WriteIndex {
+  claim every key: u32 {
+    result.is_sorted_up_to(key, 0)
+      and result.write_count(key) == 0
+      and result.live_write(key, 0) is none
+  }
+
+  WriteIndex {}
+}
 
 // Edits have to be added in the order of their steps.
 internal inline fn WriteIndex.add(edit self, step: u32, change: Edit) {
+  spec key = change.key_number
+  claim every other: u32 { other == key or @has_same_steps(old self, other) }
+  claim if (old self).is_sorted_up_to(key, step - 1)
+      and (change.after == absent or change.after == (old self).write_count(key)) {
+    @has_added(old self, step, change)
+  }
+
   if change.key_number >= @by_key.size { @by_key.grow_to(change.key_number + 1, KeySteps {}) }
 
   edit steps = @by_key[change.key_number]
@@ -36,6 +94,8 @@ internal inline fn WriteIndex.write_at(
   last_step: u32,
   announce: fn(Int),
 ) -> Write? {
+  claim if @is_sorted_up_to(key_number, last_step) { result == @live_write(key_number, step) }
+
   steps = try @by_key.get(key_number)
   count = count_up_to(steps.writes, step, last_step, announce)
   if count == 0 { return none }
@@ -43,6 +103,7 @@ internal inline fn WriteIndex.write_at(
   write = Write { number: u32(count - 1), step: steps.writes[count - 1] }
   if steps.removals.is_empty() { return write }
 
+  proof if steps.removals.is_sorted() { count_splits(steps.removals, write.step) }
   removal = steps.removals.get(count_up_to(steps.removals, write.step, last_step, _ => {}))
   if removal is some(at) and at <= step { none } else { write }
 }
@@ -71,4 +132,11 @@ fn count_up_to(steps: [u32], step: u32, last_step: u32, announce: fn(Int)) -> In
   }
 
   steps.partition_point(at => at <= step)
+}
+
+proof fn count_splits(steps: [u32], step: u32) {
+  require steps.is_sorted()
+  claim every index, at in steps {
+    (at <= step) == (index < steps.count(other => other <= step))
+  }
 }
