@@ -78,7 +78,7 @@ Full is Shown {
 // Using a version with a store that has another id panics. The id is drawn at random unless you
 // give one, so this needs the grant `may use Random`.
 pub fn Store.new(take hash_of: fn(K) -> u32, id: u32? = none) -> Store<K, V> uses Random {
-  claim result.is_valid() and result.keys.size() == 0
+  claim result.is_valid() and result.is_new()
 
   Store.with_id(hash_of, id else u32(Random.below(1 << 32)))
 }
@@ -86,7 +86,7 @@ pub fn Store.new(take hash_of: fn(K) -> u32, id: u32? = none) -> Store<K, V> use
 // The same, with no need for that grant. Give each store its own id, since two that share one take
 // each other's versions, and can then give wrong answers.
 pub fn Store.with_id(take hash_of: fn(K) -> u32, id: u32) -> Store<K, V> {
-  claim result.is_valid() and result.keys.size() == 0
+  claim result.is_valid() and result.is_new()
 
   Store { id, hash_of, trie: Trie.new(), keys: Keys.new(), values: Values.new() }
 }
@@ -177,7 +177,9 @@ internal inline fn Store.put_and_tell(
   }
 
   claim if succeeds and is_fair {
-    result.1.before != result.1.after and @key_number(key) == result.1.key_number
+    result.1.before != result.1.after
+      and @key_number(key) == result.1.key_number
+      and (result.1.before == absent or result.0.is_like(version))
   }
 
   root = @root_of(version)
@@ -281,6 +283,7 @@ internal fn Store.remove_and_tell(
       @is_step(old self, version, after, [change])
         and change.before != absent
         and change.after == absent
+        and @key_number(key) == change.key_number
     } else {
       @is_step(old self, version, version, [])
     }
@@ -671,6 +674,8 @@ pub spec fn Store.is_valid(self) -> Bool {
   @is_consistent() and @batch_start is none and @trie.is_at_rest() and @values.are_sealed()
 }
 
+pub spec fn Store.is_new(self) -> Bool { @keys.size() == 0 }
+
 // True of every version that this store has made.
 pub spec fn Store.owns(self, version: Version<K, V>) -> Bool {
   version.store_id == @id and @trie.has_root(version.root) and every number in 0..@keys.size() {
@@ -758,7 +763,7 @@ pub spec fn Store.is_nearly_full(self) -> Bool {
 spec fn Store.sealed_keys(self) -> Int { @batch_start else @keys.size() }
 
 // Every node, key, hash and value that was sealed in `earlier` is still sealed, and is the same.
-spec fn Store.keeps(self, earlier: Store<K, V>) -> Bool {
+internal spec fn Store.keeps(self, earlier: Store<K, V>) -> Bool {
   @trie.nodes.keeps(earlier.trie.nodes)
     and @values.keeps(earlier.values, earlier.sealed_keys())
     and earlier.sealed_keys() <= @sealed_keys()

@@ -3,9 +3,11 @@
 pub module
 
 import ./hamt { Batch, Change, Full, Store, Version }
-import ./slots { Edit, Entry }
-import ./timeline { Timeline }
+import ./slots { Edit, Entry, absent }
+import ./timeline { Timeline, can_pack, real_edits }
 import ./write_index { WriteIndex }
+
+part proofs/history
 
 const steps_ahead = 8
 
@@ -20,14 +22,20 @@ pub unique type History<K: Key + Copy + Owned, V: Owned> {
 
 // These two take the arguments of `Store.new` and `Store.with_id`.
 pub fn History.new(take hash_of: fn(K) -> u32, id: u32? = none) -> History<K, V> uses Random {
+  claim result.is_valid() and result.is_new()
+
   History.of(Store.new(hash_of, id))
 }
 
 pub fn History.with_id(take hash_of: fn(K) -> u32, id: u32) -> History<K, V> {
+  claim result.is_valid() and result.is_new()
+
   History.of(Store.with_id(hash_of, id))
 }
 
 fn History.of(take store: Store<K, V>) -> History<K, V> {
+  claim if store.is_valid() and store.is_new() { result.is_valid() and result.is_new() }
+
   first = store.empty()
   History { store, timeline: Timeline.new(first), index: WriteIndex.new() }
 }
@@ -38,18 +46,44 @@ pub fn History.last_step(self) -> Size { @timeline.last_step() }
 pub fn History.at(self, step: Int) -> Version<K, V> {
   require 0 <= step <= @last_step()
 
+  claim if @is_valid() { result == @version_at(step) and @store.owns(result) }
+
   @timeline.version(step)
 }
 
 pub fn History.put(edit self, key: K, take value: V) fails Full {
+  spec is_fair = (old self).is_valid()
+  claim if fails { identical(self, old self) }
+  claim if succeeds and is_fair {
+    @has_one_more_step(old self) and @is_last_step_edit(key, value)
+  }
+
+  start: ProofOnly<History<K, V>> = proof_only(self)
   (version, change) = @store.put_and_tell(@timeline.newest, key, value)
-  @add_step(version, change)
+  @add_step(start, version, change)
+  proof if is_fair {
+    lone_edit_is_last_step(start, self, key, old value, [change])
+  }
 }
 
 pub fn History.remove(edit self, key: K) fails Full {
-  (version, change) =
-    @store.remove_and_tell(@timeline.newest, key) else return @timeline.add(@timeline.newest, [])
-  @add_step(version, change)
+  spec is_fair = (old self).is_valid()
+  claim if fails { identical(self, old self) }
+  claim if succeeds and is_fair {
+    @has_one_more_step(old self) and @is_last_step_edit(key, none)
+  }
+
+  start: ProofOnly<History<K, V>> = proof_only(self)
+  if @store.remove_and_tell(@timeline.newest, key) is some((version, change)) {
+    @add_step(start, version, change)
+    proof if is_fair { lone_edit_is_last_step(start, self, key, none, [change]) }
+  } else {
+    @timeline.add(@timeline.newest, [])
+    proof if is_fair {
+      step_is_recorded(start, self, @timeline.newest, [])
+      lone_edit_is_last_step(start, self, key, none, [])
+    }
+  }
 }
 
 // Adds a step that makes any number of edits, such as a call that binds its arguments. If `change`
@@ -58,24 +92,50 @@ pub fn History.record<K: Key + Copy + Owned, V: Owned, E>(
   edit self,
   change: fn(edit Batch<K, V>) fails E,
 ) fails E {
+  start: ProofOnly<History<K, V>> = proof_only(self)
   version = @store.batch(@timeline.newest, change)
-  @timeline.add(version, @store.batch_edits())
-  if @last_step() > @last_indexed { return }
-
-  for made in @store.batch_edits() {
-    if made.before != made.after { @index.add(u32(@last_step()), made) }
-  }
+  @add_batch(start, version)
 }
 
-inline fn History.add_step(edit self, version: Version<K, V>, change: Edit) {
+// In these two, `start` is the history as it was before its store made `version`.
+inline fn History.add_batch(edit self, start: ProofOnly<History<K, V>>, version: Version<K, V>) {
+  spec is_fair = (old self).is_about_to_add(start, version, (old @store).batch_edits())
+  claim if is_fair { @has_recorded(start, version) }
+
+  proof if is_fair {
+    step_can_be_recorded(start, self, version, @store.batch_edits())
+  }
+
+  @timeline.add(version, @store.batch_edits())
+  if @last_step() <= @last_indexed { @index.add_all(u32(@last_step()), @store.batch_edits()) }
+  proof if is_fair { step_is_recorded(start, self, version, @store.batch_edits()) }
+}
+
+inline fn History.add_step(
+  edit self,
+  start: ProofOnly<History<K, V>>,
+  version: Version<K, V>,
+  change: Edit,
+) {
+  spec is_fair = (old self).is_about_to_add(start, version, [change])
+    and change.before != change.after
+    and (change.before == absent
+      or change.after == absent
+      or version.is_like(start.timeline.newest))
+  claim if is_fair { @has_recorded(start, version) }
+
+  proof if is_fair { step_can_be_recorded(start, self, version, [change]) }
   @timeline.add_one(version, change)
   if @last_step() <= @last_indexed { @index.add(u32(@last_step()), change) }
+  proof if is_fair { step_is_recorded(start, self, version, [change]) }
 }
 
 pub fn History.get(self, step: Int, key: K) -> read V? {
   require 0 <= step <= @last_step()
   from self
+  claim if @is_valid() { identical(result, @lookup(step, key)) }
 
+  proof if @is_valid() { hamt.lookup_is_by_write(@store, @version_at(step)) }
   if step > @last_indexed { return @store.get(@at(step), key) }
 
   key_number = try @store.number_of(key)
@@ -126,6 +186,11 @@ inline fn History.describe<K: Key + Copy + Owned, V: Key + Copy + Owned>(
 pub fn History.last_write(self, step: Int, key: K) -> Int? {
   require 0 <= step <= @last_step()
 
+  claim if @is_valid() {
+    result == @writer_of(step, key) and (result is none) == (@lookup(step, key) is none)
+  }
+
+  proof if @is_valid() { hamt.lookup_is_by_write(@store, @version_at(step)) }
   if step > @last_indexed { return @last_write_by_trie(step, key) }
 
   key_number = try @store.number_of(key)
@@ -137,12 +202,83 @@ fn History.index_end(self) -> u32 { u32(min(@last_step(), @last_indexed)) }
 // Each write makes its own entry, and a key never gets an old one back. So the steps that have this
 // entry are all together, and the first of them wrote it.
 fn History.last_write_by_trie(self, step: Int, key: K) -> Int? {
+  spec is_fair = @is_valid() and 0 <= step <= @last_step()
+  claim if is_fair { result == @writer_of(step, key) }
+
+  proof if is_fair { hamt.lookup_is_by_write(@store, @version_at(step)) }
   entry = try @store.entry_of(@at(step), key)
   var low = 0, high = step
   while low < high {
+    invariant if is_fair {
+      0 <= low <= @first_step_with(step, entry.key_number()) <= high <= step
+    }
+
     middle = (low + high) / 2
     if @store.entry_of(@at(middle), key) == entry { high = middle } else { low = middle + 1 }
   }
 
   low
+}
+
+// The history's claims are written in terms of these.
+
+// True of a new history, and kept by each step.
+pub spec fn History.is_valid(self) -> Bool {
+  @store.is_valid()
+    and @has_true_timeline()
+    and every number: u32 { @never_goes_back(number) and @has_true_index(number) }
+}
+
+pub spec fn History.is_new(self) -> Bool {
+  @last_step() == 0 and @version_at(0).size() == 0 and every key: K { @lookup(0, key) is none }
+}
+
+// The version that the store made at a step.
+pub spec fn History.version_at(self, step: Int) -> Version<K, V> {
+  @timeline.versions.get(step) else @timeline.newest
+}
+
+pub spec fn History.lookup(self, step: Int, key: K) -> V? { @store.lookup(@version_at(step), key) }
+
+// The step that made the write which a key has at `step`.
+pub spec fn History.writer_of(self, step: Int, key: K) -> Int? {
+  number = try @store.key_number(key)
+  if @write_at(step, number) == absent { none } else { @first_step_with(step, number) }
+}
+
+// The history is still valid, and each step that it had in `earlier` is as it was.
+pub spec fn History.remembers(self, earlier: History<K, V>) -> Bool {
+  @is_valid() and earlier.last_step() <= @last_step() and every step in 0..=earlier.last_step() {
+    @version_at(step) == earlier.version_at(step) and every key: K {
+      identical(@lookup(step, key), earlier.lookup(step, key))
+        and @writer_of(step, key) == earlier.writer_of(step, key)
+    }
+  }
+}
+
+pub spec fn History.has_one_more_step(self, earlier: History<K, V>) -> Bool {
+  @remembers(earlier) and @last_step() == earlier.last_step() + 1
+}
+
+// It has no step, node, key or value that `earlier` didn't, and has lost none.
+pub spec fn History.has_only_what_was_in(self, earlier: History<K, V>) -> Bool {
+  @store.has_only_what_was_in(earlier.store)
+    and identical(@timeline, earlier.timeline)
+    and identical(@index, earlier.index)
+    and @last_indexed == earlier.last_indexed
+}
+
+// All that the last step did was to write this value to `key`, or to remove it if that's none.
+pub spec fn History.is_last_step_edit(self, key: K, value: V?) -> Bool {
+  step = @last_step()
+  @store.is_edit(@version_at(step - 1), @version_at(step), key, value) and every other: K {
+    @writer_of(step, other)
+      == if other != key {
+        @writer_of(step - 1, other)
+      } else if value is none {
+        none
+      } else {
+        some(step)
+      }
+  }
 }

@@ -51,6 +51,20 @@ internal spec fn WriteIndex.has_same_steps(self, earlier: WriteIndex, key: Int) 
   @steps_of(key) == earlier.steps_of(key)
 }
 
+// This is `earlier`, with all that `step` did.
+internal spec fn WriteIndex.has_step(self, earlier: WriteIndex, step: u32, edits: [Edit]) -> Bool {
+  (every change in edits {
+    if change.before == change.after {
+      @has_same_steps(earlier, change.key_number)
+    } else {
+      @has_added(earlier, step, change)
+    }
+  })
+    and every key: u32 {
+      (any change in edits { change.key_number == key }) or @has_same_steps(earlier, key)
+    }
+}
+
 // Once the last step is past, a key's write stays as it is.
 internal proof fn last_write_lasts(index: WriteIndex, key: Int, last_step: Int, step: Int) {
   require index.is_sorted_up_to(key, last_step), last_step <= step
@@ -80,6 +94,29 @@ internal inline fn WriteIndex.add(edit self, step: u32, change: Edit) {
 
   edit steps = @by_key[change.key_number]
   if change.after == absent { steps.removals.push(step) } else { steps.writes.push(step) }
+}
+
+// Adds a batch's edits, which each have their own key.
+internal inline fn WriteIndex.add_all(edit self, step: u32, edits: [Edit]) {
+  spec is_fair = (old self).can_add(step, edits)
+  claim if is_fair { @has_step(old self, step, edits) }
+
+  for done, change in edits {
+    invariant if is_fair { @has_step(old self, step, edits[..done]) }
+
+    prove if is_fair { @has_same_steps(old self, change.key_number) }
+    if change.before != change.after { @add(step, change) }
+  }
+}
+
+internal spec fn WriteIndex.can_add(self, step: Int, edits: [Edit]) -> Bool {
+  every at, change in edits {
+    @is_sorted_up_to(change.key_number, step - 1)
+      and (change.after == absent
+        or change.after == change.before
+        or change.after == @write_count(change.key_number))
+      and every other in 0..at { edits[other].key_number != change.key_number }
+  }
 }
 
 // One of a key's values, by how many came before it, and the step that wrote it.

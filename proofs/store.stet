@@ -129,13 +129,58 @@ internal spec fn Store.is_step(
     }
 }
 
+// `edits` has one item for each key whose write differs between two versions, and no others.
+internal spec fn Store.are_edits_between(
+  self,
+  edits: [Edit],
+  before: Version<K, V>,
+  after: Version<K, V>,
+) -> Bool {
+  (every change in edits {
+    change.before != change.after
+      and change.before == @write_in(before, change.key_number)
+      and change.after == @write_in(after, change.key_number)
+  })
+    and every number: u32 {
+      edits.count(change => change.key_number == number)
+        == Int(@write_in(before, number) != @write_in(after, number))
+    }
+}
+
+// A version's values follow from its writes.
+internal proof fn lookup_is_by_write<K: Key + Copy + Owned, V: Owned>(
+  store: Store<K, V>,
+  version: Version<K, V>,
+) {
+  require store.is_valid(), store.owns(version)
+  claim every number: u32 {
+    write = store.write_in(version, number)
+    (write == absent) == (store.trie.entry_in(version.root, number) is none)
+      and (write == absent or write < store.write_count(number))
+  }
+
+  claim every key: K {
+    if store.key_number(key) is some(number) and store.write_in(version, number) != absent {
+      store.lookup(version, key) is not none
+        and identical(
+          store.lookup(version, key),
+          store.values.value_at(number, store.write_in(version, number)),
+        )
+    } else {
+      store.lookup(version, key) is none
+    }
+  }
+
+  writes_are_few(store)
+}
+
 // No write is ever numbered `absent`, or has the top bit that a history borrows.
 internal proof fn writes_are_few<K: Key + Copy + Owned, V: Owned>(store: Store<K, V>) {
   require store.is_consistent()
   claim every number: Int { 0 <= store.write_count(number) < 1 << 31 }
 }
 
-proof fn key_keeps_its_number<K: Key + Copy + Owned, V: Owned>(
+internal proof fn key_keeps_its_number<K: Key + Copy + Owned, V: Owned>(
   earlier: Store<K, V>,
   later: Store<K, V>,
   key: K,

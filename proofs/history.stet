@@ -1,0 +1,394 @@
+// Why a history's timeline and index agree with the versions in its store.
+
+part of history
+
+spec fn History.write_at(self, step: Int, number: Int) -> u32 {
+  @store.write_in(@version_at(step), number)
+}
+
+// Goes back from `step` for as long as a key has the same write.
+spec fn History.first_step_with(self, step: Int, number: Int) -> Int {
+  claim min(step, 0) <= result <= step
+  claim every earlier in result..step { @write_at(earlier, number) == @write_at(step, number) }
+
+  if step > 0 and @write_at(step - 1, number) == @write_at(step, number) {
+    @first_step_with(step - 1, number)
+  } else {
+    step
+  }
+}
+
+spec fn History.has_true_changes(self, step: Int) -> Bool {
+  @timeline.changes.get(step) is some(edits)
+    and @store.are_edits_between(edits, @version_at(step - 1), @version_at(step))
+}
+
+spec fn History.has_true_timeline(self) -> Bool {
+  @timeline.is_valid()
+    and (every step in 0..=@last_step() { @store.owns(@version_at(step)) })
+    and every step in 1..=@last_step() { @has_true_changes(step) }
+}
+
+// The steps that have a key's write at `step` are all together.
+spec fn History.is_new_write(self, step: Int, number: u32) -> Bool {
+  @write_at(step, number) == absent or every earlier in 0..@first_step_with(step, number) {
+    @write_at(earlier, number) != @write_at(step, number)
+  }
+}
+
+// A key's next write follows the one that it has now, and it never gets an old one back.
+spec fn History.never_goes_back(self, number: u32) -> Bool {
+  newest = @write_at(@last_step(), number)
+  (newest == absent or newest + 1 == @store.write_count(number))
+    and every step in 0..=@last_step() { @is_new_write(step, number) }
+}
+
+spec fn History.is_indexed(self, step: Int, number: u32) -> Bool {
+  if @index.live_write(number, step) is some(write) {
+    write.number != absent
+      and write.number == @write_at(step, number)
+      and write.step == @first_step_with(step, number)
+  } else {
+    @write_at(step, number) == absent
+  }
+}
+
+spec fn History.has_true_index(self, number: u32) -> Bool {
+  end = min(@last_step(), @last_indexed)
+  @index.is_sorted_up_to(number, end)
+    and (end < @last_step() or @index.write_count(number) == @store.write_count(number))
+    and every step in 0..=end { @is_indexed(step, number) }
+}
+
+// Since `start`, the store has made `version` from the newest one, and nothing else has changed.
+spec fn History.is_about_to_add(
+  self,
+  start: History<K, V>,
+  version: Version<K, V>,
+  edits: [Edit],
+) -> Bool {
+  start.is_valid()
+    and @store.is_step(start.store, start.timeline.newest, version, edits)
+    and identical(@timeline, start.timeline)
+    and identical(@index, start.index)
+    and @last_indexed == start.last_indexed
+}
+
+spec fn History.has_recorded(self, start: History<K, V>, version: Version<K, V>) -> Bool {
+  @has_one_more_step(start)
+    and @version_at(@last_step()) == version
+    and @version_at(start.last_step()) == start.timeline.newest
+}
+
+// This has all the versions of `earlier`, and its store has kept what was sealed.
+spec fn History.extends(self, earlier: History<K, V>) -> Bool {
+  earlier.is_valid()
+    and @store.is_valid()
+    and @store.keeps(earlier.store)
+    and earlier.timeline.versions.is_prefix_of(@timeline.versions)
+}
+
+proof fn first_step_stays<K: Key + Copy + Owned, V: Owned>(
+  earlier: History<K, V>,
+  later: History<K, V>,
+  step: Int,
+  number: Int,
+) {
+  require step >= 0,
+    every at in 0..=step { later.write_at(at, number) == earlier.write_at(at, number) }
+  decreases step
+  claim later.first_step_with(step, number) == earlier.first_step_with(step, number)
+
+  if step > 0 { first_step_stays(earlier, later, step - 1, number) }
+}
+
+proof fn earlier_steps_stay<K: Key + Copy + Owned, V: Owned>(
+  earlier: History<K, V>,
+  later: History<K, V>,
+) {
+  spec last = earlier.last_step()
+
+  require later.extends(earlier)
+
+  claim every step in 0..=last {
+    later.version_at(step) == earlier.version_at(step) and later.store.owns(later.version_at(step))
+  }
+
+  claim every number: u32 { later.has_same_past(earlier, number) }
+  claim every step in 0..=last {
+    every key: K {
+      identical(later.lookup(step, key), earlier.lookup(step, key))
+        and later.writer_of(step, key) == earlier.writer_of(step, key)
+    }
+  }
+
+  prove every step in 0..=last {
+    later.version_at(step) == earlier.version_at(step)
+      and later.store.owns(later.version_at(step))
+      and (every number: u32 {
+        later.write_at(step, number) == earlier.write_at(step, number)
+      })
+      and every key: K {
+        identical(later.lookup(step, key), earlier.lookup(step, key))
+      }
+  } by {
+    hamt.version_stays(earlier.store, later.store, earlier.version_at(step))
+  }
+
+  prove every step in 0..=last {
+    every number: u32 {
+      later.first_step_with(step, number) == earlier.first_step_with(step, number)
+    }
+  } by {
+    first_step_stays(earlier, later, step, number)
+  }
+
+  prove every step in 0..=last {
+    every key: K { later.writer_of(step, key) == earlier.writer_of(step, key) }
+  } by {
+    hamt.key_keeps_its_number(earlier.store, later.store, key)
+  }
+}
+
+proof fn step_can_be_recorded<K: Key + Copy + Owned, V: Owned>(
+  start: History<K, V>,
+  later: History<K, V>,
+  version: Version<K, V>,
+  edits: [Edit],
+) {
+  require later.is_about_to_add(start, version, edits)
+  claim every change in edits { change.before == change.after or can_pack(change) }
+  claim start.last_step() > start.last_indexed or start.index.can_add(start.last_step() + 1, edits)
+
+  hamt.writes_are_few(start.store)
+  hamt.writes_are_few(later.store)
+}
+
+proof fn one_edit_for_each_key(edits: [Edit], number: u32) {
+  require every at, change in edits {
+    every other in 0..at { edits[other].key_number != change.key_number }
+  }
+
+  decreases edits.size
+  claim real_edits(edits).count(change => change.key_number == number) == Int(any change in edits {
+    change.key_number == number and change.before != change.after
+  })
+
+  if edits.size > 0 { one_edit_for_each_key(edits[..edits.size - 1], number) }
+}
+
+proof fn step_is_recorded<K: Key + Copy + Owned, V: Owned>(
+  start: History<K, V>,
+  later: History<K, V>,
+  version: Version<K, V>,
+  edits: [Edit],
+) {
+  spec last = start.last_step()
+
+  require start.is_valid(),
+    later.store.is_step(start.store, start.timeline.newest, version, edits),
+    later.last_indexed == start.last_indexed
+  require later.timeline.has_added(start.timeline, version, real_edits(edits))
+  require if last < start.last_indexed {
+    later.index.has_step(start.index, u32(last + 1), edits)
+  } else {
+    identical(later.index, start.index)
+  }
+
+  claim later.has_recorded(start, version)
+
+  earlier_steps_stay(start, later)
+  hamt.writes_are_few(start.store)
+  prove later.last_step() == last + 1
+    and later.version_at(last + 1) == version
+    and start.version_at(last) == start.timeline.newest
+  prove every number: u32 {
+    real_edits(edits).count(change => change.key_number == number)
+      == Int(later.write_at(last, number) != later.write_at(last + 1, number))
+  } by {
+    one_edit_for_each_key(edits, number)
+  }
+
+  prove later.store.are_edits_between(real_edits(edits), later.version_at(last), version)
+  prove every step in 1..=last { later.has_true_changes(step) } by {
+    changes_stay_true(start, later, step)
+  }
+
+  prove later.has_true_timeline()
+  prove every number: u32 { later.has_moved_on(start, number) }
+  prove every number: u32 { later.never_goes_back(number) } by { key_goes_on(start, later, number) }
+  if last < start.last_indexed {
+    prove every number: u32 { later.has_indexed(start, number) }
+    prove every number: u32 { later.has_true_index(number) } by {
+      index_goes_on(start, later, number)
+    }
+  } else {
+    prove every number: u32 { later.has_true_index(number) } by {
+      prove later.has_same_past(start, number) and start.has_true_index(number)
+    }
+  }
+}
+
+// At each step that `earlier` had, a key has the same write, from the same step.
+spec fn History.has_same_past(self, earlier: History<K, V>, number: u32) -> Bool {
+  every step in 0..=earlier.last_step() {
+    @write_at(step, number) == earlier.write_at(step, number)
+      and @first_step_with(step, number) == earlier.first_step_with(step, number)
+  }
+}
+
+proof fn changes_stay_true<K: Key + Copy + Owned, V: Owned>(
+  start: History<K, V>,
+  later: History<K, V>,
+  step: Int,
+) {
+  require 1 <= step <= start.last_step(), start.has_true_changes(step)
+  require start.timeline.changes.is_prefix_of(later.timeline.changes)
+  require every number: u32 { later.has_same_past(start, number) }
+  claim later.has_true_changes(step)
+
+  prove every number: u32 {
+    later.write_at(step - 1, number) == start.write_at(step - 1, number)
+      and later.write_at(step, number) == start.write_at(step, number)
+  }
+}
+
+proof fn key_goes_on<K: Key + Copy + Owned, V: Owned>(
+  start: History<K, V>,
+  later: History<K, V>,
+  number: u32,
+) {
+  spec last = start.last_step()
+
+  require start.is_valid(), later.last_step() == last + 1
+  require later.has_same_past(start, number), later.has_moved_on(start, number)
+
+  claim later.never_goes_back(number)
+
+  prove start.never_goes_back(number)
+  prove every step in 0..=last {
+    start.write_at(step, number) == absent
+      or start.write_at(step, number) < start.store.write_count(number)
+  } by {
+    hamt.lookup_is_by_write(start.store, start.version_at(step))
+  }
+
+  prove later.is_new_write(last + 1, number)
+}
+
+// The index has whatever the step after `start` did to a key.
+spec fn History.has_indexed(self, start: History<K, V>, number: u32) -> Bool {
+  step = u32.of(start.last_step() + 1) else return false
+  change = Edit {
+    key_number: number,
+    before: start.write_at(step - 1, number),
+    after: @write_at(step, number),
+  }
+
+  if change.before == change.after {
+    @index.has_same_steps(start.index, number)
+  } else {
+    @index.has_added(start.index, step, change)
+  }
+}
+
+proof fn index_goes_on<K: Key + Copy + Owned, V: Owned>(
+  start: History<K, V>,
+  later: History<K, V>,
+  number: u32,
+) {
+  spec last = start.last_step()
+
+  require later.last_step() == last + 1,
+    last < start.last_indexed,
+    later.last_indexed == start.last_indexed
+  require start.has_true_index(number), later.has_indexed(start, number)
+  require later.has_same_past(start, number), later.has_moved_on(start, number)
+
+  claim later.has_true_index(number)
+
+  write_index.last_write_lasts(start.index, number, last, last + 1)
+  prove start.is_indexed(last, number)
+  prove later.is_indexed(last + 1, number)
+  prove every step in 0..=last {
+    later.index.live_write(number, step) == start.index.live_write(number, step)
+  }
+
+  prove every step in 0..=last {
+    start.is_indexed(step, number) and later.is_indexed(step, number)
+  }
+}
+
+// In the step after `start`, a key has kept its write, lost it, or got its next one.
+spec fn History.has_moved_on(self, start: History<K, V>, number: u32) -> Bool {
+  now = @write_at(start.last_step() + 1, number)
+  count = start.store.write_count(number)
+  if now == absent or now == start.write_at(start.last_step(), number) {
+    @store.write_count(number) == count
+  } else {
+    now == count and @store.write_count(number) == count + 1
+  }
+}
+
+proof fn lone_edit_is_last_step<K: Key + Copy + Owned, V: Owned>(
+  start: History<K, V>,
+  later: History<K, V>,
+  key: K,
+  value: V?,
+  edits: [Edit],
+) {
+  spec last = start.last_step()
+  spec before = start.timeline.newest
+  spec after = later.version_at(last + 1)
+
+  require start.is_valid(), later.has_recorded(start, after)
+  require later.store.is_step(start.store, before, after, edits),
+    later.store.is_edit(before, after, key, value)
+  require every change in edits {
+    later.store.key_number(key) == change.key_number and change.before != change.after
+  }
+
+  require value is none or edits.size > 0
+
+  claim later.is_last_step_edit(key, value)
+
+  hamt.version_stays(start.store, later.store, before)
+  hamt.lookup_is_by_write(later.store, after)
+  prove every other: K {
+    if other != key and later.store.key_number(other) is some(number) {
+      later.write_at(last + 1, number) == later.write_at(last, number)
+    }
+  }
+
+  prove if value is not none {
+    later.store.key_number(key) is some(number)
+      and later.write_at(last + 1, number) != later.write_at(last, number)
+  } by {
+    prove later.store.has_made(start.store, before, after, edits[0])
+  }
+
+  prove later.writer_of(last + 1, key) == if value is none { none } else { some(last + 1) }
+}
+
+// A batch that fails leaves the store with what it had, and so leaves the history as it was.
+internal proof fn failed_step_leaves_nothing<K: Key + Copy + Owned, V: Owned>(
+  start: History<K, V>,
+  later: History<K, V>,
+) {
+  require start.is_valid(), later.store.is_valid(), later.has_only_what_was_in(start)
+  claim later.remembers(start)
+
+  earlier_steps_stay(start, later)
+  prove every step in 1..=start.last_step() { later.has_true_changes(step) } by {
+    changes_stay_true(start, later, step)
+  }
+
+  prove later.has_true_timeline()
+  prove every number: u32 {
+    later.never_goes_back(number) and later.has_true_index(number)
+  } by {
+    prove later.has_same_past(start, number)
+      and start.never_goes_back(number)
+      and start.has_true_index(number)
+  }
+}
