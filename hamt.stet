@@ -559,7 +559,7 @@ pub fn Store.diff_by<K: Key + Copy + Owned, V: Copy + Owned>(
   is_same: fn(V, V) -> Bool,
 ) -> List<Change<K, V>> {
   edits = differences.between(
-    @trie.nodes,
+    @trie,
     @root_of(before),
     @root_of(after),
     number => trie.path(@keys.hashes, number),

@@ -335,6 +335,16 @@ internal inline fn Nodes.list_slots(
 
 // If one node is only a few patches from the other, returns a bitmap of those patches' digits.
 internal inline fn Nodes.digits_patched_between(self, first: Node, second: Node) -> u32? {
+  claim if result is some(patched) {
+    every digit in 0..slot_count {
+      has_digit(patched, digit) or @slot_of(first, digit) == @slot_of(second, digit)
+    }
+  }
+
+  prove if (u32(first) >> count_bits) == (u32(second) >> count_bits) {
+    is_patched(first) == is_patched(second) and log_number(first) == log_number(second)
+  }
+
   if not is_patched(first) or (u32(first) >> count_bits) != (u32(second) >> count_bits) {
     return none
   }
@@ -344,8 +354,26 @@ internal inline fn Nodes.digits_patched_between(self, first: Node, second: Node)
   if end - start > few_patches { none } else { @logs[log_number(first)].digits_in(start, end) }
 }
 
+internal spec fn Nodes.leaf_digits(self, node: Node) -> u32 { entry_digits(@words, node) }
+
+// The node has just these entries, at these digits.
+internal spec fn Nodes.is_leaf(self, node: Node, digits: u32, entries: [u64]) -> Bool {
+  entries.size == digits.count_ones() and every digit in 0..slot_count {
+    @slot_of(node, digit)
+      == if has_digit(digits, digit) {
+        Slot.entry(Entry(entries[rank(digits, digit)]))
+      } else {
+        Slot.empty
+      }
+  }
+}
+
 // If both nodes are whole, and hold only entries, at the same digits, returns those entries' words.
 internal inline fn Nodes.matching_leaves(self, first: Node, second: Node) -> ([u64], [u64])? {
+  claim if result is some((firsts, seconds)) and @has(first) and @has(second) {
+    @is_leaf(first, @leaf_digits(first), firsts) and @is_leaf(second, @leaf_digits(first), seconds)
+  }
+
   if is_patched(first) or is_patched(second) { return none }
 
   (entries, children) = @bitmaps(first)

@@ -272,8 +272,25 @@ internal inline fn PatchLog.slot(
 
 // Returns a bitmap of the digits that these patches change.
 internal inline fn PatchLog.digits_in(self, start: PatchCount, end: PatchCount) -> u32 {
+  claim every digit in 0..slot_count {
+    every in_base: Slot {
+      has_digit(result, digit)
+        or @slot_after(end, digit, in_base) == @slot_after(start, digit, in_base)
+    }
+  }
+
   var digits = u32(0)
-  for tag in @bytes[start..end] { digits |= bit_of(digit_of(tag)) }
+  for done, tag in @bytes[start..end] {
+    invariant every digit in 0..slot_count {
+      every in_base: Slot {
+        has_digit(digits, digit)
+          or @slot_after(start + done, digit, in_base) == @slot_after(start, digit, in_base)
+      }
+    }
+
+    digits |= bit_of(digit_of(tag))
+  }
+
   digits
 }
 

@@ -149,6 +149,21 @@ internal fn rank(digits: u32, digit: Digit) -> Int {
   (digits & (bit_of(digit) - 1)).count_ones()
 }
 
+// The digit that has `index` others below it.
+internal spec fn nth_digit(digits: u32, index: Int) -> Digit {
+  opaque
+
+  decreases max(index, 0)
+  claim if 0 <= index < digits.count_ones() {
+    has_digit(digits, result) and rank(digits, result) == index
+  }
+
+  if digits == 0 { return 0 }
+  rest = digits & (digits - 1)
+  prove is_popped(digits, digits.trailing_zeros(), rest)
+  if index <= 0 { digits.trailing_zeros() } else { nth_digit(rest, index - 1) }
+}
+
 // A bitmap is 0 unless it has some digit.
 internal spec fn some_digit(digits: u32) -> Digit {
   claim digits == 0 or has_digit(digits, result)

@@ -136,9 +136,9 @@ test "a diff never enters a subtree that both roots share" {
   before = trie.nodes.add_whole(root)
   entry = Entry.new(4, 0)
   after = trie.with_entry(before, entry, plain_path)
-  expect diff.between(trie.nodes, before, after, plain_path)
+  expect diff.between(trie, before, after, plain_path)
     == [Edit { key_number: 4, before: absent, after: 0 }]
-  expect diff.between(trie.nodes, after, before, plain_path)
+  expect diff.between(trie, after, before, plain_path)
     == [Edit { key_number: 4, before: 0, after: absent }]
 }
 
@@ -150,11 +150,11 @@ test "a seal and a diff reach the deepest level" {
   second = Entry.new(twin_of_5, 0)
   after = trie.with_entry(before, second, plain_path)
   expect count_folded(trie, after) == 2
-    and diff.between(trie.nodes, before, after, plain_path)
+    and diff.between(trie, before, after, plain_path)
       == [Edit { key_number: twin_of_5, before: absent, after: 0 }]
 
   third = Entry.new(5, 1)
   rewritten = trie.with_entry(after, third, plain_path)
-  expect diff.between(trie.nodes, after, rewritten, plain_path)
+  expect diff.between(trie, after, rewritten, plain_path)
     == [Edit { key_number: 5, before: 0, after: 1 }]
 }
