@@ -13,7 +13,7 @@ import ./trie { Place, Trie }
 import ./values { Values }
 import ./walk { Walk }
 
-part proofs/store, proofs/batches
+part proofs/store, proofs/batches, proofs/changes
 
 // How many values ahead of the one in use are being fetched.
 const lookahead = 16
@@ -548,6 +548,8 @@ pub fn Store.diff<K: Key + Copy + Owned, V: Key + Copy + Owned>(
   before: Version<K, V>,
   after: Version<K, V>,
 ) -> List<Change<K, V>> {
+  claim if @is_valid() and @owns(before) and @owns(after) { @is_diff(result, before, after) }
+
   @diff_by(before, after, (first, second) => first == second)
 }
 
@@ -558,13 +560,27 @@ pub fn Store.diff_by<K: Key + Copy + Owned, V: Copy + Owned>(
   after: Version<K, V>,
   is_same: fn(V, V) -> Bool,
 ) -> List<Change<K, V>> {
+  spec is_fair = @is_valid() and @owns(before) and @owns(after)
+  claim if is_fair and every first: V {
+    every second: V {
+      if is_same(first, second) returns same { same == identical(first, second) }
+    }
+  } {
+    @is_diff(result, before, after)
+  }
+
   edits = differences.between(
     @trie,
     @root_of(before),
     @root_of(after),
     number => trie.path(@keys.hashes, number),
   )
-  @describe(edits.size, at => edits[at], is_same)
+  proof if is_fair {
+    found_edits_are_between(self, edits, before, after)
+    edits_make_a_diff(self, edits, before, after)
+  }
+
+  @describe(edits.size, at => edits[at], is_same, proof_only(edits))
 }
 
 // Looks up the keys and values of some edits, and leaves out those that come to nothing.
@@ -573,10 +589,26 @@ internal inline fn Store.describe<K: Key + Copy + Owned, V: Copy + Owned>(
   count: Int,
   edit_at: fn(Int) -> Edit,
   is_same: fn(V, V) -> Bool,
+  edits: ProofOnly<List<Edit>>,
 ) -> List<Change<K, V>> {
+  spec is_fair = count == edits.size
+    and (every change in edits { change.before != change.after })
+    and (every at, change in edits {
+      if edit_at(at) returns given { given == change }
+    })
+    and every first: V {
+      every second: V {
+        if is_same(first, second) returns same { same == identical(first, second) }
+      }
+    }
+
+  claim if is_fair { identical(result, @described(edits)) }
+
   var changes = List<Change<K, V>>()
   changes.reserve_exact(count)
   for at in 0..count {
+    invariant if is_fair { identical(changes, @described(edits[..at])) }
+
     if at < count - lookahead { @prefetch_edit(edit_at(at + lookahead)) }
 
     Edit { key_number, before, after } = edit_at(at)
@@ -739,6 +771,46 @@ pub spec fn Batch.is_edit(self, earlier: Batch<K, V>, key: K, value: V?) -> Bool
     and every other: K {
       identical(@lookup(other), if other == key { value } else { earlier.lookup(other) })
     }
+}
+
+// `changes` has one true item for each key whose value differs between two versions, and no others.
+pub spec fn Store.is_diff(
+  self,
+  changes: [Change<K, V>],
+  before: Version<K, V>,
+  after: Version<K, V>,
+) -> Bool {
+  (every change in changes {
+    key = key_in(change)
+    identical(some(change), change_of(key, @lookup(before, key), @lookup(after, key)))
+  })
+    and every key: K {
+      changes.count(change => key_in(change) == key)
+        == Int(not identical(@lookup(before, key), @lookup(after, key)))
+    }
+}
+
+pub spec fn key_in<K: Key + Copy + Owned, V: Owned>(change: Change<K, V>) -> K {
+  match change {
+    :added(key, _) | :changed(key, _, _) | :removed(key, _) => key
+  }
+}
+
+pub spec fn change_of<K: Key + Copy + Owned, V: Owned>(
+  key: K,
+  before: V?,
+  after: V?,
+) -> Change<K, V>? {
+  match (before, after) {
+    (none, none) => none
+    (none, some(value)) => :added(key, value)
+    (some(value), none) => :removed(key, value)
+    (some(first), some(second)) => if identical(first, second) {
+      none
+    } else {
+      :changed(key, first, second)
+    }
+  }
 }
 
 // What a key has after some changes, if it had `value` before them.

@@ -154,6 +154,8 @@ pub fn History.changes<K: Key + Copy + Owned, V: Key + Copy + Owned>(
 ) -> List<Change<K, V>> {
   require 0 <= start <= @last_step(), 0 <= end <= @last_step()
 
+  claim if @is_valid() { @store.is_diff(result, @version_at(start), @version_at(end)) }
+
   if (start - end).abs() != 1 { return @store.diff(@at(start), @at(end)) }
 
   // Whoever takes one step is likely to take more.
@@ -162,10 +164,12 @@ pub fn History.changes<K: Key + Copy + Owned, V: Key + Copy + Owned>(
   }
 
   step = max(start, end)
-  if @timeline.lone_edit(step) is some(change) { return @describe(1, end < start, _ => change) }
+  if @timeline.lone_edit(step) is some(change) {
+    return @describe(1, end < start, _ => change, proof_only(step))
+  }
 
   (first, last) = @timeline.edit_range(step)
-  @describe(last - first, end < start, index => @timeline.edit_at(first + index))
+  @describe(last - first, end < start, index => @timeline.edit_at(first + index), proof_only(step))
 }
 
 inline fn History.describe<K: Key + Copy + Owned, V: Key + Copy + Owned>(
@@ -173,11 +177,32 @@ inline fn History.describe<K: Key + Copy + Owned, V: Key + Copy + Owned>(
   count: Int,
   is_backward: Bool,
   edit_at: fn(Int) -> Edit,
+  step: ProofOnly<Int>,
 ) -> List<Change<K, V>> {
+  spec edits = @edits_of(step)
+  spec start = if is_backward { step } else { step - 1 }
+  spec end = if is_backward { step - 1 } else { step }
+  spec is_fair = @is_valid()
+    and 1 <= step <= @last_step()
+    and count == edits.size
+    and every index, change in edits {
+      if edit_at(index) returns given { given == change }
+    }
+
+  claim if is_fair { @store.is_diff(result, @version_at(start), @version_at(end)) }
+
+  spec directed = if is_backward { edits.map(change => change.undoing()) } else { edits }
+  proof if is_fair {
+    prove @has_true_changes(step)
+    hamt.undoing_edits_goes_back(@store, edits, @version_at(step - 1), @version_at(step))
+    hamt.edits_make_a_diff(@store, directed, @version_at(start), @version_at(end))
+  }
+
   @store.describe(
     count,
     index => if is_backward { edit_at(index).undoing() } else { edit_at(index) },
     (first, second) => first == second,
+    proof_only(directed),
   )
 }
 

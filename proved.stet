@@ -32,6 +32,26 @@ pub fn versions_hold_their_tables(
     and version.size() == table.size
 }
 
+// Applying the diff between any two versions to the first gives exactly the contents of the second.
+pub fn diff_turns_first_into_second(
+  take hash_of: fn(Text) -> u32,
+  steps: [Step],
+  first: Size,
+  second: Size,
+  key: Text,
+) -> Bool {
+  claim result
+
+  var store = Store<Text, Int>.with_id(hash_of, 0)
+  snapshots = try_steps(edit store, steps)
+  before = snapshots.get(first) else return true
+  after = snapshots.get(second) else return true
+  changes = store.diff(before.version, after.version)
+  proof hamt.diff_leads_to_after(store, changes, before.version, after.version)
+  patched = store.apply(before.version, changes) catch Full {} { return true }
+  store.get(patched, key) == after.table.get(key)
+}
+
 // Returns each version that the steps make, beside its table.
 fn try_steps(edit store: Store<Text, Int>, steps: [Step]) -> List<Snapshot> {
   proved require store.is_valid()

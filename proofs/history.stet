@@ -18,6 +18,8 @@ spec fn History.first_step_with(self, step: Int, number: Int) -> Int {
   }
 }
 
+spec fn History.edits_of(self, step: Int) -> [Edit] { @timeline.changes.get(step) else [] }
+
 spec fn History.has_true_changes(self, step: Int) -> Bool {
   @timeline.changes.get(step) is some(edits)
     and @store.are_edits_between(edits, @version_at(step - 1), @version_at(step))
