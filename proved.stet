@@ -1,15 +1,17 @@
-// The spec's rules for a store, as tests that are proved to pass for every list of steps. They use
+// The spec's rules, as tests that are proved to pass for every list of steps. They use
 // only the public calls and plain Maps, so they can be read without any of the package's proofs.
 //
-// `batch` can only be proved for a given closure. The one here can make any edits, carry on after
-// one that's refused, and then fail.
+// `batch` and `record` can only be proved for a given closure. The ones here can make any edits,
+// carry on after one that's refused, and then fail.
 
 import ./hamt { Batch, Full, Store, Version }
+import ./history { History }
 
 // With no value, it removes the key.
 pub data Action { key: Text, value: Int? }
 
-// A step edits any earlier version, which is given by its place among them.
+// A step edits any earlier version, which is given by its place among them. In a history
+// it edits the newest.
 pub type Step = single(Size, Action) | batch(Size, List<Action>) | failed_batch(Size, List<Action>)
 
 pub data GaveUp {}
@@ -50,6 +52,81 @@ pub fn diff_turns_first_into_second(
   proof hamt.diff_leads_to_after(store, changes, before.version, after.version)
   patched = store.apply(before.version, changes) catch Full {} { return true }
   store.get(patched, key) == after.table.get(key)
+}
+
+// A history has the table of each step that succeeded, however many steps have come since.
+pub fn history_holds_its_tables(
+  take hash_of: fn(Text) -> u32,
+  steps: [Step],
+  asked: Size,
+  key: Text,
+) -> Bool {
+  claim result
+
+  var run = History<Text, Int>.with_id(hash_of, 0), tables: List<Map<Text, Int>> = [Map()]
+  for step in steps {
+    invariant run.is_valid() and tables.size == run.last_step() + 1
+    invariant every at, table in tables { step_holds(run, at, table) }
+
+    var table = tables[tables.size - 1]
+    is_added = match step {
+      :single(_, action) => try_to_add(edit run, edit table, action)
+      :batch(_, actions) => try_to_record(edit run, edit table, actions, false)
+      :failed_batch(_, actions) => try_to_record(edit run, edit table, actions, true)
+    }
+
+    if is_added { tables.push(table) }
+  }
+
+  table = tables.get(asked) else return run.last_step() < asked
+  run.get(asked, key) == table.get(key)
+    and run.store.get(run.at(asked), key) == table.get(key)
+    and run.at(asked).size() == table.size
+    and (run.last_write(asked, key) is not none) == table.has(key)
+}
+
+fn try_to_add(edit run: History<Text, Int>, edit table: Map<Text, Int>, action: Action) -> Bool {
+  proved require run.is_valid() and step_holds(run, run.last_step(), table)
+  claim if result {
+    run.has_one_more_step(old run) and step_holds(run, run.last_step(), table)
+  } else {
+    identical(run, old run)
+  }
+
+  {
+    if action.value is some(value) { run.put(action.key, value) } else { run.remove(action.key) }
+  } catch Full {} {
+    return false
+  }
+
+  act_on_table(edit table, action)
+  true
+}
+
+// A step is added unless the closure fails, and then nothing is left behind.
+fn try_to_record(
+  edit run: History<Text, Int>,
+  edit table: Map<Text, Int>,
+  actions: [Action],
+  gives_up: Bool,
+) -> Bool {
+  proved require run.is_valid() and step_holds(run, run.last_step(), table)
+  claim run.remembers(old run) and result != gives_up
+  claim if result {
+    run.has_one_more_step(old run) and step_holds(run, run.last_step(), table)
+  } else {
+    run.has_only_what_was_in(old run)
+  }
+
+  run.record((edit batch) => {
+    act(edit batch, edit table, actions)
+    if gives_up { fail GaveUp {} }
+  }) catch GaveUp {} {
+    proof history.failed_step_leaves_nothing(old run, run)
+    return false
+  }
+
+  true
 }
 
 // Returns each version that the steps make, beside its table.
@@ -122,7 +199,7 @@ fn try_batch(
 }
 
 // Makes each edit in both, unless the batch refuses it.
-internal fn act(edit batch: Batch<Text, Int>, edit table: Map<Text, Int>, actions: [Action]) {
+fn act(edit batch: Batch<Text, Int>, edit table: Map<Text, Int>, actions: [Action]) {
   spec is_fair = (old batch).is_valid()
   claim if is_fair { batch.continues(old batch) }
   claim if is_fair and batch_holds(old batch, old table) { batch_holds(batch, table) }
@@ -161,6 +238,11 @@ spec fn holds(store: Store<Text, Int>, snapshot: Snapshot) -> Bool {
     }
 }
 
-internal spec fn batch_holds(batch: Batch<Text, Int>, table: Map<Text, Int>) -> Bool {
+spec fn step_holds(run: History<Text, Int>, step: Int, table: Map<Text, Int>) -> Bool {
+  run.version_at(step).size() == table.size
+    and every key: Text { run.lookup(step, key) == table.get(key) }
+}
+
+spec fn batch_holds(batch: Batch<Text, Int>, table: Map<Text, Int>) -> Bool {
   batch.size() == table.size and every key: Text { batch.lookup(key) == table.get(key) }
 }
