@@ -1,5 +1,9 @@
 // A persistent hash trie. A Store holds every version of a map, and a Version is a small handle to
 // one of them. An edit returns a new version, which shares all but one path with the old one.
+//
+// Nothing can be promised of a version from another store, so most claims in this package have a
+// condition. Where it's used more than once, it's named `is_fair`. `stet doc FILE --code` prints a
+// file without its claims and proofs.
 
 pub module
 
@@ -36,7 +40,9 @@ pub unique type Store<K: Key + Copy + Owned, V: Owned> {
   claim @values.columns.size == @keys.size()
   claim @sealed_keys() <= @keys.size()
 
-  // Those that are left out change a store only by calling the others.
+  // `apply` claims more than this itself, and proved.stet covers `batch` and so `take_back`. No
+  // claim is true of them for every closure, since one could swap the batches of two stores with
+  // one id.
   claim every method except [batch, take_back, apply] { @keeps(old self) }
 
 // One version of a map, which never changes. Use it only with the store that it came from.
@@ -148,9 +154,7 @@ pub Entries<K, V> is Iterator {
 // Returns a version like this one, but in which `key` has `value`.
 pub fn Store.put(edit self, version: Version<K, V>, key: K, take value: V) -> Version<K, V>
     fails Full {
-  claim if fails {
-    identical(self, old self) and (@is_nearly_full() or not @is_valid())
-  }
+  claim if fails { identical(self, old self) and @is_nearly_full() }
 
   claim if succeeds and (old self).is_valid() and (old self).owns(version) {
     @remembers(old self) and @is_edit(version, result, key, value)
@@ -167,9 +171,7 @@ internal inline fn Store.put_and_tell(
   take value: V,
 ) -> (Version<K, V>, Edit) fails Full {
   spec is_fair = (old self).is_valid() and (old self).owns(version)
-  claim if fails {
-    identical(self, old self) and (@is_nearly_full() or not @is_valid())
-  }
+  claim if fails { identical(self, old self) and @is_nearly_full() }
 
   claim if succeeds and is_fair { @is_step(old self, version, result.0, [result.1]) }
   claim if succeeds and is_fair {
@@ -256,9 +258,7 @@ fn Store.insert(edit self, place: Place, entry: Entry) {
 
 // Returns a version like this one, but without `key`. If the key isn't there, that's this version.
 pub fn Store.remove(edit self, version: Version<K, V>, key: K) -> Version<K, V> fails Full {
-  claim if fails {
-    identical(self, old self) and (@is_nearly_full() or not @is_valid())
-  }
+  claim if fails { identical(self, old self) and @is_nearly_full() }
 
   claim if succeeds and (old self).is_valid() and (old self).owns(version) {
     @remembers(old self) and @is_edit(version, result, key, none)
@@ -274,9 +274,7 @@ internal fn Store.remove_and_tell(
   key: K,
 ) -> (Version<K, V>, Edit)? fails Full {
   spec is_fair = (old self).is_valid() and (old self).owns(version)
-  claim if fails {
-    identical(self, old self) and (@is_nearly_full() or not @is_valid())
-  }
+  claim if fails { identical(self, old self) and @is_nearly_full() }
 
   claim if succeeds and is_fair {
     if result is some((after, change)) {
@@ -382,7 +380,7 @@ fn Store.open_batch(edit self, version: Version<K, V>) {
 // Returns whether the key is new to the batch's version.
 fn Store.put_in_batch(edit self, key: K, take value: V) -> Bool fails Full {
   spec is_fair = (old self).is_batching()
-  claim if fails { identical(self, old self) }
+  claim if fails { identical(self, old self) and @is_nearly_full() }
   claim if succeeds and is_fair {
     @has_drafted(old self, key, value) and result == ((old self).drafted_value(key) is none)
   }
@@ -429,7 +427,7 @@ fn Store.put_in_batch(edit self, key: K, take value: V) -> Bool fails Full {
 // Returns whether the key was there.
 fn Store.remove_in_batch(edit self, key: K) -> Bool fails Full {
   spec is_fair = (old self).is_batching()
-  claim if fails { identical(self, old self) }
+  claim if fails { identical(self, old self) and @is_nearly_full() }
   claim if succeeds and is_fair {
     @has_drafted(old self, key, none) and result == ((old self).drafted_value(key) is not none)
   }
@@ -521,7 +519,7 @@ pub fn Batch.has(self, key: K) -> Bool {
 }
 
 pub fn Batch.put(edit self, key: K, take value: V) fails Full {
-  claim if fails { identical(self, old self) }
+  claim if fails { identical(self, old self) and @is_nearly_full() }
   claim if succeeds and (old self).is_valid() { @is_edit(old self, key, value) }
 
   is_new = @store.put_in_batch(key, value)
@@ -529,7 +527,7 @@ pub fn Batch.put(edit self, key: K, take value: V) fails Full {
 }
 
 pub fn Batch.remove(edit self, key: K) fails Full {
-  claim if fails { identical(self, old self) }
+  claim if fails { identical(self, old self) and @is_nearly_full() }
   claim if succeeds and (old self).is_valid() { @is_edit(old self, key, none) }
 
   if @store.remove_in_batch(key) { @key_count -= 1 }
@@ -827,10 +825,14 @@ pub spec fn after_changes<K: Key + Copy + Owned, V: Owned>(
   }
 }
 
-// Its nodes, values or keys are within 500 of its capacity, which is 2^31 outside tests.
+// Its keys, its values or the words of its nodes are within 500 of its capacity, which is 2^31
+// outside tests. An open batch's drafts count as nodes of the largest size.
 pub spec fn Store.is_nearly_full(self) -> Bool {
-  max(@trie.word_count(), max(@values.count, @keys.size())) + 500 > @capacity
+  words = @trie.word_count() + if @batch_start is none { 0 } else { 33 * @trie.draft_count() }
+  max(words, max(@values.count, @keys.size())) + 500 > @capacity
 }
+
+pub spec fn Batch.is_nearly_full(self) -> Bool { @store.is_nearly_full() }
 
 spec fn Store.sealed_keys(self) -> Int { @batch_start else @keys.size() }
 

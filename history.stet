@@ -53,7 +53,7 @@ pub fn History.at(self, step: Int) -> Version<K, V> {
 
 pub fn History.put(edit self, key: K, take value: V) fails Full {
   spec is_fair = (old self).is_valid()
-  claim if fails { identical(self, old self) }
+  claim if fails { identical(self, old self) and @store.is_nearly_full() }
   claim if succeeds and is_fair {
     @has_one_more_step(old self) and @is_last_step_edit(key, value)
   }
@@ -68,7 +68,7 @@ pub fn History.put(edit self, key: K, take value: V) fails Full {
 
 pub fn History.remove(edit self, key: K) fails Full {
   spec is_fair = (old self).is_valid()
-  claim if fails { identical(self, old self) }
+  claim if fails { identical(self, old self) and @store.is_nearly_full() }
   claim if succeeds and is_fair {
     @has_one_more_step(old self) and @is_last_step_edit(key, none)
   }

@@ -68,6 +68,8 @@ internal spec fn Trie.is_sound(self) -> Bool { @is_whole() and @is_ready_to_seal
 // Besides, every edit has been sealed or abandoned.
 internal spec fn Trie.is_at_rest(self) -> Bool { @is_sound() and are_clean(@drafts) }
 
+internal spec fn Trie.draft_count(self) -> Int { @drafts.size }
+
 internal spec fn Trie.is_open(self) -> Bool { @is_sound() and @drafts.size > 0 }
 
 internal spec fn Trie.has_root(self, root: Node) -> Bool {
