@@ -69,6 +69,8 @@ internal fn between(trie: Trie, before: Node, after: Node, path_of: fn(u32) -> u
     if (pair.before, pair.after) is (:child(one), :child(other))
         and nodes.digits_patched_between(one, other) is some(patched) {
       var digits = patched
+
+      // No other slot has been patched between the two.
       proof if is_fair { same_slots_are_skipped(search, roots, at, pair, digits) }
       while pop_digit(edit digits) is some(digit) {
         invariant if is_fair { search.is_within(roots, at, pair, digits) }
@@ -95,6 +97,8 @@ internal fn between(trie: Trie, before: Node, after: Node, path_of: fn(u32) -> u
     if (pair.before, pair.after) is (:child(one), :child(other))
         and nodes.matching_leaves(one, other) is some((firsts, seconds)) {
       spec leaf = nodes.leaf_digits(one)
+
+      // Every other slot is empty in both.
       proof if is_fair { same_slots_are_skipped(search, roots, at, pair, leaf) }
       for index, word in firsts {
         invariant if is_fair { search.is_within(roots, at, pair, digits_from(leaf, index)) }

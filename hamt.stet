@@ -117,7 +117,6 @@ pub fn Store.empty(self) -> Version<K, V> {
     every number: u32 { @write_in(result, number) == absent }
   }
 
-  proof if @is_valid() { trie.empty_root_has_nothing(@trie) }
   Version { store_id: @id, root: slots.empty_node, key_count: 0 }
 }
 

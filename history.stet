@@ -194,7 +194,6 @@ inline fn History.describe<K: Key + Copy + Owned, V: Key + Copy + Owned>(
   spec directed = if is_backward { edits.map(change => change.undoing()) } else { edits }
   proof if is_fair {
     prove @has_true_changes(step)
-    hamt.undoing_edits_goes_back(@store, edits, @version_at(step - 1), @version_at(step))
     hamt.edits_make_a_diff(@store, directed, @version_at(start), @version_at(end))
   }
 

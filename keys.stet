@@ -54,6 +54,8 @@ internal inline fn Keys.number_of(self, key: K, hash: u32) -> u32? {
   if @buckets.is_empty() { return none }
 
   at = @bucket_of(hash)
+
+  // A key with this hash is either in that bucket or in `colliding`.
   proof if @is_valid() { search_finds_first(@buckets, @hashes, @size(), hash, at) }
   content = @buckets[at]
   if content == 0 { return none }
@@ -82,10 +84,6 @@ internal fn Keys.add(edit self, key: K, hash: u32) -> u32 {
     }
   }
 
-  proof if was_valid {
-    table_ignores_later_keys(@buckets, @hashes, @hashes + [hash], number)
-  }
-
   @by_number.push(key)
   @hashes.push(hash)
   if not @claim_bucket(number) { @colliding[key] = number }
@@ -99,9 +97,6 @@ fn Keys.claim_bucket(edit self, number: u32) -> Bool {
   }
 
   at = @bucket_of(@hashes[number])
-  proof if is_table(@buckets, @hashes, number) {
-    search_finds_first(@buckets, @hashes, number, @hashes[number], at)
-  }
 
   if @buckets[at] != 0 { return false }
 
@@ -121,19 +116,12 @@ internal fn Keys.truncate(edit self, size: Size) {
     invariant if was_valid { lists_collisions(@colliding, @by_number, @hashes, number) }
 
     at = @bucket_of(@hashes[number])
-    proof if was_valid {
-      search_finds_first(@buckets, @hashes, number + 1, @hashes[number], at)
-    }
 
     if @buckets[at] == number + 1 {
       @buckets[at] = 0
     } else {
       _ = @colliding.swap_remove(@by_number[number])
     }
-  }
-
-  proof if was_valid {
-    table_ignores_later_keys(@buckets, @hashes, @hashes[..size], size)
   }
 
   @by_number.truncate(size)

@@ -341,10 +341,6 @@ internal inline fn Nodes.digits_patched_between(self, first: Node, second: Node)
     }
   }
 
-  prove if (u32(first) >> count_bits) == (u32(second) >> count_bits) {
-    is_patched(first) == is_patched(second) and log_number(first) == log_number(second)
-  }
-
   if not is_patched(first) or (u32(first) >> count_bits) != (u32(second) >> count_bits) {
     return none
   }

@@ -142,12 +142,10 @@ internal inline fn PatchLog.add(edit self, patches: Patches, node: Unpacked) -> 
     spec earlier = self
     kind = if has_digit(patches.replaced, digit) { @spell_out(node.slot(digit)) } else { 0 }
     if @size >= @back { panic("the patches were measured, and fit") }
-    spec spelled = self
     @bytes[@size] = kind | u8(digit)
     @size += 1
     prove digit_of(kind | u8(digit)) == digit and kind_of(kind | u8(digit)) == kind
     proof if (old self).is_valid() {
-      same_spelling(spelled.bytes, @bytes, kind, @back)
       one_more_patch(earlier, self, digit, if kind == 0 { none } else { node.slot(digit) })
     }
   }
@@ -224,7 +222,6 @@ internal fn PatchLog.replay(self, count: PatchCount, edit node: Unpacked) {
 
   var back = log_room
   for at, tag in @bytes[..count] {
-    invariant if (old node).is_valid() { node.is_valid() }
     invariant if @is_valid() and count <= @size { back == back_after(@bytes, at) }
     invariant if @is_valid() and count <= @size { @has_replayed(at, old node, node) }
 
@@ -280,16 +277,7 @@ internal inline fn PatchLog.digits_in(self, start: PatchCount, end: PatchCount) 
   }
 
   var digits = u32(0)
-  for done, tag in @bytes[start..end] {
-    invariant every digit in 0..slot_count {
-      every in_base: Slot {
-        has_digit(digits, digit)
-          or @slot_after(start + done, digit, in_base) == @slot_after(start, digit, in_base)
-      }
-    }
-
-    digits |= bit_of(digit_of(tag))
-  }
+  for tag in @bytes[start..end] { digits |= bit_of(digit_of(tag)) }
 
   digits
 }

@@ -121,8 +121,6 @@ internal proof fn paths_part(hashes: [u32], first: u32, second: u32, route: [Int
   claim route.size < max_levels
 
   if route.size >= max_levels {
-    unfold leads(route, key_path(hashes, first))
-    unfold leads(route, key_path(hashes, second))
     same_digits_same_key(first, hashes.get(first) else 0, second, hashes.get(second) else 0)
   }
 }
@@ -134,7 +132,4 @@ proof fn same_digits_same_key(first: u32, first_hash: u32, second: u32, second_h
   require every level in 0..max_levels { digit_on(one, level) == digit_on(other, level) }
 
   claim first == second
-
-  prove every level in 0..13 { ((one >> (5 * level)) & 31) == ((other >> (5 * level)) & 31) }
-  prove one == other by bits
 }

@@ -284,8 +284,6 @@ internal inline fn Trie.locate(
       path == if shift < first_numbered_shift { u64(hash) >> shift } else { whole >> shift }
     }
 
-    invariant if is_fair and are_clean(old @drafts) { are_clean(@drafts) }
-
     place = Place { draft: at, digit: u8(path & 31) }
     proof if is_fair {
       hash_then_number(hash, number, @drafts[at].route.size, path)
@@ -492,7 +490,6 @@ internal fn Trie.seal(edit self) -> Node {
   }
 
   for index in 0..@edited_drafts.size {
-    invariant @drafts.size == old @drafts.size
     invariant if is_fair {
       @is_between_drafts() and are_ready_ones_listed(@drafts, @edited_drafts, index)
     }
@@ -549,7 +546,6 @@ inline fn Trie.seal_upward(edit self, first: Place, is_first_next: Bool) {
 
   var place = first, is_next = is_first_next
   loop {
-    invariant @drafts.size == old @drafts.size
     invariant if is_fair {
       @is_pending(place, is_next) and has_none_newly_ready(old @drafts, @drafts)
     }
@@ -564,7 +560,6 @@ inline fn Trie.seal_upward(edit self, first: Place, is_first_next: Bool) {
       draft.origin = Node(u32(draft.origin) + 1)
       draft.sealed_at = @seal_count
       proof if is_fair { has_only_the_pending_patch(before, place) }
-      prove if is_fair { @nodes.stores(draft.origin, draft.node) }
     } else {
       draft.patches.add(place.digit, is_next)
       if draft.waiting != 0 {
@@ -604,7 +599,6 @@ inline fn Trie.finish_seal(edit self) -> Node {
     every key in 0..@hashes.size { @table.get(key) == some(@entry_in(result, key)) }
   }
 
-  prove if is_fair { @is_at_rest() }
   proof if is_fair { clean_drafts_are_sealed(self, root_draft) }
   root = @drafts[root_draft].origin
   @seal_count += 1
@@ -636,7 +630,6 @@ fn Trie.add_child_draft(edit self, place: Place) -> u32 {
   child =
     @add_draft(origin, place, @drafts[place.draft].shift + digit_bits, proof_only(@route_to(place)))
   _ = @link_to_parent(child)
-  prove if is_fair { @has_new_draft(old self, place, child) }
   proof if is_fair { new_draft_is_sound(old self, self, place, child) }
   child
 }

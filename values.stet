@@ -222,12 +222,8 @@ internal spec fn Values.has_writes_of(self, earlier: Values<V>) -> Bool {
 internal fn Values.seal_batch(edit self) {
   claim @has_writes_of(old self) and (@are_sealed() or not (old self).are_noted())
 
-  for done, change in @edits {
-    invariant @has_writes_of(old self)
+  for change in @edits {
     invariant every key, column in @columns { not column.is_fresh or (old @columns)[key].is_fresh }
-    invariant every at in 0..done {
-      not (@columns.get(@edits[at].key_number)?.is_fresh else false)
-    }
 
     @columns[change.key_number].is_fresh = false
   }
@@ -241,9 +237,6 @@ internal fn Values.abandon_batch(edit self) {
   }
 
   while @edits.pop() is some(change) {
-    invariant @columns.size == old @columns.size
-      and @count <= old @count
-      and @keeps(old self, @columns.size)
     invariant if is_fair { @are_noted() and @is_counted() }
     invariant if is_fair {
       every key, column in old @columns {

@@ -65,12 +65,6 @@ internal spec fn WriteIndex.has_step(self, earlier: WriteIndex, step: u32, edits
     }
 }
 
-// Once the last step is past, a key's write stays as it is.
-internal proof fn last_write_lasts(index: WriteIndex, key: Int, last_step: Int, step: Int) {
-  require index.is_sorted_up_to(key, last_step), last_step <= step
-  claim index.live_write(key, step) == index.live_write(key, last_step)
-}
-
 internal fn WriteIndex.new() -> WriteIndex {
   claim every key: u32 {
     result.is_sorted_up_to(key, 0)
@@ -104,7 +98,6 @@ internal inline fn WriteIndex.add_all(edit self, step: u32, edits: [Edit]) {
   for done, change in edits {
     invariant if is_fair { @has_step(old self, step, edits[..done]) }
 
-    prove if is_fair { @has_same_steps(old self, change.key_number) }
     if change.before != change.after { @add(step, change) }
   }
 }

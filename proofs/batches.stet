@@ -103,10 +103,8 @@ proof fn one_batch_edit<K: Key + Copy + Owned, V: Owned>(
 
   claim later.has_drafted(earlier, key, value)
 
-  writes_are_few(earlier)
   prove later.is_editing()
   prove later.is_batching()
-  prove later.continues(earlier)
   prove every other: K {
     identical(
       later.drafted_value(other),

@@ -33,8 +33,6 @@ proof fn entries_differ_as_writes_do<K: Key + Copy + Owned, V: Owned>(
   require store.is_valid(), store.owns(before), store.owns(after)
 
   claim (first == second) == (write_of(first) == write_of(second))
-
-  writes_are_few(store)
 }
 
 proof fn found_edits_are_between<K: Key + Copy + Owned, V: Owned>(
@@ -80,16 +78,6 @@ proof fn found_edits_are_between<K: Key + Copy + Owned, V: Owned>(
   }
 }
 
-internal proof fn undoing_edits_goes_back<K: Key + Copy + Owned, V: Owned>(
-  store: Store<K, V>,
-  edits: [Edit],
-  before: Version<K, V>,
-  after: Version<K, V>,
-) {
-  require store.are_edits_between(edits, before, after)
-  claim store.are_edits_between(edits.map(change => change.undoing()), after, before)
-}
-
 proof fn true_edits_make_true_changes<K: Key + Copy + Owned, V: Owned>(
   store: Store<K, V>,
   edits: [Edit],
@@ -122,13 +110,6 @@ proof fn true_edits_make_true_changes<K: Key + Copy + Owned, V: Owned>(
     true_edits_make_true_changes(store, edits[..edits.size - 1], before, after)
     lookup_is_by_write(store, before)
     lookup_is_by_write(store, after)
-    prove if store.keys.by_number.get(last.key_number) is some(key) {
-      store.key_number(key) == last.key_number
-        and identical(
-          store.change_for(last),
-          change_of(key, store.lookup(before, key), store.lookup(after, key)),
-        )
-    }
   }
 }
 
@@ -145,8 +126,6 @@ internal proof fn edits_make_a_diff<K: Key + Copy + Owned, V: Owned>(
   claim store.is_diff(store.described(edits), before, after)
 
   true_edits_make_true_changes(store, edits, before, after)
-  lookup_is_by_write(store, before)
-  lookup_is_by_write(store, after)
 }
 
 proof fn true_changes_lead_to_after<K: Key + Copy + Owned, V: Owned>(

@@ -271,15 +271,12 @@ proof fn new_draft_is_sound(earlier: Trie, later: Trie, place: Place, child: u32
     later.drafts[child].origin,
     later.drafts[child].route,
   )
-  prove later.drafts[child].route.size < max_levels
   prove is_tree(later.drafts)
   prove later.holds_table()
   prove are_copies(later.drafts, later.nodes, nobody)
   prove are_linked(later.drafts, nobody)
   prove wait_for_dirty(later.drafts, nobody)
   prove wait_only_for_dirty(later.drafts, nobody)
-  prove have_no_moved_child(later.drafts)
-  prove are_listed(later.drafts, later.edited_drafts)
 }
 
 // A path that passes through a draft goes on to its child's draft, or to a slot that has its entry.
@@ -364,11 +361,6 @@ proof fn new_key_changes_nothing(earlier: Trie, later: Trie, hash: u32) {
       draft.route + [digit],
     )
   }
-}
-
-internal proof fn empty_root_has_nothing(trie: Trie) {
-  require trie.is_at_rest()
-  claim trie.has_root(empty_node) and every key: Int { trie.entry_in(empty_node, key) is none }
 }
 
 // A sealed root holds the same entries, whatever nodes and keys are added later.

@@ -130,7 +130,6 @@ proof fn passes_in_order(trie: Trie, path: u64, upper: Int, lower: Int) {
     above.link(digit_on(path, above.route.size)) is not none
   }
 
-  prove is_in_tree(trie.drafts, upper) and is_in_tree(trie.drafts, lower)
   if lower != root_draft {
     if above.route.size < below.route.size {
       passes_in_order(trie, path, upper, below.place.draft)
@@ -222,16 +221,13 @@ proof fn edit_is_sound(noted: Trie, later: Trie, place: Place, slot: Slot) {
 
   claim later.is_open() and later.is_set(noted, place, slot)
 
-  prove later.is_set(noted, place, slot)
   set_slot_holds_table(noted, later, place, slot)
   prove is_tree(later.drafts)
-  prove are_spare(later.drafts, later.spare_drafts)
   prove are_copies(later.drafts, later.nodes, nobody)
   prove are_linked(later.drafts, nobody)
   prove wait_for_dirty(later.drafts, nobody)
   prove wait_only_for_dirty(later.drafts, nobody)
   prove have_no_moved_child(later.drafts)
-  prove are_listed(later.drafts, later.edited_drafts)
 }
 
 // A draft with one entry holds what that entry would in its place.
@@ -241,10 +237,6 @@ proof fn lone_entry_stands_for_draft(trie: Trie, at: Int, lone: Entry) {
   require trie.is_whole(), trie.has_draft(at), draft.node.has_only(lone)
 
   claim holds(trie.nodes, trie.hashes, trie.table, :entry(lone), draft.route)
-
-  prove every digit in 0..slot_count {
-    holds(trie.nodes, trie.hashes, trie.table, draft.node.slot(digit), draft.route + [digit])
-  }
 
   prove every key in 0..trie.hashes.size {
     digit = digit_on(trie.path_of(key), draft.route.size)
@@ -297,17 +289,12 @@ proof fn fold_is_sound(noted: Trie, later: Trie, at: u32, lone: Entry) {
   prove is_in_tree(noted.drafts, at)
   prove every digit in 0..slot_count { folded.link(digit) is none }
   prove not has_digit(folded.waiting, slots.some_digit(folded.waiting))
-  prove every digit in 0..slot_count {
-    has_digit(after.waiting, digit) == (has_digit(before.waiting, digit) and digit != above.digit)
-  }
 
   prove is_tree(later.drafts)
-  prove are_spare(later.drafts, later.spare_drafts)
   prove later.holds_table()
   prove are_copies(later.drafts, later.nodes, nobody)
   prove are_linked(later.drafts, nobody)
   prove wait_for_dirty(later.drafts, nobody)
   prove wait_only_for_dirty(later.drafts, nobody)
   prove have_no_moved_child(later.drafts)
-  prove are_listed(later.drafts, later.edited_drafts)
 }

@@ -90,20 +90,6 @@ spec fn History.extends(self, earlier: History<K, V>) -> Bool {
     and earlier.timeline.versions.is_prefix_of(@timeline.versions)
 }
 
-proof fn first_step_stays<K: Key + Copy + Owned, V: Owned>(
-  earlier: History<K, V>,
-  later: History<K, V>,
-  step: Int,
-  number: Int,
-) {
-  require step >= 0,
-    every at in 0..=step { later.write_at(at, number) == earlier.write_at(at, number) }
-  decreases step
-  claim later.first_step_with(step, number) == earlier.first_step_with(step, number)
-
-  if step > 0 { first_step_stays(earlier, later, step - 1, number) }
-}
-
 proof fn earlier_steps_stay<K: Key + Copy + Owned, V: Owned>(
   earlier: History<K, V>,
   later: History<K, V>,
@@ -141,8 +127,6 @@ proof fn earlier_steps_stay<K: Key + Copy + Owned, V: Owned>(
     every number: u32 {
       later.first_step_with(step, number) == earlier.first_step_with(step, number)
     }
-  } by {
-    first_step_stays(earlier, later, step, number)
   }
 
   prove every step in 0..=last {
@@ -161,9 +145,6 @@ proof fn step_can_be_recorded<K: Key + Copy + Owned, V: Owned>(
   require later.is_about_to_add(start, version, edits)
   claim every change in edits { change.before == change.after or can_pack(change) }
   claim start.last_step() > start.last_indexed or start.index.can_add(start.last_step() + 1, edits)
-
-  hamt.writes_are_few(start.store)
-  hamt.writes_are_few(later.store)
 }
 
 proof fn one_edit_for_each_key(edits: [Edit], number: u32) {
@@ -200,7 +181,6 @@ proof fn step_is_recorded<K: Key + Copy + Owned, V: Owned>(
   claim later.has_recorded(start, version)
 
   earlier_steps_stay(start, later)
-  hamt.writes_are_few(start.store)
   prove later.last_step() == last + 1
     and later.version_at(last + 1) == version
     and start.version_at(last) == start.timeline.newest
@@ -216,18 +196,14 @@ proof fn step_is_recorded<K: Key + Copy + Owned, V: Owned>(
     changes_stay_true(start, later, step)
   }
 
-  prove later.has_true_timeline()
   prove every number: u32 { later.has_moved_on(start, number) }
   prove every number: u32 { later.never_goes_back(number) } by { key_goes_on(start, later, number) }
   if last < start.last_indexed {
-    prove every number: u32 { later.has_indexed(start, number) }
     prove every number: u32 { later.has_true_index(number) } by {
       index_goes_on(start, later, number)
     }
   } else {
-    prove every number: u32 { later.has_true_index(number) } by {
-      prove later.has_same_past(start, number) and start.has_true_index(number)
-    }
+    prove every number: u32 { later.has_true_index(number) }
   }
 }
 
@@ -248,11 +224,6 @@ proof fn changes_stay_true<K: Key + Copy + Owned, V: Owned>(
   require start.timeline.changes.is_prefix_of(later.timeline.changes)
   require every number: u32 { later.has_same_past(start, number) }
   claim later.has_true_changes(step)
-
-  prove every number: u32 {
-    later.write_at(step - 1, number) == start.write_at(step - 1, number)
-      and later.write_at(step, number) == start.write_at(step, number)
-  }
 }
 
 proof fn key_goes_on<K: Key + Copy + Owned, V: Owned>(
@@ -271,11 +242,7 @@ proof fn key_goes_on<K: Key + Copy + Owned, V: Owned>(
   prove every step in 0..=last {
     start.write_at(step, number) == absent
       or start.write_at(step, number) < start.store.write_count(number)
-  } by {
-    hamt.lookup_is_by_write(start.store, start.version_at(step))
   }
-
-  prove later.is_new_write(last + 1, number)
 }
 
 // The index has whatever the step after `start` did to a key.
@@ -308,17 +275,6 @@ proof fn index_goes_on<K: Key + Copy + Owned, V: Owned>(
   require later.has_same_past(start, number), later.has_moved_on(start, number)
 
   claim later.has_true_index(number)
-
-  write_index.last_write_lasts(start.index, number, last, last + 1)
-  prove start.is_indexed(last, number)
-  prove later.is_indexed(last + 1, number)
-  prove every step in 0..=last {
-    later.index.live_write(number, step) == start.index.live_write(number, step)
-  }
-
-  prove every step in 0..=last {
-    start.is_indexed(step, number) and later.is_indexed(step, number)
-  }
 }
 
 // In the step after `start`, a key has kept its write, lost it, or got its next one.
@@ -368,8 +324,6 @@ proof fn lone_edit_is_last_step<K: Key + Copy + Owned, V: Owned>(
   } by {
     prove later.store.has_made(start.store, before, after, edits[0])
   }
-
-  prove later.writer_of(last + 1, key) == if value is none { none } else { some(last + 1) }
 }
 
 // A batch that fails leaves the store with what it had, and so leaves the history as it was.
@@ -385,7 +339,6 @@ internal proof fn failed_step_leaves_nothing<K: Key + Copy + Owned, V: Owned>(
     changes_stay_true(start, later, step)
   }
 
-  prove later.has_true_timeline()
   prove every number: u32 {
     later.never_goes_back(number) and later.has_true_index(number)
   } by {

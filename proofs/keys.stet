@@ -70,19 +70,9 @@ spec fn lists_collisions<K: Key + Copy + Owned>(
     and every number in 0..count { is_first(hashes, number) or colliding.has(keys[number]) }
 }
 
-proof fn table_ignores_later_keys(buckets: [u32], hashes: [u32], others: [u32], count: Int) {
-  require is_table(buckets, hashes, count), count <= others.size
-  require every number in 0..count { others[number] == hashes[number] }
-  claim is_table(buckets, others, count)
-}
-
 // A search ends at the first key with its hash, if there's any.
 proof fn search_finds_first(buckets: [u32], hashes: [u32], count: Int, hash: u32, end: Int) {
   require is_table(buckets, hashes, count), search_ends_at(buckets, hashes, hash, end)
-  claim every at in 0..buckets.size {
-    if hash_in(buckets, hashes, at) == hash { at == end }
-  }
-
   claim every number in 0..count {
     if hashes[number] == hash { 0 < buckets[end] <= number + 1 }
   }

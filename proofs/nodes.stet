@@ -59,7 +59,7 @@ internal proof fn stored_node_stays(earlier: Nodes, later: Nodes, node: Node) {
     whole_node_stays(earlier.words, later.words, log.base)
     patches.old_patches_stay(log, later.logs[log_number(node)], patch_count(node))
   } else {
-    whole_node_stays(earlier.words, later.words, node)
+    whole_node_stays(earlier.words, later.words, node)  // Words are only ever added at the end.
   }
 }
 

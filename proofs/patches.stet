@@ -63,16 +63,6 @@ internal spec fn PatchLog.has_one_more_patch(
   }
 }
 
-proof fn same_spelling(first: [u8; log_room], second: [u8; log_room], kind: u8, back: Int) {
-  require every at in max(back, 0)..log_room { first[at] == second[at] }
-  claim spelled_at(first, kind, back) == spelled_at(second, kind, back)
-}
-
-proof fn back_only_falls(bytes: [u8; log_room], first: Int, second: Int) {
-  require 0 <= first <= second <= log_room
-  claim back_after(bytes, second) <= back_after(bytes, first)
-}
-
 // A copy reads the same however many patches are added after it.
 internal proof fn old_patches_stay(earlier: PatchLog, later: PatchLog, count: Int) {
   require earlier.is_valid(), later.keeps(earlier), 0 <= count <= earlier.size
@@ -84,16 +74,7 @@ internal proof fn old_patches_stay(earlier: PatchLog, later: PatchLog, count: In
     }
   }
 
-  if count > 0 {
-    old_patches_stay(earlier, later, count - 1)
-    back_only_falls(earlier.bytes, count, earlier.size)
-    same_spelling(
-      earlier.bytes,
-      later.bytes,
-      kind_of(earlier.bytes[count - 1]),
-      back_after(earlier.bytes, count),
-    )
-  }
+  if count > 0 { old_patches_stay(earlier, later, count - 1) }
 }
 
 proof fn one_more_patch(earlier: PatchLog, later: PatchLog, digit: Digit, replacement: Slot?) {

@@ -102,8 +102,6 @@ proof fn new_nodes_change_nothing(earlier: Trie, later: Trie, at: Int) {
   claim later.is_whole() and are_copies(later.drafts, later.nodes, at)
 
   nodes.stored_node_stays(earlier.nodes, later.nodes, empty_node)
-  prove is_tree(later.drafts)
-  prove are_spare(later.drafts, later.spare_drafts)
   prove every draft in earlier.drafts {
     every digit in 0..slot_count {
       if draft.is_live and draft.link(digit) is none {
@@ -121,7 +119,6 @@ proof fn new_nodes_change_nothing(earlier: Trie, later: Trie, at: Int) {
     )
   }
 
-  prove later.holds_table()
   prove every other, draft in earlier.drafts {
     if draft.is_live and other != at {
       is_true_copy(later.nodes, draft.origin, draft.patches, draft.node)
@@ -139,11 +136,6 @@ proof fn ready_draft_is_sealed(earlier: Trie, later: Trie, at: u32, is_next: Boo
   claim if at == root_draft { later.is_between_drafts() }
 
   new_nodes_change_nothing(earlier, later, at)
-  prove is_in_tree(earlier.drafts, at)
-  prove wait_for_dirty(later.drafts, nobody)
-  prove wait_only_for_dirty(later.drafts, at)
-  prove are_copies(later.drafts, later.nodes, nobody)
-  prove are_linked(later.drafts, at)
 }
 
 proof fn has_only_the_pending_patch(trie: Trie, place: Place) {
@@ -154,8 +146,6 @@ proof fn has_only_the_pending_patch(trie: Trie, place: Place) {
 
   claim draft.patches == Patches {} and (draft.waiting & ~bit_of(place.digit)) == 0
   claim trie.nodes.is_copy(draft.origin, Patches { changed: bit_of(place.digit) }, draft.node)
-
-  prove not has_digit(draft.patches.replaced, slots.some_digit(draft.patches.replaced))
 }
 
 proof fn pending_draft_is_sealed(
@@ -175,14 +165,9 @@ proof fn pending_draft_is_sealed(
 
   new_nodes_change_nothing(earlier, later, at)
   prove is_in_tree(earlier.drafts, at)
-  prove every digit in 0..slot_count {
-    digit == place.digit or not has_digit(earlier.drafts[at].waiting, digit)
-  }
 
   prove wait_for_dirty(later.drafts, nobody)
   prove wait_only_for_dirty(later.drafts, at)
-  prove are_copies(later.drafts, later.nodes, nobody)
-  prove are_linked(later.drafts, at)
 }
 
 proof fn draft_waits_on(earlier: Trie, later: Trie, place: Place, is_next: Bool) {
@@ -207,9 +192,6 @@ proof fn draft_waits_on(earlier: Trie, later: Trie, place: Place, is_next: Bool)
 
   prove wait_for_dirty(later.drafts, nobody)
   prove wait_only_for_dirty(later.drafts, nobody)
-  prove await_no_moved_child(later.drafts)
-  prove are_copies(later.drafts, later.nodes, nobody)
-  prove are_linked(later.drafts, nobody)
 }
 
 proof fn parent_is_pending(earlier: Trie, later: Trie, at: u32, is_next: Bool) {
@@ -232,8 +214,6 @@ proof fn parent_is_pending(earlier: Trie, later: Trie, at: u32, is_next: Bool) {
   prove wait_for_dirty(later.drafts, nobody)
   prove wait_only_for_dirty(later.drafts, at)
   prove await_no_moved_child(later.drafts)
-  prove are_copies(later.drafts, later.nodes, above.draft)
-  prove are_linked(later.drafts, nobody)
   prove is_true_copy(
     later.nodes,
     after.origin,
@@ -263,13 +243,10 @@ proof fn lone_rewrite_is_pending(
 
   claim later.is_pending(place, is_next) and are_clean(later.drafts)
 
-  prove later.is_set(earlier, place, :entry(entry))
   set_slot_holds_table(earlier, later, place, :entry(entry))
   prove is_tree(later.drafts)
-  prove are_spare(later.drafts, later.spare_drafts)
   prove are_clean(later.drafts)
   prove are_copies(later.drafts, later.nodes, place.draft)
-  prove are_linked(later.drafts, nobody)
   prove is_true_copy(
     later.nodes,
     after.origin,

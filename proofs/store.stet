@@ -170,8 +170,6 @@ internal proof fn lookup_is_by_write<K: Key + Copy + Owned, V: Owned>(
       store.lookup(version, key) is none
     }
   }
-
-  writes_are_few(store)
 }
 
 // No write is ever numbered `absent`, or has the top bit that a history borrows.
@@ -280,7 +278,6 @@ proof fn one_edit_is_a_step<K: Key + Copy + Owned, V: Owned>(
   writes_are_few(earlier)
   versions_stay(earlier, later)
   version_stays(earlier, later, before)
-  prove later.owns(after)
 }
 
 proof fn no_edit_is_a_step<K: Key + Copy + Owned, V: Owned>(
@@ -294,6 +291,5 @@ proof fn no_edit_is_a_step<K: Key + Copy + Owned, V: Owned>(
   claim later.is_step(earlier, version, version, [])
   claim later.remembers(earlier) and later.is_edit(version, version, key, none)
 
-  versions_stay(earlier, later)
   version_stays(earlier, later, version)
 }
