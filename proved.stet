@@ -16,18 +16,21 @@ pub type Step = single(Size, Action) | batch(Size, List<Action>) | failed_batch(
 
 pub data GaveUp {}
 
+// A list of steps has only so many keys, so a table can stand for any hash function.
+fn hash_in(key: Text, hashes: Map<Text, u32>) -> u32 { hashes.get(key) else 0 }
+
 data Snapshot { version: Version<Text, Int>, table: Map<Text, Int> }
 
 // Every version holds what a copied table would, whatever is done later and whatever the hash is.
 pub fn versions_hold_their_tables(
-  take hash_of: fn(Text) -> u32,
+  hashes: Map<Text, u32>,
   steps: [Step],
   asked: Size,
   key: Text,
 ) -> Bool {
   claim result
 
-  var store = Store<Text, Int>.with_id(hash_of, 0)
+  var store = Store<Text, Int>.with_id(hash_in(_, hashes), 0)
   Snapshot { version, table } = try_steps(edit store, steps).get(asked) else return true
   store.get(version, key) == table.get(key)
     and store.has(version, key) == table.has(key)
@@ -36,7 +39,7 @@ pub fn versions_hold_their_tables(
 
 // Applying the diff between any two versions to the first gives exactly the contents of the second.
 pub fn diff_turns_first_into_second(
-  take hash_of: fn(Text) -> u32,
+  hashes: Map<Text, u32>,
   steps: [Step],
   first: Size,
   second: Size,
@@ -44,7 +47,7 @@ pub fn diff_turns_first_into_second(
 ) -> Bool {
   claim result
 
-  var store = Store<Text, Int>.with_id(hash_of, 0)
+  var store = Store<Text, Int>.with_id(hash_in(_, hashes), 0)
   snapshots = try_steps(edit store, steps)
   before = snapshots.get(first) else return true
   after = snapshots.get(second) else return true
@@ -56,14 +59,15 @@ pub fn diff_turns_first_into_second(
 
 // A history has the table of each step that succeeded, however many steps have come since.
 pub fn history_holds_its_tables(
-  take hash_of: fn(Text) -> u32,
+  hashes: Map<Text, u32>,
   steps: [Step],
   asked: Size,
   key: Text,
 ) -> Bool {
   claim result
 
-  var run = History<Text, Int>.with_id(hash_of, 0), tables: List<Map<Text, Int>> = [Map()]
+  var run = History<Text, Int>.with_id(hash_in(_, hashes), 0)
+  var tables: List<Map<Text, Int>> = [Map()]
   for step in steps {
     invariant run.is_valid() and tables.size == run.last_step() + 1
     invariant every at, table in tables { step_holds(run, at, table) }
