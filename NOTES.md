@@ -12,7 +12,8 @@
 4. A change costs about one path of memory, so a million steps with thousands of variables take seconds.
 5. A diff takes time for what differs, and not for what the two versions share.
 6. An edit or a batch that fails leaves nothing behind.
-7. A store refuses a version or a batch from a store that has another id.
+7. A history's step never changes, and `get`, `changes` and `last_write` agree with that step's version.
+8. A store refuses a version or a batch from a store that has another id.
 
 ## Other rules
 - A put always makes a new version and counts as a write for `last_write`, even if the key already had that value. A diff leaves such a key out.

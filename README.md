@@ -72,7 +72,7 @@ test/session.stet is a debugger's session over a made-up run with 5,000 variable
 A step takes 27 bytes of trie, and the whole process peaks at about 380 MB. test/odd_loads.stet times other uses. The slowest is editing old versions at random, at about 1 µs an edit.
 
 ## How it works
-The comment at the top of each file says more.
+The comment at the top of each file says more. `stet doc FILE --code` prints a file without its proofs.
 
 | File | What it holds |
 |-|-|
@@ -83,16 +83,26 @@ The comment at the top of each file says more.
 | timeline.stet, write_index.stet | What each step of a history changed, and the steps at which each key was written. They let `get`, `last_write` and a single step's `changes` do without the trie. |
 
 ## What's proved, and what's tested
-These are proved, for stores of Int values with Int or Text keys:
-- No put or removal, in a batch or outside one, overwrites or drops a sealed node, patch, key or value. Nor does opening, sealing or abandoning a batch.
-- A put or a removal that fails leaves the store exactly as it was.
+These are proved for Text keys and Int values, with any hash function, even a constant one:
+- **A sealed version never changes.** `get`, `has` and `size` give the same answers after any later puts, removals, batches and `apply`s, whether those succeed or fail.
+- **Every version holds what a copied table would,** by those three calls, and so does an open batch. That's so whether a version is read from the drafts or from the sealed nodes, and whether a node is stored whole or as patches.
+- **A diff has each key whose value differs once, with its true values, and nothing else.** Applying it to the first version gives every key the value that it has in the second.
+- **A history agrees with its store.** `at`, `get` and `changes` are right at every step, and adding a step leaves the earlier ones as they were. `last_write` gives the step since which a key has had the same write, which after a `put` is that step.
+- **What fails leaves nothing behind.** A put or a removal that fails changes nothing at all, and only fails if the store is nearly full. A batch, an `apply` or a `record` that fails leaves no node, key, value or step.
 
-That's half of "a sealed version never changes". The other half is only tested: that a version reads only what's sealed, or drafts that agree with it.
+proved.stet states the main ones as tests against plain Maps, which are proved to pass for every list of steps. Read that first. The claims are on the functions that they're about, and their lemmas are in proofs/ and subtrees.stet.
 
-It's also proved that a history's search of a sorted list of steps, which guesses where to look, finds what a plain count would. Keeping those lists is only tested. So is all of this:
-- Every version holds what a plain copied Map would, under five hashes from a good one to a constant, with edits, batches and failed batches that branch from old versions.
-- A diff lists exactly the keys that differ, applying it gives the second version, and it never enters a shared subtree.
-- Lone entries are folded upward, a batch edits its own nodes in place, and a failed batch leaves no node, key or value behind.
-- A history's answers agree with plain tables, up to the whole session above, and a million steps stay under 45 bytes of trie for each change.
+The proofs stop here:
+- They cover calls that return or fail. That no call panics or runs forever is only tested.
+- They cover a store that has only been given its own versions. A version's store id is checked at run time, as are indexes and a step's range.
+- `batch` and `record` are proved for a closure that makes any list of puts and removals, and then may fail. A closure that swaps its batch for another store's is refused at run time, if the ids differ.
+- The code is the same for other types of keys and values, but isn't proved for them all.
 
-Indexes, a step's range and a version's store id are checked at run time.
+These are only tested:
+- `entries` lists just what a version holds, the size of what `apply` returns is right, and `apply` fails only when the store is full.
+- `diff_by` is right with an `is_same` other than `==`.
+- A `record` counts as the last write of just the keys that it puts.
+- Lone entries are folded upward, a batch edits its own nodes in place, and a diff never enters a shared subtree.
+- A million steps stay under 45 bytes of trie for each change, and the whole session above agrees with a plain table. The hashes for text are spread evenly.
+
+The model tests compare stores and histories with plain Maps as well, under hashes from a good one to a constant, and with up to 40,000 keys in a store and 1,100 in a history.
