@@ -211,6 +211,16 @@ test "keys that come and go under one hash don't slow each other down" {
   expect version.size() == 5 and store.get(version, 29_995) == 29_995
 }
 
+fn low_bits(key: Int) -> u32 { u32.wrap(key) }
+
+// No two of these have the same hash. But the stride is a Fibonacci number, and the table of keys
+// multiplies by the golden ratio, so their searches all start close together.
+test "evenly spaced keys don't slow each other down" {
+  var store = Store<Int, Int>.new(low_bits), version = store.empty()
+  for n in 0..200_000 { version = store.put(version, n * 832_040, n) }
+  expect 200_000.all_below(n => store.get(version, n * 832_040) == n)
+}
+
 // This has more nodes than a store keeps drafts for, and than a listing or a diff reads at once.
 test "the same holds for a large map" {
   var world = World.new(:mixed, 40_000)
