@@ -1,6 +1,8 @@
 // Holds each key that a store has seen once, and numbers them from 0. The rest of the package works
 // with those numbers, so a call hashes and compares its key only here.
 
+import cost
+
 part proofs/keys
 
 const min_bucket_count = 16
@@ -131,6 +133,9 @@ internal fn Keys.truncate(edit self, size: Size) {
 // Returns the bucket that has this hash, or else the empty one where it would go.
 inline fn Keys.bucket_of(self, hash: u32) -> Int {
   claim search_ends_at(@buckets, @hashes, hash, result)
+
+  // However many keys there are, and whatever their hashes, a search is short.
+  claim cost.steps() <= 16
 
   var at = first_bucket(hash, @buckets.size)
   while @buckets[at] != 0 and @hashes[@buckets[at] - 1] != hash {
