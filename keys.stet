@@ -10,9 +10,13 @@ const min_bucket_count = 16
 // With three buckets in four empty, nearly every search ends at the first one that it tries.
 const buckets_per_key = 4
 
+// A search gives up after this many buckets. With a good hash, about one key in 20,000 needs more.
+const max_probes = 8
+
 // `buckets` is a hash table with linear probing. Each holds a key's number plus 1, or else 0. It
-// has only the first key with each hash, and the others are in `colliding`. Keys stay after they're
-// removed from a version, so searching those one by one would get slower all through a run.
+// has only the first key with each hash, and only if that's within `max_probes` of where its search
+// starts. The others are in `colliding`. Keys stay after they're removed from a version, so
+// searching those one by one would get slower all through a run.
 internal type Keys<K: Key + Copy + Owned> {
   internal readonly by_number: List<K> = [],
   internal readonly hashes: List<u32> = [],
@@ -22,12 +26,17 @@ internal type Keys<K: Key + Copy + Owned> {
   claim @hashes.size == @by_number.size <= 1 << 32
 
 // No key is here twice, and each is in the table or else in `colliding`.
-internal spec fn Keys.is_valid(self) -> Bool {
-  (every later in 0..@size() {
+internal spec fn Keys.is_valid(self) -> Bool { @are_distinct() and @has_first(@size()) }
+
+spec fn Keys.are_distinct(self) -> Bool {
+  every later in 0..@size() {
     every at in 0..later { @by_number[at] != @by_number[later] }
-  })
-    and is_table(@buckets, @hashes, @size())
-    and lists_collisions(@colliding, @by_number, @hashes, @size())
+  }
+}
+
+// The table and `colliding` have just the first `count` keys between them.
+spec fn Keys.has_first(self, count: Int) -> Bool {
+  is_table(@buckets, @hashes, count) and lists_collisions(@colliding, @by_number, @buckets, count)
 }
 
 // The first `count` keys have the numbers and hashes that they had in `earlier`.
@@ -55,10 +64,7 @@ internal inline fn Keys.number_of(self, key: K, hash: u32) -> u32? {
 
   if @buckets.is_empty() { return none }
 
-  at = @bucket_of(hash)
-
-  // A key with this hash is either in that bucket or in `colliding`.
-  proof if @is_valid() { search_finds_first(@buckets, @hashes, @size(), hash, at) }
+  at = @bucket_of(hash) else return @colliding.get(key)
   content = @buckets[at]
   if content == 0 { return none }
   if @by_number[content - 1] == key { content - 1 } else { @colliding.get(key) }
@@ -75,35 +81,37 @@ internal fn Keys.add(edit self, key: K, hash: u32) -> u32 {
   claim @by_number == old @by_number + [key] and @hashes == old @hashes + [hash]
   claim if (old self).is_valid() and not (old @by_number).has(key) { @is_valid() }
 
-  spec was_valid = @is_valid()
   number = u32(@size())
-  if @size() * buckets_per_key >= @buckets.size {
-    @buckets = List.filled(max(min_bucket_count, 2 * @buckets.size), u32(0))
-    for earlier in 0..number {
-      invariant if was_valid { is_table(@buckets, @hashes, earlier) }
-
-      _ = @claim_bucket(earlier)
-    }
-  }
+  if @size() * buckets_per_key >= @buckets.size { @rebuild(2 * @buckets.size) }
 
   @by_number.push(key)
   @hashes.push(hash)
-  if not @claim_bucket(number) { @colliding[key] = number }
+  @place(number)
   number
 }
 
-// Puts a key in the table, unless one with the same hash is there.
-fn Keys.claim_bucket(edit self, number: u32) -> Bool {
-  claim if is_table(old @buckets, @hashes, number) {
-    is_table(@buckets, @hashes, number + 1) and result == is_first(@hashes, number)
+// Puts all the keys in a new table.
+fn Keys.rebuild(edit self, bucket_count: Int) {
+  claim if (old self).are_distinct() { @is_valid() }
+
+  @buckets = List.filled(max(min_bucket_count, bucket_count), u32(0))
+  @colliding = Map()
+  for number in 0..@size() {
+    invariant if @are_distinct() { @has_first(number) }
+
+    @place(u32(number))
   }
+}
 
-  at = @bucket_of(@hashes[number])
+// Puts the next key in the table, or else in `colliding`.
+fn Keys.place(edit self, number: u32) {
+  claim if @are_distinct() and (old self).has_first(number) { @has_first(number + 1) }
 
-  if @buckets[at] != 0 { return false }
-
-  @buckets[at] = number + 1
-  true
+  if @bucket_of(@hashes[number]) is some(at) and @buckets[at] == 0 {
+    @buckets[at] = number + 1
+  } else {
+    @colliding[@by_number[number]] = number
+  }
 }
 
 // Forgets all but the first `size` keys. A search only passes over keys that are older than the one
@@ -114,12 +122,9 @@ internal fn Keys.truncate(edit self, size: Size) {
 
   spec was_valid = @is_valid() and size <= @size()
   for number in reverse size..@size() {
-    invariant if was_valid { is_table(@buckets, @hashes, number) }
-    invariant if was_valid { lists_collisions(@colliding, @by_number, @hashes, number) }
+    invariant if was_valid { @has_first(number) }
 
-    at = @bucket_of(@hashes[number])
-
-    if @buckets[at] == number + 1 {
+    if @bucket_of(@hashes[number]) is some(at) and @buckets[at] == number + 1 {
       @buckets[at] = 0
     } else {
       _ = @colliding.swap_remove(@by_number[number])
@@ -130,21 +135,24 @@ internal fn Keys.truncate(edit self, size: Size) {
   @hashes.truncate(size)
 }
 
-// Returns the bucket that has this hash, or else the empty one where it would go.
-inline fn Keys.bucket_of(self, hash: u32) -> Int {
-  claim search_ends_at(@buckets, @hashes, hash, result)
+// Returns the bucket that has this hash, or else the empty one where it would go. That's none if
+// all those that it may go in have other hashes.
+inline fn Keys.bucket_of(self, hash: u32) -> Int? {
+  claim if result is some(end) {
+    search_reaches(@buckets, @hashes, hash, end) and stops_search(@buckets, @hashes, hash, end)
+  } else {
+    search_gives_up(@buckets, @hashes, hash)
+  }
 
   // However many keys there are, and whatever their hashes, a search is short.
   claim cost.steps() <= 16
 
-  var at = first_bucket(hash, @buckets.size)
-  while @buckets[at] != 0 and @hashes[@buckets[at] - 1] != hash {
-    invariant search_reaches(@buckets, @hashes, hash, at)
-
-    at = if at + 1 == @buckets.size { 0 } else { at + 1 }
+  start = first_bucket(hash, @buckets.size - max_probes)
+  for at in start..start + max_probes {
+    if @buckets[at] == 0 or @hashes[@buckets[at] - 1] == hash { return at }
   }
 
-  at
+  none
 }
 
 // The multiplication spreads out hashes that differ in only a few bits.

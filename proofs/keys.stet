@@ -4,76 +4,58 @@ part of keys
 
 spec fn search_start(hash: u32, bucket_count: Int) -> Int {
   opaque
-  if 0 <= bucket_count <= 1 << 48 { first_bucket(hash, bucket_count) } else { 0 }
+  if max_probes <= bucket_count <= 1 << 56 {
+    first_bucket(hash, bucket_count - max_probes)
+  } else {
+    0
+  }
 }
 
-// Whether a search that goes from `start` to `end`, and may wrap around, passes over `at`.
-spec fn is_passed(start: Int, end: Int, at: Int) -> Bool {
-  if start <= end { start <= at < end } else { at >= start or at < end }
+// The bucket is empty, or has this hash.
+spec fn stops_search(buckets: [u32], hashes: [u32], hash: u32, at: Int) -> Bool {
+  buckets.get(at) is some(content) and (content == 0 or hashes.get(content - 1) == hash)
 }
 
-spec fn hash_in(buckets: [u32], hashes: [u32], at: Int) -> u32? {
-  hashes.get((buckets.get(at) else 0) - 1)
-}
-
-// Each bucket that's searched before `end` has some other hash.
+// `end` is within a search's reach, and each bucket that's searched before it has some other hash.
 spec fn search_reaches(buckets: [u32], hashes: [u32], hash: u32, end: Int) -> Bool {
-  every at in 0..buckets.size {
-    if is_passed(search_start(hash, buckets.size), end, at) {
-      buckets[at] != 0 and hash_in(buckets, hashes, at) != hash
-    }
-  }
+  start = search_start(hash, buckets.size)
+  0 <= start <= end < min(start + max_probes, buckets.size)
+    and every at in start..end { not stops_search(buckets, hashes, hash, at) }
 }
 
-spec fn search_ends_at(buckets: [u32], hashes: [u32], hash: u32, end: Int) -> Bool {
-  0 <= end < buckets.size
-    and search_reaches(buckets, hashes, hash, end)
-    and (buckets[end] == 0 or hash_in(buckets, hashes, end) == hash)
+spec fn search_gives_up(buckets: [u32], hashes: [u32], hash: u32) -> Bool {
+  start = search_start(hash, buckets.size)
+  every at in start..start + max_probes { not stops_search(buckets, hashes, hash, at) }
 }
 
-// No older key has this one's hash.
-spec fn is_first(hashes: [u32], number: Int) -> Bool {
-  0 <= number < hashes.size and every older in 0..number { hashes[older] != hashes[number] }
-}
-
-// The key in bucket `end` is the first with its hash, and only older keys are searched before it.
-spec fn is_well_placed(buckets: [u32], hashes: [u32], end: Int) -> Bool {
-  0 <= end < buckets.size and is_first(hashes, buckets[end] - 1) and every at in 0..buckets.size {
-    if is_passed(search_start(hashes[buckets[end] - 1], buckets.size), end, at) {
-      0 < buckets[at] < buckets[end]
-    }
-  }
-}
-
-// `buckets` is the table of the first `count` keys.
+// `buckets` is the table of the first `count` keys. A search for one of them meets no empty bucket
+// and no newer key, and it ends at the key's own bucket if the key has one.
 spec fn is_table(buckets: [u32], hashes: [u32], count: Int) -> Bool {
   0 <= count <= hashes.size
-    and (every at in 0..buckets.size {
-      buckets[at] <= count and (buckets[at] == 0 or is_well_placed(buckets, hashes, at))
+    and (count == 0 or buckets.size > 0)
+    and (every at, content in buckets {
+      content == 0
+        or (content <= count and search_reaches(buckets, hashes, hashes[content - 1], at))
     })
     and every number in 0..count {
-      any at in 0..buckets.size { hash_in(buckets, hashes, at) == hashes[number] }
+      every at, content in buckets {
+        if search_reaches(buckets, hashes, hashes[number], at) { 0 < content <= number + 1 }
+      }
     }
 }
 
-// `colliding` has just those of the first `count` keys that aren't the first with their hash.
+// `colliding` has just those of the first `count` keys that aren't in the table.
 spec fn lists_collisions<K: Key + Copy + Owned>(
   colliding: Map<K, u32>,
   keys: [K],
-  hashes: [u32],
+  buckets: [u32],
   count: Int,
 ) -> Bool {
   count <= keys.size
     and (every key, number in colliding {
-      number < count and keys[number] == key and not is_first(hashes, number)
+      number < count and keys[number] == key and every content in buckets { content != number + 1 }
     })
-    and every number in 0..count { is_first(hashes, number) or colliding.has(keys[number]) }
-}
-
-// A search ends at the first key with its hash, if there's any.
-proof fn search_finds_first(buckets: [u32], hashes: [u32], count: Int, hash: u32, end: Int) {
-  require is_table(buckets, hashes, count), search_ends_at(buckets, hashes, hash, end)
-  claim every number in 0..count {
-    if hashes[number] == hash { 0 < buckets[end] <= number + 1 }
-  }
+    and every number in 0..count {
+      colliding.has(keys[number]) or any content in buckets { content == number + 1 }
+    }
 }
