@@ -82,7 +82,7 @@ internal fn Keys.add(edit self, key: K, hash: u32) -> u32 {
   claim if (old self).is_valid() and not (old @by_number).has(key) { @is_valid() }
 
   number = u32(@size())
-  if @size() * buckets_per_key >= @buckets.size { @rebuild(2 * @buckets.size) }
+  if @size() * buckets_per_key >= @buckets.size { @rebuild() }
 
   @by_number.push(key)
   @hashes.push(hash)
@@ -90,11 +90,11 @@ internal fn Keys.add(edit self, key: K, hash: u32) -> u32 {
   number
 }
 
-// Puts all the keys in a new table.
-fn Keys.rebuild(edit self, bucket_count: Int) {
+// Puts all the keys in a new table, which has room for as many again.
+fn Keys.rebuild(edit self) {
   claim if (old self).are_distinct() { @is_valid() }
 
-  @buckets = List.filled(max(min_bucket_count, bucket_count), u32(0))
+  @buckets = List.filled(max(min_bucket_count, 2 * buckets_per_key * @size()), u32(0))
   @colliding = Map()
   for number in 0..@size() {
     invariant if @are_distinct() { @has_first(number) }
@@ -114,12 +114,21 @@ fn Keys.place(edit self, number: u32) {
   }
 }
 
-// Forgets all but the first `size` keys. A search only passes over keys that are older than the one
-// it finds, so emptying the buckets of the newest ones first cuts no search short.
+// Forgets all but the first `size` keys. If that's most of them, their room is freed too.
 internal fn Keys.truncate(edit self, size: Size) {
   claim if size <= old @size() { @size() == size and @keeps(old self, size) }
   claim if size <= old @size() and (old self).is_valid() { @is_valid() }
 
+  if 2 * size < @size() {
+    @by_number.truncate(size)
+    @by_number.shrink_to_fit()
+    @hashes.truncate(size)
+    @hashes.shrink_to_fit()
+    return @rebuild()
+  }
+
+  // A search only passes over keys that are older than the one it finds, so emptying the buckets of
+  // the newest ones first cuts no search short.
   spec was_valid = @is_valid() and size <= @size()
   for number in reverse size..@size() {
     invariant if was_valid { @has_first(number) }

@@ -23,7 +23,7 @@ internal const max_levels = 13
 // The digits before this shift come from the hash alone.
 const first_numbered_shift = hash_bits / digit_bits * digit_bits
 
-// About 3 MB of them. If a seal leaves more, they're all dropped.
+// About 3 MB of them. If a seal or a failed batch leaves more, they're all freed.
 const max_kept_drafts = 8192
 
 // The high half of a child's word is the number of the child's own draft, or 0 if it has none.
@@ -223,9 +223,18 @@ internal fn Trie.abandon(edit self) {
   claim @drafts.size == @spare_drafts.size == 0
   claim if @has_empty_node() { @is_at_rest() }
 
+  @limit_drafts()
   @drafts.clear()
   @spare_drafts.clear()
   @edited_drafts.clear()
+}
+
+// Frees the drafts if they've grown large. One that's folded away and made again is listed as
+// edited each time, so that list can be long even when there are few.
+inline fn Trie.limit_drafts(edit self) {
+  if max(@drafts.size, @edited_drafts.size) > max_kept_drafts {
+    (@drafts, @spare_drafts, @edited_drafts) = ([], [], [])
+  }
 }
 
 // Like `find`, but sees the edits that haven't been sealed.
@@ -505,7 +514,6 @@ internal fn Trie.seal(edit self) -> Node {
   }
 
   proof if is_fair { all_are_sealed(self) }
-  @edited_drafts.clear()
   @finish_seal()
 }
 
@@ -602,7 +610,8 @@ inline fn Trie.finish_seal(edit self) -> Node {
   proof if is_fair { clean_drafts_are_sealed(self, root_draft) }
   root = @drafts[root_draft].origin
   @seal_count += 1
-  if @drafts.size > max_kept_drafts { (@drafts, @spare_drafts, @edited_drafts) = ([], [], []) }
+  @limit_drafts()
+  @edited_drafts.clear()
   root
 }
 

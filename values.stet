@@ -246,7 +246,13 @@ internal fn Values.abandon_batch(edit self) {
 
     @drop_fresh(change.key_number)
   }
+
+  @edits.shrink_to_fit()
 }
 
-// Forgets all but the first `key_count` keys.
-internal fn Values.truncate(edit self, key_count: Size) { @columns.truncate(key_count) }
+// Forgets all but the first `key_count` keys. If that's most of them, their room is freed too.
+internal fn Values.truncate(edit self, key_count: Size) {
+  is_most = 2 * key_count < @columns.size
+  @columns.truncate(key_count)
+  if is_most { @columns.shrink_to_fit() }
+}
