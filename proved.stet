@@ -4,7 +4,7 @@
 // `batch` and `record` can only be proved for a given closure. The ones here can make any edits,
 // carry on after one that's refused, and then fail.
 
-import ./hamt { Batch, Full, Store, Version }
+import ./hamt { Batch, Change, Full, Store, Version }
 import ./history { History }
 
 // With no value, it removes the key.
@@ -37,6 +37,29 @@ pub fn versions_hold_their_tables(
     and version.size() == table.size
 }
 
+// So does a batch that's still open, after any edits.
+pub fn open_batch_holds_its_table(
+  hashes: Map<Text, u32>,
+  steps: [Step],
+  from: Size,
+  actions: [Action],
+  key: Text,
+) -> Bool {
+  claim result
+
+  var store = Store<Text, Int>.with_id(hash_in(_, hashes), 0)
+  base = try_steps(edit store, steps).get(from) else return true
+  var table = copy base.table, agrees = false
+  _ = store.batch(base.version, (edit batch) => {
+    act(edit batch, edit table, actions)
+    agrees = batch.get(key) == table.get(key)
+      and batch.has(key) == table.has(key)
+      and batch.size() == table.size
+  })
+
+  agrees
+}
+
 // Applying the diff between any two versions to the first gives exactly the contents of the second.
 pub fn diff_turns_first_into_second(
   hashes: Map<Text, u32>,
@@ -67,6 +90,57 @@ pub fn history_holds_its_tables(
   claim result
 
   var run = History<Text, Int>.with_id(hash_in(_, hashes), 0)
+  tables = try_run(edit run, steps)
+  table = tables.get(asked) else return run.last_step() < asked
+  run.get(asked, key) == table.get(key)
+    and run.store.get(run.at(asked), key) == table.get(key)
+    and run.at(asked).size() == table.size
+    and (run.last_write(asked, key) is not none) == table.has(key)
+}
+
+// A history's `changes` has each key that differs between two steps once, with its true values.
+pub fn changes_match_the_tables(
+  hashes: Map<Text, u32>,
+  steps: [Step],
+  start: Size,
+  end: Size,
+  key: Text,
+) -> Bool {
+  claim result
+
+  var run = History<Text, Int>.with_id(hash_in(_, hashes), 0)
+  tables = try_run(edit run, steps)
+  before = tables.get(start) else return true
+  after = tables.get(end) else return true
+  changes = run.changes(start, end)
+  changes.all(change => is_true_change(change, before, after))
+    and changes.count(change => key_of(change) == key) == Int(before.get(key) != after.get(key))
+}
+
+fn key_of(change: Change<Text, Int>) -> Text {
+  match change {
+    :added(key, _) | :changed(key, _, _) | :removed(key, _) => key
+  }
+}
+
+fn is_true_change(
+  change: Change<Text, Int>,
+  before: Map<Text, Int>,
+  after: Map<Text, Int>,
+) -> Bool {
+  match change {
+    :added(key, value) => not before.has(key) and after.get(key) == value
+    :changed(key, first, second) => before.get(key) == first and after.get(key) == second
+    :removed(key, value) => before.get(key) == value and not after.has(key)
+  }
+}
+
+// Returns the table of each step that the history adds, after that of step 0.
+fn try_run(edit run: History<Text, Int>, steps: [Step]) -> List<Map<Text, Int>> {
+  proved require run.is_valid() and run.is_new()
+  claim run.is_valid() and result.size == run.last_step() + 1
+  claim every at, table in result { step_holds(run, at, table) }
+
   var tables: List<Map<Text, Int>> = [Map()]
   for step in steps {
     invariant run.is_valid() and tables.size == run.last_step() + 1
@@ -82,11 +156,7 @@ pub fn history_holds_its_tables(
     if is_added { tables.push(table) }
   }
 
-  table = tables.get(asked) else return run.last_step() < asked
-  run.get(asked, key) == table.get(key)
-    and run.store.get(run.at(asked), key) == table.get(key)
-    and run.at(asked).size() == table.size
-    and (run.last_write(asked, key) is not none) == table.has(key)
+  tables
 }
 
 fn try_to_add(edit run: History<Text, Int>, edit table: Map<Text, Int>, action: Action) -> Bool {
