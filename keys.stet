@@ -97,6 +97,7 @@ fn Keys.rebuild(edit self) {
   @buckets = List.filled(max(min_bucket_count, 2 * buckets_per_key * @size()), u32(0))
   @colliding = Map()
   for number in 0..@size() {
+    // The keys go in oldest first, as they were added, which `truncate` relies on.
     invariant if @are_distinct() { @has_first(number) }
 
     @place(u32(number))

@@ -222,11 +222,7 @@ internal spec fn Values.has_writes_of(self, earlier: Values<V>) -> Bool {
 internal fn Values.seal_batch(edit self) {
   claim @has_writes_of(old self) and (@are_sealed() or not (old self).are_noted())
 
-  for change in @edits {
-    invariant every key, column in @columns { not column.is_fresh or (old @columns)[key].is_fresh }
-
-    @columns[change.key_number].is_fresh = false
-  }
+  for change in @edits { @columns[change.key_number].is_fresh = false }
 }
 
 internal fn Values.abandon_batch(edit self) {

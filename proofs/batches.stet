@@ -140,7 +140,6 @@ proof fn batch_is_a_step<K: Key + Copy + Owned, V: Owned>(
   writes_are_few(open)
   prove later.keeps(start)
   versions_stay(start, later)
-  prove later.owns(sealed)
   prove every number: Int {
     later.write_in(sealed, number) == open.drafted_write(number)
       and later.write_count(number) == open.write_count(number)

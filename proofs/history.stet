@@ -122,18 +122,6 @@ proof fn earlier_steps_stay<K: Key + Copy + Owned, V: Owned>(
   } by {
     hamt.version_stays(earlier.store, later.store, earlier.version_at(step))
   }
-
-  prove every step in 0..=last {
-    every number: u32 {
-      later.first_step_with(step, number) == earlier.first_step_with(step, number)
-    }
-  }
-
-  prove every step in 0..=last {
-    every key: K { later.writer_of(step, key) == earlier.writer_of(step, key) }
-  } by {
-    hamt.key_keeps_its_number(earlier.store, later.store, key)
-  }
 }
 
 proof fn step_can_be_recorded<K: Key + Copy + Owned, V: Owned>(

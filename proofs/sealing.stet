@@ -246,7 +246,6 @@ proof fn lone_rewrite_is_pending(
   set_slot_holds_table(earlier, later, place, :entry(entry))
   prove is_tree(later.drafts)
   prove are_clean(later.drafts)
-  prove are_copies(later.drafts, later.nodes, place.draft)
   prove is_true_copy(
     later.nodes,
     after.origin,

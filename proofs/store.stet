@@ -275,7 +275,6 @@ proof fn one_edit_is_a_step<K: Key + Copy + Owned, V: Owned>(
   claim later.remembers(earlier) and later.is_edit(before, after, key, value)
   claim value is none or change.before != change.after
 
-  writes_are_few(earlier)
   versions_stay(earlier, later)
   version_stays(earlier, later, before)
 }
