@@ -52,8 +52,8 @@ A `History`, from `import you/hamt/history`, numbers the versions of one run. St
 | `last_write(step, key)` | The step that wrote the value which the variable has at `step`. |
 
 ## Take care
-- **A version belongs to its store.** Using it with another store panics, unless the two have the same id, and then it can give wrong answers. Two random ids are the same once in four billion times. If you choose the ids, give each store its own.
-- **Memory is freed only when the store is dropped.** A store holds up to 16 GiB of nodes, and after that an edit fails with `Full`.
+- **A version belongs to its store.** Using it with another store panics, unless the two have the same id. Then it can give wrong answers, and swapping their open batches swaps all that they hold. Two random ids are the same once in four billion times. If you choose the ids, give each store its own.
+- **Old versions are freed only when the store is dropped.** A store holds up to 16 GiB of nodes and two billion values, and past either an edit fails with `Full`. With 5,000 keys, that's after some 380 million changes.
 - **Hashes that collide make paths longer,** up to 13 nodes. If other people choose your keys, hash them with a secret, as `siphash` does.
 - **Each key has some 100 bytes of its own.** A store suits keys that are written many times. For a large map that's written once, use a Map.
 
@@ -89,6 +89,7 @@ These are proved for Text keys and Int values, with any hash function, even a co
 - **A diff has each key whose value differs once, with its true values, and nothing else.** Applying it to the first version gives every key the value that it has in the second.
 - **A history agrees with its store.** `at`, `get` and `changes` are right at every step, and adding a step leaves the earlier ones as they were. `last_write` gives the step since which a key has had the same write, which after a `put` is that step.
 - **What fails leaves nothing behind.** A put or a removal that fails changes nothing at all, and only fails if the store is nearly full. A batch, an `apply` or a `record` that fails leaves no node, key, value or step.
+- **Keys can't pile up in the store's table of them.** A search there takes at most 16 steps, whatever the hashes are. Keys that don't fit go in an ordinary Map.
 
 proved.stet states the main ones as tests against plain Maps, which are proved to pass for every list of steps. Read that first. The claims are on the functions that they're about, and their lemmas are in proofs/ and subtrees.stet.
 
@@ -103,6 +104,7 @@ These are only tested:
 - `diff_by` is right with an `is_same` other than `==`.
 - A `record` counts as the last write of just the keys that it puts.
 - Lone entries are folded upward, a batch edits its own nodes in place, and a diff never enters a shared subtree.
+- A failed batch gives back its memory, apart from 3 MB of drafts and spare room in proportion to what the store holds.
 - A million steps stay under 45 bytes of trie for each change, and the whole session above agrees with a plain table. The hashes for text are spread evenly.
 
 The model tests compare stores and histories with plain Maps as well, under hashes from a good one to a constant, and with up to 40,000 keys in a store and 1,100 in a history.

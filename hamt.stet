@@ -72,7 +72,8 @@ internal fn Version.after_patches(self, count: Int) -> Version<K, V> {
   Version { ..self, root: Node(u32(@root) + u32(count)) }
 }
 
-// A store has room for 16 GiB of nodes, which is some 400 million changes to a map of 5,000 keys.
+// A store has room for 16 GiB of nodes, which is some 400 million changes to a map of 5,000 keys,
+// and for two billion values.
 pub data Full {}
 
 Full is Shown {
