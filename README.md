@@ -89,7 +89,7 @@ These are proved for Text keys and Int values, with any hash function, even a co
 - **A diff has each key whose value differs once, with its true values, and nothing else.** Applying it to the first version gives every key the value that it has in the second.
 - **A history agrees with its store.** `at`, `get` and `changes` are right at every step, and adding a step leaves the earlier ones as they were. `last_write` gives the step since which a key has had the same write, which after a `put` is that step.
 - **What fails leaves nothing behind.** A put or a removal that fails changes nothing at all, and only fails if the store is nearly full. A batch, an `apply` or a `record` that fails leaves no node, key, value or step.
-- **Keys can't pile up in the store's table of them.** A search there takes at most 16 steps, whatever the hashes are. Keys that don't fit go in an ordinary Map.
+- **Keys can't pile up in the store's table of them.** Whatever the hashes are, each is within 16 buckets of where its search starts, or else in an ordinary Map.
 
 proved.stet states the main ones as tests against plain Maps, which are proved to pass for every list of steps. Read that first. The claims are on the functions that they're about, and their lemmas are in proofs/ and subtrees.stet.
 
@@ -104,6 +104,7 @@ These are only tested:
 - `diff_by` is right with an `is_same` other than `==`.
 - A `record` counts as the last write of just the keys that it puts.
 - Lone entries are folded upward, a batch edits its own nodes in place, and a diff never enters a shared subtree.
+- Keys that are chosen to crowd that table are still quick to add, find and forget.
 - A failed batch gives back its memory, apart from 3 MB of drafts and spare room in proportion to what the store holds.
 - A million steps stay under 45 bytes of trie for each change, and the whole session above agrees with a plain table. The hashes for text are spread evenly.
 

@@ -1,8 +1,6 @@
 // Holds each key that a store has seen once, and numbers them from 0. The rest of the package works
 // with those numbers, so a call hashes and compares its key only here.
 
-import cost
-
 part proofs/keys
 
 const min_bucket_count = 16
@@ -154,8 +152,8 @@ inline fn Keys.bucket_of(self, hash: u32) -> Int? {
     search_gives_up(@buckets, @hashes, hash)
   }
 
-  // However many keys there are, and whatever their hashes, a search is short.
-  claim cost.steps() <= 16
+  // However many keys there are, and whatever their hashes, none lies far from where it's sought.
+  claim if result is some(end) { 0 <= end - search_start(hash, @buckets.size) < 16 }
 
   start = first_bucket(hash, @buckets.size - max_probes)
   for at in start..start + max_probes {

@@ -47,3 +47,19 @@ test "keys from before the table grew are still found once the later ones are fo
 
   expect keys.buckets.count(bucket => bucket != 0) + keys.colliding.size == kept
 }
+
+// The hashes are chosen so that every search starts in one small part of the table, as someone who
+// had read this code could choose them. Searches that passed each other would run out of time.
+test "keys that crowd any part of the table are quick to add, find and forget" {
+  part = each(0, 7, 15)
+  var keys = Keys<u32>.new(), hash = u32(0)
+  while keys.size() < 200_000 {
+    if first_bucket(hash, 16) == part { _ = keys.add(hash, hash) }
+    hash += 1
+  }
+
+  for number, key in keys.by_number { expect keys.number_of(key, key) == u32(number) }
+  forgotten = copy keys.by_number[100_000..]
+  keys.truncate(100_000)
+  expect forgotten.all(key => keys.number_of(key, key) is none)
+}
