@@ -1,22 +1,21 @@
 # Notes
 
 ## Open questions
-- Should memory ever be given back? The spec wants every step remembered, so a store frees nothing until it's dropped. A debugger that keeps only recent steps would have to move them to a new store.
-- Is a patch a copy? Every edit makes a new node on each level of its path, but a busy node's copy is stored as its difference from the last one, and that includes any change to its two bitmaps. I took that to be node storage, which the spec leaves to the builder.
-- Is a grant too much to ask? Only a random id lets a store tell its own versions from another's with no help from its caller, so `new` needs `may use Random`, and the package used to need no grant. `with_id` still needs none.
-- Is it enough to tell callers that ids must differ? Two stores that were given one id answer for each other's versions without a warning, and a closure that swaps their batches breaks rule 1. The alternative is to drop `with_id` and `new`'s `id`, so that every caller needs the grant.
-- Should callers be able to compare versions? Today they can't, so a store whose values are versions of another, such as a debugger's objects, can't be diffed. An `==` would say that two handles are the same, and not that their contents are, which could mislead.
+None.
 
 ## Rules that must always hold
-1. A sealed version never changes, whatever later edits or batches do.
+1. A sealed version never gives a different answer, whatever later edits, batches or cuts do. Its own store refuses it only if its step was dropped.
 2. Every version holds what a plain copied table would hold, even when different keys have identical hashes.
 3. Applying the diff between any two versions to the first gives exactly the contents of the second.
 4. A change costs about one path of memory, so a million steps with thousands of variables take seconds.
 5. A diff takes time for what differs, and not for what the two versions share.
 6. An edit or a batch that fails leaves nothing behind.
-7. A history's step never changes, and `get`, `changes` and `last_write` agree with that step's version.
-8. A store refuses a version or a batch from a store that has another id.
+7. A history's kept step never changes, and `get`, `changes` and `last_write` agree with that step's version.
+8. A store refuses a version or a batch from a store that has another id, whatever cuts either has had.
 9. Keys whose hashes are alike cost a longer path, of at most 13 nodes, and never a search through each other.
+10. After any mix of recording and cuts, each kept step answers as it would in a history that never recorded the rewound steps and never forgot any.
+11. A history's memory, and what counts toward its store's limits, depend on what it keeps, and not on how long it has run.
+12. Averaged over a run, cuts take time for what they drop, and not for what they keep. They never fail, even on a full history.
 
 ## Other rules
 - A put always makes a new version and counts as a write for `last_write`, even if the key already had that value. A diff leaves such a key out.
@@ -25,4 +24,5 @@
 - The order of `entries` and of a diff is the same in every run, but may differ between versions with the same contents.
 - The numbers that `hash_text` gives are the same in every run, but may change with a release of this package, as that order may.
 - While a batch is open, its store can only be read through the batch.
-- A value that a batch puts and then overwrites or removes doesn't stay in the store. A key stays even when it's removed, unless the batch that brought it fails.
+- A value that a batch puts and then overwrites or removes doesn't stay in the store. A key stays even when it's removed, unless the batch that brought it fails or its history is cut.
+- A dropped step's version is refused from the moment of the cut. The exception is step 0's, which is the store's `empty()`, and is always accepted.
