@@ -10,6 +10,7 @@ pub module
 import splitmix
 import ./diff as differences
 import ./hashing
+import ./kept_steps { KeptSteps }
 import ./keys { Keys }
 import ./slots { Edit, Entry, Node, absent, write_of }
 import ./subtrees
@@ -33,6 +34,7 @@ pub unique type Store<K: Key + Copy + Owned, V: Owned> {
   trie: Trie,
   keys: Keys<K>,
   values: Values<V>,
+  internal readonly kept: KeptSteps,
   batch_start: Size? = none,  // How many keys there were when the open batch began.
   // Words, keys and writes have 31-bit numbers. Only tests lower this.
   capacity: Capacity = 1 << 31,
@@ -46,10 +48,32 @@ pub unique type Store<K: Key + Copy + Owned, V: Owned> {
   claim every method except [batch, take_back, apply] { @keeps(old self) }
 
 // One version of a map, which never changes. Use it only with the store that it came from.
-pub type Version<K, V> { store_id: u32, root: Node, key_count: u32 }
+pub type Version<K, V> {
+  store_id: u32,
+  root: Node,
+  key_count: u32,
+  serial: Size = 0,  // Names the step that a history gave it out for. With 0, no cut affects it.
+}
+
+// A version without its serial, in half the room.
+internal type PackedVersion<K, V> { store_id: u32, root: Node, key_count: u32 }
+
+internal fn Version.pack(self) -> PackedVersion<K, V> {
+  PackedVersion { store_id: @store_id, root: @root, key_count: @key_count }
+}
+
+internal fn PackedVersion.unpack(self) -> Version<K, V> {
+  Version { store_id: @store_id, root: @root, key_count: @key_count }
+}
+
+internal fn Version.with_serial(self, serial: Size) -> Version<K, V> { Version { ..self, serial } }
 
 // The number of keys in this version.
 pub fn Version.size(self) -> Size { @key_count }
+
+fn Version.edited(self, root: Node, key_count: u32) -> Version<K, V> {
+  Version { store_id: @store_id, root, key_count }
+}
 
 // This version is `earlier`, with `count` more patches to its root.
 internal spec fn Version.is_patched(self, earlier: Version<K, V>, count: Int) -> Bool {
@@ -95,7 +119,14 @@ pub fn Store.new(take hash_of: fn(K) -> u32, id: u32? = none) -> Store<K, V> use
 pub fn Store.with_id(take hash_of: fn(K) -> u32, id: u32) -> Store<K, V> {
   claim result.is_valid() and result.is_new()
 
-  Store { id, hash_of, trie: Trie.new(), keys: Keys.new(), values: Values.new() }
+  Store {
+    id,
+    hash_of,
+    trie: Trie.new(),
+    keys: Keys.new(),
+    values: Values.new(),
+    kept: KeptSteps.new(),
+  }
 }
 
 // Hashes for the usual keys. They're the same in every run, so someone could choose keys that
@@ -119,6 +150,12 @@ pub fn Store.empty(self) -> Version<K, V> {
   }
 
   Version { store_id: @id, root: slots.empty_node, key_count: 0 }
+}
+
+// Whether a version is this store's own, and isn't that of a step which its history has dropped.
+// Every other call panics on a version that isn't accepted.
+pub fn Store.accepts(self, version: Version<K, V>) -> Bool {
+  version.store_id == @id and @kept_root(version) is not none
 }
 
 pub fn Store.get(self, version: Version<K, V>, key: K) -> read V? {
@@ -192,7 +229,7 @@ internal inline fn Store.put_and_tell(
   (place, found) = @locate(key, hash)
   if found is some(replaced) {
     entry = @values.add(replaced.key_number(), value)
-    rewritten = Version { ..version, root: @trie.rewrite_and_seal(place, entry) }
+    rewritten = version.edited(@trie.rewrite_and_seal(place, entry), version.key_count)
     proof if is_fair {
       one_edit_is_a_step(
         old self,
@@ -210,7 +247,7 @@ internal inline fn Store.put_and_tell(
 
   entry = @values.add(@intern(key, hash), value)
   @insert(place, entry)
-  grown = Version { ..version, root: @trie.seal(), key_count: version.key_count + 1 }
+  grown = version.edited(@trie.seal(), version.key_count + 1)
   proof if is_fair {
     one_edit_is_a_step(old self, self, version, grown, key, old value, entry.insertion())
   }
@@ -303,7 +340,7 @@ internal fn Store.remove_and_tell(
   root = @trie.seal()
   proof if is_fair and change is none { no_edit_is_a_step(old self, self, version, key) }
   removal = try change
-  shrunk = Version { ..version, root, key_count: version.key_count - 1 }
+  shrunk = version.edited(root, version.key_count - 1)
   proof if is_fair {
     one_edit_is_a_step(old self, self, version, shrunk, key, none, removal)
   }
@@ -472,7 +509,7 @@ fn Store.seal_batch(
 
   @batch_start = none
   @values.seal_batch()
-  sealed = Version { ..base, root: @trie.seal(), key_count }
+  sealed = base.edited(@trie.seal(), key_count)
   proof if is_fair { batch_is_a_step(start, old self, self, base, sealed) }
   sealed
 }
@@ -694,8 +731,14 @@ inline fn Store.has_room(self) -> Bool {
 
 fn Store.root_of(self, version: Version<K, V>) -> Node {
   if version.store_id != @id { panic("this version belongs to another store") }
-  version.root
+  @kept_root(version) else panic("this version's step has been dropped")
 }
+
+inline fn Store.kept_root(self, version: Version<K, V>) -> Node? {
+  if version.serial == 0 or version.serial >= @kept.first { version.root } else { none }
+}
+
+internal fn Store.forget_before(edit self, step: Size) { @kept.forget_before(step) }
 
 // The store's claims are written in terms of these.
 

@@ -40,15 +40,17 @@ fn History.of(take store: Store<K, V>) -> History<K, V> {
   History { store, timeline: Timeline.new(first), index: WriteIndex.new() }
 }
 
+pub fn History.first_step(self) -> Size { @store.kept.first }
+
 pub fn History.last_step(self) -> Size { @timeline.last_step() }
 
 // The version after a step, to read from `store`.
 pub fn History.at(self, step: Int) -> Version<K, V> {
-  require 0 <= step <= @last_step()
+  require @first_step() <= step <= @last_step()
 
   claim if @is_valid() { result == @version_at(step) and @store.owns(result) }
 
-  @timeline.version(step)
+  @timeline.version(step).with_serial(step)
 }
 
 pub fn History.put(edit self, key: K, take value: V) fails Full {
@@ -130,8 +132,18 @@ inline fn History.add_step(
   proof if is_fair { step_is_recorded(start, self, version, [change]) }
 }
 
+// Drops the steps before this one, which becomes the first. The others keep their numbers. Any
+// number up to the first step does nothing, even a negative one.
+pub fn History.forget_before(edit self, step: Int) {
+  require step <= @last_step()
+
+  if step <= @first_step() { return }
+
+  @store.forget_before(step)
+}
+
 pub fn History.get(self, step: Int, key: K) -> read V? {
-  require 0 <= step <= @last_step()
+  require @first_step() <= step <= @last_step()
   from self
   claim if @is_valid() { identical(result, @lookup(step, key)) }
 
@@ -152,7 +164,7 @@ pub fn History.changes<K: Key + Copy + Owned, V: Key + Copy + Owned>(
   start: Int,
   end: Int,
 ) -> List<Change<K, V>> {
-  require 0 <= start <= @last_step(), 0 <= end <= @last_step()
+  require @first_step() <= start <= @last_step(), @first_step() <= end <= @last_step()
 
   claim if @is_valid() { @store.is_diff(result, @version_at(start), @version_at(end)) }
 
@@ -208,7 +220,7 @@ inline fn History.describe<K: Key + Copy + Owned, V: Key + Copy + Owned>(
 // Returns the step that wrote the value which `key` has at `step`, or none if it has no value
 // there. A write counts even if it repeated the value before it. This takes logarithmic time.
 pub fn History.last_write(self, step: Int, key: K) -> Int? {
-  require 0 <= step <= @last_step()
+  require @first_step() <= step <= @last_step()
 
   claim if @is_valid() {
     result == @writer_of(step, key) and (result is none) == (@lookup(step, key) is none)

@@ -3,11 +3,11 @@
 // Most steps give a key its next value and add one patch to the root's log. Such a step is stored
 // as just its new entry, and its version is worked out from the last step that was stored in full.
 
-import ./hamt { Version }
+import ./hamt { PackedVersion, Version }
 import ./slots { Edit, Entry, absent }
 
 // A step that's stored in full. Its edits begin where those of the mark before it end.
-data Mark<K, V> { version: Version<K, V>, edits_end: u32 }
+data Mark<K, V> { version: PackedVersion<K, V>, edits_end: u32 }
 
 // In a history, a key's next write replaces its last one, so an edit needs only one of the two. The
 // top bit of `key` says that the key was added, and the top bit of `write` that it was removed.
@@ -98,7 +98,9 @@ spec fn Timeline.stores(self, step: Int) -> Bool {
 
   mark = @marks.get(word - mark_bit) else return false
   start = @marks.get(word - mark_bit - 1)?.edits_end else 0
-  mark.version == version and mark.edits_end == start + changes.size and @has_edits(start, changes)
+  mark.version.unpack() == version
+    and mark.edits_end == start + changes.size
+    and @has_edits(start, changes)
 }
 
 internal spec fn Timeline.has_edits(self, start: Int, changes: [Edit]) -> Bool {
@@ -124,7 +126,7 @@ internal fn Timeline.new(first: Version<K, V>) -> Timeline<K, V> {
 
   Timeline {
     steps: [mark_bit],
-    marks: [Mark { version: first, edits_end: 0 }],
+    marks: [Mark { version: first.pack(), edits_end: 0 }],
     newest: first,
     versions: proof_only([first]),
     changes: proof_only([[]]),
@@ -164,7 +166,7 @@ internal fn Timeline.add(edit self, version: Version<K, V>, edits: [Edit]) {
   }
 
   @steps.push(mark_bit + u64(@marks.size))
-  @marks.push(Mark { version, edits_end: u32(@edits.size) })
+  @marks.push(Mark { version: version.pack(), edits_end: u32(@edits.size) })
   @newest = version
   (@versions, @changes) =
     (proof_only(@versions + [version]), proof_only(@changes + [real_edits(edits)]))
@@ -183,7 +185,7 @@ internal fn Timeline.version(self, step: Int) -> Version<K, V> {
     marked -= 1
   }
 
-  @marks[Int(@steps[marked] - mark_bit)].version.after_patches(step - marked)
+  @marks[Int(@steps[marked] - mark_bit)].version.unpack().after_patches(step - marked)
 }
 
 // Returns a step's edit, if there's such a step and it isn't stored in full.

@@ -1,0 +1,83 @@
+// Cuts a short run at either end.
+import hamt { Version }
+import sim
+import tasks
+import hamt/history { History }
+
+type Run = History<Text, Int>
+
+fn hash_by(name: Text, is_constant: Bool) -> u32 {
+  if is_constant { 7 } else { hamt.hash_text(name) }
+}
+
+fn six_steps(is_constant: Bool, id: u32 = 0) -> Run {
+  var run = Run.with_id(hash_by(_, is_constant), id)
+  run.put("x", 1)
+  run.put("y", 2)
+  run.put("x", 1)
+  run.record((edit batch) => {
+    batch.put("z", 3)
+    batch.remove("y")
+  })
+
+  run.put("z", 4)
+  run.remove("x")
+  run
+}
+
+fn listing(run: Run, version: Version<Text, Int>) -> Text {
+  run.store.entries(version).map(((name, value)) => "{name}={value}").sorted().join(" ")
+}
+
+test "the steps that aren't forgotten answer as before" {
+  var run = six_steps(each(false, true))
+  expect run.first_step() == 0
+  run.forget_before(4)
+  expect run.first_step() == 4 and run.last_step() == 6
+  expect listing(run, run.at(4)) == "x=1 z=3"
+  expect run.last_write(5, "x") == 3 and run.last_write(5, "y") is none
+  changes = run.changes(4, 6)
+  expect changes.size == 2 and changes.has(:removed("x", 1)) and changes.has(:changed("z", 3, 4))
+
+  run.put("y", 9)
+  expect run.last_step() == 7 and run.get(7, "y") == 9 and run.get(6, "y") is none
+}
+
+test "forgetting before a step that's already gone does nothing" {
+  var run = six_steps(false)
+  run.forget_before(5)
+  run.forget_before(each(5, 2, 0, -1, Int.min_value()))
+  expect run.first_step() == 5 and listing(run, run.at(5)) == "x=1 z=4"
+}
+
+test "a store accepts the versions of kept steps, and its empty one" {
+  var run = six_steps(false)
+  versions = List.filled_by(7, step => run.at(step))
+  run.forget_before(4)
+  expect versions.map(version => run.store.accepts(version))
+    == [true, false, false, false, true, true, true]
+  expect run.store.accepts(run.store.empty())
+  expect not run.store.accepts(six_steps(false, id: 1).at(5))
+}
+
+type Call = at | get | last_write | changes_from | changes_to
+
+fn ask(run: Run, call: Call, step: Int) {
+  match call {
+    :at => _ = run.at(step)
+    :get => _ = run.get(step, "x")
+    :last_write => _ = run.last_write(step, "x")
+    :changes_from => _ = run.changes(step, 5)
+    :changes_to => _ = run.changes(5, step)
+  }
+}
+
+test "asking about a step that isn't kept panics" {
+  sim.allow_panics(1)
+  (is_constant, call, step) = (each(false, true), each(Call.all), each(-1, 0, 4, 7))
+  expect tasks.isolated(() => {
+    var run = six_steps(is_constant)
+    run.forget_before(5)
+    ask(run, call, step)
+  }) fails tasks.StopReport { .. }
+}
