@@ -93,7 +93,7 @@ internal fn Version.is_next_after(self, earlier: Version<K, V>) -> Bool {
 
 // The version of the same size whose root is this one's with `count` more patches.
 internal fn Version.after_patches(self, count: Int) -> Version<K, V> {
-  Version { ..self, root: Node(u32(@root) + u32(count)) }
+  Version { ..self, root: Node(u32(Int(@root) + count)) }
 }
 
 // A store has room for 16 GiB of nodes, which is some 400 million changes to a map of 5,000 keys,
@@ -735,10 +735,19 @@ fn Store.root_of(self, version: Version<K, V>) -> Node {
 }
 
 inline fn Store.kept_root(self, version: Version<K, V>) -> Node? {
-  if version.serial == 0 or version.serial >= @kept.first { version.root } else { none }
+  if version.serial == 0 or @kept.step_of(version.serial) is not none { version.root } else { none }
 }
 
 internal fn Store.forget_before(edit self, step: Size) { @kept.forget_before(step) }
+
+internal fn Store.rewind_to(edit self, step: Size, count: Size) { @kept.rewind_to(step, count) }
+
+// Frees the values that a history's last step wrote, so that the next writes get their numbers.
+internal fn Store.drop_written(edit self, edits: [Edit]) {
+  for change in edits {
+    if change.after != absent { @values.drop_newest(change.key_number) }
+  }
+}
 
 // The store's claims are written in terms of these.
 

@@ -50,7 +50,7 @@ pub fn History.at(self, step: Int) -> Version<K, V> {
 
   claim if @is_valid() { result == @version_at(step) and @store.owns(result) }
 
-  @timeline.version(step).with_serial(step)
+  @timeline.version(step).with_serial(@store.kept.serial_of(step))
 }
 
 pub fn History.put(edit self, key: K, take value: V) fails Full {
@@ -132,6 +132,24 @@ inline fn History.add_step(
   proof if is_fair { step_is_recorded(start, self, version, [change]) }
 }
 
+// Drops the steps after this one. The next that's added builds on it, and takes the next number.
+pub fn History.rewind_to(edit self, step: Int) {
+  require @first_step() <= step <= @last_step()
+
+  count = @last_step() - step
+  if count == 0 { return }
+
+  for _ in 0..count { @drop_last_step() }
+  @store.rewind_to(step, count)
+}
+
+fn History.drop_last_step(edit self) {
+  edits = @timeline.edits_of(@last_step())
+  if @last_step() <= @last_indexed { @index.remove_all(edits) }
+  @store.drop_written(edits)
+  @timeline.drop_last()
+}
+
 // Drops the steps before this one, which becomes the first. The others keep their numbers. Any
 // number up to the first step does nothing, even a negative one.
 pub fn History.forget_before(edit self, step: Int) {
@@ -148,7 +166,7 @@ pub fn History.get(self, step: Int, key: K) -> read V? {
   claim if @is_valid() { identical(result, @lookup(step, key)) }
 
   proof if @is_valid() { hamt.lookup_is_by_write(@store, @version_at(step)) }
-  if step > @last_indexed { return @store.get(@at(step), key) }
+  if step > @last_indexed { return @store.get(@timeline.version(step), key) }
 
   key_number = try @store.number_of(key)
   write = try @index.write_at(key_number, u32(step), @index_end(), guess => {
@@ -168,7 +186,9 @@ pub fn History.changes<K: Key + Copy + Owned, V: Key + Copy + Owned>(
 
   claim if @is_valid() { @store.is_diff(result, @version_at(start), @version_at(end)) }
 
-  if (start - end).abs() != 1 { return @store.diff(@at(start), @at(end)) }
+  if (start - end).abs() != 1 {
+    return @store.diff(@timeline.version(start), @timeline.version(end))
+  }
 
   // Whoever takes one step is likely to take more.
   if @timeline.lone_edit(end + (end - start) * steps_ahead) is some(soon) {
@@ -242,7 +262,7 @@ fn History.last_write_by_trie(self, step: Int, key: K) -> Int? {
   claim if is_fair { result == @writer_of(step, key) }
 
   proof if is_fair { hamt.lookup_is_by_write(@store, @version_at(step)) }
-  entry = try @store.entry_of(@at(step), key)
+  entry = try @store.entry_of(@timeline.version(step), key)
   var low = 0, high = step
   while low < high {
     invariant if is_fair {
@@ -250,7 +270,11 @@ fn History.last_write_by_trie(self, step: Int, key: K) -> Int? {
     }
 
     middle = (low + high) / 2
-    if @store.entry_of(@at(middle), key) == entry { high = middle } else { low = middle + 1 }
+    if @store.entry_of(@timeline.version(middle), key) == entry {
+      high = middle
+    } else {
+      low = middle + 1
+    }
   }
 
   low

@@ -73,6 +73,9 @@ type Name = x | y | z
 type Action = put(Name, Bool) | remove(Name)
 type Step = single(Action) | batch(List<Action>) | crash(List<Action>)
 
+// A cut says how many steps to drop, modulo how many there are.
+type Move = add(Step) | rewind(u8) | forget(u8)
+
 data Crashed {}
 
 // Two of the three names collide.
@@ -81,7 +84,16 @@ fn hash_name(name: Name) -> u32 { u32(Int(name) / 2) }
 data Assignment { value: Bool, step: Int }
 
 // The plain version of a history: a table for every step, which notes each value's step.
-type Model { run: History<Name, Bool>, tables: List<Map<Name, Assignment>> }
+// It never forgets a table, and only notes which step is the first.
+type Model {
+  run: History<Name, Bool>,
+  tables: List<Map<Name, Assignment>>,
+  first: Int = 0,
+  bookmarks: List<Bookmark> = [],
+}
+
+// A version that was taken when its step was the newest.
+data Bookmark { version: Version<Name, Bool>, step: Int, is_rewound: Bool = false }
 
 fn Model.new() -> Model { Model { run: History.new(hash_name), tables: [Map()] } }
 
@@ -126,7 +138,26 @@ fn Model.add_table(edit self, actions: [Action]) {
     }
   }
 
+  @bookmarks.push(Bookmark { version: @run.at(@tables.size), step: @tables.size })
   @tables.push(table)
+}
+
+fn Model.make_move(edit self, move: Move) {
+  kept = @tables.size - @first
+  match move {
+    :add(step) => @take_step(step)
+    :rewind(count) => {
+      @tables.truncate(@tables.size - count % kept)
+      @run.rewind_to(@tables.size - 1)
+      for edit bookmark in @bookmarks {
+        if bookmark.step >= @tables.size { bookmark.is_rewound = true }
+      }
+    }
+    :forget(count) => {
+      @first += count % kept
+      @run.forget_before(@first)
+    }
+  }
 }
 
 fn Model.expect_changes(self, start: Int, end: Int) {
@@ -148,8 +179,9 @@ fn Model.expect_changes(self, start: Int, end: Int) {
 }
 
 fn Model.expect_agreement(self) {
-  expect @run.last_step() == @tables.size - 1
-  for step, table in @tables {
+  expect @run.last_step() == @tables.size - 1 and @run.first_step() == @first
+  for step in @first..@tables.size {
+    table = @tables[step]
     expect @run.at(step).size() == table.size
     for name in Name.all {
       expect @run.get(step, name) == table.get(name)?.value
@@ -157,10 +189,20 @@ fn Model.expect_agreement(self) {
       expect @run.last_write(step, name) == table.get(name)?.step
     }
 
-    for earlier in [max(step - 1, 0), step / 2] {
+    for earlier in [max(step - 1, @first), (@first + step) / 2] {
       @expect_changes(earlier, step)
       @expect_changes(step, earlier)
     }
+  }
+
+  for Bookmark { version, step, is_rewound } in @bookmarks {
+    is_kept = step >= @first and not is_rewound
+    expect @run.store.accepts(version) == is_kept
+    if not is_kept { continue }
+
+    expect @run.store.diff(version, @run.at(step)).is_empty()
+    expect Map.of_pairs(@run.store.entries(version).map(((name, value)) => (copy name, copy value)))
+      == Map.of_pairs(@tables[step].map((name, assignment) => (name, assignment.value)))
   }
 }
 
@@ -183,6 +225,26 @@ test "the same holds in a long run" (seed: u64, interruptions: Map<u8, Step>) {
   for at in 0..=u8.max_value() {
     model.take_step(
       interruptions.get(at) else :single(:put(Name.all[rng.below(3)], rng.below(2) == 0))
+    )
+  }
+
+  model.expect_agreement()
+}
+
+test "the same holds after any mix of steps and cuts" (moves: List<Move>, last_indexed: u8?) {
+  var model = Model.new()
+  if last_indexed is some(limit) { model.run.last_indexed = limit % 8 }
+  for move in moves {
+    model.make_move(move)
+    model.expect_agreement()
+  }
+}
+
+test "the same holds in a long run with cuts" (seed: u64, interruptions: Map<u8, Move>) {
+  var model = Model.new(), rng = random.new(seed)
+  for at in 0..=u8.max_value() {
+    model.make_move(
+      interruptions.get(at) else :add(:single(:put(Name.all[rng.below(3)], rng.below(2) == 0)))
     )
   }
 

@@ -172,6 +172,20 @@ internal fn Timeline.add(edit self, version: Version<K, V>, edits: [Edit]) {
     (proof_only(@versions + [version]), proof_only(@changes + [real_edits(edits)]))
 }
 
+internal fn Timeline.drop_last(edit self) {
+  last = @last_step()
+  is_marked = @steps[last] >= mark_bit
+  @newest = if is_marked { @version(last - 1) } else { @newest.after_patches(-1) }
+  if is_marked {
+    @edits.truncate(@edit_range(last).0)
+    @marks.pop()
+  }
+
+  @steps.truncate(last)
+  (@versions, @changes) =
+    (proof_only(@versions.first_items(last)), proof_only(@changes.first_items(last)))
+}
+
 // A log holds at most 63 patches, so a mark is never far back.
 internal fn Timeline.version(self, step: Int) -> Version<K, V> {
   claim if @is_valid() { @versions.get(step) == result }
@@ -214,3 +228,10 @@ internal inline fn Timeline.edit_range(self, step: Int) -> (Int, Int) {
 }
 
 internal inline fn Timeline.edit_at(self, at: Int) -> Edit { @edits[at].unpack() }
+
+internal fn Timeline.edits_of(self, step: Int) -> List<Edit> {
+  if @lone_edit(step) is some(change) { return [change] }
+
+  (first, last) = @edit_range(step)
+  List.filled_by(last - first, index => @edit_at(first + index))
+}

@@ -246,6 +246,11 @@ internal fn Values.abandon_batch(edit self) {
   @edits.shrink_to_fit()
 }
 
+internal fn Values.drop_newest(edit self, key_number: u32) {
+  _ = @columns[key_number].writes.pop() else panic("a step that wrote a key left it a value")
+  @count -= 1
+}
+
 // Forgets all but the first `key_count` keys. If that's most of them, their room is freed too.
 internal fn Values.truncate(edit self, key_count: Size) {
   is_most = 2 * key_count < @columns.size

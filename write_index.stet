@@ -102,6 +102,14 @@ internal inline fn WriteIndex.add_all(edit self, step: u32, edits: [Edit]) {
   }
 }
 
+// Undoes `add_all`, for the last step.
+internal fn WriteIndex.remove_all(edit self, edits: [Edit]) {
+  for change in edits {
+    edit steps = @by_key[change.key_number]
+    if change.after == absent { steps.removals.pop() } else { steps.writes.pop() }
+  }
+}
+
 internal spec fn WriteIndex.can_add(self, step: Int, edits: [Edit]) -> Bool {
   every at, change in edits {
     @is_sorted_up_to(change.key_number, step - 1)
