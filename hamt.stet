@@ -526,7 +526,7 @@ fn Store.abandon_batch(edit self, start: ProofOnly<Store<K, V>>, base: Version<K
   @keys.truncate(key_count)
   @trie.forget_keys(key_count)
   prove if is_fair {
-    dropped.columns[key_count..].sum(column => column.writes.size) == 0
+    dropped.columns[key_count..].sum(column => column.writes.all.size) == 0
   }
 
   prove if is_fair { @is_valid() and @keeps(start) }
@@ -741,6 +741,13 @@ inline fn Store.kept_root(self, version: Version<K, V>) -> Node? {
 internal fn Store.forget_before(edit self, step: Size) { @kept.forget_before(step) }
 
 internal fn Store.rewind_to(edit self, step: Size, count: Size) { @kept.rewind_to(step, count) }
+
+// Frees the values that a step replaced or removed, when the step before it is forgotten.
+internal fn Store.forget_replaced(edit self, edits: [Edit]) {
+  for change in edits {
+    if change.before != absent { @values.forget_oldest(change.key_number) }
+  }
+}
 
 // Frees the values that a history's last step wrote, so that the next writes get their numbers.
 internal fn Store.drop_written(edit self, edits: [Edit]) {

@@ -75,7 +75,12 @@ test "a batch that edits nothing returns the version that it was given" {
 }
 
 fn all_values(store: Store<Int, Int>) -> (Int, List<List<Int>>) {
-  (store.values.count, store.values.columns.map(column => column.writes))
+  (
+    store.values.count,
+    store.values.columns.map(
+      column => List.filled_by(column.writes.end(), write => Int(column.writes.get(write)))
+    ),
+  )
 }
 
 test "a batch that fills the store leaves nothing behind" {

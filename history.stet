@@ -157,6 +157,7 @@ pub fn History.forget_before(edit self, step: Int) {
 
   if step <= @first_step() { return }
 
+  for later in @first_step() + 1..=step { @store.forget_replaced(@timeline.edits_of(later)) }
   @store.forget_before(step)
 }
 

@@ -2,12 +2,13 @@
 // has its values close together, and they aren't scattered among those of the busy keys.
 
 import ./slots { Edit, Entry }
+import ./writes { Writes }
 
 // `is_fresh` says that the open batch made the last of `writes`. All other writes are sealed.
 // `edit_at` is the key's place in the batch's edits. It's left over from an earlier batch unless
 // the edit there is this key's.
 internal type Column<V: Owned> {
-  internal readonly writes: List<V> = [],
+  internal readonly writes: Writes<V> = Writes.new(),
   is_fresh: Bool = false,
   edit_at: u32 = 0,
 }
@@ -29,26 +30,28 @@ internal spec fn Values.keeps(self, earlier: Values<V>, key_count: Int) -> Bool 
 
 spec fn Column.keeps(self, earlier: Column<V>) -> Bool {
   earlier.sealed_count() <= @sealed_count()
-    and every at in 0..earlier.sealed_count() { identical(@writes[at], earlier.writes[at]) }
+    and every at in 0..earlier.sealed_count() { identical(@writes.all[at], earlier.writes.all[at]) }
 }
 
 spec fn Column.is_sealed_part_of(self, earlier: Column<V>) -> Bool {
   not @is_fresh
     and @edit_at == earlier.edit_at
-    and identical(@writes, earlier.writes[..max(earlier.sealed_count(), 0)])
+    and identical(@writes.all, earlier.writes.all[..max(earlier.sealed_count(), 0)])
 }
 
-spec fn Column.sealed_count(self) -> Int { @writes.size - Int(@is_fresh) }
+spec fn Column.sealed_count(self) -> Int { @writes.all.size - Int(@is_fresh) }
 
 // How many values a key has had.
-internal spec fn Values.write_count(self, key: Int) -> Int { @columns.get(key)?.writes.size else 0 }
+internal spec fn Values.write_count(self, key: Int) -> Int {
+  @columns.get(key)?.writes.all.size else 0
+}
 
 internal spec fn Values.value_at(self, key: Int, write: Int) -> V? {
-  (try @columns.get(key)).writes.get(write)
+  (try @columns.get(key)).writes.all.get(write)
 }
 
 internal spec fn Values.is_counted(self) -> Bool {
-  @count == @columns.sum(column => column.writes.size)
+  @count == @columns.sum(column => column.writes.all.size)
 }
 
 internal spec fn Values.sealed_count(self, key: Int) -> Int {
@@ -71,7 +74,7 @@ internal spec fn Values.are_edits_apart(self) -> Bool {
 // Besides, it has every key with a fresh value.
 internal spec fn Values.are_noted(self) -> Bool {
   @are_edits_apart() and every key, column in @columns {
-    not column.is_fresh or (column.writes.size > 0 and @edit_of(key) is not none)
+    not column.is_fresh or (column.writes.all.size > 0 and @edit_of(key) is not none)
   }
 }
 
@@ -82,7 +85,7 @@ internal spec fn Values.are_sealed(self) -> Bool {
 internal fn Values.new() -> Values<V> { Values {} }
 
 internal fn Values.get(self, entry: Entry) -> read V {
-  @columns[entry.key_number()].writes[entry.write()]
+  @columns[entry.key_number()].writes.get(entry.write())
 }
 
 // `write` may be out of range.
@@ -106,19 +109,18 @@ internal inline fn Values.add(edit self, key_number: u32, take value: V) -> Entr
   claim @count == old @count + 1 and (@is_counted() or not (old self).is_counted())
   claim @has_added(old self, key_number, value)
 
-  edit writes = @columns[key_number].writes
-  if writes.is_empty() { writes.reserve_exact(1) }  // Many keys are only written once.
-  writes.push(value)
+  edit column = @columns[key_number]
+  column.writes.push(value)
   @count += 1
-  Entry.new(key_number, u32(writes.size - 1))
+  Entry.new(key_number, u32(column.writes.end() - 1))
 }
 
 // This is `earlier`, with one more value for a key.
 internal spec fn Values.has_added(self, earlier: Values<V>, key: Int, value: V) -> Bool {
   0 <= key < @columns.size == earlier.columns.size and every other, column in earlier.columns {
     identical(
-      @columns[other].writes,
-      if other == key { column.writes + [value] } else { column.writes },
+      @columns[other].writes.all,
+      if other == key { column.writes.all + [value] } else { column.writes.all },
     )
       and @columns[other].is_fresh == column.is_fresh
       and @columns[other].edit_at == column.edit_at
@@ -171,8 +173,9 @@ internal fn Values.overwrite_fresh(edit self, key_number: u32, take value: V) {
   claim @has_only_changed(old self, key_number)
     and @has_fresh(old self, key_number, (old self).sealed_count(key_number), value)
 
-  edit writes = @columns[key_number].writes
-  writes[writes.size - 1] = value
+  edit column = @columns[key_number]
+  column.writes.drop_newest()
+  column.writes.push(value)
 }
 
 internal inline fn Values.drop_fresh(edit self, key_number: u32) {
@@ -189,7 +192,7 @@ internal inline fn Values.drop_fresh(edit self, key_number: u32) {
   edit column = @columns[key_number]
   if not column.is_fresh { return }
 
-  _ = column.writes.pop()
+  column.writes.drop_newest()
   column.is_fresh = false
   @count -= 1
 }
@@ -216,7 +219,9 @@ internal inline fn Values.note(edit self, change: Edit) {
 internal spec fn Values.has_writes_of(self, earlier: Values<V>) -> Bool {
   @columns.size == earlier.columns.size
     and (@is_counted() or not earlier.is_counted())
-    and every key, column in earlier.columns { identical(@columns[key].writes, column.writes) }
+    and every key, column in earlier.columns {
+      identical(@columns[key].writes.all, column.writes.all)
+    }
 }
 
 internal fn Values.seal_batch(edit self) {
@@ -247,8 +252,13 @@ internal fn Values.abandon_batch(edit self) {
 }
 
 internal fn Values.drop_newest(edit self, key_number: u32) {
-  _ = @columns[key_number].writes.pop() else panic("a step that wrote a key left it a value")
+  @columns[key_number].writes.drop_newest()
   @count -= 1
+}
+
+// It still counts toward `count`, since its number is still taken.
+internal inline fn Values.forget_oldest(edit self, key_number: u32) {
+  @columns[key_number].writes.forget_oldest()
 }
 
 // Forgets all but the first `key_count` keys. If that's most of them, their room is freed too.

@@ -1,0 +1,25 @@
+type Call = push(u8) | drop_newest | forget_oldest
+
+test "values keep their numbers, whichever end they're dropped from" (calls: List<Call>) {
+  var writes = Writes<Text>.new(), plain = List<Text>(), first = 0
+  for index, call in calls {
+    match call {
+      :push(count) => for n in 0..count % 5 {
+        writes.push("{index}.{n}")
+        plain.push("{index}.{n}")
+      }
+      :drop_newest => if first < plain.size {
+        writes.drop_newest()
+        plain.pop()
+      }
+      :forget_oldest => if first < plain.size {
+        writes.forget_oldest()
+        first += 1
+      }
+    }
+
+    expect writes.end() == plain.size
+    expect writes.newer.size + (writes.older?.reversed.size else 0) == plain.size - first
+    for number in first..plain.size { expect writes.get(number) == plain[number] }
+  }
+}
