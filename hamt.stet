@@ -66,6 +66,8 @@ internal fn PackedVersion.unpack(self) -> Version<K, V> {
   Version { store_id: @store_id, root: @root, key_count: @key_count }
 }
 
+internal fn Version.root_node(self) -> Node { @root }
+
 internal fn Version.with_serial(self, serial: Size) -> Version<K, V> { Version { ..self, serial } }
 
 // The number of keys in this version.
@@ -604,18 +606,23 @@ pub fn Store.diff_by<K: Key + Copy + Owned, V: Copy + Owned>(
     @is_diff(result, before, after)
   }
 
+  edits = @edits_between(before, after)
+  proof if is_fair { edits_make_a_diff(self, edits, before, after) }
+  @describe(edits.size, at => edits[at], is_same, proof_only(edits))
+}
+
+internal fn Store.edits_between(self, before: Version<K, V>, after: Version<K, V>) -> List<Edit> {
+  spec is_fair = @is_valid() and @owns(before) and @owns(after)
+  claim if is_fair { @are_edits_between(result, before, after) }
+
   edits = differences.between(
     @trie,
     @root_of(before),
     @root_of(after),
     number => trie.path(@keys.hashes, number),
   )
-  proof if is_fair {
-    found_edits_are_between(self, edits, before, after)
-    edits_make_a_diff(self, edits, before, after)
-  }
-
-  @describe(edits.size, at => edits[at], is_same, proof_only(edits))
+  proof if is_fair { found_edits_are_between(self, edits, before, after) }
+  edits
 }
 
 // Looks up the keys and values of some edits, and leaves out those that come to nothing.
@@ -722,7 +729,9 @@ internal inline fn Store.prefetch_edit(self, change: Edit) {
   @values.prefetch(change.key_number, change.after)
 }
 
-fn Store.key_of(self, entry: Entry) -> read K { @keys.by_number[entry.key_number()] }
+fn Store.key_of(self, entry: Entry) -> read K { @key_at(entry.key_number()) }
+
+internal fn Store.key_at(self, number: u32) -> read K { @keys.by_number[number] }
 
 inline fn Store.has_room(self) -> Bool {
   @trie.has_room(@capacity, @batch_start is not none)
@@ -735,7 +744,7 @@ fn Store.root_of(self, version: Version<K, V>) -> Node {
 }
 
 inline fn Store.kept_root(self, version: Version<K, V>) -> Node? {
-  if version.serial == 0 or @kept.step_of(version.serial) is not none { version.root } else { none }
+  if version.serial == 0 { version.root } else { @kept.root_of(version.serial, version.root) }
 }
 
 internal fn Store.forget_before(edit self, step: Size) { @kept.forget_before(step) }
@@ -745,7 +754,7 @@ internal fn Store.rewind_to(edit self, step: Size, count: Size) { @kept.rewind_t
 // Frees the values that a step replaced or removed, when the step before it is forgotten.
 internal fn Store.forget_replaced(edit self, edits: [Edit]) {
   for change in edits {
-    if change.before != absent { @values.forget_oldest(change.key_number) }
+    if change.before != absent { _ = @values.take_oldest(change.key_number, change.before) }
   }
 }
 
@@ -754,6 +763,20 @@ internal fn Store.drop_written(edit self, edits: [Edit]) {
   for change in edits {
     if change.after != absent { @values.drop_newest(change.key_number) }
   }
+}
+
+// A new store for a compaction to fill, and then use in place of this one.
+internal fn Store.empty_twin(self) -> Store<K, V> { Store.with_id(@hash_of, @id) }
+
+// Moves out the value that an edit wrote, which has to be its key's oldest.
+internal fn Store.take_written(edit self, change: Edit) -> V {
+  @values.take_oldest(change.key_number, change.after)
+}
+
+// Has a twin answer for the steps that `earlier` kept, which have these roots here.
+internal fn Store.take_over(edit self, earlier: Store<K, V>, take roots: List<Node>) {
+  @kept = earlier.kept.moved_to(roots)
+  @capacity = earlier.capacity
 }
 
 // The store's claims are written in terms of these.

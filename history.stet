@@ -3,11 +3,11 @@
 pub module
 
 import ./hamt { Batch, Change, Full, Store, Version }
-import ./slots { Edit, Entry, absent }
+import ./slots { Edit, Entry, Node, absent }
 import ./timeline { Timeline, can_pack, real_edits }
 import ./write_index { WriteIndex }
 
-part proofs/history
+part compaction, proofs/history
 
 const steps_ahead = 8
 
@@ -16,7 +16,10 @@ pub unique type History<K: Key + Copy + Owned, V: Owned> {
   pub readonly store: Store<K, V>,
   timeline: Timeline<K, V>,
   index: WriteIndex,
-  // Later steps are searched in the trie. Only tests lower this.
+  // Those two know a step by its position, which is its number minus this. A compaction changes it.
+  origin: Int = 0,
+  first_writes: List<Int> = [],  // The steps that a compaction's first puts stand for.
+  // Later positions are searched in the trie. Only tests lower this.
   last_indexed: u32 = u32.max_value(),
 }
 
@@ -42,7 +45,7 @@ fn History.of(take store: Store<K, V>) -> History<K, V> {
 
 pub fn History.first_step(self) -> Size { @store.kept.first }
 
-pub fn History.last_step(self) -> Size { @timeline.last_step() }
+pub fn History.last_step(self) -> Size { @origin + @last_position() }
 
 // The version after a step, to read from `store`.
 pub fn History.at(self, step: Int) -> Version<K, V> {
@@ -50,7 +53,7 @@ pub fn History.at(self, step: Int) -> Version<K, V> {
 
   claim if @is_valid() { result == @version_at(step) and @store.owns(result) }
 
-  @timeline.version(step).with_serial(@store.kept.serial_of(step))
+  @timeline.version(@position_of(step)).with_serial(@store.kept.serial_of(step))
 }
 
 pub fn History.put(edit self, key: K, take value: V) fails Full {
@@ -109,7 +112,10 @@ inline fn History.add_batch(edit self, start: ProofOnly<History<K, V>>, version:
   }
 
   @timeline.add(version, @store.batch_edits())
-  if @last_step() <= @last_indexed { @index.add_all(u32(@last_step()), @store.batch_edits()) }
+  if @last_position() <= @last_indexed {
+    @index.add_all(u32(@last_position()), @store.batch_edits())
+  }
+
   proof if is_fair { step_is_recorded(start, self, version, @store.batch_edits()) }
 }
 
@@ -128,7 +134,7 @@ inline fn History.add_step(
 
   proof if is_fair { step_can_be_recorded(start, self, version, [change]) }
   @timeline.add_one(version, change)
-  if @last_step() <= @last_indexed { @index.add(u32(@last_step()), change) }
+  if @last_position() <= @last_indexed { @index.add(u32(@last_position()), change) }
   proof if is_fair { step_is_recorded(start, self, version, [change]) }
 }
 
@@ -144,8 +150,8 @@ pub fn History.rewind_to(edit self, step: Int) {
 }
 
 fn History.drop_last_step(edit self) {
-  edits = @timeline.edits_of(@last_step())
-  if @last_step() <= @last_indexed { @index.remove_all(edits) }
+  edits = @timeline.edits_of(@last_position())
+  if @last_position() <= @last_indexed { @index.remove_all(edits) }
   @store.drop_written(edits)
   @timeline.drop_last()
 }
@@ -157,7 +163,10 @@ pub fn History.forget_before(edit self, step: Int) {
 
   if step <= @first_step() { return }
 
-  for later in @first_step() + 1..=step { @store.forget_replaced(@timeline.edits_of(later)) }
+  for later in @first_step() + 1..=step {
+    @store.forget_replaced(@timeline.edits_of(@position_of(later)))
+  }
+
   @store.forget_before(step)
 }
 
@@ -166,11 +175,12 @@ pub fn History.get(self, step: Int, key: K) -> read V? {
   from self
   claim if @is_valid() { identical(result, @lookup(step, key)) }
 
-  proof if @is_valid() { hamt.lookup_is_by_write(@store, @version_at(step)) }
-  if step > @last_indexed { return @store.get(@timeline.version(step), key) }
+  position = @position_of(step)
+  proof if @is_valid() { hamt.lookup_is_by_write(@store, @version_in(position)) }
+  if position > @last_indexed { return @store.get(@timeline.version(position), key) }
 
   key_number = try @store.number_of(key)
-  write = try @index.write_at(key_number, u32(step), @index_end(), guess => {
+  write = try @index.write_at(key_number, u32(position), @index_end(), guess => {
     for offset in [-8, 0, 8] { @store.prefetch_value(key_number, guess + offset) }
   })
 
@@ -187,22 +197,23 @@ pub fn History.changes<K: Key + Copy + Owned, V: Key + Copy + Owned>(
 
   claim if @is_valid() { @store.is_diff(result, @version_at(start), @version_at(end)) }
 
-  if (start - end).abs() != 1 {
-    return @store.diff(@timeline.version(start), @timeline.version(end))
+  (before, after) = (@position_of(start), @position_of(end))
+  if (before - after).abs() != 1 {
+    return @store.diff(@timeline.version(before), @timeline.version(after))
   }
 
   // Whoever takes one step is likely to take more.
-  if @timeline.lone_edit(end + (end - start) * steps_ahead) is some(soon) {
+  if @timeline.lone_edit(after + (after - before) * steps_ahead) is some(soon) {
     @store.prefetch_edit(soon)
   }
 
-  step = max(start, end)
-  if @timeline.lone_edit(step) is some(change) {
-    return @describe(1, end < start, _ => change, proof_only(step))
+  later = max(before, after)
+  if @timeline.lone_edit(later) is some(change) {
+    return @describe(1, end < start, _ => change, proof_only(later))
   }
 
-  (first, last) = @timeline.edit_range(step)
-  @describe(last - first, end < start, index => @timeline.edit_at(first + index), proof_only(step))
+  (first, last) = @timeline.edit_range(later)
+  @describe(last - first, end < start, index => @timeline.edit_at(first + index), proof_only(later))
 }
 
 inline fn History.describe<K: Key + Copy + Owned, V: Key + Copy + Owned>(
@@ -210,24 +221,24 @@ inline fn History.describe<K: Key + Copy + Owned, V: Key + Copy + Owned>(
   count: Int,
   is_backward: Bool,
   edit_at: fn(Int) -> Edit,
-  step: ProofOnly<Int>,
+  position: ProofOnly<Int>,
 ) -> List<Change<K, V>> {
-  spec edits = @edits_of(step)
-  spec start = if is_backward { step } else { step - 1 }
-  spec end = if is_backward { step - 1 } else { step }
+  spec edits = @edits_of(position)
+  spec start = if is_backward { position } else { position - 1 }
+  spec end = if is_backward { position - 1 } else { position }
   spec is_fair = @is_valid()
-    and 1 <= step <= @last_step()
+    and 1 <= position <= @last_position()
     and count == edits.size
     and every index, change in edits {
       if edit_at(index) returns given { given == change }
     }
 
-  claim if is_fair { @store.is_diff(result, @version_at(start), @version_at(end)) }
+  claim if is_fair { @store.is_diff(result, @version_in(start), @version_in(end)) }
 
   spec directed = if is_backward { edits.map(change => change.undoing()) } else { edits }
   proof if is_fair {
-    prove @has_true_changes(step)
-    hamt.edits_make_a_diff(@store, directed, @version_at(start), @version_at(end))
+    prove @has_true_changes(position)
+    hamt.edits_make_a_diff(@store, directed, @version_in(start), @version_in(end))
   }
 
   @store.describe(
@@ -247,27 +258,37 @@ pub fn History.last_write(self, step: Int, key: K) -> Int? {
     result == @writer_of(step, key) and (result is none) == (@lookup(step, key) is none)
   }
 
-  proof if @is_valid() { hamt.lookup_is_by_write(@store, @version_at(step)) }
-  if step > @last_indexed { return @last_write_by_trie(step, key) }
+  position = @position_of(step)
+  proof if @is_valid() { hamt.lookup_is_by_write(@store, @version_in(position)) }
+  if position > @last_indexed { return @step_of(try @last_write_by_trie(position, key)) }
 
   key_number = try @store.number_of(key)
-  Int((try @index.write_at(key_number, u32(step), @index_end(), _ => {})).step)
+  @step_of((try @index.write_at(key_number, u32(position), @index_end(), _ => {})).step)
 }
 
-fn History.index_end(self) -> u32 { u32(min(@last_step(), @last_indexed)) }
+fn History.position_of(self, step: Int) -> Int { step - @origin }
+
+// The step whose edits are at a position.
+fn History.step_of(self, position: Int) -> Int {
+  @first_writes.get(position - 1) else (@origin + position)
+}
+
+fn History.last_position(self) -> Size { @timeline.last_step() }
+
+fn History.index_end(self) -> u32 { u32(min(@last_position(), @last_indexed)) }
 
 // Each write makes its own entry, and a key never gets an old one back. So the steps that have this
 // entry are all together, and the first of them wrote it.
-fn History.last_write_by_trie(self, step: Int, key: K) -> Int? {
-  spec is_fair = @is_valid() and 0 <= step <= @last_step()
-  claim if is_fair { result == @writer_of(step, key) }
+fn History.last_write_by_trie(self, position: Int, key: K) -> Int? {
+  spec is_fair = @is_valid() and 0 <= position <= @last_position()
+  claim if is_fair { result == @writer_in(position, key) }
 
-  proof if is_fair { hamt.lookup_is_by_write(@store, @version_at(step)) }
-  entry = try @store.entry_of(@timeline.version(step), key)
-  var low = 0, high = step
+  proof if is_fair { hamt.lookup_is_by_write(@store, @version_in(position)) }
+  entry = try @store.entry_of(@timeline.version(position), key)
+  var low = 0, high = position
   while low < high {
     invariant if is_fair {
-      0 <= low <= @first_step_with(step, entry.key_number()) <= high <= step
+      0 <= low <= @first_step_with(position, entry.key_number()) <= high <= position
     }
 
     middle = (low + high) / 2
@@ -295,16 +316,14 @@ pub spec fn History.is_new(self) -> Bool {
 }
 
 // The version that the store made at a step.
-pub spec fn History.version_at(self, step: Int) -> Version<K, V> {
-  @timeline.versions.get(step) else @timeline.newest
-}
+pub spec fn History.version_at(self, step: Int) -> Version<K, V> { @version_in(step - @origin) }
 
-pub spec fn History.lookup(self, step: Int, key: K) -> V? { @store.lookup(@version_at(step), key) }
+pub spec fn History.lookup(self, step: Int, key: K) -> V? { @value_in(step - @origin, key) }
 
 // The step that made the write which a key has at `step`.
 pub spec fn History.writer_of(self, step: Int, key: K) -> Int? {
-  number = try @store.key_number(key)
-  if @write_at(step, number) == absent { none } else { @first_step_with(step, number) }
+  position = try @writer_in(step - @origin, key)
+  @first_writes.get(position - 1) else (@origin + position)
 }
 
 // The history is still valid, and each step that it had in `earlier` is as it was.

@@ -74,7 +74,7 @@ type Action = put(Name, Bool) | remove(Name)
 type Step = single(Action) | batch(List<Action>) | crash(List<Action>)
 
 // A cut says how many steps to drop, modulo how many there are.
-type Move = add(Step) | rewind(u8) | forget(u8)
+type Move = add(Step) | rewind(u8) | forget(u8) | compact
 
 data Crashed {}
 
@@ -146,6 +146,7 @@ fn Model.make_move(edit self, move: Move) {
   kept = @tables.size - @first
   match move {
     :add(step) => @take_step(step)
+    :compact => @run.compact()
     :rewind(count) => {
       @tables.truncate(@tables.size - count % kept)
       @run.rewind_to(@tables.size - 1)
@@ -249,4 +250,34 @@ test "the same holds in a long run with cuts" (seed: u64, interruptions: Map<u8,
   }
 
   model.expect_agreement()
+}
+
+test "steps past five billion are cut and searched like any others" {
+  var run = History<Text, Int>.new(hamt.hash_text)
+  far = 5_000_000_000
+  run.origin = far
+  run.store.forget_before(far)
+  for n in 1..=9 {
+    run.put(if n == 2 { "rare" } else { "busy" }, n)
+  }
+
+  bookmark = run.at(far + 6)
+  run.forget_before(far + 5)
+  run.rewind_to(far + 7)
+  run.compact()
+  run.put("busy", 0)
+  expect run.last_step() == far + 8 and run.last_position() == 5
+  expect run.last_write(far + 8, "rare") == far + 2 and run.last_write(far + 8, "busy") == far + 8
+  expect run.store.diff(bookmark, run.at(far + 8)) == [:changed("busy", 6, 0)]
+}
+
+unique type Ticket { number: Int }
+
+test "values that can't be copied or compared are moved by a compaction" {
+  var run = History<Int, Ticket>.new(hamt.hash_int)
+  for number in 1..=9 { run.put(number % 3, Ticket { number }) }
+  run.forget_before(5)
+  run.rewind_to(7)
+  run.compact()
+  expect run.get(5, 0)?.number == 3 and run.get(7, 1)?.number == 7
 }

@@ -257,8 +257,8 @@ internal fn Values.drop_newest(edit self, key_number: u32) {
 }
 
 // It still counts toward `count`, since its number is still taken.
-internal inline fn Values.forget_oldest(edit self, key_number: u32) {
-  @columns[key_number].writes.forget_oldest()
+internal inline fn Values.take_oldest(edit self, key_number: u32, write: u32) -> V {
+  @columns[key_number].writes.take_oldest(write)
 }
 
 // Forgets all but the first `key_count` keys. If that's most of them, their room is freed too.

@@ -68,11 +68,14 @@ fn Writes.refill_newer(edit self) {
   older.end -= @newer.size
 }
 
-// The other values keep their numbers.
-internal inline fn Writes.forget_oldest(edit self) {
+// Removes the oldest value, which has this number. The others keep theirs.
+internal inline fn Writes.take_oldest(edit self, number: Int) -> V {
+  claim identical(some(result), @all.get(number))
+
   if @older?.reversed.is_empty() else true { @refill_older() }
-  if edit @older is some(older) and older.reversed.pop() is not none { return }
-  panic("a value that's forgotten is still stored")
+  edit older = @older else panic("it has just been filled")
+  if number != older.end - older.reversed.size { panic("a key's values are taken in order") }
+  older.reversed.pop() else panic("a value that's taken is still stored")
 }
 
 fn Writes.refill_older(edit self) {

@@ -1,9 +1,54 @@
-// Why a history's timeline and index agree with the versions in its store.
+// Why a history's timeline and index agree with the versions in its store. A step is given here by
+// its position in the timeline.
 
 part of history
 
+// The version that the store made at a step.
+spec fn History.version_in(self, step: Int) -> Version<K, V> {
+  @timeline.versions.get(step) else @timeline.newest
+}
+
+spec fn History.value_in(self, step: Int, key: K) -> V? { @store.lookup(@version_in(step), key) }
+
+// The step that made the write which a key has at `step`.
+spec fn History.writer_in(self, step: Int, key: K) -> Int? {
+  number = try @store.key_number(key)
+  if @write_at(step, number) == absent { none } else { @first_step_with(step, number) }
+}
+
+// The history is still valid, and each step that it had in `earlier` is as it was.
+spec fn History.keeps_positions(self, earlier: History<K, V>) -> Bool {
+  @is_valid()
+    and earlier.last_position() <= @last_position()
+    and every step in 0..=earlier.last_position() {
+      @version_in(step) == earlier.version_in(step) and every key: K {
+        identical(@value_in(step, key), earlier.value_in(step, key))
+          and @writer_in(step, key) == earlier.writer_in(step, key)
+      }
+    }
+}
+
+spec fn History.has_one_more_position(self, earlier: History<K, V>) -> Bool {
+  @keeps_positions(earlier) and @last_position() == earlier.last_position() + 1
+}
+
+// All that the last step did was to write this value to `key`, or to remove it if that's none.
+spec fn History.is_last_edit(self, key: K, value: V?) -> Bool {
+  step = @last_position()
+  @store.is_edit(@version_in(step - 1), @version_in(step), key, value) and every other: K {
+    @writer_in(step, other)
+      == if other != key {
+        @writer_in(step - 1, other)
+      } else if value is none {
+        none
+      } else {
+        some(step)
+      }
+  }
+}
+
 spec fn History.write_at(self, step: Int, number: Int) -> u32 {
-  @store.write_in(@version_at(step), number)
+  @store.write_in(@version_in(step), number)
 }
 
 // Goes back from `step` for as long as a key has the same write.
@@ -22,13 +67,13 @@ spec fn History.edits_of(self, step: Int) -> [Edit] { @timeline.changes.get(step
 
 spec fn History.has_true_changes(self, step: Int) -> Bool {
   @timeline.changes.get(step) is some(edits)
-    and @store.are_edits_between(edits, @version_at(step - 1), @version_at(step))
+    and @store.are_edits_between(edits, @version_in(step - 1), @version_in(step))
 }
 
 spec fn History.has_true_timeline(self) -> Bool {
   @timeline.is_valid()
-    and (every step in 0..=@last_step() { @store.owns(@version_at(step)) })
-    and every step in 1..=@last_step() { @has_true_changes(step) }
+    and (every step in 0..=@last_position() { @store.owns(@version_in(step)) })
+    and every step in 1..=@last_position() { @has_true_changes(step) }
 }
 
 // The steps that have a key's write at `step` are all together.
@@ -40,9 +85,9 @@ spec fn History.is_new_write(self, step: Int, number: u32) -> Bool {
 
 // A key's next write follows the one that it has now, and it never gets an old one back.
 spec fn History.never_goes_back(self, number: u32) -> Bool {
-  newest = @write_at(@last_step(), number)
+  newest = @write_at(@last_position(), number)
   (newest == absent or newest + 1 == @store.write_count(number))
-    and every step in 0..=@last_step() { @is_new_write(step, number) }
+    and every step in 0..=@last_position() { @is_new_write(step, number) }
 }
 
 spec fn History.is_indexed(self, step: Int, number: u32) -> Bool {
@@ -56,9 +101,9 @@ spec fn History.is_indexed(self, step: Int, number: u32) -> Bool {
 }
 
 spec fn History.has_true_index(self, number: u32) -> Bool {
-  end = min(@last_step(), @last_indexed)
+  end = min(@last_position(), @last_indexed)
   @index.is_sorted_up_to(number, end)
-    and (end < @last_step() or @index.write_count(number) == @store.write_count(number))
+    and (end < @last_position() or @index.write_count(number) == @store.write_count(number))
     and every step in 0..=end { @is_indexed(step, number) }
 }
 
@@ -77,9 +122,9 @@ spec fn History.is_about_to_add(
 }
 
 spec fn History.has_recorded(self, start: History<K, V>, version: Version<K, V>) -> Bool {
-  @has_one_more_step(start)
-    and @version_at(@last_step()) == version
-    and @version_at(start.last_step()) == start.timeline.newest
+  @has_one_more_position(start)
+    and @version_in(@last_position()) == version
+    and @version_in(start.last_position()) == start.timeline.newest
 }
 
 // This has all the versions of `earlier`, and its store has kept what was sealed.
@@ -94,33 +139,33 @@ proof fn earlier_steps_stay<K: Key + Copy + Owned, V: Owned>(
   earlier: History<K, V>,
   later: History<K, V>,
 ) {
-  spec last = earlier.last_step()
+  spec last = earlier.last_position()
 
   require later.extends(earlier)
 
   claim every step in 0..=last {
-    later.version_at(step) == earlier.version_at(step) and later.store.owns(later.version_at(step))
+    later.version_in(step) == earlier.version_in(step) and later.store.owns(later.version_in(step))
   }
 
   claim every number: u32 { later.has_same_past(earlier, number) }
   claim every step in 0..=last {
     every key: K {
-      identical(later.lookup(step, key), earlier.lookup(step, key))
-        and later.writer_of(step, key) == earlier.writer_of(step, key)
+      identical(later.value_in(step, key), earlier.value_in(step, key))
+        and later.writer_in(step, key) == earlier.writer_in(step, key)
     }
   }
 
   prove every step in 0..=last {
-    later.version_at(step) == earlier.version_at(step)
-      and later.store.owns(later.version_at(step))
+    later.version_in(step) == earlier.version_in(step)
+      and later.store.owns(later.version_in(step))
       and (every number: u32 {
         later.write_at(step, number) == earlier.write_at(step, number)
       })
       and every key: K {
-        identical(later.lookup(step, key), earlier.lookup(step, key))
+        identical(later.value_in(step, key), earlier.value_in(step, key))
       }
   } by {
-    hamt.version_stays(earlier.store, later.store, earlier.version_at(step))
+    hamt.version_stays(earlier.store, later.store, earlier.version_in(step))
   }
 }
 
@@ -132,7 +177,8 @@ proof fn step_can_be_recorded<K: Key + Copy + Owned, V: Owned>(
 ) {
   require later.is_about_to_add(start, version, edits)
   claim every change in edits { change.before == change.after or can_pack(change) }
-  claim start.last_step() > start.last_indexed or start.index.can_add(start.last_step() + 1, edits)
+  claim start.last_position() > start.last_indexed
+    or start.index.can_add(start.last_position() + 1, edits)
 }
 
 proof fn one_edit_for_each_key(edits: [Edit], number: u32) {
@@ -154,7 +200,7 @@ proof fn step_is_recorded<K: Key + Copy + Owned, V: Owned>(
   version: Version<K, V>,
   edits: [Edit],
 ) {
-  spec last = start.last_step()
+  spec last = start.last_position()
 
   require start.is_valid(),
     later.store.is_step(start.store, start.timeline.newest, version, edits),
@@ -169,9 +215,9 @@ proof fn step_is_recorded<K: Key + Copy + Owned, V: Owned>(
   claim later.has_recorded(start, version)
 
   earlier_steps_stay(start, later)
-  prove later.last_step() == last + 1
-    and later.version_at(last + 1) == version
-    and start.version_at(last) == start.timeline.newest
+  prove later.last_position() == last + 1
+    and later.version_in(last + 1) == version
+    and start.version_in(last) == start.timeline.newest
   prove every number: u32 {
     real_edits(edits).count(change => change.key_number == number)
       == Int(later.write_at(last, number) != later.write_at(last + 1, number))
@@ -179,7 +225,7 @@ proof fn step_is_recorded<K: Key + Copy + Owned, V: Owned>(
     one_edit_for_each_key(edits, number)
   }
 
-  prove later.store.are_edits_between(real_edits(edits), later.version_at(last), version)
+  prove later.store.are_edits_between(real_edits(edits), later.version_in(last), version)
   prove every step in 1..=last { later.has_true_changes(step) } by {
     changes_stay_true(start, later, step)
   }
@@ -197,7 +243,7 @@ proof fn step_is_recorded<K: Key + Copy + Owned, V: Owned>(
 
 // At each step that `earlier` had, a key has the same write, from the same step.
 spec fn History.has_same_past(self, earlier: History<K, V>, number: u32) -> Bool {
-  every step in 0..=earlier.last_step() {
+  every step in 0..=earlier.last_position() {
     @write_at(step, number) == earlier.write_at(step, number)
       and @first_step_with(step, number) == earlier.first_step_with(step, number)
   }
@@ -208,7 +254,7 @@ proof fn changes_stay_true<K: Key + Copy + Owned, V: Owned>(
   later: History<K, V>,
   step: Int,
 ) {
-  require 1 <= step <= start.last_step(), start.has_true_changes(step)
+  require 1 <= step <= start.last_position(), start.has_true_changes(step)
   require start.timeline.changes.is_prefix_of(later.timeline.changes)
   require every number: u32 { later.has_same_past(start, number) }
   claim later.has_true_changes(step)
@@ -219,9 +265,9 @@ proof fn key_goes_on<K: Key + Copy + Owned, V: Owned>(
   later: History<K, V>,
   number: u32,
 ) {
-  spec last = start.last_step()
+  spec last = start.last_position()
 
-  require start.is_valid(), later.last_step() == last + 1
+  require start.is_valid(), later.last_position() == last + 1
   require later.has_same_past(start, number), later.has_moved_on(start, number)
 
   claim later.never_goes_back(number)
@@ -235,7 +281,7 @@ proof fn key_goes_on<K: Key + Copy + Owned, V: Owned>(
 
 // The index has whatever the step after `start` did to a key.
 spec fn History.has_indexed(self, start: History<K, V>, number: u32) -> Bool {
-  step = u32.of(start.last_step() + 1) else return false
+  step = u32.of(start.last_position() + 1) else return false
   change = Edit {
     key_number: number,
     before: start.write_at(step - 1, number),
@@ -254,9 +300,9 @@ proof fn index_goes_on<K: Key + Copy + Owned, V: Owned>(
   later: History<K, V>,
   number: u32,
 ) {
-  spec last = start.last_step()
+  spec last = start.last_position()
 
-  require later.last_step() == last + 1,
+  require later.last_position() == last + 1,
     last < start.last_indexed,
     later.last_indexed == start.last_indexed
   require start.has_true_index(number), later.has_indexed(start, number)
@@ -267,9 +313,9 @@ proof fn index_goes_on<K: Key + Copy + Owned, V: Owned>(
 
 // In the step after `start`, a key has kept its write, lost it, or got its next one.
 spec fn History.has_moved_on(self, start: History<K, V>, number: u32) -> Bool {
-  now = @write_at(start.last_step() + 1, number)
+  now = @write_at(start.last_position() + 1, number)
   count = start.store.write_count(number)
-  if now == absent or now == start.write_at(start.last_step(), number) {
+  if now == absent or now == start.write_at(start.last_position(), number) {
     @store.write_count(number) == count
   } else {
     now == count and @store.write_count(number) == count + 1
@@ -283,9 +329,9 @@ proof fn lone_edit_is_last_step<K: Key + Copy + Owned, V: Owned>(
   value: V?,
   edits: [Edit],
 ) {
-  spec last = start.last_step()
+  spec last = start.last_position()
   spec before = start.timeline.newest
-  spec after = later.version_at(last + 1)
+  spec after = later.version_in(last + 1)
 
   require start.is_valid(), later.has_recorded(start, after)
   require later.store.is_step(start.store, before, after, edits),
@@ -296,7 +342,7 @@ proof fn lone_edit_is_last_step<K: Key + Copy + Owned, V: Owned>(
 
   require value is none or edits.size > 0
 
-  claim later.is_last_step_edit(key, value)
+  claim later.is_last_edit(key, value)
 
   hamt.version_stays(start.store, later.store, before)
   hamt.lookup_is_by_write(later.store, after)
@@ -323,7 +369,7 @@ internal proof fn failed_step_leaves_nothing<K: Key + Copy + Owned, V: Owned>(
   claim later.remembers(start)
 
   earlier_steps_stay(start, later)
-  prove every step in 1..=start.last_step() { later.has_true_changes(step) } by {
+  prove every step in 1..=start.last_position() { later.has_true_changes(step) } by {
     changes_stay_true(start, later, step)
   }
 
