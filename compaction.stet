@@ -6,6 +6,66 @@
 
 part of history
 
+// Sizes here are rough. A step or an edit takes this much in the timeline, the index and the
+// values.
+const item_bytes = 16
+
+// A variable of the first step takes this much, with its key and its nodes.
+const variable_bytes = 200
+
+// The step after a rewind can't add to the logs on its path, and stores those nodes whole.
+const rewind_bytes = 1024
+
+// Less waste than this is never worth a compaction.
+const spare_bytes = 32 << 10
+const spare_keys = 16
+
+// What cuts have left behind since the last compaction.
+data Waste {
+  items: Int = 0,          // The steps and edits that have been dropped.
+  rewound_bytes: Int = 0,  // How much of the store's growth was for steps that were then rewound.
+  rewinds: Int = 0,
+  // What still looked like waste just after that compaction, and so is no reason for another.
+  excused_bytes: Int = 0,
+}
+
+// What the kept steps need, and what the history holds.
+data Usage { variables: Int, items: Int, needed_bytes: Int, held_bytes: Int }
+
+// How far the store has grown for the steps so far.
+inline fn History.growth(self) -> Int { @store.rough_bytes() - @waste.rewound_bytes }
+
+inline fn History.usage(self) -> Usage {
+  since = @timeline.since(@position_of(@first_step()))
+  Usage {
+    variables: since.variables,
+    items: since.items,
+    needed_bytes: variable_bytes * since.variables
+      + item_bytes * since.items
+      + @growth()
+      - since.growth,
+    held_bytes: @store.rough_bytes()
+      + item_bytes * (since.items + @waste.items)
+      + rewind_bytes * @waste.rewinds,
+  }
+}
+
+// A compaction takes time for what's kept, so it waits until about as much has been dropped.
+fn History.compact_if_wasteful(edit self) {
+  Usage { variables, items, needed_bytes, held_bytes } = @usage()
+  is_due = held_bytes - @waste.excused_bytes > 2 * needed_bytes + spare_bytes
+    // A key that a batch both puts and removes counts as its growth, though no step has it.
+    or @store.key_count() > 2 * (variables + items) + spare_keys
+    or (@store.is_half_full() and 4 * @waste.items >= variables + items)
+
+  // A replay can't be undone, so it has to have room to spare.
+  if not is_due or needed_bytes - item_bytes * items > hamt.max_node_bytes / 4 * 3 { return }
+
+  @compact()
+  after = @usage()
+  @waste.excused_bytes = max(after.held_bytes - after.needed_bytes, 0)
+}
+
 fn History.compact(edit self) {
   first = @position_of(@first_step())
   variables = @store.edits_between(@store.empty(), @timeline.version(first))

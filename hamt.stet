@@ -23,6 +23,11 @@ part proofs/store, proofs/batches, proofs/changes
 // How many values ahead of the one in use are being fetched.
 const lookahead = 16
 
+// About what a key takes in a history, apart from any memory that it owns.
+const key_bytes = 128
+
+internal const max_node_bytes = 16 << 30
+
 type Capacity = Int where 0 <= it <= 1 << 31
 
 // Holds any number of versions of a map from K to V, and frees them all when it's dropped.
@@ -55,15 +60,16 @@ pub type Version<K, V> {
   serial: Size = 0,  // Names the step that a history gave it out for. With 0, no cut affects it.
 }
 
-// A version without its serial, in half the room.
-internal type PackedVersion<K, V> { store_id: u32, root: Node, key_count: u32 }
+// A version without its store's id or its serial.
+internal type PackedVersion<K, V> { root: Node, key_count: u32 }
 
 internal fn Version.pack(self) -> PackedVersion<K, V> {
-  PackedVersion { store_id: @store_id, root: @root, key_count: @key_count }
+  PackedVersion { root: @root, key_count: @key_count }
 }
 
-internal fn PackedVersion.unpack(self) -> Version<K, V> {
-  Version { store_id: @store_id, root: @root, key_count: @key_count }
+// `sibling` is any version from the same store.
+internal fn PackedVersion.unpack(self, sibling: Version<K, V>) -> Version<K, V> {
+  sibling.edited(@root, @key_count)
 }
 
 internal fn Version.root_node(self) -> Node { @root }
@@ -733,10 +739,19 @@ fn Store.key_of(self, entry: Entry) -> read K { @key_at(entry.key_number()) }
 
 internal fn Store.key_at(self, number: u32) -> read K { @keys.by_number[number] }
 
-inline fn Store.has_room(self) -> Bool {
-  @trie.has_room(@capacity, @batch_start is not none)
-    and max(@values.count, @keys.size()) + 1 < @capacity
+inline fn Store.has_room(self) -> Bool { @has_room_within(@capacity) }
+
+internal fn Store.is_half_full(self) -> Bool { not @has_room_within(@capacity / 2) }
+
+inline fn Store.has_room_within(self, capacity: Size) -> Bool {
+  @trie.has_room(capacity, @batch_start is not none)
+    and max(@values.count, @keys.size()) + 1 < capacity
 }
+
+internal fn Store.key_count(self) -> Size { @keys.size() }
+
+// What its nodes and keys take.
+internal inline fn Store.rough_bytes(self) -> Int { @trie_bytes() + key_bytes * @keys.size() }
 
 fn Store.root_of(self, version: Version<K, V>) -> Node {
   if version.store_id != @id { panic("this version belongs to another store") }

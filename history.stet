@@ -19,6 +19,7 @@ pub unique type History<K: Key + Copy + Owned, V: Owned> {
   // Those two know a step by its position, which is its number minus this. A compaction changes it.
   origin: Int = 0,
   first_writes: List<Int> = [],  // The steps that a compaction's first puts stand for.
+  waste: Waste = Waste {},
   // Later positions are searched in the trie. Only tests lower this.
   last_indexed: u32 = u32.max_value(),
 }
@@ -83,7 +84,7 @@ pub fn History.remove(edit self, key: K) fails Full {
     @add_step(start, version, change)
     proof if is_fair { lone_edit_is_last_step(start, self, key, none, [change]) }
   } else {
-    @timeline.add(@timeline.newest, [])
+    @timeline.add(@timeline.newest, [], @growth())
     proof if is_fair {
       step_is_recorded(start, self, @timeline.newest, [])
       lone_edit_is_last_step(start, self, key, none, [])
@@ -111,7 +112,7 @@ inline fn History.add_batch(edit self, start: ProofOnly<History<K, V>>, version:
     step_can_be_recorded(start, self, version, @store.batch_edits())
   }
 
-  @timeline.add(version, @store.batch_edits())
+  @timeline.add(version, @store.batch_edits(), @growth())
   if @last_position() <= @last_indexed {
     @index.add_all(u32(@last_position()), @store.batch_edits())
   }
@@ -133,7 +134,7 @@ inline fn History.add_step(
   claim if is_fair { @has_recorded(start, version) }
 
   proof if is_fair { step_can_be_recorded(start, self, version, [change]) }
-  @timeline.add_one(version, change)
+  @timeline.add_one(version, change, @growth())
   if @last_position() <= @last_indexed { @index.add(u32(@last_position()), change) }
   proof if is_fair { step_is_recorded(start, self, version, [change]) }
 }
@@ -147,6 +148,9 @@ pub fn History.rewind_to(edit self, step: Int) {
 
   for _ in 0..count { @drop_last_step() }
   @store.rewind_to(step, count)
+  @waste.rewound_bytes = @store.rough_bytes() - @timeline.since(@last_position()).growth
+  @waste.rewinds += 1
+  @compact_if_wasteful()
 }
 
 fn History.drop_last_step(edit self) {
@@ -154,6 +158,7 @@ fn History.drop_last_step(edit self) {
   if @last_position() <= @last_indexed { @index.remove_all(edits) }
   @store.drop_written(edits)
   @timeline.drop_last()
+  @waste.items += 1 + edits.size
 }
 
 // Drops the steps before this one, which becomes the first. The others keep their numbers. Any
@@ -164,10 +169,13 @@ pub fn History.forget_before(edit self, step: Int) {
   if step <= @first_step() { return }
 
   for later in @first_step() + 1..=step {
-    @store.forget_replaced(@timeline.edits_of(@position_of(later)))
+    edits = @timeline.edits_of(@position_of(later))
+    @store.forget_replaced(edits)
+    @waste.items += 1 + edits.size
   }
 
   @store.forget_before(step)
+  @compact_if_wasteful()
 }
 
 pub fn History.get(self, step: Int, key: K) -> read V? {

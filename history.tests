@@ -281,3 +281,42 @@ test "values that can't be copied or compared are moved by a compaction" {
   run.compact()
   expect run.get(5, 0)?.number == 3 and run.get(7, 1)?.number == 7
 }
+
+test "a full history can be cut at either end, and then goes on" {
+  var run = History.of(hamt.small_store(each(1000, 5000)))
+  key_count = each(1, 20)
+  loop {
+    run.put(run.last_step() % key_count, run.last_step()) catch Full {} { break }
+  }
+
+  kept = run.last_step() / 4
+  if each(false, true) { run.rewind_to(kept) } else { run.forget_before(run.last_step() - kept) }
+  for n in 0..kept { run.put(n % key_count, -1) }
+  expect run.last_step() - run.first_step() == 2 * kept and run.get(run.last_step(), 0) == -1
+}
+
+test "a history with a modest window never fills" {
+  var run = History.of(hamt.small_store(2000))
+  for key in 0..10_000 {
+    run.put(key, key)
+    run.remove(key - 1)
+    run.forget_before(run.last_step() - 20)
+  }
+
+  expect run.get(20_000, 9999) == 9999
+}
+
+// A compaction replays each position that it leaves, and resets the waste.
+test "compactions replay at most a few steps for each one that's dropped" {
+  (sharing, key_count, window) = (each(1, 2, 3, 5000), each(1, 2000), each(0, 1000))
+  var run = History<Int, Int>.new(shared_hash(_, sharing)), replayed = 0
+  for n in 0..20_000 {
+    run.put(n % key_count, n)
+    run.forget_before(run.last_step() - window)
+    if run.first_step() > 0 and run.waste.items == 0 { replayed += run.last_position() }
+  }
+
+  expect 0 < replayed < 4 * run.first_step()
+}
+
+fn shared_hash(key: Int, sharing: Int) -> u32 { hamt.hash_int(key / sharing) }

@@ -7,7 +7,10 @@ import ./hamt { PackedVersion, Version }
 import ./slots { Edit, Entry, absent }
 
 // A step that's stored in full. Its edits begin where those of the mark before it end.
-data Mark<K, V> { version: PackedVersion<K, V>, edits_end: u32 }
+data Mark<K, V> { version: PackedVersion<K, V>, edits_end: u32, growth: u32 = 0 }
+
+// A mark notes how far the store had grown, in blocks of this many bytes.
+const growth_block = 128
 
 // In a history, a key's next write replaces its last one, so an edit needs only one of the two. The
 // top bit of `key` says that the key was added, and the top bit of `write` that it was removed.
@@ -98,7 +101,7 @@ spec fn Timeline.stores(self, step: Int) -> Bool {
 
   mark = @marks.get(word - mark_bit) else return false
   start = @marks.get(word - mark_bit - 1)?.edits_end else 0
-  mark.version.unpack() == version
+  mark.version.unpack(@newest) == version
     and mark.edits_end == start + changes.size
     and @has_edits(start, changes)
 }
@@ -136,7 +139,7 @@ internal fn Timeline.new(first: Version<K, V>) -> Timeline<K, V> {
 internal fn Timeline.last_step(self) -> Size { @steps.size - 1 }
 
 // Adds a step that made one edit.
-internal inline fn Timeline.add_one(edit self, version: Version<K, V>, change: Edit) {
+internal inline fn Timeline.add_one(edit self, version: Version<K, V>, change: Edit, growth: Int) {
   claim if (old self).is_valid()
       and can_pack(change)
       and (change.before == absent or change.after == absent or version.is_like(old @newest)) {
@@ -144,7 +147,7 @@ internal inline fn Timeline.add_one(edit self, version: Version<K, V>, change: E
   }
 
   if change.before == absent or change.after == absent or not version.is_next_after(@newest) {
-    return @add(version, [change])
+    return @add(version, [change], growth)
   }
 
   @steps.push(u64(Entry.new(change.key_number, change.after)))
@@ -152,7 +155,7 @@ internal inline fn Timeline.add_one(edit self, version: Version<K, V>, change: E
   (@versions, @changes) = (proof_only(@versions + [version]), proof_only(@changes + [[change]]))
 }
 
-internal fn Timeline.add(edit self, version: Version<K, V>, edits: [Edit]) {
+internal fn Timeline.add(edit self, version: Version<K, V>, edits: [Edit], growth: Int) {
   spec is_fair = (old self).is_valid()
     and every change in edits { change.before == change.after or can_pack(change) }
   claim if is_fair { @has_added(old self, version, real_edits(edits)) }
@@ -166,7 +169,12 @@ internal fn Timeline.add(edit self, version: Version<K, V>, edits: [Edit]) {
   }
 
   @steps.push(mark_bit + u64(@marks.size))
-  @marks.push(Mark { version: version.pack(), edits_end: u32(@edits.size) })
+  @marks.push(Mark {
+    version: version.pack(),
+    edits_end: u32(@edits.size),
+    growth: u32(growth / growth_block),
+  })
+
   @newest = version
   (@versions, @changes) =
     (proof_only(@versions + [version]), proof_only(@changes + [real_edits(edits)]))
@@ -186,9 +194,34 @@ internal fn Timeline.drop_last(edit self) {
     (proof_only(@versions.first_items(last)), proof_only(@changes.first_items(last)))
 }
 
-// A log holds at most 63 patches, so a mark is never far back.
 internal fn Timeline.version(self, step: Int) -> Version<K, V> {
   claim if @is_valid() { @versions.get(step) == result }
+
+  (mark, distance) = @mark_before(step)
+  mark.version.unpack(@newest).after_patches(distance)
+}
+
+// What a step had, and the count of all the steps and edits that have come after it.
+internal data Since { variables: Int, growth: Int, items: Int }
+
+internal inline fn Timeline.since(self, step: Int) -> Since {
+  (mark, distance) = @mark_before(step)
+  steps = @last_step() - step
+  marks = @marks.size - 1 - Int(@steps[step - distance] - mark_bit)
+  Since {
+    variables: mark.version.unpack(@newest).size(),
+    growth: growth_block * mark.growth,
+    items: steps + (steps - marks) + (@edits.size - mark.edits_end),
+  }
+}
+
+// Returns the last mark up to a step, and how many steps back it is. A log holds at most 63
+// patches, so that's never far.
+inline fn Timeline.mark_before(self, step: Int) -> (Mark<K, V>, Int) {
+  claim if @is_valid() {
+    @versions.get(step) is some(version)
+      and version.is_patched(result.0.version.unpack(@newest), result.1)
+  }
 
   var marked = step
   while @steps[marked] < mark_bit {
@@ -199,7 +232,7 @@ internal fn Timeline.version(self, step: Int) -> Version<K, V> {
     marked -= 1
   }
 
-  @marks[Int(@steps[marked] - mark_bit)].version.unpack().after_patches(step - marked)
+  (@marks[Int(@steps[marked] - mark_bit)], step - marked)
 }
 
 // Returns a step's edit, if there's such a step and it isn't stored in full.

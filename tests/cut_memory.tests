@@ -40,3 +40,69 @@ test "a few large values are freed by the cut that drops them, however many smal
     run.rewind_to(5020)
   }) < 2 * needed
 }
+
+// With `new_keys`, each step removes the key that the last one put. With `passing_keys`, each puts
+// and removes 20 of its own.
+type Load = busy | spread | new_keys | passing_keys | no_edits
+
+fn Load.add_step(self, edit run: Run, n: Int) {
+  match self {
+    :busy => run.put(n % 3, "")
+    :spread => run.put(n % 500, "")
+    :new_keys => run.record((edit batch) => {
+      batch.put(n, "")
+      batch.remove(n - 1)
+    })
+    :passing_keys => run.record(
+      (edit batch) => for key in 20 * n..20 * (n + 1) {
+        batch.put(key, "")
+        batch.remove(key)
+      }
+    )
+    :no_edits => run.remove(-1)
+  }
+}
+
+// `needed` is what a history holds that has only ever had as many steps as are kept.
+fn is_about_as_small(held: Int, needed: Int) -> Bool { held < 3 * needed + (128 << 10) }
+
+test "a window of steps takes about as much memory, however far it has moved" {
+  load = each(Load.all)
+  held = bytes_held(
+    (edit run) => for n in 0..40_000 {
+      load.add_step(edit run, n)
+      run.forget_before(run.last_step() - 500)
+    }
+  )
+
+  expect is_about_as_small(
+    held,
+    bytes_held((edit run) => for n in 0..500 { load.add_step(edit run, n) }),
+  )
+}
+
+test "steps that are rewound over and over don't add up" {
+  (load, count) = (each(Load.all), each(1, 20_000))
+  held = bytes_held(
+    (edit run) => for n in 0..20_500 {
+      load.add_step(edit run, n)
+      if run.last_step() == 500 + count { run.rewind_to(500) }
+    }
+  )
+
+  expect is_about_as_small(
+    held,
+    bytes_held((edit run) => for n in 0..500 { load.add_step(edit run, n) }),
+  )
+}
+
+test "one large step is freed, though many small ones are kept" {
+  held = bytes_held((edit run) => {
+    run.record((edit batch) => for key in 0..20_000 { batch.put(key, "") })
+    run.record((edit batch) => for key in 0..20_000 { batch.remove(key) })
+    put_small(edit run)
+    run.forget_before(2)
+  })
+
+  expect is_about_as_small(held, bytes_held((edit run) => put_small(edit run)))
+}
