@@ -1,0 +1,29 @@
+// Checks a script's answers, time and memory.
+import io
+import runtime
+
+const megabyte = 1_000_000
+
+pub data Mismatch { what: Text }
+
+pub fn check(is_right: Bool, what: Str) {
+  if not is_right { fail Mismatch { what } }
+}
+
+// Other scripts run beside this one, so it counts only its own time.
+pub fn cpu_micros() -> Int {
+  runtime.read(:cpu_micros) else panic("this runtime counts CPU time")
+}
+
+// Only Linux reports the peak, so elsewhere this goes by what the process holds now.
+pub fn check_peak(max_megabytes: Int) {
+  bytes = peak_bytes() else (runtime.read(:resident) else panic("this runtime counts memory"))
+  Console.print("  the process has peaked at {bytes / megabyte} MB")
+  check(bytes < max_megabytes * megabyte, "the peak of memory")
+}
+
+fn peak_bytes() -> Int? {
+  status = io.read_text("/proc/self/status") catch io.Error { reason: :missing, .. } { return none }
+  line = try status.lines().first_where(line => line.starts_with("VmHWM:"))
+  1024 * try (try line.words().get(1)).to_int()
+}
