@@ -1,6 +1,6 @@
 import system { FakeLog, FakeStdout }
 
-test "the demo finds the step that lost the total" {
+test "the demo finds the step that lost the total, corrects it, and gets the right mean" {
   var stdout = FakeStdout.new()
   code = with Console = edit stdout, Log = FakeLog.new() { main() }
   expect code == 0
@@ -10,5 +10,7 @@ test "the demo finds the step that lost the total" {
     "  step 9: total goes from 0 to 70",
     "  step 7: total goes from 170 to 0",
     "A total shouldn't fall. Just before that, index = 2, score = 0, total = 170.",
+    "Rewound to step 6, and corrected the total to 170.",
+    "Now the run ends with mean = 60, total = 240.",
   ]
 }
