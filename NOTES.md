@@ -25,4 +25,4 @@ None.
 - The numbers that `hash_text` gives are the same in every run, but may change with a release of this package, as that order may.
 - While a batch is open, its store can only be read through the batch.
 - A value that a batch puts and then overwrites or removes doesn't stay in the store. A key stays even when it's removed, unless the batch that brought it fails or its history is cut.
-- A dropped step's version is refused from the moment of the cut. The exception is step 0's, which is the store's `empty()`, and is always accepted.
+- A dropped step's version is refused from the moment of the cut. The store's `empty()` is always accepted.

@@ -57,8 +57,11 @@ pub type Version<K, V> {
   store_id: u32,
   root: Node,
   key_count: u32,
-  serial: Size = 0,  // Names the step that a history gave it out for. With 0, no cut affects it.
+  serial: Int = no_step,  // Names the step that a history gave it out for.
 }
+
+// The serial of a version that no cut affects.
+const no_step = -1
 
 // A version without its store's id or its serial.
 internal type PackedVersion<K, V> { root: Node, key_count: u32 }
@@ -759,7 +762,7 @@ fn Store.root_of(self, version: Version<K, V>) -> Node {
 }
 
 inline fn Store.kept_root(self, version: Version<K, V>) -> Node? {
-  if version.serial == 0 { version.root } else { @kept.root_of(version.serial, version.root) }
+  if version.serial == no_step { version.root } else { @kept.root_of(version.serial, version.root) }
 }
 
 internal fn Store.forget_before(edit self, step: Size) { @kept.forget_before(step) }

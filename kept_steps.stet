@@ -26,14 +26,14 @@ internal fn KeptSteps.serial_of(self, step: Size) -> Size {
 }
 
 // Returns the kept step that has this serial.
-fn KeptSteps.step_of(self, serial: Size) -> Size? {
+fn KeptSteps.step_of(self, serial: Int) -> Size? {
   count = @branches.partition_point(branch => branch.start + branch.rewound <= serial)
   step = serial - (@branches.get(count - 1)?.rewound else 0)
   if step >= @first and @serial_of(step) == serial { step } else { none }
 }
 
 // Returns where a version's root is now, if its step is kept. It was at `root` when it was taken.
-internal fn KeptSteps.root_of(self, serial: Size, root: Node) -> Node? {
+internal fn KeptSteps.root_of(self, serial: Int, root: Node) -> Node? {
   @moved.get((try @step_of(serial)) - @first_moved) else root
 }
 

@@ -55,7 +55,7 @@ test "a store accepts the versions of kept steps, and its empty one" {
   versions = List.filled_by(7, step => run.at(step))
   run.forget_before(4)
   expect versions.map(version => run.store.accepts(version))
-    == [true, false, false, false, true, true, true]
+    == [false, false, false, false, true, true, true]
   expect run.store.accepts(run.store.empty())
   expect not run.store.accepts(six_steps(false, id: 1).at(5))
 }
