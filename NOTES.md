@@ -1,7 +1,8 @@
 # Notes
 
 ## Open questions
-None.
+- May very large keys be freed late? Nothing tells how much memory a key owns, so each is reckoned at 128 bytes. Dropped keys of 100 KB, among thousands of small kept ones, can take more than a few times what's kept, though they never add up over a run. The alternative is to ask the caller for a key's size.
+- Is a listing's order one of its answers? I took it not to be, since it's "no particular order". A cut can change the order of keys whose hashes collide, in `entries` and in a diff.
 
 ## Rules that must always hold
 1. A sealed version never gives a different answer, whatever later edits, batches or cuts do. Its own store refuses it only if its step was dropped.

@@ -22,22 +22,23 @@ fn main() {
 }
 ```
 
-demo/main.stet uses a `History` to find a bug by going back through a run. Build it with `stet build demo/main.stet -o tmp/demo`.
+demo/main.stet uses a `History` to find a bug by going back through a run, and then rewinds, corrects a variable and runs on. Build it with `stet build demo/main.stet -o tmp/demo`.
 
 ## The calls
-A `Store` holds every version of a map. A `Version` is a 12-byte handle to one of them, and has a `size()`. Any version can be edited, and not just the newest.
+A `Store` holds every version of a map. A `Version` is a 24-byte handle to one of them, and has a `size()`. Any version can be edited, and not just the newest.
 
 | On a `Store` | What it does |
 |-|-|
 | `new(hash_of)` | Makes a store with a random id. `hash_of` is `hash_text`, `hash_int`, or your own function from a key to a u32. |
 | `with_id(hash_of, id)` | The same, with an id that you choose. `new` takes an `id` too. |
 | `empty()` | The version with no keys. |
+| `accepts(version)` | Whether the version is this store's, and its step hasn't been dropped. The other calls panic if not. |
 | `get(version, key)`, `has(version, key)` | Look up a key. |
 | `entries(version)` | Iterates over keys and values, in no particular order. |
 | `put(version, key, value)`, `remove(version, key)` | Return a new version. |
 | `batch(version, change)` | Returns one new version for many edits. The batch has `put`, `remove`, `get`, `has` and `size`. If `change` fails, nothing is kept. |
 | `diff(before, after)` | Lists each key that was added, changed or removed. |
-| `diff_by(before, after, is_same)` | The same, for values whose `==` isn't exact. For floats, pass `(a, b) => a.bits() == b.bits()`. |
+| `diff_by(before, after, is_same)` | The same, for values whose `==` isn't exact. For floats, pass `(a, b) => a.bits() == b.bits()`. Versions have no `==`, so diff a store of versions this way too, with your own comparison. |
 | `apply(version, changes)` | Makes a diff's changes in one batch. |
 | `trie_bytes()` | The memory that all versions use, apart from their keys and values. |
 
@@ -46,14 +47,46 @@ A `History`, from `import you/hamt/history`, numbers the versions of one run. St
 | On a `History` | What it does |
 |-|-|
 | `put(key, value)`, `remove(key)`, `record(change)` | Add one step. `record` runs a batch. |
-| `last_step()`, `at(step)` | The newest step, and a step's version, to read from its `store`. |
+| `first_step()`, `last_step()` | The oldest and newest steps that it keeps. |
+| `at(step)` | A step's version, to read from its `store`. |
 | `get(step, key)` | A variable's value at a step. |
 | `changes(start, end)` | The diff between two steps, forward or back. |
 | `last_write(step, key)` | The step that wrote the value which the variable has at `step`. |
+| `rewind_to(step)` | Drops the later steps. The next one builds on this, and takes the number after it. |
+| `forget_before(step)` | Drops the earlier steps. Any number up to the first step does nothing, even a negative one. |
+
+Any other step outside first to last panics.
+
+## Cutting a history
+```stet
+import you/hamt
+import you/hamt/history { History }
+
+fn main() {
+  var run = History<Text, Int>.new(hamt.hash_text)
+  run.put("start", 1)
+  for n in 2..=100_000 {
+    run.put("n", n)
+    run.forget_before(run.last_step() - 1000)
+  }
+
+  Console.print("{run.first_step()}")  // 99000
+  (kept, dropped) = (run.at(99_500), run.at(99_501))
+
+  run.rewind_to(99_500)
+  run.put("n", 0)  // This is the new step 99,501.
+  Console.print("{run.store.accepts(kept)} {run.store.accepts(dropped)}")  // true false
+  Console.print("{run.last_write(99_501, "start") == 1}")  // true
+}
+```
+
+Kept steps keep their numbers and their answers, and their versions go on working. A dropped step's version is refused for good.
+
+A cut frees the values that it drops at once. Nodes and keys are freed in bulk: when about half of a history is waste, a cut replays the kept steps in a new store. That pause takes about as long as recording them did. A key is reckoned at 128 bytes for this, so very large ones are freed later than their size deserves. A history whose kept nodes and keys need over 12 GiB isn't replayed until they need less.
 
 ## Take care
 - **A version belongs to its store.** Using it with another store panics, unless the two have the same id. Then it can give wrong answers, and swapping their open batches swaps all that they hold. Two random ids are the same once in four billion times. If you choose the ids, give each store its own.
-- **Old versions are freed only when the store is dropped.** A store holds up to 16 GiB of nodes and two billion values, and past either an edit fails with `Full`. With 5,000 keys, that's after some 380 million changes.
+- **A store without a history keeps every version until it's dropped.** A store holds up to 16 GiB of nodes and two billion values, and past either an edit fails with `Full`. With 5,000 keys, that's after some 380 million changes. What a history drops stops counting when it's freed in bulk.
 - **Hashes that collide make paths longer,** up to 13 nodes. If other people choose your keys, hash them with a secret, as `siphash` does.
 - **Each key has some 100 bytes of its own.** A store suits keys that are written many times. For a large map that's written once, use a Map.
 
@@ -71,6 +104,8 @@ test/session.stet is a debugger's session over a made-up run with 5,000 variable
 
 A step takes 27 bytes of trie, and the whole process peaks at about 380 MB. test/odd_loads.stet times other uses. The slowest is editing old versions at random, at about 1 µs an edit.
 
+slow/sliding_window.stet keeps the last million of 100 million steps, and is built the same way. On a machine that takes 2.6 times as long as the table says, a step and its cut take 690 ns, against 280 ns with no cuts. **The longest pause is 0.4 s,** and the process peaks at 212 MB. In test/long_cuts.stet, 100,000 rounds of rewinding and recording ten steps take 2.5 s there, after five million steps.
+
 ## How it works
 The comment at the top of each file says more. `stet doc FILE --code` prints a file without its proofs.
 
@@ -79,11 +114,12 @@ The comment at the top of each file says more. `stet doc FILE --code` prints a f
 | trie.stet | Edits, which change drafts of the nodes in place, and then seal a new node for each level of their path. |
 | slots.stet, nodes.stet, patches.stet | Nodes of 32 slots with two bitmaps. A copy of a busy node is stored as a patch to its last copy, usually of one byte. |
 | diff.stet, walk.stet | Diffs, which skip shared subtrees, and listings. |
-| keys.stet, values.stet, hashing.stet | Each key once, the list of its values, and the hash for text. |
+| keys.stet, values.stet, writes.stet, hashing.stet | Each key once, the list of its values, and the hash for text. |
 | timeline.stet, write_index.stet | What each step of a history changed, and the steps at which each key was written. They let `get`, `last_write` and a single step's `changes` do without the trie. |
+| kept_steps.stet, compaction.stet | Which versions outlive a cut, and when and how a history's waste is freed. |
 
 ## What's proved, and what's tested
-These are proved for Text keys and Int values, with any hash function, even a constant one:
+These are proved for Text keys and Int values, with any hash function, even a constant one, in a store or in a history that hasn't been cut:
 - **A sealed version never changes.** `get`, `has` and `size` give the same answers after any later puts, removals, batches and `apply`s, whether those succeed or fail.
 - **Every version holds what a copied table would,** by those three calls, and so does an open batch. That's so whether a version is read from the drafts or from the sealed nodes, and whether a node is stored whole or as patches.
 - **A diff has each key whose value differs once, with its true values, and nothing else.** Applying it to the first version gives every key the value that it has in the second.
@@ -94,12 +130,15 @@ These are proved for Text keys and Int values, with any hash function, even a co
 proved.stet states the main ones as tests against plain Maps, which are proved to pass for every list of steps. Read that first. The claims are on the functions that they're about, and their lemmas are in proofs/ and subtrees.stet.
 
 The proofs stop here:
+- They don't cover `rewind_to` and `forget_before`, or a history after one. Two of their parts are proved: a key's values keep their numbers when others are dropped, and the serial by which a version names its step is never accepted again once that's dropped.
 - They cover calls that return or fail. That no call panics or runs forever is only tested.
 - They cover a store that has only been given its own versions. A version's store id is checked at run time, as are indexes and a step's range.
 - `batch` and `record` are proved for a closure that makes any list of puts and removals, and then may fail. A closure that swaps its batch for another store's is refused at run time, if the ids differ.
 - The code is the same for other types of keys and values, but isn't proved for them all.
 
 These are only tested:
+- After any mix of steps, cuts and replays, each kept step and its versions agree with a plain table, and just the dropped steps' versions are refused.
+- A cut history's memory depends on what it keeps, its cuts' time depends on what they drop, and a full one can be cut and go on. Tests of a full store lower its limits, and the test of steps past five billion starts there.
 - `entries` lists just what a version holds, the size of what `apply` returns is right, and `apply` fails only when the store is full.
 - `diff_by` is right with an `is_same` other than `==`.
 - A `record` counts as the last write of just the keys that it puts.
