@@ -18,7 +18,7 @@ import ./trie { Place, Trie }
 import ./values { Values }
 import ./walk { Walk }
 
-part proofs/store, proofs/batches, proofs/changes
+part proofs/store, proofs/batches, proofs/changes, proofs/versions
 
 // How many values ahead of the one in use are being fetched.
 const lookahead = 16
@@ -50,7 +50,16 @@ pub unique type Store<K: Key + Copy + Owned, V: Owned> {
   // `apply` claims more than this itself, and proved.stet covers `batch` and so `take_back`. No
   // claim is true of them for every closure, since one could swap the batches of two stores with
   // one id.
-  claim every method except [batch, take_back, apply] { @keeps(old self) }
+  // The last four are a history's cuts, which no caller can make on a store.
+  claim every method except [
+    batch,
+    take_back,
+    apply,
+    forget_before,
+    rewind_to,
+    drop_written,
+    take_over,
+  ] { @keeps(old self) }
 
 // One version of a map, which never changes. Use it only with the store that it came from.
 pub type Version<K, V> {
@@ -90,7 +99,15 @@ fn Version.edited(self, root: Node, key_count: u32) -> Version<K, V> {
 internal spec fn Version.is_patched(self, earlier: Version<K, V>, count: Int) -> Bool {
   @store_id == earlier.store_id
     and @key_count == earlier.key_count
+    and @serial == earlier.serial
     and u32(@root) == u32(earlier.root) + count
+}
+
+internal spec fn Version.is_plain(self) -> Bool { @serial == no_step }
+
+// Packing this loses nothing that `sibling` doesn't have.
+internal spec fn Version.can_pack(self, sibling: Version<K, V>) -> Bool {
+  @is_plain() and @store_id == sibling.store_id
 }
 
 internal spec fn Version.is_like(self, other: Version<K, V>) -> Bool {
@@ -151,7 +168,7 @@ pub fn Store.trie_bytes(self) -> Int { @trie.byte_count() }
 
 // The version that has no keys.
 pub fn Store.empty(self) -> Version<K, V> {
-  claim result.size() == 0
+  claim result.size() == 0 and result.is_plain()
   claim if @is_valid() {
     @owns(result) and every key: K { @lookup(result, key) is none }
   }
@@ -166,6 +183,8 @@ pub fn Store.empty(self) -> Version<K, V> {
 // Whether a version is this store's own, and isn't that of a step which its history has dropped.
 // Every other call panics on a version that isn't accepted.
 pub fn Store.accepts(self, version: Version<K, V>) -> Bool {
+  claim result == not @refuses(version)
+
   version.store_id == @id and @kept_root(version) is not none
 }
 
@@ -757,6 +776,8 @@ internal fn Store.key_count(self) -> Size { @keys.size() }
 internal inline fn Store.rough_bytes(self) -> Int { @trie_bytes() + key_bytes * @keys.size() }
 
 fn Store.root_of(self, version: Version<K, V>) -> Node {
+  claim result == @root_in(version) and not @refuses(version)
+
   if version.store_id != @id { panic("this version belongs to another store") }
   @kept_root(version) else panic("this version's step has been dropped")
 }
@@ -804,12 +825,16 @@ pub spec fn Store.is_valid(self) -> Bool {
   @is_consistent() and @batch_start is none and @trie.is_at_rest() and @values.are_sealed()
 }
 
-pub spec fn Store.is_new(self) -> Bool { @keys.size() == 0 }
+pub spec fn Store.is_new(self) -> Bool { @keys.size() == 0 and @kept.is_new() }
 
-// True of every version that this store has made.
+pub spec fn Store.refuses(self, version: Version<K, V>) -> Bool {
+  version.store_id != @id or not (version.is_plain() or @kept.has(version.serial))
+}
+
+// True of every version that this store has made, unless its step has been dropped.
 pub spec fn Store.owns(self, version: Version<K, V>) -> Bool {
-  version.store_id == @id and @trie.has_root(version.root) and every number in 0..@keys.size() {
-    if @trie.entry_in(version.root, number) is some(entry) {
+  not @refuses(version) and @trie.has_root(@root_in(version)) and every number in 0..@keys.size() {
+    if @trie.entry_in(@root_in(version), number) is some(entry) {
       entry.write() < @values.write_count(number)
     }
   }
@@ -936,8 +961,12 @@ pub spec fn Batch.is_nearly_full(self) -> Bool { @store.is_nearly_full() }
 
 spec fn Store.sealed_keys(self) -> Int { @batch_start else @keys.size() }
 
-// Every node, key, hash and value that was sealed in `earlier` is still sealed, and is the same.
 internal spec fn Store.keeps(self, earlier: Store<K, V>) -> Bool {
+  @keeps_contents(earlier) and identical(@kept, earlier.kept)
+}
+
+// Every node, key, hash and value that was sealed in `earlier` is still sealed, and is the same.
+internal spec fn Store.keeps_contents(self, earlier: Store<K, V>) -> Bool {
   @trie.nodes.keeps(earlier.trie.nodes)
     and @values.keeps(earlier.values, earlier.sealed_keys())
     and earlier.sealed_keys() <= @sealed_keys()

@@ -52,9 +52,16 @@ pub fn History.last_step(self) -> Size { @origin + @last_position() }
 pub fn History.at(self, step: Int) -> Version<K, V> {
   require @first_step() <= step <= @last_step()
 
-  claim if @is_valid() { result == @version_at(step) and @store.owns(result) }
+  claim if @is_valid() {
+    @store.owns(result)
+      and result.size() == @version_at(step).size()
+      and every key: K { identical(@store.lookup(result, key), @lookup(step, key)) }
+  }
 
-  @timeline.version(@position_of(step)).with_serial(@store.kept.serial_of(step))
+  current = @timeline.version(@position_of(step))
+  version = current.with_serial(@store.kept.serial_of(step))
+  proof if @is_valid() { hamt.stand_in_holds_the_same(@store, version, step, current) }
+  version
 }
 
 pub fn History.put(edit self, key: K, take value: V) fails Full {
@@ -312,15 +319,20 @@ fn History.last_write_by_trie(self, position: Int, key: K) -> Int? {
 
 // The history's claims are written in terms of these.
 
-// True of a new history, and kept by each step.
+// True of a new history, and kept by each step. That a cut keeps it too is only tested.
 pub spec fn History.is_valid(self) -> Bool {
   @store.is_valid()
     and @has_true_timeline()
+    and @has_true_numbers()
     and every number: u32 { @never_goes_back(number) and @has_true_index(number) }
 }
 
+spec fn History.end_step(self) -> Int { @origin + @last_position() }
+
 pub spec fn History.is_new(self) -> Bool {
-  @last_step() == 0 and @version_at(0).size() == 0 and every key: K { @lookup(0, key) is none }
+  @first_step() == @end_step() == 0
+    and @version_at(0).size() == 0
+    and every key: K { @lookup(0, key) is none }
 }
 
 // The version that the store made at a step.
@@ -336,16 +348,19 @@ pub spec fn History.writer_of(self, step: Int, key: K) -> Int? {
 
 // The history is still valid, and each step that it had in `earlier` is as it was.
 pub spec fn History.remembers(self, earlier: History<K, V>) -> Bool {
-  @is_valid() and earlier.last_step() <= @last_step() and every step in 0..=earlier.last_step() {
-    @version_at(step) == earlier.version_at(step) and every key: K {
-      identical(@lookup(step, key), earlier.lookup(step, key))
-        and @writer_of(step, key) == earlier.writer_of(step, key)
+  @is_valid()
+    and @first_step() == earlier.first_step()
+    and earlier.end_step() <= @end_step()
+    and every step in @first_step()..=earlier.end_step() {
+      @version_at(step) == earlier.version_at(step) and every key: K {
+        identical(@lookup(step, key), earlier.lookup(step, key))
+          and @writer_of(step, key) == earlier.writer_of(step, key)
+      }
     }
-  }
 }
 
 pub spec fn History.has_one_more_step(self, earlier: History<K, V>) -> Bool {
-  @remembers(earlier) and @last_step() == earlier.last_step() + 1
+  @remembers(earlier) and @end_step() == earlier.end_step() + 1
 }
 
 // It has no step, node, key or value that `earlier` didn't, and has lost none.
@@ -353,12 +368,12 @@ pub spec fn History.has_only_what_was_in(self, earlier: History<K, V>) -> Bool {
   @store.has_only_what_was_in(earlier.store)
     and identical(@timeline, earlier.timeline)
     and identical(@index, earlier.index)
-    and @last_indexed == earlier.last_indexed
+    and @is_numbered_like(earlier)
 }
 
 // All that the last step did was to write this value to `key`, or to remove it if that's none.
 pub spec fn History.is_last_step_edit(self, key: K, value: V?) -> Bool {
-  step = @last_step()
+  step = @end_step()
   @store.is_edit(@version_at(step - 1), @version_at(step), key, value) and every other: K {
     @writer_of(step, other)
       == if other != key {

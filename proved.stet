@@ -138,12 +138,12 @@ fn is_true_change(
 // Returns the table of each step that the history adds, after that of step 0.
 fn try_run(edit run: History<Text, Int>, steps: [Step]) -> List<Map<Text, Int>> {
   proved require run.is_valid() and run.is_new()
-  claim run.is_valid() and result.size == run.last_step() + 1
+  claim run.is_valid() and run.first_step() == 0 and result.size == run.last_step() + 1
   claim every at, table in result { step_holds(run, at, table) }
 
   var tables: List<Map<Text, Int>> = [Map()]
   for step in steps {
-    invariant run.is_valid() and tables.size == run.last_step() + 1
+    invariant run.is_valid() and run.first_step() == 0 and tables.size == run.last_step() + 1
     invariant every at, table in tables { step_holds(run, at, table) }
 
     var table = tables[tables.size - 1]

@@ -83,6 +83,7 @@ internal spec fn Timeline.is_valid(self) -> Bool {
     and @newest == @versions[@steps.size - 1]
     and @marks.last() is some(last)
     and last.edits_end == @edits.size
+    and (every version in @versions { version.can_pack(@newest) })
     and every step in 0..@steps.size { @stores(step) }
 }
 
@@ -125,7 +126,9 @@ internal spec fn Timeline.has_added(
 }
 
 internal fn Timeline.new(first: Version<K, V>) -> Timeline<K, V> {
-  claim result.is_valid() and result.versions == [first]
+  claim if first.is_plain() {
+    result.is_valid() and result.versions == [first] and result.changes == [[]]
+  }
 
   Timeline {
     steps: [mark_bit],
@@ -142,6 +145,7 @@ internal fn Timeline.last_step(self) -> Size { @steps.size - 1 }
 internal inline fn Timeline.add_one(edit self, version: Version<K, V>, change: Edit, growth: Int) {
   claim if (old self).is_valid()
       and can_pack(change)
+      and version.can_pack(old @newest)
       and (change.before == absent or change.after == absent or version.is_like(old @newest)) {
     @has_added(old self, version, [change])
   }
@@ -157,6 +161,7 @@ internal inline fn Timeline.add_one(edit self, version: Version<K, V>, change: E
 
 internal fn Timeline.add(edit self, version: Version<K, V>, edits: [Edit], growth: Int) {
   spec is_fair = (old self).is_valid()
+    and version.can_pack(old @newest)
     and every change in edits { change.before == change.after or can_pack(change) }
   claim if is_fair { @has_added(old self, version, real_edits(edits)) }
 

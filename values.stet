@@ -1,7 +1,7 @@
 // Holds every value that each key has had, in a list for each key. A key that's seldom written so
 // has its values close together, and they aren't scattered among those of the busy keys.
 
-import ./slots { Edit, Entry }
+import ./slots { Edit, Entry, absent }
 import ./writes { Writes }
 
 // `is_fresh` says that the open batch made the last of `writes`. All other writes are sealed.
@@ -19,7 +19,7 @@ internal type Values<V: Owned> {
   internal readonly count: Int = 0,
   internal readonly edits: List<Edit> = [],
 }
-  claim every method except [truncate] { @keeps(old self, (old @columns).size) }
+  claim every method except [truncate, drop_newest] { @keeps(old self, (old @columns).size) }
 
 // Every value that was sealed in the first `key_count` columns of `earlier` is still sealed, and is
 // the same.

@@ -127,9 +127,9 @@ proof fn batch_is_a_step<K: Key + Copy + Owned, V: Owned>(
     later.keeps(open),
     identical(later.keys, open.keys)
   require later.values.has_writes_of(open.values), later.values.edits == open.values.edits
-  require sealed.store_id == later.id, later.trie.has_root(sealed.root)
+  require sealed.store_id == later.id, sealed.is_plain(), later.trie.has_root(later.root_in(sealed))
   require every number in 0..later.keys.size() {
-    open.trie.table[number] == later.trie.entry_in(sealed.root, number)
+    open.trie.table[number] == later.trie.entry_in(later.root_in(sealed), number)
   }
 
   claim later.is_step(start, base, sealed, later.values.edits) and later.remembers(start)

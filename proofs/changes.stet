@@ -27,8 +27,8 @@ proof fn entries_differ_as_writes_do<K: Key + Copy + Owned, V: Owned>(
   after: Version<K, V>,
   number: u32,
 ) {
-  spec first = store.trie.entry_in(before.root, number)
-  spec second = store.trie.entry_in(after.root, number)
+  spec first = store.trie.entry_in(store.root_in(before), number)
+  spec second = store.trie.entry_in(store.root_in(after), number)
 
   require store.is_valid(), store.owns(before), store.owns(after)
 
@@ -45,8 +45,8 @@ proof fn found_edits_are_between<K: Key + Copy + Owned, V: Owned>(
   require every change: Edit {
     edits.count_of(change) == Int(
       differences.differ_by(
-        store.trie.entry_in(before.root, change.key_number),
-        store.trie.entry_in(after.root, change.key_number),
+        store.trie.entry_in(store.root_in(before), change.key_number),
+        store.trie.entry_in(store.root_in(after), change.key_number),
         change,
       )
     )

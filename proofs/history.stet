@@ -76,6 +76,21 @@ spec fn History.has_true_timeline(self) -> Bool {
     and every step in 1..=@last_position() { @has_true_changes(step) }
 }
 
+// The timeline has every kept step, and any root that the store has noted for one is right.
+spec fn History.has_true_numbers(self) -> Bool {
+  @store.kept.ends_by(@end_step())
+    and @origin + @first_writes.size <= @first_step()
+    and every position, version in @timeline.versions {
+      if @store.kept.moved_root(@origin + position) is some(root) { root == version.root_node() }
+    }
+}
+
+spec fn History.is_numbered_like(self, other: History<K, V>) -> Bool {
+  @origin == other.origin
+    and @first_writes == other.first_writes
+    and @last_indexed == other.last_indexed
+}
+
 // The steps that have a key's write at `step` are all together.
 spec fn History.is_new_write(self, step: Int, number: u32) -> Bool {
   @write_at(step, number) == absent or every earlier in 0..@first_step_with(step, number) {
@@ -118,11 +133,12 @@ spec fn History.is_about_to_add(
     and @store.is_step(start.store, start.timeline.newest, version, edits)
     and identical(@timeline, start.timeline)
     and identical(@index, start.index)
-    and @last_indexed == start.last_indexed
+    and @is_numbered_like(start)
 }
 
 spec fn History.has_recorded(self, start: History<K, V>, version: Version<K, V>) -> Bool {
   @has_one_more_position(start)
+    and @has_one_more_step(start)
     and @version_in(@last_position()) == version
     and @version_in(start.last_position()) == start.timeline.newest
 }
@@ -204,7 +220,7 @@ proof fn step_is_recorded<K: Key + Copy + Owned, V: Owned>(
 
   require start.is_valid(),
     later.store.is_step(start.store, start.timeline.newest, version, edits),
-    later.last_indexed == start.last_indexed
+    later.is_numbered_like(start)
   require later.timeline.has_added(start.timeline, version, real_edits(edits))
   require if last < start.last_indexed {
     later.index.has_step(start.index, u32(last + 1), edits)
@@ -239,6 +255,18 @@ proof fn step_is_recorded<K: Key + Copy + Owned, V: Owned>(
   } else {
     prove every number: u32 { later.has_true_index(number) }
   }
+
+  prove later.has_true_numbers()
+  steps_keep_their_numbers(start, later)
+}
+
+proof fn steps_keep_their_numbers<K: Key + Copy + Owned, V: Owned>(
+  start: History<K, V>,
+  later: History<K, V>,
+) {
+  require start.has_true_numbers(), later.keeps_positions(start), later.is_numbered_like(start)
+  require later.first_step() == start.first_step()
+  claim later.remembers(start)
 }
 
 // At each step that `earlier` had, a key has the same write, from the same step.
@@ -342,7 +370,7 @@ proof fn lone_edit_is_last_step<K: Key + Copy + Owned, V: Owned>(
 
   require value is none or edits.size > 0
 
-  claim later.is_last_edit(key, value)
+  claim later.is_last_step_edit(key, value)
 
   hamt.version_stays(start.store, later.store, before)
   hamt.lookup_is_by_write(later.store, after)
@@ -358,6 +386,8 @@ proof fn lone_edit_is_last_step<K: Key + Copy + Owned, V: Owned>(
   } by {
     prove later.store.has_made(start.store, before, after, edits[0])
   }
+
+  prove later.is_last_edit(key, value)
 }
 
 // A batch that fails leaves the store with what it had, and so leaves the history as it was.
@@ -380,4 +410,6 @@ internal proof fn failed_step_leaves_nothing<K: Key + Copy + Owned, V: Owned>(
       and start.never_goes_back(number)
       and start.has_true_index(number)
   }
+
+  steps_keep_their_numbers(start, later)
 }

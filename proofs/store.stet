@@ -45,8 +45,17 @@ spec fn Store.is_editing(self) -> Bool {
     }
 }
 
+// Where a version's root is now.
+spec fn Store.root_in(self, version: Version<K, V>) -> Node {
+  if version.is_plain() {
+    version.root
+  } else {
+    @kept.moved_root(@kept.step_at(version.serial)) else version.root
+  }
+}
+
 spec fn Store.sealed_entry(self, version: Version<K, V>, key: K) -> Entry? {
-  @trie.entry_in(version.root, try @key_number(key))
+  @trie.entry_in(@root_in(version), try @key_number(key))
 }
 
 spec fn Store.drafted_entry(self, key: K) -> Entry? { try @trie.table.get(try @key_number(key)) }
@@ -58,7 +67,7 @@ spec fn Store.value_in(self, found: Entry?) -> V? {
 
 // Which of a key's writes a version has.
 internal spec fn Store.write_in(self, version: Version<K, V>, number: Int) -> u32 {
-  write_of(@trie.entry_in(version.root, number))
+  write_of(@trie.entry_in(@root_in(version), number))
 }
 
 spec fn Store.number_or_next(self, key: K) -> u32 { @key_number(key) else u32.wrap(@keys.size()) }
@@ -117,6 +126,7 @@ internal spec fn Store.is_step(
   @is_valid()
     and @keeps(earlier)
     and @owns(after)
+    and (after.is_plain() or after == before)
     and (every at, change in edits {
       change.key_number < @keys.size()
         and @has_made(earlier, before, after, change)
@@ -155,7 +165,7 @@ internal proof fn lookup_is_by_write<K: Key + Copy + Owned, V: Owned>(
   require store.is_valid(), store.owns(version)
   claim every number: u32 {
     write = store.write_in(version, number)
-    (write == absent) == (store.trie.entry_in(version.root, number) is none)
+    (write == absent) == (store.trie.entry_in(store.root_in(version), number) is none)
       and (write == absent or write < store.write_count(number))
   }
 
@@ -199,17 +209,22 @@ internal proof fn version_stays<K: Key + Copy + Owned, V: Owned>(
   later: Store<K, V>,
   version: Version<K, V>,
 ) {
-  require earlier.is_valid(), later.is_consistent(), later.keeps(earlier), earlier.owns(version)
+  require earlier.is_valid(),
+    later.is_consistent(),
+    later.keeps_contents(earlier),
+    earlier.owns(version)
+  require version.is_plain() or identical(later.kept, earlier.kept)
   claim later.owns(version)
   claim every number: Int {
-    later.trie.entry_in(version.root, number) == earlier.trie.entry_in(version.root, number)
+    later.trie.entry_in(later.root_in(version), number)
+      == earlier.trie.entry_in(earlier.root_in(version), number)
   }
 
   claim every key: K {
     identical(later.lookup(version, key), earlier.lookup(version, key))
   }
 
-  trie.root_stays(earlier.trie, later.trie, version.root)
+  trie.root_stays(earlier.trie, later.trie, earlier.root_in(version))
   prove every key: K {
     later.sealed_entry(version, key) == earlier.sealed_entry(version, key)
   } by {
@@ -249,16 +264,17 @@ proof fn one_edit_is_a_step<K: Key + Copy + Owned, V: Owned>(
 
   require earlier.is_valid(), earlier.owns(before), later.is_valid(), later.keeps(earlier)
   require after.store_id == later.id,
-    later.trie.has_root(after.root),
+    after.is_plain(),
+    later.trie.has_root(later.root_in(after)),
     later.key_number(key) == edited
   require change.before == earlier.write_in(before, edited),
     change.after == later.write_in(after, edited)
   require after.size()
     == before.size()
       + Int(value is not none)
-      - Int(earlier.trie.entry_in(before.root, edited) is not none)
+      - Int(earlier.trie.entry_in(earlier.root_in(before), edited) is not none)
   require if value is none {
-    later.trie.entry_in(after.root, edited) is none
+    later.trie.entry_in(later.root_in(after), edited) is none
   } else {
     change.after == earlier.write_count(edited)
       and identical(later.values.value_at(edited, change.after), value)
@@ -268,7 +284,8 @@ proof fn one_edit_is_a_step<K: Key + Copy + Owned, V: Owned>(
     later.write_count(number)
         == earlier.write_count(number) + Int(number == edited and value is not none)
       and (number == edited
-        or later.trie.entry_in(after.root, number) == earlier.trie.entry_in(before.root, number))
+        or later.trie.entry_in(later.root_in(after), number)
+          == earlier.trie.entry_in(earlier.root_in(before), number))
   }
 
   claim later.is_step(earlier, before, after, [change])
