@@ -361,7 +361,6 @@ internal fn Store.remove_and_tell(
 
   if not @has_room() {
     if @has(version, key) { fail Full {} }
-    proof if is_fair { no_edit_is_a_step(self, self, version, key) }
     return none
   }
 

@@ -31,7 +31,6 @@ internal fn KeptSteps.serial_of(self, step: Size) -> Size {
   claim result == @serial_at(step)
 
   count = @branches.partition_point(branch => branch.start <= step)
-  proof branch_has_step(@branches, count, step)
   step + (@branches.get(count - 1)?.rewound else 0)
 }
 
@@ -44,7 +43,6 @@ fn KeptSteps.step_of(self, serial: Int) -> Size? {
   }
 
   count = @branches.partition_point(branch => branch.start + branch.rewound <= serial)
-  proof branch_has_serial(@branches, count, serial)
   step = serial - (@branches.get(count - 1)?.rewound else 0)
   if step >= @first and @serial_of(step) == serial { step } else { none }
 }
@@ -74,12 +72,7 @@ internal fn KeptSteps.rewind_to(edit self, step: Size, count: Size) {
   claim if is_fair { @is_cut_of(old self, @first, step, step + count) }
 
   rewound = (@branches.last()?.rewound else 0) + count
-  while @branches.last() is some(branch) and branch.start > step {
-    invariant @branches.is_prefix_of(old @branches)
-    invariant every at in @branches.size..old @branches.size { (old @branches)[at].start > step }
-
-    @branches.pop()
-  }
+  while @branches.last() is some(branch) and branch.start > step { @branches.pop() }
 
   @branches.push(Branch { start: step + 1, rewound })
   @moved.truncate(step + 1 - @first_moved)

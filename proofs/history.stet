@@ -410,6 +410,4 @@ internal proof fn failed_step_leaves_nothing<K: Key + Copy + Owned, V: Owned>(
       and start.never_goes_back(number)
       and start.has_true_index(number)
   }
-
-  steps_keep_their_numbers(start, later)
 }

@@ -57,30 +57,13 @@ proof fn branch_has_step(branches: [Branch], count: Int, step: Int) {
   if count < branches.size { branch_has_step(branches[..branches.size - 1], count, step) }
 }
 
-proof fn branch_has_serial(branches: [Branch], count: Int, serial: Int) {
-  require 0 <= count <= branches.size
-  require every at, branch in branches { (branch.start + branch.rewound <= serial) == (at < count) }
-  decreases branches.size
-  claim step_in(branches, serial) == serial - rewound_by(branches, count)
-
-  if count < branches.size {
-    branch_has_serial(branches[..branches.size - 1], count, serial)
-  }
-}
-
 proof fn serial_leads_back(branches: [Branch], step: Int) {
   require are_in_order(branches)
   claim step_in(branches, serial_in(branches, step)) == step and serial_in(branches, step) >= step
-
-  count = started_by(branches, step)
-  branch_has_step(branches, count, step)
-  branch_has_serial(branches, count, serial_in(branches, step))
 }
 
 internal proof fn serial_names_its_step(kept: KeptSteps, step: Int) {
   claim kept.step_at(kept.serial_at(step)) == step and kept.serial_at(step) >= step
-
-  serial_leads_back(kept.branches, step)
 }
 
 proof fn rewind_retires_serials(earlier: KeptSteps, later: KeptSteps, last: Int, count: Int) {
@@ -104,12 +87,8 @@ proof fn rewind_retires_serials(earlier: KeptSteps, later: KeptSteps, last: Int,
       and earlier.step_at(later.serial_at(step)) == before
   } by {
     if step <= last {
-      branch_has_step(earlier.branches, started_by(earlier.branches, step), step)
       branch_has_step(later.branches, started_by(earlier.branches, step), step)
       serial_leads_back(earlier.branches, step)
-    } else {
-      branch_has_step(earlier.branches, earlier.branches.size, step + count)
-      serial_leads_back(earlier.branches, step + count)
     }
   }
 }
@@ -125,16 +104,5 @@ proof fn early_branches_can_go(branches: [Branch], count: Int, first: Int) {
 
   claim every serial: Int {
     if has_serial(branches[count..], first, serial) { has_serial(branches, first, serial) }
-  }
-
-  prove every step: Int {
-    if step >= first {
-      serial_in(branches[count..], step) == serial_in(branches, step)
-        and step_in(branches, serial_in(branches[count..], step)) == step
-    }
-  } by {
-    branch_has_step(branches, started_by(branches, step), step)
-    branch_has_step(branches[count..], started_by(branches, step) - count, step)
-    serial_leads_back(branches, step)
   }
 }

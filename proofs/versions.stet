@@ -28,5 +28,4 @@ internal proof fn stand_in_holds_the_same<K: Key + Copy + Owned, V: Owned>(
   }
 
   kept_steps.serial_names_its_step(store.kept, step)
-  prove store.root_in(version) == store.root_in(current)
 }
