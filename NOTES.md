@@ -1,8 +1,7 @@
 # Notes
 
 ## Open questions
-- May very large keys be freed late? Nothing tells how much memory a key owns, so each is reckoned at 128 bytes. Dropped keys of 100 KB, among thousands of small kept ones, can take more than a few times what's kept, though they never add up over a run. The alternative is to ask the caller for a key's size.
-- Is a listing's order one of its answers? I took it not to be, since it's "no particular order". A cut can change the order of keys whose hashes collide, in `entries` and in a diff.
+- What becomes of a dropped step's names? The ticket for names doesn't mention cuts. I took them to go with their step, at either end: they aren't found, and can be given again. So a kept step can take a forgotten step's name, which a history that never forgot would refuse. Keeping such names reserved would break rule 11.
 
 ## Rules that must always hold
 1. A sealed version never gives a different answer, whatever later edits, batches or cuts do. Its own store refuses it only if its step was dropped.
@@ -17,13 +16,17 @@
 10. After any mix of recording and cuts, each kept step answers as it would in a history that never recorded the rewound steps and never forgot any.
 11. A history's memory, and what counts toward its store's limits, depend on what it keeps, and not on how long it has run.
 12. Averaged over a run, cuts take time for what they drop, and not for what they keep. They never fail, even on a full history.
+13. Finding a name gives a step exactly when that step lists the name, so it's always a step that can be read.
+14. Naming a step changes no value, version, change or last write.
+15. A name stays with its step for as long as that step is kept.
 
 ## Other rules
 - A put always makes a new version and counts as a write for `last_write`, even if the key already had that value. A diff leaves such a key out.
 - Removing a key that isn't there returns the same version. In a history it still adds a step, as does a batch with no edits.
 - `apply` doesn't check a change's value from before, so a diff can be applied to any version, in any store.
-- The order of `entries` and of a diff is the same in every run, but may differ between versions with the same contents.
+- The order of `entries` and of a diff is the same in every run, but may differ between versions with the same contents. It isn't one of a version's answers, and a cut can change it for keys whose hashes collide.
 - The numbers that `hash_text` gives are the same in every run, but may change with a release of this package, as that order may.
 - While a batch is open, its store can only be read through the batch.
 - A value that a batch puts and then overwrites or removes doesn't stay in the store. A key stays even when it's removed, unless the batch that brought it fails or its history is cut.
 - A dropped step's version is refused from the moment of the cut. The store's `empty()` is always accepted.
+- A step can be named even when its history is full. Names don't count toward the store's limits, or in `trie_bytes`.
