@@ -82,6 +82,7 @@ fn History.compact(edit self) {
   next.store.take_over(@store, roots)
   next.origin = @first_step() - variables.size
   next.first_writes = first_writes
+  swap(edit next.names, edit @names)
   self = next
 }
 

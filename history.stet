@@ -4,6 +4,7 @@ pub module
 
 import ./hamt { Batch, Change, Full, Store, Version }
 import ./slots { Edit, Entry, Node, absent }
+import ./step_names { StepNames }
 import ./timeline { Timeline, can_pack, real_edits }
 import ./write_index { WriteIndex }
 
@@ -19,6 +20,7 @@ pub unique type History<K: Key + Copy + Owned, V: Owned> {
   // Those two know a step by its position, which is its number minus this. A compaction changes it.
   origin: Int = 0,
   first_writes: List<Int> = [],  // The steps that a compaction's first puts stand for.
+  names: StepNames = StepNames.new(),
   waste: Waste = Waste {},
   // Later positions are searched in the trie. Only tests lower this.
   last_indexed: u32 = u32.max_value(),
@@ -146,7 +148,8 @@ inline fn History.add_step(
   proof if is_fair { step_is_recorded(start, self, version, [change]) }
 }
 
-// Drops the steps after this one. The next that's added builds on it, and takes the next number.
+// Drops the steps after this one, with their names. The next that's added builds on it, and takes
+// the next number.
 pub fn History.rewind_to(edit self, step: Int) {
   require @first_step() <= step <= @last_step()
 
@@ -154,6 +157,7 @@ pub fn History.rewind_to(edit self, step: Int) {
   if count == 0 { return }
 
   for _ in 0..count { @drop_last_step() }
+  @names.drop_steps(step + 1, step + 1 + count)
   @store.rewind_to(step, count)
   @waste.rewound_bytes = @store.rough_bytes() - @timeline.since(@last_position()).growth
   @waste.rewinds += 1
@@ -168,8 +172,8 @@ fn History.drop_last_step(edit self) {
   @waste.items += 1 + edits.size
 }
 
-// Drops the steps before this one, which becomes the first. The others keep their numbers. Any
-// number up to the first step does nothing, even a negative one.
+// Makes this step the first, and drops those before it, with their names. The others keep their
+// numbers. Any number up to the first step does nothing, even a negative one.
 pub fn History.forget_before(edit self, step: Int) {
   require step <= @last_step()
 
@@ -181,6 +185,7 @@ pub fn History.forget_before(edit self, step: Int) {
     @waste.items += 1 + edits.size
   }
 
+  @names.drop_steps(@first_step(), step)
   @store.forget_before(step)
   @compact_if_wasteful()
 }
@@ -279,6 +284,23 @@ pub fn History.last_write(self, step: Int, key: K) -> Int? {
 
   key_number = try @store.number_of(key)
   @step_of((try @index.write_at(key_number, u32(position), @index_end(), _ => {})).step)
+}
+
+// Gives a step a name, which it has until a cut drops the step. If the name is in use, even for
+// this step, it returns false and changes nothing.
+pub fn History.name_step(edit self, step: Int, name: Str) -> Bool {
+  require @first_step() <= step <= @last_step()
+
+  @names.add(step, name)
+}
+
+pub fn History.step_named(self, name: Str) -> Int? { @names.find(name) }
+
+// A step's names, in the order in which they were given.
+pub fn History.names_of(self, step: Int) -> [Text] {
+  require @first_step() <= step <= @last_step()
+
+  @names.at(step)
 }
 
 fn History.position_of(self, step: Int) -> Int { step - @origin }

@@ -69,12 +69,26 @@ test "a step that doesn't fit leaves a history as it was" {
   expect run.last_step() == key_count > 10 and answers(run, key_count + 1) == before
 }
 
+test "a full history's steps can be named, which changes no other answer" {
+  var run = History.of(hamt.small_store(1000))
+  loop {
+    run.put(run.last_step() % 20, run.last_step()) catch Full {} { break }
+  }
+
+  before = answers(run, 20)
+  for step in 0..=run.last_step() { expect run.name_step(step, "{step}") }
+  expect answers(run, 20) == before
+}
+
 type Name = x | y | z
 type Action = put(Name, Bool) | remove(Name)
 type Step = single(Action) | batch(List<Action>) | crash(List<Action>)
 
-// A cut says how many steps to drop, modulo how many there are.
-type Move = add(Step) | rewind(u8) | forget(u8) | compact
+// A cut says how many steps to drop, modulo how many there are. `label` picks a kept step and one
+// of `label_texts` in the same way.
+type Move = add(Step) | rewind(u8) | forget(u8) | compact | label(u8, u8)
+
+const label_texts: List<Text> = ["", "x", "X", "x ", "\u{e9}", "e\u{301}"]
 
 data Crashed {}
 
@@ -90,7 +104,11 @@ type Model {
   tables: List<Map<Name, Assignment>>,
   first: Int = 0,
   bookmarks: List<Bookmark> = [],
+  labels: List<Label> = [],
 }
+
+// A name that a kept step was given.
+data Label { text: Text, step: Int }
 
 // A version that was taken when its step was the newest.
 data Bookmark { version: Version<Name, Bool>, step: Int, is_rewound: Bool = false }
@@ -158,7 +176,15 @@ fn Model.make_move(edit self, move: Move) {
       @first += count % kept
       @run.forget_before(@first)
     }
+    :label(offset, choice) => {
+      label = Label { text: label_texts[choice % label_texts.size], step: @first + offset % kept }
+      is_free = @labels.all(other => other.text != label.text)
+      expect @run.name_step(label.step, label.text) == is_free
+      if is_free { @labels.push(label) }
+    }
   }
+
+  @labels = @labels.filter(label => @first <= label.step < @tables.size)
 }
 
 fn Model.expect_changes(self, start: Int, end: Int) {
@@ -181,8 +207,14 @@ fn Model.expect_changes(self, start: Int, end: Int) {
 
 fn Model.expect_agreement(self) {
   expect @run.last_step() == @tables.size - 1 and @run.first_step() == @first
+  for text in label_texts {
+    expect @run.step_named(text) == @labels.first_where(label => label.text == text)?.step
+  }
+
   for step in @first..@tables.size {
     table = @tables[step]
+    expect @run.names_of(step)
+      == @labels.filter(label => label.step == step).map(label => label.text)
     expect @run.at(step).size() == table.size
     for name in Name.all {
       expect @run.get(step, name) == table.get(name)?.value
@@ -262,6 +294,7 @@ test "steps past five billion are cut and searched like any others" {
   }
 
   bookmark = run.at(far + 6)
+  expect run.name_step(far + 6, "bookmark")
   run.forget_before(far + 5)
   run.rewind_to(far + 7)
   run.compact()
@@ -269,6 +302,7 @@ test "steps past five billion are cut and searched like any others" {
   expect run.last_step() == far + 8 and run.last_position() == 5
   expect run.last_write(far + 8, "rare") == far + 2 and run.last_write(far + 8, "busy") == far + 8
   expect run.store.diff(bookmark, run.at(far + 8)) == [:changed("busy", 6, 0)]
+  expect run.step_named("bookmark") == far + 6 and run.names_of(far + 6) == ["bookmark"]
 }
 
 unique type Ticket { number: Int }
