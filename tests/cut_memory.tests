@@ -106,3 +106,45 @@ test "one large step is freed, though many small ones are kept" {
 
   expect is_about_as_small(held, bytes_held((edit run) => put_small(edit run)))
 }
+
+// Step 0 and the last step are the ones that the tests cut off.
+fn name_middle(edit run: Run, count: Int) {
+  for _ in 0..2 { run.put(0, "") }
+  for n in 0..count { _ = run.name_step(1, "kept {n}") }
+}
+
+test "a dropped step's names are freed with their room, whether or not others are kept" {
+  (kept, step, (count, size)) = (each(0, 100), each(0, 2), each((50_000, 1), (2, 1 << 20)))
+  held = bytes_held((edit run) => {
+    name_middle(edit run, kept)
+    for n in 0..count { _ = run.name_step(step, "{n}".repeat(size)) }
+    run.forget_before(1)
+    run.rewind_to(1)
+  })
+
+  expect is_about_as_small(held, bytes_held((edit run) => name_middle(edit run, kept)))
+}
+
+fn put_named(edit run: Run, n: Int) {
+  run.put(n % 3, "")
+  _ = run.name_step(run.last_step(), "request {n}")
+}
+
+test "named steps give their memory back when they're cut one at a time" {
+  is_rewind = each(false, true)
+  held = bytes_held((edit run) => {
+    for n in 0..40_000 { put_named(edit run, n) }
+    for _ in 500..40_000 {
+      if is_rewind {
+        run.rewind_to(run.last_step() - 1)
+      } else {
+        run.forget_before(run.first_step() + 1)
+      }
+    }
+  })
+
+  expect is_about_as_small(
+    held,
+    bytes_held((edit run) => for n in 0..500 { put_named(edit run, n) }),
+  )
+}
