@@ -1,9 +1,11 @@
 // Records a run of a small program that has a bug, and finds the bug by going back in time. It then
-// rewinds to there, corrects the damage, and runs on.
+// names the step just before it, rewinds to there, corrects the damage, and runs on.
 import hamt { Change }
 import hamt/history { History }
 
 type Run = History<Text, Int>
+
+const bookmark = "before the bug"
 
 // The program works out a mean score, but takes a score of 0 to mean "start again".
 // This runs it from the score at `start`.
@@ -71,9 +73,12 @@ fn main() {
   bug = find_bug(run) else return
   Console.print("A total shouldn't fall. Just before that, {variables_at(run, bug - 1)}.")
 
-  run.rewind_to(bug - 1)
+  if run.name_step(bug - 1, bookmark) { Console.print("Named step {bug - 1} \"{bookmark}\".") }
+
+  step = run.step_named(bookmark) else panic("a step has this name")
+  run.rewind_to(step)
   run.put("total", newest(run, "total") + newest(run, "score"))
-  Console.print("Rewound to step {bug - 1}, and corrected the total to {newest(run, "total")}.")
+  Console.print("Rewound to step {step}, and corrected the total to {newest(run, "total")}.")
 
   run_buggy_mean(edit run, scores, newest(run, "index") + 1)
   Console.print("Now the run ends with {variables_at(run, run.last_step())}.")
