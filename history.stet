@@ -25,6 +25,9 @@ pub unique type History<K: Key + Copy + Owned, V: Owned> {
   // Later positions are searched in the trie. Only tests lower this.
   last_indexed: u32 = u32.max_value(),
 }
+  claim every pub method except [name_step, rewind_to, forget_before] {
+    identical(@names, old @names)
+  }
 
 // These two take the arguments of `Store.new` and `Store.with_id`.
 pub fn History.new(take hash_of: fn(K) -> u32, id: u32? = none) -> History<K, V> uses Random {
@@ -153,6 +156,8 @@ inline fn History.add_step(
 pub fn History.rewind_to(edit self, step: Int) {
   require @first_step() <= step <= @last_step()
 
+  claim @names.has_dropped(old @names, step + 1, (old self).end_step() + 1)
+
   count = @last_step() - step
   if count == 0 { return }
 
@@ -176,6 +181,8 @@ fn History.drop_last_step(edit self) {
 // numbers. Any number up to the first step does nothing, even a negative one.
 pub fn History.forget_before(edit self, step: Int) {
   require step <= @last_step()
+
+  claim @names.has_dropped(old @names, (old self).first_step(), step)
 
   if step <= @first_step() { return }
 
@@ -291,14 +298,25 @@ pub fn History.last_write(self, step: Int, key: K) -> Int? {
 pub fn History.name_step(edit self, step: Int, name: Str) -> Bool {
   require @first_step() <= step <= @last_step()
 
+  claim result == ((old @names).step_of(name) is none)
+  claim if result { @names.has_added(old @names, step, name) } else { identical(self, old self) }
+  claim identical(self, History { ..old self, names: @names })
+  claim if (old self).is_valid() { @remembers(old self) }
+
   @names.add(step, name)
 }
 
-pub fn History.step_named(self, name: Str) -> Int? { @names.find(name) }
+pub fn History.step_named(self, name: Str) -> Int? {
+  claim result == @names.step_of(name)
+
+  @names.find(name)
+}
 
 // A step's names, in the order in which they were given.
 pub fn History.names_of(self, step: Int) -> [Text] {
   require @first_step() <= step <= @last_step()
+
+  claim result == @names.listed(step)
 
   @names.at(step)
 }
@@ -354,6 +372,7 @@ spec fn History.end_step(self) -> Int { @origin + @last_position() }
 pub spec fn History.is_new(self) -> Bool {
   @first_step() == @end_step() == 0
     and @version_at(0).size() == 0
+    and @names.is_new()
     and every key: K { @lookup(0, key) is none }
 }
 

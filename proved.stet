@@ -117,6 +117,15 @@ pub fn changes_match_the_tables(
     and changes.count(change => key_of(change) == key) == Int(before.get(key) != after.get(key))
 }
 
+// Finding a name gives a step exactly when that step lists it, in any history, even a cut one.
+pub fn name_is_found_where_it_is_listed(run: History<Text, Int>, step: Int, name: Text) -> Bool {
+  claim result
+
+  if not (run.first_step() <= step <= run.last_step()) { return true }
+
+  (run.step_named(name) == step) == run.names_of(step).has(name)
+}
+
 fn key_of(change: Change<Text, Int>) -> Text {
   match change {
     :added(key, _) | :changed(key, _, _) | :removed(key, _) => key
