@@ -22,7 +22,7 @@ fn main() {
 }
 ```
 
-demo/main.stet uses a `History` to find a bug by going back through a run, and then rewinds, corrects a variable and runs on. Build it with `stet build demo/main.stet -o tmp/demo`.
+demo/main.stet uses a `History` to find a bug by going back through a run, and then names the step just before it, rewinds to there, corrects a variable and runs on. Build it with `stet build demo/main.stet -o tmp/demo`.
 
 ## The calls
 A `Store` holds every version of a map. A `Version` is a 24-byte handle to one of them, and has a `size()`. Any version can be edited, and not just the newest.
@@ -52,10 +52,31 @@ A `History`, from `import you/hamt/history`, numbers the versions of one run. St
 | `get(step, key)` | A variable's value at a step. |
 | `changes(start, end)` | The diff between two steps, forward or back. |
 | `last_write(step, key)` | The step that wrote the value which the variable has at `step`. |
+| `name_step(step, name)` | Gives a step a name, and returns true. If the name is in use, even for that step, it returns false and changes nothing. |
+| `step_named(name)` | The step that has this name, or none. |
+| `names_of(step)` | A step's names, in the order in which they were given. |
 | `rewind_to(step)` | Drops the later steps. The next one builds on this, and takes the number after it. |
 | `forget_before(step)` | Drops the earlier steps. Any number up to the first step does nothing, even a negative one. |
 
 Any other step outside first to last panics.
+
+## Naming a step
+```stet
+import you/hamt
+import you/hamt/history { History }
+
+fn main() {
+  var run = History<Text, Int>.new(hamt.hash_text)
+  run.put("x", 1)
+  run.put("x", 0)
+  if not run.name_step(1, "before the crash") { Console.print("That name is in use.") }
+
+  step = run.step_named("before the crash") else return
+  Console.print("{step}: {run.names_of(step).join(", ")}")  // 1: before the crash
+}
+```
+
+A name is any text, even an empty one. Names are compared exactly, and have nothing to do with keys. A step can have any number of them, and they can't be moved or taken off. **A cut drops a step's names with the step.** They're then not found, and can be given again.
 
 ## Cutting a history
 ```stet
@@ -80,9 +101,9 @@ fn main() {
 }
 ```
 
-Kept steps keep their numbers and their answers, and their versions go on working. A dropped step's version is refused for good.
+Kept steps keep their numbers, their names and their answers, and their versions go on working. A dropped step's version is refused for good.
 
-A cut frees the values that it drops at once. Nodes and keys are freed in bulk: when about half of a history is waste, a cut replays the kept steps in a new store. That pause takes about as long as recording them did. A key is reckoned at 128 bytes for this, so very large ones are freed later than their size deserves. A history whose kept nodes and keys need over 12 GiB isn't replayed until they need less.
+A cut frees the values and names that it drops at once. Nodes and keys are freed in bulk: when about half of a history is waste, a cut replays the kept steps in a new store. That pause takes about as long as recording them did. A key is reckoned at 128 bytes for this, so very large ones are freed later than their size deserves. A history whose kept nodes and keys need over 12 GiB isn't replayed until they need less.
 
 ## Take care
 - **A version belongs to its store.** Using it with another store panics, unless the two have the same id. Then it can give wrong answers, and swapping their open batches swaps all that they hold. Two random ids are the same once in four billion times. If you choose the ids, give each store its own.
@@ -106,6 +127,8 @@ A step takes 27 bytes of trie, and the whole process peaks at about 380 MB. test
 
 slow/sliding_window.stet keeps the last million of 100 million steps, and is built the same way. On a machine that takes 2.6 times as long as the table says, a step and its cut take 690 ns, against 280 ns with no cuts. **The longest pause is 0.4 s,** and the process peaks at 212 MB. In test/long_cuts.stet, 100,000 rounds of rewinding and recording ten steps take 2.5 s there, after five million steps.
 
+test/million_names.stet records two million steps, names every other one, and then finds and lists them all, in 1.2 to 2.1 s on that slower machine. A short name takes about 185 bytes there, since its text is stored twice.
+
 ## How it works
 The comment at the top of each file says more. `stet doc FILE --code` prints a file without its proofs.
 
@@ -116,6 +139,7 @@ The comment at the top of each file says more. `stet doc FILE --code` prints a f
 | diff.stet, walk.stet | Diffs, which skip shared subtrees, and listings. |
 | keys.stet, values.stet, writes.stet, hashing.stet | Each key once, the list of its values, and the hash for text. |
 | timeline.stet, write_index.stet | What each step of a history changed, and the steps at which each key was written. They let `get`, `last_write` and a single step's `changes` do without the trie. |
+| step_names.stet | Each name's step, and each step's names. |
 | kept_steps.stet, compaction.stet | Which versions outlive a cut, and when and how a history's waste is freed. |
 
 ## What's proved, and what's tested
@@ -127,10 +151,15 @@ These are proved for Text keys and Int values, with any hash function, even a co
 - **What fails leaves nothing behind.** A put or a removal that fails changes nothing at all, and only fails if the store is nearly full. A batch, an `apply` or a `record` that fails leaves no node, key, value or step.
 - **Keys can't pile up in the store's table of them.** Whatever the hashes are, each is within 16 buckets of where its search starts, or else in an ordinary Map.
 
+These are proved of names, in a cut history too:
+- **Finding a name gives a kept step exactly when that step lists it.**
+- **Naming a step changes nothing but the names.** It's refused just when the name is in use, and then changes nothing at all. Otherwise the name goes last in that step's list, and the other names stay as they were.
+- **A name stays with its step.** A new history has none, and adding a step changes none. A cut removes the names of the steps that it's asked to drop, and no others.
+
 proved.stet states the main ones as tests against plain Maps, which are proved to pass for every list of steps. Read that first. The claims are on the functions that they're about, and their lemmas are in proofs/ and subtrees.stet.
 
 The proofs stop here:
-- They don't cover `rewind_to` and `forget_before`, or a history after one. Two of their parts are proved: a key's values keep their numbers when others are dropped, and the serial by which a version names its step is never accepted again once that's dropped.
+- Apart from names, they don't cover `rewind_to` and `forget_before`, or a history after one. Two of their parts are proved: a key's values keep their numbers when others are dropped, and the serial by which a version names its step is never accepted again once that's dropped.
 - They cover calls that return or fail. That no call panics or runs forever is only tested.
 - They cover a store that has only been given its own versions. A version's store id is checked at run time, as are indexes and a step's range.
 - `batch` and `record` are proved for a closure that makes any list of puts and removals, and then may fail. A closure that swaps its batch for another store's is refused at run time, if the ids differ.
@@ -138,6 +167,7 @@ The proofs stop here:
 
 These are only tested:
 - After any mix of steps, cuts and replays, each kept step and its versions agree with a plain table, and just the dropped steps' versions are refused.
+- A name is never found at a step outside first to last. A million names stay quick, and dropped ones give back their memory.
 - A cut history's memory depends on what it keeps, its cuts' time depends on what they drop, and a full one can be cut and go on. Tests of a full store lower its limits, and the test of steps past five billion starts there.
 - `entries` lists just what a version holds, the size of what `apply` returns is right, and `apply` fails only when the store is full.
 - `diff_by` is right with an `is_same` other than `==`.
