@@ -44,12 +44,7 @@ internal fn StepNames.drop_steps(edit self, start: Int, end: Int) {
 
   if @steps.is_empty() { return }
 
-  for step in start..end {
-    invariant @has_dropped(old self, start, step)
-
-    @drop_step(step)
-  }
-
+  for step in start..end { @drop_step(step) }
   @shrink_if_wasteful()
 }
 

@@ -164,7 +164,7 @@ proof fn pair_splits(trie: Trie, pair: Pair, digit: Digit) {
     every change: Edit { below.yields(trie, change) == 0 }
   }
 
-  slot_splits(trie, pair.before, pair.level(), digit)
+  slot_splits(trie, pair.before, pair.level(), digit)  // A pair splits as its sides do.
   slot_splits(trie, pair.after, pair.level(), digit)  // Both sides split in the same way.
 }
 
