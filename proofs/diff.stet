@@ -165,7 +165,7 @@ proof fn pair_splits(trie: Trie, pair: Pair, digit: Digit) {
   }
 
   slot_splits(trie, pair.before, pair.level(), digit)  // A pair splits as its sides do.
-  slot_splits(trie, pair.after, pair.level(), digit)  // Both sides split in the same way.
+  slot_splits(trie, pair.after, pair.level(), digit)   // Both sides split in the same way.
 }
 
 proof fn same_slots_are_skipped(search: Search, roots: Pair, at: Int, pair: Pair, digits: u32) {
