@@ -145,35 +145,37 @@ The comment at the top of each file says more. `stet doc FILE --code` prints a f
 ## What's proved, and what's tested
 These are proved for Text keys and Int values, with any hash function, even a constant one, in a store or in a history that hasn't been cut:
 - **A sealed version never changes.** `get`, `has` and `size` give the same answers after any later puts, removals, batches and `apply`s, whether those succeed or fail.
-- **Every version holds what a copied table would,** by those three calls, and so does an open batch. That's so whether a version is read from the drafts or from the sealed nodes, and whether a node is stored whole or as patches.
-- **A diff has each key whose value differs once, with its true values, and nothing else.** Applying it to the first version gives every key the value that it has in the second.
-- **A history agrees with its store.** `at`, `get` and `changes` are right at every step, and adding a step leaves the earlier ones as they were. `last_write` gives the step since which a key has had the same write, which after a `put` is that step.
+- **Every version holds what a copied table would,** by those three calls, and so does an open batch.
+- **A diff has each key whose value differs once, with its true values, and nothing else.** If applying it to the first version succeeds, every key then has the value that it has in the second.
+- **A history agrees with its store.** `at`, `get` and `changes` are right at every step, and adding a step leaves the earlier ones as they were. A key has a `last_write` just when it has a value. A `put` becomes its key's last write, and neither `put` nor `remove` changes another key's.
 - **What fails leaves nothing behind.** A put or a removal that fails changes nothing at all, and only fails if the store is nearly full. A batch, an `apply` or a `record` that fails leaves no node, key, value or step.
-- **Keys can't pile up in the store's table of them.** Whatever the hashes are, each is within 16 buckets of where its search starts, or else in an ordinary Map.
+- **Keys with similar hashes can't pile up.** The store's table of keys has each one within 16 places of where a search for it starts, or else leaves it to an ordinary Map.
 
 These are proved of names, in a cut history too:
-- **Finding a name gives a kept step exactly when that step lists it.**
+- **A kept step lists a name exactly when finding that name gives that step.**
 - **Naming a step changes nothing but the names.** It's refused just when the name is in use, and then changes nothing at all. Otherwise the name goes last in that step's list, and the other names stay as they were.
 - **A name stays with its step.** A new history has none, and adding a step changes none. A cut removes the names of the steps that it's asked to drop, and no others.
 
 proved.stet states the main ones as tests against plain Maps, which are proved to pass for every list of steps. Read that first. The claims are on the functions that they're about, and their lemmas are in proofs/ and subtrees.stet.
 
 The proofs stop here:
-- Apart from names, they don't cover `rewind_to` and `forget_before`, or a history after one. Two of their parts are proved: a key's values keep their numbers when others are dropped, and the serial by which a version names its step is never accepted again once that's dropped.
+- Apart from names, they don't cover `rewind_to` and `forget_before`, or a history after one. The helpers that drop a key's values and refuse a dropped step's version are proved, but not that a cut uses them correctly.
+- In a history, they cover reading a step by its number, or through a new call of `at`. That a version saved earlier still works after more steps is only tested.
 - They cover calls that return or fail. That no call panics or runs forever is only tested.
 - They cover a store that has only been given its own versions. A version's store id is checked at run time, as are indexes and a step's range.
 - `batch` and `record` are proved for a closure that makes any list of puts and removals, and then may fail. A closure that swaps its batch for another store's is refused at run time, if the ids differ.
+- "Nearly full" goes by the store's own limit. That this limit is as high as "Take care" says isn't proved, and no test reaches it.
 - The code is the same for other types of keys and values, but isn't proved for them all.
 
 These are only tested:
-- After any mix of steps, cuts and replays, each kept step and its versions agree with a plain table, and just the dropped steps' versions are refused.
+- After any mix of steps, cuts and replays, each kept step and the versions saved from it agree with a plain table, and just the dropped steps' versions are refused.
 - A name is never found at a step outside first to last. A million names stay quick, and dropped ones give back their memory.
 - A cut history's memory depends on what it keeps, its cuts' time depends on what they drop, and a full one can be cut and go on. Tests of a full store lower its limits, and the test of steps past five billion starts there.
 - `entries` lists just what a version holds, the size of what `apply` returns is right, and `apply` fails only when the store is full.
 - `diff_by` is right with an `is_same` other than `==`.
 - A `record` counts as the last write of just the keys that it puts.
 - Lone entries are folded upward, a batch edits its own nodes in place, and a diff never enters a shared subtree.
-- Keys that are chosen to crowd that table are still quick to add, find and forget.
+- Keys that are chosen to crowd the table of keys are still quick to add, find and forget.
 - A failed batch gives back its memory, apart from 3 MB of drafts and spare room in proportion to what the store holds.
 - A million steps stay under 45 bytes of trie for each change, and the whole session above agrees with a plain table. The hashes for text are spread evenly.
 
