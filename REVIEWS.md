@@ -1,5 +1,77 @@
 # Reviews
 
+## 2027-01-07, a second look
+The code is as it was for the review below, so that one's bug still stands. I found a bug in time and two more in memory, and no wrong answer or panic.
+
+### What I tried
+- **The real limits,** which no test reaches. A store with 5,000 keys failed with `Full` after 381.5 million changes and 16 GiB of nodes, as README says, and its 382 saved versions were still right. A history filled at step 198.6 million, was right at every millionth step, forgot all but 3 million steps, and went on.
+- **Odd types,** in 1.4 million random moves against a plain table, with both cuts. Keys were optional, empty records, lists, tuples, trees, the extreme Ints and runs of NUL. Diffs were applied in a store with another hash. I also tried NaN and -0.0 in `diff_by`, 64 KB arrays, and histories as values. Every answer agreed.
+- **Time:** a million names on one step, cuts at alternate ends of one busy key, a million failed batches among a million colliding keys, small edits after a huge batch, and `hash_text` on patterned names. None was slow. Changing the size of keys and values showed the bugs.
+
+### Bug 1: cuts take time for the large keys that they keep
+**Input.** A few variables are keyed by a whole file's text, and the user tries a small step and takes it back, over and over.
+
+```stet
+var run = History<Text, Int>.with_id(hamt.hash_text, 1)
+for n in 0..20 { run.put("x".repeat(1_000_000) + "{n}", n) }
+for n in 0..1_000_000 {
+  run.put("i", n)
+  run.rewind_to(20)
+}
+```
+
+**The right answer.** It takes under a second, as it does with short keys. Each rewind drops one put of "i", and no step in the loop touches a large key. Rule 12 in NOTES.md says that cuts take time for what they drop, and not for what they keep, and the ticket for cuts asked for that "whatever its keys and values are". Very large keys have only been excused for being freed late, and these are never dropped.
+
+**What it did.** It took **150 s**. The time follows the size of what's kept:
+
+| Kept | Work | Time | The same, with |
+|-|-|-|-|
+| 100 keys of 10 KB | that loop | 5 s | 10-byte keys: 0.7 s |
+| 100 keys of 100 KB | that loop | 49 s | 10-byte keys: 0.7 s |
+| 10 keys of 1 MB | 10 million puts of "i", each followed by forgetting before the last step minus 1,000 | 19 s | 10-byte keys: 0.8 s |
+| 160 values of `[u8; 65536]` | 100,000 empty steps, each rewound | 2 s | values as Lists: 0.05 s |
+
+### Bug 2: a store keeps the room of a fixed-size value that a batch puts and removes
+**Input.** Each batch uses a scratch page under a new key. There's no history and no cut.
+
+```stet
+page: [u8; 4096] = [1; 4096]
+var store = Store<Int, [u8; 4096]>.with_id(hamt.hash_int, 1)
+var version = store.empty()
+for n in 0..200_000 {
+  version = store.batch(version, (edit batch) => {
+    batch.put(n, page)
+    batch.remove(n)
+  })
+}
+```
+
+**The right answer.** About 24 MB, for the keys, which is what it holds with the pages as `List<u8>`. Every version is empty. NOTES.md says that a value which a batch puts and then removes "doesn't stay in the store", and README that a key has some 100 bytes of its own.
+
+**What it did.** It holds **843 MB**, measured as tests/cut_memory.tests does, and nothing short of dropping the store frees that.
+
+### Bug 3: `forget_before` doesn't free large values of a fixed size either
+The review below found this of rewinds, and saw `forget_before` free them. It doesn't when each value has its own key, so a cure for rewinds alone would miss this.
+
+**Input.** With `page` as above:
+
+```stet
+var run = History<Int, [u8; 4096]>.with_id(hamt.hash_int, 1)
+for n in 0..75_000 {
+  run.put(n, page)
+  run.remove(n)
+}
+for _ in 0..1_000_000 { run.record((edit _batch) => {}) }
+run.forget_before(150_000)
+```
+
+**The right answer.** A few times 25 MB, which is what the million kept steps take alone. None of them has a page, and README says that a cut frees the values that it drops at once. With the pages as Lists, it holds 76 MB.
+
+**What it did.** It holds **383 MB**, measured in the same way.
+
+### A known gap, for the owner to decide
+- **A failed batch can double a store's memory.** README allows it "spare room in proportion to what the store holds", though rule 6 says that it leaves nothing behind. In a store of 10,000 such pages, a batch that put each again and then failed left 40 MB, which is as much as the pages take. With Lists it left under 1 MB.
+
 ## 2027-01-07, after steps got names
 I found one bug, in memory, and no wrong answer or panic.
 
