@@ -1,6 +1,7 @@
 // Checks a script's answers, time and memory.
 import io
 import runtime
+import tasks
 
 const megabyte = 1_000_000
 
@@ -13,6 +14,28 @@ pub fn check(is_right: Bool, what: Str) {
 // Other scripts run beside this one, so it counts only its own time.
 pub fn cpu_micros() -> Int {
   runtime.read(:cpu_micros) else panic("this runtime counts CPU time")
+}
+
+// Checks the heap that's held by what `make` returns.
+pub fn check_held<T: Owned, E: Copy + Owned>(
+  what: Str,
+  max_megabytes: Int,
+  make: concurrent fn() -> T fails E,
+) fails E | Mismatch | tasks.StopReport {
+  bytes = tasks.isolated(limits: tasks.Limits { memory: 4 << 30 }, () => {
+    before = bytes_left()
+    made = make()
+    held = before - bytes_left()
+    _ = take made  // It mustn't be dropped before it's measured.
+    held
+  })
+
+  Console.print("{what}: {bytes / megabyte} MB held")
+  check(bytes < max_megabytes * megabyte, "the memory that's held")
+}
+
+fn bytes_left() -> Int {
+  runtime.read(:memory_left) else panic("this task has a memory limit")
 }
 
 // Only Linux reports the peak, so elsewhere this goes by what the process holds now.
