@@ -252,7 +252,9 @@ internal fn Values.abandon_batch(edit self) {
 }
 
 internal fn Values.drop_newest(edit self, key_number: u32) {
-  @columns[key_number].writes.drop_newest()
+  edit column = @columns[key_number]
+  column.writes.drop_newest()
+  column.writes.trim()
   @count -= 1
 }
 

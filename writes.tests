@@ -19,7 +19,8 @@ test "values keep their numbers, whichever end they're dropped from" (calls: Lis
     }
 
     expect writes.end() == plain.size
-    expect writes.newer.size + (writes.older?.reversed.size else 0) == plain.size - first
+    expect writes.newer.items.size + (writes.older?.reversed.items.size else 0)
+      == plain.size - first
     for number in first..plain.size { expect writes.get(number) == plain[number] }
   }
 }

@@ -1,0 +1,41 @@
+// A list that can give back the room of what's been popped.
+//
+// A List keeps its room, and for a value such as an array, that room is all of the value's memory.
+// There's no way to ask how large a type is, so this goes by the count of items.
+
+// `room` is how many items have been reserved for, which a List doesn't tell.
+internal type Stack<T: Owned> { internal readonly items: List<T> = [], room: Size = 0 }
+
+internal fn Stack.new() -> Stack<T> { Stack {} }
+
+internal inline fn Stack.push(edit self, take item: T) {
+  if @items.size == @room { @reserve(max(@items.size, 1)) }  // Many keys are only written once.
+  @items.push(item)
+}
+
+internal inline fn Stack.pop(edit self) -> T? { @items.pop() }
+
+// Frees spare room once it's half of all the room, as it is when the push that doubled it is
+// undone.
+internal inline fn Stack.trim(edit self) {
+  if 2 * @items.size <= @room { @shrink() }
+}
+
+// This takes time for what's kept, so a long stack is left enough room for its next pushes.
+fn Stack.shrink(edit self) {
+  @items.shrink_to_fit()
+  @reserve(@items.size / 8)
+}
+
+fn Stack.reserve(edit self, more: Size) {
+  if more > 0 { @items.reserve_exact(more) }
+  @room = @items.size + more
+}
+
+// Removes the lower half, rounded up, and returns it upside down.
+internal fn Stack.take_bottom(edit self) -> Stack<T> {
+  top = @items.split_off(@items.size.ceil_div(2))
+  var bottom = replace(edit self, Stack { room: top.size, items: top })
+  bottom.items.reverse()
+  bottom
+}
