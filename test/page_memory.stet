@@ -1,5 +1,5 @@
 // Drops many pages of a fixed size, and fails if an answer is wrong, or if their memory is kept.
-import hamt
+import hamt { Store }
 import hamt/history { History }
 import ./support/checks { check, check_held, check_peak }
 import ./support/pages { Page, add_empty_steps, check_last_step, page_a, page_b }
@@ -49,9 +49,24 @@ fn forget_every_page() -> Run {
   run
 }
 
+fn use_scratch_pages() -> Store<Int, Page> {
+  var store = Store<Int, Page>.with_id(hamt.hash_int, 1), version = store.empty()
+  for key in 0..200_000 {
+    version = store.batch(version, (edit batch) => {
+      batch.put(key, page_a)
+      batch.remove(key)
+    })
+
+    check(version.size() == 0 and not store.has(version, key), "an empty version")
+  }
+
+  store
+}
+
 // A peak is the whole process's, so the run that checks it goes first.
 fn main() {
   rewind_each_key()
   check_held("200,000 puts of pages, rewound at once", 100, rewind_once)
   check_held("75,000 pages with their own keys, all forgotten", 100, forget_every_page)
+  check_held("200,000 batches that put a page and remove it", 50, use_scratch_pages)
 }
