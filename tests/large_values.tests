@@ -1,5 +1,5 @@
 // Measures the heap that's held for values which are large by their type, and own no memory.
-import hamt
+import hamt { Batch, Store }
 import runtime
 import tasks
 import hamt/history { History }
@@ -58,5 +58,44 @@ test "a history holds at most three times the values of its kept steps" (moves: 
       kept = run.at(run.first_step()).size() + puts[run.first_step() + 1..].count(is_put => is_put)
       expect before - bytes_left() < 3 * kept * frame_bytes + other_bytes
     }
+  })
+}
+
+// How many values each key already has. At a power of two, the next one doubles their room.
+type Kept = Int where 0 <= it <= 16
+
+const key_count = 300
+
+// Whatever else it does to the key, it ends by removing it.
+fn use_as_scratch(edit batch: Batch<Int, Frame>, key: Int, are_puts: [Bool]) {
+  for is_put in are_puts {
+    if is_put { batch.put(key, Frame {}) } else { batch.remove(key) }
+  }
+
+  batch.remove(key)
+}
+
+// A long list of values may be left an eighth more room than it needs, and a few short ones more.
+test "the values that batches put and remove don't add up, under old keys or new" (
+  kept: Kept,
+  are_puts: [Bool; 3],
+  is_one_batch: Bool,
+) {
+  keys_per_batch = if is_one_batch { key_count } else { 1 }
+  tasks.isolated(limits: tasks.Limits { memory: 1 << 30 }, () => {
+    var store = Store<Int, Frame>.with_id(hamt.hash_int, 0), version = store.empty()
+    for n in 0..kept * key_count { version = store.put(version, n % key_count, Frame {}) }
+    before = bytes_left()
+    for first in 0..key_count by keys_per_batch {
+      version = store.batch(
+        version,
+        (edit batch) => for key in first..first + keys_per_batch {
+          use_as_scratch(edit batch, key, are_puts)
+        },
+      )
+    }
+
+    expect before - bytes_left() < (kept / 8 * key_count + 64) * frame_bytes + other_bytes
+    expect store.entries(version).count() == 0
   })
 }
