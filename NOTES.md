@@ -19,6 +19,7 @@
 13. Finding a name gives a step exactly when that step lists the name, so it's always a step that can be read.
 14. Naming a step changes no value, version, change or last write.
 15. A name stays with its step for as long as that step is kept.
+16. A value that a batch puts and then removes doesn't keep its memory.
 
 ## Other rules
 - A put always makes a new version and counts as a write for `last_write`, even if the key already had that value. A diff leaves such a key out.
@@ -27,6 +28,6 @@
 - The order of `entries` and of a diff is the same in every run, but may differ between versions with the same contents. It isn't one of a version's answers, and a cut can change it for keys whose hashes collide.
 - The numbers that `hash_text` gives are the same in every run, but may change with a release of this package, as that order may.
 - While a batch is open, its store can only be read through the batch.
-- A value that a batch puts and then overwrites or removes doesn't stay in the store. A key stays even when it's removed, unless the batch that brought it fails or its history is cut.
+- A value that a batch puts and then overwrites doesn't stay in the store. A key stays even when it's removed, unless the batch that brought it fails or its history is cut.
 - A dropped step's version is refused from the moment of the cut. The store's `empty()` is always accepted.
 - A step can be named even when its history is full. Names don't count toward the store's limits, or in `trie_bytes`.

@@ -3,6 +3,9 @@
 // A List keeps its room, and for a value such as an array, that room is all of the value's memory.
 // There's no way to ask how large a type is, so this goes by the count of items.
 
+// Shrinking leaves a spare place for each this many items.
+const items_per_spare = 8
+
 // `room` is how many items have been reserved for, which a List doesn't tell.
 internal type Stack<T: Owned> { internal readonly items: List<T> = [], room: Size = 0 }
 
@@ -24,8 +27,11 @@ internal inline fn Stack.trim(edit self) {
 // This takes time for what's kept, so a long stack is left enough room for its next pushes.
 fn Stack.shrink(edit self) {
   @items.shrink_to_fit()
-  @reserve(@items.size / 8)
+  @reserve(@items.size / items_per_spare)
 }
+
+// Whether shrinking would leave no room for another push.
+internal inline fn Stack.is_short(self) -> Bool { @items.size < items_per_spare }
 
 fn Stack.reserve(edit self, more: Size) {
   if more > 0 { @items.reserve_exact(more) }

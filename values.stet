@@ -4,6 +4,9 @@
 import ./slots { Edit, Entry, absent }
 import ./writes { Writes }
 
+// How many keys may keep the room of a value that a batch has dropped.
+const spared_count = 16
+
 // `is_fresh` says that the open batch made the last of `writes`. All other writes are sealed.
 // `edit_at` is the key's place in the batch's edits. It's left over from an earlier batch unless
 // the edit there is this key's.
@@ -18,6 +21,7 @@ internal type Values<V: Owned> {
   internal readonly columns: List<Column<V>> = [],
   internal readonly count: Int = 0,
   internal readonly edits: List<Edit> = [],
+  spared: [u32; spared_count] = [0; spared_count],  // Their numbers, some of which may be stale.
 }
   claim every method except [truncate, drop_newest] { @keeps(old self, (old @columns).size) }
 
@@ -195,6 +199,16 @@ internal inline fn Values.drop_fresh(edit self, key_number: u32) {
   column.writes.drop_newest()
   column.is_fresh = false
   @count -= 1
+  @trim_soon(key_number)
+}
+
+// Batches often use the same few keys for scratch, and would free and allocate a short list's room
+// each time. So that's only trimmed when another key takes its place in `spared`.
+inline fn Values.trim_soon(edit self, key_number: u32) {
+  if not @columns[key_number].writes.is_short() { return @columns[key_number].writes.trim() }
+
+  due = replace(edit @spared[key_number % spared_count], key_number)
+  if due != key_number and due < @columns.size { @columns[due].writes.trim() }
 }
 
 // Adds to what the open batch has done.

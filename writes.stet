@@ -62,6 +62,8 @@ internal inline fn Writes.drop_newest(edit self) {
 // Gives back the room of the values that `drop_newest` has dropped.
 internal inline fn Writes.trim(edit self) { @newer.trim() }
 
+internal inline fn Writes.is_short(self) -> Bool { @newer.is_short() }
+
 fn Writes.refill_newer(edit self) {
   require @newer.items.is_empty()
 
