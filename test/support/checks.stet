@@ -50,3 +50,9 @@ fn peak_bytes() -> Int? {
   line = try status.lines().first_where(line => line.starts_with("VmHWM:"))
   1024 * try (try line.words().get(1)).to_int()
 }
+
+// Both times are for the same cuts, and differ only in the size of what's kept.
+pub fn check_about_as_quick(what: Str, large_micros: Int, small_micros: Int) {
+  Console.print("{what}: {large_micros / 1000} ms, against {small_micros / 1000} ms")
+  check(large_micros <= 3 * small_micros, "the time for {what}")
+}
