@@ -15,6 +15,9 @@ const max_probes = 8
 // has only the first key with each hash, and only if that's within `max_probes` of where its search
 // starts. The others are in `colliding`. Keys stay after they're removed from a version, so
 // searching those one by one would get slower all through a run.
+//
+// A key stays in `colliding` even if a new table has a bucket for it. It may be of any size, and so
+// is hashed and copied for that Map at most once.
 internal type Keys<K: Key + Copy + Owned> {
   internal readonly by_number: List<K> = [],
   internal readonly hashes: List<u32> = [],
@@ -23,8 +26,12 @@ internal type Keys<K: Key + Copy + Owned> {
 }
   claim @hashes.size == @by_number.size <= 1 << 32
 
-// No key is here twice, and each is in the table or else in `colliding`.
-internal spec fn Keys.is_valid(self) -> Bool { @are_distinct() and @has_first(@size()) }
+// No key is here twice, and each is in the table or in `colliding`.
+internal spec fn Keys.is_valid(self) -> Bool { @are_numbered() and @has_first(@size()) }
+
+spec fn Keys.are_numbered(self) -> Bool {
+  @are_distinct() and has_numbers(@colliding, @by_number, @size())
+}
 
 spec fn Keys.are_distinct(self) -> Bool {
   every later in 0..@size() {
@@ -32,7 +39,7 @@ spec fn Keys.are_distinct(self) -> Bool {
   }
 }
 
-// The table and `colliding` have just the first `count` keys between them.
+// The table and `colliding` have the first `count` keys between them.
 spec fn Keys.has_first(self, count: Int) -> Bool {
   is_table(@buckets, @hashes, count) and lists_collisions(@colliding, @by_number, @buckets, count)
 }
@@ -84,31 +91,38 @@ internal fn Keys.add(edit self, key: K, hash: u32) -> u32 {
 
   @by_number.push(key)
   @hashes.push(hash)
-  @place(number)
+  @place(number, false)
   number
 }
 
 // Puts all the keys in a new table, which has room for as many again.
 fn Keys.rebuild(edit self) {
-  claim if (old self).are_distinct() { @is_valid() }
+  spec is_fair = (old self).are_numbered()
+  claim if is_fair { @is_valid() }
+
+  var are_colliding = List.filled(@size(), false)
+  for _, number in @colliding { are_colliding[number] = true }
 
   @buckets = List.filled(max(min_bucket_count, 2 * buckets_per_key * @size()), u32(0))
-  @colliding = Map()
   for number in 0..@size() {
     // The keys go in oldest first, as they were added, which `truncate` relies on.
-    invariant if @are_distinct() { @has_first(number) }
+    invariant if is_fair { @are_numbered() and @has_first(number) }
 
-    @place(u32(number))
+    @place(u32(number), are_colliding[number])
   }
 }
 
-// Puts the next key in the table, or else in `colliding`.
-fn Keys.place(edit self, number: u32) {
-  claim if @are_distinct() and (old self).has_first(number) { @has_first(number + 1) }
+// Puts the next key in the table, or else in `colliding`, unless it's there already.
+fn Keys.place(edit self, number: u32, is_colliding: Bool) {
+  spec is_fair = (old self).are_numbered()
+    and (old self).has_first(number)
+    and (not is_colliding or (old @colliding).has((old @by_number)[number]))
+  claim if is_fair { @are_numbered() and @has_first(number + 1) }
+  claim every key, _ in old @colliding { @colliding.has(key) }
 
   if @bucket_of(@hashes[number]) is some(at) and @buckets[at] == 0 {
     @buckets[at] = number + 1
-  } else {
+  } else if not is_colliding {
     @colliding[@by_number[number]] = number
   }
 }
@@ -123,6 +137,8 @@ internal fn Keys.truncate(edit self, size: Size) {
     @by_number.shrink_to_fit()
     @hashes.truncate(size)
     @hashes.shrink_to_fit()
+    @colliding.retain((_, number) => number < size)
+    @colliding.shrink_to_fit()
     return @rebuild()
   }
 
@@ -130,13 +146,13 @@ internal fn Keys.truncate(edit self, size: Size) {
   // the newest ones first cuts no search short.
   spec was_valid = @is_valid() and size <= @size()
   for number in reverse size..@size() {
-    invariant if was_valid { @has_first(number) }
-
-    if @bucket_of(@hashes[number]) is some(at) and @buckets[at] == number + 1 {
-      @buckets[at] = 0
-    } else {
-      _ = @colliding.swap_remove(@by_number[number])
+    invariant if was_valid {
+      @has_first(number) and has_numbers(@colliding, @by_number, number)
     }
+
+    if @bucket_of(@hashes[number]) is some(at) and @buckets[at] == number + 1 { @buckets[at] = 0 }
+
+    @colliding.swap_remove(@by_number[number])
   }
 
   @by_number.truncate(size)

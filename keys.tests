@@ -48,6 +48,22 @@ test "keys from before the table grew are still found once the later ones are fo
   expect keys.buckets.count(bucket => bucket != 0) + keys.colliding.size == kept
 }
 
+test "a key that has collided is found in each later table, until it's forgotten" {
+  var keys = Keys<u32>.new(), hash = u32(0)
+  while keys.colliding.is_empty() {
+    if first_bucket(hash, 16) == 0 { _ = keys.add(hash, hash) }
+    hash += 1
+  }
+
+  (number, key) = (u32(keys.size() - 1), hash - 1)
+  for later in hash..hash + 1000 { _ = keys.add(later, later) }
+  expect keys.buckets.has(number + 1) and keys.number_of(key, key) == number
+  keys.truncate(number + 10)
+  expect keys.number_of(key, key) == number
+  keys.truncate(number)
+  expect keys.number_of(key, key) is none and keys.colliding.is_empty()
+}
+
 // The hashes are chosen so that every search starts in one small part of the table, as someone who
 // had read this code could choose them. Searches that passed each other would run out of time.
 test "keys that crowd any part of the table are quick to add, find and forget" {

@@ -44,18 +44,19 @@ spec fn is_table(buckets: [u32], hashes: [u32], count: Int) -> Bool {
     }
 }
 
-// `colliding` has just those of the first `count` keys that aren't in the table.
+// `colliding` has all those of the first `count` keys that aren't in the table.
 spec fn lists_collisions<K: Key + Copy + Owned>(
   colliding: Map<K, u32>,
   keys: [K],
   buckets: [u32],
   count: Int,
 ) -> Bool {
-  count <= keys.size
-    and (every key, number in colliding {
-      number < count and keys[number] == key and every content in buckets { content != number + 1 }
-    })
-    and every number in 0..count {
-      colliding.has(keys[number]) or any content in buckets { content == number + 1 }
-    }
+  count <= keys.size and every number in 0..count {
+    colliding.has(keys[number]) or any content in buckets { content == number + 1 }
+  }
+}
+
+// `colliding` has none but the first `count` keys, and gives each its own number.
+spec fn has_numbers<K: Key + Copy + Owned>(colliding: Map<K, u32>, keys: [K], count: Int) -> Bool {
+  count <= keys.size and every key, number in colliding { number < count and keys[number] == key }
 }
