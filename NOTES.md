@@ -15,7 +15,7 @@
 9. Keys whose hashes are alike cost a longer path, of at most 13 nodes, and never a search through each other.
 10. After any mix of recording and cuts, each kept step answers as it would in a history that never recorded the rewound steps and never forgot any.
 11. A history's memory, and what counts toward its store's limits, depend on what it keeps, and not on how long it has run. Once it's cut, its memory stays within a few times what its kept steps need, plus a small fixed amount, whatever the type of its values.
-12. Averaged over a run, cuts take time for what they drop, and not for what they keep. They never fail, even on a full history.
+12. Averaged over a run, cuts take time for what they drop, and not for the number or the size of what they keep. They never fail, even on a full history.
 13. Finding a name gives a step exactly when that step lists the name, so it's always a step that can be read.
 14. Naming a step changes no value, version, change or last write.
 15. A name stays with its step for as long as that step is kept.

@@ -1,8 +1,9 @@
-// Frees the nodes and keys that cuts have left behind, by replaying the kept steps in a new
-// history.
+// Frees the nodes and keys that cuts have left behind, by replaying the kept steps in a new trie,
+// timeline and index. Those know keys and values only by their numbers, so the kept ones stay where
+// they are and are never read, and their size makes no difference to the time.
 //
-// That begins with a put for each variable of the first step. Those take up the first positions of
-// its timeline, and each stands for the step that really wrote the variable.
+// The replay begins with a put for each variable of the first step. Those take up the first
+// positions of the timeline, and each stands for the step that really wrote the variable.
 
 part of history
 
@@ -69,65 +70,39 @@ fn History.compact_if_wasteful(edit self) {
 fn History.compact(edit self) {
   first = @position_of(@first_step())
   variables = @store.edits_between(@store.empty(), @timeline.version(first))
-  first_writes = variables.map(change => {
-    @last_write(@first_step(), @store.key_at(change.key_number)) else panic("it has a value")
+  @first_writes = variables.map(change => {
+    @step_of(@last_write_at(first, change.key_number) else panic("it has a value"))
   })
 
-  var next = History.of(@store.empty_twin())
-  next.last_indexed = @last_indexed
-  roots = next.replay(edit self, first, variables) catch Full {} {
-    panic("the kept steps fit in a new store")
-  }
+  numbers = @store.start_replay()
+  earlier = replace(edit @timeline, Timeline.new(@store.empty()))
+  (@origin, @index, @waste) = (@first_step() - variables.size, WriteIndex.new(), Waste {})
 
-  next.store.take_over(@store, roots)
-  next.origin = @first_step() - variables.size
-  next.first_writes = first_writes
-  swap(edit next.names, edit @names)
-  self = next
-}
+  var keys_to_come = @store.key_count(), roots = List<Node>()
+  for change in variables { @replay([numbers.of_edit(change)], edit keys_to_come) }
 
-// Moves the values of `source` here, and returns the new root of each of its steps from `first` on.
-fn History.replay(
-  edit self,
-  edit source: History<K, V>,
-  first: Int,
-  variables: [Edit],
-) -> List<Node> fails Full {
-  for change in variables { @replay_edit(edit source.store, change) }
-
-  var roots = List<Node>()
-  roots.reserve_exact(source.last_position() - first + 1)
+  roots.reserve_exact(earlier.last_step() - first + 1)
   roots.push(@timeline.newest.root_node())
-  for position in first + 1..source.last_position() + 1 {
-    edits = source.timeline.edits_of(position)
-    if edits is [change] {
-      @replay_edit(edit source.store, change)
-    } else {
-      @replay_batch(edit source.store, edits)
-    }
-
+  for position in first + 1..=earlier.last_step() {
+    var edits = earlier.edits_of(position)
+    for edit change in edits { change = numbers.of_edit(change) }
+    @replay(edits, edit keys_to_come)
     roots.push(@timeline.newest.root_node())
   }
 
-  roots
+  @store.finish_replay(roots)
 }
 
-fn History.replay_edit(edit self, edit source: Store<K, V>, change: Edit) fails Full {
-  if change.after == absent { return @remove(source.key_at(change.key_number)) }
+// The store already has every key, but each counts as the growth of the step that first writes it.
+fn History.replay(edit self, edits: [Edit], edit keys_to_come: Size) {
+  version = @store.replay(@timeline.newest, edits)
+  keys_to_come -= edits.count(change => change.after == 0)
+  growth = @growth() - hamt.key_bytes * keys_to_come
+  if edits is [change] {
+    @timeline.add_one(version, change, growth)
+  } else {
+    @timeline.add(version, edits, growth)
+  }
 
-  value = source.take_written(change)
-  @put(source.key_at(change.key_number), value)
-}
-
-fn History.replay_batch(edit self, edit source: Store<K, V>, edits: [Edit]) fails Full {
-  @record(
-    (edit batch) => for change in edits {
-      if change.after == absent {
-        batch.remove(source.key_at(change.key_number))
-      } else {
-        value = source.take_written(change)
-        batch.put(source.key_at(change.key_number), value)
-      }
-    }
-  )
+  if @last_position() <= @last_indexed { @index.add_all(u32(@last_position()), edits) }
 }

@@ -12,6 +12,7 @@ import ./diff as differences
 import ./hashing
 import ./kept_steps { KeptSteps }
 import ./keys { Keys }
+import ./renumbering { Renumbering }
 import ./slots { Edit, Entry, Node, absent, write_of }
 import ./subtrees
 import ./trie { Place, Trie }
@@ -24,7 +25,7 @@ part proofs/store, proofs/batches, proofs/changes, proofs/versions
 const lookahead = 16
 
 // About what a key takes in a history, apart from any memory that it owns.
-const key_bytes = 128
+internal const key_bytes = 128
 
 internal const max_node_bytes = 16 << 30
 
@@ -50,7 +51,7 @@ pub unique type Store<K: Key + Copy + Owned, V: Owned> {
   // `apply` claims more than this itself, and proved.stet covers `batch` and so `take_back`. No
   // claim is true of them for every closure, since one could swap the batches of two stores with
   // one id.
-  // The last four are a history's cuts, which no caller can make on a store.
+  // The last five are a history's cuts, which no caller can make on a store.
   claim every method except [
     batch,
     take_back,
@@ -58,7 +59,8 @@ pub unique type Store<K: Key + Copy + Owned, V: Owned> {
     forget_before,
     rewind_to,
     drop_written,
-    take_over,
+    start_replay,
+    finish_replay,
   ] { @keeps(old self) }
 
 // One version of a map, which never changes. Use it only with the store that it came from.
@@ -729,11 +731,21 @@ pub fn Store.apply<K: Key + Copy + Owned, V: Copy + Owned>(
   })
 }
 
-internal fn Store.entry_of(self, version: Version<K, V>, key: K) -> Entry? {
+fn Store.entry_of(self, version: Version<K, V>, key: K) -> Entry? {
   claim if @is_valid() and @owns(version) { result == @sealed_entry(version, key) }
 
   root = @root_of(version)
   @trie.find(root, try @number_of(key), number => trie.path(@keys.hashes, number))
+}
+
+// Which of a key's writes a version has, or `absent`.
+internal fn Store.find_write(self, version: Version<K, V>, key_number: u32) -> u32 {
+  claim if @is_valid() and @owns(version) and key_number < @keys.size() {
+    result == @write_in(version, key_number)
+  }
+
+  found = @trie.find(@root_of(version), key_number, number => trie.path(@keys.hashes, number))
+  found?.write() else absent
 }
 
 // What the last batch did to each key that it touched.
@@ -756,9 +768,7 @@ internal inline fn Store.prefetch_edit(self, change: Edit) {
   @values.prefetch(change.key_number, change.after)
 }
 
-fn Store.key_of(self, entry: Entry) -> read K { @key_at(entry.key_number()) }
-
-internal fn Store.key_at(self, number: u32) -> read K { @keys.by_number[number] }
+fn Store.key_of(self, entry: Entry) -> read K { @keys.by_number[entry.key_number()] }
 
 inline fn Store.has_room(self) -> Bool { @has_room_within(@capacity) }
 
@@ -803,19 +813,40 @@ internal fn Store.drop_written(edit self, edits: [Edit]) {
   }
 }
 
-// A new store for a compaction to fill, and then use in place of this one.
-internal fn Store.empty_twin(self) -> Store<K, V> { Store.with_id(@hash_of, @id) }
-
-// Moves out the value that an edit wrote, which has to be its key's oldest.
-internal fn Store.take_written(edit self, change: Edit) -> V {
-  @values.take_oldest(change.key_number, change.after)
+// Begins a compaction, by dropping every node, and each key that has no values left. The store has
+// no version but the empty one until the kept steps have been replayed, under their new numbers.
+internal fn Store.start_replay(edit self) -> Renumbering {
+  numbers = @values.renumber()
+  @keys.renumber(numbers)
+  @trie = Trie.new()
+  for hash in @keys.hashes { @trie.note_key(hash) }
+  numbers
 }
 
-// Has a twin answer for the steps that `earlier` kept, which have these roots here.
-internal fn Store.take_over(edit self, earlier: Store<K, V>, take roots: List<Node>) {
-  @kept = earlier.kept.moved_to(roots)
-  @capacity = earlier.capacity
+// Makes a step's edits again, with the keys and values that are already stored.
+internal fn Store.replay(edit self, version: Version<K, V>, edits: [Edit]) -> Version<K, V> {
+  var key_count = version.key_count
+  @trie.open(version.root)
+  for Edit { key_number, before, after } in edits {
+    if not @trie.has_room(max_node_bytes / 8, true) { panic("the kept steps fit in a new trie") }
+
+    (place, _) = @trie.locate(@keys.hashes[key_number], () => key_number, proof_only(key_number))
+    if after == absent {
+      @trie.remove(place)
+      key_count -= 1
+    } else if before == absent {
+      @insert(place, Entry.new(key_number, after))
+      key_count += 1
+    } else {
+      @trie.rewrite(place, Entry.new(key_number, after))
+    }
+  }
+
+  version.edited(@trie.seal(), key_count)
 }
+
+// Ends a compaction, which has given these roots to the kept steps.
+internal fn Store.finish_replay(edit self, take roots: List<Node>) { @kept = @kept.moved_to(roots) }
 
 // The store's claims are written in terms of these.
 

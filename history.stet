@@ -287,10 +287,7 @@ pub fn History.last_write(self, step: Int, key: K) -> Int? {
 
   position = @position_of(step)
   proof if @is_valid() { hamt.lookup_is_by_write(@store, @version_in(position)) }
-  if position > @last_indexed { return @step_of(try @last_write_by_trie(position, key)) }
-
-  key_number = try @store.number_of(key)
-  @step_of((try @index.write_at(key_number, u32(position), @index_end(), _ => {})).step)
+  @step_of(try @last_write_at(position, try @store.number_of(key)))
 }
 
 // Gives a step a name, which it has until a cut drops the step. If the name is in use, even for
@@ -332,22 +329,30 @@ fn History.last_position(self) -> Size { @timeline.last_step() }
 
 fn History.index_end(self) -> u32 { u32(min(@last_position(), @last_indexed)) }
 
-// Each write makes its own entry, and a key never gets an old one back. So the steps that have this
-// entry are all together, and the first of them wrote it.
-fn History.last_write_by_trie(self, position: Int, key: K) -> Int? {
-  spec is_fair = @is_valid() and 0 <= position <= @last_position()
-  claim if is_fair { result == @writer_in(position, key) }
+// The same as `last_write`, by positions and a key's number.
+inline fn History.last_write_at(self, position: Int, key_number: u32) -> Int? {
+  if position > @last_indexed { return @last_write_by_trie(position, key_number) }
+  Int((try @index.write_at(key_number, u32(position), @index_end(), _ => {})).step)
+}
 
-  proof if is_fair { hamt.lookup_is_by_write(@store, @version_in(position)) }
-  entry = try @store.entry_of(@timeline.version(position), key)
+// Each write has its own number, and a key never gets an old one back. So the steps that have this
+// write are all together, and the first of them made it.
+fn History.last_write_by_trie(self, position: Int, key_number: u32) -> Int? {
+  spec is_fair =
+    @is_valid() and 0 <= position <= @last_position() and key_number < @store.key_count()
+  claim if is_fair { result == @numbered_writer_in(position, key_number) }
+
+  write = @store.find_write(@timeline.version(position), key_number)
+  if write == absent { return none }
+
   var low = 0, high = position
   while low < high {
     invariant if is_fair {
-      0 <= low <= @first_step_with(position, entry.key_number()) <= high <= position
+      0 <= low <= @first_step_with(position, key_number) <= high <= position
     }
 
     middle = (low + high) / 2
-    if @store.entry_of(@timeline.version(middle), key) == entry {
+    if @store.find_write(@timeline.version(middle), key_number) == write {
       high = middle
     } else {
       low = middle + 1

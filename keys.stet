@@ -1,6 +1,9 @@
 // Holds each key that a store has seen once, and numbers them from 0. The rest of the package works
 // with those numbers, so a call hashes and compares its key only here.
 
+import ./renumbering { Renumbering }
+import ./slots { absent }
+
 part proofs/keys
 
 const min_bucket_count = 16
@@ -23,6 +26,7 @@ internal type Keys<K: Key + Copy + Owned> {
   internal readonly hashes: List<u32> = [],
   buckets: List<u32> = [],
   colliding: Map<K, u32> = Map(),
+  peak: Size = 0,  // The most keys that `renumber` has seen since it last freed their room.
 }
   claim @hashes.size == @by_number.size <= 1 << 32
 
@@ -134,11 +138,9 @@ internal fn Keys.truncate(edit self, size: Size) {
 
   if 2 * size < @size() {
     @by_number.truncate(size)
-    @by_number.shrink_to_fit()
     @hashes.truncate(size)
-    @hashes.shrink_to_fit()
     @colliding.retain((_, number) => number < size)
-    @colliding.shrink_to_fit()
+    @shrink()
     return @rebuild()
   }
 
@@ -157,6 +159,35 @@ internal fn Keys.truncate(edit self, size: Size) {
 
   @by_number.truncate(size)
   @hashes.truncate(size)
+}
+
+// Drops some keys and renumbers the rest, in a time that doesn't depend on how large those are.
+internal fn Keys.renumber(edit self, numbers: Renumbering) {
+  claim @size() == numbers.key_count
+
+  for at in reverse 0..@colliding.size {
+    number = copy @colliding.value_at(at)
+    @colliding.value_at(at) = numbers.of_key(number)
+    if numbers.of_key(number) == absent { @colliding.swap_remove(@by_number[number]) }
+  }
+
+  @peak = max(@peak, @size())
+  numbers.rearrange(edit @by_number)
+  numbers.rearrange(edit @hashes)
+
+  // This moves the kept keys, so it waits until as many have been dropped.
+  if 2 * @size() < @peak {
+    @shrink()
+    @peak = @size()
+  }
+
+  @rebuild()
+}
+
+fn Keys.shrink(edit self) {
+  @by_number.shrink_to_fit()
+  @hashes.shrink_to_fit()
+  @colliding.shrink_to_fit()
 }
 
 // Returns the bucket that has this hash, or else the empty one where it would go. That's none if

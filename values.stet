@@ -1,6 +1,7 @@
 // Holds every value that each key has had, in a list for each key. A key that's seldom written so
 // has its values close together, and they aren't scattered among those of the busy keys.
 
+import ./renumbering { Renumbering }
 import ./slots { Edit, Entry, absent }
 import ./writes { Writes }
 
@@ -23,7 +24,9 @@ internal type Values<V: Owned> {
   internal readonly edits: List<Edit> = [],
   spared: [u32; spared_count] = [0; spared_count],  // Their numbers, some of which may be stale.
 }
-  claim every method except [truncate, drop_newest] { @keeps(old self, (old @columns).size) }
+  claim every method except [truncate, drop_newest, renumber] {
+    @keeps(old self, (old @columns).size)
+  }
 
 // Every value that was sealed in the first `key_count` columns of `earlier` is still sealed, and is
 // the same.
@@ -275,6 +278,23 @@ internal fn Values.drop_newest(edit self, key_number: u32) {
 // It still counts toward `count`, since its number is still taken.
 internal inline fn Values.take_oldest(edit self, key_number: u32, write: u32) -> V {
   @columns[key_number].writes.take_oldest(write)
+}
+
+// Drops the keys that have no values left, and numbers the other keys and their values from 0.
+internal fn Values.renumber(edit self) -> Renumbering {
+  claim @columns.size == result.key_count
+
+  numbers = Renumbering.new(@columns.map(column => column.writes.first() else absent))
+  numbers.rearrange(edit @columns)
+  @columns.shrink_to_fit()
+  (@count, @edits) = (0, [])
+  for edit column in @columns {
+    column.writes.renumber()
+    column.writes.trim()  // Its key may lose its place in `spared`.
+    @count += column.writes.end()
+  }
+
+  numbers
 }
 
 // Forgets all but the first `key_count` keys. If that's most of them, their room is freed too.

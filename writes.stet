@@ -26,6 +26,12 @@ internal fn Writes.new() -> Writes<V> { Writes {} }
 // The number of the first value in `newer`.
 inline fn Writes.start(self) -> Size { @older?.end else 0 }
 
+// The number of the oldest value that's still stored, if there is one.
+internal fn Writes.first(self) -> u32? {
+  first = @start() - (@older?.reversed.items.size else 0)
+  if first < @end() { u32(first) } else { none }
+}
+
 // The number that the next value will get.
 internal inline fn Writes.end(self) -> Int { @start() + @newer.items.size }
 
@@ -82,6 +88,14 @@ internal inline fn Writes.take_oldest(edit self, number: Int) -> V {
   value = older.reversed.pop() else panic("a value that's taken is still stored")
   older.reversed.trim()
   value
+}
+
+// Numbers the values that are still stored from 0, and doesn't move them.
+internal fn Writes.renumber(edit self) {
+  edit older = @older else return
+  @all = proof_only(@all[older.end - older.reversed.items.size..])
+  older.end = older.reversed.items.size
+  if older.end == 0 { @older = none }
 }
 
 fn Writes.refill_older(edit self) {

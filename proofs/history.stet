@@ -12,7 +12,10 @@ spec fn History.value_in(self, step: Int, key: K) -> V? { @store.lookup(@version
 
 // The step that made the write which a key has at `step`.
 spec fn History.writer_in(self, step: Int, key: K) -> Int? {
-  number = try @store.key_number(key)
+  @numbered_writer_in(step, try @store.key_number(key))
+}
+
+spec fn History.numbered_writer_in(self, step: Int, number: u32) -> Int? {
   if @write_at(step, number) == absent { none } else { @first_step_with(step, number) }
 }
 
