@@ -402,7 +402,7 @@ inline fn Store.remove_from_drafts(edit self, key: K) -> Edit? {
 // Each node is copied at most once, however many of the edits touch it.
 //
 // If `change` fails, so does this, and the store is left as it was.
-pub fn Store.batch<K: Key + Copy + Owned, V: Owned, E>(
+pub inline fn Store.batch<K: Key + Copy + Owned, V: Owned, E>(
   edit self,
   version: Version<K, V>,
   change: fn(edit Batch<K, V>) fails E,
@@ -824,7 +824,7 @@ internal fn Store.start_replay(edit self) -> Renumbering {
 }
 
 // Makes a step's edits again, with the keys and values that are already stored.
-internal fn Store.replay(edit self, version: Version<K, V>, edits: [Edit]) -> Version<K, V> {
+internal inline fn Store.replay(edit self, version: Version<K, V>, edits: [Edit]) -> Version<K, V> {
   var key_count = version.key_count
   @trie.open(version.root)
   for Edit { key_number, before, after } in edits {
@@ -837,6 +837,8 @@ internal fn Store.replay(edit self, version: Version<K, V>, edits: [Edit]) -> Ve
     } else if before == absent {
       @insert(place, Entry.new(key_number, after))
       key_count += 1
+    } else if edits.size == 1 {
+      return version.edited(@trie.rewrite_and_seal(place, Entry.new(key_number, after)), key_count)
     } else {
       @trie.rewrite(place, Entry.new(key_number, after))
     }

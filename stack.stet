@@ -30,8 +30,11 @@ fn Stack.shrink(edit self) {
   @reserve(@items.size / items_per_spare)
 }
 
-// Whether shrinking would leave no room for another push.
-internal inline fn Stack.is_short(self) -> Bool { @items.size < items_per_spare }
+// Whether it's short, and has no more room than one more push could need. A trim would then be
+// undone by that push.
+internal inline fn Stack.is_barely_loose(self) -> Bool {
+  @items.size < items_per_spare and @room <= max(2 * @items.size, 1)
+}
 
 fn Stack.reserve(edit self, more: Size) {
   if more > 0 { @items.reserve_exact(more) }
@@ -44,4 +47,13 @@ internal fn Stack.take_bottom(edit self) -> Stack<T> {
   var bottom = replace(edit self, Stack { room: top.size, items: top })
   bottom.items.reverse()
   bottom
+}
+
+// Undoes `take_bottom`.
+internal fn Stack.add_bottom(edit self, take bottom: Stack<T>) {
+  top = replace(edit self, bottom)
+  @items.reverse()
+  @items.reserve_exact(top.items.size)
+  @items.append(top.items)
+  @room = max(@room, @items.size)
 }

@@ -5,7 +5,7 @@ import ./renumbering { Renumbering }
 import ./slots { Edit, Entry, absent }
 import ./writes { Writes }
 
-// How many keys may keep the room of a value that a batch has dropped.
+// How many keys may keep the room of a value that has been dropped.
 const spared_count = 16
 
 // `is_fresh` says that the open batch made the last of `writes`. All other writes are sealed.
@@ -22,7 +22,7 @@ internal type Values<V: Owned> {
   internal readonly columns: List<Column<V>> = [],
   internal readonly count: Int = 0,
   internal readonly edits: List<Edit> = [],
-  spared: [u32; spared_count] = [0; spared_count],  // Their numbers, some of which may be stale.
+  spared: List<u32> = [],  // The keys that `trim_soon` has put off. Some numbers may be stale.
 }
   claim every method except [truncate, drop_newest, renumber] {
     @keeps(old self, (old @columns).size)
@@ -205,11 +205,13 @@ internal inline fn Values.drop_fresh(edit self, key_number: u32) {
   @trim_soon(key_number)
 }
 
-// Batches often use the same few keys for scratch, and would free and allocate a short list's room
-// each time. So that's only trimmed when another key takes its place in `spared`.
+// Batches and rewinds often drop a value of the same few keys, and would free and allocate a short
+// list's room each time. So that's only trimmed when another key takes its place in `spared`.
 inline fn Values.trim_soon(edit self, key_number: u32) {
-  if not @columns[key_number].writes.is_short() { return @columns[key_number].writes.trim() }
+  edit writes = @columns[key_number].writes
+  if not writes.is_barely_loose() { return writes.trim() }
 
+  if @spared.is_empty() { @spared = List.filled(spared_count, key_number) }
   due = replace(edit @spared[key_number % spared_count], key_number)
   if due != key_number and due < @columns.size { @columns[due].writes.trim() }
 }
@@ -269,10 +271,9 @@ internal fn Values.abandon_batch(edit self) {
 }
 
 internal fn Values.drop_newest(edit self, key_number: u32) {
-  edit column = @columns[key_number]
-  column.writes.drop_newest()
-  column.writes.trim()
+  @columns[key_number].writes.drop_newest()
   @count -= 1
+  @trim_soon(key_number)
 }
 
 // It still counts toward `count`, since its number is still taken.

@@ -68,7 +68,7 @@ internal inline fn Writes.drop_newest(edit self) {
 // Gives back the room of the values that `drop_newest` has dropped.
 internal inline fn Writes.trim(edit self) { @newer.trim() }
 
-internal inline fn Writes.is_short(self) -> Bool { @newer.is_short() }
+internal inline fn Writes.is_barely_loose(self) -> Bool { @newer.is_barely_loose() }
 
 fn Writes.refill_newer(edit self) {
   require @newer.items.is_empty()
@@ -90,16 +90,24 @@ internal inline fn Writes.take_oldest(edit self, number: Int) -> V {
   value
 }
 
-// Numbers the values that are still stored from 0, and doesn't move them.
+// Numbers the values that are still stored from 0. One list is quicker to read than two, so they're
+// joined if this key has had enough values forgotten to pay for moving the rest.
 internal fn Writes.renumber(edit self) {
-  edit older = @older else return
-  @all = proof_only(@all[older.end - older.reversed.items.size..])
-  older.end = older.reversed.items.size
-  if older.end == 0 { @older = none }
+  Older { reversed, end } = take (@older.take() else return).value
+  forgotten = end - reversed.items.size
+  @all = proof_only(@all[forgotten..])
+  if reversed.items.is_empty() { return }
+
+  if reversed.items.size + @newer.items.size <= 2 * forgotten {
+    @newer.add_bottom(reversed)
+  } else {
+    @older = Box.of(Older { end: reversed.items.size, reversed })
+  }
 }
 
 fn Writes.refill_older(edit self) {
   start = @start()
   reversed = @newer.take_bottom()
-  @older = Box.of(Older { end: start + reversed.items.size, reversed })
+  refilled = Older { end: start + reversed.items.size, reversed }
+  if edit @older is some(older) { older.value = refilled } else { @older = Box.of(refilled) }
 }

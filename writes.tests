@@ -1,4 +1,4 @@
-type Call = push(u8) | drop_newest | take_oldest
+type Call = push(u8) | drop_newest | take_oldest | trim | renumber
 
 test "values keep their numbers, whichever end they're dropped from" (calls: List<Call>) {
   var writes = Writes<Text>.new(), plain = List<Text>(), first = 0
@@ -16,9 +16,16 @@ test "values keep their numbers, whichever end they're dropped from" (calls: Lis
         expect writes.take_oldest(first) == plain[first]
         first += 1
       }
+      :trim => writes.trim()
+      :renumber => {
+        writes.renumber()
+        plain.remove_range(0, first)
+        first = 0
+      }
     }
 
     expect writes.end() == plain.size
+    expect writes.first() == if first < plain.size { u32(first) } else { none }
     expect writes.newer.items.size + (writes.older?.reversed.items.size else 0)
       == plain.size - first
     for number in first..plain.size { expect writes.get(number) == plain[number] }

@@ -8,6 +8,9 @@ data Frame { number: Int = 0, registers: [u64; 511] = [0; 511], memory: [u8; 12_
 
 const frame_bytes = 16 << 10
 
+// A few keys may keep the room of one dropped value each.
+const spared_frames = 16
+
 // This covers all that a short run holds besides its values.
 const other_bytes = 256 << 10
 
@@ -56,7 +59,7 @@ test "a history holds at most three times the values of its kept steps" (moves: 
     for move in moves {
       move.make(edit run, edit puts)
       kept = run.at(run.first_step()).size() + puts[run.first_step() + 1..].count(is_put => is_put)
-      expect before - bytes_left() < 3 * kept * frame_bytes + other_bytes
+      expect before - bytes_left() < (3 * kept + spared_frames) * frame_bytes + other_bytes
     }
   })
 }
