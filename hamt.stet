@@ -816,6 +816,8 @@ internal fn Store.drop_written(edit self, edits: [Edit]) {
 // Begins a compaction, by dropping every node, and each key that has no values left. The store has
 // no version but the empty one until the kept steps have been replayed, under their new numbers.
 internal fn Store.start_replay(edit self) -> Renumbering {
+  require @batch_start is none
+
   numbers = @values.renumber()
   @keys.renumber(numbers)
   @trie = Trie.new()

@@ -105,12 +105,19 @@ fn Keys.rebuild(edit self) {
   claim if is_fair { @is_valid() }
 
   var are_colliding = List.filled(@size(), false)
-  for _, number in @colliding { are_colliding[number] = true }
+  for _, number in @colliding {
+    invariant if is_fair {
+      every at, key in @by_number { not are_colliding[at] or @colliding.has(key) }
+    }
+
+    are_colliding[number] = true
+  }
 
   @buckets = List.filled(max(min_bucket_count, 2 * buckets_per_key * @size()), u32(0))
   for number in 0..@size() {
     // The keys go in oldest first, as they were added, which `truncate` relies on.
     invariant if is_fair { @are_numbered() and @has_first(number) }
+    invariant every key, _ in old @colliding { @colliding.has(key) }
 
     @place(u32(number), are_colliding[number])
   }

@@ -46,6 +46,13 @@ spec fn Column.is_sealed_part_of(self, earlier: Column<V>) -> Bool {
     and identical(@writes.all, earlier.writes.all[..max(earlier.sealed_count(), 0)])
 }
 
+// At most its room differs.
+internal spec fn Column.is_like(self, other: Column<V>) -> Bool {
+  identical(@writes.all, other.writes.all)
+    and @is_fresh == other.is_fresh
+    and @edit_at == other.edit_at
+}
+
 spec fn Column.sealed_count(self) -> Int { @writes.all.size - Int(@is_fresh) }
 
 // How many values a key has had.
@@ -140,7 +147,7 @@ internal fn Values.open_batch(edit self) { @edits.clear() }
 internal spec fn Values.has_only_changed(self, earlier: Values<V>, key: Int) -> Bool {
   0 <= key < @columns.size == earlier.columns.size and every other in 0..@columns.size {
     other == key
-      or (identical(@columns[other], earlier.columns[other])
+      or (@columns[other].is_like(earlier.columns[other])
         and @edit_of(other) == earlier.edit_of(other))
   }
 }
@@ -192,7 +199,7 @@ internal inline fn Values.drop_fresh(edit self, key_number: u32) {
     if key == key_number {
       @columns[key].is_sealed_part_of(column)
     } else {
-      identical(@columns[key], column)
+      @columns[key].is_like(column)
     }
   }
 
@@ -208,6 +215,10 @@ internal inline fn Values.drop_fresh(edit self, key_number: u32) {
 // Batches and rewinds often drop a value of the same few keys, and would free and allocate a short
 // list's room each time. So that's only trimmed when another key takes its place in `spared`.
 inline fn Values.trim_soon(edit self, key_number: u32) {
+  claim @columns.size == old @columns.size
+    and every key, column in old @columns { @columns[key].is_like(column) }
+  claim @is_counted() == (old self).is_counted()
+
   edit writes = @columns[key_number].writes
   if not writes.is_barely_loose() { return writes.trim() }
 
@@ -260,7 +271,7 @@ internal fn Values.abandon_batch(edit self) {
     invariant if is_fair { @are_noted() and @is_counted() }
     invariant if is_fair {
       every key, column in old @columns {
-        identical(@columns[key], column) or @columns[key].is_sealed_part_of(column)
+        @columns[key].is_like(column) or @columns[key].is_sealed_part_of(column)
       }
     }
 

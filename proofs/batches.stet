@@ -98,7 +98,7 @@ proof fn one_batch_edit<K: Key + Copy + Owned, V: Owned>(
       or (number < earlier.keys.size()
         and later.trie.table[number] == earlier.trie.table[number]
         and later.values.edit_of(number) == earlier.values.edit_of(number)
-        and identical(later.values.columns[number], earlier.values.columns[number]))
+        and later.values.columns[number].is_like(earlier.values.columns[number]))
   }
 
   claim later.has_drafted(earlier, key, value)

@@ -5,6 +5,9 @@ import hamt/history { History }
 import ./support/checks { check, check_about_as_quick, cpu_micros }
 import ./support/pages { add_empty_steps, check_last_step, page_a, page_b }
 
+// This is a record because `stet prove` stalls on a history whose values are bare Lists.
+data ListPage { bytes: List<u8> }
+
 fn run_with_keys(count: Int, prefix: Str) -> History<Text, Int> {
   var run = History<Text, Int>.with_id(hamt.hash_text, 1)
   for n in 0..count { run.put("{prefix}{n}", n) }
@@ -73,7 +76,7 @@ fn rewind_beside_pages<V: Equal + Copy + Owned>(page: V) -> Int {
 }
 
 fn main() {
-  (list_a, list_b) = (copy page_a[..], copy page_b[..])
+  (list_a, list_b) = (ListPage { bytes: page_a[..] }, ListPage { bytes: page_b[..] })
   check_about_as_quick(
     "puts that are rewound after 1,024 pages under their key",
     retry_one_page(page_a, page_b),
