@@ -151,3 +151,40 @@ test "a history with full nodes agrees with a plain table at every step" (
 
   expect run.last_step() == now
 }
+
+// Keys are drawn from a range that moves on, and the lowest is removed as it does. So compactions
+// drop many keys, and give their numbers to others.
+test "a history that's cut agrees with plain tables, while its keys come and go" (
+  hashing: Hashing,
+  seed: u64,
+) {
+  var rng = random.new(seed), run = History<Int, Int>.new(hash_by(_, hashing))
+  var tables: List<Map<Int, Assignment>> = [Map()]
+  (key_count, window) = ([3, 40][rng.below(2)], [0, 5, 60][rng.below(3)])
+  for n in 0..400 {
+    actions = List.filled_by(rng.below(4), _ => Action { key: n + rng.below(key_count), value: n })
+      + [Action { key: n, value: none }]
+    run.record((edit batch) => act(edit batch, actions))
+    var table = tables[tables.size - 1]
+    for Action { key, value } in actions {
+      if value is some(number) {
+        table[key] = Assignment { value: number, step: tables.size }
+      } else {
+        table.swap_remove(key)
+      }
+    }
+
+    tables.push(table)
+    run.forget_before(run.last_step() - window)
+    step = run.first_step() + rng.below(run.last_step() - run.first_step() + 1)
+    if rng.below(20) == 0 {
+      run.rewind_to(step)
+      tables.truncate(step + 1)
+    }
+
+    expect run.at(step).size() == tables[step].size
+    for key in tables[step].keys() + [n / 2, n, n + rng.below(key_count)] {
+      expect_key(run, step, key, tables[step].get(key))
+    }
+  }
+}
