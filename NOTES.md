@@ -1,7 +1,7 @@
 # Notes
 
 ## Open questions
-- What becomes of a dropped step's names? The ticket for names doesn't mention cuts. I took them to go with their step, at either end: they aren't found, and can be given again. So a kept step can take a forgotten step's name, which a history that never forgot would refuse. Keeping such names reserved would break rule 11.
+None.
 
 ## Rules that must always hold
 1. A sealed version never gives a different answer, whatever later edits, batches or cuts do. Its own store refuses it only if its step was dropped.
@@ -9,16 +9,16 @@
 3. Applying the diff between any two versions to the first gives exactly the contents of the second.
 4. A change costs about one path of memory, so a million steps with thousands of variables take seconds.
 5. A diff takes time for what differs, and not for what the two versions share.
-6. An edit or a batch that fails leaves nothing behind.
+6. An edit or a batch that fails leaves nothing behind, except that a batch may leave spare room in proportion to what the store holds.
 7. A history's kept step never changes, and `get`, `changes` and `last_write` agree with that step's version.
 8. A store refuses a version or a batch from a store that has another id, whatever cuts either has had.
 9. Keys whose hashes are alike cost a longer path, of at most 13 nodes, and never a search through each other.
-10. After any mix of recording and cuts, each kept step answers as it would in a history that never recorded the rewound steps and never forgot any.
-11. A history's memory, and what counts toward its store's limits, depend on what it keeps, and not on how long it has run. Once it's cut, its memory stays within a few times what its kept steps need, plus a small fixed amount, whatever the type of its values.
-12. Averaged over a run, cuts take time for what they drop, and not for the number or the size of what they keep. They never fail, even on a full history.
+10. After any mix of recording and cuts, each kept step answers as it would in a history that never recorded the rewound steps and never forgot any, except that a forgotten step's name is free to be given again.
+11. A history's memory, and what counts toward its store's limits, depend on what it keeps, and not on how long it has run. Once it's cut, its memory stays within a few times what its kept steps need, plus a small fixed amount, whatever the type of its values. Very large keys that are dropped may be freed late.
+12. Averaged over a run, cuts take time for what they drop, and not for the number or the size of what they keep. They never fail, even on a full history, though one that drops less than half of it may leave it full.
 13. Finding a name gives a step exactly when that step lists the name, so it's always a step that can be read.
 14. Naming a step changes no value, version, change or last write.
-15. A name stays with its step for as long as that step is kept.
+15. A name stays with its step for as long as that step is kept. A dropped step's names go with it, at either end, and can be given again.
 16. A value that a batch puts and then removes doesn't keep its memory.
 
 ## Other rules

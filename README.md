@@ -103,12 +103,15 @@ fn main() {
 
 Kept steps keep their numbers, their names and their answers, and their versions go on working. A dropped step's version is refused for good.
 
-A cut frees the values and names that it drops at once. Nodes and keys are freed in bulk: when about half of a history is waste, a cut replays the kept steps in a new store. That pause takes about as long as recording them did. A key is reckoned at 128 bytes for this, so very large ones are freed later than their size deserves. A history whose kept nodes and keys need over 12 GiB isn't replayed until they need less.
+A cut frees the values and names that it drops at once, even values of a fixed size, such as arrays. Nodes and keys are freed in bulk: when about half of a history is waste, a cut replays the kept steps in a new trie. That pause takes about as long as recording them would with small keys and values, however large they really are. A key is reckoned at 128 bytes for this, so very large ones are freed later than their size deserves.
+
+**A cut that drops less than half of a full history may leave it full,** since one whose kept nodes and keys need over 12 GiB isn't replayed. So when a step fails with `Full`, drop at least half of the history, at either end, and try the step again. If it still fails, because the steps that you kept are the larger ones, halve the history again.
 
 ## Take care
 - **A version belongs to its store.** Using it with another store panics, unless the two have the same id. Then it can give wrong answers, and swapping their open batches swaps all that they hold. Two random ids are the same once in four billion times. If you choose the ids, give each store its own.
 - **A store without a history keeps every version until it's dropped.** A store holds up to 16 GiB of nodes and two billion values, and past either an edit fails with `Full`. With 5,000 keys, that's after some 380 million changes. What a history drops stops counting when it's freed in bulk.
 - **Hashes that collide make paths longer,** up to 13 nodes. If other people choose your keys, hash them with a secret, as `siphash` does.
+- **A key's list of values has spare room,** up to as much again as they take. A value that a cut drops, or that a batch puts and then removes, doesn't add to that, except that 16 keys may keep room for one more.
 - **Each key has some 100 bytes of its own.** A store suits keys that are written many times. For a large map that's written once, use a Map.
 
 ## Speed
@@ -125,9 +128,9 @@ test/session.stet is a debugger's session over a made-up run with 5,000 variable
 
 A step takes 27 bytes of trie, and the whole process peaks at about 380 MB. test/odd_loads.stet times other uses. The slowest is editing old versions at random, at about 1 µs an edit.
 
-slow/sliding_window.stet keeps the last million of 100 million steps, and is built the same way. On a machine that takes 2.6 times as long as the table says, a step and its cut take 690 ns, against 280 ns with no cuts. **The longest pause is 0.4 s,** and the process peaks at 212 MB. In test/long_cuts.stet, 100,000 rounds of rewinding and recording ten steps take 2.5 s there, after five million steps.
+slow/sliding_window.stet keeps the last million of 100 million steps, and is built the same way. A step and its cut take 250 ns, against 90 ns with no cuts. **The longest pause is 0.1 s,** and the process peaks at 167 MB. In test/long_cuts.stet, 100,000 rounds of rewinding and recording ten steps take 0.9 s, after five million steps. In test/cut_times.stet, cuts take as long beside keys of 1 MB as beside short ones, and beside 4 KB arrays as beside Lists.
 
-test/million_names.stet records two million steps, names every other one, and then finds and lists them all, in 1.2 to 2.1 s on that slower machine. A short name takes about 185 bytes there, since its text is stored twice.
+test/million_names.stet records two million steps, names every other one, and then finds and lists them all, in 1.2 to 2.1 s on a machine that takes 2.6 times as long as the table says. A short name takes about 185 bytes there, since its text is stored twice.
 
 ## How it works
 The comment at the top of each file says more. `stet doc FILE --code` prints a file without its proofs.
@@ -137,10 +140,10 @@ The comment at the top of each file says more. `stet doc FILE --code` prints a f
 | trie.stet | Edits, which change drafts of the nodes in place, and then seal a new node for each level of their path. |
 | slots.stet, nodes.stet, patches.stet | Nodes of 32 slots with two bitmaps. A copy of a busy node is stored as a patch to its last copy, usually of one byte. |
 | diff.stet, walk.stet | Diffs, which skip shared subtrees, and listings. |
-| keys.stet, values.stet, writes.stet, hashing.stet | Each key once, the list of its values, and the hash for text. |
+| keys.stet, values.stet, writes.stet, stack.stet, hashing.stet | Each key once, the list of its values, which gives back its room, and the hash for text. |
 | timeline.stet, write_index.stet | What each step of a history changed, and the steps at which each key was written. They let `get`, `last_write` and a single step's `changes` do without the trie. |
 | step_names.stet | Each name's step, and each step's names. |
-| kept_steps.stet, compaction.stet | Which versions outlive a cut, and when and how a history's waste is freed. |
+| kept_steps.stet, compaction.stet, renumbering.stet | Which versions outlive a cut, and when and how a history's waste is freed. |
 
 ## What's proved, and what's tested
 These are proved for Text keys and Int values, with any hash function, even a constant one, in a store or in a history that hasn't been cut:
@@ -148,7 +151,7 @@ These are proved for Text keys and Int values, with any hash function, even a co
 - **Every version holds what a copied table would,** by those three calls, and so does an open batch.
 - **A diff has each key whose value differs once, with its true values, and nothing else.** If applying it to the first version succeeds, every key then has the value that it has in the second.
 - **A history agrees with its store.** `at`, `get` and `changes` are right at every step, and adding a step leaves the earlier ones as they were. A key has a `last_write` just when it has a value. A `put` becomes its key's last write, and neither `put` nor `remove` changes another key's.
-- **What fails leaves nothing behind.** A put or a removal that fails changes nothing at all, and only fails if the store is nearly full. A batch, an `apply` or a `record` that fails leaves no node, key, value or step.
+- **What fails leaves nothing behind but spare room.** A put or a removal that fails changes nothing at all, and only fails if the store is nearly full. A batch, an `apply` or a `record` that fails leaves no node, key, value or step.
 - **Keys with similar hashes can't pile up.** The store's table of keys has each one within 16 places of where a search for it starts, or else leaves it to an ordinary Map.
 
 These are proved of names, in a cut history too:
@@ -170,12 +173,13 @@ The proofs stop here:
 These are only tested:
 - After any mix of steps, cuts and replays, each kept step and the versions saved from it agree with a plain table, and just the dropped steps' versions are refused.
 - A name is never found at a step outside first to last. A million names stay quick, and dropped ones give back their memory.
-- A cut history's memory depends on what it keeps, its cuts' time depends on what they drop, and a full one can be cut and go on. Tests of a full store lower its limits, and the test of steps past five billion starts there.
+- A cut history's memory depends on what it keeps, even with large values of a fixed size. Its cuts' time depends on what they drop, and not on the number or the size of what they keep. A full one can be cut and go on. Tests of a full store lower its limits, and the test of steps past five billion starts there.
 - `entries` lists just what a version holds, the size of what `apply` returns is right, and `apply` fails only when the store is full.
 - `diff_by` is right with an `is_same` other than `==`.
 - A `record` counts as the last write of just the keys that it puts.
 - Lone entries are folded upward, a batch edits its own nodes in place, and a diff never enters a shared subtree.
 - Keys that are chosen to crowd the table of keys are still quick to add, find and forget.
+- A value that a batch puts and then removes gives back its memory.
 - A failed batch gives back its memory, apart from 3 MB of drafts and spare room in proportion to what the store holds.
 - A million steps stay under 45 bytes of trie for each change, and the whole session above agrees with a plain table. The hashes for text are spread evenly.
 
