@@ -110,8 +110,6 @@ proof fn one_batch_edit<K: Key + Copy + Owned, V: Owned>(
       later.drafted_value(other),
       if other == key { value } else { earlier.drafted_value(other) },
     )
-  } by {
-    key_keeps_its_number(earlier, later, other)
   }
 }
 
