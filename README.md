@@ -103,7 +103,7 @@ fn main() {
 
 Kept steps keep their numbers, their names and their answers, and their versions go on working. A dropped step's version is refused for good.
 
-A cut frees the values and names that it drops at once, even values of a fixed size, such as arrays. Nodes and keys are freed in bulk: when about half of a history is waste, a cut replays the kept steps in a new trie. That pause takes about as long as recording them would with small keys and values, however large they really are. A key is reckoned at 128 bytes for this, so very large ones are freed later than their size deserves.
+A cut frees the values and names that it drops at once, even values of a fixed size, such as arrays. Nodes and keys are freed in bulk: when about half of a history is waste, a cut replays the kept steps in a new trie. That pause takes about as long as recording them did, or less. It doesn't hash or copy the kept keys and values, so their size doesn't slow the cuts. A key is reckoned at 128 bytes for this, so very large ones are freed later than their size deserves.
 
 **A cut that drops less than half of a full history may leave it full,** since one whose kept nodes and keys need over 12 GiB isn't replayed. So when a step fails with `Full`, drop at least half of the history, at either end, and try the step again. If it still fails, because the steps that you kept are the larger ones, halve the history again.
 
@@ -111,7 +111,7 @@ A cut frees the values and names that it drops at once, even values of a fixed s
 - **A version belongs to its store.** Using it with another store panics, unless the two have the same id. Then it can give wrong answers, and swapping their open batches swaps all that they hold. Two random ids are the same once in four billion times. If you choose the ids, give each store its own.
 - **A store without a history keeps every version until it's dropped.** A store holds up to 16 GiB of nodes and two billion values, and past either an edit fails with `Full`. With 5,000 keys, that's after some 380 million changes. What a history drops stops counting when it's freed in bulk.
 - **Hashes that collide make paths longer,** up to 13 nodes. If other people choose your keys, hash them with a secret, as `siphash` does.
-- **A key's list of values has spare room,** up to as much again as they take. A value that a cut drops, or that a batch puts and then removes, doesn't add to that, except that 16 keys may keep room for one more.
+- **A key's list of values has spare room,** up to as much again as they take. Cuts keep it within that. A value that a batch puts and then removes gives back the room that it took, apart from an eighth of its list's size. For speed, up to 16 keys with short lists give theirs back late.
 - **Each key has some 100 bytes of its own.** A store suits keys that are written many times. For a large map that's written once, use a Map.
 
 ## Speed

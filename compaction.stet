@@ -1,6 +1,6 @@
 // Frees the nodes and keys that cuts have left behind, by replaying the kept steps in a new trie,
-// timeline and index. Those know keys and values only by their numbers, so the kept ones stay where
-// they are and are never read, and their size makes no difference to the time.
+// timeline and index. Those know keys and values only by their numbers, so a kept one is never
+// hashed or copied, and is only moved if about as much has been dropped.
 //
 // The replay begins with a put for each variable of the first step. Those take up the first
 // positions of the timeline, and each stands for the step that really wrote the variable.
