@@ -1,25 +1,15 @@
-// Half of the keys share five hashes, and the others have one each, which may share a bucket.
-fn crowded_hash(key: u8) -> u32 {
-  if key % 2 == 0 { key % 5 } else { u32(key).pow(4) }
-}
+import ./test/support/hashings { Hashing, hash_by }
 
-// These hashes all differ, but their searches start in just a few buckets.
-fn clustered_hash(key: u8) -> u32 { u32(key) * 832_040 }
-
-type Hashing = crowded | clustered
-
-fn Hashing.of(self, key: u8) -> u32 {
-  if self is :crowded { crowded_hash(key) } else { clustered_hash(key) }
-}
+type Crowding = Hashing where it is :crowded | :clustered
 
 type Step = add(u8) | forget(u8)
 
-test "keys are numbered as a list would number them" (hashing: Hashing, steps: List<Step>) {
+test "keys are numbered as a list would number them" (hashing: Crowding, steps: List<Step>) {
   var keys = Keys<u8>.new(), model = List<u8>()
   for step in steps {
     match step {
       :add(key) => if not model.has(key) {
-        expect keys.add(key, hashing.of(key)) == model.size
+        expect keys.add(key, hash_by(key, hashing)) == model.size
         model.push(key)
       }
       :forget(count) => {
@@ -31,18 +21,18 @@ test "keys are numbered as a list would number them" (hashing: Hashing, steps: L
 
   expect keys.by_number == model
   for key in 0..=u8.max_value() {
-    expect keys.number_of(key, hashing.of(key)).map(number => Int(number)) == model.find(key)
+    expect keys.number_of(key, hash_by(key, hashing)).map(number => Int(number)) == model.find(key)
   }
 }
 
 test "keys from before the table grew are still found once the later ones are forgotten" {
-  hashing = each(Hashing.all)
+  hashing = each(Hashing.crowded, :clustered)
   var keys = Keys<u8>.new()
-  for key in 0..u8(200) { _ = keys.add(key, hashing.of(key)) }
+  for key in 0..u8(200) { _ = keys.add(key, hash_by(key, hashing)) }
   kept = each(0, 3, 100)
   keys.truncate(kept)
   for key in 0..u8(200) {
-    expect keys.number_of(key, hashing.of(key)) == if key < kept { u32(key) } else { none }
+    expect keys.number_of(key, hash_by(key, hashing)) == if key < kept { u32(key) } else { none }
   }
 
   expect keys.buckets.count(bucket => bucket != 0) + keys.colliding.size == kept

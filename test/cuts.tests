@@ -3,15 +3,12 @@ import hamt { Version }
 import sim
 import tasks
 import hamt/history { History }
+import ./support/hashings { hash_name }
 
 type Run = History<Text, Int>
 
-fn hash_by(name: Text, is_constant: Bool) -> u32 {
-  if is_constant { 7 } else { hamt.hash_text(name) }
-}
-
 fn six_steps(is_constant: Bool, id: u32 = 0) -> Run {
-  var run = Run.with_id(hash_by(_, is_constant), id)
+  var run = Run.with_id(hash_name(_, is_constant), id)
   run.put("x", 1)
   run.put("y", 2)
   run.put("x", 1)

@@ -2,19 +2,11 @@
 import hamt { Batch, Change }
 import random
 import hamt/history { History }
+import ./support/hashings { Hashing, hash_by }
 
 // With `identity`, 40 keys fill the root, and 1,100 fill all its children too. With `paired`, each
 // key shares its hash with another, and with `constant` the full nodes lie below six others.
-type Hashing = identity | mixed | paired | constant
-
-fn hash_by(key: Int, hashing: Hashing) -> u32 {
-  match hashing {
-    :identity => u32(key)
-    :mixed => hamt.hash_int(key)
-    :paired => u32(key / 2)
-    :constant => 7
-  }
-}
+type Filling = Hashing where it is :identity | :mixed | :paired | :constant
 
 // With no value, it removes the key.
 data Action { key: Int, value: Int? }
@@ -108,7 +100,7 @@ fn expect_key(run: History<Int, Int>, step: Int, key: Int, expected: Assignment?
 }
 
 test "a history with full nodes agrees with a plain table at every step" (
-  hashing: Hashing,
+  hashing: Filling,
   seed: u64,
 ) {
   var rng = random.new(seed)
@@ -155,7 +147,7 @@ test "a history with full nodes agrees with a plain table at every step" (
 // Keys are drawn from a range that moves on, and the lowest is removed as it does. So compactions
 // drop many keys, and give their numbers to others.
 test "a history that's cut agrees with plain tables, while its keys come and go" (
-  hashing: Hashing,
+  hashing: Filling,
   seed: u64,
 ) {
   var rng = random.new(seed), run = History<Int, Int>.new(hash_by(_, hashing))

@@ -1,24 +1,13 @@
 // Times each way of cutting beside each way of being large, and fails if what's kept slows it down.
 // No step that's cut touches a large key or value.
-import hamt
 import hamt/history { History }
 import ./support/checks { check, check_about_as_quick, cpu_micros }
+import ./support/hashings { Hashing, hash_by }
 
 const kept_count = 40
 const round_count = 300_000
 
 type Cut = rewind | forget | both
-
-// With `few`, some keys share each hash.
-type Hashing = mixed | few | constant
-
-fn Hashing.of(self, hash: u32) -> u32 {
-  match self {
-    :mixed => hash
-    :few => hash % 7
-    :constant => 7
-  }
-}
 
 // With `new_keys`, each step puts a key that's never been used, and removes the one before it.
 type Load = no_edits | one_key | new_keys
@@ -27,7 +16,7 @@ type Load = no_edits | one_key | new_keys
 data Padded<Padding: Key + Copy + Owned> { number: Int, padding: Padding }
 
 fn hash_padded<Padding: Key + Copy + Owned>(key: Padded<Padding>, hashing: Hashing) -> u32 {
-  hashing.of(hamt.hash_int(key.number))
+  hash_by(key.number, hashing)
 }
 
 // The kept keys have `padding` and `value`, and any others have `blank`.
@@ -76,7 +65,7 @@ fn main() {
       time_cuts(cut, :mixed, :no_edits, 0, 0, small),
     )
 
-    for hashing in Hashing.all {
+    for hashing in [Hashing.mixed, :seven_values, :constant] {
       check_about_as_quick(
         "{cut} beside keys of a fixed size, with {hashing} hashes",
         time_cuts(cut, hashing, :no_edits, large, large, 0),

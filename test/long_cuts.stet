@@ -1,13 +1,12 @@
 // Cuts long runs, and fails if an answer is wrong, or if they take too much memory or time.
 import hamt { Version }
 import ./support/checks { check, check_peak, cpu_micros }
+import ./support/hashings { hash_name }
 import ./support/programs { Program, Run, compare_with_table }
 
 fn listing(run: Run, version: Version<Text, Int>) -> Text {
   run.store.entries(version).map(((name, value)) => "{name}={value}").sorted().join(" ")
 }
-
-fn constant_hash(_name: Text) -> u32 { 7 }
 
 fn keep_bookmarks(take run: Run) {
   run.put("x", 1)
@@ -79,7 +78,7 @@ fn rewind_often() {
 // The smallest runs go first, since a peak is the whole process's.
 fn main() {
   keep_bookmarks(Run.new(hamt.hash_text))
-  keep_bookmarks(Run.new(constant_hash))
+  keep_bookmarks(Run.new(hash_name(_, true)))
   forget_names()
   rewind_often()
 }

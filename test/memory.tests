@@ -2,22 +2,15 @@
 import hamt { Batch, Full, Store, Version }
 import runtime
 import tasks
+import ./support/hashings { Hashing, hash_by }
 
 // The drafts that a store may keep for its next edit.
 const scratch_bytes = 3 << 20
 
 data GaveUp {}
 
-// With `paired`, each key shares its hash with another.
-type Hashing = mixed | paired | constant
-
-fn hash_by(key: Int, hashing: Hashing) -> u32 {
-  match hashing {
-    :mixed => hamt.hash_int(key)
-    :paired => hamt.hash_int(key / 2)
-    :constant => 7
-  }
-}
+// None of the keys collide, or each does with one other, or they all do.
+const collisions: List<Hashing> = [:mixed, :mixed_pairs, :constant]
 
 // The bytes that a new store holds once `work` is done with it.
 fn bytes_held(hashing: Hashing, work: concurrent fn(edit Store<Int, Int>) fails Full) -> Int {
@@ -69,7 +62,7 @@ fn Work.run(self, edit batch: Batch<Int, Int>, count: Int) {
 fn is_about_as_small(held: Int, needed: Int) -> Bool { held < 2 * needed + scratch_bytes }
 
 test "after any failed batch, a store is about as small as one that never had it" {
-  (hashing, work, kept) = (each(Hashing.all), each(Work.all), each(10, 20_000))
+  (hashing, work, kept) = (each(collisions), each(Work.all), each(10, 20_000))
   held = bytes_held(hashing, (edit store) => {
     version = fill(edit store, kept)
     _ = store.batch(version, (edit batch) => {
@@ -84,7 +77,7 @@ test "after any failed batch, a store is about as small as one that never had it
 }
 
 test "a sealed batch keeps nothing for the edits that it undid" {
-  hashing = each(Hashing.all)
+  hashing = each(collisions)
   sizes = [4, 1_000_000].map(count => bytes_held(hashing, (edit store) => {
     _ = store.batch(fill(edit store, 2), (edit batch) => Work.churn.run(edit batch, count))
   }))

@@ -2,6 +2,7 @@
 import hamt { Store }
 import random
 import hamt/history { History }
+import ./support/hashings { hash_by }
 
 data Mismatch { what: Text }
 
@@ -44,11 +45,9 @@ fn edit_old_versions() -> Bool {
   1_000_000.all_below(n => store.get(versions[n], n % 5000) == n)
 }
 
-fn constant_hash(_key: Int) -> u32 { 7 }
-
 // Each key is removed again after 500 more have been added.
 fn churn_colliding_keys() -> Bool {
-  var store = Store<Int, Int>.new(constant_hash), version = store.empty()
+  var store = Store<Int, Int>.new(hash_by(_, :constant)), version = store.empty()
   for n in 0..100_000 { version = store.remove(store.put(version, n, n), n - 500) }
   version.size() == 500 and store.get(version, 99_500) == 99_500
 }

@@ -1,19 +1,11 @@
 // Compares the package, as its users see it, with a plain Map that's copied for every version.
 import hamt { Batch, Change, Store, Version }
 import random
+import ./support/hashings { Hashing, hash_by }
 
-// From a good hash to the worst one.
-type Hashing = mixed | identity | last_digit_only | three_values | constant
-
-fn hash_by(key: Int, hashing: Hashing) -> u32 {
-  match hashing {
-    :mixed => hamt.hash_int(key)
-    :identity => u32(key)
-    :last_digit_only => u32(key % 16) << 28
-    :three_values => u32(key % 3)
-    :constant => 7
-  }
-}
+// These make paths part at each depth of the trie, or only by the keys' numbers.
+type AnyDepth = Hashing
+  where it is :mixed | :identity | :last_digit_only | :three_values | :constant
 
 type Edit = put(Int, Int) | remove(Int)
 
@@ -139,14 +131,14 @@ fn World.expect_exact_diff(edit self, first: Int, second: Int) {
   @expect_holds(patched, after.table)
 }
 
-test "every version holds what a copied table would" (hashing: Hashing, steps: List<Step>) {
+test "every version holds what a copied table would" (hashing: AnyDepth, steps: List<Step>) {
   var world = World.new(hashing, 6)
   for step in steps { world.take_step(step) }
   world.expect_agreement()
 }
 
 test "the diff of any two versions turns the first into the second" (
-  hashing: Hashing,
+  hashing: AnyDepth,
   steps: List<Step>,
 ) {
   var world = World.new(hashing, 6)
@@ -175,7 +167,7 @@ fn random_step(edit rng: random.Rng) -> Step {
 }
 
 // Generated lists are too short to fill a node, or to put many keys under one hash.
-test "the same holds in a long run" (hashing: Hashing, seed: u64) {
+test "the same holds in a long run" (hashing: AnyDepth, seed: u64) {
   var world = World.new(hashing, 80), rng = random.new(seed)
   for _ in 0..200 { world.take_step(random_step(edit rng)) }
   for _ in 0..40 {
@@ -188,7 +180,7 @@ test "the same holds in a long run" (hashing: Hashing, seed: u64) {
 // `get` reads the version that was last edited from the drafts, and `entries` from the sealed
 // nodes.
 test "a version is right as soon as a step has made it, or has failed to" (
-  hashing: Hashing,
+  hashing: AnyDepth,
   seed: u64,
 ) {
   var rng = random.new(seed)
