@@ -1,37 +1,15 @@
 // Cuts a short run at either end.
-import hamt { Version }
 import sim
 import tasks
-import hamt/history { History }
-import ./support/hashings { hash_name }
-
-type Run = History<Text, Int>
-
-fn six_steps(is_constant: Bool, id: u32 = 0) -> Run {
-  var run = Run.with_id(hash_name(_, is_constant), id)
-  run.put("x", 1)
-  run.put("y", 2)
-  run.put("x", 1)
-  run.record((edit batch) => {
-    batch.put("z", 3)
-    batch.remove("y")
-  })
-
-  run.put("z", 4)
-  run.remove("x")
-  run
-}
-
-fn listing(run: Run, version: Version<Text, Int>) -> Text {
-  run.store.entries(version).map(((name, value)) => "{name}={value}").sorted().join(" ")
-}
+import ./support/checks { GaveUp }
+import ./support/short_runs { Run, listing, six_steps }
 
 test "the steps that aren't forgotten answer as before" {
   var run = six_steps(each(false, true))
   expect run.first_step() == 0
   run.forget_before(4)
   expect run.first_step() == 4 and run.last_step() == 6
-  expect listing(run, run.at(4)) == "x=1 z=3"
+  expect listing(run.store, run.at(4)) == "x=1 z=3"
   expect run.last_write(5, "x") == 3 and run.last_write(5, "y") is none
   changes = run.changes(4, 6)
   expect changes.size == 2 and changes.has(:removed("x", 1)) and changes.has(:changed("z", 3, 4))
@@ -44,7 +22,7 @@ test "forgetting before a step that's already gone does nothing" {
   var run = six_steps(false)
   run.forget_before(5)
   run.forget_before(each(5, 2, 0, -1, Int.min_value()))
-  expect run.first_step() == 5 and listing(run, run.at(5)) == "x=1 z=4"
+  expect run.first_step() == 5 and listing(run.store, run.at(5)) == "x=1 z=4"
 }
 
 test "a store accepts the versions of kept steps, and its empty one" {
@@ -99,19 +77,19 @@ test "no rewound write or removal shows in a later answer" {
   run.put("z", 8)
   run.put("w", 0)
   expect run.last_step() == 6
-  expect listing(run, run.at(4)) == "w=7 x=1 y=2" and run.last_write(4, "z") is none
+  expect listing(run.store, run.at(4)) == "w=7 x=1 y=2" and run.last_write(4, "z") is none
   expect run.changes(4, 5) == [:added("z", 8)] and run.get(6, "x") == 1
   expect ["x", "y", "z", "w"].map(name => run.last_write(6, name)) == [3, 2, 5, 6]
 }
-
-data GaveUp {}
 
 test "a history that's cut down to one step goes on from it" {
   var run = six_steps(each(false, true))
   run.forget_before(5)
   run.rewind_to(5)
   run.forget_before(each(2, -1))
-  expect run.first_step() == 5 and run.last_step() == 5 and listing(run, run.at(5)) == "x=1 z=4"
+  expect run.first_step() == 5
+    and run.last_step() == 5
+    and listing(run.store, run.at(5)) == "x=1 z=4"
   expect run.last_write(5, "x") == 3 and run.last_write(5, "z") == 5
   expect run.record((edit batch) => {
     batch.put("x", 2)
@@ -119,7 +97,7 @@ test "a history that's cut down to one step goes on from it" {
   }) fails GaveUp {}
 
   run.remove("z")
-  expect run.last_step() == 6 and listing(run, run.at(6)) == "x=1"
+  expect run.last_step() == 6 and listing(run.store, run.at(6)) == "x=1"
 }
 
 test "reading a rewound step's version panics, though its number is in use again" {
@@ -129,6 +107,6 @@ test "reading a rewound step's version panics, though its number is in use again
     fifth = run.at(5)
     run.rewind_to(4)
     run.put("z", 9)
-    _ = listing(run, fifth)
+    _ = listing(run.store, fifth)
   }) fails tasks.StopReport { .. }
 }

@@ -2,6 +2,7 @@
 import hamt { Batch, Change }
 import random
 import hamt/history { History }
+import ./support/checks { GaveUp }
 import ./support/hashings { Hashing, hash_by }
 
 // With `identity`, 40 keys fill the root, and 1,100 fill all its children too. With `paired`, each
@@ -13,7 +14,6 @@ data Action { key: Int, value: Int? }
 
 type Step = single(Action) | batch(List<Action>) | crash(List<Action>)
 
-data Crashed {}
 data Assignment { value: Int, step: Int }
 
 // Half of the actions go to three busy keys, whose nodes' logs fill up while the others' go idle.
@@ -60,8 +60,8 @@ fn record(hashing: Hashing, steps: [Step]) -> History<Int, Int> {
       :crash(actions) => {
         expect run.record((edit batch) => {
           act(edit batch, actions)
-          fail Crashed {}
-        }) fails Crashed {}
+          fail GaveUp {}
+        }) fails GaveUp {}
       }
     }
   }

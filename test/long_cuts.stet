@@ -1,24 +1,11 @@
 // Cuts long runs, and fails if an answer is wrong, or if they take too much memory or time.
-import hamt { Version }
+import hamt
 import ./support/checks { check, check_peak, cpu_micros }
-import ./support/hashings { hash_name }
 import ./support/programs { Program, Run, compare_with_table }
+import ./support/short_runs { listing, six_steps }
 
-fn listing(run: Run, version: Version<Text, Int>) -> Text {
-  run.store.entries(version).map(((name, value)) => "{name}={value}").sorted().join(" ")
-}
-
-fn keep_bookmarks(take run: Run) {
-  run.put("x", 1)
-  run.put("y", 2)
-  run.put("x", 1)
-  run.record((edit batch) => {
-    batch.put("z", 3)
-    batch.remove("y")
-  })
-
-  run.put("z", 4)
-  run.remove("x")
+fn keep_bookmarks(is_constant: Bool) {
+  var run = six_steps(is_constant)
   (third, fifth) = (run.at(3), run.at(5))
   run.forget_before(2)
   run.rewind_to(3)
@@ -30,7 +17,7 @@ fn keep_bookmarks(take run: Run) {
       run.rewind_to(5)
     }
 
-    check(run.store.accepts(third) and listing(run, third) == "x=1 y=2", "a kept bookmark")
+    check(run.store.accepts(third) and listing(run.store, third) == "x=1 y=2", "a kept bookmark")
     check(run.store.diff(third, run.at(5)) == [:added("z", 9)], "a kept bookmark's diff")
     check(not run.store.accepts(fifth), "a dropped bookmark")
   }
@@ -51,7 +38,10 @@ fn forget_names() {
 
   check(run.first_step() == 9_999_000, "the first step")
   for step in run.first_step()..=run.last_step() {
-    check(listing(run, run.at(step)) == "name_{step}={step} start=1", "the variables at {step}")
+    check(
+      listing(run.store, run.at(step)) == "name_{step}={step} start=1",
+      "the variables at {step}",
+    )
     check(run.at(step).size() == 2 and run.last_write(step, "start") == 1, "step {step}")
   }
 
@@ -77,8 +67,8 @@ fn rewind_often() {
 
 // The smallest runs go first, since a peak is the whole process's.
 fn main() {
-  keep_bookmarks(Run.new(hamt.hash_text))
-  keep_bookmarks(Run.new(hash_name(_, true)))
+  keep_bookmarks(is_constant: false)
+  keep_bookmarks(is_constant: true)
   forget_names()
   rewind_often()
 }

@@ -2,12 +2,11 @@
 import hamt { Batch, Full, Store, Version }
 import runtime
 import tasks
+import ./support/checks { GaveUp }
 import ./support/hashings { Hashing, hash_by }
 
 // The drafts that a store may keep for its next edit.
 const scratch_bytes = 3 << 20
-
-data GaveUp {}
 
 // None of the keys collide, or each does with one other, or they all do.
 const collisions: List<Hashing> = [:mixed, :mixed_pairs, :constant]

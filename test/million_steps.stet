@@ -4,6 +4,7 @@
 import hamt
 import random
 import hamt/history { History }
+import ./support/checks { check, timed }
 
 const step_count = 1_000_000
 const global_count = 5000
@@ -16,8 +17,6 @@ const max_bytes_per_change = 45
 
 // A call binds the locals of that depth, and a return drops them.
 type Step = assign(Int, Int) | call(Int) | leave(Int)
-
-data Mismatch { what: Text }
 
 // The globals come first, and then the locals of each depth.
 fn variable_names() -> List<Text> {
@@ -81,20 +80,15 @@ fn compare_with_table(run: History<Text, Int>, names: [Text], steps: [Step]) -> 
     change_count += if step is :assign(_, _) { 1 } else { locals_per_call }
     done = index + 1
     if done % checkpoint_interval != 0 { continue }
-    if run.at(done).size() != table.size
-        or names.any(name => run.get(done, name) != table.get(name)) {
-      fail Mismatch { what: "the variables at step {done}" }
-    }
+
+    check(
+      run.at(done).size() == table.size
+        and names.all(name => run.get(done, name) == table.get(name)),
+      "the variables at step {done}",
+    )
   }
 
   change_count
-}
-
-fn timed<R: Owned, E>(label: Str, work: fn() -> R fails E) -> R fails E {
-  start = Clock.monotonic()
-  answer = work()
-  Console.print("{label}: {(Clock.monotonic() - start).ms()} ms")
-  answer
 }
 
 fn main() {
@@ -135,8 +129,8 @@ fn main() {
   bytes_per_change = run.store.trie_bytes() / change_count
   Console.print("{change_count.with_commas()} changes, at {bytes_per_change} bytes of trie each")
 
-  if undone != change_count { fail Mismatch { what: "the diffs' total size" } }
-  if found != 1_000_000 { fail Mismatch { what: "the globals that were found" } }
-  if traced != 100_000 { fail Mismatch { what: "the last writes" } }
-  if bytes_per_change > max_bytes_per_change { fail Mismatch { what: "the memory per change" } }
+  check(undone == change_count, "the diffs' total size")
+  check(found == 1_000_000, "the globals that were found")
+  check(traced == 100_000, "the last writes")
+  check(bytes_per_change <= max_bytes_per_change, "the memory per change")
 }

@@ -1,13 +1,11 @@
 // Names the steps of a short run.
-import hamt
 import sim
 import tasks
-import hamt/history { History }
-
-type Run = History<Text, Int>
+import ./support/checks { GaveUp }
+import ./support/short_runs { Run, new_run }
 
 fn three_steps() -> Run {
-  var run = Run.with_id(hamt.hash_text, 0)
+  var run = new_run(is_constant: false)
   run.put("x", 1)
   run.put("y", 2)
   run.put("x", 3)
@@ -35,8 +33,6 @@ test "a name that's in use is refused, and an empty one is like any other" {
   expect run.name_step(2, "")
   expect run.step_named("") == 2
 }
-
-data GaveUp {}
 
 test "names have nothing to do with variables, or with later steps" {
   var run = three_steps()

@@ -2,14 +2,11 @@
 import hamt { Store }
 import random
 import hamt/history { History }
+import ./support/checks { Mismatch, check, timed }
 import ./support/hashings { hash_by }
 
-data Mismatch { what: Text }
-
-fn check<E>(label: Str, is_right: fn() -> Bool fails E) fails E | Mismatch {
-  start = Clock.monotonic()
-  if not is_right() { fail Mismatch { what: label } }
-  Console.print("{label}: {(Clock.monotonic() - start).ms()} ms")
+fn run_load<E>(label: Str, is_right: fn() -> Bool fails E) fails E | Mismatch {
+  check(timed(label, is_right), label)
 }
 
 fn use_tiny_store(value: Int) -> Bool {
@@ -62,10 +59,10 @@ fn diff_neighbors() -> Bool {
 }
 
 fn main() {
-  check("200,000 stores of two keys", () => 200_000.all_below(use_tiny_store))
-  check("a history of a million puts to a million keys", record_wide_run)
-  check("a million keys in one batch", fill_in_one_batch)
-  check("a million edits to random old versions", edit_old_versions)
-  check("100,000 keys that come and go under one hash", churn_colliding_keys)
-  check("a million puts, and a diff of each", diff_neighbors)
+  run_load("200,000 stores of two keys", () => 200_000.all_below(use_tiny_store))
+  run_load("a history of a million puts to a million keys", record_wide_run)
+  run_load("a million keys in one batch", fill_in_one_batch)
+  run_load("a million edits to random old versions", edit_old_versions)
+  run_load("100,000 keys that come and go under one hash", churn_colliding_keys)
+  run_load("a million puts, and a diff of each", diff_neighbors)
 }

@@ -3,6 +3,7 @@
 import hamt { Change, Store }
 import random
 import hamt/history { History }
+import ./support/checks { check, timed }
 
 const step_count = 5_000_000
 const global_count = 4800
@@ -19,8 +20,6 @@ type Run = History<Text, Int>
 
 // A call binds the locals of that depth, and a return drops them.
 type Step = assign(Int, Int) | call(Int, Int) | leave(Int)
-
-data Mismatch { what: Text }
 
 // The globals come first, and then the locals of each depth.
 fn variable_names() -> List<Text> {
@@ -93,13 +92,6 @@ fn jump_target(jump: Int) -> Int {
 }
 
 data Totals { steps: Int = 0, values: Int = 0, writes: Int = 0, jumps: Int = 0, listings: Int = 0 }
-
-fn timed<R: Owned, E>(label: Str, work: fn() -> R fails E) -> R fails E {
-  start = Clock.monotonic()
-  answer = work()
-  Console.print("{label}: {(Clock.monotonic() - start).ms()} ms")
-  answer
-}
 
 fn debug(names: [Text]) -> Totals {
   var totals = Totals {}
@@ -207,5 +199,5 @@ fn main() {
   if not Env.args().is_empty() { return Console.print("{totals}") }
 
   expected = debug_plainly(names)
-  if totals != expected { fail Mismatch { what: "got {totals}, and not {expected}" } }
+  check(totals == expected, "got {totals}, and not {expected}")
 }

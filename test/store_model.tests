@@ -1,6 +1,7 @@
 // Compares the package, as its users see it, with a plain Map that's copied for every version.
 import hamt { Batch, Change, Store, Version }
 import random
+import ./support/checks { GaveUp }
 import ./support/hashings { Hashing, hash_by }
 
 // These make paths part at each depth of the trie, or only by the keys' numbers.
@@ -11,8 +12,6 @@ type Edit = put(Int, Int) | remove(Int)
 
 // Makes a version from an earlier one, which is that many versions back, or else the first.
 type Step = single(u8, Edit) | batch(u8, List<Edit>) | failed_batch(u8, List<Edit>)
-
-data GaveUp {}
 
 data Snapshot { version: Version<Int, Int>, table: Map<Int, Int> }
 

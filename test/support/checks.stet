@@ -7,8 +7,19 @@ const megabyte = 1_000_000
 
 pub data Mismatch { what: Text }
 
+// What a test's batch fails with.
+pub data GaveUp {}
+
 pub fn check(is_right: Bool, what: Str) {
   if not is_right { fail Mismatch { what } }
+}
+
+// Prints how long `work` took.
+pub fn timed<R: Owned, E>(label: Str, work: fn() -> R fails E) -> R fails E {
+  start = Clock.monotonic()
+  answer = work()
+  Console.print("{label}: {(Clock.monotonic() - start).ms()} ms")
+  answer
 }
 
 // Other scripts run beside this one, so it counts only its own time.
