@@ -1,7 +1,8 @@
 // Keeps the last million of 100 million steps, and fails if an answer is wrong, or if that takes
 // too much memory or time.
 import hamt
-import /test/support/checks { check, check_peak, cpu_micros }
+import /test/support/checks { check, cpu_micros }
+import /test/support/memory { check_peak }
 import /test/support/programs { Program, Run, compare_with_table }
 
 // Returns the nanoseconds that a step and its cut took.

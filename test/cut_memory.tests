@@ -1,26 +1,11 @@
 // Measures the heap that a history holds after its cuts.
-import hamt { Full }
-import runtime
-import tasks
+import hamt
 import hamt/history { History }
+import ./support/memory { Allowance, bytes_held }
 
 type Run = History<Int, Text>
 
-// The bytes that a new history holds once `work` is done with it.
-fn bytes_held(work: concurrent fn(edit Run) fails Full) -> Int {
-  tasks.isolated(limits: tasks.Limits { memory: 1 << 30 }, () => {
-    var run = Run.with_id(hamt.hash_int, 0)
-    before = bytes_left()
-    work(edit run)
-    held = before - bytes_left()
-    _ = run.last_step()  // It mustn't be dropped before it's measured.
-    held
-  })
-}
-
-fn bytes_left() -> Int {
-  runtime.read(:memory_left) else panic("this task has a memory limit")
-}
+fn new_run() -> Run { Run.with_id(hamt.hash_int, 0) }
 
 fn put_small(edit run: Run) {
   for n in 0..5000 { run.put(n % 100, "") }
@@ -31,8 +16,8 @@ fn put_large(edit run: Run) {
 }
 
 test "a few large values are freed by the cut that drops them, however many small ones are kept" {
-  needed = bytes_held((edit run) => put_small(edit run))
-  expect bytes_held((edit run) => {
+  needed = bytes_held(new_run, (edit run) => put_small(edit run))
+  expect bytes_held(new_run, (edit run) => {
     put_large(edit run)
     put_small(edit run)
     put_large(edit run)
@@ -63,48 +48,47 @@ fn Load.add_step(self, edit run: Run, n: Int) {
   }
 }
 
-// `needed` is what a history holds that has only ever had as many steps as are kept.
-fn is_about_as_small(held: Int, needed: Int) -> Bool { held < 3 * needed + (128 << 10) }
-
 test "a window of steps takes about as much memory, however far it has moved" {
   load = each(Load.all)
   held = bytes_held(
+    new_run,
     (edit run) => for n in 0..40_000 {
       load.add_step(edit run, n)
       run.forget_before(run.last_step() - 500)
-    }
+    },
   )
 
-  expect is_about_as_small(
+  expect Allowance.after_cuts.covers(
     held,
-    bytes_held((edit run) => for n in 0..500 { load.add_step(edit run, n) }),
+    bytes_held(new_run, (edit run) => for n in 0..500 { load.add_step(edit run, n) }),
   )
 }
 
 test "steps that are rewound over and over don't add up" {
   (load, count) = (each(Load.all), each(1, 20_000))
   held = bytes_held(
+    new_run,
     (edit run) => for n in 0..20_500 {
       load.add_step(edit run, n)
       if run.last_step() == 500 + count { run.rewind_to(500) }
-    }
+    },
   )
 
-  expect is_about_as_small(
+  expect Allowance.after_cuts.covers(
     held,
-    bytes_held((edit run) => for n in 0..500 { load.add_step(edit run, n) }),
+    bytes_held(new_run, (edit run) => for n in 0..500 { load.add_step(edit run, n) }),
   )
 }
 
 test "one large step is freed, though many small ones are kept" {
-  held = bytes_held((edit run) => {
+  held = bytes_held(new_run, (edit run) => {
     run.record((edit batch) => for key in 0..20_000 { batch.put(key, "") })
     run.record((edit batch) => for key in 0..20_000 { batch.remove(key) })
     put_small(edit run)
     run.forget_before(2)
   })
 
-  expect is_about_as_small(held, bytes_held((edit run) => put_small(edit run)))
+  expect Allowance.after_cuts.covers(held, bytes_held(new_run, (edit run) => put_small(edit run)))
 }
 
 // Step 0 and the last step are the ones that the tests cut off.
@@ -115,14 +99,17 @@ fn name_middle(edit run: Run, count: Int) {
 
 test "a dropped step's names are freed with their room, whether or not others are kept" {
   (kept, step, (count, size)) = (each(0, 100), each(0, 2), each((50_000, 1), (2, 1 << 20)))
-  held = bytes_held((edit run) => {
+  held = bytes_held(new_run, (edit run) => {
     name_middle(edit run, kept)
     for n in 0..count { _ = run.name_step(step, "{n}".repeat(size)) }
     run.forget_before(1)
     run.rewind_to(1)
   })
 
-  expect is_about_as_small(held, bytes_held((edit run) => name_middle(edit run, kept)))
+  expect Allowance.after_cuts.covers(
+    held,
+    bytes_held(new_run, (edit run) => name_middle(edit run, kept)),
+  )
 }
 
 fn put_named(edit run: Run, n: Int) {
@@ -132,7 +119,7 @@ fn put_named(edit run: Run, n: Int) {
 
 test "named steps give their memory back when they're cut one at a time" {
   is_rewind = each(false, true)
-  held = bytes_held((edit run) => {
+  held = bytes_held(new_run, (edit run) => {
     for n in 0..40_000 { put_named(edit run, n) }
     for _ in 500..40_000 {
       if is_rewind {
@@ -143,8 +130,8 @@ test "named steps give their memory back when they're cut one at a time" {
     }
   })
 
-  expect is_about_as_small(
+  expect Allowance.after_cuts.covers(
     held,
-    bytes_held((edit run) => for n in 0..500 { put_named(edit run, n) }),
+    bytes_held(new_run, (edit run) => for n in 0..500 { put_named(edit run, n) }),
   )
 }

@@ -1,8 +1,7 @@
 // Measures the heap that's held for values which are large by their type, and own no memory.
 import hamt { Batch, Store }
-import runtime
-import tasks
 import hamt/history { History }
+import ./support/memory { bytes_left, measuring }
 
 data Frame { number: Int = 0, registers: [u64; 511] = [0; 511], memory: [u8; 12_288] = [0; 12_288] }
 
@@ -13,10 +12,6 @@ const spared_frames = 16
 
 // This covers all that a short run holds besides its values.
 const other_bytes = 256 << 10
-
-fn bytes_left() -> Int {
-  runtime.read(:memory_left) else panic("this task has a memory limit")
-}
 
 type Keying = one | three | own
 
@@ -53,7 +48,7 @@ fn Move.make(self, edit run: History<Int, Frame>, edit puts: List<Bool>) {
 }
 
 test "a history holds at most three times the values of its kept steps" (moves: Moves) {
-  tasks.isolated(limits: tasks.Limits { memory: 1 << 30 }, () => {
+  measuring(() => {
     var run = History<Int, Frame>.with_id(hamt.hash_int, 0), puts: List<Bool> = [false]
     before = bytes_left()
     for move in moves {
@@ -85,7 +80,7 @@ test "the values that batches put and remove don't add up, under old keys or new
   is_one_batch: Bool,
 ) {
   keys_per_batch = if is_one_batch { key_count } else { 1 }
-  tasks.isolated(limits: tasks.Limits { memory: 1 << 30 }, () => {
+  measuring(() => {
     var store = Store<Int, Frame>.with_id(hamt.hash_int, 0), version = store.empty()
     for n in 0..kept * key_count { version = store.put(version, n % key_count, Frame {}) }
     before = bytes_left()

@@ -1,6 +1,7 @@
 // Cuts long runs, and fails if an answer is wrong, or if they take too much memory or time.
 import hamt
-import ./support/checks { check, check_peak, cpu_micros }
+import ./support/checks { check, cpu_micros }
+import ./support/memory { check_peak }
 import ./support/programs { Program, Run, compare_with_table }
 import ./support/short_runs { listing, six_steps }
 

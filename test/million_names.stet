@@ -2,7 +2,8 @@
 // time.
 import hamt
 import hamt/history { History }
-import ./support/checks { Mismatch, check, check_peak, cpu_micros }
+import ./support/checks { Mismatch, check, cpu_micros }
+import ./support/memory { check_peak }
 
 type Run = History<Int, Int>
 
