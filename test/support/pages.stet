@@ -1,4 +1,4 @@
-// An emulator's pages of memory, whose size is fixed by their type.
+// Values whose size is fixed by their type, such as an emulator's pages of memory.
 import hamt/history { History }
 import ./checks { check }
 
@@ -25,3 +25,15 @@ pub fn check_last_step<V: Equal + Owned>(
   check(run.get(last, 7) is some(found) and found == page, "key 7's page")
   check(run.last_write(last, 7) == written_at, "key 7's last write")
 }
+
+// A larger value of a fixed size, which like a page owns no memory.
+pub data Frame {
+  number: Int = 0,
+  registers: [u64; 511] = [0; 511],
+  memory: [u8; 12_288] = [0; 12_288],
+}
+
+pub const frame_bytes = 16 << 10
+
+// This covers all that a short run holds besides its frames.
+pub const other_bytes = 256 << 10

@@ -1,7 +1,8 @@
-// Measures the heap that a history holds after its cuts.
+// Measures the heap that a history holds after its cuts, for its steps, keys, names and values.
 import hamt
 import hamt/history { History }
-import ./support/memory { Allowance, bytes_held }
+import ./support/memory { Allowance, bytes_held, bytes_left, measuring }
+import ./support/pages { Frame, frame_bytes, other_bytes }
 
 type Run = History<Int, Text>
 
@@ -134,4 +135,53 @@ test "named steps give their memory back when they're cut one at a time" {
     held,
     bytes_held(new_run, (edit run) => for n in 0..500 { put_named(edit run, n) }),
   )
+}
+
+// A few keys may keep the room of one dropped value each.
+const loose_frames = 16
+
+type Keying = one | three | own
+
+fn Keying.key(self, n: Int) -> Int {
+  match self {
+    :one => 0
+    :three => n % 3
+    :own => n
+  }
+}
+
+// `put` and `remove` add so many steps, and a cut drops so many 255ths of them.
+type Move = put(Keying, u8) | remove(Keying, u8) | rewind(u8) | forget(u8)
+type Moves = List<Move> where it.size <= 12
+
+// `puts` says which steps put a value.
+fn Move.make(self, edit run: History<Int, Frame>, edit puts: List<Bool>) {
+  steps = run.last_step() - run.first_step()
+  match self {
+    :put(keying, count) => for n in 0..count {
+      run.put(keying.key(n), Frame {})
+      puts.push(true)
+    }
+    :remove(keying, count) => for n in 0..count {
+      run.remove(keying.key(n))
+      puts.push(false)
+    }
+    :rewind(share) => {
+      run.rewind_to(run.last_step() - steps * share / 255)
+      puts.truncate(run.last_step() + 1)
+    }
+    :forget(share) => run.forget_before(run.first_step() + steps * share / 255)
+  }
+}
+
+test "a history holds at most three times the values of its kept steps" (moves: Moves) {
+  measuring(() => {
+    var run = History<Int, Frame>.with_id(hamt.hash_int, 0), puts: List<Bool> = [false]
+    before = bytes_left()
+    for move in moves {
+      move.make(edit run, edit puts)
+      kept = run.at(run.first_step()).size() + puts[run.first_step() + 1..].count(is_put => is_put)
+      expect before - bytes_left() < (3 * kept + loose_frames) * frame_bytes + other_bytes
+    }
+  })
 }

@@ -1,8 +1,10 @@
-// Measures the heap that a store holds, which includes the room that `trie_bytes` leaves out.
+// Measures the heap that a store holds after batches that fail, or that undo their own edits. That
+// includes the room that `trie_bytes` leaves out.
 import hamt { Batch, Store, Version }
 import ./support/checks { GaveUp }
 import ./support/hashings { Hashing, hash_by }
-import ./support/memory { Allowance, bytes_held }
+import ./support/memory { Allowance, bytes_held, bytes_left, measuring }
+import ./support/pages { Frame, frame_bytes, other_bytes }
 
 // None of the keys collide, or each does with one other, or they all do.
 const collisions: List<Hashing> = [:mixed, :mixed_pairs, :constant]
@@ -77,4 +79,43 @@ test "a sealed batch keeps nothing for the edits that it undid" {
   )
 
   expect Allowance.after_batches.covers(sizes[1], sizes[0])
+}
+
+// How many values each key already has. At a power of two, the next one doubles their room.
+type Kept = Int where 0 <= it <= 16
+
+const key_count = 300
+
+// Whatever else it does to the key, it ends by removing it.
+fn use_as_scratch(edit batch: Batch<Int, Frame>, key: Int, are_puts: [Bool]) {
+  for is_put in are_puts {
+    if is_put { batch.put(key, Frame {}) } else { batch.remove(key) }
+  }
+
+  batch.remove(key)
+}
+
+// A long list of values may be left an eighth more room than it needs, and a few short ones more.
+test "the values that batches put and remove don't add up, under old keys or new" (
+  kept: Kept,
+  are_puts: [Bool; 3],
+  is_one_batch: Bool,
+) {
+  keys_per_batch = if is_one_batch { key_count } else { 1 }
+  measuring(() => {
+    var store = Store<Int, Frame>.with_id(hamt.hash_int, 0), version = store.empty()
+    for n in 0..kept * key_count { version = store.put(version, n % key_count, Frame {}) }
+    before = bytes_left()
+    for first in 0..key_count by keys_per_batch {
+      version = store.batch(
+        version,
+        (edit batch) => for key in first..first + keys_per_batch {
+          use_as_scratch(edit batch, key, are_puts)
+        },
+      )
+    }
+
+    expect before - bytes_left() < (kept / 8 * key_count + 64) * frame_bytes + other_bytes
+    expect store.entries(version).count() == 0
+  })
 }
