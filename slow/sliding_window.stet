@@ -3,7 +3,8 @@
 import hamt
 import /test/support/checks { check, cpu_micros }
 import /test/support/memory { check_peak }
-import /test/support/programs { Program, Run, compare_with_table }
+import /test/support/program_of_puts { Program, compare_with_table }
+import /test/support/runs { Run }
 
 // Returns the nanoseconds that a step and its cut took.
 fn slide_window() -> Int {

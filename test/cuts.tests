@@ -2,7 +2,7 @@
 import sim
 import tasks
 import ./support/checks { GaveUp }
-import ./support/short_runs { Run, listing, six_steps }
+import ./support/runs { Run, listing, six_steps }
 
 test "the steps that aren't forgotten answer as before" {
   var run = six_steps(each(false, true))

@@ -2,8 +2,8 @@
 import hamt
 import ./support/checks { check, cpu_micros }
 import ./support/memory { check_peak }
-import ./support/programs { Program, Run, compare_with_table }
-import ./support/short_runs { listing, six_steps }
+import ./support/program_of_puts { Program, compare_with_table }
+import ./support/runs { Run, listing, six_steps }
 
 fn keep_bookmarks(is_constant: Bool) {
   var run = six_steps(is_constant)

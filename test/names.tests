@@ -2,7 +2,7 @@
 import sim
 import tasks
 import ./support/checks { GaveUp }
-import ./support/short_runs { Run, new_run }
+import ./support/runs { Run, new_run }
 
 fn three_steps() -> Run {
   var run = new_run(is_constant: false)

@@ -2,69 +2,22 @@
 // It then replays the run in a plain table, and fails if any part of the session got other answers.
 import hamt { Change, Store }
 import random
-import hamt/history { History }
 import ./support/checks { check, timed }
+import ./support/program_with_calls { Program }
+import ./support/runs { Run }
 
 const step_count = 5_000_000
-const global_count = 4800
-const busy_count = 40
-const max_call_depth = 50
-const locals_per_call = 4
-
 const lookup_count = 2_000_000
 const last_write_count = 200_000
 const jump_count = 1000
 const listing_count = 2000
 
-type Run = History<Text, Int>
-
-// A call binds the locals of that depth, and a return drops them.
-type Step = assign(Int, Int) | call(Int, Int) | leave(Int)
-
-// The globals come first, and then the locals of each depth.
-fn variable_names() -> List<Text> {
-  stems = ["i", "sum", "count", "offset", "row_total", "bytes_written"]
-  List.filled_by(first_local(max_call_depth), n => "{stems[n % stems.size]}_{n}")
-}
-
-fn first_local(depth: Int) -> Int { global_count + depth * locals_per_call }
-
-// The program that's being debugged.
-type Program { rng: random.Rng = random.new(2027), depth: Int = 0 }
-
-// It sets every global. After that one step in ten is a call or a return, and four in five of the
-// others assign a busy variable.
-fn Program.next_step(edit self, step: Int) -> Step {
-  if step <= global_count { return :assign(step - 1, 0) }
-
-  value = @rng.below(1_000_000)
-  roll = @rng.below(100)
-  if roll >= 28 { return :assign(@rng.below(busy_count) * 101, value) }
-  if roll >= 10 { return :assign(@rng.below(first_local(@depth)), value) }
-
-  if @depth == 0 or (roll < 5 and @depth < max_call_depth) {
-    @depth += 1
-    :call(@depth - 1, value)
-  } else {
-    @depth -= 1
-    :leave(@depth)
-  }
-}
+// Four in five of its assignments are to a busy variable.
+fn new_program() -> Program { Program { global_count: 4800, busy_percent: 72 } }
 
 fn record_run(names: [Text]) -> Run {
-  var run = Run.new(hamt.hash_text), program = Program {}
-  for step in 1..=step_count {
-    match program.next_step(step) {
-      :assign(variable, value) => run.put(names[variable], value)
-      :call(depth, value) => run.record((edit batch) => {
-        for local in first_local(depth)..first_local(depth + 1) { batch.put(names[local], value) }
-      })
-      :leave(depth) => run.record((edit batch) => {
-        for local in first_local(depth)..first_local(depth + 1) { batch.remove(names[local]) }
-      })
-    }
-  }
-
+  var run = Run.new(hamt.hash_text), program = new_program()
+  for _ in 0..step_count { program.next_step().record(edit run, names) }
   run
 }
 
@@ -161,7 +114,7 @@ fn questions(variable_count: Int) -> List<(Int, Question)> {
 
 // Works out the same totals with one table, by answering each question as the run passes its step.
 fn debug_plainly(names: [Text]) -> Totals {
-  var totals = Totals {}, program = Program {}, asked = questions(names.size)
+  var totals = Totals {}, program = new_program(), asked = questions(names.size)
   var table = Table { writes: List.filled(names.size, none) }
   for step in 0..=step_count {
     while asked.last() is some((at, question)) and at == step {
@@ -176,14 +129,14 @@ fn debug_plainly(names: [Text]) -> Totals {
     }
 
     if step == step_count { break }
-    match program.next_step(step + 1) {
+    match program.next_step() {
       :assign(variable, value) => {
         totals.steps += table.set(names, variable, Write { value, step: step + 1 })
       }
-      :call(depth, value) => for local in first_local(depth)..first_local(depth + 1) {
+      :call(start, end, value) => for local in start..end {
         totals.steps += table.set(names, local, Write { value, step: step + 1 })
       }
-      :leave(depth) => for local in first_local(depth)..first_local(depth + 1) {
+      :leave(start, end) => for local in start..end {
         totals.steps += table.set(names, local, none)
       }
     }
@@ -194,7 +147,7 @@ fn debug_plainly(names: [Text]) -> Totals {
 
 // With any argument, this leaves out the replay, so that a profile shows only the session.
 fn main() {
-  names = variable_names()
+  names = new_program().variable_names()
   totals = timed("the whole session", () => debug(names))
   if not Env.args().is_empty() { return Console.print("{totals}") }
 

@@ -1,4 +1,4 @@
-// A short run that many tests begin with, and a way to read its steps.
+// A history of named numbers, a short one that many tests begin with, and a way to read its steps.
 import hamt { Store, Version }
 import hamt/history { History }
 import ./hashings { hash_name }

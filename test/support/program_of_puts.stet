@@ -1,13 +1,11 @@
 // A made-up run of puts, and the plain table that a history of it has to agree with.
 import hamt { Version }
 import random
-import hamt/history { History }
 import ./checks { check }
+import ./runs { Run }
 
 const variable_count = 5000
 const busy_count = 20
-
-pub type Run = History<Text, Int>
 
 // The program that's being debugged. Nine of its puts in ten go to a busy variable.
 pub data Program {
