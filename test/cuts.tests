@@ -1,8 +1,10 @@
-// Cuts a short run at either end.
+// Cuts runs at either end, and checks their answers.
 import sim
 import tasks
+import hamt/history { History }
 import ./support/checks { GaveUp }
-import ./support/runs { Run, listing, six_steps }
+import ./support/hashings { hash_name }
+import ./support/runs { Run, listing, new_run, six_steps }
 
 test "the steps that aren't forgotten answer as before" {
   var run = six_steps(each(false, true))
@@ -109,4 +111,62 @@ test "reading a rewound step's version panics, though its number is in use again
     run.put("z", 9)
     _ = listing(run.store, fifth)
   }) fails tasks.StopReport { .. }
+}
+
+test "a saved version and its last writes outlast 100,000 keys that are put and rewound" {
+  var run = new_run(each(false, true))
+  run.put("", 1)
+  run.put("b", 2)
+  run.put("", 3)
+  saved = run.at(3)
+  run.forget_before(3)
+  for n in 0..100_000 {
+    run.put("scratch {n}", n)
+    run.rewind_to(3)
+  }
+
+  run.put("scratch 7", 4)
+  expect run.first_step() == 3 and run.last_step() == 4
+  changes = run.store.diff(run.store.empty(), saved)
+  expect changes.size == 2 and changes.has(:added("", 3)) and changes.has(:added("b", 2))
+  expect run.changes(3, 4) == [:added("scratch 7", 4)]
+  expect ["", "b", "scratch 7"].map(name => run.last_write(4, name)) == [3, 2, 4]
+  expect run.get(4, "scratch 8") is none
+}
+
+test "a key that was removed and forgotten long ago comes back as a new one" {
+  var run = new_run(each(false, true))
+  run.put("x", 1)
+  run.remove("x")
+  for n in 3..=100_000 {
+    run.put("i", n)
+    run.forget_before(run.last_step() - 10)
+  }
+
+  run.put("x", 5)
+  expect run.first_step() == 99_990 and run.last_step() == 100_001
+  expect run.changes(100_000, 100_001) == [:added("x", 5)]
+  expect run.last_write(100_001, "x") == 100_001 and run.last_write(100_000, "x") is none
+
+  run.rewind_to(100_000)
+  run.remove("x")
+  expect run.last_step() == 100_001 and run.changes(100_000, 100_001).is_empty()
+  expect listing(run.store, run.at(100_001)) == "i=100000"
+}
+
+test "one key's texts keep their steps while it's cut at alternate ends" {
+  is_constant = each(false, true)
+  var run = History<Text, Text>.with_id(hash_name(_, is_constant), 0)
+  for n in 1..=1000 { run.put("k", "v{n}") }
+  for _ in 0..499 {
+    run.forget_before(run.first_step() + 1)
+    run.rewind_to(run.last_step() - 1)
+  }
+
+  run.put("k", "new")
+  expect run.first_step() == 499 and run.last_step() == 502
+  for offset, value in ["v499", "v500", "v501", "new"] {
+    step = 499 + offset
+    expect run.get(step, "k") == value and run.last_write(step, "k") == step
+  }
 }
