@@ -19,7 +19,7 @@ import ./trie { Place, Trie }
 import ./values { Values }
 import ./walk { Walk }
 
-part store/cuts, store/specs
+part store/edits, store/batches, store/cuts, store/specs
 part proofs/store, proofs/batches, proofs/changes, proofs/versions
 
 // How many values ahead of the one in use are being fetched.
@@ -230,99 +230,6 @@ pub fn Store.put(edit self, version: Version<K, V>, key: K, take value: V) -> Ve
   @put_and_tell(version, key, value).0
 }
 
-// Also returns what that did to the key.
-internal inline fn Store.put_and_tell(
-  edit self,
-  version: Version<K, V>,
-  key: K,
-  take value: V,
-) -> (Version<K, V>, Edit) fails Full {
-  spec is_fair = (old self).is_valid() and (old self).owns(version)
-  claim if fails { identical(self, old self) and @is_nearly_full() }
-
-  claim if succeeds and is_fair { @is_step(old self, version, result.0, [result.1]) }
-  claim if succeeds and is_fair {
-    @remembers(old self) and @is_edit(version, result.0, key, value)
-  }
-
-  claim if succeeds and is_fair {
-    result.1.before != result.1.after
-      and @key_number(key) == result.1.key_number
-      and (result.1.before == absent or result.0.is_like(version))
-  }
-
-  root = @root_of(version)
-  if not @has_room() { fail Full {} }
-
-  @trie.open(root)
-  hash = @hash_of(key)
-  (place, found) = @locate(key, hash)
-  if found is some(replaced) {
-    entry = @values.add(replaced.key_number(), value)
-    rewritten = version.edited(@trie.rewrite_and_seal(place, entry), version.key_count)
-    proof if is_fair {
-      one_edit_is_a_step(
-        old self,
-        self,
-        version,
-        rewritten,
-        key,
-        old value,
-        entry.replacing(replaced),
-      )
-    }
-
-    return (rewritten, entry.replacing(replaced))
-  }
-
-  entry = @values.add(@intern(key, hash), value)
-  @insert(place, entry)
-  grown = version.edited(@trie.seal(), version.key_count + 1)
-  proof if is_fair {
-    one_edit_is_a_step(old self, self, version, grown, key, old value, entry.insertion())
-  }
-
-  (grown, entry.insertion())
-}
-
-// Returns where a key belongs in the open trie, and its entry if it's there. That finds most keys
-// without the table of their numbers.
-inline fn Store.locate(edit self, key: K, hash: u32) -> (Place, Entry?) {
-  proved require hash == @hash_of(key)
-  claim if (old self).is_editing() { @is_editing() and @is_located(key, hash, result.0, result.1) }
-  claim if (old self).is_editing() and (old @trie).is_at_rest() { @trie.is_at_rest() }
-
-  (place, found) =
-    @trie.locate(hash, () => @keys.number_or_next(key, hash), proof_only(@number_or_next(key)))
-  proof if (old self).is_editing() { trie.tip_has_only_its_entry(@trie, place, found) }
-  (place, if found is some(entry) and @key_of(entry) == key { entry } else { none })
-}
-
-// Returns a key's number, and gives it one if it has none.
-fn Store.intern(edit self, key: K, hash: u32) -> u32 {
-  proved require hash == @hash_of(key)
-
-  claim if (old self).is_editing() and old @keys.size() + 1 < @capacity {
-    @is_editing() and @has_interned(old self, key, hash, result)
-  }
-
-  @keys.number_of(key, hash) else {
-    @values.add_key()
-    @trie.note_key(hash)
-    @keys.add(key, hash)
-  }
-}
-
-fn Store.insert(edit self, place: Place, entry: Entry) {
-  claim if (old @trie).is_open()
-      and old @trie.hashes == @keys.hashes
-      and (old @trie).lacks(entry.key_number(), place) {
-    @trie.is_edited(old @trie, entry.key_number(), entry)
-  }
-
-  @trie.insert(place, entry, number => trie.path(@keys.hashes, number))
-}
-
 // Returns a version like this one, but without `key`. If the key isn't there, that's this version.
 pub fn Store.remove(edit self, version: Version<K, V>, key: K) -> Version<K, V> fails Full {
   claim if fails { identical(self, old self) and @is_nearly_full() }
@@ -332,68 +239,6 @@ pub fn Store.remove(edit self, version: Version<K, V>, key: K) -> Version<K, V> 
   }
 
   @remove_and_tell(version, key)?.0 else version
-}
-
-// Also returns what that did to the key, or returns none if the key isn't there.
-internal fn Store.remove_and_tell(
-  edit self,
-  version: Version<K, V>,
-  key: K,
-) -> (Version<K, V>, Edit)? fails Full {
-  spec is_fair = (old self).is_valid() and (old self).owns(version)
-  claim if fails { identical(self, old self) and @is_nearly_full() }
-
-  claim if succeeds and is_fair {
-    if result is some((after, change)) {
-      @is_step(old self, version, after, [change])
-        and change.before != absent
-        and change.after == absent
-        and @key_number(key) == change.key_number
-    } else {
-      @is_step(old self, version, version, [])
-    }
-  }
-
-  claim if succeeds and is_fair {
-    @remembers(old self)
-      and @is_edit(version, if result is some((after, _)) { after } else { version }, key, none)
-  }
-
-  if not @has_room() {
-    if @has(version, key) { fail Full {} }
-    return none
-  }
-
-  @trie.open(@root_of(version))
-  change = @remove_from_drafts(key)
-  root = @trie.seal()
-  proof if is_fair and change is none { no_edit_is_a_step(old self, self, version, key) }
-  removal = try change
-  shrunk = version.edited(root, version.key_count - 1)
-  proof if is_fair {
-    one_edit_is_a_step(old self, self, version, shrunk, key, none, removal)
-  }
-
-  (shrunk, removal)
-}
-
-inline fn Store.remove_from_drafts(edit self, key: K) -> Edit? {
-  claim if (old self).is_editing() {
-    @is_editing() and result == (old self).drafted_entry(key).map(entry => entry.removal())
-  }
-
-  claim if (old self).is_editing() {
-    if result is some(change) {
-      @trie.is_edited(old @trie, change.key_number, none)
-    } else {
-      @trie.table == old @trie.table
-    }
-  }
-
-  (place, found) = @locate(key, @hash_of(key))
-  entry = try found
-  @trie.remove(place)
-  entry.removal()
 }
 
 // Lets `change` make any number of edits to a version, and returns the result as one new version.
@@ -420,146 +265,6 @@ pub inline fn Store.batch<K: Key + Copy + Owned, V: Owned, E>(
   key_count = batch.key_count
   @take_back(batch)
   @seal_batch(start, version, key_count)
-}
-
-// Puts a batch's store in place of its stand-in. A caller can swap two batches that are both open.
-inline fn Store.take_back(edit self, take batch: Batch<K, V>) {
-  if batch.store.id != @id { panic("this batch belongs to another store") }
-  self = take batch.store
-}
-
-fn Store.open_batch(edit self, version: Version<K, V>) {
-  spec is_fair = (old self).is_valid() and (old self).owns(version)
-  claim if is_fair { @is_batch_of(old self, version) }
-  claim if is_fair {
-    every key: K {
-      identical(@drafted_value(key), (old self).lookup(version, key))
-    }
-  }
-
-  proof if is_fair { writes_are_few(self) }
-  @trie.open(@root_of(version))
-  @values.open_batch()
-  @batch_start = @keys.size()
-}
-
-// Returns whether the key is new to the batch's version.
-fn Store.put_in_batch(edit self, key: K, take value: V) -> Bool fails Full {
-  spec is_fair = (old self).is_batching()
-  claim if fails { identical(self, old self) and @is_nearly_full() }
-  claim if succeeds and is_fair {
-    @has_drafted(old self, key, value) and result == ((old self).drafted_value(key) is none)
-  }
-
-  proof if is_fair { writes_are_few(self) }
-  if not @has_room() {
-    entry = @entry_in_batch(key) else fail Full {}
-    if not @values.is_fresh(entry.key_number()) { fail Full {} }
-  }
-
-  hash = @hash_of(key)
-  (place, found) = @locate(key, hash)
-  replaced = found else {
-    number = @intern(key, hash)
-    prove if is_fair {
-      @values.are_noted() and @trie.lacks(number, place) and not @values.is_fresh(number)
-    }
-
-    added = @values.add_fresh(number, value)
-    @insert(place, added)
-    @values.note(added.insertion())
-    proof if is_fair {
-      one_batch_edit(old self, self, key, old value, added.key_number())
-    }
-
-    return true
-  }
-
-  if @values.is_fresh(replaced.key_number()) {
-    @values.overwrite_fresh(replaced.key_number(), value)  // No other version has this entry.
-  } else {
-    entry = @values.add_fresh(replaced.key_number(), value)
-    @trie.rewrite(place, entry)
-    @values.note(entry.replacing(replaced))
-  }
-
-  proof if is_fair {
-    one_batch_edit(old self, self, key, old value, replaced.key_number())
-  }
-
-  false
-}
-
-// Returns whether the key was there.
-fn Store.remove_in_batch(edit self, key: K) -> Bool fails Full {
-  spec is_fair = (old self).is_batching()
-  claim if fails { identical(self, old self) and @is_nearly_full() }
-  claim if succeeds and is_fair {
-    @has_drafted(old self, key, none) and result == ((old self).drafted_value(key) is not none)
-  }
-
-  proof if is_fair { writes_are_few(self) }
-  if not @has_room() {
-    if @entry_in_batch(key) is none { return false }
-    fail Full {}
-  }
-
-  change = @remove_from_drafts(key) else return false
-  @values.drop_fresh(change.key_number)
-  @values.note(change)
-  proof if is_fair { one_batch_edit(old self, self, key, none, change.key_number) }
-  true
-}
-
-fn Store.entry_in_batch(self, key: K) -> Entry? {
-  claim if @is_editing() { result == @drafted_entry(key) }
-
-  @trie.find_in_drafts(try @number_of(key), number => trie.path(@keys.hashes, number))
-}
-
-// `start` is the store as it was when the batch was opened on `base`.
-fn Store.seal_batch(
-  edit self,
-  start: ProofOnly<Store<K, V>>,
-  base: Version<K, V>,
-  key_count: u32,
-) -> Version<K, V> {
-  spec is_fair = (old self).is_batch_of(start, base)
-  claim result.size() == key_count
-  claim if is_fair {
-    @is_step(start, base, result, @batch_edits()) and @remembers(start)
-  }
-
-  claim if is_fair {
-    every key: K {
-      identical(@lookup(result, key), (old self).drafted_value(key))
-    }
-  }
-
-  @batch_start = none
-  @values.seal_batch()
-  sealed = base.edited(@trie.seal(), key_count)
-  proof if is_fair { batch_is_a_step(start, old self, self, base, sealed) }
-  sealed
-}
-
-fn Store.abandon_batch(edit self, start: ProofOnly<Store<K, V>>, base: Version<K, V>) {
-  spec is_fair = (old self).is_batch_of(start, base)
-  claim if is_fair { @remembers(start) and @has_only_what_was_in(start) }
-
-  key_count = @batch_start.take() else panic("a batch is open")
-  @trie.abandon()
-  @values.abandon_batch()
-  spec dropped = @values
-  @values.truncate(key_count)
-  @keys.truncate(key_count)
-  @trie.forget_keys(key_count)
-  prove if is_fair {
-    dropped.columns[key_count..].sum(column => column.writes.all.size) == 0
-  }
-
-  prove if is_fair { @is_valid() and @keeps(start) }
-  proof if is_fair { versions_stay(start, self) }
 }
 
 // A version that's still being edited.
@@ -746,9 +451,6 @@ internal fn Store.find_write(self, version: Version<K, V>, key_number: u32) -> u
   found?.write() else absent
 }
 
-// What the last batch did to each key that it touched.
-internal fn Store.batch_edits(self) -> [Edit] { @values.edits }
-
 internal inline fn Store.number_of(self, key: K) -> u32? {
   claim if @has_valid_keys() { result == @key_number(key) }
 
@@ -767,13 +469,6 @@ internal inline fn Store.prefetch_edit(self, change: Edit) {
 }
 
 fn Store.key_of(self, entry: Entry) -> read K { @keys.by_number[entry.key_number()] }
-
-inline fn Store.has_room(self) -> Bool { @has_room_within(@capacity) }
-
-inline fn Store.has_room_within(self, capacity: Size) -> Bool {
-  @trie.has_room(capacity, @batch_start is not none)
-    and max(@values.count, @keys.size()) + 1 < capacity
-}
 
 fn Store.root_of(self, version: Version<K, V>) -> Node {
   claim result == @root_in(version) and not @refuses(version)
