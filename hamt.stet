@@ -1,6 +1,8 @@
 // A persistent hash trie. A Store holds every version of a map, and a Version is a small handle to
 // one of them. An edit returns a new version, which shares all but one path with the old one.
 //
+// This file has the public calls, and store/ has how they work.
+//
 // Nothing can be promised of a version from another store, so most claims in this package have a
 // condition. Where it's used more than once, it's named `is_fair`. `stet doc FILE --code` prints a
 // file without its claims and proofs.
@@ -19,11 +21,8 @@ import ./trie { Place, Trie }
 import ./values { Values }
 import ./walk { Walk }
 
-part store/edits, store/batches, store/cuts, store/specs
+part store/versions, store/reads, store/edits, store/batches, store/cuts, store/specs
 part proofs/store, proofs/batches, proofs/changes, proofs/versions
-
-// How many values ahead of the one in use are being fetched.
-const lookahead = 16
 
 internal const max_node_bytes = 16 << 30
 
@@ -72,57 +71,8 @@ pub type Version<K, V> {
 // The serial of a version that no cut affects.
 const no_step = -1
 
-// A version without its store's id or its serial.
-internal type PackedVersion<K, V> { root: Node, key_count: u32 }
-
-internal fn Version.pack(self) -> PackedVersion<K, V> {
-  PackedVersion { root: @root, key_count: @key_count }
-}
-
-// `sibling` is any version from the same store.
-internal fn PackedVersion.unpack(self, sibling: Version<K, V>) -> Version<K, V> {
-  sibling.edited(@root, @key_count)
-}
-
-internal fn Version.root_node(self) -> Node { @root }
-
-internal fn Version.with_serial(self, serial: Size) -> Version<K, V> { Version { ..self, serial } }
-
 // The number of keys in this version.
 pub fn Version.size(self) -> Size { @key_count }
-
-fn Version.edited(self, root: Node, key_count: u32) -> Version<K, V> {
-  Version { store_id: @store_id, root, key_count }
-}
-
-// This version is `earlier`, with `count` more patches to its root.
-internal spec fn Version.is_patched(self, earlier: Version<K, V>, count: Int) -> Bool {
-  @store_id == earlier.store_id
-    and @key_count == earlier.key_count
-    and @serial == earlier.serial
-    and u32(@root) == u32(earlier.root) + count
-}
-
-internal spec fn Version.is_plain(self) -> Bool { @serial == no_step }
-
-// Packing this loses nothing that `sibling` doesn't have.
-internal spec fn Version.can_pack(self, sibling: Version<K, V>) -> Bool {
-  @is_plain() and @store_id == sibling.store_id
-}
-
-internal spec fn Version.is_like(self, other: Version<K, V>) -> Bool {
-  @store_id == other.store_id and @key_count == other.key_count
-}
-
-// Whether this version's root is `earlier`'s with one more patch.
-internal fn Version.is_next_after(self, earlier: Version<K, V>) -> Bool {
-  u32(@root) == u64(u32(earlier.root)) + 1
-}
-
-// The version of the same size whose root is this one's with `count` more patches.
-internal fn Version.after_patches(self, count: Int) -> Version<K, V> {
-  Version { ..self, root: Node(u32(Int(@root) + count)) }
-}
 
 // A store has room for 16 GiB of nodes, which is some 400 million changes to a map of 5,000 keys,
 // and for two billion values.
@@ -343,64 +293,6 @@ pub fn Store.diff_by<K: Key + Copy + Owned, V: Copy + Owned>(
   @describe(edits.size, at => edits[at], is_same, proof_only(edits))
 }
 
-internal fn Store.edits_between(self, before: Version<K, V>, after: Version<K, V>) -> List<Edit> {
-  spec is_fair = @is_valid() and @owns(before) and @owns(after)
-  claim if is_fair { @are_edits_between(result, before, after) }
-
-  edits = differences.between(
-    @trie,
-    @root_of(before),
-    @root_of(after),
-    number => trie.path(@keys.hashes, number),
-  )
-  proof if is_fair { found_edits_are_between(self, edits, before, after) }
-  edits
-}
-
-// Looks up the keys and values of some edits, and leaves out those that come to nothing.
-internal inline fn Store.describe<K: Key + Copy + Owned, V: Copy + Owned>(
-  self,
-  count: Int,
-  edit_at: fn(Int) -> Edit,
-  is_same: fn(V, V) -> Bool,
-  edits: ProofOnly<List<Edit>>,
-) -> List<Change<K, V>> {
-  spec is_fair = count == edits.size
-    and (every change in edits { change.before != change.after })
-    and (every at, change in edits {
-      if edit_at(at) returns given { given == change }
-    })
-    and every first: V {
-      every second: V {
-        if is_same(first, second) returns same { same == identical(first, second) }
-      }
-    }
-
-  claim if is_fair { identical(result, @described(edits)) }
-
-  var changes = List<Change<K, V>>()
-  changes.reserve_exact(count)
-  for at in 0..count {
-    invariant if is_fair { identical(changes, @described(edits[..at])) }
-
-    if at < count - lookahead { @prefetch_edit(edit_at(at + lookahead)) }
-
-    Edit { key_number, before, after } = edit_at(at)
-    key = @keys.by_number[key_number]
-    if before == absent {
-      changes.push(:added(key, @value_of(Entry.new(key_number, after))))
-    } else if after == absent {
-      changes.push(:removed(key, @value_of(Entry.new(key_number, before))))
-    } else {
-      first = @value_of(Entry.new(key_number, before))
-      second = @value_of(Entry.new(key_number, after))
-      if not is_same(first, second) { changes.push(:changed(key, first, second)) }
-    }
-  }
-
-  changes
-}
-
 // Makes the changes in one batch. They may come from another store, and the values that they give
 // for before aren't checked, so this can also carry a diff over to some third version.
 pub fn Store.apply<K: Key + Copy + Owned, V: Copy + Owned>(
@@ -432,51 +324,4 @@ pub fn Store.apply<K: Key + Copy + Owned, V: Copy + Owned>(
       }
     }
   })
-}
-
-fn Store.entry_of(self, version: Version<K, V>, key: K) -> Entry? {
-  claim if @is_valid() and @owns(version) { result == @sealed_entry(version, key) }
-
-  root = @root_of(version)
-  @trie.find(root, try @number_of(key), number => trie.path(@keys.hashes, number))
-}
-
-// Which of a key's writes a version has, or `absent`.
-internal fn Store.find_write(self, version: Version<K, V>, key_number: u32) -> u32 {
-  claim if @is_valid() and @owns(version) and key_number < @keys.size() {
-    result == @write_in(version, key_number)
-  }
-
-  found = @trie.find(@root_of(version), key_number, number => trie.path(@keys.hashes, number))
-  found?.write() else absent
-}
-
-internal inline fn Store.number_of(self, key: K) -> u32? {
-  claim if @has_valid_keys() { result == @key_number(key) }
-
-  @keys.number_of(key, @hash_of(key))
-}
-
-internal fn Store.value_of(self, entry: Entry) -> read V { @values.get(entry) }
-
-internal inline fn Store.prefetch_value(self, key_number: u32, write: Int) {
-  @values.prefetch(key_number, write)
-}
-
-internal inline fn Store.prefetch_edit(self, change: Edit) {
-  @values.prefetch(change.key_number, change.before)
-  @values.prefetch(change.key_number, change.after)
-}
-
-fn Store.key_of(self, entry: Entry) -> read K { @keys.by_number[entry.key_number()] }
-
-fn Store.root_of(self, version: Version<K, V>) -> Node {
-  claim result == @root_in(version) and not @refuses(version)
-
-  if version.store_id != @id { panic("this version belongs to another store") }
-  @kept_root(version) else panic("this version's step has been dropped")
-}
-
-inline fn Store.kept_root(self, version: Version<K, V>) -> Node? {
-  if version.serial == no_step { version.root } else { @kept.root_of(version.serial, version.root) }
 }
