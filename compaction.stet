@@ -59,8 +59,7 @@ fn History.compact_if_wasteful(edit self) {
     or @store.key_count() > 2 * (variables + items) + spare_keys
     or (@store.is_half_full() and 4 * @waste.items >= variables + items)
 
-  // A replay can't be undone, so it has to have room to spare.
-  if not is_due or needed_bytes - item_bytes * items > hamt.max_node_bytes / 4 * 3 { return }
+  if not is_due or not hamt.can_replay(needed_bytes - item_bytes * items) { return }
 
   @compact()
   after = @usage()

@@ -24,9 +24,10 @@ import ./walk { Walk }
 part store/versions, store/reads, store/edits, store/batches, store/cuts, store/specs
 part proofs/store, proofs/batches, proofs/changes, proofs/versions
 
-internal const max_node_bytes = 16 << 30
+// The words of nodes, the keys and the writes all have 31-bit numbers.
+const max_capacity = 1 << 31
 
-type Capacity = Int where 0 <= it <= 1 << 31
+type Capacity = Int where 0 <= it <= max_capacity
 
 // Holds any number of versions of a map from K to V, and frees them all when it's dropped.
 //
@@ -38,9 +39,8 @@ pub unique type Store<K: Key + Copy + Owned, V: Owned> {
   keys: Keys<K>,
   values: Values<V>,
   internal readonly kept: KeptSteps,
-  batch_start: Size? = none,  // How many keys there were when the open batch began.
-  // Words, keys and writes have 31-bit numbers. Only tests lower this.
-  capacity: Capacity = 1 << 31,
+  batch_start: Size? = none,          // How many keys there were when the open batch began.
+  capacity: Capacity = max_capacity,  // Only tests lower this.
 }
   claim @values.columns.size == @keys.size()
   claim @sealed_keys() <= @keys.size()

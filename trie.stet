@@ -19,6 +19,7 @@ part proofs/drafts, proofs/edits, proofs/sealing
 
 internal const hash_bits = 32
 internal const max_levels = 13
+internal const word_bytes = 8
 
 // The digits before this shift come from the hash alone.
 const first_numbered_shift = hash_bits / digit_bits * digit_bits
@@ -110,7 +111,7 @@ internal fn Trie.new() -> Trie {
 
 internal fn Trie.word_count(self) -> Size { @nodes.word_count() }
 
-internal fn Trie.byte_count(self) -> Int { 8 * @word_count() }
+internal fn Trie.byte_count(self) -> Int { word_bytes * @word_count() }
 
 // Whether the numbers of all words would still be below `capacity` after one more edit and a seal.
 internal fn Trie.has_room(self, capacity: Size, is_in_batch: Bool) -> Bool {

@@ -30,6 +30,10 @@ internal fn Store.drop_written(edit self, edits: [Edit]) {
   }
 }
 
+// Whether steps whose nodes and keys need this much can be replayed. A replay can't be undone, and
+// that's only an estimate, so it has to leave a quarter of the room for nodes unused.
+internal fn can_replay(bytes: Int) -> Bool { bytes <= max_capacity * trie.word_bytes / 4 * 3 }
+
 // Begins a compaction, by dropping every node, and each key that has no values left. The store has
 // no version but the empty one until the kept steps have been replayed, under their new numbers.
 internal fn Store.start_replay(edit self) -> Renumbering {
@@ -47,7 +51,7 @@ internal inline fn Store.replay(edit self, version: Version<K, V>, edits: [Edit]
   var key_count = version.key_count
   @trie.open(version.root)
   for Edit { key_number, before, after } in edits {
-    if not @trie.has_room(max_node_bytes / 8, true) { panic("the kept steps fit in a new trie") }
+    if not @trie.has_room(max_capacity, true) { panic("the kept steps fit in a new trie") }
 
     (place, _) = @trie.locate(@keys.hashes[key_number], () => key_number, proof_only(key_number))
     if after == absent {
