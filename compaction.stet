@@ -80,9 +80,9 @@ fn History.compact(edit self) {
   var keys_to_come = @store.key_count(), roots = List<Node>()
   for change in variables { @replay([numbers.of_edit(change)], edit keys_to_come) }
 
-  roots.reserve_exact(earlier.last_step() - first + 1)
+  roots.reserve_exact(earlier.last_position() - first + 1)
   roots.push(@timeline.newest.root_node())
-  for position in first + 1..=earlier.last_step() {
+  for position in first + 1..=earlier.last_position() {
     var edits = earlier.edits_of(position)
     for edit change in edits { change = numbers.of_edit(change) }
     @replay(edits, edit keys_to_come)

@@ -325,14 +325,14 @@ fn History.step_of(self, position: Int) -> Int {
   @first_writes.get(position - 1) else (@origin + position)
 }
 
-fn History.last_position(self) -> Size { @timeline.last_step() }
+fn History.last_position(self) -> Size { @timeline.last_position() }
 
 fn History.index_end(self) -> u32 { u32(min(@last_position(), @last_indexed)) }
 
 // The same as `last_write`, by positions and a key's number.
 inline fn History.last_write_at(self, position: Int, key_number: u32) -> Int? {
   if position > @last_indexed { return @last_write_by_trie(position, key_number) }
-  Int((try @index.write_at(key_number, u32(position), @index_end(), _ => {})).step)
+  Int((try @index.write_at(key_number, u32(position), @index_end(), _ => {})).position)
 }
 
 // Each write has its own number, and a key never gets an old one back. So the steps that have this
@@ -348,7 +348,7 @@ fn History.last_write_by_trie(self, position: Int, key_number: u32) -> Int? {
   var low = 0, high = position
   while low < high {
     invariant if is_fair {
-      0 <= low <= @first_step_with(position, key_number) <= high <= position
+      0 <= low <= @first_position_with(position, key_number) <= high <= position
     }
 
     middle = (low + high) / 2

@@ -1,5 +1,8 @@
 // What each step of a history changed, and which version it led to.
 //
+// A step is known here by its position, which counts from 0. That's the step's number only until
+// the first compaction, and History converts between the two.
+//
 // Most steps give a key its next value and add one patch to the root's log. Such a step is stored
 // as just its new entry, and its version is worked out from the last step that was stored in full.
 
@@ -84,16 +87,16 @@ internal spec fn Timeline.is_valid(self) -> Bool {
     and @marks.last() is some(last)
     and last.edits_end == @edits.size
     and (every version in @versions { version.can_pack(@newest) })
-    and every step in 0..@steps.size { @stores(step) }
+    and every position in 0..@steps.size { @stores(position) }
 }
 
-spec fn Timeline.stores(self, step: Int) -> Bool {
-  word = @steps.get(step) else return false
-  version = @versions.get(step) else return false
-  changes = @changes.get(step) else return false
+spec fn Timeline.stores(self, position: Int) -> Bool {
+  word = @steps.get(position) else return false
+  version = @versions.get(position) else return false
+  changes = @changes.get(position) else return false
   if word < mark_bit {
     entry = Entry(word)
-    return @versions.get(step - 1) is some(earlier)
+    return @versions.get(position - 1) is some(earlier)
       and version.is_patched(earlier, 1)
       and changes is [change]
       and change.key_number == entry.key_number()
@@ -139,7 +142,7 @@ internal fn Timeline.new(first: Version<K, V>) -> Timeline<K, V> {
   }
 }
 
-internal fn Timeline.last_step(self) -> Size { @steps.size - 1 }
+internal fn Timeline.last_position(self) -> Size { @steps.size - 1 }
 
 // Adds a step that made one edit.
 internal inline fn Timeline.add_one(edit self, version: Version<K, V>, change: Edit, growth: Int) {
@@ -186,7 +189,7 @@ internal fn Timeline.add(edit self, version: Version<K, V>, edits: [Edit], growt
 }
 
 internal fn Timeline.drop_last(edit self) {
-  last = @last_step()
+  last = @last_position()
   is_marked = @steps[last] >= mark_bit
   @newest = if is_marked { @version(last - 1) } else { @newest.after_patches(-1) }
   if is_marked {
@@ -199,20 +202,21 @@ internal fn Timeline.drop_last(edit self) {
     (proof_only(@versions.first_items(last)), proof_only(@changes.first_items(last)))
 }
 
-internal fn Timeline.version(self, step: Int) -> Version<K, V> {
-  claim if @is_valid() { @versions.get(step) == result }
+internal fn Timeline.version(self, position: Int) -> Version<K, V> {
+  claim if @is_valid() { @versions.get(position) == result }
 
-  (mark, distance) = @mark_before(step)
+  (mark, distance) = @mark_before(position)
   mark.version.unpack(@newest).after_patches(distance)
 }
 
-// What a step had, and the count of all the steps and edits that have come after it.
+// What the step at a position had, and the count of all the steps and edits that have come after
+// it.
 internal data Since { variables: Int, growth: Int, items: Int }
 
-internal inline fn Timeline.since(self, step: Int) -> Since {
-  (mark, distance) = @mark_before(step)
-  steps = @last_step() - step
-  marks = @marks.size - 1 - Int(@steps[step - distance] - mark_bit)
+internal inline fn Timeline.since(self, position: Int) -> Since {
+  (mark, distance) = @mark_before(position)
+  steps = @last_position() - position
+  marks = @marks.size - 1 - Int(@steps[position - distance] - mark_bit)
   Since {
     variables: mark.version.unpack(@newest).size(),
     growth: growth_block * mark.growth,
@@ -220,33 +224,33 @@ internal inline fn Timeline.since(self, step: Int) -> Since {
   }
 }
 
-// Returns the last mark up to a step, and how many steps back it is. A log holds at most 63
+// Returns the last mark up to a position, and how many steps back it is. A log holds at most 63
 // patches, so that's never far.
-inline fn Timeline.mark_before(self, step: Int) -> (Mark<K, V>, Int) {
+inline fn Timeline.mark_before(self, position: Int) -> (Mark<K, V>, Int) {
   claim if @is_valid() {
-    @versions.get(step) is some(version)
+    @versions.get(position) is some(version)
       and version.is_patched(result.0.version.unpack(@newest), result.1)
   }
 
-  var marked = step
+  var marked = position
   while @steps[marked] < mark_bit {
-    invariant if @is_valid() and 0 <= marked <= step < @steps.size {
-      @versions[step].is_patched(@versions[marked], step - marked)
+    invariant if @is_valid() and 0 <= marked <= position < @steps.size {
+      @versions[position].is_patched(@versions[marked], position - marked)
     }
 
     marked -= 1
   }
 
-  (@marks[Int(@steps[marked] - mark_bit)], step - marked)
+  (@marks[Int(@steps[marked] - mark_bit)], position - marked)
 }
 
 // Returns a step's edit, if there's such a step and it isn't stored in full.
-internal inline fn Timeline.lone_edit(self, step: Int) -> Edit? {
+internal inline fn Timeline.lone_edit(self, position: Int) -> Edit? {
   claim if @is_valid() and result is some(change) {
-    @changes.get(step) is some(changes) and changes == [change]
+    @changes.get(position) is some(changes) and changes == [change]
   }
 
-  word = try @steps.get(step)
+  word = try @steps.get(position)
   if word >= mark_bit { return none }
 
   entry = Entry(word)
@@ -254,22 +258,22 @@ internal inline fn Timeline.lone_edit(self, step: Int) -> Edit? {
 }
 
 // Returns where the edits of a step that's stored in full begin and end, for `edit_at`.
-internal inline fn Timeline.edit_range(self, step: Int) -> (Int, Int) {
+internal inline fn Timeline.edit_range(self, position: Int) -> (Int, Int) {
   claim if @is_valid() {
-    @changes.get(step) is some(changes)
+    @changes.get(position) is some(changes)
       and result.1 == result.0 + changes.size
       and @has_edits(result.0, changes)
   }
 
-  mark = Int(@steps[step] - mark_bit)
+  mark = Int(@steps[position] - mark_bit)
   (@marks[mark - 1].edits_end, @marks[mark].edits_end)
 }
 
 internal inline fn Timeline.edit_at(self, at: Int) -> Edit { @edits[at].unpack() }
 
-internal fn Timeline.edits_of(self, step: Int) -> List<Edit> {
-  if @lone_edit(step) is some(change) { return [change] }
+internal fn Timeline.edits_of(self, position: Int) -> List<Edit> {
+  if @lone_edit(position) is some(change) { return [change] }
 
-  (first, last) = @edit_range(step)
+  (first, last) = @edit_range(position)
   List.filled_by(last - first, index => @edit_at(first + index))
 }

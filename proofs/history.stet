@@ -3,30 +3,32 @@
 
 part of history
 
-// The version that the store made at a step.
-spec fn History.version_in(self, step: Int) -> Version<K, V> {
-  @timeline.versions.get(step) else @timeline.newest
+// The version that the store made at a position.
+spec fn History.version_in(self, position: Int) -> Version<K, V> {
+  @timeline.versions.get(position) else @timeline.newest
 }
 
-spec fn History.value_in(self, step: Int, key: K) -> V? { @store.lookup(@version_in(step), key) }
-
-// The step that made the write which a key has at `step`.
-spec fn History.writer_in(self, step: Int, key: K) -> Int? {
-  @numbered_writer_in(step, try @store.key_number(key))
+spec fn History.value_in(self, position: Int, key: K) -> V? {
+  @store.lookup(@version_in(position), key)
 }
 
-spec fn History.numbered_writer_in(self, step: Int, number: u32) -> Int? {
-  if @write_at(step, number) == absent { none } else { @first_step_with(step, number) }
+// The position of the step that made the write which a key has at `position`.
+spec fn History.writer_in(self, position: Int, key: K) -> Int? {
+  @numbered_writer_in(position, try @store.key_number(key))
 }
 
-// The history is still valid, and each step that it had in `earlier` is as it was.
+spec fn History.numbered_writer_in(self, position: Int, number: u32) -> Int? {
+  if @write_at(position, number) == absent { none } else { @first_position_with(position, number) }
+}
+
+// The history is still valid, and each position that it had in `earlier` is as it was.
 spec fn History.keeps_positions(self, earlier: History<K, V>) -> Bool {
   @is_valid()
     and earlier.last_position() <= @last_position()
-    and every step in 0..=earlier.last_position() {
-      @version_in(step) == earlier.version_in(step) and every key: K {
-        identical(@value_in(step, key), earlier.value_in(step, key))
-          and @writer_in(step, key) == earlier.writer_in(step, key)
+    and every position in 0..=earlier.last_position() {
+      @version_in(position) == earlier.version_in(position) and every key: K {
+        identical(@value_in(position, key), earlier.value_in(position, key))
+          and @writer_in(position, key) == earlier.writer_in(position, key)
       }
     }
 }
@@ -37,46 +39,48 @@ spec fn History.has_one_more_position(self, earlier: History<K, V>) -> Bool {
 
 // All that the last step did was to write this value to `key`, or to remove it if that's none.
 spec fn History.is_last_edit(self, key: K, value: V?) -> Bool {
-  step = @last_position()
-  @store.is_edit(@version_in(step - 1), @version_in(step), key, value) and every other: K {
-    @writer_in(step, other)
+  position = @last_position()
+  @store.is_edit(@version_in(position - 1), @version_in(position), key, value) and every other: K {
+    @writer_in(position, other)
       == if other != key {
-        @writer_in(step - 1, other)
+        @writer_in(position - 1, other)
       } else if value is none {
         none
       } else {
-        some(step)
+        some(position)
       }
   }
 }
 
-spec fn History.write_at(self, step: Int, number: Int) -> u32 {
-  @store.write_in(@version_in(step), number)
+spec fn History.write_at(self, position: Int, number: Int) -> u32 {
+  @store.write_in(@version_in(position), number)
 }
 
-// Goes back from `step` for as long as a key has the same write.
-spec fn History.first_step_with(self, step: Int, number: Int) -> Int {
-  claim min(step, 0) <= result <= step
-  claim every earlier in result..step { @write_at(earlier, number) == @write_at(step, number) }
+// Goes back from `position` for as long as a key has the same write.
+spec fn History.first_position_with(self, position: Int, number: Int) -> Int {
+  claim min(position, 0) <= result <= position
+  claim every earlier in result..position {
+    @write_at(earlier, number) == @write_at(position, number)
+  }
 
-  if step > 0 and @write_at(step - 1, number) == @write_at(step, number) {
-    @first_step_with(step - 1, number)
+  if position > 0 and @write_at(position - 1, number) == @write_at(position, number) {
+    @first_position_with(position - 1, number)
   } else {
-    step
+    position
   }
 }
 
-spec fn History.edits_of(self, step: Int) -> [Edit] { @timeline.changes.get(step) else [] }
+spec fn History.edits_of(self, position: Int) -> [Edit] { @timeline.changes.get(position) else [] }
 
-spec fn History.has_true_changes(self, step: Int) -> Bool {
-  @timeline.changes.get(step) is some(edits)
-    and @store.are_edits_between(edits, @version_in(step - 1), @version_in(step))
+spec fn History.has_true_changes(self, position: Int) -> Bool {
+  @timeline.changes.get(position) is some(edits)
+    and @store.are_edits_between(edits, @version_in(position - 1), @version_in(position))
 }
 
 spec fn History.has_true_timeline(self) -> Bool {
   @timeline.is_valid()
-    and (every step in 0..=@last_position() { @store.owns(@version_in(step)) })
-    and every step in 1..=@last_position() { @has_true_changes(step) }
+    and (every position in 0..=@last_position() { @store.owns(@version_in(position)) })
+    and every position in 1..=@last_position() { @has_true_changes(position) }
 }
 
 // The timeline has every kept step, and any root that the store has noted for one is right.
@@ -94,27 +98,28 @@ spec fn History.is_numbered_like(self, other: History<K, V>) -> Bool {
     and @last_indexed == other.last_indexed
 }
 
-// The steps that have a key's write at `step` are all together.
-spec fn History.is_new_write(self, step: Int, number: u32) -> Bool {
-  @write_at(step, number) == absent or every earlier in 0..@first_step_with(step, number) {
-    @write_at(earlier, number) != @write_at(step, number)
-  }
+// The positions that have a key's write at `position` are all together.
+spec fn History.is_new_write(self, position: Int, number: u32) -> Bool {
+  @write_at(position, number) == absent
+    or every earlier in 0..@first_position_with(position, number) {
+      @write_at(earlier, number) != @write_at(position, number)
+    }
 }
 
 // A key's next write follows the one that it has now, and it never gets an old one back.
 spec fn History.never_goes_back(self, number: u32) -> Bool {
   newest = @write_at(@last_position(), number)
   (newest == absent or newest + 1 == @store.write_count(number))
-    and every step in 0..=@last_position() { @is_new_write(step, number) }
+    and every position in 0..=@last_position() { @is_new_write(position, number) }
 }
 
-spec fn History.is_indexed(self, step: Int, number: u32) -> Bool {
-  if @index.live_write(number, step) is some(write) {
+spec fn History.is_indexed(self, position: Int, number: u32) -> Bool {
+  if @index.live_write(number, position) is some(write) {
     write.number != absent
-      and write.number == @write_at(step, number)
-      and write.step == @first_step_with(step, number)
+      and write.number == @write_at(position, number)
+      and write.position == @first_position_with(position, number)
   } else {
-    @write_at(step, number) == absent
+    @write_at(position, number) == absent
   }
 }
 
@@ -122,7 +127,7 @@ spec fn History.has_true_index(self, number: u32) -> Bool {
   end = min(@last_position(), @last_indexed)
   @index.is_sorted_up_to(number, end)
     and (end < @last_position() or @index.write_count(number) == @store.write_count(number))
-    and every step in 0..=end { @is_indexed(step, number) }
+    and every position in 0..=end { @is_indexed(position, number) }
 }
 
 // Since `start`, the store has made `version` from the newest one, and nothing else has changed.
@@ -162,29 +167,30 @@ proof fn earlier_steps_stay<K: Key + Copy + Owned, V: Owned>(
 
   require later.extends(earlier)
 
-  claim every step in 0..=last {
-    later.version_in(step) == earlier.version_in(step) and later.store.owns(later.version_in(step))
+  claim every position in 0..=last {
+    later.version_in(position) == earlier.version_in(position)
+      and later.store.owns(later.version_in(position))
   }
 
   claim every number: u32 { later.has_same_past(earlier, number) }
-  claim every step in 0..=last {
+  claim every position in 0..=last {
     every key: K {
-      identical(later.value_in(step, key), earlier.value_in(step, key))
-        and later.writer_in(step, key) == earlier.writer_in(step, key)
+      identical(later.value_in(position, key), earlier.value_in(position, key))
+        and later.writer_in(position, key) == earlier.writer_in(position, key)
     }
   }
 
-  prove every step in 0..=last {
-    later.version_in(step) == earlier.version_in(step)
-      and later.store.owns(later.version_in(step))
+  prove every position in 0..=last {
+    later.version_in(position) == earlier.version_in(position)
+      and later.store.owns(later.version_in(position))
       and (every number: u32 {
-        later.write_at(step, number) == earlier.write_at(step, number)
+        later.write_at(position, number) == earlier.write_at(position, number)
       })
       and every key: K {
-        identical(later.value_in(step, key), earlier.value_in(step, key))
+        identical(later.value_in(position, key), earlier.value_in(position, key))
       }
   } by {
-    hamt.version_stays(earlier.store, later.store, earlier.version_in(step))
+    hamt.version_stays(earlier.store, later.store, earlier.version_in(position))
   }
 }
 
@@ -245,8 +251,8 @@ proof fn step_is_recorded<K: Key + Copy + Owned, V: Owned>(
   }
 
   prove later.store.are_edits_between(real_edits(edits), later.version_in(last), version)
-  prove every step in 1..=last { later.has_true_changes(step) } by {
-    changes_stay_true(start, later, step)
+  prove every position in 1..=last { later.has_true_changes(position) } by {
+    changes_stay_true(start, later, position)
   }
 
   prove every number: u32 { later.has_moved_on(start, number) }
@@ -272,23 +278,23 @@ proof fn steps_keep_their_numbers<K: Key + Copy + Owned, V: Owned>(
   claim later.remembers(start)
 }
 
-// At each step that `earlier` had, a key has the same write, from the same step.
+// At each position that `earlier` had, a key has the same write, from the same step.
 spec fn History.has_same_past(self, earlier: History<K, V>, number: u32) -> Bool {
-  every step in 0..=earlier.last_position() {
-    @write_at(step, number) == earlier.write_at(step, number)
-      and @first_step_with(step, number) == earlier.first_step_with(step, number)
+  every position in 0..=earlier.last_position() {
+    @write_at(position, number) == earlier.write_at(position, number)
+      and @first_position_with(position, number) == earlier.first_position_with(position, number)
   }
 }
 
 proof fn changes_stay_true<K: Key + Copy + Owned, V: Owned>(
   start: History<K, V>,
   later: History<K, V>,
-  step: Int,
+  position: Int,
 ) {
-  require 1 <= step <= start.last_position(), start.has_true_changes(step)
+  require 1 <= position <= start.last_position(), start.has_true_changes(position)
   require start.timeline.changes.is_prefix_of(later.timeline.changes)
   require every number: u32 { later.has_same_past(start, number) }
-  claim later.has_true_changes(step)
+  claim later.has_true_changes(position)
 }
 
 proof fn key_goes_on<K: Key + Copy + Owned, V: Owned>(
@@ -304,25 +310,25 @@ proof fn key_goes_on<K: Key + Copy + Owned, V: Owned>(
   claim later.never_goes_back(number)
 
   prove start.never_goes_back(number)
-  prove every step in 0..=last {
-    start.write_at(step, number) == absent
-      or start.write_at(step, number) < start.store.write_count(number)
+  prove every position in 0..=last {
+    start.write_at(position, number) == absent
+      or start.write_at(position, number) < start.store.write_count(number)
   }
 }
 
 // The index has whatever the step after `start` did to a key.
 spec fn History.has_indexed(self, start: History<K, V>, number: u32) -> Bool {
-  step = u32.of(start.last_position() + 1) else return false
+  position = u32.of(start.last_position() + 1) else return false
   change = Edit {
     key_number: number,
-    before: start.write_at(step - 1, number),
-    after: @write_at(step, number),
+    before: start.write_at(position - 1, number),
+    after: @write_at(position, number),
   }
 
   if change.before == change.after {
-    @index.has_same_steps(start.index, number)
+    @index.has_same_positions(start.index, number)
   } else {
-    @index.has_added(start.index, step, change)
+    @index.has_added(start.index, position, change)
   }
 }
 
@@ -402,8 +408,8 @@ internal proof fn failed_step_leaves_nothing<K: Key + Copy + Owned, V: Owned>(
   claim later.remembers(start)
 
   earlier_steps_stay(start, later)
-  prove every step in 1..=start.last_position() { later.has_true_changes(step) } by {
-    changes_stay_true(start, later, step)
+  prove every position in 1..=start.last_position() { later.has_true_changes(position) } by {
+    changes_stay_true(start, later, position)
   }
 
   prove every number: u32 {
