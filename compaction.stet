@@ -56,7 +56,7 @@ fn History.compact_if_wasteful(edit self) {
   Usage { variables, items, needed_bytes, held_bytes } = @usage()
   is_due = held_bytes - @waste.excused_bytes > 2 * needed_bytes + spare_bytes
     // A key that a batch both puts and removes counts as its growth, though no step has it.
-    or @store.key_count() > 2 * (variables + items) + spare_keys
+    or @store.stored_key_count() > 2 * (variables + items) + spare_keys
     or (@store.is_half_full() and 4 * @waste.items >= variables + items)
 
   if not is_due or not hamt.can_replay(needed_bytes - item_bytes * items) { return }
@@ -69,7 +69,7 @@ fn History.compact_if_wasteful(edit self) {
 fn History.compact(edit self) {
   first = @position_of(@first_step())
   variables = @store.edits_between(@store.empty(), @timeline.version(first))
-  @first_writes = variables.map(change => {
+  @first_put_steps = variables.map(change => {
     @step_of(@last_write_at(first, change.key_number) else panic("it has a value"))
   })
 
@@ -77,7 +77,7 @@ fn History.compact(edit self) {
   earlier = replace(edit @timeline, Timeline.new(@store.empty()))
   (@origin, @index, @waste) = (@first_step() - variables.size, WriteIndex.new(), Waste {})
 
-  var keys_to_come = @store.key_count(), roots = List<Node>()
+  var keys_to_come = @store.stored_key_count(), roots = List<Node>()
   for change in variables { @replay([numbers.of_edit(change)], edit keys_to_come) }
 
   roots.reserve_exact(earlier.last_position() - first + 1)

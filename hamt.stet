@@ -64,7 +64,7 @@ pub unique type Store<K: Key + Copy + Owned, V: Owned> {
 pub type Version<K, V> {
   store_id: u32,
   root: Node,
-  key_count: u32,
+  entry_count: u32,       // How many keys have a value.
   serial: Int = no_step,  // Names the step that a history gave it out for.
 }
 
@@ -72,7 +72,7 @@ pub type Version<K, V> {
 const no_step = -1
 
 // The number of keys in this version.
-pub fn Version.size(self) -> Size { @key_count }
+pub fn Version.size(self) -> Size { @entry_count }
 
 // A store has room for 16 GiB of nodes, which is some 400 million changes to a map of 5,000 keys,
 // and for two billion values.
@@ -127,7 +127,7 @@ pub fn Store.empty(self) -> Version<K, V> {
     every number: u32 { @write_in(result, number) == absent }
   }
 
-  Version { store_id: @id, root: slots.empty_node, key_count: 0 }
+  Version { store_id: @id, root: slots.empty_node, entry_count: 0 }
 }
 
 // Whether a version is this store's own, and isn't that of a step which its history has dropped.
@@ -205,25 +205,25 @@ pub inline fn Store.batch<K: Key + Copy + Owned, V: Owned, E>(
 
   // The batch holds the store meanwhile, so nothing else can get a version with fresh nodes.
   stand_in = Store<K, V>.with_id(@hash_of, @id)
-  var batch = Batch { store: replace(edit self, stand_in), key_count: version.key_count }
+  var batch = Batch { store: replace(edit self, stand_in), entry_count: version.entry_count }
   change(edit batch) catch failure {
     @take_back(batch)
     @abandon_batch(start, version)
     fail failure
   }
 
-  key_count = batch.key_count
+  entry_count = batch.entry_count
   @take_back(batch)
-  @seal_batch(start, version, key_count)
+  @seal_batch(start, version, entry_count)
 }
 
 // A version that's still being edited.
-pub unique type Batch<K: Key + Copy + Owned, V: Owned> { store: Store<K, V>, key_count: u32 }
+pub unique type Batch<K: Key + Copy + Owned, V: Owned> { store: Store<K, V>, entry_count: u32 }
   claim every method {
     if (old self).is_valid() { @continues(old self) }
   }
 
-pub fn Batch.size(self) -> Size { @key_count }
+pub fn Batch.size(self) -> Size { @entry_count }
 
 pub fn Batch.get(self, key: K) -> read V? {
   from self
@@ -244,14 +244,14 @@ pub fn Batch.put(edit self, key: K, take value: V) fails Full {
   claim if succeeds and (old self).is_valid() { @is_edit(old self, key, value) }
 
   is_new = @store.put_in_batch(key, value)
-  @key_count += u32(is_new)
+  @entry_count += u32(is_new)
 }
 
 pub fn Batch.remove(edit self, key: K) fails Full {
   claim if fails { identical(self, old self) and @is_nearly_full() }
   claim if succeeds and (old self).is_valid() { @is_edit(old self, key, none) }
 
-  if @store.remove_in_batch(key) { @key_count -= 1 }
+  if @store.remove_in_batch(key) { @entry_count -= 1 }
 }
 
 // What happened to one key. `changed` has the value before, and then the value after.

@@ -19,7 +19,8 @@ pub unique type History<K: Key + Copy + Owned, V: Owned> {
   index: WriteIndex,
   // Those two know a step by its position, which is its number minus this. A compaction changes it.
   origin: Int = 0,
-  first_writes: List<Int> = [],  // The steps that a compaction's first puts stand for.
+  // A compaction begins with a put for each variable. These are the steps that really wrote them.
+  first_put_steps: List<Int> = [],
   names: StepNames = StepNames.new(),
   waste: Waste = Waste {},
   // Later positions are searched in the trie. Only tests lower this.
@@ -322,7 +323,7 @@ fn History.position_of(self, step: Int) -> Int { step - @origin }
 
 // The step whose edits are at a position.
 fn History.step_of(self, position: Int) -> Int {
-  @first_writes.get(position - 1) else (@origin + position)
+  @first_put_steps.get(position - 1) else (@origin + position)
 }
 
 fn History.last_position(self) -> Size { @timeline.last_position() }
@@ -339,7 +340,7 @@ inline fn History.last_write_at(self, position: Int, key_number: u32) -> Int? {
 // write are all together, and the first of them made it.
 fn History.last_write_by_trie(self, position: Int, key_number: u32) -> Int? {
   spec is_fair =
-    @is_valid() and 0 <= position <= @last_position() and key_number < @store.key_count()
+    @is_valid() and 0 <= position <= @last_position() and key_number < @store.stored_key_count()
   claim if is_fair { result == @numbered_writer_in(position, key_number) }
 
   write = @store.find_write(@timeline.version(position), key_number)
@@ -389,7 +390,7 @@ pub spec fn History.lookup(self, step: Int, key: K) -> V? { @value_in(step - @or
 // The step that made the write which a key has at `step`.
 pub spec fn History.writer_of(self, step: Int, key: K) -> Int? {
   position = try @writer_in(step - @origin, key)
-  @first_writes.get(position - 1) else (@origin + position)
+  @first_put_steps.get(position - 1) else (@origin + position)
 }
 
 // The history is still valid, and each step that it had in `earlier` is as it was.

@@ -86,7 +86,7 @@ spec fn History.has_true_timeline(self) -> Bool {
 // The timeline has every kept step, and any root that the store has noted for one is right.
 spec fn History.has_true_numbers(self) -> Bool {
   @store.kept.ends_by(@end_step())
-    and @origin + @first_writes.size <= @first_step()
+    and @origin + @first_put_steps.size <= @first_step()
     and every position, version in @timeline.versions {
       if @store.kept.moved_root(@origin + position) is some(root) { root == version.root_node() }
     }
@@ -94,7 +94,7 @@ spec fn History.has_true_numbers(self) -> Bool {
 
 spec fn History.is_numbered_like(self, other: History<K, V>) -> Bool {
   @origin == other.origin
-    and @first_writes == other.first_writes
+    and @first_put_steps == other.first_put_steps
     and @last_indexed == other.last_indexed
 }
 

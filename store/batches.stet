@@ -102,10 +102,10 @@ fn Store.seal_batch(
   edit self,
   start: ProofOnly<Store<K, V>>,
   base: Version<K, V>,
-  key_count: u32,
+  entry_count: u32,
 ) -> Version<K, V> {
   spec is_fair = (old self).is_batch_of(start, base)
-  claim result.size() == key_count
+  claim result.size() == entry_count
   claim if is_fair {
     @is_step(start, base, result, @batch_edits()) and @remembers(start)
   }
@@ -118,7 +118,7 @@ fn Store.seal_batch(
 
   @batch_start = none
   @values.seal_batch()
-  sealed = base.edited(@trie.seal(), key_count)
+  sealed = base.edited(@trie.seal(), entry_count)
   proof if is_fair { batch_is_a_step(start, old self, self, base, sealed) }
   sealed
 }

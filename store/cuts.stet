@@ -5,7 +5,8 @@ part of hamt
 // About what a key takes in a history, apart from any memory that it owns.
 internal const key_bytes = 128
 
-internal fn Store.key_count(self) -> Size { @keys.size() }
+// How many keys have numbers, which includes those that have been removed from every version.
+internal fn Store.stored_key_count(self) -> Size { @keys.size() }
 
 // What its nodes and keys take.
 internal inline fn Store.rough_bytes(self) -> Int { @trie_bytes() + key_bytes * @keys.size() }
@@ -48,7 +49,7 @@ internal fn Store.start_replay(edit self) -> Renumbering {
 
 // Makes a step's edits again, with the keys and values that are already stored.
 internal inline fn Store.replay(edit self, version: Version<K, V>, edits: [Edit]) -> Version<K, V> {
-  var key_count = version.key_count
+  var entry_count = version.entry_count
   @trie.open(version.root)
   for Edit { key_number, before, after } in edits {
     if not @trie.has_room(max_capacity, true) { panic("the kept steps fit in a new trie") }
@@ -56,18 +57,21 @@ internal inline fn Store.replay(edit self, version: Version<K, V>, edits: [Edit]
     (place, _) = @trie.locate(@keys.hashes[key_number], () => key_number, proof_only(key_number))
     if after == absent {
       @trie.remove(place)
-      key_count -= 1
+      entry_count -= 1
     } else if before == absent {
       @insert(place, Entry.new(key_number, after))
-      key_count += 1
+      entry_count += 1
     } else if edits.size == 1 {
-      return version.edited(@trie.rewrite_and_seal(place, Entry.new(key_number, after)), key_count)
+      return version.edited(
+        @trie.rewrite_and_seal(place, Entry.new(key_number, after)),
+        entry_count,
+      )
     } else {
       @trie.rewrite(place, Entry.new(key_number, after))
     }
   }
 
-  version.edited(@trie.seal(), key_count)
+  version.edited(@trie.seal(), entry_count)
 }
 
 // Ends a compaction, which has given these roots to the kept steps.

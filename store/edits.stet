@@ -31,7 +31,7 @@ internal inline fn Store.put_and_tell(
   (place, found) = @locate(key, hash)
   if found is some(replaced) {
     entry = @values.add(replaced.key_number(), value)
-    rewritten = version.edited(@trie.rewrite_and_seal(place, entry), version.key_count)
+    rewritten = version.edited(@trie.rewrite_and_seal(place, entry), version.entry_count)
     proof if is_fair {
       one_edit_is_a_step(
         old self,
@@ -49,7 +49,7 @@ internal inline fn Store.put_and_tell(
 
   entry = @values.add(@intern(key, hash), value)
   @insert(place, entry)
-  grown = version.edited(@trie.seal(), version.key_count + 1)
+  grown = version.edited(@trie.seal(), version.entry_count + 1)
   proof if is_fair {
     one_edit_is_a_step(old self, self, version, grown, key, old value, entry.insertion())
   }
@@ -130,7 +130,7 @@ internal fn Store.remove_and_tell(
   root = @trie.seal()
   proof if is_fair and change is none { no_edit_is_a_step(old self, self, version, key) }
   removal = try change
-  shrunk = version.edited(root, version.key_count - 1)
+  shrunk = version.edited(root, version.entry_count - 1)
   proof if is_fair {
     one_edit_is_a_step(old self, self, version, shrunk, key, none, removal)
   }

@@ -3,29 +3,29 @@
 part of hamt
 
 // A version without its store's id or its serial.
-internal type PackedVersion<K, V> { root: Node, key_count: u32 }
+internal type PackedVersion<K, V> { root: Node, entry_count: u32 }
 
 internal fn Version.pack(self) -> PackedVersion<K, V> {
-  PackedVersion { root: @root, key_count: @key_count }
+  PackedVersion { root: @root, entry_count: @entry_count }
 }
 
 // `sibling` is any version from the same store.
 internal fn PackedVersion.unpack(self, sibling: Version<K, V>) -> Version<K, V> {
-  sibling.edited(@root, @key_count)
+  sibling.edited(@root, @entry_count)
 }
 
 internal fn Version.root_node(self) -> Node { @root }
 
 internal fn Version.with_serial(self, serial: Size) -> Version<K, V> { Version { ..self, serial } }
 
-fn Version.edited(self, root: Node, key_count: u32) -> Version<K, V> {
-  Version { store_id: @store_id, root, key_count }
+fn Version.edited(self, root: Node, entry_count: u32) -> Version<K, V> {
+  Version { store_id: @store_id, root, entry_count }
 }
 
 // This version is `earlier`, with `count` more patches to its root.
 internal spec fn Version.is_patched(self, earlier: Version<K, V>, count: Int) -> Bool {
   @store_id == earlier.store_id
-    and @key_count == earlier.key_count
+    and @entry_count == earlier.entry_count
     and @serial == earlier.serial
     and u32(@root) == u32(earlier.root) + count
 }
@@ -38,7 +38,7 @@ internal spec fn Version.can_pack(self, sibling: Version<K, V>) -> Bool {
 }
 
 internal spec fn Version.is_like(self, other: Version<K, V>) -> Bool {
-  @store_id == other.store_id and @key_count == other.key_count
+  @store_id == other.store_id and @entry_count == other.entry_count
 }
 
 // Whether this version's root is `earlier`'s with one more patch.
