@@ -288,8 +288,8 @@ internal fn Values.drop_newest(edit self, key_number: u32) {
 }
 
 // It still counts toward `count`, since its number is still taken.
-internal inline fn Values.take_oldest(edit self, key_number: u32, write: u32) -> V {
-  @columns[key_number].writes.take_oldest(write)
+internal inline fn Values.drop_oldest(edit self, key_number: u32, write: u32) {
+  @columns[key_number].writes.drop_oldest(write)
 }
 
 // Drops the keys that have no values left, and numbers the other keys and their values from 0.

@@ -26,9 +26,11 @@ internal fn Writes.new() -> Writes<V> { Writes {} }
 // The number of the first value in `newer`.
 inline fn Writes.start(self) -> Size { @older?.end else 0 }
 
+inline fn Writes.forgotten_count(self) -> Int { @start() - (@older?.reversed.items.size else 0) }
+
 // The number of the oldest value that's still stored, if there is one.
 internal fn Writes.first(self) -> u32? {
-  first = @start() - (@older?.reversed.items.size else 0)
+  first = @forgotten_count()
   if first < @end() { u32(first) } else { none }
 }
 
@@ -78,16 +80,19 @@ fn Writes.refill_newer(edit self) {
   older.end -= @newer.items.size
 }
 
-// Removes the oldest value, which has this number. The others keep theirs.
-internal inline fn Writes.take_oldest(edit self, number: Int) -> V {
-  claim identical(some(result), @all.get(number))
+// Frees the oldest value, which has this number. The others keep theirs.
+internal inline fn Writes.drop_oldest(edit self, number: Int) {
+  claim number == (old self).forgotten_count() and @forgotten_count() == number + 1
+  claim identical(@all, old @all)
 
   if @older?.reversed.items.is_empty() else true { @refill_older() }
   edit older = @older else panic("it has just been filled")
-  if number != older.end - older.reversed.items.size { panic("a key's values are taken in order") }
-  value = older.reversed.pop() else panic("a value that's taken is still stored")
+  if number != older.end - older.reversed.items.size {
+    panic("a key's values are dropped in order")
+  }
+
+  _ = older.reversed.pop() else panic("a value that's dropped is still stored")
   older.reversed.trim()
-  value
 }
 
 // Numbers the values that are still stored from 0. One list is quicker to read than two, so they're

@@ -1,4 +1,4 @@
-type Call = push(u8) | drop_newest | take_oldest | trim | renumber
+type Call = push(u8) | drop_newest | drop_oldest | trim | renumber
 
 test "values keep their numbers, whichever end they're dropped from" (calls: List<Call>) {
   var writes = Writes<Text>.new(), plain = List<Text>(), first = 0
@@ -12,8 +12,8 @@ test "values keep their numbers, whichever end they're dropped from" (calls: Lis
         writes.drop_newest()
         plain.pop()
       }
-      :take_oldest => if first < plain.size {
-        expect writes.take_oldest(first) == plain[first]
+      :drop_oldest => if first < plain.size {
+        writes.drop_oldest(first)
         first += 1
       }
       :trim => writes.trim()

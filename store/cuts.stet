@@ -20,7 +20,7 @@ internal fn Store.rewind_to(edit self, step: Size, count: Size) { @kept.rewind_t
 // Frees the values that a step replaced or removed, when the step before it is forgotten.
 internal fn Store.forget_replaced(edit self, edits: [Edit]) {
   for change in edits {
-    if change.before != absent { _ = @values.take_oldest(change.key_number, change.before) }
+    if change.before != absent { @values.drop_oldest(change.key_number, change.before) }
   }
 }
 
