@@ -79,18 +79,16 @@ internal fn KeptSteps.rewind_to(edit self, step: Size, count: Size) {
   proof if is_fair { rewind_retires_serials(old self, self, step, count) }
 }
 
-// The same steps, once a compaction has given them these roots.
-internal fn KeptSteps.moved_to(self, take roots: List<Node>) -> KeptSteps {
-  claim if @ends_by(@first + roots.size - 1) { result.is_moved(self, roots) }
+// Notes the roots that a compaction has given to the kept steps, and frees the branches that only
+// forgotten ones were on.
+internal fn KeptSteps.move_to(edit self, take roots: List<Node>) {
+  claim if (old self).ends_by(old @first + (old roots).size - 1) { @is_moved(old self, old roots) }
 
-  count = @branches.partition_point(branch => branch.start <= @first)
-  proof early_branches_can_go(@branches, max(count - 1, 0), @first)
-  KeptSteps {
-    first: @first,
-    branches: @branches[max(count - 1, 0)..],
-    moved: roots,
-    first_moved: @first,
-  }
+  forgotten = max(@branches.partition_point(branch => branch.start <= @first) - 1, 0)
+  proof early_branches_can_go(@branches, forgotten, @first)
+  @branches.remove_range(0, forgotten)
+  @branches.shrink_to_fit()
+  (@moved, @first_moved) = (roots, @first)
 }
 
 // The claims are written in terms of these.

@@ -75,4 +75,4 @@ internal inline fn Store.replay(edit self, version: Version<K, V>, edits: [Edit]
 }
 
 // Ends a compaction, which has given these roots to the kept steps.
-internal fn Store.finish_replay(edit self, take roots: List<Node>) { @kept = @kept.moved_to(roots) }
+internal fn Store.finish_replay(edit self, take roots: List<Node>) { @kept.move_to(roots) }

@@ -81,6 +81,19 @@ test "steps that are rewound over and over don't add up" {
   )
 }
 
+test "the rewinds that came between forgotten steps leave nothing behind" {
+  held = bytes_held(new_run, (edit run) => {
+    for n in 1..=40_000 {
+      for _ in 0..2 { run.remove(0) }
+      run.rewind_to(n)
+    }
+
+    run.forget_before(40_000)
+  })
+
+  expect Allowance.after_cuts.covers(held, 0)
+}
+
 test "one large step is freed, though many small ones are kept" {
   held = bytes_held(new_run, (edit run) => {
     run.record((edit batch) => for key in 0..20_000 { batch.put(key, "") })
