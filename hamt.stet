@@ -74,7 +74,7 @@ const no_step = -1
 // The number of keys in this version.
 pub fn Version.size(self) -> Size { @entry_count }
 
-// A store has room for 16 GiB of nodes, which is some 400 million changes to a map of 5,000 keys,
+// A store has room for 16 GiB of nodes, which is some 380 million changes to a map of 5,000 keys,
 // and for two billion values.
 pub data Full {}
 
@@ -194,7 +194,8 @@ pub fn Store.remove(edit self, version: Version<K, V>, key: K) -> Version<K, V> 
 // Lets `change` make any number of edits to a version, and returns the result as one new version.
 // Each node is copied at most once, however many of the edits touch it.
 //
-// If `change` fails, so does this, and the store is left as it was.
+// If `change` fails, so does this, and none of its edits is kept. The store may be left with more
+// spare room, in proportion to what it holds.
 pub inline fn Store.batch<K: Key + Copy + Owned, V: Owned, E>(
   edit self,
   version: Version<K, V>,

@@ -307,7 +307,7 @@ test "steps past five billion are cut and searched like any others" {
 
 unique type Ticket { number: Int }
 
-test "values that can't be copied or compared are moved by a compaction" {
+test "values that can't be copied or compared outlast a compaction" {
   var run = History<Int, Ticket>.new(hamt.hash_int)
   for number in 1..=9 { run.put(number % 3, Ticket { number }) }
   run.forget_before(5)

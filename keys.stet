@@ -1,5 +1,6 @@
-// Holds each key that a store has seen once, and numbers them from 0. The rest of the package works
-// with those numbers, so a call hashes and compares its key only here.
+// Holds each key that a store has seen once, and numbers them from 0. The trie, the values and a
+// history know keys only by those numbers. The store hashes a key before it comes here, and an edit
+// usually finds its key without this table, by comparing it with the entry in `Store.locate`.
 
 import ./renumbering { Renumbering }
 import ./slots { absent }
