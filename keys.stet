@@ -4,6 +4,7 @@
 
 import ./renumbering { Renumbering }
 import ./slots { absent }
+import ./spare_room { is_mostly_unused }
 
 part proofs/keys
 
@@ -144,7 +145,7 @@ internal fn Keys.truncate(edit self, size: Size) {
   claim if size <= old @size() { @size() == size and @keeps(old self, size) }
   claim if size <= old @size() and (old self).is_valid() { @is_valid() }
 
-  if 2 * size < @size() {
+  if is_mostly_unused(size, @size()) {
     @by_number.truncate(size)
     @hashes.truncate(size)
     @colliding.retain((_, number) => number < size)
@@ -182,9 +183,7 @@ internal fn Keys.renumber(edit self, numbers: Renumbering) {
   @peak = max(@peak, @size())
   numbers.rearrange(edit @by_number)
   numbers.rearrange(edit @hashes)
-
-  // This moves the kept keys, so it waits until as many have been dropped.
-  if 2 * @size() < @peak {
+  if is_mostly_unused(@size(), @peak) {
     @shrink()
     @peak = @size()
   }

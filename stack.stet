@@ -3,6 +3,8 @@
 // A List keeps its room, and for a value such as an array, that room is all of the value's memory.
 // There's no way to ask how large a type is, so this goes by the count of items.
 
+import ./spare_room { is_mostly_unused }
+
 // Shrinking leaves a spare place for each this many items.
 const items_per_spare = 8
 
@@ -18,10 +20,10 @@ internal inline fn Stack.push(edit self, take item: T) {
 
 internal inline fn Stack.pop(edit self) -> T? { @items.pop() }
 
-// Frees spare room once it's half of all the room, as it is when the push that doubled it is
-// undone.
+// The extra place makes exactly half count as most, so that undoing the push that doubled the room
+// gives it back.
 internal inline fn Stack.trim(edit self) {
-  if 2 * @items.size <= @room { @shrink() }
+  if is_mostly_unused(@items.size, @room + 1) { @shrink() }
 }
 
 // This takes time for what's kept, so a long stack is left enough room for its next pushes.

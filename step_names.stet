@@ -1,8 +1,10 @@
 // The names that a history's steps have been given. A step is known here by its number, which a
 // compaction doesn't change.
 
+import ./spare_room { is_mostly_unused }
+
 // Room for this many names is never worth freeing.
-const spare_names = 64
+const negligible_names = 64
 
 internal type StepNames {
   steps: Map<Text, Int> = Map(),
@@ -61,10 +63,9 @@ fn StepNames.drop_step(edit self, step: Int) {
   }
 }
 
-// A Map keeps its room until it's shrunk. That takes time for what's kept, so it waits until as
-// much has been dropped.
+// A Map keeps its room until it's shrunk.
 fn StepNames.shrink_if_wasteful(edit self) {
-  if @peak <= 2 * @steps.size + spare_names { return }
+  if not is_mostly_unused(@steps.size, @peak, negligible_names) { return }
 
   @steps.shrink_to_fit()
   @by_step.shrink_to_fit()

@@ -37,7 +37,7 @@ type Draft {
   shift: u8 = 0,  // How many bits of a path lie above it.
   node: Unpacked = Unpacked {},
   route: ProofOnly<List<Int>> = proof_only([]),  // The digits that lead to it from the root.
-  is_live: ProofOnly<Bool> = proof_only(false),  // A spare one isn't.
+  is_live: ProofOnly<Bool> = proof_only(false),  // A free one isn't.
 }
 
 // One slot of one draft.
@@ -50,7 +50,7 @@ const root_draft: u32 = 0
 internal type Trie {
   internal readonly nodes: Nodes,
   drafts: List<Draft> = [],
-  spare_drafts: List<u32> = [],   // The numbers of those that were folded away.
+  free_drafts: List<u32> = [],    // The numbers of those that were folded away, to be used again.
   edited_drafts: List<u32> = [],  // Where the next seal starts, on its way up.
   seal_count: Int = 0,
   internal readonly hashes: ProofOnly<List<u32>> = proof_only([]),  // Those of the store's keys.
@@ -221,12 +221,12 @@ fn Trie.start_again(edit self, root: Node) {
 }
 
 internal fn Trie.abandon(edit self) {
-  claim @drafts.size == @spare_drafts.size == 0
+  claim @drafts.size == @free_drafts.size == 0
   claim if @has_empty_node() { @is_at_rest() }
 
   @limit_drafts()
   @drafts.clear()
-  @spare_drafts.clear()
+  @free_drafts.clear()
   @edited_drafts.clear()
 }
 
@@ -234,7 +234,7 @@ internal fn Trie.abandon(edit self) {
 // edited each time, so that list can be long even when there are few.
 inline fn Trie.limit_drafts(edit self) {
   if max(@drafts.size, @edited_drafts.size) > max_kept_drafts {
-    (@drafts, @spare_drafts, @edited_drafts) = ([], [], [])
+    (@drafts, @free_drafts, @edited_drafts) = ([], [], [])
   }
 }
 
@@ -447,7 +447,7 @@ inline fn Trie.fold(edit self, at: u32, lone: Entry) -> u32 {
   @drafts[above.draft].set(above.digit, :entry(lone))
   @drafts[above.draft].waiting &= ~bit_of(above.digit)
   (@drafts[at].patches, @drafts[at].is_live) = (Patches {}, proof_only(false))
-  @spare_drafts.push(at)
+  @free_drafts.push(at)
   proof if is_fair { fold_is_sound(noted, self, at, lone) }
   above.draft
 }
@@ -651,7 +651,7 @@ fn Trie.add_draft(
   shift: u8,
   route: ProofOnly<List<Int>>,
 ) -> u32 {
-  spec is_fair = are_spare(old @drafts, old @spare_drafts) and (old @nodes).has(origin)
+  spec is_fair = are_free(old @drafts, old @free_drafts) and (old @nodes).has(origin)
   claim result < @drafts.size == max(old @drafts.size, result + 1) and result <= old @drafts.size
   claim every at, draft in old @drafts { at == result or identical(@drafts[at], draft) }
   claim if is_fair {
@@ -659,17 +659,17 @@ fn Trie.add_draft(
   }
 
   claim if is_fair {
-    are_spare(@drafts, @spare_drafts) and @drafts[result].is_new(@nodes, origin, place, route)
+    are_free(@drafts, @free_drafts) and @drafts[result].is_new(@nodes, origin, place, route)
   }
 
   claim @drafts[result].shift == shift
 
-  at = @spare_drafts.pop() else {
+  at = @free_drafts.pop() else {
     @drafts.push(Draft {})
     u32(@drafts.size - 1)
   }
 
-  // A spare one has no patches, and waits for nothing.
+  // A free one has no patches, and waits for nothing.
   edit draft = @drafts[at]
   (draft.origin, draft.sealed_at, draft.place, draft.shift) = (origin, long_ago, place, shift)
   (draft.route, draft.is_live) = (route, proof_only(true))

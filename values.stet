@@ -3,6 +3,7 @@
 
 import ./renumbering { Renumbering }
 import ./slots { Edit, Entry, absent }
+import ./spare_room { is_mostly_unused }
 import ./writes { Writes }
 
 // How many keys may keep the room of a value that has been dropped.
@@ -311,7 +312,7 @@ internal fn Values.renumber(edit self) -> Renumbering {
 
 // Forgets all but the first `key_count` keys. If that's most of them, their room is freed too.
 internal fn Values.truncate(edit self, key_count: Size) {
-  is_most = 2 * key_count < @columns.size
+  is_most = is_mostly_unused(key_count, @columns.size)
   @columns.truncate(key_count)
   if is_most { @columns.shrink_to_fit() }
 }

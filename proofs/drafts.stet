@@ -46,12 +46,12 @@ spec fn is_tree(drafts: [Draft]) -> Bool {
   }
 }
 
-spec fn are_spare(drafts: [Draft], spares: [u32]) -> Bool {
-  every index, at in spares {
+spec fn are_free(drafts: [Draft], numbers: [u32]) -> Bool {
+  every index, at in numbers {
     drafts.get(at) is some(draft)
       and not draft.is_live
       and draft.is_blank()
-      and every other in 0..index { spares[other] != at }
+      and every other in 0..index { numbers[other] != at }
   }
 }
 
@@ -84,7 +84,7 @@ spec fn Trie.is_whole(self) -> Bool {
   @has_empty_node()
     and (@drafts.size == 0 or @table.size == @hashes.size)
     and is_tree(@drafts)
-    and are_spare(@drafts, @spare_drafts)
+    and are_free(@drafts, @free_drafts)
     and @holds_table()
 }
 
@@ -236,8 +236,8 @@ spec fn Trie.has_new_draft(self, earlier: Trie, place: Place, child: u32) -> Boo
     and (every at, draft in earlier.drafts {
       at == child or at == place.draft or identical(@drafts[at], draft)
     })
-    and are_spare(@drafts, @spare_drafts)
-    and identical(self, Trie { ..earlier, drafts: @drafts, spare_drafts: @spare_drafts })
+    and are_free(@drafts, @free_drafts)
+    and identical(self, Trie { ..earlier, drafts: @drafts, free_drafts: @free_drafts })
 }
 
 // A stored node holds its part of the table exactly when each of its slots holds theirs.

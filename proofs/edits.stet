@@ -280,7 +280,7 @@ proof fn fold_is_sound(noted: Trie, later: Trie, at: u32, lone: Entry) {
   require identical(later, Trie {
     ..noted,
     drafts: later.drafts,
-    spare_drafts: noted.spare_drafts + [at],
+    free_drafts: noted.free_drafts + [at],
   })
 
   claim later.is_open()

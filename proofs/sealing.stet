@@ -209,7 +209,7 @@ proof fn parent_is_pending(earlier: Trie, later: Trie, at: u32, is_next: Bool) {
   prove is_in_tree(earlier.drafts, at) and at != above.draft
   prove every digit in 0..slot_count { after.link(digit) == before.link(digit) }
   prove is_tree(later.drafts)
-  prove are_spare(later.drafts, later.spare_drafts)
+  prove are_free(later.drafts, later.free_drafts)
   prove later.holds_table()
   prove wait_for_dirty(later.drafts, nobody)
   prove wait_only_for_dirty(later.drafts, at)
