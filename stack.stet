@@ -3,10 +3,7 @@
 // A List keeps its room, and for a value such as an array, that room is all of the value's memory.
 // There's no way to ask how large a type is, so this goes by the count of items.
 
-import ./spare_room { is_mostly_unused }
-
-// Shrinking leaves a spare place for each this many items.
-const items_per_spare = 8
+import ./spare_room { headroom, is_mostly_unused }
 
 // `room` is how many items have been reserved for, which a List doesn't tell.
 internal type Stack<T: Owned> { internal readonly items: List<T> = [], room: Size = 0 }
@@ -26,16 +23,13 @@ internal inline fn Stack.trim(edit self) {
   if is_mostly_unused(@items.size, @room + 1) { @shrink() }
 }
 
-// This takes time for what's kept, so a long stack is left enough room for its next pushes.
 fn Stack.shrink(edit self) {
   @items.shrink_to_fit()
-  @reserve(@items.size / items_per_spare)
+  @reserve(headroom(@items.size))
 }
 
-// Whether it's short, and has no more room than one more push could need. A trim would then be
-// undone by that push.
-internal inline fn Stack.is_barely_loose(self) -> Bool {
-  @items.size < items_per_spare and @room <= max(2 * @items.size, 1)
+internal inline fn Stack.may_stay_loose(self) -> Bool {
+  spare_room.may_stay_loose(@items.size, @room)
 }
 
 fn Stack.reserve(edit self, more: Size) {

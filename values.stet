@@ -3,11 +3,8 @@
 
 import ./renumbering { Renumbering }
 import ./slots { Edit, Entry, absent }
-import ./spare_room { is_mostly_unused }
+import ./spare_room { LooseKeys, is_mostly_unused }
 import ./writes { Writes }
-
-// How many keys may keep the room of a value that has been dropped.
-const spared_count = 16
 
 // `is_fresh` says that the open batch made the last of `writes`. All other writes are sealed.
 // `edit_at` is the key's place in the batch's edits. It's left over from an earlier batch unless
@@ -23,7 +20,7 @@ internal type Values<V: Owned> {
   internal readonly columns: List<Column<V>> = [],
   internal readonly count: Int = 0,
   internal readonly edits: List<Edit> = [],
-  spared: List<u32> = [],  // The keys that `trim_soon` has put off. Some numbers may be stale.
+  loose_keys: LooseKeys = LooseKeys.new(),
 }
   claim every method except [truncate, drop_newest, renumber] {
     @keeps(old self, (old @columns).size)
@@ -210,22 +207,19 @@ internal inline fn Values.drop_fresh(edit self, key_number: u32) {
   column.writes.drop_newest()
   column.is_fresh = false
   @count -= 1
-  @trim_soon(key_number)
+  @give_back_room(key_number)
 }
 
-// Batches and rewinds often drop a value of the same few keys, and would free and allocate a short
-// list's room each time. So that's only trimmed when another key takes its place in `spared`.
-inline fn Values.trim_soon(edit self, key_number: u32) {
+// Trims a key's list after a drop. If the list may stay loose, this trims the one that makes way.
+inline fn Values.give_back_room(edit self, key_number: u32) {
   claim @columns.size == old @columns.size
     and every key, column in old @columns { @columns[key].is_like(column) }
   claim @is_counted() == (old self).is_counted()
 
   edit writes = @columns[key_number].writes
-  if not writes.is_barely_loose() { return writes.trim() }
+  if not writes.may_stay_loose() { return writes.trim() }
 
-  if @spared.is_empty() { @spared = List.filled(spared_count, key_number) }
-  due = replace(edit @spared[key_number % spared_count], key_number)
-  if due != key_number and due < @columns.size { @columns[due].writes.trim() }
+  if @loose_keys.add(key_number) is some(other) { @columns[other].writes.trim() }
 }
 
 // Adds to what the open batch has done.
@@ -285,7 +279,7 @@ internal fn Values.abandon_batch(edit self) {
 internal fn Values.drop_newest(edit self, key_number: u32) {
   @columns[key_number].writes.drop_newest()
   @count -= 1
-  @trim_soon(key_number)
+  @give_back_room(key_number)
 }
 
 // It still counts toward `count`, since its number is still taken.
@@ -301,9 +295,10 @@ internal fn Values.renumber(edit self) -> Renumbering {
   numbers.rearrange(edit @columns)
   @columns.shrink_to_fit()
   (@count, @edits) = (0, [])
+  @loose_keys.forget_from(0)  // Every list is trimmed here.
   for edit column in @columns {
     column.writes.renumber()
-    column.writes.trim()  // Its key may lose its place in `spared`.
+    column.writes.trim()
     @count += column.writes.end()
   }
 
@@ -313,6 +308,7 @@ internal fn Values.renumber(edit self) -> Renumbering {
 // Forgets all but the first `key_count` keys. If that's most of them, their room is freed too.
 internal fn Values.truncate(edit self, key_count: Size) {
   is_most = is_mostly_unused(key_count, @columns.size)
+  if key_count < @columns.size { @loose_keys.forget_from(key_count) }
   @columns.truncate(key_count)
   if is_most { @columns.shrink_to_fit() }
 }

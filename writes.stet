@@ -70,7 +70,7 @@ internal inline fn Writes.drop_newest(edit self) {
 // Gives back the room of the values that `drop_newest` has dropped.
 internal inline fn Writes.trim(edit self) { @newer.trim() }
 
-internal inline fn Writes.is_barely_loose(self) -> Bool { @newer.is_barely_loose() }
+internal inline fn Writes.may_stay_loose(self) -> Bool { @newer.may_stay_loose() }
 
 fn Writes.refill_newer(edit self) {
   require @newer.items.is_empty()
