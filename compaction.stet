@@ -37,7 +37,7 @@ data Usage { variables: Int, items: Int, needed_bytes: Int, held_bytes: Int }
 inline fn History.growth(self) -> Int { @store.rough_bytes() - @waste.rewound_bytes }
 
 inline fn History.usage(self) -> Usage {
-  since = @timeline.since(@position_of(@first_step()))
+  since = @journal.timeline.since(@position_of(@first_step()))
   Usage {
     variables: since.variables,
     items: since.items,
@@ -68,25 +68,25 @@ fn History.compact_if_wasteful(edit self) {
 
 fn History.compact(edit self) {
   first = @position_of(@first_step())
-  variables = @store.edits_between(@store.empty(), @timeline.version(first))
+  variables = @store.edits_between(@store.empty(), @journal.timeline.version(first))
   @first_put_steps = variables.map(change => {
     @step_of(@last_write_at(first, change.key_number) else panic("it has a value"))
   })
 
   numbers = @store.start_replay()
-  earlier = replace(edit @timeline, Timeline.new(@store.empty()))
-  (@origin, @index, @waste) = (@first_step() - variables.size, WriteIndex.new(), Waste {})
+  earlier = @journal.start_again(@store.empty())
+  (@origin, @waste) = (@first_step() - variables.size, Waste {})
 
   var keys_to_come = @store.stored_key_count(), roots = List<Node>()
   for change in variables { @replay([numbers.of_edit(change)], edit keys_to_come) }
 
   roots.reserve_exact(earlier.last_position() - first + 1)
-  roots.push(@timeline.newest.root_node())
+  roots.push(@journal.newest().root_node())
   for position in first + 1..=earlier.last_position() {
     var edits = earlier.edits_of(position)
     for edit change in edits { change = numbers.of_edit(change) }
     @replay(edits, edit keys_to_come)
-    roots.push(@timeline.newest.root_node())
+    roots.push(@journal.newest().root_node())
   }
 
   @store.finish_replay(roots)
@@ -94,14 +94,8 @@ fn History.compact(edit self) {
 
 // The store already has every key, but each counts as the growth of the step that first writes it.
 fn History.replay(edit self, edits: [Edit], edit keys_to_come: Size) {
-  version = @store.replay(@timeline.newest, edits)
+  version = @store.replay(@journal.newest(), edits)
   keys_to_come -= edits.count(change => change.after == 0)
   growth = @growth() - hamt.key_bytes * keys_to_come
-  if edits is [change] {
-    @timeline.add_one(version, change, growth)
-  } else {
-    @timeline.add(version, edits, growth)
-  }
-
-  if @last_position() <= @last_indexed { @index.add_all(u32(@last_position()), edits) }
+  @journal.add_step(version, edits, growth, is_lone: edits.size == 1)
 }

@@ -3,10 +3,10 @@
 pub module
 
 import ./hamt { Batch, Change, Full, Store, Version }
+import ./journal { Journal }
 import ./slots { Edit, Entry, Node, absent }
 import ./step_names { StepNames }
-import ./timeline { Timeline, can_pack, real_edits }
-import ./write_index { WriteIndex }
+import ./timeline { can_pack, real_edits }
 
 part compaction, proofs/history
 
@@ -15,16 +15,14 @@ const steps_ahead = 8
 // Step 0 has no keys, and each call of `put`, `remove` or `record` adds one step.
 pub unique type History<K: Key + Copy + Owned, V: Owned> {
   pub readonly store: Store<K, V>,
-  timeline: Timeline<K, V>,
-  index: WriteIndex,
-  // Those two know a step by its position, which is its number minus this. A compaction changes it.
+  journal: Journal<K, V>,
+  // The journal knows a step by its position, which is its number minus this. A compaction changes
+  // it.
   origin: Int = 0,
   // A compaction begins with a put for each variable. These are the steps that really wrote them.
   first_put_steps: List<Int> = [],
   names: StepNames = StepNames.new(),
   waste: Waste = Waste {},
-  // Later positions are searched in the trie. Only tests lower this.
-  last_indexed: u32 = u32.max_value(),
 }
   claim every pub method except [name_step, rewind_to, forget_before] {
     identical(@names, old @names)
@@ -47,7 +45,7 @@ fn History.of(take store: Store<K, V>) -> History<K, V> {
   claim if store.is_valid() and store.is_new() { result.is_valid() and result.is_new() }
 
   first = store.empty()
-  History { store, timeline: Timeline.new(first), index: WriteIndex.new() }
+  History { store, journal: Journal.new(first) }
 }
 
 pub fn History.first_step(self) -> Size { @store.kept.first }
@@ -64,7 +62,7 @@ pub fn History.at(self, step: Int) -> Version<K, V> {
       and every key: K { identical(@store.lookup(result, key), @lookup(step, key)) }
   }
 
-  current = @timeline.version(@position_of(step))
+  current = @journal.timeline.version(@position_of(step))
   version = current.with_serial(@store.kept.serial_of(step))
   proof if @is_valid() { hamt.stand_in_holds_the_same(@store, version, step, current) }
   version
@@ -78,9 +76,11 @@ pub fn History.put(edit self, key: K, take value: V) fails Full {
   }
 
   start: ProofOnly<History<K, V>> = proof_only(self)
-  (version, change) = @store.put_and_tell(@timeline.newest, key, value)
-  @add_step(start, version, change)
+  (version, change) = @store.put_and_tell(@journal.newest(), key, value)
+  proof if is_fair { step_can_be_recorded(start, self, version, [change]) }
+  @journal.add_step(version, [change], @growth(), is_lone: true)
   proof if is_fair {
+    step_is_recorded(start, self, version, [change])
     lone_edit_is_last_step(start, self, key, old value, [change])
   }
 }
@@ -93,13 +93,17 @@ pub fn History.remove(edit self, key: K) fails Full {
   }
 
   start: ProofOnly<History<K, V>> = proof_only(self)
-  if @store.remove_and_tell(@timeline.newest, key) is some((version, change)) {
-    @add_step(start, version, change)
-    proof if is_fair { lone_edit_is_last_step(start, self, key, none, [change]) }
-  } else {
-    @timeline.add(@timeline.newest, [], @growth())
+  if @store.remove_and_tell(@journal.newest(), key) is some((version, change)) {
+    proof if is_fair { step_can_be_recorded(start, self, version, [change]) }
+    @journal.add_step(version, [change], @growth(), is_lone: true)
     proof if is_fair {
-      step_is_recorded(start, self, @timeline.newest, [])
+      step_is_recorded(start, self, version, [change])
+      lone_edit_is_last_step(start, self, key, none, [change])
+    }
+  } else {
+    @journal.add_step(@journal.newest(), [], @growth())
+    proof if is_fair {
+      step_is_recorded(start, self, @journal.newest(), [])
       lone_edit_is_last_step(start, self, key, none, [])
     }
   }
@@ -112,44 +116,14 @@ pub fn History.record<K: Key + Copy + Owned, V: Owned, E>(
   change: fn(edit Batch<K, V>) fails E,
 ) fails E {
   start: ProofOnly<History<K, V>> = proof_only(self)
-  version = @store.batch(@timeline.newest, change)
-  @add_batch(start, version)
-}
-
-// In these two, `start` is the history as it was before its store made `version`.
-inline fn History.add_batch(edit self, start: ProofOnly<History<K, V>>, version: Version<K, V>) {
-  spec is_fair = (old self).is_about_to_add(start, version, (old @store).batch_edits())
-  claim if is_fair { @has_recorded(start, version) }
-
+  version = @store.batch(@journal.newest(), change)
+  spec is_fair = @is_about_to_add(start, version, @store.batch_edits())
   proof if is_fair {
     step_can_be_recorded(start, self, version, @store.batch_edits())
   }
 
-  @timeline.add(version, @store.batch_edits(), @growth())
-  if @last_position() <= @last_indexed {
-    @index.add_all(u32(@last_position()), @store.batch_edits())
-  }
-
+  @journal.add_step(version, @store.batch_edits(), @growth())
   proof if is_fair { step_is_recorded(start, self, version, @store.batch_edits()) }
-}
-
-inline fn History.add_step(
-  edit self,
-  start: ProofOnly<History<K, V>>,
-  version: Version<K, V>,
-  change: Edit,
-) {
-  spec is_fair = (old self).is_about_to_add(start, version, [change])
-    and change.before != change.after
-    and (change.before == absent
-      or change.after == absent
-      or version.is_like(start.timeline.newest))
-  claim if is_fair { @has_recorded(start, version) }
-
-  proof if is_fair { step_can_be_recorded(start, self, version, [change]) }
-  @timeline.add_one(version, change, @growth())
-  if @last_position() <= @last_indexed { @index.add(u32(@last_position()), change) }
-  proof if is_fair { step_is_recorded(start, self, version, [change]) }
 }
 
 // Drops the steps after this one, with their names. The next that's added builds on it, and takes
@@ -165,16 +139,14 @@ pub fn History.rewind_to(edit self, step: Int) {
   for _ in 0..count { @drop_last_step() }
   @names.drop_steps(step + 1, step + 1 + count)
   @store.rewind_to(step, count)
-  @waste.rewound_bytes = @store.rough_bytes() - @timeline.since(@last_position()).growth
+  @waste.rewound_bytes = @store.rough_bytes() - @journal.timeline.since(@last_position()).growth
   @waste.rewinds += 1
   @compact_if_wasteful()
 }
 
 fn History.drop_last_step(edit self) {
-  edits = @timeline.edits_of(@last_position())
-  if @last_position() <= @last_indexed { @index.remove_all(edits) }
+  edits = @journal.drop_last_step()
   @store.drop_written(edits)
-  @timeline.drop_last()
   @waste.items += 1 + edits.size
 }
 
@@ -188,7 +160,7 @@ pub fn History.forget_before(edit self, step: Int) {
   if step <= @first_step() { return }
 
   for later in @first_step() + 1..=step {
-    edits = @timeline.edits_of(@position_of(later))
+    edits = @journal.timeline.edits_of(@position_of(later))
     @store.forget_replaced(edits)
     @waste.items += 1 + edits.size
   }
@@ -205,10 +177,12 @@ pub fn History.get(self, step: Int, key: K) -> read V? {
 
   position = @position_of(step)
   proof if @is_valid() { hamt.lookup_is_by_write(@store, @version_in(position)) }
-  if position > @last_indexed { return @store.get(@timeline.version(position), key) }
+  if not @journal.can_index(position) {
+    return @store.get(@journal.timeline.version(position), key)
+  }
 
   key_number = try @store.number_of(key)
-  write = try @index.write_at(key_number, u32(position), @index_end(), guess => {
+  write = try @journal.index.write_at(key_number, u32(position), @journal.index_end(), guess => {
     for offset in [-8, 0, 8] { @store.prefetch_value(key_number, guess + offset) }
   })
 
@@ -227,21 +201,26 @@ pub fn History.changes<K: Key + Copy + Owned, V: Key + Copy + Owned>(
 
   (before, after) = (@position_of(start), @position_of(end))
   if (before - after).abs() != 1 {
-    return @store.diff(@timeline.version(before), @timeline.version(after))
+    return @store.diff(@journal.timeline.version(before), @journal.timeline.version(after))
   }
 
   // Whoever takes one step is likely to take more.
-  if @timeline.lone_edit(after + (after - before) * steps_ahead) is some(soon) {
+  if @journal.timeline.lone_edit(after + (after - before) * steps_ahead) is some(soon) {
     @store.prefetch_edit(soon)
   }
 
   later = max(before, after)
-  if @timeline.lone_edit(later) is some(change) {
+  if @journal.timeline.lone_edit(later) is some(change) {
     return @describe(1, end < start, _ => change, proof_only(later))
   }
 
-  (first, last) = @timeline.edit_range(later)
-  @describe(last - first, end < start, index => @timeline.edit_at(first + index), proof_only(later))
+  (first, last) = @journal.timeline.edit_range(later)
+  @describe(
+    last - first,
+    end < start,
+    index => @journal.timeline.edit_at(first + index),
+    proof_only(later),
+  )
 }
 
 inline fn History.describe<K: Key + Copy + Owned, V: Key + Copy + Owned>(
@@ -326,14 +305,14 @@ fn History.step_of(self, position: Int) -> Int {
   @first_put_steps.get(position - 1) else (@origin + position)
 }
 
-fn History.last_position(self) -> Size { @timeline.last_position() }
-
-fn History.index_end(self) -> u32 { u32(min(@last_position(), @last_indexed)) }
+fn History.last_position(self) -> Size { @journal.timeline.last_position() }
 
 // The same as `last_write`, by positions and a key's number.
 inline fn History.last_write_at(self, position: Int, key_number: u32) -> Int? {
-  if position > @last_indexed { return @last_write_by_trie(position, key_number) }
-  Int((try @index.write_at(key_number, u32(position), @index_end(), _ => {})).position)
+  if not @journal.can_index(position) { return @last_write_by_trie(position, key_number) }
+  Int(
+    (try @journal.index.write_at(key_number, u32(position), @journal.index_end(), _ => {})).position
+  )
 }
 
 // Each write has its own number, and a key never gets an old one back. So the steps that have this
@@ -343,7 +322,7 @@ fn History.last_write_by_trie(self, position: Int, key_number: u32) -> Int? {
     @is_valid() and 0 <= position <= @last_position() and key_number < @store.stored_key_count()
   claim if is_fair { result == @numbered_writer_in(position, key_number) }
 
-  write = @store.find_write(@timeline.version(position), key_number)
+  write = @store.find_write(@journal.timeline.version(position), key_number)
   if write == absent { return none }
 
   var low = 0, high = position
@@ -353,7 +332,7 @@ fn History.last_write_by_trie(self, position: Int, key_number: u32) -> Int? {
     }
 
     middle = (low + high) / 2
-    if @store.find_write(@timeline.version(middle), key_number) == write {
+    if @store.find_write(@journal.timeline.version(middle), key_number) == write {
       high = middle
     } else {
       low = middle + 1
@@ -413,8 +392,7 @@ pub spec fn History.has_one_more_step(self, earlier: History<K, V>) -> Bool {
 // It has no step, node, key or value that `earlier` didn't, and has lost none.
 pub spec fn History.has_only_what_was_in(self, earlier: History<K, V>) -> Bool {
   @store.has_only_what_was_in(earlier.store)
-    and identical(@timeline, earlier.timeline)
-    and identical(@index, earlier.index)
+    and identical(@journal, earlier.journal)
     and @is_numbered_like(earlier)
 }
 

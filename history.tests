@@ -247,7 +247,7 @@ test "a history agrees with tables that note each value's step" (steps: List<Ste
 
 test "the same holds past the last step that can be indexed" (steps: List<Step>) {
   var model = Model.new()
-  model.run.last_indexed = u32(steps.size / 2)
+  model.run.journal.last_indexed = u32(steps.size / 2)
   for step in steps { model.take_step(step) }
   model.expect_agreement()
 }
@@ -266,7 +266,7 @@ test "the same holds in a long run" (seed: u64, interruptions: Map<u8, Step>) {
 
 test "the same holds after any mix of steps and cuts" (moves: List<Move>, last_indexed: u8?) {
   var model = Model.new()
-  if last_indexed is some(limit) { model.run.last_indexed = limit % 8 }
+  if last_indexed is some(limit) { model.run.journal.last_indexed = limit % 8 }
   for move in moves {
     model.make_move(move)
     model.expect_agreement()

@@ -5,7 +5,7 @@ part of history
 
 // The version that the store made at a position.
 spec fn History.version_in(self, position: Int) -> Version<K, V> {
-  @timeline.versions.get(position) else @timeline.newest
+  @journal.timeline.versions.get(position) else @journal.newest()
 }
 
 spec fn History.value_in(self, position: Int, key: K) -> V? {
@@ -70,15 +70,17 @@ spec fn History.first_position_with(self, position: Int, number: Int) -> Int {
   }
 }
 
-spec fn History.edits_of(self, position: Int) -> [Edit] { @timeline.changes.get(position) else [] }
+spec fn History.edits_of(self, position: Int) -> [Edit] {
+  @journal.timeline.changes.get(position) else []
+}
 
 spec fn History.has_true_changes(self, position: Int) -> Bool {
-  @timeline.changes.get(position) is some(edits)
+  @journal.timeline.changes.get(position) is some(edits)
     and @store.are_edits_between(edits, @version_in(position - 1), @version_in(position))
 }
 
 spec fn History.has_true_timeline(self) -> Bool {
-  @timeline.is_valid()
+  @journal.timeline.is_valid()
     and (every position in 0..=@last_position() { @store.owns(@version_in(position)) })
     and every position in 1..=@last_position() { @has_true_changes(position) }
 }
@@ -87,7 +89,7 @@ spec fn History.has_true_timeline(self) -> Bool {
 spec fn History.has_true_numbers(self) -> Bool {
   @store.kept.ends_by(@end_step())
     and @origin + @first_put_steps.size <= @first_step()
-    and every position, version in @timeline.versions {
+    and every position, version in @journal.timeline.versions {
       if @store.kept.moved_root(@origin + position) is some(root) { root == version.root_node() }
     }
 }
@@ -95,7 +97,7 @@ spec fn History.has_true_numbers(self) -> Bool {
 spec fn History.is_numbered_like(self, other: History<K, V>) -> Bool {
   @origin == other.origin
     and @first_put_steps == other.first_put_steps
-    and @last_indexed == other.last_indexed
+    and @journal.last_indexed == other.journal.last_indexed
 }
 
 // The positions that have a key's write at `position` are all together.
@@ -114,7 +116,7 @@ spec fn History.never_goes_back(self, number: u32) -> Bool {
 }
 
 spec fn History.is_indexed(self, position: Int, number: u32) -> Bool {
-  if @index.live_write(number, position) is some(write) {
+  if @journal.index.live_write(number, position) is some(write) {
     write.number != absent
       and write.number == @write_at(position, number)
       and write.position == @first_position_with(position, number)
@@ -124,9 +126,9 @@ spec fn History.is_indexed(self, position: Int, number: u32) -> Bool {
 }
 
 spec fn History.has_true_index(self, number: u32) -> Bool {
-  end = min(@last_position(), @last_indexed)
-  @index.is_sorted_up_to(number, end)
-    and (end < @last_position() or @index.write_count(number) == @store.write_count(number))
+  end = min(@last_position(), @journal.last_indexed)
+  @journal.index.is_sorted_up_to(number, end)
+    and (end < @last_position() or @journal.index.write_count(number) == @store.write_count(number))
     and every position in 0..=end { @is_indexed(position, number) }
 }
 
@@ -138,9 +140,8 @@ spec fn History.is_about_to_add(
   edits: [Edit],
 ) -> Bool {
   start.is_valid()
-    and @store.is_step(start.store, start.timeline.newest, version, edits)
-    and identical(@timeline, start.timeline)
-    and identical(@index, start.index)
+    and @store.is_step(start.store, start.journal.newest(), version, edits)
+    and identical(@journal, start.journal)
     and @is_numbered_like(start)
 }
 
@@ -148,7 +149,7 @@ spec fn History.has_recorded(self, start: History<K, V>, version: Version<K, V>)
   @has_one_more_position(start)
     and @has_one_more_step(start)
     and @version_in(@last_position()) == version
-    and @version_in(start.last_position()) == start.timeline.newest
+    and @version_in(start.last_position()) == start.journal.newest()
 }
 
 // This has all the versions of `earlier`, and its store has kept what was sealed.
@@ -156,7 +157,7 @@ spec fn History.extends(self, earlier: History<K, V>) -> Bool {
   earlier.is_valid()
     and @store.is_valid()
     and @store.keeps(earlier.store)
-    and earlier.timeline.versions.is_prefix_of(@timeline.versions)
+    and earlier.journal.timeline.versions.is_prefix_of(@journal.timeline.versions)
 }
 
 proof fn earlier_steps_stay<K: Key + Copy + Owned, V: Owned>(
@@ -202,8 +203,8 @@ proof fn step_can_be_recorded<K: Key + Copy + Owned, V: Owned>(
 ) {
   require later.is_about_to_add(start, version, edits)
   claim every change in edits { change.before == change.after or can_pack(change) }
-  claim start.last_position() > start.last_indexed
-    or start.index.can_add(start.last_position() + 1, edits)
+  claim start.last_position() > start.journal.last_indexed
+    or start.journal.index.can_add(start.last_position() + 1, edits)
 }
 
 proof fn one_edit_for_each_key(edits: [Edit], number: u32) {
@@ -228,13 +229,13 @@ proof fn step_is_recorded<K: Key + Copy + Owned, V: Owned>(
   spec last = start.last_position()
 
   require start.is_valid(),
-    later.store.is_step(start.store, start.timeline.newest, version, edits),
+    later.store.is_step(start.store, start.journal.newest(), version, edits),
     later.is_numbered_like(start)
-  require later.timeline.has_added(start.timeline, version, real_edits(edits))
-  require if last < start.last_indexed {
-    later.index.has_step(start.index, u32(last + 1), edits)
+  require later.journal.timeline.has_added(start.journal.timeline, version, real_edits(edits))
+  require if last < start.journal.last_indexed {
+    later.journal.index.has_step(start.journal.index, u32(last + 1), edits)
   } else {
-    identical(later.index, start.index)
+    identical(later.journal.index, start.journal.index)
   }
 
   claim later.has_recorded(start, version)
@@ -242,7 +243,7 @@ proof fn step_is_recorded<K: Key + Copy + Owned, V: Owned>(
   earlier_steps_stay(start, later)
   prove later.last_position() == last + 1
     and later.version_in(last + 1) == version
-    and start.version_in(last) == start.timeline.newest
+    and start.version_in(last) == start.journal.newest()
   prove every number: u32 {
     real_edits(edits).count(change => change.key_number == number)
       == Int(later.write_at(last, number) != later.write_at(last + 1, number))
@@ -257,7 +258,7 @@ proof fn step_is_recorded<K: Key + Copy + Owned, V: Owned>(
 
   prove every number: u32 { later.has_moved_on(start, number) }
   prove every number: u32 { later.never_goes_back(number) } by { key_goes_on(start, later, number) }
-  if last < start.last_indexed {
+  if last < start.journal.last_indexed {
     prove every number: u32 { later.has_true_index(number) } by {
       index_goes_on(start, later, number)
     }
@@ -292,7 +293,7 @@ proof fn changes_stay_true<K: Key + Copy + Owned, V: Owned>(
   position: Int,
 ) {
   require 1 <= position <= start.last_position(), start.has_true_changes(position)
-  require start.timeline.changes.is_prefix_of(later.timeline.changes)
+  require start.journal.timeline.changes.is_prefix_of(later.journal.timeline.changes)
   require every number: u32 { later.has_same_past(start, number) }
   claim later.has_true_changes(position)
 }
@@ -326,9 +327,9 @@ spec fn History.has_indexed(self, start: History<K, V>, number: u32) -> Bool {
   }
 
   if change.before == change.after {
-    @index.has_same_positions(start.index, number)
+    @journal.index.has_same_positions(start.journal.index, number)
   } else {
-    @index.has_added(start.index, position, change)
+    @journal.index.has_added(start.journal.index, position, change)
   }
 }
 
@@ -340,8 +341,8 @@ proof fn index_goes_on<K: Key + Copy + Owned, V: Owned>(
   spec last = start.last_position()
 
   require later.last_position() == last + 1,
-    last < start.last_indexed,
-    later.last_indexed == start.last_indexed
+    last < start.journal.last_indexed,
+    later.journal.last_indexed == start.journal.last_indexed
   require start.has_true_index(number), later.has_indexed(start, number)
   require later.has_same_past(start, number), later.has_moved_on(start, number)
 
@@ -367,7 +368,7 @@ proof fn lone_edit_is_last_step<K: Key + Copy + Owned, V: Owned>(
   edits: [Edit],
 ) {
   spec last = start.last_position()
-  spec before = start.timeline.newest
+  spec before = start.journal.newest()
   spec after = later.version_in(last + 1)
 
   require start.is_valid(), later.has_recorded(start, after)
