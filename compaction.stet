@@ -18,8 +18,13 @@ const variable_bytes = 200
 const rewind_bytes = 1024
 
 // Less waste than this is never worth a compaction.
-const spare_bytes = 32 << 10
-const spare_keys = 16
+const negligible_bytes = 32 << 10
+const negligible_keys = 16
+
+// A history that's filling up replays at most this many variables, steps and edits for each step or
+// edit that it has dropped. That keeps a cut's time in proportion to what it drops. It's well above
+// 1 so that dropping half of the steps is enough, even if the kept ones are somewhat larger.
+const max_replayed_per_dropped = 4
 
 // What cuts have left behind since the last compaction.
 data Waste {
@@ -51,15 +56,33 @@ inline fn History.usage(self) -> Usage {
   }
 }
 
-// A compaction takes time for what's kept, so it waits until about as much has been dropped.
-fn History.compact_if_wasteful(edit self) {
-  Usage { variables, items, needed_bytes, held_bytes } = @usage()
-  is_due = held_bytes - @waste.excused_bytes > 2 * needed_bytes + spare_bytes
-    // A key that a batch both puts and removes counts as its growth, though no step has it.
-    or @store.stored_key_count() > 2 * (variables + items) + spare_keys
-    or (@store.is_half_full() and 4 * @waste.items >= variables + items)
+// Each variable, step and edit that's kept has to be replayed.
+inline fn Usage.replay_count(self) -> Int { @variables + @items }
 
-  if not is_due or not hamt.can_replay(needed_bytes - item_bytes * items) { return }
+// What the kept steps' nodes and keys need.
+inline fn Usage.store_bytes(self) -> Int { @needed_bytes - item_bytes * @items }
+
+// A compaction takes time for what's kept, so these two wait until about as much has been dropped.
+inline fn History.wastes_bytes(self, usage: Usage) -> Bool {
+  is_mostly_unused(usage.needed_bytes, usage.held_bytes - @waste.excused_bytes, negligible_bytes)
+}
+
+// A key that a batch both puts and removes counts as that step's growth, though no step has it. So
+// the bytes don't show such keys as waste.
+inline fn History.wastes_keys(self, usage: Usage) -> Bool {
+  is_mostly_unused(usage.replay_count(), @store.stored_key_count(), negligible_keys)
+}
+
+// Waste counts toward the store's limits. A history that needs over half of them would be full
+// before most of it was waste, and would stay full. So one that's filling up doesn't wait as long.
+inline fn History.needs_room(self, usage: Usage) -> Bool {
+  @store.is_half_full() and usage.replay_count() <= max_replayed_per_dropped * @waste.items
+}
+
+fn History.compact_if_wasteful(edit self) {
+  usage = @usage()
+  if not (@wastes_bytes(usage) or @wastes_keys(usage) or @needs_room(usage)) { return }
+  if not hamt.can_replay(usage.store_bytes()) { return }
 
   @compact()
   after = @usage()

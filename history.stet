@@ -5,6 +5,7 @@ pub module
 import ./hamt { Batch, Change, Full, Store, Version }
 import ./journal { Journal }
 import ./slots { Edit, Entry, Node, absent }
+import ./spare_room { is_mostly_unused }
 import ./step_names { StepNames }
 import ./timeline { can_pack, real_edits }
 
