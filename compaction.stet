@@ -120,5 +120,5 @@ fn History.replay(edit self, edits: [Edit], edit keys_to_come: Size) {
   version = @store.replay(@journal.newest(), edits)
   keys_to_come -= edits.count(change => change.after == 0)
   growth = @growth() - hamt.key_bytes * keys_to_come
-  @journal.add_step(version, edits, growth, is_lone: edits.size == 1)
+  @journal.add_step(version, if edits is [change] { :lone(change) } else { :listed(edits) }, growth)
 }

@@ -79,7 +79,7 @@ pub fn History.put(edit self, key: K, take value: V) fails Full {
   start: ProofOnly<History<K, V>> = proof_only(self)
   (version, change) = @store.put_and_tell(@journal.newest(), key, value)
   proof if is_fair { step_can_be_recorded(start, self, version, [change]) }
-  @journal.add_step(version, [change], @growth(), is_lone: true)
+  @journal.add_step(version, :lone(change), @growth())
   proof if is_fair {
     step_is_recorded(start, self, version, [change])
     lone_edit_is_last_step(start, self, key, old value, [change])
@@ -96,13 +96,13 @@ pub fn History.remove(edit self, key: K) fails Full {
   start: ProofOnly<History<K, V>> = proof_only(self)
   if @store.remove_and_tell(@journal.newest(), key) is some((version, change)) {
     proof if is_fair { step_can_be_recorded(start, self, version, [change]) }
-    @journal.add_step(version, [change], @growth(), is_lone: true)
+    @journal.add_step(version, :lone(change), @growth())
     proof if is_fair {
       step_is_recorded(start, self, version, [change])
       lone_edit_is_last_step(start, self, key, none, [change])
     }
   } else {
-    @journal.add_step(@journal.newest(), [], @growth())
+    @journal.add_step(@journal.newest(), :listed([]), @growth())
     proof if is_fair {
       step_is_recorded(start, self, @journal.newest(), [])
       lone_edit_is_last_step(start, self, key, none, [])
@@ -123,7 +123,7 @@ pub fn History.record<K: Key + Copy + Owned, V: Owned, E>(
     step_can_be_recorded(start, self, version, @store.batch_edits())
   }
 
-  @journal.add_step(version, @store.batch_edits(), @growth())
+  @journal.add_step(version, :listed(@store.batch_edits()), @growth())
   proof if is_fair { step_is_recorded(start, self, version, @store.batch_edits()) }
 }
 

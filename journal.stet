@@ -30,23 +30,28 @@ internal inline fn Journal.can_index(self, position: Int) -> Bool { position <= 
 // The last position that's in the index.
 internal fn Journal.index_end(self) -> u32 { u32(min(@timeline.last_position(), @last_indexed)) }
 
-// Every step is added here, whether it's new or replayed. `is_lone` says that `edits` is just one
-// edit, and that it changed something. The timeline can usually store such a step in less room.
+// A lone edit has to have changed something, and can usually be stored in less room than a list.
+internal type StepEdits = lone(Edit) | listed([Edit])
+
+// Every step is added here, whether it's new or replayed.
 internal inline fn Journal.add_step(
   edit self,
   version: Version<K, V>,
-  edits: [Edit],
+  edits: StepEdits,
   growth: Int,
-  is_lone: Bool = false,
 ) {
-  if is_lone {
-    @timeline.add_one(version, edits[0], growth)
-  } else {
-    @timeline.add(version, edits, growth)
+  match edits {
+    :lone(change) => @timeline.add_one(version, change, growth)
+    :listed(changes) => @timeline.add(version, changes, growth)
   }
 
   position = @timeline.last_position()
-  if @can_index(position) { @index.add_all(u32(position), edits) }
+  if not @can_index(position) { return }
+
+  match edits {
+    :lone(change) => @index.add(u32(position), change)
+    :listed(changes) => @index.add_all(u32(position), changes)
+  }
 }
 
 // Returns the edits of the step that it drops.

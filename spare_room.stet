@@ -43,9 +43,8 @@ internal inline fn LooseKeys.add(edit self, key_number: u32) -> u32? {
   if earlier == key_number or earlier == absent { none } else { earlier }
 }
 
-// Forgets the keys from this number on, since their numbers will go to other keys.
-internal fn LooseKeys.forget_from(edit self, key_number: Size) {
-  for edit place in @places {
-    if place >= key_number { place = absent }
-  }
+// This is for a key that's dropped, whose number will go to another.
+internal inline fn LooseKeys.remove(edit self, key_number: Size) {
+  place = key_number % max_loose_keys
+  if @places.get(place) is some(key) and key == key_number { @places[place] = absent }
 }

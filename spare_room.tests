@@ -1,6 +1,6 @@
-type Call = add(u8) | forget_from(u8)
+type Call = add(u8) | remove(u8)
 
-test "no more than 16 keys are loose, and one that's forgotten is never returned" (
+test "no more than 16 keys are loose, and one that's removed is never returned" (
   calls: List<Call>,
 ) {
   var keys = LooseKeys.new(), loose = Set<u32>()
@@ -15,9 +15,9 @@ test "no more than 16 keys are loose, and one that's forgotten is never returned
         loose.add(key)
         expect loose.size <= 16
       }
-      :forget_from(first) => {
-        keys.forget_from(first)
-        loose.retain(key => key < first)
+      :remove(key) => {
+        keys.remove(key)
+        loose.swap_remove(key)
       }
     }
   }

@@ -295,7 +295,7 @@ internal fn Values.renumber(edit self) -> Renumbering {
   numbers.rearrange(edit @columns)
   @columns.shrink_to_fit()
   (@count, @edits) = (0, [])
-  @loose_keys.forget_from(0)  // Every list is trimmed here.
+  @loose_keys = LooseKeys.new()  // Every list is trimmed here.
   for edit column in @columns {
     column.writes.renumber()
     column.writes.trim()
@@ -308,7 +308,7 @@ internal fn Values.renumber(edit self) -> Renumbering {
 // Forgets all but the first `key_count` keys. If that's most of them, their room is freed too.
 internal fn Values.truncate(edit self, key_count: Size) {
   is_most = is_mostly_unused(key_count, @columns.size)
-  if key_count < @columns.size { @loose_keys.forget_from(key_count) }
+  for key in key_count..@columns.size { @loose_keys.remove(key) }
   @columns.truncate(key_count)
   if is_most { @columns.shrink_to_fit() }
 }

@@ -96,7 +96,7 @@ fn Store.insert(edit self, place: Place, entry: Entry) {
 }
 
 // Like `remove`, but also returns what that did to the key, or returns none if the key isn't there.
-internal fn Store.remove_and_tell(
+internal inline fn Store.remove_and_tell(
   edit self,
   version: Version<K, V>,
   key: K,
