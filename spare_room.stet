@@ -1,6 +1,6 @@
 // When the room of what has been dropped is given back.
 //
-// Freeing room moves all that's kept. So everything in this package waits until most of its room is
+// Freeing room moves all that's kept. So keys, values, names and nodes wait until most of theirs is
 // unused, and by then as much has been dropped as has to be moved.
 //
 // A key's list of values needs more than that. Batches and rewinds often add a value and drop it
